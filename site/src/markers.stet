@@ -1,0 +1,149 @@
+// Reads the bullet or number at the start of a line. A Marker can hold only a known bullet or a
+// count, so there's no room in one for a word.
+import unicode
+import ./measurements
+import ./numerals { Numerals, read_numeral }
+
+const bullets = "-–*•·ㆍ∙◦‣▪▫■□▣●○◎◉◆◇◈★☆✦✧✱※▶▷►▸☞→⇒➡➤✓✔✅☑♥♡♣♠❤⭐📌👉🔹🔸└ㄴㅇ"
+
+// These are also letters or signs, and are bullets only with a space after them.
+const bullets_that_need_a_space = "ㄴㅇ"
+
+// This asks for the emoji form of the character before it.
+const emoji_selector = "\u{FE0F}"
+
+pub table Frame | opening: Str | closing: Str {
+  parentheses   | "("          | ")"
+  wide          | "（"         | "）"
+  square        | "["          | "]"
+  angle         | "<"          | ">"
+  bracket       | ""           | ")"
+  dot           | ""           | "."
+  bare          | ""           | ""
+}
+
+pub type Bullet = Char where bullets.char_list().has(it)
+
+// In "2-01)", `parents` is [2], `value` is 1 and `width` is 2.
+pub data Number {
+  numerals: Numerals,
+  frame: Frame,
+  value: Int,
+  width: Int = 1,
+  parents: List<Int> = [],
+  is_hyphenated: Bool = false,
+}
+
+pub type Marker = bullet(symbol: Bullet, is_emoji: Bool) | number(Number)
+
+pub fn Number.text(self) -> Text {
+  joiner = if @is_hyphenated { "-" } else { "." }
+  parents = @parents.map(parent => "{parent}{joiner}").join("")
+  symbol = @numerals.symbol(@value) else "{@value}"
+  "{@frame.opening}{parents}{symbol.pad_start(@width, fill: '0')}{@frame.closing}"
+}
+
+pub fn Marker.text(self) -> Text {
+  match self {
+    :bullet(symbol, is_emoji) => if is_emoji { "{symbol}{emoji_selector}" } else { "{symbol}" }
+    :number(number) => number.text()
+  }
+}
+
+// Returns the marker that a line could begin with. Whether it does also depends on the lines around
+// it, which sequences.stet looks at.
+pub fn read(text: Str) -> Marker? {
+  claim if result is some(marker) { text.starts_with(marker.text()) }
+  claim every end in 1..=text.size {
+    if measurements.is_measurement_up_to(text, end) { result is none }
+  }
+
+  if measurements.starts_with_measurement(text) { return none }
+  marker = try propose(text)
+  rest = try text.strip_prefix(marker.text())
+  if unicode.trim(rest).is_empty() or belongs_to_the_text(marker, rest) { return none }
+  marker
+}
+
+fn propose(text: Str) -> Marker? {
+  if propose_enclosed(text) is some(number) { return :number(number) }
+  if propose_framed(text) is some(number) { return :number(number) }
+  var rest = text
+  symbol = try Bullet.of(try rest.next_char())
+  :bullet(symbol, rest.starts_with(emoji_selector))
+}
+
+fn propose_enclosed(text: Str) -> Number? {
+  // A keycap is three characters long, and the other numerals are one.
+  for length in [3, 1] {
+    (numerals, value) = read_numeral(text.first_chars(length)) else continue
+    if numerals.is_enclosed { return Number { numerals, frame: :bare, value } }
+  }
+
+  none
+}
+
+fn propose_framed(text: Str) -> Number? {
+  for frame in Frame.all {
+    if frame == :bare { continue }
+    inside = text.first_chars(12).strip_prefix(frame.opening) else continue
+    label = label_before(inside, frame) else continue
+    if read_label(label, frame) is some(number) { return number }
+  }
+
+  none
+}
+
+// A label such as the "2.1" of "2.1." has dots of its own.
+fn label_before(text: Str, frame: Frame) -> Str? {
+  figure = text[..text.size - text.trim_start_chars(ascii_set("0123456789.-")).size]
+  if frame == :dot and figure.ends_with(".") { return figure.trim_suffix(".") }
+  (label, some(_)) = text.cut_text(frame.closing) else return none
+  label
+}
+
+fn read_label(label: Str, frame: Frame) -> Number? {
+  var parts = label.split_in(ascii_set(".-"))
+  symbol = try parts.pop()
+  (numerals, value) = try read_numeral(symbol)
+  if numerals.is_enclosed { return none }
+
+  var parents = List<Int>()
+  for part in parts {
+    some((:digits, parent)) = read_numeral(part) else return none
+    parents.push(parent)
+  }
+
+  // "(1.5)" and "(2-3)" are figures in brackets.
+  if not parents.is_empty() and (numerals != :digits or frame is not :dot | :bracket) {
+    return none
+  }
+
+  width = if symbol.starts_with("0") { symbol.size } else { 1 }
+  Number { numerals, frame, value, width, parents, is_hyphenated: label.has('-') }
+}
+
+// When in doubt this says yes, since a marker that's left in does far less harm than a lost word.
+fn belongs_to_the_text(marker: Marker, rest: Str) -> Bool {
+  words = unicode.trim(rest)
+  is_touching = rest.starts_with(words)
+  match marker {
+    :bullet(symbol, _) => {
+      is_dash = symbol is '-' | '–'
+
+      // A row of stars is a rating or a rule, and a pair of them is a frame round a heading.
+      is_ornament = words.starts_with("{symbol}") or words.ends_with(marker.text())
+      is_ornament
+        or (is_touching and bullets_that_need_a_space.contains("{symbol}"))
+        or (is_dash and is_touching and (measurements.starts_with_digit(words) or words[0] == '>'))
+        or (is_dash and measurements.starts_with_temperature(words))
+    }
+    :number(number) => {
+      is_dotted_digit = number.numerals == :digits and number.frame == :dot
+      measurements.starts_with_unit(rest)
+        or (is_dotted_digit and is_touching and measurements.starts_with_digit(words))
+        or (is_dotted_digit and measurements.starts_with_day(words))
+        or (number.numerals.is_latin() and number.frame == :dot and is_touching)
+    }
+  }
+}

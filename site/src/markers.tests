@@ -1,0 +1,104 @@
+fn marker_of(text: Str) -> Text { read(text).map(marker => marker.text()) else "" }
+
+test "each kind of marker is read, with or without a space after it" {
+  marker = each(
+    "1.",
+    "12)",
+    "(3)",
+    "（3）",
+    "[4]",
+    "<5>",
+    "01.",
+    "2-1.",
+    "2.1.3.",
+    "1-2)",
+    "가.",
+    "(나)",
+    "ㄷ)",
+    "ㄴ.",
+    "Ⅳ.",
+    "iv)",
+    "b)",
+    "③",
+    "❷",
+    "⑵",
+    "㉯",
+    "㉡",
+    "ⓒ",
+    "2️⃣",
+    "🔟",
+    "-",
+    "*",
+    "★",
+    "※",
+    "✔️",
+    "📌",
+  )
+  space = each("", " ", "\u{3000}")
+  expect marker_of("{marker}{space}배송 안내") == marker
+}
+
+test "a number's value is read" {
+  values = ["7. a", "다. a", "⑫ a", "IV. a", "3-02. a"].map(text => {
+    if read(text) is some(:number(number)) { number.value } else { 0 }
+  })
+
+  expect values == [7, 3, 12, 4, 2]
+}
+
+test "a measurement, a date or an ornament isn't a marker" {
+  text = each(
+    "1.5kg 대용량",
+    "1.5 L 물병",
+    "3.3단 접이식",
+    "500ml",
+    "30 x 40 cm",
+    "2-3인용",
+    "1,200원",
+    "1.5",
+    ".5mm 심",
+    "-18℃ 이하 보관",
+    "- 18℃ 이하 보관",
+    "- 18 °C",
+    "- 20도 보관",
+    "–5cm 오차",
+    "−5cm 오차",
+    "+2cm",
+    "*2개 묶음",
+    "(500) ml",
+    "(2)개입",
+    "[3]팩",
+    "10. kg",
+    "(1.5) 리터",
+    "(2-3) 인용",
+    "(500ml) 본품",
+    "1.5~2cm",
+    "1.5, 2.5",
+    "2027. 1. 9. 제조",
+    "12. 25.(금) 휴무",
+    "2027.1.9. 제조",
+    "★★★★☆ 4점",
+    "★ 특가 ★",
+    "-----",
+    "->다음",
+    "ㅇㅇ 브랜드",
+    "a.m. 9시",
+    "A.S 안내",
+    "1.",
+    "",
+    "가방",
+  )
+  expect marker_of(text) == ""
+}
+
+test "an item may begin with a measurement, which it keeps" {
+  expect marker_of("1. 1.5kg 대용량") == "1."
+  expect marker_of("2)500ml") == "2)"
+  expect marker_of("- 30cm") == "-"
+  expect marker_of("- 3도어 냉장고") == "-"
+  expect marker_of("1.개요") == "1."
+  expect marker_of("3. L 사이즈") == "3."
+  expect marker_of("2. mint") == "2."
+}
+
+test "any text can be read" (text: Text) { expect text.starts_with(marker_of(text)) }

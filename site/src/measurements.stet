@@ -1,0 +1,71 @@
+// Recognizes the numbers that are facts about a product, so that none is taken for numbering.
+
+// A keycap is an emoji such as 1️⃣, which is a digit followed by these two characters.
+const keycap = "\u{FE0F}\u{20E3}"
+
+// These can't begin an item's text, so they count as units even after a space.
+const unit_symbols: List<Text> = [
+  "mm", "cm", "m", "km", "inch", "mg", "g", "kg", "oz", "lb", "ml", "mL", "cc", "kcal", "mAh", "%",
+  "℃", "℉", "°", "㎜", "㎝", "㎏", "㎎", "㎖", "ℓ", "㎡",
+]
+
+// These are ordinary words too, so they count as units only when they touch the number.
+const unit_words: List<Text> = [
+  "L", "W", "V", "개", "개입", "개월", "매", "장", "팩", "봉", "병", "캔", "호", "인분", "인용",
+  "인치", "리터", "센티", "그램", "도", "원",
+]
+
+// Says whether a line opens with a figure that nothing closes, as in "1.5 kg", "-18℃" or "2-3개".
+// Numbering is different in that it ends with a dot, a bracket or a keycap.
+pub fn starts_with_measurement(text: Str) -> Bool {
+  claim every end in 1..=text.size {
+    if is_measurement_up_to(text, end) { result }
+  }
+
+  end = text.bytes.find_where(byte => not is_in_figure(byte)) else text.size
+  if end == 0 or not text[end - 1].is_digit() { return false }
+  rest = text.bytes[end..]
+  not rest.starts_with(")") and not rest.starts_with(keycap)
+}
+
+fn is_in_figure(byte: u8) -> Bool { byte is '0'..='9' | '.' | ',' | '-' | '+' | '*' }
+
+// This is what the claims mean by a measurement. The first `end` bytes are digits, signs and
+// separators that finish on a digit. A space, a unit in any script or the line's end follows.
+pub spec fn is_measurement_up_to(text: [u8], end: Int) -> Bool {
+  if not (0 < end <= text.size) { return false }
+  is_figure = every at in 0..end { text[at] is '0'..='9' | '.' | ',' | '-' | '+' }
+  is_followed_by_unit = end == text.size
+    or text[end] is ' ' | 'a'..='z' | 'A'..='Z' | '%' | '"' | '~' | '/'
+    or (text[end] >= 0x80 and not text[end..].starts_with("\u{FE0F}\u{20E3}"))
+  is_figure and text[end - 1] is '0'..='9' and is_followed_by_unit
+}
+
+// Says whether what follows a number shows it to be a quantity, as in "(2) kg" or "(3)개".
+pub fn starts_with_unit(rest: Str) -> Bool {
+  unit_symbols.any(unit => starts_with_word(rest.trim_start(), unit))
+    or unit_words.any(unit => starts_with_word(rest, unit))
+}
+
+fn starts_with_word(text: Str, word: Str) -> Bool {
+  var rest = text.strip_prefix(word) else return false
+  next = rest.next_char() else return true
+  word == "°" or next.is_space() or next is ',' | '.' | '/' | '(' | ')'
+}
+
+// After a dash, as in "- 18℃", this may be a temperature below zero.
+pub fn starts_with_temperature(text: Str) -> Bool {
+  rest = text.trim_start_chars(ascii_set("0123456789."))
+  unit = rest.trim_start()
+  rest.size < text.size
+    and (["℃", "℉", "°"].any(degrees => unit.starts_with(degrees)) or starts_with_word(unit, "도"))
+}
+
+// After "12.", the "25." of a Korean date looks like this.
+pub fn starts_with_day(text: Str) -> Bool {
+  rest = text.trim_start_chars(ascii_set("0123456789"))
+  after_dot = rest.strip_prefix(".") else return false
+  rest.size < text.size and not starts_with_digit(after_dot)
+}
+
+pub fn starts_with_digit(text: Str) -> Bool { text.get(0) is some('0'..='9') }
