@@ -147,3 +147,17 @@ fn belongs_to_the_text(marker: Marker, rest: Str) -> Bool {
     }
   }
 }
+
+// The markers of one list share a style, and differ only in their count.
+pub type Style =
+  | plain
+  | heading(opening: Text)
+  | bullet(Char)
+  | counted(Numerals, Frame, tiers: Int)
+
+pub fn Marker.style(self) -> Style {
+  match self {
+    :bullet(symbol, _) => :bullet(symbol)
+    :number(number) => :counted(number.numerals, number.frame, number.parents.size + 1)
+  }
+}

@@ -1,0 +1,108 @@
+// Splits a description into its lines, and each line into a marker and words.
+import unicode
+import ./markers { Marker }
+import ./measurements
+import ./sequences
+
+pub type Spacing = Text where it.char_list().all(is_spacing)
+
+// A line of the description that isn't blank. `text` has no spacing at either end.
+pub type Entry {
+  pub readonly line_number: Int,
+  pub readonly indent: Int,
+  pub readonly follows_blank: Bool,
+  pub readonly text: Text,
+  pub readonly marker: Marker? = none,
+  gap: Spacing = "",
+  pub readonly words: Text,
+}
+  // Nothing but the marker and the spacing after it is missing from the words.
+  claim match @marker {
+    some(marker) => @text == marker.text() + @gap + @words
+    none => @text == @words
+  }
+
+// Web editors fill their empty paragraphs with zero-width spaces.
+fn is_spacing(character: Char) -> Bool {
+  character.is_space() or character is '\u{200B}' | '\u{FEFF}'
+}
+
+fn trim_start(text: Str) -> Str {
+  var rest = text, trimmed = text
+  while rest.next_char() is some(character) and is_spacing(character) { trimmed = rest }
+  trimmed
+}
+
+pub fn trim(text: Str) -> Str {
+  var rest = trim_start(text), trimmed = rest
+  while rest.next_back() is some(character) and is_spacing(character) { trimmed = rest }
+  trimmed
+}
+
+pub fn read(source: Str) -> List<Entry> {
+  // Every line that isn't blank is there, in order.
+  claim result.map(entry => entry.text)
+    == source.lines().map(line => Text(trim(line))).filter(text => not text.is_empty())
+
+  // A line that starts with a measurement loses nothing.
+  claim every entry in result { keeps_measurement(entry) }
+
+  var entries = read_unmarked(source)
+  candidates = entries.map(entry => markers.read(entry.text))
+  verdicts = sequences.believe(candidates)
+  for at in 0..entries.size {
+    if verdicts[at] { entries[at] = entries[at].with_marker() }
+  }
+
+  entries
+}
+
+spec fn keeps_measurement(entry: Entry) -> Bool {
+  every end in 1..=entry.text.size {
+    if measurements.is_measurement_up_to(entry.text, end) { entry.words == entry.text }
+  }
+}
+
+fn read_unmarked(source: Str) -> List<Entry> {
+  var entries = List<Entry>(), follows_blank = true
+  for at, line in source.lines() {
+    text = trim(line)
+    if not text.is_empty() {
+      entries.push(Entry {
+        line_number: at + 1,
+        indent: indent_of(line),
+        follows_blank,
+        text,
+        words: text,
+      })
+    }
+
+    follows_blank = text.is_empty()
+  }
+
+  entries
+}
+
+fn indent_of(line: Str) -> Int {
+  spacing = line.first_bytes(line.size - trim_start(line).size)
+  unicode.display_width(spacing.replace("\t", "    "))
+}
+
+fn Entry.with_marker(self) -> Entry {
+  marker = markers.read(@text) else return self
+  rest = @text.strip_prefix(marker.text()) else return self
+  gap = Spacing.of(rest.first_bytes(rest.size - trim_start(rest).size)) else return self
+  words = rest.strip_prefix(gap) else return self
+  Entry { ..self, marker, gap, words }
+}
+
+// Returns the count of a numbered line.
+pub fn Entry.value(self) -> Int? {
+  if @marker is some(:number(number)) { number.value } else { none }
+}
+
+// Says whether the line opens with something that looks like a marker or a number, and was kept.
+pub fn Entry.has_kept_figure(self) -> Bool {
+  figure = @text.trim_start_chars(ascii_set("-+*.([ "))
+  @marker is none and measurements.starts_with_digit(figure)
+}

@@ -1,0 +1,52 @@
+fn words_of(source: Str) -> List<Text> { read(source).map(entry => entry.words) }
+
+test "markers and spacing come off, and blank lines are remembered" {
+  entries = read("1. 소개 \n\u{200B}\n\t가.\u{3000}면  100%\r\n  ①세탁")
+  expect entries.map(entry => entry.words) == ["소개", "면  100%", "세탁"]
+  expect entries.map(entry => entry.line_number) == [1, 3, 4]
+  expect entries.map(entry => entry.indent) == [0, 4, 2]
+  expect entries.map(entry => entry.follows_blank) == [true, true, false]
+}
+
+test "sizes in brackets aren't a list" {
+  expect words_of("(95) 가슴 50\n(100) 가슴 52") == ["(95) 가슴 50", "(100) 가슴 52"]
+  expect words_of("(1) 사이즈\n(95) 가슴 50\n(2) 색상") == ["사이즈", "(95) 가슴 50", "색상"]
+  expect words_of("S) 44\nM) 55\nL) 66") == ["S) 44", "M) 55", "L) 66"]
+}
+
+test "questions and answers keep their letters, though a lettered list loses them" {
+  expect words_of("Q. Warm?\nA. Yes\nQ. Thick?\nA. No")
+    == ["Q. Warm?", "A. Yes", "Q. Thick?", "A. No"]
+  expect words_of("A. Red\nB. Blue\nD. Green") == ["Red", "Blue", "Green"]
+}
+
+test "a list may skip a few numbers, or be pasted from its middle" {
+  expect words_of("1. a\n5. b\n20. c") == ["a", "b", "20. c"]
+  expect words_of("17. a\n18. b") == ["a", "b"]
+  expect words_of("자. 이제 시작합니다") == ["자. 이제 시작합니다"]
+}
+
+test "a number in two parts needs its parent, or else it's a date" {
+  expect words_of("3.1. 출고") == ["3.1. 출고"]
+  expect words_of("3. 배송\n3.1. 출고") == ["배송", "출고"]
+  expect words_of("1-1. a\n1-2. b\n2-1. c") == ["a", "b", "c"]
+}
+
+test "a measurement stays whole even where the list expects its first digit" (
+  whole: u8,
+  fraction: u8,
+) {
+  unit = each("kg", " kg", "L", " 리터", "배 빠른", "")
+  measurement = "{whole}.{fraction}{unit}"
+  expect words_of("{Int(whole) - 1}. a\n{measurement}\n{Int(whole) + 1}. b")[1] == measurement
+}
+
+test "no visible character goes missing, apart from the markers" (source: Text) {
+  kept =
+    read(source).map(entry => (entry.marker.map(marker => marker.text()) else "") + entry.words)
+  expect visible(kept.join("")) == visible(source)
+}
+
+fn visible(text: Str) -> List<Char> {
+  text.char_list().filter(it => not it.is_space() and it != '\u{200B}' and it != '\u{FEFF}')
+}

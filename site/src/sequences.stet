@@ -1,0 +1,71 @@
+// Decides which of the possible markers really are markers. "(95)" is a size and "A." is an answer,
+// unless the lines around them are counting too.
+import ./markers { Marker, Number, Style }
+
+// A list may miss this many numbers in a row and still be the same list.
+const max_skipped = 3
+
+// Takes each line's possible marker, and says which to believe.
+pub fn believe(candidates: [Marker?]) -> List<Bool> {
+  claim result.size == candidates.size
+
+  successors = next_values(candidates)
+  var count = Count {}
+  var verdicts = List<Bool>()
+  for at, candidate in candidates {
+    verdicts.push(match candidate {
+      some(:number(number)) => count.admit(number, successors[at])
+      some(:bullet(_, _)) => true
+      none => false
+    })
+  }
+
+  verdicts
+}
+
+// For each number, this finds the value of the next one that's written in the same style.
+fn next_values(candidates: [Marker?]) -> List<Int?> {
+  var values: List<Int?> = List.filled(candidates.size, none)
+  var upcoming = Map<Style, Int>()
+  for at, candidate in reverse candidates {
+    some(:number(number)) = candidate else continue
+    values[at] = upcoming.get(style_of(number))
+    upcoming[style_of(number)] = number.value
+  }
+
+  values
+}
+
+fn style_of(number: Number) -> Style { Marker.number(number).style() }
+
+// This is how far the text has counted. `paths` has the digits of each number, as [2, 1] for
+// "2-1.".
+type Count { highest: Map<Style, Int> = Map(), paths: Set<List<Int>> = Set() }
+
+fn Count.admit(edit self, number: Number, next: Int?) -> Bool {
+  if not @expects(number, next) { return false }
+  edit highest = @highest.get_or_insert(style_of(number), 0)
+  highest = max(highest, number.value)
+  if number.numerals == :digits { @paths.add(number.parents + [number.value]) }
+  true
+}
+
+fn Count.expects(self, number: Number, next: Int?) -> Bool {
+  if number.numerals.is_enclosed { return true }
+  highest = @highest.get(style_of(number)) else 0
+  is_in_reach = number.value <= highest + max_skipped + 1
+  is_continued = next == some(number.value + 1)
+
+  // "3.1." is the first of March, unless there has been an item 3.
+  if not number.parents.is_empty() {
+    is_in_a_run = number.is_hyphenated and (is_continued or highest > 0)
+    return is_in_reach and (@paths.has(number.parents) or is_in_a_run)
+  }
+
+  // A Latin letter is often an initial or a size, so it needs a neighbor in its sequence.
+  if number.numerals.is_latin() {
+    return if number.value == 1 { next is some(2..=3) } else { highest > 0 and is_in_reach }
+  }
+
+  is_in_reach or (number.numerals == :digits and is_continued)
+}
