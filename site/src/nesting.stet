@@ -43,7 +43,7 @@ pub fn infer(entries: [Entry]) -> List<Guess> {
 }
 
 fn Reader.place(edit self, at: Size) -> Guess {
-  if @clues[at].style == :plain { return @place_text(at) }
+  if @clues[at].style == :plain { return @place_text() }
   match @choose(at) {
     :join(level) => @join(level, at)
     :start(level) => @start(min(level, max_depth), at)
@@ -51,7 +51,7 @@ fn Reader.place(edit self, at: Size) -> Guess {
 }
 
 // A line with no marker belongs to the item above it.
-fn Reader.place_text(self, at: Size) -> Guess {
+fn Reader.place_text(self) -> Guess {
   above = @open.last() else return Guess { style: :plain, depth: 0, list: 0, reason: :top }
   depth = min(@open.size, max_depth)
   Guess { style: :plain, depth, list: above.last + 1, reason: :text_under(above.last) }

@@ -1,0 +1,71 @@
+// An outline's shape is a flat list of lines, each with a depth. A line's section is the line and
+// the deeper ones that come straight after it.
+import json { Json }
+import ./nesting { Depth, max_depth }
+
+// A line has no words of its own, so no change to one can alter the description. `id` is the
+// position of its entry. `base` is the depth that it has if nothing above it has been corrected.
+pub data Line {
+  key id: Size,
+  depth: Depth,
+  base: Depth,
+  is_pinned: Bool = false,
+  is_folded: Bool = false,
+  is_essential: Bool = false,
+  keeps_marker: Bool = false,
+}
+
+pub Line is Json
+
+// Returns the position just after the section that starts at `at`.
+pub fn section_end(lines: [Line], at: Size) -> Size {
+  require at < lines.size
+  claim at < result <= lines.size
+  claim every inside in at + 1..result { lines[inside].depth > lines[at].depth }
+  claim result == lines.size or lines[result].depth <= lines[at].depth
+
+  at
+    + 1
+    + (lines[at + 1..].find_where(line => line.depth <= lines[at].depth) else lines.size - at - 1)
+}
+
+pub fn parent(lines: [Line], at: Size) -> Size? {
+  lines[..at].find_last_where(line => line.depth < lines[at].depth)
+}
+
+pub fn has_children(lines: [Line], at: Size) -> Bool {
+  at + 1 < lines.size and lines[at + 1].depth > lines[at].depth
+}
+
+// Finds each line that has nothing on the level just above it. That happens to a pinned line when
+// its parent moves out.
+pub fn find_stranded(lines: [Line]) -> List<Bool> {
+  var is_open = [false; max_depth + 1], stranded = List<Bool>()
+  for line in lines {
+    stranded.push(line.depth > 0 and not is_open[line.depth - 1])
+    is_open[line.depth..].fill(false)
+    is_open[line.depth] = true
+  }
+
+  stranded
+}
+
+// Works out the depth of every line that isn't pinned. Such a line follows its parent, and is never
+// more than one level below the line before it. The answer doesn't depend on the order in which the
+// corrections were made.
+pub fn settle(edit lines: List<Line>) {
+  claim lines.size == old lines.size
+  claim every at, line in old lines { lines[at] == Line { ..line, depth: lines[at].depth } }
+  claim every at, line in old lines {
+    if line.is_pinned { lines[at] == line }
+  }
+
+  var depth_for_base: [Depth; max_depth + 1] = [0; max_depth + 1]
+  for edit line in lines {
+    if not line.is_pinned { line.depth = depth_for_base[line.base] }
+    below: Depth = min(line.depth + 1, max_depth)
+    for base, edit depth in depth_for_base {
+      depth = if base > line.base { below } else { min(depth, below) }
+    }
+  }
+}

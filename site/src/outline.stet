@@ -1,0 +1,102 @@
+// A description, and what the editor has decided about it. Every change goes through this file.
+import ./entries { Entry }
+import ./lines { Line }
+import ./markers { Style }
+import ./nesting { Depth, Guess, max_depth }
+
+// What was read from the seller's text. No correction changes it, so Undo's copies share one.
+pub type Reading {
+  pub readonly source: Text,
+  pub readonly entries: List<Entry>,
+  pub readonly guesses: List<Guess>,
+}
+  claim @entries == entries.read(@source)
+  claim @guesses.size == @entries.size
+
+pub type Outline { pub readonly reading: Frozen<Reading>, pub readonly lines: List<Line> }
+  // Each of the seller's lines is there exactly once, whatever has been done to the outline.
+  claim is_permutation(@lines.map(line => line.id), range_list(0, @reading.entries.size))
+
+pub fn read(source: Str) -> Outline {
+  claim result.reading.source == source
+
+  found = entries.read(source)
+  guesses = nesting.infer(found)
+  Outline {
+    lines: List.filled_by(found.size, id => Line {
+      id,
+      depth: guesses[id].depth,
+      base: guesses[id].depth,
+    }),
+    reading: Frozen.of(Reading { source, entries: found, guesses }),
+  }
+}
+
+pub fn Outline.entry(self, line: Line) -> read Entry { @reading.entries[line.id] }
+
+pub fn Outline.guess(self, line: Line) -> read Guess { @reading.guesses[line.id] }
+
+pub fn Outline.position_of(self, id: Int) -> Size? { @lines.find_where(line => line.id == id) }
+
+pub fn Outline.words(self, line: Line) -> Str {
+  if line.keeps_marker { @entry(line).text } else { @entry(line).words }
+}
+
+pub fn Outline.style(self, line: Line) -> Style {
+  if line.keeps_marker { :plain } else { @guess(line).style }
+}
+
+// A line can go no deeper than just under the line above it.
+pub fn Outline.can_indent(self, at: Size) -> Bool {
+  at > 0 and @lines[at].depth <= @lines[at - 1].depth and @lines[at].depth < max_depth
+}
+
+// Sets one line's depth by hand. The unpinned lines under it come along.
+pub fn Outline.set_depth(edit self, at: Size, depth: Depth) {
+  require at < @lines.size
+  claim @lines[at] == Line { ..old @lines[at], depth, is_pinned: true }
+  claim every other, line in old @lines {
+    if other != at and line.is_pinned { @lines[other] == line }
+  }
+
+  @lines[at] = Line { ..@lines[at], depth, is_pinned: true }
+  lines.settle(edit @lines)
+}
+
+// Lets one line's depth be worked out again.
+pub fn Outline.unpin(edit self, at: Size) {
+  require at < @lines.size
+  claim not @lines[at].is_pinned
+  claim every other, line in old @lines {
+    if other != at and line.is_pinned { @lines[other] == line }
+  }
+
+  @lines[at].is_pinned = false
+  lines.settle(edit @lines)
+}
+
+// Gives a correction to other lines too. Any that was already set by hand stays as it is.
+pub fn Outline.spread_depth(edit self, ids: Set<Size>, depth: Depth) {
+  claim every at, line in old @lines {
+    if line.is_pinned { @lines[at] == line }
+  }
+
+  claim every at, line in old @lines {
+    if ids.has(line.id) and not line.is_pinned {
+      @lines[at] == Line { ..line, depth, is_pinned: true }
+    }
+  }
+
+  for edit line in @lines {
+    if ids.has(line.id) and not line.is_pinned { line = Line { ..line, depth, is_pinned: true } }
+  }
+
+  lines.settle(edit @lines)
+}
+
+// The editor has the last word on whether a line's marker is really part of its text.
+pub fn Outline.set_keeps_marker(edit self, at: Size, keeps_marker: Bool) {
+  claim @lines == (old @lines).with_item_at(at, Line { ..old @lines[at], keeps_marker })
+
+  @lines[at].keeps_marker = keeps_marker
+}
