@@ -69,3 +69,15 @@ pub fn settle(edit lines: List<Line>) {
     }
   }
 }
+
+// Returns the position of each line's parent.
+pub fn find_parents(lines: [Line]) -> List<Size?> {
+  var parents = List<Size?>(), open = List<Size>()
+  for at, line in lines {
+    open.retain(above => lines[above].depth < line.depth)
+    parents.push(open.last().map(above => above))
+    open.push(at)
+  }
+
+  parents
+}

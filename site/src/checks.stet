@@ -1,0 +1,93 @@
+// Finds what an editor should look at before renumbering hides it, such as a skipped number.
+import ./lines
+import ./markers { Number, Style }
+import ./outline { Outline }
+
+// Where a skipped number may have got to. `tail` is the end of a line, from that number on.
+pub type Whereabouts = unknown | at_another_depth(id: Size) | inside(id: Size, tail: Text)
+
+pub type Problem =
+  | skipped(numbers: Text, Whereabouts)
+  | repeated(number: Text)
+  | goes_back(from: Text, to: Text)
+  | stranded
+
+pub data Finding { id: Size, problem: Problem }
+
+data Counted { id: Size, parent: Size?, number: Number }
+
+// The findings are in the order of the outline.
+pub fn find(current: Outline) -> List<Finding> {
+  breaks = find_breaks(current)
+  stranded = lines.find_stranded(current.lines)
+  var findings = List<Finding>()
+  for at, line in current.lines {
+    if breaks.get(line.id) is some(problem) { findings.push(Finding { id: line.id, problem }) }
+    if stranded[at] { findings.push(Finding { id: line.id, problem: :stranded }) }
+  }
+
+  findings
+}
+
+// Counts are followed in the seller's order, so that moving a section doesn't look like a skip.
+fn find_breaks(current: Outline) -> Map<Size, Problem> {
+  parents = lines.find_parents(current.lines)
+  var latest = Map<(Int, Style), Counted>(), breaks = Map<Size, Problem>()
+  for at in List.filled_by(current.lines.size, at => at).sorted_by(at => current.lines[at].id) {
+    line = current.lines[at]
+    some(:number(number)) = current.entry(line).marker else continue
+    if line.keeps_marker { continue }
+    counted = Counted { id: line.id, parent: parents[at], number }
+    kind = (Int(line.depth), current.style(line))
+    if compare(current, latest.get(kind), counted) is some(problem) { breaks[line.id] = problem }
+    latest[kind] = counted
+  }
+
+  breaks
+}
+
+// Under a new parent, a count may either start over or carry on.
+fn compare(current: Outline, previous: read Counted?, next: Counted) -> Problem? {
+  value = next.number.value
+  before = previous else return skip(current, 0, 1, next)
+  last = before.number.value
+  if value == last + 1 { return none }
+  is_same_list = before.parent == next.parent and before.number.parents == next.number.parents
+  if not is_same_list { return skip(current, before.id, 1, next) }
+  if value == last { return :repeated(next.number.text()) }
+  if value < last { return :goes_back(before.number.text(), next.number.text()) }
+  skip(current, before.id, last + 1, next)
+}
+
+// Describes the numbers from `expected` up to `next`, which should have come after `since`.
+fn skip(current: Outline, since: Size, expected: Int, next: Counted) -> Problem? {
+  if next.number.value == expected { return none }
+  first = Number { ..next.number, value: expected }.text()
+  last = Number { ..next.number, value: next.number.value - 1 }.text()
+  numbers = if first == last { first } else { "{first} to {last}" }
+  :skipped(numbers, look_for(current, [first, last], since, next.id))
+}
+
+fn look_for(current: Outline, missing: [Text], since: Size, until: Size) -> Whereabouts {
+  for id in reverse since..until {
+    entry = current.reading.entries[id]
+    for marker in missing {
+      if tail_from(entry.words, marker) is some(tail) { return :inside(id, tail) }
+      is_it = entry.marker.map(own => own.text()) == some(marker)
+      if is_it and id > since and is_marked(current, id) { return :at_another_depth(id) }
+    }
+  }
+
+  :unknown
+}
+
+fn is_marked(current: Outline, id: Size) -> Bool {
+  current.lines.any(line => line.id == id and not line.keeps_marker)
+}
+
+// Pasting often joins two items into one line. The "3." of "3.5kg" isn't the second of them.
+fn tail_from(words: Str, marker: Str) -> Text? {
+  (_, some(rest)) = words.cut_text(" {marker}") else return none
+  tail = "{marker}{rest}"
+  if markers.read(tail) is none { none } else { tail }
+}
