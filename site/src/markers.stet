@@ -140,7 +140,7 @@ fn belongs_to_the_text(marker: Marker, rest: Str) -> Bool {
     }
     :number(number) => {
       is_dotted_digit = number.numerals == :digits and number.frame == :dot
-      measurements.starts_with_unit(rest)
+      (number.numerals is :digits | :keycaps and measurements.starts_with_unit(rest))
         or (is_dotted_digit and is_touching and measurements.starts_with_digit(words))
         or (is_dotted_digit and measurements.starts_with_day(words))
         or (number.numerals.is_latin() and number.frame == :dot and is_touching)

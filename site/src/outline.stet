@@ -1,5 +1,6 @@
 // A description, and what the editor has decided about it. Every change goes through this file.
 import ./entries { Entry }
+import ./folding
 import ./lines { Line }
 import ./markers { Style }
 import ./nesting { Depth, Guess, max_depth }
@@ -99,4 +100,26 @@ pub fn Outline.set_keeps_marker(edit self, at: Size, keeps_marker: Bool) {
   claim @lines == (old @lines).with_item_at(at, Line { ..old @lines[at], keeps_marker })
 
   @lines[at].keeps_marker = keeps_marker
+}
+
+pub fn Outline.set_folded(edit self, at: Size, is_folded: Bool) {
+  claim @lines == (old @lines).with_item_at(at, Line { ..old @lines[at], is_folded })
+
+  @lines[at].is_folded = is_folded
+}
+
+pub fn Outline.set_essential(edit self, at: Size, is_essential: Bool) {
+  claim @lines == (old @lines).with_item_at(at, Line { ..old @lines[at], is_essential })
+
+  @lines[at].is_essential = is_essential
+}
+
+// Folds every section at one depth and opens the others. With none, it opens them all.
+pub fn Outline.fold_at(edit self, depth: Depth?) {
+  claim every at, line in old @lines {
+    @lines[at] == Line { ..line, is_folded: @lines[at].is_folded }
+  }
+
+  foldable = folding.find_foldable(@lines)
+  for at, edit line in @lines { line.is_folded = foldable[at] and depth == some(line.depth) }
 }

@@ -1,0 +1,92 @@
+// Decides what a fold hides. An essential section shows through every fold above it, along with the
+// headings that lead to it. That's worked out afresh from the lines, so no edit can get round it.
+import ./lines { Line, section_end }
+
+// Says whether `at` is `head`, or one of the lines under it.
+pub spec fn is_in_section(lines: [Line], head: Int, at: Int) -> Bool {
+  0 <= head <= at < lines.size
+    and (every between in head + 1..=at { lines[between].depth > lines[head].depth })
+}
+
+// Says for each line whether a shopper sees it without opening anything.
+pub fn find_shown(lines: [Line]) -> List<Bool> {
+  claim result.size == lines.size
+
+  // All of an essential section is shown, and so is each heading above it.
+  claim every head in 0..lines.size {
+    every at in 0..lines.size {
+      if is_in_section(lines, head, at) and lines[head].is_essential { result[at] }
+    }
+  }
+
+  claim every head in 0..lines.size {
+    every at in 0..lines.size {
+      if is_in_section(lines, head, at) and lines[at].is_essential { result[head] }
+    }
+  }
+
+  // Nothing is hidden unless it's under a folded line.
+  claim every at in 0..lines.size {
+    result[at] or (any head in 0..at { lines[head].is_folded and is_in_section(lines, head, at) })
+  }
+
+  is_under_fold = find_under(lines, line => line.is_folded)
+  is_under_essential = find_under(lines, line => line.is_essential)
+  List.filled_by(lines.size, at => {
+    not is_under_fold[at] or is_under_essential[at] or holds_essential(lines, at)
+  })
+}
+
+pub fn holds_essential(lines: [Line], at: Size) -> Bool {
+  require at < lines.size
+  claim result == (any inside in at..lines.size {
+    is_in_section(lines, at, inside) and lines[inside].is_essential
+  })
+
+  lines[at..section_end(lines, at)].any(line => line.is_essential)
+}
+
+// Says for each line whether it's somewhere under one that passes the test.
+pub fn find_under(lines: [Line], is_head: pure fn(Line) -> Bool) -> List<Bool> {
+  claim result.size == lines.size
+  claim every at in 0..lines.size {
+    result[at] == (any head in 0..at { is_head(lines[head]) and is_in_section(lines, head, at) })
+  }
+
+  var under = List<Bool>(), until = 0
+  for at, line in lines {
+    invariant under.size == at
+    invariant every done in 0..at {
+      under[done]
+        == (any head in 0..done { is_head(lines[head]) and is_in_section(lines, head, done) })
+    }
+
+    invariant every head in 0..at {
+      if is_head(lines[head]) { section_end(lines, head) <= until }
+    }
+
+    invariant until == 0
+      or (any head in 0..at { is_head(lines[head]) and section_end(lines, head) == until })
+
+    under.push(at < until)
+    if is_head(line) { until = max(until, section_end(lines, at)) }
+  }
+
+  under
+}
+
+// A line can be folded if it has children, and isn't part of an essential section.
+pub fn find_foldable(lines: [Line]) -> List<Bool> {
+  claim result.size == lines.size
+
+  is_under_essential = find_under(lines, line => line.is_essential)
+  List.filled_by(lines.size, at => {
+    section_end(lines, at) > at + 1 and not lines[at].is_essential and not is_under_essential[at]
+  })
+}
+
+// Counts the hidden lines that come straight after `at`.
+pub fn count_tucked(shown: [Bool], at: Size) -> Size {
+  rest = shown[at + 1..]
+  rest.find(true) else rest.size
+}
