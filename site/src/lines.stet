@@ -81,3 +81,44 @@ pub fn find_parents(lines: [Line]) -> List<Size?> {
 
   parents
 }
+
+// Siblings are at the same depth, with nothing shallower between them.
+pub fn are_siblings(lines: [Line], one: Size, other: Size) -> Bool {
+  require one < lines.size and other < lines.size
+
+  depth = lines[one].depth
+  lines[other].depth == depth
+    and lines[min(one, other)..max(one, other)].all(line => line.depth >= depth)
+}
+
+pub fn previous_sibling(lines: [Line], at: Size) -> Size? {
+  found = try lines[..at].find_last_where(line => line.depth <= lines[at].depth)
+  if lines[found].depth == lines[at].depth { found } else { none }
+}
+
+pub fn next_sibling(lines: [Line], at: Size) -> Size? {
+  found = section_end(lines, at)
+  if lines.get(found)?.depth == some(lines[at].depth) { found } else { none }
+}
+
+// Swaps the lines from `start` to `middle` with those from `middle` to `end`.
+pub fn swap_runs(lines: [Line], start: Size, middle: Size, end: Size) -> List<Line> {
+  require start <= middle <= end <= lines.size
+  claim is_permutation(result, lines)
+
+  lines[..start] + lines[middle..end] + lines[start..middle] + lines[end..]
+}
+
+// After a move, a section may no longer be below the correction that gave it its depth. If so, the
+// present depths become the base, so that the next correction doesn't shift it.
+pub fn hold_depths(edit lines: List<Line>) {
+  claim lines.map(without_base) == (old lines).map(without_base)
+  claim lines.map(line => line.id) == (old lines).map(line => line.id)
+
+  var trial = copy lines
+  settle(edit trial)
+  if trial == lines { return }
+  for edit line in lines { line.base = line.depth }
+}
+
+pub spec fn without_base(line: Line) -> Line { Line { ..line, base: 0 } }

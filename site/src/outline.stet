@@ -123,3 +123,29 @@ pub fn Outline.fold_at(edit self, depth: Depth?) {
   foldable = folding.find_foldable(@lines)
   for at, edit line in @lines { line.is_folded = foldable[at] and depth == some(line.depth) }
 }
+
+// Moves the section at `from` to the place of its sibling at `to`, with everything under it.
+pub fn Outline.move_section(edit self, from: Size, to: Size) {
+  require from < @lines.size and to < @lines.size
+
+  // Every line keeps its depth, its pin and its marks.
+  claim is_permutation(@lines.map(lines.without_base), (old @lines).map(lines.without_base))
+
+  if from == to or not lines.are_siblings(@lines, from, to) { return }
+  end = lines.section_end(@lines, from)
+  var moved = if to < from {
+    lines.swap_runs(@lines, to, from, end)
+  } else {
+    lines.swap_runs(@lines, from, end, lines.section_end(@lines, to))
+  }
+
+  proof permutation_map(moved, @lines, line => line.id)
+  proof permutation_map(moved, @lines, lines.without_base)
+  lines.hold_depths(edit moved)
+  proof permutation_transitive(
+    moved.map(line => line.id),
+    @lines.map(line => line.id),
+    range_list(0, @reading.entries.size),
+  )
+  @lines = moved
+}

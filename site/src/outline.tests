@@ -1,3 +1,4 @@
+import ./checks
 import ./helpers { depths, outline_of, words }
 
 test "a corrected line takes its children along" {
@@ -35,4 +36,47 @@ test "a marker can be kept as text" {
   var shape = outline_of("1. a|2. b")
   shape.set_keeps_marker(1, true)
   expect words(shape) == "a 2. b"
+}
+
+test "a section moves with everything under it, and that skips no number" {
+  var shape = outline_of("1. a|① b|2. c|3. d|① e|② f")
+  shape.move_section(3, 0)
+  expect words(shape) == "d e f a b c" and depths(shape) == "011010"
+  shape.move_section(0, 5)
+  expect words(shape) == "a b c d e f"
+  shape.move_section(4, 5)
+  expect words(shape) == "a b c d f e"
+  expect checks.find(shape) == []
+}
+
+test "a section can't move to another parent or another depth" {
+  var shape = outline_of("1. a|① b|2. c|① d")
+  shape.move_section(1, 3)
+  shape.move_section(1, 0)
+  expect words(shape) == "a b c d"
+  expect lines.next_sibling(shape.lines, 1) is none
+  expect lines.previous_sibling(shape.lines, 3) is none
+  expect lines.previous_sibling(shape.lines, 2) == some(0)
+}
+
+type Position = Int where 0 <= it < 9
+type Edit = indent(Position) | outdent(Position) | unpin(Position) | move(Position, Position)
+
+test "after any edits, working the depths out again changes none of them" (edits: List<Edit>) {
+  var shape = outline_of("1. a|가. b|① c|② d|나. e|- f|2. g|가. h|text")
+  for change in edits {
+    match change {
+      :indent(at) => if shape.can_indent(at) { shape.set_depth(at, shape.lines[at].depth + 1) }
+      :outdent(at) => shape.set_depth(at, max(shape.lines[at].depth - 1, 0))
+      :unpin(at) => shape.unpin(at)
+      :move(from, to) => shape.move_section(from, to)
+    }
+
+    var again = copy shape.lines
+    lines.settle(edit again)
+    expect again == shape.lines
+    for at, is_stranded in lines.find_stranded(again) {
+      expect again[at].is_pinned or not is_stranded
+    }
+  }
 }
