@@ -1,0 +1,102 @@
+// Lays an outline out on a phone, in rows of 16-pixel text that are 24 pixels apart. The preview
+// draws these very rows, so its picture and the counts of screens can't disagree.
+import json { Json }
+import ./folding
+import ./numbering { Scheme }
+import ./outline { Outline }
+import ./wrapping { em }
+
+const font_pixels = 16
+const margin = em
+const indent_per_level = 750
+const gap_after_label = 400
+
+// This is kept free beside a line that has others tucked under it, for the button that opens them.
+const button_room = 3200
+
+// However deep a line is, this much is left for its words.
+const min_room = 6 * em
+
+// `rows` is how many fit between the browser's bars.
+pub table Phone | title: Str | pixels: Int | rows: Int {
+  small         | "Small"    | 320         | 20
+  standard      | "Standard" | 360         | 26
+  large         | "Large"    | 412         | 30
+}
+
+pub Phone is Json
+
+// Only a line's first row has its label, and says how many lines are tucked under it. `start` is
+// where the label begins, and `indent` is where the words do. A blank row has no `id`.
+pub data Row {
+  id: Size? = none,
+  label: Text = "",
+  words: Text = "",
+  start: Int = 0,
+  indent: Int = 0,
+  is_heading: Bool = false,
+  is_essential: Bool = false,
+  tucked: Size = 0,
+}
+
+// `first_rows` has the index of each shown line's first row, by the line's id.
+pub data Layout { phone: Phone, rows: List<Row>, first_rows: Map<Size, Size> }
+
+pub fn lay_out(current: Outline, scheme: Scheme, phone: Phone) -> Layout {
+  labels = numbering.labels(current, scheme)
+  shown = folding.find_shown(current.lines)
+  is_under_essential = folding.find_under(current.lines, line => line.is_essential)
+  var layout = Layout { phone, rows: [], first_rows: Map() }
+  for at, line in current.lines {
+    if not shown[at] { continue }
+    start = line.depth * indent_per_level
+    layout.add(current.words(line), Row {
+      id: line.id,
+      label: labels[at],
+      start,
+      indent: start
+        + if labels[at].is_empty() { 0 } else { wrapping.width(labels[at]) + gap_after_label },
+      is_heading: line.depth == 0 and not labels[at].is_empty(),
+      is_essential: line.is_essential or is_under_essential[at],
+      tucked: folding.count_tucked(shown, at),
+    })
+  }
+
+  layout
+}
+
+fn Layout.add(edit self, words: Str, first: Row) {
+  if first.is_heading and not @rows.is_empty() { @rows.push(Row {}) }
+  if first.id is some(id) { @first_rows[id] = @rows.size }
+  for index, piece in wrapping.wrap(words, @phone.room_in(first)) {
+    @rows.push(
+      if index == 0 {
+        Row { ..first, words: piece }
+      } else {
+        Row { ..first, words: piece, label: "", tucked: 0 }
+      }
+    )
+  }
+}
+
+// Bold letters are about a tenth wider.
+fn Phone.room_in(self, row: Row) -> Int {
+  button = if row.tucked > 0 { button_room } else { 0 }
+  room = max(@text_width() - row.indent - button, min_room)
+  if row.is_heading { room * 10 / 11 } else { room }
+}
+
+pub fn Phone.text_width(self) -> Int { @pixels * em / font_pixels - 2 * margin }
+
+pub fn Layout.screen_count(self) -> Int { @rows.size.ceil_div(@phone.rows) }
+
+// Screens are counted from 0.
+pub fn Layout.screen(self, index: Int) -> [Row] {
+  @rows[min(index * @phone.rows, @rows.size)..min((index + 1) * @phone.rows, @rows.size)]
+}
+
+// Writes a number of rows as screens, such as "2.5". It rounds down, so "1.0" is past the first.
+pub fn Phone.in_screens(self, row_count: Size) -> Text {
+  tenths = row_count * 10 / @rows
+  "{tenths / 10}.{tenths % 10}"
+}

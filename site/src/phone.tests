@@ -1,0 +1,26 @@
+import ./helpers { outline_of }
+
+test "a line takes as many rows as its words need, and a section has a blank row before it" {
+  // A standard phone has 20.5 ems for text, so 20 Korean letters fit in a row.
+  layout = lay_out(outline_of("{"가".repeat(41)}|1. a|- b|2. c"), :simple, :standard)
+  expect layout.rows.map(row => row.words.char_count()) == [20, 20, 1, 0, 1, 1, 0, 1]
+  expect layout.first_rows.values() == [0, 4, 5, 7]
+}
+
+test "folding brings a later fact forward, and an essential line keeps its row" {
+  var shape = outline_of("1. a" + "|- b".repeat(50) + "|2. c|- d|- e")
+  shape.set_essential(53, true)
+  expect lay_out(shape, :simple, :standard).first_rows.get(53) == some(54)
+  shape.fold_at(0)
+  layout = lay_out(shape, :simple, :standard)
+  expect layout.first_rows.get(53) == some(3)
+  expect layout.rows.map(row => Int(row.tucked)) == [50, 0, 1, 0]
+}
+
+test "rows are counted in screens" {
+  expect [0, 13, 25, 26, 65].map(rows => Phone.standard.in_screens(rows))
+    == ["0.0", "0.5", "0.9", "1.0", "2.5"]
+  layout = lay_out(outline_of("a|".repeat(41)), :simple, :small)
+  expect layout.screen_count() == 3
+  expect [0, 2, 3].map(index => Int(layout.screen(index).size)) == [20, 1, 0]
+}
