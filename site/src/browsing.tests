@@ -1,0 +1,24 @@
+// Steps and readings that the page tests share.
+import test_tabs { BrowserTab, css, open_tab }
+
+// Pastes lines that have a bar between them.
+pub fn open_listing(lines: Str) -> BrowserTab {
+  tab = open_tab("/")
+  tab.type("The seller's description", lines.replace("|", "\n"))
+  tab.click("Find the outline")
+  tab
+}
+
+pub fn drawn_words(tab: BrowserTab) -> Text { tab.texts(css(".tree .words")).join(" ") }
+
+// Returns a digit for each drawn line's level, in the order of their ids.
+pub fn drawn_levels(tab: BrowserTab) -> Text {
+  var levels = ""
+  for id in 0..20 {
+    if tab.count(css("#line-{id}")) == 1 {
+      levels.add(tab.attribute(css("#line-{id}"), "aria-level") else "?")
+    }
+  }
+
+  levels
+}

@@ -1,0 +1,7 @@
+.tree { flex: 1; min-height: 0; overflow: auto; padding-block: 8px; outline: none }
+
+.line { padding-right: 8px; cursor: default }
+.line:hover { background: color-mix(in srgb, var(--desk) 60%, transparent) }
+.line[aria-selected="true"] { background: var(--chosen-wash); box-shadow: inset 3px 0 var(--primary) }
+
+.line-number { flex: none; width: 36px; padding-block: 5px; color: var(--muted-foreground); font-size: 11px; text-align: right }

@@ -1,0 +1,44 @@
+// The outline, a row for each line.
+import widgets/list_keys
+import ./desk
+import ./line_text { Guides, LineText }
+import ./lines { Line }
+
+pub view Tree() {
+  <div
+    id="tree"
+    class="tree"
+    role="tree"
+    aria-label="Outline"
+    tabindex="0"
+    aria-activedescendant={row_id(desk.selected_id)}
+    on.keydown={press(event)}
+  >
+    for line in desk.current.lines row_height 32 { <TreeRow line={line}/> }
+  </div>
+}
+
+fn row_id(line_id: Int?) -> HtmlName? { "line-{try line_id}" }
+
+fn press(key: KeyEvent) {
+  move = list_keys.move_for(key.key, :column) else return
+  key.prevent_default()
+  count = desk.current.lines.size
+  at = list_keys.item_after(move, desk.selected, count, :stop, at => desk.shown[at]) else return
+  desk.go_to(desk.current.lines[at].id)
+}
+
+view TreeRow(line: Line) {
+  <div
+    id={row_id(line.id)}
+    class="line"
+    role="treeitem"
+    aria-level={line.depth + 1}
+    aria-selected={desk.selected_id == some(line.id)}
+    on.pointerdown={desk.select(line.id)}
+  >
+    <span class="line-number">"{desk.current.entry(line).line_number}"</span>
+    <Guides depth={line.depth}/>
+    <LineText of={desk.current} line={line}/>
+  </div>
+}
