@@ -1,22 +1,65 @@
 // A page that recovers the outline of a pasted product description, and folds it to suit a phone.
 import icons { Icon }
+import widgets/shortcuts
 import widgets/tooltips
 import ./desk
+import ./dock { Dock }
 import ./start { Start }
 import ./tree { Tree }
 
+type Travel = undo | redo
+
+const page_keys: List<shortcuts.Command<Travel>> = [
+  shortcuts.Command { id: Travel.undo, label: "Undo", keys: "mod+z" },
+  shortcuts.Command { id: Travel.redo, label: "Redo", keys: "mod+shift+z" },
+  shortcuts.Command { id: Travel.redo, label: "Redo", keys: "mod+y" },
+]
+
 view Page() {
-  <div class="app">
+  var listener = shortcuts.Listener()
+
+  fn press(key: KeyEvent) {
+    travel = @listener.press(key, page_keys) else return
+    match travel {
+      :undo => desk.undo()
+      :redo => desk.redo()
+    }
+  }
+
+  <div class="app" on.keydown={press(event)}>
     <header class="bar">
       <span class="logo"><Icon name={icons.list_tree}/>"Listing Outline"</span>
+      <UndoButtons/>
     </header>
     if desk.current.lines.is_empty() { <Start/> } else { <Workspace/> }
     <tooltips.Tooltips/>
   </div>
 }
 
+view UndoButtons() {
+  if not desk.can_undo and not desk.can_redo { return }
+  <button
+    class="ghost icon"
+    aria-label="Undo"
+    data-tip="Undo"
+    disabled={not desk.can_undo}
+    on.click={desk.undo()}
+  >
+    <Icon name={icons.undo_2}/>
+  </button>
+  <button
+    class="ghost icon"
+    aria-label="Redo"
+    data-tip="Redo"
+    disabled={not desk.can_redo}
+    on.click={desk.redo()}
+  >
+    <Icon name={icons.redo_2}/>
+  </button>
+}
+
 view Workspace() {
   <main class="workspace">
-    <section class="work"><Tree/></section>
+    <section class="work"><Tree/><Dock/></section>
   </main>
 }

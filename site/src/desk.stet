@@ -1,20 +1,54 @@
 // The description that's being worked on. Views read it here, and change it through these
 // functions.
+import extra/undo
+import ./commands { Command }
 import ./folding
+import ./nesting { Depth }
 import ./outline { Outline }
+import ./peers
+
+const max_undo_steps = 200
 
 pub var current: Outline = outline.read("")
+var history = undo.History<Outline>.new(max_steps: max_undo_steps)
 
 // This is a line's id, which stays the same when the line moves.
 pub var selected_id: Int? = none
 
+// This is the line and the depth of the last offer that the editor turned down.
+var declined: (Int?, Depth)? = none
+
 pub live selected: Size? = if @selected_id is some(id) { @current.position_of(id) } else { none }
 pub live shown = folding.find_shown(@current.lines)
+pub live offer: peers.Offer? = find_offer()
+pub live can_undo = @history.can_undo()
+pub live can_redo = @history.can_redo()
+
+fn find_offer() -> peers.Offer? {
+  found = try peers.offer_for(@current, try @selected)
+  if @declined == some((@selected_id, found.depth)) { none } else { found }
+}
+
+// Makes one step that Undo can take back.
+pub fn change(make_change: pure fn(edit Outline)) { @history.change(edit @current, make_change) }
 
 pub fn open(source: Str) {
-  @current = outline.read(source)
-  @selected_id = none
+  change(it => it = outline.read(source))
+  forget_selection()
 }
+
+pub fn undo() { travel(is_back: true) }
+
+pub fn redo() { travel(is_back: false) }
+
+fn travel(is_back: Bool) {
+  source = copy @current.reading.source
+  if is_back { @history.undo(edit @current) } else { @history.redo(edit @current) }
+  if @current.reading.source != source { forget_selection() }
+}
+
+// An id means nothing once the text is another one.
+fn forget_selection() { (@selected_id, @declined) = (none, none) }
 
 pub fn select(id: Int) { @selected_id = id }
 
@@ -22,4 +56,19 @@ pub fn select(id: Int) { @selected_id = id }
 pub fn go_to(id: Int) {
   select(id)
   Window.reveal_row("tree", "{id}")
+}
+
+pub fn accept_offer(is_everywhere: Bool) {
+  accepted = copy @offer else return
+  ids = if is_everywhere { accepted.everywhere } else { accepted.in_same_list }
+  change(it => it.spread_depth(ids, accepted.depth))
+}
+
+pub fn decline_offer() { @declined = (@selected_id, @offer?.depth else return) }
+
+// Runs a command on a line, and selects that line.
+pub fn run(command: Command, id: Int) {
+  at = @current.position_of(id) else return
+  change(it => command.apply(edit it, at))
+  go_to(id)
 }

@@ -5,3 +5,6 @@
 .line[aria-selected="true"] { background: var(--chosen-wash); box-shadow: inset 3px 0 var(--primary) }
 
 .line-number { flex: none; width: 36px; padding-block: 5px; color: var(--muted-foreground); font-size: 11px; text-align: right }
+
+.peer { outline: 1.5px dashed var(--primary); outline-offset: -3px; border-radius: 8px }
+.pin { flex: none; margin-left: auto; padding-top: 8px; color: var(--primary-text); line-height: 0 }

@@ -1,5 +1,8 @@
 // The outline, a row for each line.
+import icons { Icon }
 import widgets/list_keys
+import widgets/shortcuts
+import ./commands { Command }
 import ./desk
 import ./line_text { Guides, LineText }
 import ./lines { Line }
@@ -21,8 +24,21 @@ pub view Tree() {
 fn row_id(line_id: Int?) -> HtmlName? { "line-{try line_id}" }
 
 fn press(key: KeyEvent) {
-  move = list_keys.move_for(key.key, :column) else return
+  keys = shortcuts.keys_of(key) else return
+  if Command.all.first_where(it => it.keys == keys) is some(command) {
+    desk.run(command, desk.selected_id else return)
+  } else if keys == "enter" {
+    desk.accept_offer(true)
+  } else if keys == "escape" {
+    desk.decline_offer()
+  } else {
+    step(list_keys.move_for(key.key, :column) else return)
+  }
+
   key.prevent_default()
+}
+
+fn step(move: list_keys.Move) {
   count = desk.current.lines.size
   at = list_keys.item_after(move, desk.selected, count, :stop, at => desk.shown[at]) else return
   desk.go_to(desk.current.lines[at].id)
@@ -32,6 +48,7 @@ view TreeRow(line: Line) {
   <div
     id={row_id(line.id)}
     class="line"
+    class.peer={desk.offer is some(offer) and offer.everywhere.has(line.id)}
     role="treeitem"
     aria-level={line.depth + 1}
     aria-selected={desk.selected_id == some(line.id)}
@@ -40,5 +57,8 @@ view TreeRow(line: Line) {
     <span class="line-number">"{desk.current.entry(line).line_number}"</span>
     <Guides depth={line.depth}/>
     <LineText of={desk.current} line={line}/>
+    if line.is_pinned {
+      <span class="pin" role="img" aria-label="Set by hand"><Icon name={icons.pin}/></span>
+    }
   </div>
 }

@@ -1,0 +1,38 @@
+// What can be done to the selected line. The buttons and the keys both go by this table.
+import ./outline { Outline }
+
+pub table Command | label: Str    | keys: Str | keys_shown: Str | tip: Str {
+  outdent         | "Outdent"     | "left"    | "←"             | "One level out"
+  indent          | "Indent"      | "right"   | "→"             | "One level in"
+  pin             | "Fix depth"   | "p"       | "P"             | "Hold this depth, or let it go"
+  keep_marker     | "Keep marker" | "k"       | "K"             | "This marker is part of the text"
+}
+
+pub fn Command.is_possible(self, current: Outline, at: Size) -> Bool {
+  match self {
+    :outdent => current.lines[at].depth > 0
+    :indent => current.can_indent(at)
+    :pin => true
+    :keep_marker => current.entry(current.lines[at]).marker is not none
+  }
+}
+
+// Returns none for a command that isn't a switch.
+pub fn Command.is_on(self, current: Outline, at: Size) -> Bool? {
+  match self {
+    :pin => current.lines[at].is_pinned
+    :keep_marker => current.lines[at].keeps_marker
+    else => none
+  }
+}
+
+pub fn Command.apply(self, edit current: Outline, at: Size) {
+  if not @is_possible(current, at) { return }
+  line = copy current.lines[at]
+  match self {
+    :outdent => current.set_depth(at, line.depth - 1)
+    :indent => current.set_depth(at, line.depth + 1)
+    :pin => if line.is_pinned { current.unpin(at) } else { current.set_depth(at, line.depth) }
+    :keep_marker => current.set_keeps_marker(at, not line.keeps_marker)
+  }
+}

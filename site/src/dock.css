@@ -1,0 +1,21 @@
+.dock { flex: none; padding: 10px 12px 8px; border-top: 1px solid var(--border) }
+
+.reason { margin: 0 4px 6px; color: var(--muted-foreground); font-size: 13px }
+.reason b { color: var(--foreground) }
+
+.tools { display: grid; grid-template-columns: repeat(auto-fit, minmax(64px, 1fr)); gap: 2px }
+.tools button { flex-direction: column; gap: 3px; height: auto; padding: 7px 0; font-size: 11.5px }
+.tools button[aria-pressed="true"] { background: var(--chosen-wash); color: var(--primary-text) }
+
+.offer {
+  display: flex;
+  flex: none;
+  flex-wrap: wrap;
+  align-items: center;
+  gap: 6px;
+  padding: 10px 16px;
+  border-top: 1px solid var(--primary);
+  background: var(--chosen-wash);
+}
+
+.offer p { margin: 0 auto 0 0; font-weight: 600 }

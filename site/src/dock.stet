@@ -1,0 +1,88 @@
+// The tools under the outline, which act on the selected line.
+import icons { Icon }
+import ./commands { Command }
+import ./desk
+import ./peers { Offer }
+import ./wording
+
+pub view Dock() {
+  if desk.offer is some(offer) { <OfferBar offer={offer}/> }
+  <footer class="dock">
+    <p class="reason" role="status">
+      if desk.selected is some(at) {
+        line = desk.current.lines[at]
+        <b>"Level {line.depth + 1}. "</b>
+        {wording.reason(desk.current, line)}
+      } else {
+        "Choose a line to see why it's there. The arrow keys move and correct it."
+      }
+    </p>
+    <div class="tools" role="group" aria-label="Selected line">
+      for command in Command.all { <Tool command={command}/> }
+    </div>
+  </footer>
+}
+
+view Tool(command: Command) {
+  live is_possible = desk.selected is some(at) and command.is_possible(desk.current, at)
+  live is_on: Bool? = if desk.selected is some(at) { command.is_on(desk.current, at) } else { none }
+
+  // The focus goes back to the outline, so that the arrow keys carry on from here.
+  fn run() {
+    desk.run(command, desk.selected_id else return)
+    Window.focus("tree")
+  }
+
+  <button
+    class="ghost"
+    disabled={not @is_possible}
+    aria-pressed={@is_on}
+    data-tip={command.tip}
+    data-tip-keys={command.keys_shown}
+    on.click={run()}
+  >
+    match command {
+      :outdent => <Icon name={icons.arrow_left_to_line}/>
+      :indent => <Icon name={icons.arrow_right_to_line}/>
+      :pin => <Icon name={icons.pin}/>
+      :keep_marker => <Icon name={icons.whole_word}/>
+    }
+    {command.label}
+  </button>
+}
+
+view OfferBar(offer: Offer) {
+  live count = offer.everywhere.size
+  live nearby = offer.in_same_list.size
+
+  fn accept(is_everywhere: Bool) {
+    desk.accept_offer(is_everywhere)
+    Window.focus("tree")
+  }
+
+  <div class="offer" role="group" aria-label="Same correction">
+    <p role="status">
+      "Move {@count.with_noun("similar line", "similar lines")} to level {offer.depth + 1} too?"
+    </p>
+    <button
+      class="primary small"
+      data-tip="Move them"
+      data-tip-keys="Enter"
+      on.click={accept(true)}
+    >
+      if @count == 1 { "Move it" } else { "Move all {@count}" }
+    </button>
+    if 0 < @nearby < @count {
+      <button class="small" on.click={accept(false)}>"Only {@nearby} in this list"</button>
+    }
+    <button
+      class="ghost small"
+      on.click={
+        desk.decline_offer()
+        Window.focus("tree")
+      }
+    >
+      "No thanks"
+    </button>
+  </div>
+}
