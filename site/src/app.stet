@@ -4,6 +4,7 @@ import widgets/shortcuts
 import widgets/tooltips
 import ./desk
 import ./dock { Dock }
+import ./findings { Findings }
 import ./start { Start }
 import ./tree { Tree }
 
@@ -61,5 +62,6 @@ view UndoButtons() {
 view Workspace() {
   <main class="workspace">
     <section class="work"><Tree/><Dock/></section>
+    <div class="report"><Findings/></div>
   </main>
 }

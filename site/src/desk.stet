@@ -1,6 +1,7 @@
 // The description that's being worked on. Views read it here, and change it through these
 // functions.
 import extra/undo
+import ./checks
 import ./commands { Command }
 import ./folding
 import ./nesting { Depth }
@@ -20,6 +21,7 @@ var declined: (Int?, Depth)? = none
 
 pub live selected: Size? = if @selected_id is some(id) { @current.position_of(id) } else { none }
 pub live shown = folding.find_shown(@current.lines)
+pub live findings = checks.find(@current)
 pub live offer: peers.Offer? = find_offer()
 pub live can_undo = @history.can_undo()
 pub live can_redo = @history.can_redo()
@@ -71,4 +73,10 @@ pub fn run(command: Command, id: Int) {
   at = @current.position_of(id) else return
   change(it => command.apply(edit it, at))
   go_to(id)
+}
+
+// Takes the editor to a line from elsewhere on the page.
+pub fn point_out(id: Int) {
+  go_to(id)
+  Window.focus("tree")
 }

@@ -8,3 +8,7 @@
 
 .peer { outline: 1.5px dashed var(--primary); outline-offset: -3px; border-radius: 8px }
 .pin { flex: none; margin-left: auto; padding-top: 8px; color: var(--primary-text); line-height: 0 }
+
+.gap { padding-left: 42px }
+.gap p { margin: 3px 0; padding: 2px 10px; border: 1px dashed var(--problem); border-radius: 8px; background: var(--problem-wash); font-size: 13px }
+.gap b { color: var(--problem) }

@@ -2,10 +2,12 @@
 import icons { Icon }
 import widgets/list_keys
 import widgets/shortcuts
+import ./checks { Problem }
 import ./commands { Command }
 import ./desk
 import ./line_text { Guides, LineText }
 import ./lines { Line }
+import ./wording
 
 pub view Tree() {
   <div
@@ -17,7 +19,14 @@ pub view Tree() {
     aria-activedescendant={row_id(desk.selected_id)}
     on.keydown={press(event)}
   >
-    for line in desk.current.lines row_height 32 { <TreeRow line={line}/> }
+    for line in desk.current.lines row_height 32 {
+      <div role="none">
+        for index, finding in desk.findings.filter(it => it.id == line.id) key index {
+          <GapRow problem={finding.problem} depth={line.depth}/>
+        }
+        <TreeRow line={line}/>
+      </div>
+    }
   </div>
 }
 
@@ -42,6 +51,16 @@ fn step(move: list_keys.Move) {
   count = desk.current.lines.size
   at = list_keys.item_after(move, desk.selected, count, :stop, at => desk.shown[at]) else return
   desk.go_to(desk.current.lines[at].id)
+}
+
+// A problem is drawn where the missing line would have been.
+view GapRow(problem: Problem, depth: Int) {
+  <div class="line gap">
+    <Guides depth={depth}/>
+    <p>
+      <b>{wording.problem_title(problem)}</b>" · {wording.problem_detail(desk.current, problem)}"
+    </p>
+  </div>
 }
 
 view TreeRow(line: Line) {

@@ -1,4 +1,5 @@
 // The sentences in which the page explains itself.
+import ./checks { Problem }
 import ./lines { Line }
 import ./outline { Outline }
 
@@ -20,5 +21,24 @@ pub fn reason(current: Outline, line: Line) -> Text {
     :restarts(id) => "It starts the count over after {line_name(current, id)}."
     :stands_beside(id) => "It ends the list on {line_name(current, id)}, and starts its own."
     :text_under(id) => "It has no marker, so it belongs to {line_name(current, id)}."
+  }
+}
+
+pub fn problem_title(problem: Problem) -> Text {
+  match problem {
+    :skipped(numbers, _) => "Skips {numbers}"
+    :repeated(number) => "Repeats {number}"
+    :goes_back(from, to) => "Goes back from {from} to {to}"
+    :stranded => "Has no parent"
+  }
+}
+
+pub fn problem_detail(current: Outline, problem: Problem) -> Text {
+  match problem {
+    :skipped(_, :unknown) => "The seller may have left something out."
+    :skipped(_, :at_another_depth(id)) => "See {line_name(current, id)}, in another list."
+    :skipped(_, :inside(id, _)) => "It's in the middle of {line_name(current, id)}."
+    :repeated(_) | :goes_back(_, _) => "This may be the start of another list."
+    :stranded => "Its depth is fixed, but the level above has moved."
   }
 }
