@@ -5,6 +5,7 @@ import widgets/tooltips
 import ./desk
 import ./dock { Dock }
 import ./findings { Findings }
+import ./marks { FoldButtons }
 import ./start { Start }
 import ./tree { Tree }
 
@@ -61,7 +62,7 @@ view UndoButtons() {
 
 view Workspace() {
   <main class="workspace">
-    <section class="work"><Tree/><Dock/></section>
+    <section class="work"><FoldButtons/><Tree/><Dock/></section>
     <div class="report"><Findings/></div>
   </main>
 }

@@ -1,18 +1,27 @@
 // What can be done to the selected line. The buttons and the keys both go by this table.
+import ./folding
+import ./lines
 import ./outline { Outline }
 
-pub table Command | label: Str    | keys: Str | keys_shown: Str | tip: Str {
-  outdent         | "Outdent"     | "left"    | "←"             | "One level out"
-  indent          | "Indent"      | "right"   | "→"             | "One level in"
-  pin             | "Fix depth"   | "p"       | "P"             | "Hold this depth, or let it go"
-  keep_marker     | "Keep marker" | "k"       | "K"             | "This marker is part of the text"
+pub table Command | label: Str    | keys: Str  | keys_shown: Str | tip: Str {
+  outdent         | "Outdent"     | "left"     | "←"             | "One level out"
+  indent          | "Indent"      | "right"    | "→"             | "One level in"
+  move_up         | "Move up"     | "alt+up"   | "Alt ↑"         | "Move this section up"
+  move_down       | "Move down"   | "alt+down" | "Alt ↓"         | "Move this section down"
+  fold            | "Fold"        | "space"    | "Space"         | "Tuck away what's under this line"
+  essential       | "Essential"   | "e"        | "E"             | "Never hide this section"
+  pin             | "Fix depth"   | "p"        | "P"             | "Hold this depth, or let it go"
+  keep_marker     | "Keep marker" | "k"        | "K"             | "This marker is part of the text"
 }
 
 pub fn Command.is_possible(self, current: Outline, at: Size) -> Bool {
   match self {
     :outdent => current.lines[at].depth > 0
     :indent => current.can_indent(at)
-    :pin => true
+    :move_up => lines.previous_sibling(current.lines, at) is not none
+    :move_down => lines.next_sibling(current.lines, at) is not none
+    :fold => folding.find_foldable(current.lines)[at]
+    :essential | :pin => true
     :keep_marker => current.entry(current.lines[at]).marker is not none
   }
 }
@@ -20,6 +29,8 @@ pub fn Command.is_possible(self, current: Outline, at: Size) -> Bool {
 // Returns none for a command that isn't a switch.
 pub fn Command.is_on(self, current: Outline, at: Size) -> Bool? {
   match self {
+    :fold => current.lines[at].is_folded and @is_possible(current, at)
+    :essential => current.lines[at].is_essential
     :pin => current.lines[at].is_pinned
     :keep_marker => current.lines[at].keeps_marker
     else => none
@@ -32,6 +43,10 @@ pub fn Command.apply(self, edit current: Outline, at: Size) {
   match self {
     :outdent => current.set_depth(at, line.depth - 1)
     :indent => current.set_depth(at, line.depth + 1)
+    :move_up => current.move_section(at, lines.previous_sibling(current.lines, at) else return)
+    :move_down => current.move_section(at, lines.next_sibling(current.lines, at) else return)
+    :fold => current.set_folded(at, not line.is_folded)
+    :essential => current.set_essential(at, not line.is_essential)
     :pin => if line.is_pinned { current.unpin(at) } else { current.set_depth(at, line.depth) }
     :keep_marker => current.set_keeps_marker(at, not line.keeps_marker)
   }

@@ -21,6 +21,7 @@ var declined: (Int?, Depth)? = none
 
 pub live selected: Size? = if @selected_id is some(id) { @current.position_of(id) } else { none }
 pub live shown = folding.find_shown(@current.lines)
+pub live foldable = folding.find_foldable(@current.lines)
 pub live findings = checks.find(@current)
 pub live offer: peers.Offer? = find_offer()
 pub live can_undo = @history.can_undo()
@@ -79,4 +80,9 @@ pub fn run(command: Command, id: Int) {
 pub fn point_out(id: Int) {
   go_to(id)
   Window.focus("tree")
+}
+
+pub fn fold_at(depth: Depth?) {
+  change(it => it.fold_at(depth))
+  if @selected is some(at) and not @shown[at] { @selected_id = none }
 }

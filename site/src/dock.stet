@@ -44,6 +44,10 @@ view Tool(command: Command) {
     match command {
       :outdent => <Icon name={icons.arrow_left_to_line}/>
       :indent => <Icon name={icons.arrow_right_to_line}/>
+      :move_up => <Icon name={icons.arrow_up}/>
+      :move_down => <Icon name={icons.arrow_down}/>
+      :fold => <Icon name={icons.fold_vertical}/>
+      :essential => <Icon name={icons.star}/>
       :pin => <Icon name={icons.pin}/>
       :keep_marker => <Icon name={icons.whole_word}/>
     }

@@ -7,8 +7,16 @@
 .line-number { flex: none; width: 36px; padding-block: 5px; color: var(--muted-foreground); font-size: 11px; text-align: right }
 
 .peer { outline: 1.5px dashed var(--primary); outline-offset: -3px; border-radius: 8px }
-.pin { flex: none; margin-left: auto; padding-top: 8px; color: var(--primary-text); line-height: 0 }
+.essential { background: var(--essential-wash) }
 
-.gap { padding-left: 42px }
+.marks { display: flex; flex: none; align-items: center; gap: 2px; margin-left: auto }
+.pin { color: var(--primary-text); line-height: 0 }
+
+.tucked { flex: none; margin-top: 7px; padding: 0 7px; border-radius: 9px; background: var(--muted); font-size: 12px; line-height: 18px }
+
+/* A column of empty stars would be noise, so each waits for its row to be pointed at. */
+.line:not(:hover, .essential, [aria-selected="true"]) :global(.star) { opacity: 0 }
+
+.gap { padding-left: 70px }
 .gap p { margin: 3px 0; padding: 2px 10px; border: 1px dashed var(--problem); border-radius: 8px; background: var(--problem-wash); font-size: 13px }
 .gap b { color: var(--problem) }

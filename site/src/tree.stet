@@ -5,8 +5,10 @@ import widgets/shortcuts
 import ./checks { Problem }
 import ./commands { Command }
 import ./desk
+import ./folding
 import ./line_text { Guides, LineText }
 import ./lines { Line }
+import ./marks { FoldToggle, StarToggle }
 import ./wording
 
 pub view Tree() {
@@ -19,12 +21,13 @@ pub view Tree() {
     aria-activedescendant={row_id(desk.selected_id)}
     on.keydown={press(event)}
   >
-    for line in desk.current.lines row_height 32 {
+    for at, line in desk.current.lines
+        if desk.shown[at] or desk.selected == some(at) row_height 32 {
       <div role="none">
         for index, finding in desk.findings.filter(it => it.id == line.id) key index {
           <GapRow problem={finding.problem} depth={line.depth}/>
         }
-        <TreeRow line={line}/>
+        <TreeRow at={at} line={line}/>
       </div>
     }
   </div>
@@ -63,21 +66,34 @@ view GapRow(problem: Problem, depth: Int) {
   </div>
 }
 
-view TreeRow(line: Line) {
+// A line that's folded away is still drawn while it's selected, so that it can be worked on.
+view TreeRow(at: Size, line: Line) {
+  live is_shown = desk.shown.get(at) == some(true)
+  live tucked = if @is_shown { folding.count_tucked(desk.shown, at) } else { 0 }
+  live is_open: Bool? = if desk.foldable.get(at) == some(true) { not line.is_folded } else { none }
+
   <div
     id={row_id(line.id)}
     class="line"
     class.peer={desk.offer is some(offer) and offer.everywhere.has(line.id)}
+    class.essential={line.is_essential}
     role="treeitem"
     aria-level={line.depth + 1}
     aria-selected={desk.selected_id == some(line.id)}
+    aria-expanded={@is_open}
     on.pointerdown={desk.select(line.id)}
   >
     <span class="line-number">"{desk.current.entry(line).line_number}"</span>
+    <FoldToggle line={line} is_foldable={@is_open is not none} tabindex="-1"/>
     <Guides depth={line.depth}/>
     <LineText of={desk.current} line={line}/>
-    if line.is_pinned {
-      <span class="pin" role="img" aria-label="Set by hand"><Icon name={icons.pin}/></span>
-    }
+    if @tucked > 0 { <span class="tucked">"+{@tucked}"</span> }
+    if not @is_shown { <span class="tucked">"folded away"</span> }
+    <span class="marks">
+      if line.is_pinned {
+        <span class="pin" role="img" aria-label="Set by hand"><Icon name={icons.pin}/></span>
+      }
+      <StarToggle line={line} tabindex="-1"/>
+    </span>
   </div>
 }

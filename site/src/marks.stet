@@ -1,0 +1,41 @@
+// The buttons that fold sections and mark them as essential.
+import icons { Icon }
+import ./desk
+import ./lines { Line }
+import ./wording
+
+pub view FoldToggle(line: Line, is_foldable: Bool, ...button) {
+  if not is_foldable {
+    <span class="toggle"></span>
+    return
+  }
+  <button
+    class="plain toggle fold"
+    aria-label="Fold {wording.line_name(desk.current, line.id)}"
+    aria-pressed={line.is_folded}
+    on.click={desk.run(:fold, line.id)}
+    ...
+  >
+    <Icon name={icons.chevron_down}/>
+  </button>
+}
+
+pub view StarToggle(line: Line, ...button) {
+  <button
+    class="plain toggle star"
+    aria-label="Mark {wording.line_name(desk.current, line.id)} essential"
+    aria-pressed={line.is_essential}
+    on.click={desk.run(:essential, line.id)}
+    ...
+  >
+    <Icon name={icons.star}/>
+  </button>
+}
+
+pub view FoldButtons() {
+  <div class="fold-buttons" role="group" aria-label="Folding">
+    <button class="ghost small" on.click={desk.fold_at(0)}>"Fold all"</button>
+    <button class="ghost small" on.click={desk.fold_at(1)}>"Fold level 2"</button>
+    <button class="ghost small" on.click={desk.fold_at(none)}>"Open all"</button>
+  </div>
+}
