@@ -32,5 +32,5 @@ body { background: var(--desk); word-break: keep-all; overflow-wrap: anywhere }
 /* These are the cards in the column between the outline and the phone. */
 .panel { padding: 14px 16px; background: var(--paper); border: 1px solid var(--border); border-radius: 12px }
 .panel h2 { margin: 0 0 8px; font-size: 14px; font-weight: 700 }
-.panel :where(ul) { margin: 0; padding: 0; list-style: none }
+.panel ul { margin: 0 -8px; padding: 0; list-style: none }
 .panel li { margin: 0 }

@@ -4,7 +4,7 @@
 .logo { display: flex; align-items: center; gap: 8px; margin-right: auto; font-weight: 700; white-space: nowrap }
 .logo :global(svg) { box-sizing: content-box; padding: 6px; border-radius: 8px; background: var(--primary); color: var(--primary-foreground) }
 
-.workspace { display: grid; grid-template-columns: minmax(0, 1fr) 290px; gap: 16px; height: calc(100dvh - 56px); padding: 0 20px 20px }
+.workspace { display: grid; grid-template-columns: minmax(0, 1fr) 290px auto; gap: 16px; height: calc(100dvh - 56px); padding: 0 20px 20px }
 
 .work {
   display: flex;

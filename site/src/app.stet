@@ -4,8 +4,10 @@ import widgets/shortcuts
 import widgets/tooltips
 import ./desk
 import ./dock { Dock }
+import ./facts { Facts, Length }
 import ./findings { Findings }
 import ./marks { FoldButtons }
+import ./preview { Preview }
 import ./start { Start }
 import ./tree { Tree }
 
@@ -63,6 +65,7 @@ view UndoButtons() {
 view Workspace() {
   <main class="workspace">
     <section class="work"><FoldButtons/><Tree/><Dock/></section>
-    <div class="report"><Findings/></div>
+    <div class="report"><Length/><Facts/><Findings/></div>
+    <Preview/>
   </main>
 }

@@ -4,7 +4,7 @@ import test_tabs { BrowserTab, css, open_tab }
 // Pastes lines that have a bar between them.
 pub fn open_listing(lines: Str) -> BrowserTab {
   tab = open_tab("/")
-  tab.type("The seller's description", lines.replace("|", "\n"))
+  tab.paste("The seller's description", lines.replace("|", "\n"))
   tab.click("Find the outline")
   tab
 }

@@ -7,6 +7,8 @@ import ./folding
 import ./nesting { Depth }
 import ./outline { Outline }
 import ./peers
+import ./phone
+import ./settings
 
 const max_undo_steps = 200
 
@@ -24,6 +26,12 @@ pub live shown = folding.find_shown(@current.lines)
 pub live foldable = folding.find_foldable(@current.lines)
 pub live findings = checks.find(@current)
 pub live offer: peers.Offer? = find_offer()
+pub live layout = phone.lay_out(@current, settings.scheme, settings.device)
+
+// This is the layout before any correction, move or fold, to compare with.
+live source = @current.reading.source
+pub live pasted_layout = phone.lay_out(outline.read(@source), settings.scheme, settings.device)
+
 pub live can_undo = @history.can_undo()
 pub live can_redo = @history.can_redo()
 
@@ -45,9 +53,9 @@ pub fn undo() { travel(is_back: true) }
 pub fn redo() { travel(is_back: false) }
 
 fn travel(is_back: Bool) {
-  source = copy @current.reading.source
+  before = copy @source
   if is_back { @history.undo(edit @current) } else { @history.redo(edit @current) }
-  if @current.reading.source != source { forget_selection() }
+  if @source != before { forget_selection() }
 }
 
 // An id means nothing once the text is another one.
@@ -85,4 +93,10 @@ pub fn point_out(id: Int) {
 pub fn fold_at(depth: Depth?) {
   change(it => it.fold_at(depth))
   if @selected is some(at) and not @shown[at] { @selected_id = none }
+}
+
+// Shows the lines that are tucked under this one.
+pub fn open_tucked(id: Int) {
+  at = @current.position_of(id) else return
+  if at + 1 < @current.lines.size { change(it => it.unfold_above(at + 1)) }
 }

@@ -4,4 +4,3 @@
 .finding small { margin-left: auto; color: var(--muted-foreground); white-space: nowrap }
 
 .clear { display: flex; align-items: center; gap: 8px; margin: 0; color: var(--primary-text) }
-ul { margin-inline: -8px }

@@ -149,3 +149,16 @@ pub fn Outline.move_section(edit self, from: Size, to: Size) {
   )
   @lines = moved
 }
+
+// Opens every fold that's above a line.
+pub fn Outline.unfold_above(edit self, at: Size) {
+  claim every other, line in old @lines {
+    @lines[other] == Line { ..line, is_folded: @lines[other].is_folded }
+  }
+
+  var inside = at
+  while lines.parent(@lines, inside) is some(above) {
+    @lines[above].is_folded = false
+    inside = above
+  }
+}

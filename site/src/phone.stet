@@ -100,3 +100,12 @@ pub fn Phone.in_screens(self, row_count: Size) -> Text {
   tenths = row_count * 10 / @rows
   "{tenths / 10}.{tenths % 10}"
 }
+
+// Returns the index of a line's first row, or none if the line is folded away.
+pub fn Layout.row_of(self, id: Int) -> Size? { try @first_rows.get(try Size.of(id)) }
+
+pub fn Row.left(self) -> Int {
+  if @label.is_empty() { @indent } else { @start }
+}
+
+pub fn Row.right(self) -> Int { @indent + wrapping.width(@words) }
