@@ -23,3 +23,6 @@ rect.essential { fill: #f0a000 }
 .track { height: 5px; border-radius: 3px; background: var(--muted) }
 .track span { display: block; min-width: 5px; height: 100%; border-radius: 3px; background: var(--tone); transition: width 250ms }
 .distance { display: flex; align-items: baseline; color: var(--tone); font-size: 13px }
+
+.suggestions { display: flex; flex-wrap: wrap; gap: 6px; margin-top: 10px }
+.suggestions button { border-radius: 99px; background: var(--essential-wash) }

@@ -4,6 +4,8 @@ import ./desk
 import ./lines { Line }
 import ./phone { Layout }
 import ./preview
+import ./topics
+import ./wording
 
 // Past this many, the pictures of screens would crowd out the facts.
 const max_thumbnails = 14
@@ -62,6 +64,7 @@ pub view Facts() {
     <ul>
       for line in @essentials { <Fact line={line}/> }
     </ul>
+    <Suggestions/>
   </section>
 }
 
@@ -86,4 +89,21 @@ view Fact(line: Line) {
       </span>
     </button>
   </li>
+}
+
+view Suggestions() {
+  live suggestions = topics.suggest(desk.current)
+
+  if @suggestions.is_empty() { return }
+  <div class="suggestions" role="group" aria-label="Suggested facts">
+    for suggestion in @suggestions {
+      <button
+        class="small"
+        data-tip="Star {wording.line_name(desk.current, suggestion.id)}"
+        on.click={desk.run(:essential, suggestion.id)}
+      >
+        <Icon name={icons.plus}/>{suggestion.topic.title}
+      </button>
+    }
+  </div>
 }

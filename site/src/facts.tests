@@ -57,3 +57,10 @@ test "in a real browser, a screen is as tall as its rows and no row overflows" {
   expect (screen.y + screen.height - last_row.y - last_row.height).abs() < 1.0
   expect not tab.overflows_horizontally(css(".glass"))
 }
+
+test "a suggested fact is starred in one click" {
+  tab = open_listing("1. 소개|2. 안내|① 알레르기: 우유|② 반품 불가")
+  tab.click("Returns")
+  expect tab.texts(css(".fact-words")) == ["반품 불가"]
+  expect tab.texts(css(".suggestions button")) == ["Allergens"]
+}
