@@ -3,13 +3,8 @@ import icons { Icon }
 import widgets/shortcuts
 import widgets/tooltips
 import ./desk
-import ./dock { Dock }
-import ./facts { Facts, Length }
-import ./findings { Findings }
-import ./marks { FoldButtons }
-import ./preview { Preview }
 import ./start { Start }
-import ./tree { Tree }
+import ./workspace { Workspace }
 
 type Travel = undo | redo
 
@@ -60,12 +55,4 @@ view UndoButtons() {
   >
     <Icon name={icons.redo_2}/>
   </button>
-}
-
-view Workspace() {
-  <main class="workspace">
-    <section class="work"><FoldButtons/><Tree/><Dock/></section>
-    <div class="report"><Length/><Facts/><Findings/></div>
-    <Preview/>
-  </main>
 }

@@ -12,6 +12,13 @@ import ./settings
 
 const max_undo_steps = 200
 
+pub table Stage | title: Str {
+  outline       | "Correct"
+  arrange       | "Arrange"
+}
+
+pub var stage = Stage.outline
+
 pub var current: Outline = outline.read("")
 var history = undo.History<Outline>.new(max_steps: max_undo_steps)
 
@@ -45,6 +52,7 @@ pub fn change(make_change: pure fn(edit Outline)) { @history.change(edit @curren
 
 pub fn open(source: Str) {
   change(it => it = outline.read(source))
+  @stage = :outline
   forget_selection()
 }
 
@@ -86,6 +94,7 @@ pub fn run(command: Command, id: Int) {
 
 // Takes the editor to a line from elsewhere on the page.
 pub fn point_out(id: Int) {
+  @stage = :outline
   go_to(id)
   Window.focus("tree")
 }
@@ -99,4 +108,16 @@ pub fn fold_at(depth: Depth?) {
 pub fn open_tucked(id: Int) {
   at = @current.position_of(id) else return
   if at + 1 < @current.lines.size { change(it => it.unfold_above(at + 1)) }
+}
+
+// Puts one section in the place of its sibling.
+pub fn move_section(id: Int, sibling_id: Int) {
+  from = @current.position_of(id) else return
+  to = @current.position_of(sibling_id) else return
+  change(it => it.move_section(from, to))
+}
+
+pub fn show_stage(chosen: Stage) {
+  @stage = chosen
+  if @selected_id is some(id) { go_to(id) }
 }
