@@ -1,6 +1,7 @@
 // A page that recovers the outline of a pasted product description, and folds it to suit a phone.
 import icons { Icon }
 import widgets/shortcuts
+import widgets/toasts
 import widgets/tooltips
 import ./desk
 import ./start { Start }
@@ -31,6 +32,7 @@ view Page() {
       <UndoButtons/>
     </header>
     if desk.current.lines.is_empty() { <Start/> } else { <Workspace/> }
+    <toasts.ToastList/>
     <tooltips.Tooltips/>
   </div>
 }

@@ -15,6 +15,7 @@ const max_undo_steps = 200
 pub table Stage | title: Str {
   outline       | "Correct"
   arrange       | "Arrange"
+  copying       | "Copy"
 }
 
 pub var stage = Stage.outline

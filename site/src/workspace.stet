@@ -1,6 +1,7 @@
 // The three columns: the editor's work, a report on it, and the phone.
 import widgets/tabs
 import ./arrange { Arrange }
+import ./copying { Copying }
 import ./desk { Stage }
 import ./dock { Dock }
 import ./facts { Facts, Length }
@@ -31,6 +32,7 @@ pub view Workspace() {
             <Dock/>
           }
           :arrange => <Arrange/>
+          :copying => <Copying/>
         }
       </tabs.Panel>
     </section>
