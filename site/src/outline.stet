@@ -162,3 +162,25 @@ pub fn Outline.unfold_above(edit self, at: Size) {
     inside = above
   }
 }
+
+// Takes on lines that were saved, or carried over from an earlier text. It refuses them, and
+// returns false, unless they have each of the seller's lines exactly once.
+pub fn Outline.adopt(edit self, take given: List<Line>) -> Bool {
+  claim @reading == old @reading
+  claim if result {
+    every at, line in old given {
+      if line.is_pinned { @lines[at] == line }
+    }
+  }
+
+  claim if not result { @lines == old @lines }
+
+  if given.map(line => Int(line.id)).sorted()
+      != List.filled_by(@reading.entries.size, id => Int(id)) {
+    return false
+  }
+
+  lines.settle(edit given)
+  @lines = given
+  true
+}
