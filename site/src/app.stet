@@ -4,6 +4,7 @@ import widgets/shortcuts
 import widgets/toasts
 import widgets/tooltips
 import ./desk
+import ./editing { EditDialog }
 import ./start { Start }
 import ./workspace { Workspace }
 
@@ -30,11 +31,29 @@ view Page() {
     <header class="bar">
       <span class="logo"><Icon name={icons.list_tree}/>"Listing Outline"</span>
       <UndoButtons/>
+      if not desk.current.lines.is_empty() { <ListingButtons/> }
     </header>
     if desk.current.lines.is_empty() { <Start/> } else { <Workspace/> }
     <toasts.ToastList/>
     <tooltips.Tooltips/>
   </div>
+}
+
+view ListingButtons() {
+  var is_editing = false
+
+  fn start_another() {
+    desk.open("")
+    toasts.show("Cleared. Undo brings the last description back.")
+  }
+
+  <button class="ghost" aria-label="Edit text" on.click={@is_editing = true}>
+    <Icon name={icons.pencil}/><span class="wide-only">"Edit text"</span>
+  </button>
+  <button class="ghost" aria-label="New description" on.click={start_another()}>
+    <Icon name={icons.file_plus}/><span class="wide-only">"New description"</span>
+  </button>
+  if @is_editing { <EditDialog on.close={@is_editing = false}/> }
 }
 
 view UndoButtons() {

@@ -8,6 +8,7 @@ import ./nesting { Depth }
 import ./outline { Outline }
 import ./peers
 import ./phone
+import ./revising
 import ./settings
 
 const max_undo_steps = 200
@@ -49,7 +50,7 @@ fn find_offer() -> peers.Offer? {
 }
 
 // Makes one step that Undo can take back.
-pub fn change(make_change: pure fn(edit Outline)) { @history.change(edit @current, make_change) }
+fn change(make_change: pure fn(edit Outline)) { @history.change(edit @current, make_change) }
 
 pub fn open(source: Str) {
   change(it => it = outline.read(source))
@@ -70,11 +71,9 @@ fn travel(is_back: Bool) {
 // An id means nothing once the text is another one.
 fn forget_selection() { (@selected_id, @declined) = (none, none) }
 
-pub fn select(id: Int) { @selected_id = id }
-
 // Selects a line that may be out of sight.
 pub fn go_to(id: Int) {
-  select(id)
+  @selected_id = id
   Window.reveal_row("tree", "{id}")
 }
 
@@ -93,7 +92,7 @@ pub fn run(command: Command, id: Int) {
   go_to(id)
 }
 
-// Takes the editor to a line from elsewhere on the page.
+// Takes the editor to a line, ready for the keys.
 pub fn point_out(id: Int) {
   @stage = :outline
   go_to(id)
@@ -121,4 +120,17 @@ pub fn move_section(id: Int, sibling_id: Int) {
 pub fn show_stage(chosen: Stage) {
   @stage = chosen
   if @selected_id is some(id) { go_to(id) }
+}
+
+pub fn revise(edited: Str) {
+  if edited == @source { return }
+  change(it => it = revising.revise(it, edited))
+  forget_selection()
+}
+
+// Gives a buried item a line of its own, and selects that.
+pub fn split(id: Size, tail: Str) {
+  change(it => it = revising.split(it, id, tail))
+  forget_selection()
+  point_out(id + 1)
 }

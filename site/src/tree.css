@@ -20,3 +20,4 @@
 .gap { padding-left: 70px }
 .gap p { margin: 3px 0; padding: 2px 10px; border: 1px dashed var(--problem); border-radius: 8px; background: var(--problem-wash); font-size: 13px }
 .gap b { color: var(--problem) }
+.gap button { margin-left: 8px; font-size: inherit; font-weight: 600 }

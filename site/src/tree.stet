@@ -23,7 +23,9 @@ pub view Tree() {
   >
     for at, line in desk.current.lines
         if desk.shown[at] or desk.selected == some(at) row_height 32 {
-      <div role="none">
+      // The focus goes to the tree even from a row's button, so that the keys act on the selected
+      // line.
+      <div role="none" on.click={desk.point_out(line.id)}>
         for index, finding in desk.findings.filter(it => it.id == line.id) key index {
           <GapRow problem={finding.problem} depth={line.depth}/>
         }
@@ -36,6 +38,8 @@ pub view Tree() {
 fn row_id(line_id: Int?) -> HtmlName? { "line-{try line_id}" }
 
 fn press(key: KeyEvent) {
+  // A button in the outline keeps the keys that press it.
+  if not key.target_is_self and key.key is "Enter" | " " { return }
   keys = shortcuts.keys_of(key) else return
   if Command.all.first_where(it => it.keys == keys) is some(command) {
     desk.run(command, desk.selected_id else return)
@@ -62,6 +66,17 @@ view GapRow(problem: Problem, depth: Int) {
     <Guides depth={depth}/>
     <p>
       <b>{wording.problem_title(problem)}</b>" · {wording.problem_detail(desk.current, problem)}"
+      if problem is :skipped(_, :inside(id, tail)) {
+        <button
+          class="link"
+          on.click={
+            event.stop_propagation()
+            desk.split(id, tail)
+          }
+        >
+          "Split it out"
+        </button>
+      }
     </p>
   </div>
 }
@@ -81,7 +96,6 @@ view TreeRow(at: Size, line: Line) {
     aria-level={line.depth + 1}
     aria-selected={desk.selected_id == some(line.id)}
     aria-expanded={@is_open}
-    on.pointerdown={desk.select(line.id)}
   >
     <span class="line-number">"{desk.current.entry(line).line_number}"</span>
     <FoldToggle line={line} is_foldable={@is_open is not none} tabindex="-1"/>

@@ -1,0 +1,45 @@
+import test_tabs { css }
+import ./browsing { drawn_levels, drawn_words, open_listing }
+
+with test_tabs
+
+test "a missing item is added in the text, and the corrections are still there" {
+  tab = open_listing("1. a|3. c|※ note")
+  tab.click(css("#line-2"))
+  tab.click("Outdent")
+  tab.click("Essential")
+  tab.click("Edit text")
+  tab.type("Text", "")
+  expect tab.is_disabled("Apply")
+  tab.paste("Text", "1. a\n2. b\n3. c\n※ note")
+  tab.click("Apply")
+  expect drawn_words(tab) == "a b c note" and drawn_levels(tab) == "1111"
+  expect tab.texts(css(".fact-words")) == ["note"] and tab.is_visible("No numbers are skipped.")
+}
+
+test "a canceled edit changes nothing, and isn't there next time" {
+  tab = open_listing("1. a")
+  tab.click("Edit text")
+  tab.type("Text", "1. b")
+  tab.click("Cancel")
+  tab.click("Edit text")
+  expect tab.value("Text") == "1. a"
+}
+
+test "an item that's buried in another line is split out, by mouse or by key" {
+  tab = open_listing("① a ② b|③ c")
+  if each(true, false) { tab.click("Split it out") } else { tab.press_in("Split it out", "enter") }
+  expect drawn_words(tab) == "a b c" and tab.count(css(".gap")) == 0
+  expect tab.texts(css(".tree [aria-selected=true] .words")) == ["b"]
+  tab.click("Undo")
+  expect drawn_words(tab) == "a ② b c"
+}
+
+test "a description that was cleared comes back with Undo" {
+  tab = open_listing("1. a|- b")
+  tab.click("Fold all")
+  tab.click("New description")
+  expect tab.value("The seller's description") == ""
+  tab.click("Undo")
+  expect drawn_words(tab) == "a"
+}
