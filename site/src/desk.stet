@@ -9,6 +9,7 @@ import ./outline { Outline }
 import ./peers
 import ./phone
 import ./revising
+import ./saving
 import ./settings
 
 const max_undo_steps = 200
@@ -21,7 +22,7 @@ pub table Stage | title: Str {
 
 pub var stage = Stage.outline
 
-pub var current: Outline = outline.read("")
+pub var current: Outline = saving.load()
 var history = undo.History<Outline>.new(max_steps: max_undo_steps)
 
 // This is a line's id, which stays the same when the line moves.
@@ -50,7 +51,10 @@ fn find_offer() -> peers.Offer? {
 }
 
 // Makes one step that Undo can take back.
-fn change(make_change: pure fn(edit Outline)) { @history.change(edit @current, make_change) }
+fn change(make_change: pure fn(edit Outline)) {
+  @history.change(edit @current, make_change)
+  saving.save(@current)
+}
 
 pub fn open(source: Str) {
   change(it => it = outline.read(source))
@@ -65,6 +69,7 @@ pub fn redo() { travel(is_back: false) }
 fn travel(is_back: Bool) {
   before = copy @source
   if is_back { @history.undo(edit @current) } else { @history.redo(edit @current) }
+  saving.save(@current)
   if @source != before { forget_selection() }
 }
 

@@ -1,0 +1,50 @@
+import test_tabs { css, open_blank_tab, open_tab }
+import ./browsing { drawn_levels, drawn_words, open_listing }
+
+with test_tabs
+
+test "depths, order, folds, stars and settings outlast a reload" {
+  tab = open_listing("1. a|- b|2. c|- d|- e")
+  tab.click(css("#line-4"))
+  for key in ["right", "e", "up", "up", "alt+up"] { tab.press(key) }
+  tab.click("Fold all")
+  tab.click("Large")
+  tab.reload()
+  expect drawn_words(tab) == "c d e a" and drawn_levels(tab) == "1123"
+  expect tab.count(css(".pin")) == 1 and tab.attribute("Large", "aria-pressed") == "true"
+}
+
+test "what was undone stays undone after a reload" {
+  tab = open_listing("1. a|- b")
+  tab.click("Fold all")
+  tab.click("Undo")
+  tab.reload()
+  expect drawn_words(tab) == "a b"
+}
+
+test "a new tab starts from the latest work, and two tabs don't overwrite each other" {
+  first = open_listing("1. a")
+  second = open_tab("/")
+  expect drawn_words(second) == "a"
+  second.click("New description")
+  second.paste("The seller's description", "1. b")
+  second.click("Find the outline")
+  expect drawn_words(first) == "a"
+  first.reload()
+  expect drawn_words(first) == "a"
+}
+
+test "saved lines that would lose or repeat words are ignored" {
+  tab = open_blank_tab()
+  line = `{"id":1,"depth":0,"base":0}`
+  tab.store(:local, "latest-listing", `{"source":"1. a\n2. b","lines":[` + "{line},{line}]}")
+  tab.visit("/")
+  expect drawn_words(tab) == "a b"
+}
+
+test "work goes on when the browser's storage is full" {
+  tab = open_listing("1. a|- b")
+  tab.set_storage_full(true)
+  tab.click("Fold all")
+  expect drawn_words(tab) == "a"
+}
