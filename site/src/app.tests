@@ -26,3 +26,26 @@ test "a click selects a line, and the arrows go on from it" {
   tab.press("down")
   expect tab.texts(css("[aria-selected=true] .words")) == ["c"]
 }
+
+test "the page fits a phone at every stage" {
+  tab = open_tab("/")
+  tab.resize(360, 740)
+  expect not tab.overflows_horizontally(css("html"))
+  tab.click("Try it in English")
+  for stage in ["Arrange", "Copy", "Correct"] {
+    tab.click(stage)
+    expect not tab.overflows_horizontally(css("html"))
+  }
+}
+
+test "going to a finding scrolls its line into view, with the line before it" {
+  tab = open_tab("/")
+  tab.resize(1280, 720)
+  tab.click("Try it in English")
+  tab.click("Arrange")
+  tab.click(css(".finding", showing: "line 33"))
+  tree = tab.bounding_box(css(".tree"))
+  expect tab.bounding_box(css("#line-28")).y >= tree.y
+  line = tab.bounding_box(css(".tree [aria-selected=true]"))
+  expect line.y + line.height <= tree.y + tree.height
+}

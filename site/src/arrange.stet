@@ -50,10 +50,8 @@ fn find_opened(id: Size?) -> Size? {
 }
 
 view Card(section: Section, longest: Int, on.open) {
-  live is_foldable = desk.current.position_of(section.id) is some(at) and desk.foldable[at]
-
   <div class="section-card" class.essential={section.line.is_essential}>
-    <FoldToggle line={section.line} is_foldable={@is_foldable}/>
+    <FoldToggle line={section.line} is_foldable={section.is_foldable}/>
     <div class="summary">
       <span class="title"><b>{section.label}</b>" {section.title}"</span>
       <span class="size">

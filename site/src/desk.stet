@@ -13,6 +13,7 @@ import ./saving
 import ./settings
 
 const max_undo_steps = 200
+const context_pixels = 100.0
 
 pub table Stage | title: Str {
   outline       | "Correct"
@@ -97,11 +98,11 @@ pub fn run(command: Command, id: Int) {
   go_to(id)
 }
 
-// Takes the editor to a line, ready for the keys.
+// Takes the editor to a line from elsewhere on the page, with a few lines in view above it.
 pub fn point_out(id: Int) {
-  @stage = :outline
-  go_to(id)
+  (@stage, @selected_id) = (:outline, id)
   Window.focus("tree")
+  Window.scroll_to_row("tree", "{id}", -context_pixels)
 }
 
 pub fn fold_at(depth: Depth?) {

@@ -31,3 +31,7 @@
   font-size: 11px;
   line-height: 16px;
 }
+
+@media (max-width: 700px) {
+  .guide { width: 2px; margin-left: 6px }
+}

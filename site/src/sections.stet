@@ -1,4 +1,5 @@
 // Sums up the sections that can be put in order together.
+import ./folding
 import ./lines { Line }
 import ./numbering { Scheme }
 import ./outline { Outline }
@@ -10,6 +11,7 @@ pub data Section {
   line: Line,
   label: Text,
   title: Text,
+  is_foldable: Bool,
   line_count: Size,
   essential_count: Size,
   rows: Size,
@@ -23,6 +25,7 @@ pub fn under(current: Outline, parent: Size?, scheme: Scheme, layout: Layout) ->
   }
 
   labels = numbering.labels(current, scheme)
+  foldable = folding.find_foldable(current.lines)
   var rows_by_id = List.filled(current.lines.size, 0)
   for row in layout.rows {
     if row.id is some(id) { rows_by_id[id] += 1 }
@@ -38,6 +41,7 @@ pub fn under(current: Outline, parent: Size?, scheme: Scheme, layout: Layout) ->
       line,
       label: labels[at],
       title: current.words(line),
+      is_foldable: foldable[at],
       line_count: inside.size,
       essential_count: inside.count(it => it.is_essential),
       rows: inside.sum(it => rows_by_id[it.id]),

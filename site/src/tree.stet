@@ -25,7 +25,13 @@ pub view Tree() {
         if desk.shown[at] or desk.selected == some(at) row_height 32 {
       // The focus goes to the tree even from a row's button, so that the keys act on the selected
       // line.
-      <div role="none" on.click={desk.point_out(line.id)}>
+      <div
+        role="none"
+        on.click={
+          desk.go_to(line.id)
+          Window.focus("tree")
+        }
+      >
         for index, finding in desk.findings.filter(it => it.id == line.id) key index {
           <GapRow problem={finding.problem} depth={line.depth}/>
         }

@@ -18,3 +18,14 @@ header :global([role="tablist"]) { margin: 0; border: 0; box-shadow: none }
 header :global([role="tab"]) { min-height: 44px }
 
 .stage { display: flex; flex: 1; flex-direction: column; min-height: 0; margin: 0; padding: 0 }
+
+/* On a narrower window the work has the whole width, and the rest goes below it. */
+@media (max-width: 1120px) {
+  .workspace { grid-template-columns: minmax(0, 1fr) auto; height: auto }
+  .work { grid-column: 1 / -1; height: calc(100dvh - 130px); min-height: 420px }
+}
+
+@media (max-width: 700px) {
+  .workspace { grid-template-columns: minmax(0, 1fr); padding-inline: 10px }
+  header { padding-left: 12px }
+}

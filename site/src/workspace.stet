@@ -31,7 +31,7 @@ pub view Workspace() {
             <Tree/>
             <Dock/>
           }
-          :arrange => <Arrange/>
+          :arrange => <Arrange key={desk.current.reading.source}/>
           :copying => <Copying/>
         }
       </tabs.Panel>
