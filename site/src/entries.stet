@@ -48,8 +48,7 @@ pub fn read(source: Str) -> List<Entry> {
   claim every entry in result { keeps_measurement(entry) }
 
   var entries = read_unmarked(source)
-  candidates = entries.map(entry => markers.read(entry.text))
-  verdicts = sequences.believe(candidates)
+  verdicts = sequences.believe(entries.map(entry => entry.text))
   for at in 0..entries.size {
     if verdicts[at] { entries[at] = entries[at].with_marker() }
   }

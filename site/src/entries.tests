@@ -14,6 +14,12 @@ test "sizes in brackets aren't a list" {
   expect words_of("S) 44\nM) 55\nL) 66") == ["S) 44", "M) 55", "L) 66"]
 }
 
+test "a decimal with a stray space is kept, unless it's next in a list" {
+  expect words_of("2. 5kg") == ["2. 5kg"]
+  expect words_of("1. a\n2. b\n1. 5 L") == ["a", "b", "1. 5 L"]
+  expect words_of("1. 3kg\n2. 5kg") == ["3kg", "5kg"]
+}
+
 test "questions and answers keep their letters, though a lettered list loses them" {
   expect words_of("Q. Warm?\nA. Yes\nQ. Thick?\nA. No")
     == ["Q. Warm?", "A. Yes", "Q. Thick?", "A. No"]

@@ -67,6 +67,8 @@ test "a measurement, a date or an ornament isn't a marker" {
     "*2개 묶음",
     "(500) ml",
     "(2)개입",
+    "(3)cm로 잘라 주세요",
+    "(4) °C",
     "[3]팩",
     "10. kg",
     "(1.5) 리터",

@@ -43,14 +43,20 @@ pub spec fn is_measurement_up_to(text: [u8], end: Int) -> Bool {
 
 // Says whether what follows a number shows it to be a quantity, as in "(2) kg" or "(3)개".
 pub fn starts_with_unit(rest: Str) -> Bool {
-  unit_symbols.any(unit => starts_with_word(rest.trim_start(), unit))
+  unit_symbols.any(unit => starts_with_symbol(rest.trim_start(), unit))
     or unit_words.any(unit => starts_with_word(rest, unit))
+}
+
+// A Korean particle may follow a symbol directly, as in "cm로".
+fn starts_with_symbol(text: Str, symbol: Str) -> Bool {
+  rest = text.strip_prefix(symbol) else return false
+  symbol == "°" or rest.get(0) is not some('a'..='z' | 'A'..='Z')
 }
 
 fn starts_with_word(text: Str, word: Str) -> Bool {
   var rest = text.strip_prefix(word) else return false
   next = rest.next_char() else return true
-  word == "°" or next.is_space() or next is ',' | '.' | '/' | '(' | ')'
+  next.is_space() or next is ',' | '.' | '/' | '(' | ')'
 }
 
 // After a dash, as in "- 18℃", this may be a temperature below zero.

@@ -1,20 +1,22 @@
 // Decides which of the possible markers really are markers. "(95)" is a size and "A." is an answer,
 // unless the lines around them are counting too.
 import ./markers { Marker, Number, Style }
+import ./measurements
 
 // A list may miss this many numbers in a row and still be the same list.
 const max_skipped = 3
 
-// Takes each line's possible marker, and says which to believe.
-pub fn believe(candidates: [Marker?]) -> List<Bool> {
-  claim result.size == candidates.size
+// Says for each line whether it begins with a marker.
+pub fn believe(texts: [Text]) -> List<Bool> {
+  claim result.size == texts.size
 
+  candidates = texts.map(text => markers.read(text))
   successors = next_values(candidates)
   var count = Count {}
   var verdicts = List<Bool>()
   for at, candidate in candidates {
     verdicts.push(match candidate {
-      some(:number(number)) => count.admit(number, successors[at])
+      some(:number(number)) => count.admit(number, successors[at], texts[at])
       some(:bullet(_, _)) => true
       none => false
     })
@@ -40,14 +42,30 @@ fn style_of(number: Number) -> Style { Marker.number(number).style() }
 
 // This is how far the text has counted. `paths` has the digits of each number, as [2, 1] for
 // "2-1.".
-type Count { highest: Map<Style, Int> = Map(), paths: Set<List<Int>> = Set() }
+type Count {
+  highest: Map<Style, Int> = Map(),
+  latest: Map<Style, Int> = Map(),
+  paths: Set<List<Int>> = Set(),
+}
 
-fn Count.admit(edit self, number: Number, next: Int?) -> Bool {
+fn Count.admit(edit self, number: Number, next: Int?, text: Str) -> Bool {
   if not @expects(number, next) { return false }
+  if could_be_a_decimal(number, text) and not @has_neighbor(number, next) { return false }
+  @latest[style_of(number)] = number.value
   edit highest = @highest.get_or_insert(style_of(number), 0)
   highest = max(highest, number.value)
   if number.numerals == :digits { @paths.add(number.parents + [number.value]) }
   true
+}
+
+// "2. 5kg" is either the second item, or 2.5 kg with a stray space.
+fn could_be_a_decimal(number: Number, text: Str) -> Bool {
+  words = text.trim_prefix(number.text()).trim_start()
+  style_of(number) == :counted(:digits, :dot, 1) and measurements.starts_with_digit(words)
+}
+
+fn Count.has_neighbor(self, number: Number, next: Int?) -> Bool {
+  @latest.get(style_of(number)) == some(number.value - 1) or next == some(number.value + 1)
 }
 
 fn Count.expects(self, number: Number, next: Int?) -> Bool {
