@@ -38,6 +38,17 @@ pub fn Command.is_on(self, current: Outline, at: Size) -> Bool? {
 }
 
 pub fn Command.apply(self, edit current: Outline, at: Size) {
+  require at < current.lines.size
+
+  // No command on one line disturbs a depth that was set by hand on another.
+  claim every other, line in old current.lines {
+    if other != at and line.is_pinned {
+      any now in current.lines {
+        now.id == line.id and now.depth == line.depth and now.is_pinned
+      }
+    }
+  }
+
   if not @is_possible(current, at) { return }
   line = copy current.lines[at]
   match self {
