@@ -15,6 +15,19 @@ test "a section is dragged to the top, and everything is renumbered" {
   expect drawn_words(tab) == "f g a b c d e" and tab.is_visible("No numbers are skipped.")
 }
 
+test "a section is moved down by the keys, and a move that's called off changes nothing" {
+  tab = open_listing(listing)
+  tab.click("Arrange")
+  for ending in ["escape", "space"] {
+    expect tab.texts(css(".title")) == ["1. a", "2. e", "3. f"]
+    tab.press_in(css(".arrange li:first-child > button"), "space")
+    tab.press("down")
+    tab.press(ending)
+  }
+
+  expect tab.texts(css(".phone-row .text")).join("") == "eabcdfg"
+}
+
 test "a section's parts can be put in order too" {
   tab = open_listing(listing)
   tab.click("Arrange")
