@@ -43,3 +43,10 @@ test "a description that was cleared comes back with Undo" {
   tab.click("Undo")
   expect drawn_words(tab) == "a"
 }
+
+test "undoing an edit of the text doesn't leave some other line selected" {
+  tab = open_listing("① a ② b|③ c")
+  tab.click("Split it out")
+  tab.click("Undo")
+  expect tab.count(css(".tree [aria-selected=true]")) == 0 and tab.is_disabled("Essential")
+}

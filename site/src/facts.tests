@@ -1,4 +1,4 @@
-import test_tabs { css, open_tab }
+import test_tabs { css, open_tab, wait }
 import ./browsing { drawn_words, open_listing }
 
 with test_tabs
@@ -63,4 +63,21 @@ test "a suggested fact is starred in one click" {
   tab.click("Returns")
   expect tab.texts(css(".fact-words")) == ["반품 불가"]
   expect tab.texts(css(".suggestions button")) == ["Allergens"]
+}
+
+test "the bar, the thumbnail and the phone all show where a fact is" {
+  tab = open_listing(long_listing())
+  tab.press_in("Outline", "end")
+  tab.press("up")
+  tab.press("e")
+  wait(1s)
+
+  // It's after 39 of the 41 rows, which is 13 rows into the second screen.
+  expect tab.attribute(css(".track span"), "style") == "width: 95%;"
+  expect tab.attribute(css("rect.essential"), "y") == "{13 * 1500}"
+  glass = tab.bounding_box(css(".glass"))
+  expect (tab.bounding_box(css(".screen[data-number='2']")).y - glass.y).abs() < 2.0
+  expect tab.count(css(".fact.is-first")) == 0
+  tab.click("Fold all")
+  expect tab.count(css(".fact.is-first")) == 1
 }

@@ -30,3 +30,10 @@ test "plain text is offered only the rest of its passage" {
   shape.set_depth(1, 0)
   expect offer_for(shape, 1)?.everywhere == some(Set.of([2]))
 }
+
+test "a like line that was at another depth isn't offered" {
+  var shape = outline_of("1. a|① b|※ c|2. d|① e|- f|※ g|3. h|① i|※ j")
+  expect depths(shape) == "0120123012"
+  shape.set_depth(2, 1)
+  expect offer_for(shape, 2)?.everywhere == some(Set.of([9]))
+}

@@ -24,3 +24,14 @@ test "rows are counted in screens" {
   expect layout.screen_count() == 3
   expect [0, 2, 3].map(index => Int(layout.screen(index).size)) == [20, 1, 0]
 }
+
+test "a folded line leaves room for its button, and an essential section's rows are all marked" {
+  // Beside "(1)" there's room for 18 Korean letters, or 14 with the button.
+  var shape = outline_of("1. a|- {"가".repeat(15)}|① b|- c|① d")
+  shape.set_essential(3, true)
+  expect lay_out(shape, :simple, :standard).rows.size == 5
+  shape.fold_at(1)
+  rows = lay_out(shape, :simple, :standard).rows
+  expect rows.map(row => row.words.char_count()) == [1, 14, 1, 1, 1]
+  expect rows.map(row => row.is_essential) == [false, false, false, true, true]
+}
