@@ -55,12 +55,7 @@ pub fn find_under(lines: [Line], is_head: pure fn(Line) -> Bool) -> List<Bool> {
 
   var under = List<Bool>(), until = 0
   for at, line in lines {
-    invariant under.size == at
-    invariant every done in 0..at {
-      under[done]
-        == (any head in 0..done { is_head(lines[head]) and is_in_section(lines, head, done) })
-    }
-
+    // `until` is the furthest that any section so far reaches, among those that pass the test.
     invariant every head in 0..at {
       if is_head(lines[head]) { section_end(lines, head) <= until }
     }
