@@ -16,7 +16,8 @@ label, h2 { margin: 0; font-size: 14px; font-weight: 600; line-height: 20px }
 label, .glimpse { display: grid; gap: 8px; align-content: start }
 
 textarea, .sheet { height: 320px; max-height: none; padding: 14px 18px; border-radius: 12px; font-size: 15px }
-textarea { background: var(--paper); font-weight: 400; line-height: 32px; resize: none }
+textarea { background: var(--paper); font-weight: 400; line-height: 28px; resize: none }
+textarea::placeholder { font-style: italic }
 .sheet { overflow: hidden }
 
 .promises { display: grid; grid-template-columns: repeat(auto-fit, minmax(220px, 1fr)); gap: 16px; padding: 20px 0 0; border-top: 1px solid var(--border) }

@@ -25,7 +25,7 @@ pub view Start() {
         <textarea
           autofocus
           spellcheck="false"
-          placeholder={samples.teaser}
+          placeholder="Paste it here. It might look like this:\n{samples.teaser}"
           value={edit @pasted}
         ></textarea>
       </label>
