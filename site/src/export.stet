@@ -1,6 +1,6 @@
 // Writes the finished description, as plain text or as HTML that folds.
 import markup
-import ./folding
+import ./folding { Block }
 import ./numbering { Scheme }
 import ./outline { Outline }
 
@@ -37,35 +37,76 @@ pub fn text(current: Outline, scheme: Scheme) -> Text {
   written
 }
 
-// Each run of hidden lines is tucked into a <details> under the shown line before it. So an
-// essential line is never inside a closed one, and opening them all gives the lines in order.
+// Each run of hidden lines is tucked into a <details> under the shown line before it.
 pub fn html(current: Outline, scheme: Scheme) -> Text {
+  // The blocks have every line once and in order, and tuck away nothing that's essential. This
+  // writes them out, and nothing else.
+  claim result.bytes == folding.find_blocks(current.lines).flat_map(block => {
+    block_markup(current, numbering.labels(current, scheme), block) + "\n".bytes
+  })
+
   labels = numbering.labels(current, scheme)
-  shown = folding.find_shown(current.lines)
   var written = ""
-  for at in 0..shown.size {
-    if not shown[at] { continue }
-    tucked = List.filled_by(folding.count_tucked(shown, at), offset => at + 1 + offset)
-    written.add(block(current, labels, at, tucked).text() + "\n")
+  for block in folding.find_blocks(current.lines) {
+    written.add(write_block(current, labels, block).text() + "\n")
   }
 
   written
 }
 
-fn block(current: Outline, labels: [Text], at: Size, tucked: [Int]) -> Html {
-  if tucked.is_empty() { return paragraph(current, labels, at) }
-  depth = current.lines[at].depth
-  head = content(current, labels, at)
-  hidden = tucked.map(inside => paragraph(current, labels, inside))
+fn write_block(current: Outline, labels: [Text], block: Block) -> Html {
+  claim result.text().bytes == block_markup(current, labels, block)
+
+  if block.tucked.is_empty() { return paragraph(current, labels, block.head) }
+  depth = current.lines[block.head].depth
+  head = content(current, labels, block.head)
+  hidden = paragraphs(current, labels, block.tucked)
   "<details><summary style='margin-left:{depth}em'>{head}</summary>{hidden}</details>"
 }
 
+fn paragraphs(current: Outline, labels: [Text], positions: [Size]) -> Html {
+  claim result.text().bytes == positions.flat_map(at => line_markup("div", current, labels, at))
+
+  var joined: Html = ""
+  for at in positions { joined.add(paragraph(current, labels, at)) }
+  joined
+}
+
 fn paragraph(current: Outline, labels: [Text], at: Size) -> Html {
+  claim result.text().bytes == line_markup("div", current, labels, at)
+
   "<div style='margin-left:{current.lines[at].depth}em'>{content(current, labels, at)}</div>"
 }
 
 fn content(current: Outline, labels: [Text], at: Size) -> Html {
+  claim result.text().bytes == content_markup(current, labels, at)
+
   line = current.lines[at]
   words = "{with_space(labels[at])}{current.words(line)}"
   if line.depth == 0 and not labels[at].is_empty() { "<b>{words}</b>" } else { "{words}" }
+}
+
+// This is what the claims mean by a block's HTML. A browser hides only what comes between
+// </summary> and </details>.
+spec fn block_markup(current: Outline, labels: [Text], block: Block) -> [u8] {
+  if block.tucked.is_empty() { return line_markup("div", current, labels, block.head) }
+  "<details>".bytes
+    + line_markup("summary", current, labels, block.head)
+    + block.tucked.flat_map(at => line_markup("div", current, labels, at))
+    + "</details>".bytes
+}
+
+spec fn line_markup(tag: Str, current: Outline, labels: [Text], at: Size) -> [u8] {
+  line = current.lines.get(at) else return []
+  "<{tag} style='margin-left:{line.depth}em'>".bytes
+    + content_markup(current, labels, at)
+    + "</{tag}>".bytes
+}
+
+// A line has its new marker and all of its words, escaped so that none can be read as a tag.
+spec fn content_markup(current: Outline, labels: [Text], at: Size) -> [u8] {
+  (some(line), some(label)) = (current.lines.get(at), labels.get(at)) else return []
+  marker: [u8] = if label.is_empty() { [] } else { label.bytes + " ".bytes }
+  words = (marker + current.words(line).bytes).html_escaped()
+  if line.depth == 0 and not label.is_empty() { "<b>".bytes + words + "</b>".bytes } else { words }
 }

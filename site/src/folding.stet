@@ -8,6 +8,14 @@ pub spec fn is_in_section(lines: [Line], head: Int, at: Int) -> Bool {
     and (every between in head + 1..=at { lines[between].depth > lines[head].depth })
 }
 
+// Says whether a line is in an essential section, or is a heading above one.
+pub spec fn must_show(lines: [Line], at: Int) -> Bool {
+  any starred in 0..lines.size {
+    lines[starred].is_essential
+      and (is_in_section(lines, starred, at) or is_in_section(lines, at, starred))
+  }
+}
+
 // Says for each line whether a shopper sees it without opening anything.
 pub fn find_shown(lines: [Line]) -> List<Bool> {
   claim result.size == lines.size
@@ -28,6 +36,15 @@ pub fn find_shown(lines: [Line]) -> List<Bool> {
   // Nothing is hidden unless it's under a folded line.
   claim every at in 0..lines.size {
     result[at] or (any head in 0..at { lines[head].is_folded and is_in_section(lines, head, at) })
+  }
+
+  // A fold hides everything else that's under it.
+  claim every head in 0..lines.size {
+    every at in head + 1..lines.size {
+      if lines[head].is_folded and is_in_section(lines, head, at) and result[at] {
+        must_show(lines, at)
+      }
+    }
   }
 
   is_under_fold = find_under(lines, line => line.is_folded)
@@ -84,4 +101,36 @@ pub fn find_foldable(lines: [Line]) -> List<Bool> {
 pub fn count_tucked(shown: [Bool], at: Size) -> Size {
   rest = shown[at + 1..]
   rest.find(true) else rest.size
+}
+
+// These are the positions of a shown line, and of the hidden ones that come straight after it.
+pub data Block { head: Size, tucked: List<Size> }
+
+pub fn find_blocks(lines: [Line]) -> List<Block> {
+  // Opening every block gives each line once, in order.
+  claim result.flat_map(block => [block.head] + block.tucked) == range_list(0, lines.size)
+
+  // Nothing that's essential is tucked away, and everything that a fold hides is.
+  claim every block in result {
+    every at in block.tucked { not must_show(lines, at) }
+  }
+
+  claim every block in result {
+    find_shown(lines)[block.head] and (every at in block.tucked { not find_shown(lines)[at] })
+  }
+
+  shown = find_shown(lines)
+  var blocks = List<Block>(), head: Size = 0
+  while head < lines.size {
+    invariant head == lines.size or shown[head]
+    invariant every block in blocks {
+      shown[block.head] and (every at in block.tucked { not shown[at] })
+    }
+
+    tucked = List.filled_by(count_tucked(shown, head), offset => Size(head + 1 + offset))
+    blocks.push(Block { head, tucked })
+    head += 1 + tucked.size
+  }
+
+  blocks
 }

@@ -40,7 +40,8 @@ pub fn Outline.guess(self, line: Line) -> read Guess { @reading.guesses[line.id]
 pub fn Outline.position_of(self, id: Int) -> Size? { @lines.find_where(line => line.id == id) }
 
 pub fn Outline.words(self, line: Line) -> Str {
-  claim result == @reading.entries[line.id].words or result == @reading.entries[line.id].text
+  spec own = @reading.entries[line.id]
+  claim result == if line.keeps_marker { own.text } else { own.words }
 
   if line.keeps_marker { @entry(line).text } else { @entry(line).words }
 }
