@@ -2,7 +2,7 @@
 import extra/code_view
 import widgets/dialog
 import ./desk
-import ./entries
+import ./spacing
 
 pub view EditDialog(on.close) {
   var draft = copy desk.current.reading.source
@@ -19,7 +19,7 @@ pub view EditDialog(on.close) {
     <code_view.CodeField aria-label="Text" autofocus value={edit @draft}/>
     <footer class="row">
       <button class="end" on.click={on.close()}>"Cancel"</button>
-      <button class="primary" disabled={entries.trim(@draft).is_empty()} on.click={apply()}>
+      <button class="primary" disabled={spacing.trim(@draft).is_empty()} on.click={apply()}>
         "Apply"
       </button>
     </footer>

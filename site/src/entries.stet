@@ -3,8 +3,7 @@ import unicode
 import ./markers { Marker }
 import ./measurements
 import ./sequences
-
-pub type Spacing = Text where it.char_list().all(is_spacing)
+import ./spacing { Spacing, trim, trim_start, visible }
 
 // A line of the description that isn't blank. `text` has no spacing at either end.
 pub type Entry {
@@ -21,28 +20,15 @@ pub type Entry {
     some(marker) => @text == marker.text() + @gap + @words
     none => @text == @words
   }
-
-// Web editors fill their empty paragraphs with zero-width spaces.
-fn is_spacing(character: Char) -> Bool {
-  character.is_space() or character is '\u{200B}' | '\u{FEFF}'
-}
-
-fn trim_start(text: Str) -> Str {
-  var rest = text, trimmed = text
-  while rest.next_char() is some(character) and is_spacing(character) { trimmed = rest }
-  trimmed
-}
-
-pub fn trim(text: Str) -> Str {
-  var rest = trim_start(text), trimmed = rest
-  while rest.next_back() is some(character) and is_spacing(character) { trimmed = rest }
-  trimmed
-}
+  claim visible(@gap) == []
 
 pub fn read(source: Str) -> List<Entry> {
   // Every line that isn't blank is there, in order.
   claim result.map(entry => entry.text)
     == source.lines().map(line => Text(trim(line))).filter(text => not text.is_empty())
+
+  // Nothing that can be seen is trimmed off, or left out with a line that was taken to be blank.
+  claim result.flat_map(entry => visible(entry.text)) == visible(source)
 
   // A line that starts with a measurement loses nothing.
   claim every entry in result { keeps_measurement(entry) }
@@ -63,8 +49,17 @@ spec fn keeps_measurement(entry: Entry) -> Bool {
 }
 
 fn read_unmarked(source: Str) -> List<Entry> {
+  claim result.map(entry => entry.text)
+    == source.lines().map(line => Text(trim(line))).filter(text => not text.is_empty())
+  claim result.flat_map(entry => visible(entry.text)) == visible(source)
+  claim every entry in result { entry.marker is none }
+
+  proof utf8_chars_lines(source, spacing.is_visible)
   var entries = List<Entry>(), follows_blank = true
   for at, line in source.lines() {
+    invariant entries.flat_map(entry => visible(entry.text))
+      == source.lines()[..at].flat_map(done => visible(done))
+
     text = trim(line)
     if not text.is_empty() {
       entries.push(Entry {
@@ -83,11 +78,14 @@ fn read_unmarked(source: Str) -> List<Entry> {
 }
 
 fn indent_of(line: Str) -> Int {
-  spacing = line.first_bytes(line.size - trim_start(line).size)
-  unicode.display_width(spacing.replace("\t", "    "))
+  margin = line.first_bytes(line.size - trim_start(line).size)
+  unicode.display_width(margin.replace("\t", "    "))
 }
 
 fn Entry.with_marker(self) -> Entry {
+  claim result.text == @text
+  claim result == self or result.marker == markers.read(@text)
+
   marker = markers.read(@text) else return self
   rest = @text.strip_prefix(marker.text()) else return self
   gap = Spacing.of(rest.first_bytes(rest.size - trim_start(rest).size)) else return self

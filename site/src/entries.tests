@@ -50,9 +50,14 @@ test "a measurement stays whole even where the list expects its first digit" (
 test "no visible character goes missing, apart from the markers" (source: Text) {
   kept =
     read(source).map(entry => (entry.marker.map(marker => marker.text()) else "") + entry.words)
-  expect visible(kept.join("")) == visible(source)
+  expect seen_in(kept.join("")) == seen_in(source)
 }
 
-fn visible(text: Str) -> List<Char> {
+test "only spacing is trimmed, whatever stands at a line's ends" {
+  edge = each(".", "-", "~", "\u{B7}", "\u{200D}", "\u{FE0F}", "\u{3164}", "0", "a")
+  expect read("\u{FEFF}\u{A0} {edge}\u{3000}\u{200B}\t").map(entry => entry.text) == [edge]
+}
+
+fn seen_in(text: Str) -> List<Char> {
   text.char_list().filter(it => not it.is_space() and it != '\u{200B}' and it != '\u{FEFF}')
 }
