@@ -2,6 +2,7 @@
 import unicode
 import ./markers { Marker }
 import ./measurements
+import ./phrases
 import ./sequences
 import ./spacing { Spacing, trim, trim_start, visible }
 
@@ -32,6 +33,17 @@ pub fn read(source: Str) -> List<Entry> {
 
   // A line that starts with a measurement loses nothing.
   claim every entry in result { keeps_measurement(entry) }
+
+  // Nor does one that starts with a rating, or with the last letter of the sentence above.
+  claim every entry in result {
+    if phrases.is_star_rating(entry.text) { entry.words == entry.text }
+  }
+
+  claim every at in 1..result.size {
+    if phrases.is_cut_sentence(result[at - 1].text, result[at].text) {
+      result[at].words == result[at].text
+    }
+  }
 
   var entries = read_unmarked(source)
   verdicts = sequences.believe(entries.map(entry => entry.text))

@@ -32,6 +32,32 @@ test "a list may skip a few numbers, or be pasted from its middle" {
   expect words_of("자. 이제 시작합니다") == ["자. 이제 시작합니다"]
 }
 
+test "a letter is a bullet only if it opens several lines, and never where it's a shape" {
+  expect words_of("- 소파\nㄴ 코너형") == ["소파", "ㄴ 코너형"]
+  expect words_of("ㄴ 자형 소파\nㄴ 자형 책상") == ["ㄴ 자형 소파", "ㄴ 자형 책상"]
+  expect words_of("ㄴ 제주\nㄴ 자형 소파\nㄴ 울릉") == ["제주", "ㄴ 자형 소파", "울릉"]
+}
+
+test "the end of a wrapped sentence is kept, even where the list expects that letter" {
+  expect words_of("① 안내\n② 추가 배송비가 부과됩니\n다. 양해 바랍니다.")
+    == ["안내", "추가 배송비가 부과됩니", "다. 양해 바랍니다."]
+
+  stem = each("부과됩니", "바랍니", "있", "보냈", "없", "부과된")
+  expect words_of("가. 안내\n나. {stem}\n다. 양해\n다. 반품") == ["안내", stem, "다. 양해", "반품"]
+}
+
+test "a Korean letter after an unfinished line needs a list that's counting to it" {
+  expect words_of("① 국내산이\n다. 맛있다") == ["국내산이", "다. 맛있다"]
+  expect words_of("① 둘 중 하\n나. 고르세요") == ["둘 중 하", "나. 고르세요"]
+  expect words_of("① (국내산이\n다) 맛있다") == ["(국내산이", "다) 맛있다"]
+  expect words_of("가. 밤\n라. 국내산이\n다. 맛있다") == ["밤", "국내산이", "다. 맛있다"]
+
+  expect words_of("크기\n가. 소형\n나. 미니\n다. 대형") == ["크기", "소형", "미니", "대형"]
+  expect words_of("가. 소형\n다. 대형\n다. 특대") == ["소형", "대형", "특대"]
+  expect words_of("크기\n나. 중형\n다. 대형") == ["크기", "중형", "대형"]
+  expect words_of("고르세요.\n나. 중형") == ["고르세요.", "중형"]
+}
+
 test "a number in two parts needs its parent, or else it's a date" {
   expect words_of("3.1. 출고") == ["3.1. 출고"]
   expect words_of("3. 배송\n3.1. 출고") == ["배송", "출고"]

@@ -1,13 +1,14 @@
 // Reads the bullet or number at the start of a line. A Marker can hold only a known bullet or a
 // count, so there's no room in one for a word.
-import unicode
 import ./measurements
 import ./numerals { Numerals, read_numeral }
+import ./phrases
+import ./spacing
 
 const bullets = "-–*•·ㆍ∙◦‣▪▫■□▣●○◎◉◆◇◈★☆✦✧✱※▶▷►▸☞→⇒➡➤✓✔✅☑♥♡♣♠❤⭐📌👉🔹🔸└ㄴㅇ"
 
-// These are also letters or signs, and are bullets only with a space after them.
-const bullets_that_need_a_space = "ㄴㅇ"
+// Sellers also use these to show a shape.
+const pictures = "ㄴㅇ★☆⭐♥♡❤♣♠"
 
 // This asks for the emoji form of the character before it.
 const emoji_selector = "\u{FE0F}"
@@ -36,6 +37,9 @@ pub data Number {
 
 pub type Marker = bullet(symbol: Bullet, is_emoji: Bool) | number(Number)
 
+// These bullets are also letters, so it takes more to believe in one.
+pub fn is_letter(symbol: Char) -> Bool { symbol is 'ㄴ' | 'ㅇ' }
+
 pub fn Number.text(self) -> Text {
   joiner = if @is_hyphenated { "-" } else { "." }
   parents = @parents.map(parent => "{parent}{joiner}").join("")
@@ -58,10 +62,12 @@ pub fn read(text: Str) -> Marker? {
     if measurements.is_measurement_up_to(text, end) { result is none }
   }
 
-  if measurements.starts_with_measurement(text) { return none }
+  claim if phrases.is_star_rating(text) { result is none }
+
+  if measurements.starts_with_measurement(text) or phrases.starts_with_rating(text) { return none }
   marker = try propose(text)
   rest = try text.strip_prefix(marker.text())
-  if unicode.trim(rest).is_empty() or belongs_to_the_text(marker, rest) { return none }
+  if spacing.trim(rest).is_empty() or belongs_to_the_text(marker, rest) { return none }
   marker
 }
 
@@ -125,16 +131,17 @@ fn read_label(label: Str, frame: Frame) -> Number? {
 
 // When in doubt this says yes, since a marker that's left in does far less harm than a lost word.
 fn belongs_to_the_text(marker: Marker, rest: Str) -> Bool {
-  words = unicode.trim(rest)
+  words = spacing.trim(rest)
   is_touching = rest.starts_with(words)
   match marker {
     :bullet(symbol, _) => {
       is_dash = symbol is '-' | '–'
 
-      // A row of stars is a rating or a rule, and a pair of them is a frame round a heading.
+      // A row of them is a rule, and a pair of them is a frame round a heading.
       is_ornament = words.starts_with("{symbol}") or words.ends_with(marker.text())
       is_ornament
-        or (is_touching and bullets_that_need_a_space.contains("{symbol}"))
+        or (is_touching and is_letter(symbol))
+        or (pictures.contains("{symbol}") and phrases.starts_with_shape(words))
         or (is_dash and is_touching and (measurements.starts_with_digit(words) or words[0] == '>'))
         or (is_dash and measurements.starts_with_temperature(words))
     }
@@ -143,6 +150,7 @@ fn belongs_to_the_text(marker: Marker, rest: Str) -> Bool {
       (number.numerals is :digits | :keycaps and measurements.starts_with_unit(rest))
         or (is_dotted_digit and is_touching and measurements.starts_with_digit(words))
         or (is_dotted_digit and measurements.starts_with_day(words))
+        or (number.frame != :dot and phrases.is_a_mention(rest))
         or (number.numerals.is_latin() and number.frame == :dot and is_touching)
     }
   }

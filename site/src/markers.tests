@@ -93,6 +93,51 @@ test "a measurement, a date or an ornament isn't a marker" {
   expect marker_of(text) == ""
 }
 
+test "a rating, a shape or a number that's talked about isn't a marker" {
+  text = each(
+    "★☆☆☆☆ 별로",
+    "☆ ★ ★",
+    "★\u{200B}★★",
+    "⭐️☆☆ 보통",
+    "●○○ 순한 맛",
+    "■□□ 얇음",
+    "◆◇◇ 가벼움",
+    "▶▷▷ 느림",
+    "❤️🤍🤍",
+    "★ 4.5점",
+    "★4.8 (리뷰 120개)",
+    "★ 4/5",
+    "★ 5개를 드립니다",
+    "ㄴ 자형 소파",
+    "ㄴ 자로 꺾입니다",
+    "ㅇ 모양 고리",
+    "♥ 모양의 쿠키",
+    "①번을 고르세요",
+    "(2)번 옵션",
+    "①~③ 중 택 1",
+    "①, ② 공통",
+    "①과 ②는 같습니다",
+  )
+  expect marker_of(text) == ""
+}
+
+test "an item may begin with a rating, or with what only looks like a shape or a mention" {
+  (marker, words) = each(
+    ("-", " ★☆☆☆☆ 별로"),
+    ("■", " ★★★★☆ 만족"),
+    ("★", " 1.5kg"),
+    ("★", " 12개 묶음"),
+    ("★", " 자주 묻는 질문"),
+    ("-", " 모양 및 크기"),
+    ("ㄴ", " 형광등 포함"),
+    ("①", "번개 배송"),
+    ("①", " 이 상품은"),
+    ("①", "가방"),
+    ("1.", "이 상품은"),
+  )
+  expect marker_of(marker + words) == marker
+}
+
 test "an item may begin with a measurement, which it keeps" {
   expect marker_of("1. 1.5kg 대용량") == "1."
   expect marker_of("2)500ml") == "2)"

@@ -2,6 +2,7 @@
 // unless the lines around them are counting too.
 import ./markers { Marker, Number, Style }
 import ./measurements
+import ./phrases
 
 // A list may miss this many numbers in a row and still be the same list.
 const max_skipped = 3
@@ -10,19 +11,46 @@ const max_skipped = 3
 pub fn believe(texts: [Text]) -> List<Bool> {
   claim result.size == texts.size
 
-  candidates = texts.map(text => markers.read(text))
+  claim every at in 1..texts.size {
+    if phrases.is_cut_sentence(texts[at - 1], texts[at]) { not result[at] }
+  }
+
+  candidates = List.filled_by(texts.size, at => {
+    if phrases.finishes_a_verb(text_above(texts, at), texts[at]) {
+      none
+    } else {
+      markers.read(texts[at])
+    }
+  })
+
   successors = next_values(candidates)
+  lone_letters = find_lone_letters(candidates)
   var count = Count {}
   var verdicts = List<Bool>()
   for at, candidate in candidates {
     verdicts.push(match candidate {
-      some(:number(number)) => count.admit(number, successors[at], texts[at])
-      some(:bullet(_, _)) => true
+      some(:number(number)) => count.admit(number, successors[at], text_above(texts, at), texts[at])
+      some(:bullet(symbol, _)) => not lone_letters.has(symbol)
       none => false
     })
   }
 
   verdicts
+}
+
+fn text_above(texts: [Text], at: Size) -> Str {
+  if at == 0 { "" } else { texts[at - 1] }
+}
+
+// A letter that opens only one line is more likely a word than a bullet.
+fn find_lone_letters(candidates: [Marker?]) -> List<Char> {
+  var uses = Map<Char, Int>()
+  for candidate in candidates {
+    some(:bullet(symbol, _)) = candidate else continue
+    if markers.is_letter(symbol) { uses.get_or_insert(symbol, 0) += 1 }
+  }
+
+  uses.keys().filter(letter => uses[letter] == 1)
 }
 
 // For each number, this finds the value of the next one that's written in the same style.
@@ -48,14 +76,26 @@ type Count {
   paths: Set<List<Int>> = Set(),
 }
 
-fn Count.admit(edit self, number: Number, next: Int?, text: Str) -> Bool {
+fn Count.admit(edit self, number: Number, next: Int?, above: Str, text: Str) -> Bool {
   if not @expects(number, next) { return false }
+  if could_end_a_word(number, above) and not @is_counting_to(number, next) { return false }
   if could_be_a_decimal(number, text) and not @has_neighbor(number, next) { return false }
   @latest[style_of(number)] = number.value
   edit highest = @highest.get_or_insert(style_of(number), 0)
   highest = max(highest, number.value)
   if number.numerals == :digits { @paths.add(number.parents + [number.value]) }
   true
+}
+
+// "다." is either the third item, or the end of a word that begins on the line above.
+fn could_end_a_word(number: Number, above: Str) -> Bool {
+  number.numerals == :hangul and number.frame is :dot | :bracket and phrases.may_run_on(above)
+}
+
+fn Count.is_counting_to(self, number: Number, next: Int?) -> Bool {
+  number.value == 1
+    or next == some(number.value + 1)
+    or (@latest.get(style_of(number)) is some(last) and last <= number.value)
 }
 
 // "2. 5kg" is either the second item, or 2.5 kg with a stray space.
