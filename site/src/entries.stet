@@ -56,7 +56,10 @@ pub fn read(source: Str) -> List<Entry> {
 
 spec fn keeps_measurement(entry: Entry) -> Bool {
   every end in 1..=entry.text.size {
-    if measurements.is_measurement_up_to(entry.text, end) { entry.words == entry.text }
+    if measurements.is_measurement_up_to(entry.text, end)
+        or measurements.is_below_zero_up_to(entry.text, end) {
+      entry.words == entry.text
+    }
   }
 }
 

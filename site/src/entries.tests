@@ -20,6 +20,34 @@ test "a decimal with a stray space is kept, unless it's next in a list" {
   expect words_of("1. 3kg\n2. 5kg") == ["3kg", "5kg"]
 }
 
+test "a decimal with a stray space is kept if the list has that number already" {
+  space = each(" ", "\u{A0}", "\u{200B}")
+  expect words_of("2.{space}5kg") == ["2.{space}5kg"]
+  expect words_of("1. 용량\n1.{space}5L 생수\n2. 보관") == ["용량", "1.{space}5L 생수", "보관"]
+  expect words_of("1. a\n2. 3병\n3.{space}5L\n3. b") == ["a", "3병", "3.{space}5L", "b"]
+  expect words_of("1. 3병\n1.{space}5L\n2. b") == ["1. 3병", "1.{space}5L", "b"]
+}
+
+test "an item that starts with a figure is still an item, where the count needs it" {
+  expect words_of("1. 용량\n2. 5L 생수\n3. 보관") == ["용량", "5L 생수", "보관"]
+  expect words_of("1. 3kg\n2. 5kg\n★ 배송\n1. 택배") == ["3kg", "5kg", "배송", "택배"]
+}
+
+type Whole = Int where 1 <= it <= 5
+type Wholes = List<Whole> where it.size <= 4
+type Gaps = List<Wholes> where it.size <= 4
+
+test "any decimals with stray spaces are kept between two items of a list" (gaps: Gaps) {
+  var texts: List<Text> = ["1. item"], expected: List<Text> = ["item"]
+  for index, wholes in gaps {
+    decimals = wholes.map(whole => "{whole}. 5L")
+    texts += decimals + ["{index + 2}. item"]
+    expected += decimals + ["item"]
+  }
+
+  expect words_of(texts.join("\n")) == expected
+}
+
 test "questions and answers keep their letters, though a lettered list loses them" {
   expect words_of("Q. Warm?\nA. Yes\nQ. Thick?\nA. No")
     == ["Q. Warm?", "A. Yes", "Q. Thick?", "A. No"]

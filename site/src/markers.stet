@@ -62,9 +62,14 @@ pub fn read(text: Str) -> Marker? {
     if measurements.is_measurement_up_to(text, end) { result is none }
   }
 
+  claim every end in 1..=text.size {
+    if measurements.is_below_zero_up_to(text, end) { result is none }
+  }
+
   claim if phrases.is_star_rating(text) { result is none }
 
-  if measurements.starts_with_measurement(text) or phrases.starts_with_rating(text) { return none }
+  if measurements.starts_with_measurement(text) { return none }
+  if measurements.starts_below_zero(text) or phrases.starts_with_rating(text) { return none }
   marker = try propose(text)
   rest = try text.strip_prefix(marker.text())
   if spacing.trim(rest).is_empty() or belongs_to_the_text(marker, rest) { return none }
@@ -142,8 +147,7 @@ fn belongs_to_the_text(marker: Marker, rest: Str) -> Bool {
       is_ornament
         or (is_touching and is_letter(symbol))
         or (pictures.contains("{symbol}") and phrases.starts_with_shape(words))
-        or (is_dash and is_touching and (measurements.starts_with_digit(words) or words[0] == '>'))
-        or (is_dash and measurements.starts_with_temperature(words))
+        or (is_dash and is_touching and (measurements.starts_with_amount(words) or words[0] == '>'))
     }
     :number(number) => {
       is_dotted_digit = number.numerals == :digits and number.frame == :dot

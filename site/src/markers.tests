@@ -61,12 +61,27 @@ test "a measurement, a date or an ornament isn't a marker" {
     "- 18℃ 이하 보관",
     "- 18 °C",
     "- 20도 보관",
+    "- 18도에서 보관",
+    "– 18도이하",
+    "- 18 도씨",
+    "- 18~20℃",
+    "- 18 ~ -20도",
+    "- 18.5ºC",
+    "- 18C",
+    "- 4 degrees",
+    "-\u{200B}18\u{A0}℃",
+    "-１８℃",
+    "-₩3,000 할인",
+    "-$5",
     "–5cm 오차",
     "−5cm 오차",
     "+2cm",
     "*2개 묶음",
     "(500) ml",
     "(2)개입",
+    "(3)개를 드립니다",
+    "(2)인분입니다.",
+    "(2)\u{A0}kg",
     "(3)cm로 잘라 주세요",
     "(4) °C",
     "[3]팩",
@@ -143,7 +158,10 @@ test "an item may begin with a measurement, which it keeps" {
   expect marker_of("2)500ml") == "2)"
   expect marker_of("- 30cm") == "-"
   expect marker_of("- 3도어 냉장고") == "-"
+  expect marker_of("- 2 Cups") == "-"
+  expect marker_of("- 도착 안내") == "-"
   expect marker_of("1.개요") == "1."
+  expect marker_of("2)원산지") == "2)"
   expect marker_of("3. L 사이즈") == "3."
   expect marker_of("2. mint") == "2."
 }

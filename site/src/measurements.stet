@@ -1,4 +1,7 @@
 // Recognizes the numbers that are facts about a product, so that none is taken for numbering.
+import unicode
+import ./phrases { starts_with_word }
+import ./spacing
 
 // A keycap is an emoji such as 1️⃣, which is a digit followed by these two characters.
 const keycap = "\u{FE0F}\u{20E3}"
@@ -43,7 +46,7 @@ pub spec fn is_measurement_up_to(text: [u8], end: Int) -> Bool {
 
 // Says whether what follows a number shows it to be a quantity, as in "(2) kg" or "(3)개".
 pub fn starts_with_unit(rest: Str) -> Bool {
-  unit_symbols.any(unit => starts_with_symbol(rest.trim_start(), unit))
+  unit_symbols.any(unit => starts_with_symbol(spacing.trim_start(rest), unit))
     or unit_words.any(unit => starts_with_word(rest, unit))
 }
 
@@ -53,18 +56,49 @@ fn starts_with_symbol(text: Str, symbol: Str) -> Bool {
   symbol == "°" or rest.get(0) is not some('a'..='z' | 'A'..='Z')
 }
 
-fn starts_with_word(text: Str, word: Str) -> Bool {
-  var rest = text.strip_prefix(word) else return false
-  next = rest.next_char() else return true
-  next.is_space() or next is ',' | '.' | '/' | '(' | ')'
+// A dash before a temperature may be its minus sign, even with a space, as in "- 18~20도에서".
+pub fn starts_below_zero(text: Str) -> Bool {
+  claim every end in 3..=text.size {
+    if is_below_zero_up_to(text, end) { result }
+  }
+
+  signed = text.strip_prefix("-") else text.strip_prefix("–") else return false
+  starts_with_temperature(spacing.trim_start(signed))
 }
 
-// After a dash, as in "- 18℃", this may be a temperature below zero.
-pub fn starts_with_temperature(text: Str) -> Bool {
-  rest = text.trim_start_chars(ascii_set("0123456789."))
-  unit = rest.trim_start()
-  rest.size < text.size
-    and (["℃", "℉", "°"].any(degrees => unit.starts_with(degrees)) or starts_with_word(unit, "도"))
+fn starts_with_temperature(text: Str) -> Bool {
+  claim every end in 1..=text.size {
+    if is_temperature_up_to(text, end) { result }
+  }
+
+  rest = text.trim_start_chars(ascii_set("0123456789.,~- "))
+  starts_with_digit(text) and starts_with_degrees(spacing.trim_start(rest))
+}
+
+// "도어" is a door. Any other word that starts with "도" is given the benefit of the doubt.
+fn starts_with_degrees(unit: Str) -> Bool {
+  ["℃", "℉", "°", "º", "˚", "deg"].any(degrees => unit.starts_with(degrees))
+    or (unit.starts_with("도") and not unit.starts_with("도어"))
+    or ["C", "F"].any(scale => starts_with_word(unit, scale))
+}
+
+// This is what the claims mean by a temperature below zero. It's a dash, a space and digits up to
+// `end`, and then degrees with anything at all after them.
+pub spec fn is_below_zero_up_to(text: [u8], end: Int) -> Bool {
+  text.starts_with("- ") and is_temperature_up_to(text[2..], end - 2)
+}
+
+spec fn is_temperature_up_to(text: [u8], end: Int) -> Bool {
+  0 < end <= text.size
+    and (every at in 0..end { text[at] is '0'..='9' })
+    and ["℃", "℉", "°", "도"].any(degrees => text[end..].starts_with(degrees))
+    and not text[end..].starts_with("도어")
+}
+
+// A dash that touches one of these is its minus sign, as in "-₩3,000".
+pub fn starts_with_amount(text: Str) -> Bool {
+  var figure = text.trim_prefix("₩").trim_prefix("￦").trim_prefix("$")
+  figure.next_char() is some(first) and unicode.is_digit(first)
 }
 
 // After "12.", the "25." of a Korean date looks like this.

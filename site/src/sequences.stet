@@ -3,6 +3,7 @@
 import ./markers { Marker, Number, Style }
 import ./measurements
 import ./phrases
+import ./spacing
 
 // A list may miss this many numbers in a row and still be the same list.
 const max_skipped = 3
@@ -15,7 +16,7 @@ pub fn believe(texts: [Text]) -> List<Bool> {
     if phrases.is_cut_sentence(texts[at - 1], texts[at]) { not result[at] }
   }
 
-  candidates = List.filled_by(texts.size, at => {
+  var candidates = List.filled_by(texts.size, at => {
     if phrases.finishes_a_verb(text_above(texts, at), texts[at]) {
       none
     } else {
@@ -23,11 +24,19 @@ pub fn believe(texts: [Text]) -> List<Bool> {
     }
   })
 
+  for at in find_stray_decimals(candidates, texts) { candidates[at] = none }
+  prove every at in 1..texts.size {
+    if phrases.is_cut_sentence(texts[at - 1], texts[at]) { candidates[at] is none }
+  }
+
   successors = next_values(candidates)
   lone_letters = find_lone_letters(candidates)
   var count = Count {}
   var verdicts = List<Bool>()
   for at, candidate in candidates {
+    invariant verdicts.size == at
+    invariant every done in 0..at { candidates[done] is not none or not verdicts[done] }
+
     verdicts.push(match candidate {
       some(:number(number)) => count.admit(number, successors[at], text_above(texts, at), texts[at])
       some(:bullet(symbol, _)) => not lone_letters.has(symbol)
@@ -40,6 +49,37 @@ pub fn believe(texts: [Text]) -> List<Bool> {
 
 fn text_above(texts: [Text], at: Size) -> Str {
   if at == 0 { "" } else { texts[at - 1] }
+}
+
+// A number in the style of "2.". It's doubtful if it could be the start of a decimal.
+data Dotted { at: Size, value: Int, is_doubtful: Bool }
+
+// A doubtful number is a decimal if the count goes on without it, or has that number already.
+fn find_stray_decimals(candidates: [Marker?], texts: [Text]) -> List<Size> {
+  var numbers = List<Dotted>()
+  for at, candidate in candidates {
+    some(:number(number)) = candidate else continue
+    if style_of(number) != :counted(:digits, :dot, 1) { continue }
+    is_doubtful = could_be_a_decimal(number, texts[at])
+    numbers.push(Dotted { at, value: number.value, is_doubtful })
+  }
+
+  var strays = List<Size>(), last_sure: Size? = none
+  for index, number in numbers {
+    if number.is_doubtful {
+      nearby = numbers[max(index - 1, 0)..min(index + 2, numbers.size)]
+      if nearby.count(it => it.value == number.value) > 1 { strays.push(number.at) }
+      continue
+    }
+
+    if last_sure is some(last) and numbers[last].value + 1 == number.value {
+      for between in numbers[last + 1..index] { strays.push(between.at) }
+    }
+
+    last_sure = index
+  }
+
+  strays
 }
 
 // A letter that opens only one line is more likely a word than a bullet.
@@ -100,7 +140,7 @@ fn Count.is_counting_to(self, number: Number, next: Int?) -> Bool {
 
 // "2. 5kg" is either the second item, or 2.5 kg with a stray space.
 fn could_be_a_decimal(number: Number, text: Str) -> Bool {
-  words = text.trim_prefix(number.text()).trim_start()
+  words = spacing.trim_start(text.trim_prefix(number.text()))
   style_of(number) == :counted(:digits, :dot, 1) and measurements.starts_with_digit(words)
 }
 

@@ -11,6 +11,10 @@ pub spec fn is_visible(code: Int) -> Bool {
 
 pub spec fn visible(text: [u8]) -> List<Int> { utf8_chars(text).filter(is_visible) }
 
+spec fn starts_visibly(text: [u8]) -> Bool {
+  text.size > 0 and utf8_whole(text, 0) and is_visible(utf8_point(text, 0))
+}
+
 // Web editors fill their empty paragraphs with zero-width spaces.
 pub fn is_spacing(character: Char) -> Bool {
   claim result == not is_visible(Int(character))
@@ -20,6 +24,8 @@ pub fn is_spacing(character: Char) -> Bool {
 
 pub fn trim_start(text: Str) -> Str {
   claim text.ends_with(result) and visible(result) == visible(text)
+  claim if starts_visibly(text) { result == text }
+  claim if text.starts_with(" ") and starts_visibly(text.bytes[1..]) { result == text.bytes[1..] }
 
   var rest = text, trimmed = text
   while rest.next_char() is some(character) and is_spacing(character) { trimmed = rest }
