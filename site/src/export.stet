@@ -12,6 +12,12 @@ pub fn rows(current: Outline, scheme: Scheme) -> List<Row> {
   claim result.size == current.lines.size
   claim every at, line in current.lines { result[at].words == current.words(line) }
 
+  // Nothing comes before the words but spacing and the line's own new marker.
+  claim every at, line in current.lines {
+    lead = "  ".repeat(line.depth).bytes + marker_bytes(numbering.labels(current, scheme)[at])
+    result[at].lead.bytes == lead or result[at].lead.bytes == "\n".bytes + lead
+  }
+
   labels = numbering.labels(current, scheme)
   List.filled_by(current.lines.size, at => {
     line = current.lines[at]
@@ -106,7 +112,10 @@ spec fn line_markup(tag: Str, current: Outline, labels: [Text], at: Size) -> [u8
 // A line has its new marker and all of its words, escaped so that none can be read as a tag.
 spec fn content_markup(current: Outline, labels: [Text], at: Size) -> [u8] {
   (some(line), some(label)) = (current.lines.get(at), labels.get(at)) else return []
-  marker: [u8] = if label.is_empty() { [] } else { label.bytes + " ".bytes }
-  words = (marker + current.words(line).bytes).html_escaped()
+  words = (marker_bytes(label) + current.words(line).bytes).html_escaped()
   if line.depth == 0 and not label.is_empty() { "<b>".bytes + words + "</b>".bytes } else { words }
+}
+
+spec fn marker_bytes(label: [u8]) -> [u8] {
+  if label.is_empty() { [] } else { label + " ".bytes }
 }

@@ -2,7 +2,7 @@
 import json { Json }
 import ./lines
 import ./markers { Frame, Number }
-import ./nesting { Depth, max_depth }
+import ./nesting { Depth }
 import ./numerals { Numerals }
 import ./outline { Outline }
 
@@ -26,30 +26,134 @@ const official_levels: List<(Numerals, Frame)> = [
   (:digits, :parentheses), (:hangul, :parentheses), (:circled, :bare), (:circled_hangul, :bare),
 ]
 
+// A line's count at each level, from the top down to its own, as [3, 1] is for "3.1.".
+type Place = List<Int>
+
 // Returns each line's new marker, which is empty for plain text that has nothing under it.
 pub fn labels(current: Outline, scheme: Scheme) -> List<Text> {
   claim result.size == current.lines.size
+  claim every at, place in find_places(current, scheme) { result[at] == label(scheme, place) }
 
-  var counts = [0; max_depth + 1], found = List<Text>()
-  for at, line in current.lines {
-    counts[line.depth + 1..].fill(0)
-    if current.style(line) == :plain and not lines.has_children(current.lines, at) {
-      found.push("")
-    } else {
-      counts[line.depth] += 1
-      found.push(label(scheme, line.depth, counts))
+  find_places(current, scheme).map(place => label(scheme, place))
+}
+
+fn is_numbered(current: Outline, at: Size) -> Bool {
+  current.style(current.lines[at]) != :plain or lines.has_children(current.lines, at)
+}
+
+// A fixed line may have no parent. A decimal number has to name one all the same, so that scheme
+// counts the missing parent as an item, and the others pass over it.
+fn find_places(current: Outline, scheme: Scheme) -> List<Place> {
+  claim result.size == current.lines.size
+
+  // A number is as deep as its line.
+  claim every at, line in current.lines {
+    result[at].size == if is_numbered(current, at) { line.depth + 1 } else { 0 }
+  }
+
+  // The numbers start at 1, and none is skipped or repeated.
+  claim every at, place in result {
+    if not place.is_empty() { comes_next(last_place(result[..at]), place, scheme) }
+  }
+
+  // No decimal number has a 0 in it, and no two lines have the same one.
+  claim if scheme == :decimal {
+    every place in result {
+      every count in place { count >= 1 }
     }
   }
 
-  found
+  claim if scheme == :decimal {
+    every at, place in result {
+      every earlier in result[..at] { place.is_empty() or earlier != place }
+    }
+  }
+
+  var places = List<Place>(), latest: Place = []
+  for at, line in current.lines {
+    // The numbers only ever go up, as a dictionary's words do.
+    invariant every earlier in places { earlier == latest or comes_before(earlier, latest) }
+    invariant every done, place in places {
+      every earlier in places[..done] { place.is_empty() or earlier != place }
+    }
+
+    if is_numbered(current, at) {
+      next = next_place(latest, line.depth, scheme)
+      prove every earlier in places { comes_before(earlier, next) and earlier != next } by {
+        goes_up(latest, next, scheme)
+        stays_before(earlier, latest, next)
+      }
+
+      latest = next
+      places.push(latest)
+    } else {
+      places.push([])
+    }
+  }
+
+  places
 }
 
-fn label(scheme: Scheme, depth: Depth, counts: [Int]) -> Text {
+fn next_place(previous: [Int], depth: Depth, scheme: Scheme) -> Place {
+  claim result.size == depth + 1 and comes_next(previous, result, scheme)
+
+  missing = if scheme == :decimal { 1 } else { 0 }
+  List.filled_by(depth + 1, level => {
+    if level == depth { (previous.get(level) else 0) + 1 } else { previous.get(level) else missing }
+  })
+}
+
+// This is what the claims mean by the next number. It's one more than the last at its own level, or
+// 1 if that didn't go so deep, and the levels above are as they were.
+spec fn comes_next(previous: [Int], place: [Int], scheme: Scheme) -> Bool {
+  own = place.size - 1
+  own >= 0
+    and place[own] == (if own < previous.size { previous[own] + 1 } else { 1 })
+    and (every level in 0..min(own, previous.size) { place[level] == previous[level] })
+    and (every level in previous.size..own {
+      place[level] == if scheme == :decimal { 1 } else { 0 }
+    })
+}
+
+spec fn last_place(places: [Place]) -> [Int] {
+  last = places.last() else return []
+  if last.is_empty() { last_place(places[..places.size - 1]) } else { last }
+}
+
+spec fn comes_before(one: [Int], other: [Int]) -> Bool {
+  claim if result { one != other }
+
+  if one.is_empty() or other.is_empty() { return not other.is_empty() }
+  one[0] < other[0] or (one[0] == other[0] and comes_before(one[1..], other[1..]))
+}
+
+proof fn goes_up(previous: [Int], place: [Int], scheme: Scheme) {
+  require comes_next(previous, place, scheme)
+  claim comes_before(previous, place)
+
+  if previous.size > 0 and place.size > 1 { goes_up(previous[1..], place[1..], scheme) }
+}
+
+proof fn stays_before(first: [Int], second: [Int], third: [Int]) {
+  claim if comes_before(first, second) and comes_before(second, third) {
+    comes_before(first, third)
+  }
+
+  if first.size > 0 and second.size > 0 and third.size > 0 {
+    stays_before(first[1..], second[1..], third[1..])
+  }
+}
+
+fn label(scheme: Scheme, place: [Int]) -> Text {
+  claim if scheme == :decimal { result.bytes == place.flat_map(count => "{count}.".bytes) }
+
+  own = place.last() else return ""
+  depth = place.size - 1
   match scheme {
     :simple if depth >= simple_levels.size => simple_bullets[depth - simple_levels.size]
-    :simple => write(simple_levels[depth], counts[depth])
-    :official => write(official_levels[depth], counts[depth])
-    :decimal => counts[..depth + 1].map(count => "{count}.").join("")
+    :simple => write(simple_levels[depth], own)
+    :official => write(official_levels[depth], own)
+    :decimal => place.map(count => "{count}.").join("")
   }
 }
 
