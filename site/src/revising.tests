@@ -1,3 +1,4 @@
+import unicode
 import ./checks
 import ./helpers { depths, outline_of, words }
 import ./nesting
@@ -47,6 +48,24 @@ test "a moved line isn't mistaken for an edit of the one whose place it takes" {
   expect essentials(revised(shape, "※ fixed|2. b|1. a")) == ["fixed"]
 }
 
+test "a star and a fixed depth go with their own section when two like ones are swapped" {
+  var shape = outline_of("1. 보관|- 냉장|- 냉동|2. 배송|- 냉장|- 냉동")
+  shape.set_essential(4, true)
+  shape.set_depth(5, 2)
+  (first, second) = each(("2. 배송", "1. 보관"), ("1. 배송", "2. 보관"))
+  after = revised(shape, "{first}|- 냉장|- 냉동|{second}|- 냉장|- 냉동")
+  expect words(after) == "배송 냉장 냉동 보관 냉장 냉동" and depths(after) == "012011"
+  expect after.lines.filter(line => line.is_essential).map(line => line.id) == [1]
+  expect after.lines.filter(line => line.is_pinned).map(line => line.id) == [2]
+}
+
+test "a new heading goes above all of its children, in whatever order the editor has them" {
+  var shape = outline_of("1. a|- b|- c|- d")
+  shape.move_section(3, 2)
+  after = revised(shape, "1. a|- b|2. new|- c|- d")
+  expect words(after) == "a b new d c"
+}
+
 test "another product's text gets none of the marks" {
   var shape = outline_of("1. frozen dumplings|2. returns")
   shape.set_essential(1, true)
@@ -79,4 +98,73 @@ test "with no edit nothing changes, and with any edit the fixed line that's left
   after = revise(shape, "※ fixed\n{text_of(second)}")
   expect after.lines.filter(line => line.is_pinned).map(line => (line.id, line.depth))
     == [(0, depth)]
+}
+
+// `rank` is where a line goes among its siblings when the text is edited.
+data Fate { is_starred: Bool, is_fixed: Bool, is_deleted: Bool, rank: Pick }
+type Fates = List<Fate> where it.size <= 3
+data Part { heading: Fate, items: Fates }
+type Parts = List<Part> where it.size <= 4
+
+data Written { text: Text, fate: Fate }
+
+// Every section has the same items. The edit renumbers the sections.
+fn write_parts(parts: [Part], is_edited: Bool) -> List<Written> {
+  var written = List<Written>()
+  for number, index in order_of(parts.map(part => part.heading), is_edited) {
+    title = ["보관", "배송", "반품", "포장"][index]
+    written.push(Written { text: "{number + 1}. {title}", fate: parts[index].heading })
+    for at in order_of(parts[index].items, is_edited) {
+      item = ["냉장", "냉동", "상온"][at]
+      written.push(Written { text: "- {item}", fate: parts[index].items[at] })
+    }
+  }
+
+  written
+}
+
+fn order_of(fates: [Fate], is_edited: Bool) -> List<Int> {
+  all = List.filled_by(fates.size, at => Int(at))
+  if is_edited {
+    all.filter(at => not fates[at].is_deleted).sorted_by(at => fates[at].rank)
+  } else {
+    all
+  }
+}
+
+test "however like lines are shuffled and deleted in the text, each keeps its own marks" (
+  parts: Parts,
+) {
+  before = write_parts(parts, is_edited: false)
+  var shape = outline.read(before.map(line => line.text).join("\n"))
+  for at, line in before {
+    shape.set_essential(at, line.fate.is_starred)
+    if line.fate.is_fixed { shape.set_depth(at, line.fate.rank) }
+  }
+
+  expected = write_parts(parts, is_edited: true)
+  after = revise(shape, expected.map(line => line.text).join("\n"))
+  expect after.lines.size == expected.size
+  for at, line in after.lines {
+    fate = expected[at].fate
+    expect line.id == at
+      and line.is_essential == fate.is_starred
+      and line.is_pinned == fate.is_fixed
+    expect not fate.is_fixed or line.depth == fate.rank
+  }
+}
+
+test "splitting a line at any word loses nothing, and marks no other line" (
+  picks: List<Pick>,
+  cut: Pick,
+) {
+  texts = ["1. a", "② b", "1.5kg", "\u{A0}★", "다.", "- 18℃", "① c"]
+  tail = texts[cut..].join(" ")
+  source = "{text_of(picks)}\r\n\t※ {texts.join(" ")} \n{tail}"
+  var shape = outline.read(source)
+  id = shape.lines.size - 2
+  shape.set_essential(id, true)
+  after = split(shape, id, tail)
+  expect unicode.words(after.reading.source) == unicode.words(source)
+  expect after.lines.filter(line => line.is_essential).map(line => Int(line.id)) == [id, id + 1]
 }

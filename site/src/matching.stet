@@ -1,0 +1,251 @@
+// Works out which line of an edited text is which line of the text before it. The same words may
+// be under several headings, so a line is known by its surroundings too.
+import diff
+import ./outline { Reading }
+
+// An edited line is still the same line if this percentage of it is left at its two ends.
+const min_likeness = 50
+
+// `contents` has the words of the line's whole section. `landmark` has those of the nearest line
+// above that isn't repeated, which stands in for a heading in a text that has no markers.
+data Traits {
+  text: Text,
+  words: Text,
+  contents: Text,
+  landmark: Text,
+  parent: Size?,
+  is_heading: Bool,
+  is_repeated: Bool,
+}
+
+// The surest evidence comes first.
+table Evidence          | needs_same_parent: Bool {
+  only_words            | false
+  landmark_and_contents | true
+  contents_under_parent | true
+  words_under_parent    | true
+  landmark_and_words    | false
+  words                 | false
+  text                  | false
+}
+
+fn Evidence.of(self, line: Traits) -> (Text, Text)? {
+  match self {
+    :only_words => if line.is_repeated { none } else { ("", line.words) }
+    :landmark_and_contents => (line.landmark, line.contents)
+    :contents_under_parent => ("", line.contents)
+    :landmark_and_words => (line.landmark, line.words)
+    :words_under_parent | :words => ("", line.words)
+    :text => ("", line.text)
+  }
+}
+
+// `successors` has a new id for each old line, and `origins` has an old id for each new one.
+type Matcher {
+  before: List<Traits>,
+  after: List<Traits>,
+  successors: List<Size?>,
+  origins: List<Size?>,
+}
+
+// Returns the old id of each line of the edited text, or none for a line that's new. If a line was
+// cut into pieces, each of them has its id.
+pub fn find_origins(before: Reading, after: Reading) -> List<Size?> {
+  var matcher = Matcher {
+    before: describe(before),
+    after: describe(after),
+    successors: List.filled(before.entries.size, none),
+    origins: List.filled(after.entries.size, none),
+  }
+
+  _ = matcher.pair_by(:only_words)
+  matcher.pair_retitled()
+  while matcher.pair_by_surest() {}
+  matcher.pair_in_order()
+  matcher.pair_edited()
+  matcher.with_pieces()
+}
+
+fn describe(reading: Reading) -> List<Traits> {
+  var uses = Map<Text, Int>()
+  for entry in reading.entries { uses.get_or_insert(entry.words, 0) += 1 }
+
+  var found = List<Traits>(), open = List<Size>(), landmark = ""
+  for id, entry in reading.entries {
+    open.retain(above => reading.guesses[above].depth < reading.guesses[id].depth)
+    for above in open {
+      found[above].contents.add("\n{entry.words}")
+      found[above].is_heading = true
+    }
+
+    is_repeated = uses[entry.words] > 1
+    found.push(Traits {
+      text: entry.text,
+      words: entry.words,
+      contents: entry.words,
+      landmark,
+      parent: open.last().map(above => above),
+      is_heading: false,
+      is_repeated,
+    })
+
+    if not is_repeated { landmark = entry.words }
+    open.push(id)
+  }
+
+  found
+}
+
+fn Matcher.pair(edit self, old_id: Size, new_id: Size) {
+  (@successors[old_id], @origins[new_id]) = (new_id, old_id)
+}
+
+fn unpaired(partners: [Size?]) -> List<Size> {
+  List.filled_by(partners.size, id => Size(id)).filter(id => partners[id] is none)
+}
+
+// Pairing a heading gives surer evidence about its children, so this stops at the first success.
+fn Matcher.pair_by_surest(edit self) -> Bool {
+  for evidence in Evidence.all {
+    if @pair_by(evidence) { return true }
+  }
+
+  false
+}
+
+// Lines that the evidence can't tell apart are paired in order, if both texts have as many.
+fn Matcher.pair_by(edit self, evidence: Evidence) -> Bool {
+  var groups = Map<(Size?, (Text, Text)), (List<Size>, List<Size>)>()
+  for id in unpaired(@successors) {
+    sign = evidence.of(@before[id]) else continue
+    parent = if evidence.needs_same_parent { @before[id].parent } else { none }
+    groups.get_or_insert((parent, sign), ([], [])).0.push(id)
+  }
+
+  for id in unpaired(@origins) {
+    sign = evidence.of(@after[id]) else continue
+    var parent: Size? = none
+    if evidence.needs_same_parent and @after[id].parent is some(above) {
+      parent = @origins[above] else continue
+    }
+
+    if edit groups.get((parent, sign)) is some(group) { group.1.push(id) }
+  }
+
+  var has_paired = false
+  for _, (old_ids, new_ids) in groups {
+    if old_ids.size != new_ids.size { continue }
+    for index, id in old_ids { @pair(id, new_ids[index]) }
+    has_paired = true
+  }
+
+  has_paired
+}
+
+// A heading that was only made longer or shorter is the same one, wherever it has gone.
+fn Matcher.pair_retitled(edit self) {
+  come = headings_only_in(@after, @before)
+  for id in headings_only_in(@before, @after) {
+    words = copy @before[id].words
+    found = come.first_where(other => {
+      @origins[other] is none
+        and (@after[other].words.contains(words) or words.contains(@after[other].words))
+    })
+
+    if found is some(other) { @pair(id, other) }
+  }
+}
+
+fn headings_only_in(one: [Traits], other: [Traits]) -> List<Size> {
+  known = Set.of(other.map(line => line.words))
+  List
+    .filled_by(one.size, id => Size(id))
+    .filter(id => one[id].is_heading and not known.has(one[id].words))
+}
+
+type Token = paired(old_id: Size) | unpaired(words: Text)
+
+// What's left of the repeated lines goes by its place among the lines that are paired.
+fn Matcher.pair_in_order(edit self) {
+  old_tokens: List<Token> = List.filled_by(@before.size, id => {
+    if @successors[id] is none { :unpaired(@before[id].words) } else { :paired(id) }
+  })
+
+  new_tokens: List<Token> = List.filled_by(@after.size, id => {
+    if @origins[id] is some(old_id) { :paired(old_id) } else { :unpaired(@after[id].words) }
+  })
+
+  for change in diff.items(old_tokens, new_tokens) {
+    if change is :same(old_id, new_id) { @pair(old_id, new_id) }
+  }
+}
+
+// An edited line is looked for beside the lines that it used to be between.
+fn Matcher.pair_edited(edit self) {
+  for id in 0..@before.size {
+    if @successors[id] is not none or (id > 0 and @successors[id - 1] is none) { continue }
+    gone = run_from(@successors, id, step: 1)
+    start = if id == 0 { 0 } else { (@successors[id - 1] else continue) + 1 }
+    end = if id + gone.size == @before.size {
+      @after.size
+    } else {
+      @successors[id + gone.size] else continue
+    }
+
+    under_previous = run_from(@origins, start, step: 1)
+    is_enclosed = start + under_previous.size == end
+    over_next: List<Size> = if is_enclosed { [] } else { run_from(@origins, end - 1, step: -1) }
+    @pair_alike(gone, under_previous + over_next, is_enclosed)
+  }
+}
+
+fn run_from(partners: [Size?], start: Int, step: Int) -> List<Size> {
+  var run = List<Size>(), id = start
+  while 0 <= id < partners.size and partners[id] is none {
+    run.push(id)
+    id += step
+  }
+
+  run
+}
+
+// One line in the place of another is the same line, however much it was rewritten. If it isn't
+// enclosed by the same two neighbors, it has to be under the same heading.
+fn Matcher.pair_alike(edit self, gone: [Size], come: [Size], is_enclosed: Bool) {
+  for id in gone {
+    open = come.filter(
+      other => @origins[other] is none and (is_enclosed or @are_placed_alike(id, other))
+    )
+    best = open.min_by(other => -likeness(@before[id].words, @after[other].words)) else continue
+    is_only_one = gone.size == 1 and open.size == 1
+    if is_only_one or likeness(@before[id].words, @after[best].words) >= min_likeness {
+      @pair(id, best)
+    }
+  }
+}
+
+fn Matcher.are_placed_alike(self, old_id: Size, new_id: Size) -> Bool {
+  has_same_parent = match (@before[old_id].parent, @after[new_id].parent) {
+    (some(old_parent), some(new_parent)) => @origins[new_parent] == some(old_parent)
+    (old_parent, new_parent) => old_parent == new_parent
+  }
+
+  has_same_parent and @before[old_id].is_heading == @after[new_id].is_heading
+}
+
+fn likeness(one: Str, other: Str) -> Int {
+  shared = one.common_prefix(other).size + one.common_suffix(other).size
+  min(shared * 100 / max(min(one.size, other.size), 1), 100)
+}
+
+// A new line is a piece of the one above, if that one used to have its words and no longer does.
+fn Matcher.with_pieces(self) -> List<Size?> {
+  var origins = copy @origins
+  for id in 1..origins.size {
+    (none, some(whole)) = (origins[id], origins[id - 1]) else continue
+    words = @after[id].words
+    if @before[whole].words.count(words) > @after[id - 1].words.count(words) { origins[id] = whole }
+  }
+
+  origins
+}
