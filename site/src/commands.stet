@@ -40,13 +40,28 @@ pub fn Command.is_on(self, current: Outline, at: Size) -> Bool? {
 pub fn Command.apply(self, edit current: Outline, at: Size) {
   require at < current.lines.size
 
-  // No command on one line disturbs a depth that was set by hand on another.
+  claim current.reading == old current.reading
+
+  // A depth that was set by hand changes only by Indent, Outdent or Fix depth on that very line.
   claim every other, line in old current.lines {
-    if other != at and line.is_pinned {
+    if line.is_pinned and (other != at or self is not :outdent | :indent | :pin) {
       any now in current.lines {
         now.id == line.id and now.depth == line.depth and now.is_pinned
       }
     }
+  }
+
+  // A star comes off only by Essential on that very line.
+  claim every other, line in old current.lines {
+    if line.is_essential and (other != at or self != :essential) {
+      any now in current.lines { now.id == line.id and now.is_essential }
+    }
+  }
+
+  // A depth that's corrected is fixed from then on.
+  claim if self is :outdent | :indent and @is_possible(old current, at) {
+    step = if self == :indent { 1 } else { -1 }
+    current.lines[at].is_pinned and current.lines[at].depth == old current.lines[at].depth + step
   }
 
   if not @is_possible(current, at) { return }

@@ -122,3 +122,17 @@ pub fn hold_depths(edit lines: List<Line>) {
 }
 
 pub spec fn without_base(line: Line) -> Line { Line { ..line, base: 0 } }
+
+// Says whether two lines have the same star, fold and kept marker, and the same fixed depth or
+// none.
+pub spec fn has_same_marks(one: Line, other: Line) -> Bool {
+  one == Line { ..other, id: one.id, base: one.base, depth: one.depth }
+    and (not one.is_pinned or one.depth == other.depth)
+}
+
+pub spec fn has_same_stars(one: [Line], other: [Line]) -> Bool {
+  one.size == other.size
+    and (every at, line in one {
+      line.id == other[at].id and line.is_essential == other[at].is_essential
+    })
+}

@@ -1,7 +1,7 @@
 // A description, and what the editor has decided about it. Every change goes through this file.
 import ./entries { Entry }
 import ./folding
-import ./lines { Line }
+import ./lines { Line, has_same_stars }
 import ./markers { Style }
 import ./nesting { Depth, Guess, max_depth }
 
@@ -30,6 +30,23 @@ pub fn read(source: Str) -> Outline {
       base: guesses[id].depth,
     }),
     reading: Frozen.of(Reading { source, entries: found, guesses }),
+  }
+}
+
+// Opens a description that was saved. If the lines don't fit the text, the text alone is opened.
+pub fn restore(source: Str, saved: [Line]) -> Outline {
+  var restored = read(source)
+  _ = restored.adopt(saved)
+  restored
+}
+
+// Any outline comes back from its text and its lines with its order, fixed depths and marks.
+pub proof fn is_restored(current: Outline) {
+  claim if restore(current.reading.source, current.lines) returns restored {
+    restored.reading.entries == current.reading.entries
+      and (every at, line in current.lines {
+        restored.lines[at].id == line.id and lines.has_same_marks(restored.lines[at], line)
+      })
   }
 }
 
@@ -63,6 +80,8 @@ pub fn Outline.set_depth(edit self, at: Size, depth: Depth) {
     if other != at and line.is_pinned { @lines[other] == line }
   }
 
+  claim has_same_stars(@lines, old @lines)
+
   @lines[at] = Line { ..@lines[at], depth, is_pinned: true }
   lines.settle(edit @lines)
 }
@@ -74,6 +93,8 @@ pub fn Outline.unpin(edit self, at: Size) {
   claim every other, line in old @lines {
     if other != at and line.is_pinned { @lines[other] == line }
   }
+
+  claim has_same_stars(@lines, old @lines)
 
   @lines[at].is_pinned = false
   lines.settle(edit @lines)
@@ -90,6 +111,8 @@ pub fn Outline.spread_depth(edit self, ids: Set<Size>, depth: Depth) {
       @lines[at] == Line { ..line, depth, is_pinned: true }
     }
   }
+
+  claim has_same_stars(@lines, old @lines)
 
   for edit line in @lines {
     if ids.has(line.id) and not line.is_pinned { line = Line { ..line, depth, is_pinned: true } }
@@ -170,9 +193,13 @@ pub fn Outline.unfold_above(edit self, at: Size) {
 // returns false, unless they have each of the seller's lines exactly once.
 pub fn Outline.adopt(edit self, take given: List<Line>) -> Bool {
   claim @reading == old @reading
+  claim result
+    == is_permutation((old given).map(line => line.id), range_list(0, @reading.entries.size))
+  claim if result { @lines.size == (old given).size }
   claim if result {
     every at, line in old given {
-      if line.is_pinned { @lines[at] == line }
+      @lines[at]
+        == Line { ..line, depth: if line.is_pinned { line.depth } else { @lines[at].depth } }
     }
   }
 

@@ -1,31 +1,38 @@
 // Carries the editor's work over to an edited text: her order, depths, folds and stars.
 import diff
-import ./lines { Line }
+import ./lines { Line, has_same_marks }
 import ./matching
 import ./outline { Outline }
 import ./spacing
 
 pub fn revise(before: Outline, source: Str) -> Outline {
+  claim result.reading.source == source
+  claim every line in result.lines {
+    inherits(line, before, matching.find_origins(before.reading, result.reading))
+  }
+
   after = outline.read(source)
   carry_over(before, after, matching.find_origins(before.reading, after.reading))
 }
 
+// A line has the marks of the one that it comes from, and a new line has none.
+spec fn inherits(line: Line, before: Outline, origins: [Size?]) -> Bool {
+  match origins.get(line.id) {
+    some(some(id)) => any former in before.lines {
+      former.id == id and has_same_marks(line, former)
+    }
+    some(none) => has_same_marks(line, Line { id: line.id, depth: 0, base: 0 })
+    none => false
+  }
+}
+
 // `origins` has the old id of each line of `after`, if it has one.
 fn carry_over(before: Outline, take after: Outline, origins: [Size?]) -> Outline {
-  old_lines = Map.of(before.lines, line => (line.id, line))
+  claim result.reading == old after.reading
+  claim every line in result.lines { inherits(line, before, origins) }
+
   stayers = find_stayers(before.lines.size, origins)
-  heirs = List.filled_by(origins.size, id => {
-    fresh = Line {
-      id,
-      depth: after.reading.guesses[id].depth,
-      base: after.reading.guesses[id].depth,
-    }
-
-    former = old_lines[origins[id] else return fresh]
-    keeps_base = stayers.get(former.id) == some(id) and before.guess(former).depth == fresh.base
-    Line { ..former, id, base: if keeps_base { former.base } else { fresh.base } }
-  })
-
+  heirs = find_heirs(before, after, origins, stayers)
   var carried = List<Line>()
   for line in before.lines {
     if stayers.get(line.id) is some(id) { carried.push(heirs[id]) }
@@ -39,6 +46,24 @@ fn carry_over(before: Outline, take after: Outline, origins: [Size?]) -> Outline
 
   if not after.adopt(carried) { panic("a line was lost in the revision") }
   after
+}
+
+// Returns the new lines in the order of the text.
+fn find_heirs(
+  before: Outline,
+  after: Outline,
+  origins: [Size?],
+  stayers: Map<Size, Size>,
+) -> List<Line> {
+  claim every line in result { inherits(line, before, origins) }
+
+  old_lines = Map.of(before.lines, line => (line.id, line))
+  List.filled_by(origins.size, id => {
+    base = after.reading.guesses[id].depth
+    former = old_lines[origins[id] else return Line { id, depth: base, base }]
+    keeps_base = stayers.get(former.id) == some(id) and before.guess(former).depth == base
+    Line { ..former, id, base: if keeps_base { former.base } else { base } }
+  })
 }
 
 // Returns the new id of each old line that wasn't moved in the text, and so keeps the place that

@@ -11,12 +11,9 @@ Saved is Json
 live in_this_tab = storage.slot("listing", Saved {}, area: :session)
 live latest = storage.slot("latest-listing", Saved {})
 
-// If the saved lines don't fit the text, the text alone is opened.
 pub fn load() -> Outline {
   saved = @in_this_tab.found else @latest.value
-  var loaded = outline.read(saved.source)
-  _ = loaded.adopt(saved.lines)
-  loaded
+  outline.restore(saved.source, saved.lines)
 }
 
 pub fn save(current: Outline) {
