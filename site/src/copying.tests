@@ -27,3 +27,16 @@ test "the copied HTML has the folds" {
   expect tab.copied()
     == "<details><summary style='margin-left:0em'><b>1. a</b></summary><div style='margin-left:1em'>1.1. b</div></details>\n"
 }
+
+test "a starred line is outside the folds of the copied HTML, in the editor's order" {
+  tab = open_listing("1. a|- b|- c")
+  tab.click("Mark line 3 essential")
+  tab.click("Move up")
+  tab.click("Fold all")
+  tab.click("Copy")
+  tab.click("Copy HTML")
+  expect (tab.copied() else "").lines() == [
+    "<div style='margin-left:0em'><b>1. a</b></div>",
+    "<details><summary style='margin-left:1em'>(1) c</summary><div style='margin-left:1em'>(2) b</div></details>",
+  ]
+}

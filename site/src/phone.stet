@@ -43,6 +43,11 @@ pub data Row {
 pub data Layout { phone: Phone, rows: List<Row>, first_rows: Map<Size, Size> }
 
 pub fn lay_out(current: Outline, scheme: Scheme, phone: Phone) -> Layout {
+  // Every essential line, and each heading above it, has a row that the count of screens goes to.
+  claim every at, line in current.lines {
+    if folding.must_show(current.lines, at) { result.has_row_for(line.id) }
+  }
+
   labels = numbering.labels(current, scheme)
   shown = folding.find_shown(current.lines)
   is_under_essential = folding.find_under(current.lines, line => line.is_essential)
@@ -65,7 +70,16 @@ pub fn lay_out(current: Outline, scheme: Scheme, phone: Phone) -> Layout {
   layout
 }
 
+spec fn Layout.has_row_for(self, id: Size) -> Bool {
+  @first_rows.get(id) is some(index) and index < @rows.size and @rows[index].id == some(id)
+}
+
 fn Layout.add(edit self, words: Str, first: Row) {
+  claim if first.id is some(id) { @has_row_for(id) }
+  claim every id: Size {
+    if (old self).has_row_for(id) { @has_row_for(id) }
+  }
+
   if first.is_heading and not @rows.is_empty() { @rows.push(Row {}) }
   if first.id is some(id) { @first_rows[id] = @rows.size }
   for index, piece in wrapping.wrap(words, @phone.room_in(first)) {

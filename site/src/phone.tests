@@ -1,4 +1,5 @@
 import ./helpers { outline_of }
+import ./nesting { Depth }
 
 test "a line takes as many rows as its words need, and a section has a blank row before it" {
   // A standard phone has 20.5 ems for text, so 20 Korean letters fit in a row.
@@ -34,4 +35,27 @@ test "a folded line leaves room for its button, and an essential section's rows 
   rows = lay_out(shape, :simple, :standard).rows
   expect rows.map(row => row.words.char_count()) == [1, 14, 1, 1, 1]
   expect rows.map(row => row.is_essential) == [false, false, false, true, true]
+}
+
+data Drawn { depth: Depth, length: u8, is_folded: Bool, is_essential: Bool }
+type Drawing = List<Drawn> where it.size <= 8
+
+test "the rows have every word of each shown line, in order, and no others" (drawing: Drawing) {
+  texts = List.filled_by(drawing.size, at => "줄{at}" + " 만두".repeat(drawing[at].length / 8))
+  var shape = outline_of(texts.map(words => "• {words}").join("|"))
+  for at, drawn in drawing {
+    shape.set_depth(at, drawn.depth)
+    shape.set_folded(at, drawn.is_folded)
+    shape.set_essential(at, drawn.is_essential)
+  }
+
+  layout = lay_out(shape, :decimal, :small)
+  var expected = List<Text>()
+  for at, is_shown in folding.find_shown(shape.lines) {
+    expect layout.row_of(at) == layout.rows.find_where(row => row.id == some(at))
+    if is_shown { expected.push(texts[at]) }
+  }
+
+  drawn_rows = layout.rows.filter(row => row.id is not none)
+  expect drawn_rows.map(row => row.words).join(" ") == expected.join(" ")
 }
