@@ -41,3 +41,9 @@ test "a line that's left with no parent is found" {
   shape.set_depth(1, 0)
   expect problems(shape) == [(2, :stranded)]
 }
+
+test "a number that's kept as text is no longer counted" {
+  var shape = outline_of("1. a|4. b|2. c")
+  shape.set_keeps_marker(1, true)
+  expect problems(shape) == []
+}

@@ -67,5 +67,5 @@ test "a marker that's really text can be kept" {
   tab = open_listing("1. a|* b")
   tab.click(css("#line-1"))
   tab.click("Keep marker")
-  expect drawn_words(tab) == "a * b"
+  expect drawn_words(tab) == "a * b" and tab.texts(css(".tree .marker")) == ["1."]
 }

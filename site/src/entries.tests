@@ -56,12 +56,13 @@ test "questions and answers keep their letters, though a lettered list loses the
 
 test "a list may skip a few numbers, or be pasted from its middle" {
   expect words_of("1. a\n5. b\n20. c") == ["a", "b", "20. c"]
+  expect words_of("1. a\n6. b") == ["a", "6. b"]
   expect words_of("17. a\n18. b") == ["a", "b"]
   expect words_of("자. 이제 시작합니다") == ["자. 이제 시작합니다"]
 }
 
 test "a letter is a bullet only if it opens several lines, and never where it's a shape" {
-  expect words_of("- 소파\nㄴ 코너형") == ["소파", "ㄴ 코너형"]
+  expect words_of("- 소파\nㄴ 코너형\nㅇ 고리") == ["소파", "ㄴ 코너형", "ㅇ 고리"]
   expect words_of("ㄴ 자형 소파\nㄴ 자형 책상") == ["ㄴ 자형 소파", "ㄴ 자형 책상"]
   expect words_of("ㄴ 제주\nㄴ 자형 소파\nㄴ 울릉") == ["제주", "ㄴ 자형 소파", "울릉"]
 }

@@ -81,3 +81,19 @@ test "the bar, the thumbnail and the phone all show where a fact is" {
   tab.click("Fold all")
   expect tab.count(css(".fact.is-first")) == 1
 }
+
+test "a fact is on the first screen up to its last row, and no further" {
+  (above, first_screen_facts) = each((25, 1), (26, 0))
+  tab = open_listing("praise|".repeat(above) + "fact")
+  tab.press_in("Outline", "end")
+  tab.press("e")
+  expect tab.count(css(".fact")) == 1 and tab.count(css(".fact.is-first")) == first_screen_facts
+}
+
+test "the phone indents each row by its depth, and picks out the essential ones" {
+  tab = open_listing("1. a|- b|① c|- d")
+  tab.click("Mark line 2 essential")
+  expect tab.texts(css(".phone-row.essential .text")) == ["b", "c"]
+  expect [1, 2, 3].map(row => tab.attribute(css(".phone-row:nth-child({row})"), "style") else "")
+    == ["padding-left: 0em;", "padding-left: 0.75em;", "padding-left: 1.5em;"]
+}

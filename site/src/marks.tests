@@ -49,3 +49,13 @@ test "a section moves with its children, and stops at the end of its parent" {
   tab.click("Move down")
   expect drawn_words(tab) == "a b c d e f g"
 }
+
+test "a row draws its corrected depth, its star and its fold" {
+  tab = open_listing(listing)
+  tab.click("Mark line 3 essential")
+  tab.click("Outdent")
+  expect tab.count(css("#line-2 .guide")) == 1 and tab.count(css("#line-4 .guide")) == 2
+  tab.click("Fold line 4")
+  expect tab.texts(css(".line:has(.star[aria-pressed=true]) .words")) == ["c"]
+  expect tab.texts(css(".line:has(.fold[aria-pressed=true]) .words")) == ["d"]
+}

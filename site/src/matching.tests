@@ -28,6 +28,7 @@ test "repeated lines go with their own heading when a section or a line comes or
 test "with no markers, repeated lines go with the line above them" {
   expect origins("보관|냉장|배송|냉장", "배송|냉장|보관|냉장") == "2301"
   expect origins("보관|냉장|배송|냉장", "배송|냉장") == "23"
+  expect origins("1. 안내|보관|냉장|배송|냉장", "배송|냉장|보관|냉장") == "3412"
 }
 
 test "sections with the same heading are told apart by what's in them" {
@@ -39,6 +40,8 @@ test "sections with the same heading are told apart by what's in them" {
 
 test "one of several like lines is known by its neighbors or its marker" {
   expect origins("- x|- a|- x|- a|- x|- b|- x", "- x|- a|- a|- x|- b|- x") == "013456"
+  expect origins("- x|- a|- x|- a|- x|- a", "- x|- a|- a|- x|- a") == "01345"
+  expect origins("- x|- a|- a|- x|- a", "- x|- a|- x|- a|- x|- a") == "01.234"
   expect origins("① 없음|② 없음", "② 없음") == "1"
   expect origins("① 없음|② 없음", "① 있음|② 없음|③ 없음") == ".01"
 }

@@ -37,6 +37,18 @@ test "a folded line leaves room for its button, and an essential section's rows 
   expect rows.map(row => row.is_essential) == [false, false, false, true, true]
 }
 
+test "a kept marker is on the phone too" {
+  var shape = outline_of("* a")
+  shape.set_keeps_marker(0, true)
+  expect lay_out(shape, :simple, :standard).rows.map(row => (row.label, row.words)) == [("", "* a")]
+}
+
+test "a heading is bold, so fewer of its letters fit in a row" {
+  // Beside "1." there are 19.3 ems, which is 17.5 in bold.
+  rows = lay_out(outline_of("1. {"가".repeat(19)}"), :simple, :standard).rows
+  expect rows.map(row => row.words.char_count()) == [17, 2]
+}
+
 data Drawn { depth: Depth, length: u8, is_folded: Bool, is_essential: Bool }
 type Drawing = List<Drawn> where it.size <= 8
 

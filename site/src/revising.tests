@@ -66,6 +66,26 @@ test "a new heading goes above all of its children, in whatever order the editor
   expect words(after) == "a b new d c"
 }
 
+test "a section that was corrected and moved keeps its shape, and a line that's indented in the text goes in" {
+  var shape = outline_of("1. a|가. b|① c|② d|③ e")
+  shape.set_depth(2, 0)
+  shape.move_section(2, 0)
+  expect depths(shape) == "01101"
+  expect depths(revised(shape, "1. aa|가. b|① c|② d|③ e")) == "01101"
+  expect depths(revised(outline_of("- a|- b"), "- a|  - b")) == "01"
+}
+
+test "the pieces of a line stay where the editor had moved it" {
+  var shape = outline_of("- a|- b c|- d")
+  shape.move_section(1, 0)
+  expect words(revised(shape, "- a|- b|- c|- d")) == "b c a d"
+}
+
+test "a line isn't split where that would leave nothing on one side" {
+  shape = outline_of("① a ② b")
+  expect split(shape, 0, each("", "① a ② b", "③ c")) == shape
+}
+
 test "another product's text gets none of the marks" {
   var shape = outline_of("1. frozen dumplings|2. returns")
   shape.set_essential(1, true)

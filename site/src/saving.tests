@@ -14,6 +14,14 @@ test "depths, order, folds, stars and settings outlast a reload" {
   expect tab.count(css(".pin")) == 1 and tab.attribute("Large", "aria-pressed") == "true"
 }
 
+test "a kept marker outlasts a reload" {
+  tab = open_listing("1. a|* b")
+  tab.click(css("#line-1"))
+  tab.click("Keep marker")
+  tab.reload()
+  expect drawn_words(tab) == "a * b"
+}
+
 test "what was undone stays undone after a reload" {
   tab = open_listing("1. a|- b")
   tab.click("Fold all")
