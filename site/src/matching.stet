@@ -29,7 +29,7 @@ table Evidence          | needs_same_parent: Bool {
   text                  | false
 }
 
-fn Evidence.of(self, line: Traits) -> (Text, Text)? {
+fn Evidence.of(self, line: Traits) -> (Str, Str)? {
   match self {
     :only_words => if line.is_repeated { none } else { ("", line.words) }
     :landmark_and_contents => (line.landmark, line.contents)
@@ -113,9 +113,15 @@ fn Matcher.pair_by_surest(edit self) -> Bool {
   false
 }
 
-// Lines that the evidence can't tell apart are paired in order, if both texts have as many.
 fn Matcher.pair_by(edit self, evidence: Evidence) -> Bool {
-  var groups = Map<(Size?, (Text, Text)), (List<Size>, List<Size>)>()
+  pairs = @find_pairs(evidence)
+  for (old_id, new_id) in pairs { @pair(old_id, new_id) }
+  not pairs.is_empty()
+}
+
+// Lines that the evidence can't tell apart are paired in order, if both texts have as many.
+fn Matcher.find_pairs(self, evidence: Evidence) -> List<(Size, Size)> {
+  var groups = Map<(Size?, (Str, Str)), (List<Size>, List<Size>)>()
   for id in unpaired(@successors) {
     sign = evidence.of(@before[id]) else continue
     parent = if evidence.needs_same_parent { @before[id].parent } else { none }
@@ -132,14 +138,13 @@ fn Matcher.pair_by(edit self, evidence: Evidence) -> Bool {
     if edit groups.get((parent, sign)) is some(group) { group.1.push(id) }
   }
 
-  var has_paired = false
+  var pairs = List<(Size, Size)>()
   for _, (old_ids, new_ids) in groups {
     if old_ids.size != new_ids.size { continue }
-    for index, id in old_ids { @pair(id, new_ids[index]) }
-    has_paired = true
+    for index, id in old_ids { pairs.push((id, new_ids[index])) }
   }
 
-  has_paired
+  pairs
 }
 
 // A heading that was only made longer or shorter is the same one, wherever it has gone.
