@@ -1,0 +1,190 @@
+# Each paragraph has a file and the check that should fail, then the right code and the wrong code.
+# A .tests file is run, and a .stet file is proved.
+
+spacing.stet -> spacing.stet
+- character is '\u{200B}' | '\u{FEFF}'
++ character is '\u{200B}' | '\u{FEFF}' | '¶'
+
+spacing.stet -> spacing.stet
+-   trim_end(trim_start(text))
++   trim_end(trim_start(text)).trim_suffix(";")
+
+export.stet -> export.stet
+- {head}</summary>{hidden}</details>
++ </summary>{head}{hidden}</details>
+
+export.stet -> export.stet
+- lead: blank + "  ".repeat(line.depth)
++ lead: blank + "- " + "  ".repeat(line.depth)
+
+folding.stet -> folding.stet
+- rest.find(true) else rest.size
++ rest.find_last(true) else rest.size
+
+numbering.stet -> numbering.stet
+- missing = if scheme == :decimal { 1 } else { 0 }
++ missing = 0
+
+numbering.stet -> numbering.tests
+- :official => write(official_levels[depth], own)
++ :official => write(official_levels[depth], min(own, 12))
+
+revising.stet -> revising.stet
+- Line { ..former, id, base:
++ Line { ..former, is_pinned: false, id, base:
+
+revising.stet -> revising.tests
+- if keeps_base { former.base } else { base }
++ if keeps_base { base } else { base }
+
+revising.stet -> revising.tests
+- if keeps_base { former.base } else { base }
++ if keeps_base { former.base } else { former.base }
+
+revising.stet -> revising.tests
+- if id > 0 and origins[id] == origins[id - 1] { none }
++ if id + 1 < origins.size and origins[id] == origins[id + 1] { none }
+
+matching.stet -> matching.tests
+-   matcher.pair_retitled()
++   if false { matcher.pair_retitled() }
+
+matching.stet -> matching.tests
+-   matcher.pair_in_order()
++   if false { matcher.pair_in_order() }
+
+matching.stet -> matching.tests
+- if old_ids.size != new_ids.size { continue }
++ if old_ids.size > new_ids.size { continue }
+
+matching.stet -> matching.tests
+- :contents_under_parent => ("", line.contents)
++ :contents_under_parent => ("", line.words)
+
+matching.stet -> matching.tests
+- :landmark_and_words => (line.landmark, line.words)
++ :landmark_and_words => ("", line.words)
+
+matching.stet -> matching.tests
+- has_same_parent and @before[old_id].is_heading
++ has_same_parent or @before[old_id].is_heading
+
+phrases.stet -> markers.tests
+- is some(score) and score <= 5.0
++ is some(score) and score <= 50.0
+
+phrases.stet -> entries.tests
+- final_consonant(last) == some(final_bieup)
++ final_consonant(last) is not none
+
+measurements.stet -> markers.tests
+- and not unit.starts_with("도어"))
++ and not unit.starts_with("도에"))
+
+markers.stet -> markers.tests
+- (is_touching and is_letter(symbol))
++ (is_touching and symbol == 'ㅇ')
+
+sequences.stet -> entries.tests
+- not lone_letters.has(symbol)
++ not lone_letters.has(symbol) or symbol == 'ㅇ'
+
+sequences.stet -> entries.tests
+- numbers[last].value + 1 == number.value
++ numbers[last].value + 2 == number.value
+
+sequences.stet -> entries.tests
+- highest + max_skipped + 1
++ highest + max_skipped + 2
+
+checks.stet -> checks.tests
+- if line.keeps_marker { continue }
++ if false { continue }
+
+peers.stet -> peers.tests
+- before.lines[position].depth == former_depth and
++ before.lines[position].depth >= former_depth and
+
+phone.stet -> phone.tests
+- if row.tucked > 0 { button_room }
++ if row.tucked > 1 { button_room }
+
+phone.stet -> phone.tests
+- line.is_essential or is_under_essential[at]
++ line.is_essential and not is_under_essential[at]
+
+phone.stet -> phone.tests
+- layout.add(current.words(line), Row {
++ layout.add(current.entry(line).words, Row {
+
+phone.stet -> phone.tests
+- room * 10 / 11
++ room
+
+desk.stet -> editing.tests
+- if @source != before { forget_selection() }
++ if @source == before { forget_selection() }
+
+desk.stet -> editing.tests
+- it = revising.revise(it, edited)
++ it = outline.read(edited)
+
+desk.stet -> dock.tests
+- if is_everywhere { accepted.everywhere }
++ if is_everywhere or true { accepted.everywhere }
+
+saving.stet -> saving.tests
+- lines: current.lines }
++ lines: current.lines.map(line => Line { ..line, is_essential: false }) }
+
+saving.stet -> saving.tests
+- lines: current.lines }
++ lines: current.lines.map(line => Line { ..line, keeps_marker: false }) }
+
+copying.stet -> copying.tests
+- export.html(desk.current, settings.scheme)
++ export.html(desk.current, :simple)
+
+facts.stet -> facts.tests
+- {row * 100 / longest}%
++ {row * 50 / longest}%
+
+facts.stet -> facts.tests
+- y={number * row_height}
++ y={index * row_height}
+
+facts.stet -> facts.tests
+- class.is-first={row < device.rows}
++ class.is-first={row > device.rows}
+
+facts.stet -> facts.tests
+- class.is-first={row < device.rows}
++ class.is-first={row <= device.rows}
+
+preview.stet -> facts.tests
+- (@selected_row else return) / @device.rows
++ (@selected_row else return) / 100
+
+preview.stet -> facts.tests
+- class.essential={row.is_essential}
++ class.essential={row.is_heading}
+
+preview.stet -> facts.tests
+- style.padding-left="{ems(row.start)}em"
++ style.padding-left="0em"
+
+tree.stet -> marks.tests
+- if desk.shown[at] or desk.selected
++ if (desk.shown[at] and line.depth < 2) or desk.selected
+
+tree.stet -> marks.tests
+- <Guides depth={line.depth}/>
++ <Guides depth={line.base}/>
+
+line_text.stet -> dock.tests
+- is some(marker) and not line.keeps_marker {
++ is some(marker) {
+
+marks.stet -> marks.tests
+- aria-pressed={line.is_essential}
++ aria-pressed={line.is_folded}
