@@ -205,10 +205,11 @@ pub fn Outline.adopt(edit self, take given: List<Line>) -> Bool {
 
   claim if not result { @lines == old @lines }
 
-  if given.map(line => Int(line.id)).sorted()
-      != List.filled_by(@reading.entries.size, id => Int(id)) {
-    return false
-  }
+  ids = given.map(line => Int(line.id)).sorted()
+  expected = List.filled_by(@reading.entries.size, id => Int(id))
+  prove expected == range_list(0, @reading.entries.size)
+  prove is_permutation(given.map(line => line.id), ids)
+  if ids != expected { return false }
 
   lines.settle(edit given)
   @lines = given
