@@ -147,6 +147,7 @@ fn belongs_to_the_text(marker: Marker, rest: Str) -> Bool {
       is_ornament
         or (is_touching and is_letter(symbol))
         or (pictures.contains("{symbol}") and phrases.starts_with_shape(words))
+        or (is_touching and phrases.starts_with_word(words, "표시"))
         or (is_dash and is_touching and (measurements.starts_with_amount(words) or words[0] == '>'))
     }
     :number(number) => {

@@ -124,6 +124,10 @@ test "a rating, a shape or a number that's talked about isn't a marker" {
     "★ 4/5",
     "★ 5개를 드립니다",
     "ㄴ 자형 소파",
+    "ㄴ 자형소파",
+    "ㄴ 字 책상",
+    "*표시는 필수입니다",
+    "★ 표시 상품만",
     "ㄴ브랜드 소파",
     "ㄴ 자로 꺾입니다",
     "ㅇ 모양 고리",

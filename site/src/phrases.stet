@@ -6,7 +6,10 @@ const particles: List<Text> = [
   "씩", "당", "부터", "까지", "짜리", "입니다",
 ]
 
-const shape_words: List<Text> = ["자", "자형", "형", "모양", "형태", "타입", "무늬"]
+const shape_words: List<Text> = ["자", "형", "형태", "타입", "표시"]
+
+// These show a shape even where a seller runs the next word on, as in "자형소파".
+const shape_openings: List<Text> = ["자형", "字", "모양", "무늬"]
 
 // A Korean particle is written as part of the word before it, as in "개를".
 pub fn starts_with_word(text: Str, word: Str) -> Bool {
@@ -63,7 +66,10 @@ fn starts_with_score(after_star: Str) -> Bool {
 }
 
 // Says whether the symbol before these words is their subject, as in "ㄴ 자형" or "♥ 모양".
-pub fn starts_with_shape(words: Str) -> Bool { shape_words.any(it => starts_with_word(words, it)) }
+pub fn starts_with_shape(words: Str) -> Bool {
+  shape_words.any(it => starts_with_word(words, it))
+    or shape_openings.any(it => words.starts_with(it))
+}
 
 // Says whether what follows a number shows that it's being talked about, as in "①번을" or "①~③".
 pub fn is_a_mention(rest: Str) -> Bool {
