@@ -24,24 +24,85 @@ Ctrl+Z undoes any change to the description. "Edit text" changes the seller's te
 
 ## The rules that it keeps
 
-| Rule | Proved | Only tested |
-|-|-|-|
-| Every word apart from list markers survives unchanged. | Each line that isn't blank is read, and is in the outline exactly once, whatever is done to it. Once its ends are trimmed, a line loses only a leading marker and the spacing after that. The copied text has each line's remaining words, in the outline's order. | The trimming, what counts as a marker, and the new numbers. The HTML, the phone's rows and splitting a line. |
-| A measurement at the start of a line is never removed. | A line loses nothing if it opens with digits, signs and separators that end on a digit, followed by a space, a letter, `%`, `"`, `~`, `/` or nothing. That covers `1.5kg`, `1.5 리터`, `-18℃` and `2-3인용`. | Forms that look more like markers, such as `(500) ml`, `- 18℃`, `2. 5kg`, a size such as `(95)`, and dates. |
-| Depths set by hand stay fixed. | Correcting, moving, folding or starring another line leaves such a depth as it was, and so does accepting an offer for peers. | That they carry over to an edited text, and through a reload. |
-| An essential section is never hidden inside a folded parent. | The list of lines to show has all of every essential section and each heading above it. It leaves out nothing that isn't under a fold. | That a fold hides the rest, and that the outline, the phone and the HTML go by that list. |
+The proofs are about the functions that read, change and write a description. That the buttons, the
+keys and the drawn page go by those functions is only tested.
+
+**Every word apart from list markers survives unchanged.**
+
+- Proved: Every character that can be seen is read, in order. Trimming takes off only Unicode's white
+  space, zero-width spaces and byte order marks. A line then loses only a leading marker and the
+  spacing after it, and is in the outline exactly once, whatever is done to it.
+- Proved: The copied text and the copied HTML have each line's remaining words once, in the outline's
+  order, with nothing added but its new marker, spacing and tags. In the HTML the words are escaped.
+- Proved: A line loses nothing if it opens with two stars, full or empty, as in `★☆☆☆☆`. Nor does one
+  that opens with `다` after a line that ends in `습니`, `합니`, `됩니`, `입니` or `립니`.
+- Only tested: Everything else about what counts as a marker, such as `ㄴ 자형`, `★ 4.5점` and `①번을`,
+  and that real markers do come off. Also the words in the phone's rows, and splitting a line.
+
+**A measurement at the start of a line is never removed.**
+
+- Proved: A line loses nothing if it opens with digits, signs and separators that end on a digit,
+  followed by a space, a letter, `%`, `"`, `~`, `/` or nothing. That covers `1.5kg`, `1.5 리터`, `-18℃`
+  and `2-3인용`.
+- Proved: Nor does one that opens with `-`, a space, a whole number and `℃`, `℉`, `°` or `도`, as in
+  `- 18도에서`. The exception is `도어`, a door.
+- Only tested: Other forms that look like markers, such as `(500) ml`, `- 18~20℃`, `1. 5L`, a size such
+  as `(95)`, and dates.
+
+**Depths set by hand stay fixed.**
+
+- Proved: Indent and Outdent fix a line's depth. No command changes a fixed depth but Indent, Outdent
+  or Fix depth on that very line. Nor does dragging a section, Fold all, or accepting an offer for
+  peers.
+- Proved: An outline that's opened from its own text and lines has the same order, fixed depths, stars,
+  folds and kept markers. After Edit text, each line has those marks from the line that it was matched
+  with, and a line with no match has none.
+- Only tested: Which lines are matched, and where they go. Also the browser's storage, and Undo.
+
+**An essential section is never hidden inside a folded parent.**
+
+- Proved: The lines that are shown include all of every essential section and each heading above it.
+  A fold hides everything else under it, and nothing else is hidden.
+- Proved: The HTML tucks exactly the hidden lines into its folds, so never an essential one. Each
+  essential line, and each heading above it, has a row on the phone.
+- Proved: No command takes a star off but Essential on that very line.
+- Only tested: That the outline goes by the shown lines, and that the phone leaves the hidden ones out.
+  The HTML is read back with a tokenizer, and hasn't been tried in a mall's own pages.
+
+**The new numbers are consistent.**
+
+- Proved: Each list counts from 1, and no count is skipped or repeated, except that in the decimal
+  scheme a missing parent takes a number. A decimal number has a part for each level, none of which is
+  0, and no two lines have the same one.
+- Only tested: Which lines get a number, and how the other two schemes write a count.
 
 The inferred depths, the peers, the skipped numbers and the counts of screens are only tested.
+
+Two things are checked as the page runs: that saved or carried lines have each of the seller's lines
+exactly once, and that what's taken off after a marker is spacing.
+
+`slow/plant_mistakes.py` puts each mistake of slow/mistakes.txt into a copy of the project, and expects
+a test or a proof to fail. It takes a few minutes, so run it after changing the tests.
 
 ## What it decides
 
 - When in doubt, a possible marker stays in the text. So `1.1 개요` keeps its `1.1`, which could be a
   measurement, though `1.1. 개요` under an item 1 is numbering. For a marker that was taken off by
   mistake, there's "Keep marker".
+- `ㄴ` and `ㅇ` are bullets only if they open more than one line. After a line that ends on a Korean
+  letter, `나.` or `다.` is a marker only if a list is counting to it.
+- Some lines can be read both ways, and are taken as items. `2. 5L` is an item if a list counts to or
+  from 2, unless the list has another 2 beside it or goes on without it. `- 30cm` is an item too, and
+  not a negative length. So is a wrapped `다.` that a list expects, unless the line above ends in a
+  verb stem that the page knows.
+- After Edit text, a repeated line is known by its heading, and then by its neighbors. Lines that
+  nothing tells apart are matched in order. A line that's deleted, or joined onto another, takes its
+  marks with it. Lines that are moved in the text take the text's order, and the rest keep yours.
 - A fold is allowed over an essential section, which shows through it. An essential section can't
   itself be folded.
 - A section moves only among its siblings, so no move changes a depth. If a fixed line's parent is
-  outdented, the line stays where it is and is listed as having no parent.
+  outdented, the line stays where it is and is listed as having no parent. The decimal scheme numbers
+  it as if the parent were there, so it's `3.1.1.` and the next item under `3.` is `3.2.`
 - Screens are an estimate for 16-pixel text with no pictures, from a table of letter widths. The
   preview draws the very rows that are counted. "Was" is the same text before any correction, move or
   fold.
@@ -51,8 +112,9 @@ The inferred depths, the peers, the skipped numbers and the counts of screens ar
 
 Everything is in site/src. The rules have no vars or views:
 
-- **Reading:** numerals, markers and measurements, then sequences and entries, then clues and nesting.
-- **Changing:** outline and lines, with commands, peers, folding and revising.
+- **Reading:** spacing, numerals, phrases, measurements and markers, then sequences and entries, then
+  clues and nesting.
+- **Changing:** outline and lines, with commands, peers, folding, matching and revising.
 - **Reporting:** checks, topics, sections, wrapping, phone, numbering, export and wording.
 
 The state is in desk, settings and saving. The other files are views, each with its own style sheet.
