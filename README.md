@@ -96,8 +96,8 @@ a test or a proof to fail. It takes a few minutes, so run it after changing the 
   not a negative length. So is a wrapped `다.` that a list expects, unless the line above ends in a
   verb stem that the page knows.
 - After Edit text, a repeated line is known by its heading, and then by its neighbors. Lines that
-  nothing tells apart are matched in order. A line that's deleted, or joined onto another, takes its
-  marks with it. Lines that are moved in the text take the text's order, and the rest keep yours.
+  nothing tells apart are matched in order. A line that's deleted, or joined onto another, loses its
+  marks. Lines that are moved in the text take the text's order, and the rest keep yours.
 - A fold is allowed over an essential section, which shows through it. An essential section can't
   itself be folded.
 - A section moves only among its siblings, so no move changes a depth. If a fixed line's parent is
