@@ -172,3 +172,23 @@ test "an item may begin with a measurement, which it keeps" {
 }
 
 test "any text can be read" (text: Text) { expect text.starts_with(marker_of(text)) }
+
+test "no marker is cut from the front of a figure" {
+  text = each(
+    "1️⃣0️⃣0️⃣% 국내산",
+    "1️⃣+1️⃣ 행사",
+    "①+① 행사",
+    "①-1 소재",
+    "(3) x (4) cm",
+    "1.５kg",
+    "2.½컵",
+    "2.1.~2.3. 휴무",
+    "–.5mm",
+    "-€5",
+    "-\\3,000",
+    "-/+ 2cm",
+    "-½ inch",
+    "-\u{200E}18℃",
+  )
+  expect marker_of(text) == ""
+}
