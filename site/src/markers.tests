@@ -1,3 +1,5 @@
+import unicode
+
 fn marker_of(text: Str) -> Text { read(text).map(marker => marker.text()) else "" }
 
 test "each kind of marker is read, with or without a space after it" {
@@ -191,4 +193,38 @@ test "no marker is cut from the front of a figure" {
     "-\u{200E}18℃",
   )
   expect marker_of(text) == ""
+}
+
+// Writes digits plainly, in their wide forms, or as keycaps.
+fn write_digits(number: u8, style: Int) -> Text {
+  forms = "{number}".char_list().map(digit => match style {
+    0 => "{digit}"
+    1 => Text(["０", "１", "２", "３", "４", "５", "６", "７", "８", "９"][Int(digit) - Int('0')])
+    else => "{digit}\u{FE0F}\u{20E3}"
+  })
+
+  forms.join("")
+}
+
+test "a figure in two parts is whole, however it's written and joined" (first: u8, second: u8) {
+  joiner = each(".", ",", "-", "+", "*", "/", ":", "~", "∼", "～", "×", "±", " + ", " ~ ", " x ")
+  (head, tail) = (write_digits(first, each(0..3)), write_digits(second, each(0..3)))
+  expect marker_of("{head}{joiner}{tail}kg") == ""
+}
+
+test "a number in a frame stays when it's joined to another" (first: u8, second: u8) {
+  frame = each(Frame.all.filter(it => it != :bare))
+  joiner = each("-", "+", "/", "~", "∼", "～", "×", " + ", " ~ ", " x ", " : ")
+  expect marker_of([first, second].map(it => "{frame.opening}{it}{frame.closing}").join(joiner))
+    == ""
+}
+
+test "a dash that touches any numeral or currency is its minus sign" {
+  for code in 0..0x3300 {
+    character = Char.of(code) else continue
+    if unicode.category(character) is :decimal_number | :other_number | :currency_symbol {
+      expect (character, marker_of("-{character}5"), marker_of("–{character}"))
+        == (character, "", "")
+    }
+  }
 }
