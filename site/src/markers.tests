@@ -228,3 +228,9 @@ test "a dash that touches any numeral or currency is its minus sign" {
     }
   }
 }
+
+test "a bullet comes off with its skin tone or its plain form, and a longer emoji stays" {
+  bullet = each("👉🏻", "▶\u{FE0E}", "✔\u{FE0E}")
+  expect marker_of("{bullet} 배송") == bullet
+  expect marker_of(each("❤️\u{200D}🔥 핫딜", "*\u{FE0F}\u{20E3} 안내")) == ""
+}
