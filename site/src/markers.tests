@@ -234,3 +234,14 @@ test "a bullet comes off with its skin tone or its plain form, and a longer emoj
   expect marker_of("{bullet} 배송") == bullet
   expect marker_of(each("❤️\u{200D}🔥 핫딜", "*\u{FE0F}\u{20E3} 안내")) == ""
 }
+
+test "a marker never ends in the middle of what's seen as one character" {
+  marker = each("-", "*", "👉", "❤️", "①", "1️⃣", "1.", "(1)", "가.")
+  for code in List.filled_by(0x3100, it => it)
+      + List.filled_by(0x100, it => 0xFE00 + it)
+      + List.filled_by(0x100, it => 0x1F300 + it) {
+    text = "{marker}{Char.of(code) else continue} 배송"
+    end = marker_of(text).size
+    expect (text, unicode.grapheme_start(text, end)) == (text, end)
+  }
+}
