@@ -1,5 +1,6 @@
 // Reads the bullet or number at the start of a line. A Marker can hold only a known bullet or a
 // count, so there's no room in one for a word.
+import unicode
 import ./measurements
 import ./numerals { Numerals, read_numeral }
 import ./phrases
@@ -9,9 +10,6 @@ const bullets = "-–*•·ㆍ∙◦‣▪▫■□▣●○◎◉◆◇◈★�
 
 // Sellers also use these to show a shape.
 const pictures = "ㄴㅇ★☆⭐♥♡❤♣♠"
-
-// This asks for the emoji form of the character before it.
-const emoji_selector = "\u{FE0F}"
 
 pub table Frame | opening: Str | closing: Str {
   parentheses   | "("          | ")"
@@ -35,7 +33,10 @@ pub data Number {
   is_hyphenated: Bool = false,
 }
 
-pub type Marker = bullet(symbol: Bullet, is_emoji: Bool) | number(Number)
+// This asks for the plain or the emoji form of the character before it, or gives it a skin tone.
+pub type Variation = Char where it is '\u{FE0E}' | '\u{FE0F}' | '\u{1F3FB}'..='\u{1F3FF}'
+
+pub type Marker = bullet(symbol: Bullet, variation: Variation?) | number(Number)
 
 // These bullets are also letters, so it takes more to believe in one.
 pub fn is_letter(symbol: Char) -> Bool { symbol is 'ㄴ' | 'ㅇ' }
@@ -49,7 +50,8 @@ pub fn Number.text(self) -> Text {
 
 pub fn Marker.text(self) -> Text {
   match self {
-    :bullet(symbol, is_emoji) => if is_emoji { "{symbol}{emoji_selector}" } else { "{symbol}" }
+    :bullet(symbol, some(variation)) => "{symbol}{variation}"
+    :bullet(symbol, none) => "{symbol}"
     :number(number) => number.text()
   }
 }
@@ -72,6 +74,8 @@ pub fn read(text: Str) -> Marker? {
   if measurements.starts_below_zero(text) or phrases.starts_with_rating(text) { return none }
   marker = try propose(text)
   rest = try text.strip_prefix(marker.text())
+  end = text.size - rest.size
+  if unicode.grapheme_start(text, end) != end { return none }
   if spacing.trim(rest).is_empty() or belongs_to_the_text(marker, rest) { return none }
   marker
 }
@@ -81,7 +85,7 @@ fn propose(text: Str) -> Marker? {
   if propose_framed(text) is some(number) { return :number(number) }
   var rest = text
   symbol = try Bullet.of(try rest.next_char())
-  :bullet(symbol, rest.starts_with(emoji_selector))
+  :bullet(symbol, if rest.next_char() is some(next) { Variation.of(next) } else { none })
 }
 
 fn propose_enclosed(text: Str) -> Number? {
@@ -138,26 +142,32 @@ fn read_label(label: Str, frame: Frame) -> Number? {
 fn belongs_to_the_text(marker: Marker, rest: Str) -> Bool {
   words = spacing.trim(rest)
   is_touching = rest.starts_with(words)
+  if phrases.starts_with_joiner(words) or (is_touching and runs_into(marker, words)) { return true }
   match marker {
     :bullet(symbol, _) => {
-      is_dash = symbol is '-' | '–'
-
       // A row of them is a rule, and a pair of them is a frame round a heading.
       is_ornament = words.starts_with("{symbol}") or words.ends_with(marker.text())
       is_ornament
         or (is_touching and is_letter(symbol))
         or (pictures.contains("{symbol}") and phrases.starts_with_shape(words))
         or (is_touching and phrases.starts_with_word(words, "표시"))
-        or (is_dash and is_touching and (measurements.starts_with_amount(words) or words[0] == '>'))
     }
     :number(number) => {
       is_dotted_digit = number.numerals == :digits and number.frame == :dot
       (number.numerals is :digits | :keycaps and measurements.starts_with_unit(rest))
-        or (is_dotted_digit and is_touching and measurements.starts_with_digit(words))
         or (is_dotted_digit and measurements.starts_with_day(words))
         or (number.frame != :dot and phrases.is_a_mention(rest))
         or (number.numerals.is_latin() and number.frame == :dot and is_touching)
     }
+  }
+}
+
+// Only a word or a figure may touch a marker, and a figure can't touch what could be its own start.
+fn runs_into(marker: Marker, words: Str) -> Bool {
+  if not measurements.starts_with_digit(words) { return not phrases.can_open_an_item(words) }
+  match marker {
+    :bullet(symbol, _) => symbol is '-' | '–'
+    :number(number) => (number.numerals, number.frame) is (:digits, :dot) | (:keycaps, _)
   }
 }
 

@@ -1,5 +1,4 @@
 // Recognizes the numbers that are facts about a product, so that none is taken for numbering.
-import unicode
 import ./phrases { starts_with_word }
 import ./spacing
 
@@ -93,12 +92,6 @@ spec fn is_temperature_up_to(text: [u8], end: Int) -> Bool {
     and (every at in 0..end { text[at] is '0'..='9' })
     and ["℃", "℉", "°", "도"].any(degrees => text[end..].starts_with(degrees))
     and not text[end..].starts_with("도어")
-}
-
-// A dash that touches one of these is its minus sign, as in "-₩3,000".
-pub fn starts_with_amount(text: Str) -> Bool {
-  var figure = text.trim_prefix("₩").trim_prefix("￦").trim_prefix("$")
-  figure.next_char() is some(first) and unicode.is_digit(first)
 }
 
 // After "12.", the "25." of a Korean date looks like this.

@@ -1,4 +1,5 @@
 // Recognizes the symbols and letters that look like markers, but are part of what the seller says.
+import unicode
 import ./spacing
 
 const particles: List<Text> = [
@@ -21,6 +22,20 @@ fn is_a_break(text: Str) -> Bool {
   var rest = text
   next = rest.next_char() else return true
   spacing.is_spacing(next) or next is ',' | '.' | '/' | '(' | ')' | '~'
+}
+
+// An item opens with a letter, a picture, a bracket or a quotation mark.
+pub fn can_open_an_item(text: Str) -> Bool {
+  var rest = text
+  first = rest.next_char() else return false
+  unicode.is_letter(first)
+    or first is '"' | '\'' | '<' | '※'
+    or unicode.category(first) is :other_symbol | :open_punctuation | :initial_punctuation
+}
+
+// These tie what's before them to what's after, as in "(3) x (4)" or "○ : 가능".
+pub fn starts_with_joiner(text: Str) -> Bool {
+  ["~ ", "∼ ", "～ ", "+ ", "× ", "x ", ": ", "= "].any(joiner => text.starts_with(joiner))
 }
 
 type Scale = stars | circles | squares | diamonds | hearts | triangles
