@@ -188,3 +188,28 @@ test "splitting a line at any word loses nothing, and marks no other line" (
   expect unicode.words(after.reading.source) == unicode.words(source)
   expect after.lines.filter(line => line.is_essential).map(line => Int(line.id)) == [id, id + 1]
 }
+
+test "after a move, a heading that's added or deleted in the text has just its own lines" {
+  var shape = outline_of("1. a|- b|- c|- d|2. e|- f")
+  shape.move_section(3, 1)
+  added = revised(shape, "1. a|- b|- c|2. new|- d|3. e|- f")
+  expect words(added) == "a b c new d e f" and depths(added) == "0110101"
+
+  shape.move_section(4, 0)
+  deleted = revised(shape, "1. a|- b|- c|- d|- f")
+  expect words(deleted) == "a d f b c" and depths(deleted) == "01111"
+}
+
+test "a section that's moved in the text keeps the order that the editor gave its lines" {
+  var shape = outline_of("1. a|- b|- c|2. d|- e|- f|- g")
+  shape.move_section(2, 1)
+  expect words(revised(shape, "1. d|- e|- f|- g|2. a|- b|- c")) == "d e f g a c b"
+}
+
+test "a new item is at its list's depth, after the list was corrected and moved" {
+  var shape = outline_of("1. a|가. b|① c|② d")
+  shape.set_depth(2, 0)
+  shape.move_section(2, 0)
+  after = revised(shape, "1. a|가. b|① c|② d|③ e")
+  expect words(after) == "c d e a b" and depths(after) == "01101"
+}
