@@ -1,5 +1,6 @@
 import unicode
 import ./checks
+import ./commands
 import ./helpers { depths, outline_of, words }
 import ./nesting
 
@@ -212,4 +213,79 @@ test "a new item is at its list's depth, after the list was corrected and moved"
   shape.move_section(2, 0)
   after = revised(shape, "1. a|가. b|① c|② d|③ e")
   expect words(after) == "c d e a b" and depths(after) == "01101"
+}
+
+// Gives each line's words, and those of its heading.
+fn headings(shape: Outline) -> Map<Text, Text> {
+  var found = Map<Text, Text>()
+  for at, line in shape.lines {
+    above = lines.parent(shape.lines, at).map(it => Text(shape.words(shape.lines[it])))
+    found[shape.words(line)] = above else ""
+  }
+
+  found
+}
+
+type Place = Int where 0 <= it < 9
+type Moves = List<(Place, Place)> where it.size <= 12
+type Rewrite = delete(Place) | add_heading(Place) | add_item(Place) | cut_and_paste(Place, Place)
+type Rewrites = List<Rewrite> where it.size <= 3
+
+const sections = "★ a|- b|- c|★ d|- e|- f|- g|★ h|- i"
+
+fn rearranged(moves: Moves) -> Outline {
+  var shape = outline_of(sections)
+  for (from, count) in moves {
+    siblings =
+      List.filled_by(9, at => Size(at)).filter(at => lines.are_siblings(shape.lines, from, at))
+    shape.move_section(from, siblings[count % siblings.size])
+  }
+
+  shape
+}
+
+test "whatever was moved, each line ends up under the heading that the edited text gives it" (
+  moves: Moves,
+  rewrites: Rewrites,
+) {
+  var texts = sections.split('|').list().map(text => Text(text))
+  for number, rewrite in rewrites {
+    match rewrite {
+      :delete(at) => _ = texts.remove(at % texts.size)
+      :add_heading(at) => texts.insert(at % texts.size, "★ {number}")
+      :add_item(at) => texts.insert(at % texts.size, "- {number}")
+      :cut_and_paste(from, to) => {
+        text = texts.remove(from % texts.size)
+        texts.insert(to % (texts.size + 1), text)
+      }
+    }
+  }
+
+  edited = texts.join("|")
+  expect headings(revised(rearranged(moves), edited)) == headings(outline_of(edited))
+}
+
+test "whatever was moved, swapping sections in the text leaves the lines in each as they were" (
+  moves: Moves,
+) {
+  shape = rearranged(moves)
+  after = revised(shape, each("★ h|- i|★ d|- e|- f|- g|★ a|- b|- c", "[안내]|{sections}"))
+  for at, line in shape.lines {
+    if line.depth > 0 { continue }
+    section = shape.lines[at..lines.section_end(shape.lines, at)]
+    expect words(after).contains(section.map(it => Text(shape.words(it))).join(" "))
+  }
+}
+
+type Steps = List<(commands.Command, Place)> where it.size <= 20
+
+test "whatever was done to the outline, mending a slip in the text changes nothing else" (
+  steps: Steps,
+  mended: Place,
+) {
+  var texts: List<Text> = ["1. a", "가. b", "① c", "② d", "나. e", "- f", "2. j", "가. h", "i"]
+  var shape = outline.read(texts.join("\n"))
+  for (command, at) in steps { command.apply(edit shape, at) }
+  texts[mended].add("z")
+  expect revise(shape, texts.join("\n")).lines == shape.lines
 }
