@@ -63,6 +63,7 @@ pub fn find_origins(before: Reading, after: Reading) -> List<Size?> {
   while matcher.pair_by_surest() {}
   matcher.pair_in_order()
   matcher.pair_edited()
+  matcher.pair_by_children()
   matcher.with_pieces()
 }
 
@@ -201,6 +202,17 @@ fn Matcher.pair_edited(edit self) {
     is_enclosed = start + under_previous.size == end
     over_next: List<Size> = if is_enclosed { [] } else { run_from(@origins, end - 1, step: -1) }
     @pair_alike(gone, under_previous + over_next, is_enclosed)
+  }
+}
+
+// A heading that was rewritten is known by the lines that are still under it.
+fn Matcher.pair_by_children(edit self) {
+  for id in reverse 0..@after.size {
+    old_heading = @before[@origins[id] else continue].parent else continue
+    new_heading = @after[id].parent else continue
+    if @successors[old_heading] is none and @origins[new_heading] is none {
+      @pair(old_heading, new_heading)
+    }
   }
 }
 

@@ -289,3 +289,25 @@ test "whatever was done to the outline, mending a slip in the text changes nothi
   texts[mended].add("z")
   expect revise(shape, texts.join("\n")).lines == shape.lines
 }
+
+test "a heading that's rewritten beside a new line keeps its place and its star" {
+  var shape = outline_of("1. 소개|2. 알레르기|- 밀|- 새우")
+  shape.set_essential(1, true)
+  shape.move_section(1, 0)
+  after = revised(shape, "1. 소개|2. 성분 안내|- 대두|- 밀|- 새우")
+  expect words(after) == "성분 안내 대두 밀 새우 소개" and essentials(after) == ["성분 안내"]
+}
+
+test "a line that the editor put under another heading stays there, until the text moves it" {
+  var shape = outline_of("★ a|★ b|★ c")
+  shape.move_section(2, 1)
+  shape.set_depth(1, 1)
+  expect headings(revised(shape, "★ a|★ b|★ new|★ c"))["c"] == "a"
+  expect words(revised(shape, "★ c|- a|★ b")) == "c a b"
+
+  shape = outline_of("★ a|- b|- c|★ d")
+  shape.move_section(2, 1)
+  shape.set_depth(1, 0)
+  expect headings(revised(shape, "★ a|- b|- c|★ dd"))["b"] == "c"
+  expect headings(revised(shape, "★ a|- c|★ d|- b"))["b"] == "d"
+}
