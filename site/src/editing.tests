@@ -50,3 +50,16 @@ test "undoing an edit of the text doesn't leave some other line selected" {
   tab.click("Undo")
   expect tab.count(css(".tree [aria-selected=true]")) == 0 and tab.is_disabled("Essential")
 }
+
+test "an edit that drops a star or a fixed depth says so" {
+  tab = open_listing("1. a|- shrimp|2. b")
+  tab.click("Mark line 2 essential")
+  tab.click("Edit text")
+  tab.type("Text", "1. a\n- shrimp\n2. bb")
+  tab.click("Apply")
+  expect not tab.has_text(css("body"), "was lost")
+  tab.click("Edit text")
+  tab.type("Text", "1. a\n- 새우\n- 밀\n2. bb")
+  tab.click("Apply")
+  expect tab.is_visible("A star or a fixed depth was lost with “shrimp”. Undo brings it back.")
+}

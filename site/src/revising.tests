@@ -311,3 +311,9 @@ test "a line that the editor put under another heading stays there, until the te
   expect headings(revised(shape, "★ a|- b|- c|★ dd"))["b"] == "c"
   expect headings(revised(shape, "★ a|- c|★ d|- b"))["b"] == "d"
 }
+
+test "a starred line that's joined onto another is still essential" {
+  var shape = outline_of("1. 안내|- 원재료|- 새우 함유|2. 끝")
+  shape.set_essential(2, true)
+  expect essentials(revised(shape, "1. 안내|- 원재료: 새우 함유|2. 끝")) == ["원재료: 새우 함유"]
+}
