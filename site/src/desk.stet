@@ -1,6 +1,7 @@
 // The description that's being worked on. Views read it here, and change it through these
 // functions.
 import extra/undo
+import widgets/toasts
 import ./checks
 import ./commands { Command }
 import ./folding
@@ -11,6 +12,7 @@ import ./phone
 import ./revising
 import ./saving
 import ./settings
+import ./wording
 
 const max_undo_steps = 200
 const context_pixels = 100.0
@@ -130,8 +132,12 @@ pub fn show_stage(chosen: Stage) {
 
 pub fn revise(edited: Str) {
   if edited == @source { return }
+  before = copy @current
   change(it => it = revising.revise(it, edited))
   forget_selection()
+  if wording.loss(before, revising.find_dropped(before, @current.reading)) is some(warning) {
+    toasts.show(warning, kind: :warning)
+  }
 }
 
 // Gives a buried item a line of its own, and selects that.

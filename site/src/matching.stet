@@ -67,6 +67,19 @@ pub fn find_origins(before: Reading, after: Reading) -> List<Size?> {
   matcher.with_pieces()
 }
 
+// Returns the new lines that have gained an old line's words, if it no longer has them itself.
+pub fn find_hosts(before: Reading, after: Reading, origins: [Size?], old_id: Size) -> List<Size> {
+  words = before.entries[old_id].words
+  holders = List
+    .filled_by(origins.size, id => Size(id))
+    .filter(id => after.entries[id].text.contains(words))
+  if holders.any(id => origins[id] == some(old_id)) { return [] }
+  holders.filter(id => {
+    had = origins[id].map(origin => before.entries[origin].text.count(words)) else 0
+    after.entries[id].text.count(words) > had
+  })
+}
+
 fn describe(reading: Reading) -> List<Traits> {
   var uses = Map<Text, Int>()
   for entry in reading.entries { uses.get_or_insert(entry.words, 0) += 1 }

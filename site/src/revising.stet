@@ -1,38 +1,60 @@
 // Carries the editor's work over to an edited text: her order, depths, folds and stars.
 import ./lines { Line, has_same_marks }
 import ./matching
-import ./outline { Outline }
+import ./outline { Outline, Reading }
 import ./placing
 import ./spacing
 
 pub fn revise(before: Outline, source: Str) -> Outline {
   claim result.reading.source == source
-  claim every line in result.lines {
-    inherits(line, before, matching.find_origins(before.reading, result.reading))
-  }
+  claim every line in result.lines { inherits(line, before, trace_back(before, result.reading)) }
 
   after = outline.read(source)
-  carry_over(before, after, matching.find_origins(before.reading, after.reading))
+  carry_over(before, after, trace_back(before, after.reading))
 }
 
-// A line has the marks of the one that it comes from, and a new line has none.
-spec fn inherits(line: Line, before: Outline, origins: [Size?]) -> Bool {
-  match origins.get(line.id) {
+// `origins` has the old id of each new line, if it has one. `hosts` has the new ids of the lines
+// that a starred one was joined onto.
+data Lineage { origins: List<Size?>, hosts: Set<Size> = Set() }
+
+fn trace_back(before: Outline, after: Reading) -> Lineage {
+  origins = matching.find_origins(before.reading, after)
+  starred = before.lines.filter(line => line.is_essential)
+  hosts = starred.flat_map(line => matching.find_hosts(before.reading, after, origins, line.id))
+  Lineage { origins, hosts: Set.of(hosts) }
+}
+
+// Returns the old lines whose star or fixed depth no line of the revision has taken on.
+pub fn find_dropped(before: Outline, after: Reading) -> List<Line> {
+  marked = before.lines.filter(line => line.is_essential or line.is_pinned)
+  if marked.is_empty() { return [] }
+  origins = matching.find_origins(before.reading, after)
+  marked.filter(line => {
+    not origins.has(line.id)
+      and (line.is_pinned or matching.find_hosts(before.reading, after, origins, line.id) == [])
+  })
+}
+
+// A line has the marks of the one that it comes from, and a new line has none. Either kind also has
+// the star of a line that was joined onto it.
+spec fn inherits(line: Line, before: Outline, lineage: Lineage) -> Bool {
+  is_host = lineage.hosts.has(line.id)
+  match lineage.origins.get(line.id) {
     some(some(id)) => any former in before.lines {
-      former.id == id and has_same_marks(line, former)
+      former.id == id
+        and has_same_marks(line, Line { ..former, is_essential: former.is_essential or is_host })
     }
-    some(none) => has_same_marks(line, Line { id: line.id, depth: 0, base: 0 })
+    some(none) => has_same_marks(line, Line { id: 0, depth: 0, base: 0, is_essential: is_host })
     none => false
   }
 }
 
-// `origins` has the old id of each line of `after`, if it has one.
-fn carry_over(before: Outline, take after: Outline, origins: [Size?]) -> Outline {
+fn carry_over(before: Outline, take after: Outline, lineage: Lineage) -> Outline {
   claim result.reading == old after.reading
-  claim every line in result.lines { inherits(line, before, origins) }
+  claim every line in result.lines { inherits(line, before, lineage) }
 
-  heirs = find_heirs(before, after, origins)
-  places = placing.find_places(before, after.reading, heirs, first_pieces(origins))
+  heirs = find_heirs(before, after, lineage)
+  places = placing.find_places(before, after.reading, heirs, first_pieces(lineage.origins))
   var carried = places.map(place => {
     heir = heirs[place.id]
     if heir.is_pinned { heir } else { Line { ..heir, depth: place.depth } }
@@ -44,15 +66,20 @@ fn carry_over(before: Outline, take after: Outline, origins: [Size?]) -> Outline
 }
 
 // Returns the new lines in the order of the text.
-fn find_heirs(before: Outline, after: Outline, origins: [Size?]) -> List<Line> {
-  claim every line in result { inherits(line, before, origins) }
+fn find_heirs(before: Outline, after: Outline, lineage: Lineage) -> List<Line> {
+  claim every line in result { inherits(line, before, lineage) }
 
   old_lines = Map.of(before.lines, line => (line.id, line))
-  List.filled_by(origins.size, id => {
+  List.filled_by(lineage.origins.size, id => {
     base = after.reading.guesses[id].depth
-    former = old_lines[origins[id] else return Line { id, depth: base, base }]
-    keeps_base = before.guess(former).depth == base
-    Line { ..former, id, base: if keeps_base { former.base } else { base } }
+    fresh = Line { id, depth: base, base, is_essential: lineage.hosts.has(id) }
+    former = old_lines[lineage.origins[id] else return fresh]
+    Line {
+      ..former,
+      id,
+      base: if before.guess(former).depth == base { former.base } else { base },
+      is_essential: former.is_essential or fresh.is_essential,
+    }
   })
 }
 
@@ -73,9 +100,6 @@ pub fn split(before: Outline, id: Size, tail: Str) -> Outline {
   (indent, _) = text.cut_text(entry.text)
   text = "{indent}{head.trim_end()}\n{indent}{tail}"
   after = outline.read(texts.join("\n"))
-  carry_over(before, after, List.filled_by(after.lines.size, it => if it > id {
-    it - 1
-  } else {
-    it
-  }))
+  origins: List<Size?> = List.filled_by(after.lines.size, it => if it > id { it - 1 } else { it })
+  carry_over(before, after, Lineage { origins })
 }

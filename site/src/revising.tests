@@ -346,3 +346,16 @@ test "however lines are joined, starred words show through every fold" (gluing: 
     expect shown[at] and after.lines[at].is_essential
   }
 }
+
+test "every star and fixed depth is either carried over or reported" (
+  first: List<Pick>,
+  second: List<Pick>,
+  marked: Place,
+) {
+  var shape = outline.read("{text_of(first)}\n※ note")
+  at = marked % shape.lines.size
+  if each(true, false) { shape.set_essential(at, true) } else { shape.set_depth(at, 0) }
+  after = revise(shape, text_of(second))
+  is_carried = after.lines.any(line => line.is_essential or line.is_pinned)
+  expect find_dropped(shape, after.reading) == if is_carried { [] } else { [shape.lines[at]] }
+}

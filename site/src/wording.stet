@@ -1,7 +1,10 @@
 // The sentences in which the page explains itself.
+import unicode
 import ./checks { Problem }
 import ./lines { Line }
 import ./outline { Outline }
+
+const max_quote_width = 40
 
 // The editor knows a line by its number in the text that she pasted.
 pub fn line_name(current: Outline, id: Size) -> Text {
@@ -40,5 +43,16 @@ pub fn problem_detail(current: Outline, problem: Problem) -> Text {
     :skipped(_, :inside(id, _)) => "It's in the middle of {line_name(current, id)}."
     :repeated(_) | :goes_back(_, _) => "This may be the start of another list."
     :stranded => "Its depth is fixed, but the level above has moved."
+  }
+}
+
+// Says which lines of the outline before an edit took their marks with them.
+pub fn loss(before: Outline, dropped: [Line]) -> Text? {
+  first = unicode.truncate(before.words(try dropped.first()), max_quote_width)
+  others = (dropped.size - 1).with_noun("other line", "other lines")
+  if dropped.size == 1 {
+    "A star or a fixed depth was lost with “{first}”. Undo brings it back."
+  } else {
+    "Stars or fixed depths were lost with “{first}” and {others}. Undo brings them back."
   }
 }
