@@ -359,3 +359,11 @@ test "every star and fixed depth is either carried over or reported" (
   is_carried = after.lines.any(line => line.is_essential or line.is_pinned)
   expect find_dropped(shape, after.reading) == if is_carried { [] } else { [shape.lines[at]] }
 }
+
+test "an item that's split out isn't held by the marks that were set for the line it was in" {
+  var shape = outline_of("1. a|① b 2. c|3. d")
+  shape.set_depth(1, 1)
+  shape.set_keeps_marker(1, true)
+  after = split(shape, 1, "2. c")
+  expect words(after) == "a ① b c d" and depths(after) == "0100"
+}
