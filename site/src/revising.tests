@@ -367,3 +367,16 @@ test "an item that's split out isn't held by the marks that were set for the lin
   after = split(shape, 1, "2. c")
   expect words(after) == "a ① b c d" and depths(after) == "0100"
 }
+
+test "splitting out a skipped number closes its gap, whatever is set on its line" (steps: Steps) {
+  var shape = outline_of(each("1. a|① b 2. c|3. d", "1. a|① b ② c|③ d", "1. a|b 2. c|3. d"))
+  for (command, _) in steps {
+    if command is :fold | :essential | :pin { command.apply(edit shape, 1) }
+  }
+
+  shape.set_keeps_marker(1, each(true, false))
+  some(:skipped(_, :inside(id, tail))) =
+    checks.find(shape).first().map(it => it.problem) else panic("there's no gap")
+  after = split(shape, id, tail)
+  expect after.words(after.lines[2]) == "c" and after.lines[2].depth == after.lines[3].depth
+}
