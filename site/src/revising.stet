@@ -36,13 +36,19 @@ pub fn find_dropped(before: Outline, after: Reading) -> List<Line> {
 }
 
 // A line has the marks of the one that it comes from, and a new line has none. Either kind also has
-// the star of a line that was joined onto it.
+// the star of a line that was joined onto it. If a line was cut, its later pieces don't have its
+// kept marker, and needn't have its fixed depth.
 spec fn inherits(line: Line, before: Outline, lineage: Lineage) -> Bool {
   is_host = lineage.hosts.has(line.id)
+  is_first = lineage.origins.get(line.id - 1) != lineage.origins.get(line.id)
   match lineage.origins.get(line.id) {
     some(some(id)) => any former in before.lines {
-      former.id == id
-        and has_same_marks(line, Line { ..former, is_essential: former.is_essential or is_host })
+      former.id == id and has_same_marks(line, Line {
+        ..former,
+        is_pinned: former.is_pinned and (is_first or line.is_pinned),
+        is_essential: former.is_essential or is_host,
+        keeps_marker: former.keeps_marker and is_first,
+      })
     }
     some(none) => has_same_marks(line, Line { id: 0, depth: 0, base: 0, is_essential: is_host })
     none => false
@@ -74,20 +80,24 @@ fn find_heirs(before: Outline, after: Outline, lineage: Lineage) -> List<Line> {
     base = after.reading.guesses[id].depth
     fresh = Line { id, depth: base, base, is_essential: lineage.hosts.has(id) }
     former = old_lines[lineage.origins[id] else return fresh]
+    is_first = not is_later_piece(lineage.origins, id)
+    is_alike = before.guess(former).style == after.reading.guesses[id].style
     Line {
       ..former,
       id,
       base: if before.guess(former).depth == base { former.base } else { base },
+      is_pinned: former.is_pinned and (is_first or is_alike),
       is_essential: former.is_essential or fresh.is_essential,
+      keeps_marker: former.keeps_marker and is_first,
     }
   })
 }
 
+fn is_later_piece(origins: [Size?], id: Size) -> Bool { id > 0 and origins[id] == origins[id - 1] }
+
 // Of a line's pieces, only the first takes its place.
 fn first_pieces(origins: [Size?]) -> List<Size?> {
-  List.filled_by(origins.size, id => {
-    if id > 0 and origins[id] == origins[id - 1] { none } else { origins[id] }
-  })
+  List.filled_by(origins.size, id => if is_later_piece(origins, id) { none } else { origins[id] })
 }
 
 // Starts a new line at `tail`, which is the end of the line that has this id.

@@ -380,3 +380,9 @@ test "splitting out a skipped number closes its gap, whatever is set on its line
   after = split(shape, id, tail)
   expect after.words(after.lines[2]) == "c" and after.lines[2].depth == after.lines[3].depth
 }
+
+test "an item that's split out of its own sibling shares that one's fixed depth" {
+  var shape = outline_of("1. a|① b ② c|③ d")
+  shape.set_depth(1, 0)
+  expect depths(split(shape, 1, "② c")) == "0001"
+}
