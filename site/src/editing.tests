@@ -63,3 +63,16 @@ test "an edit that drops a star or a fixed depth says so" {
   tab.click("Apply")
   expect tab.is_visible("A star or a fixed depth was lost with “shrimp”. Undo brings it back.")
 }
+
+// Tab indents in this field, so Escape and then Tab is the only way out of it.
+test "an edit can be applied by the keys alone" {
+  tab = open_listing("1. a")
+  tab.click("Edit text")
+  tab.press("escape")
+  expect tab.count(css("dialog")) == 0
+  tab.click("Edit text")
+  tab.type("Text", "1. b")
+  for _ in 0..each(1, 3) { tab.press("escape") }
+  for key in ["tab", "tab", "enter"] { tab.press(key) }
+  expect drawn_words(tab) == "b"
+}

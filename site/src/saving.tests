@@ -56,3 +56,31 @@ test "work goes on when the browser's storage is full" {
   tab.click("Fold all")
   expect drawn_words(tab) == "a"
 }
+
+test "a tab that has only been read keeps its description when another tab starts a new one" {
+  open_listing("1. a").close()
+  first = open_tab("/")
+  open_tab("/").click("New description")
+  first.reload()
+  expect drawn_words(first) == "a"
+}
+
+test "text that's being typed outlasts a reload" {
+  tab = open_tab("/")
+  tab.type("The seller's description", "1. a")
+  tab.reload()
+  expect tab.value("The seller's description") == "1. a"
+  tab.click("Find the outline")
+  tab.click("Edit text")
+  tab.type("Text", "1. b")
+  tab.reload()
+  expect tab.value("Text") == "1. b"
+}
+
+test "text that's being typed outlasts a look at a sample" {
+  tab = open_tab("/")
+  tab.type("The seller's description", "1. a")
+  tab.click("Try it in English")
+  tab.click("Undo")
+  expect tab.value("The seller's description") == "1. a"
+}
