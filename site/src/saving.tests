@@ -1,4 +1,4 @@
-import test_tabs { css, open_blank_tab, open_tab }
+import test_tabs { BrowserTab, css, open_blank_tab, open_tab }
 import ./browsing { drawn_levels, drawn_words, open_listing }
 
 with test_tabs
@@ -83,4 +83,47 @@ test "text that's being typed outlasts a look at a sample" {
   tab.click("Try it in English")
   tab.click("Undo")
   expect tab.value("The seller's description") == "1. a"
+}
+
+type Step = write | apply | try_a_sample | start_another | edit_text | star | undo
+data Turn { is_in_first_tab: Bool, step: Step }
+type Turns = List<Turn> where it.size <= 6
+
+fn take_step(tab: BrowserTab, step: Step, text: Str) {
+  is_editing = tab.count(css("dialog")) == 1
+  is_starting = tab.count(css(".start")) == 1
+  match step {
+    :write if is_editing => tab.type("Text", text)
+    :apply if is_editing => tab.click("Apply")
+    _ if is_editing => tab.press("escape")
+    :undo => tab.press("ctrl+z")
+    :try_a_sample if is_starting => tab.click("Try it in English")
+    :apply if is_starting and not tab.is_disabled("Find the outline") => {
+      tab.click("Find the outline")
+    }
+    _ if is_starting => tab.type("The seller's description", text)
+    :start_another => tab.click("New description")
+    :star => tab.click("Mark line 1 essential")
+    else => tab.click("Edit text")
+  }
+}
+
+fn work_in(tab: BrowserTab) -> (List<Text>, Text) {
+  draft = if tab.count(css("textarea")) == 1 { tab.value(css("textarea")) } else { "" }
+  (tab.texts(css(".tree #line-0 .words")) + tab.texts(css(".fact-words")), draft)
+}
+
+test "whatever two tabs do in turn, each has the same work after a reload" (turns: Turns) {
+  set_time_limit(120s)
+  open_listing("1. a").close()
+  tabs = [open_tab("/"), open_tab("/")]
+  for number, turn in turns {
+    take_step(tabs[if turn.is_in_first_tab { 0 } else { 1 }], turn.step, "1. draft {number}")
+  }
+
+  for tab in tabs {
+    before = work_in(tab)
+    tab.reload()
+    expect work_in(tab) == before
+  }
 }
