@@ -5,6 +5,7 @@ import widgets/toasts
 import widgets/tooltips
 import ./desk
 import ./editing { EditDialog }
+import ./saving
 import ./start { Start }
 import ./workspace { Workspace }
 
@@ -40,7 +41,7 @@ view Page() {
 }
 
 view ListingButtons() {
-  var is_editing = false
+  var is_editing = saving.edited is not none
 
   fn start_another() {
     desk.open("")

@@ -4,12 +4,24 @@ import ./desk
 import ./line_text { Guides, LineText }
 import ./outline
 import ./samples
+import ./saving
 
 const previewed_lines = 12
 
 pub view Start() {
-  var pasted = ""
+  var pasted = copy saving.pasted
   live found = outline.read(@pasted)
+
+  task keep_draft {
+    restart on @pasted
+
+    saving.set_pasted(@pasted)
+  }
+
+  fn open() {
+    desk.open(@pasted)
+    saving.set_pasted("")
+  }
 
   <main class="start">
     <header>
@@ -19,7 +31,7 @@ pub view Start() {
         "Get back its nesting, fold it to suit a phone, and copy it out numbered one way."
       </p>
     </header>
-    <form on.submit={desk.open(@pasted)}>
+    <form on.submit={open()}>
       <label>
         "The seller's description"
         <textarea
