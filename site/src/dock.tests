@@ -69,3 +69,10 @@ test "a marker that's really text can be kept" {
   tab.click("Keep marker")
   expect drawn_words(tab) == "a * b" and tab.texts(css(".tree .marker")) == ["1."]
 }
+
+test "a correction that's made again is offered again" {
+  tab = open_listing(notes)
+  tab.click(css("#line-2"))
+  for key in ["left", "escape", each("right", "ctrl+z"), "left"] { tab.press(key) }
+  expect tab.is_visible("Move 2 similar lines to level 2 too?")
+}
