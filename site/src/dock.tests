@@ -76,3 +76,17 @@ test "a correction that's made again is offered again" {
   for key in ["left", "escape", each("right", "ctrl+z"), "left"] { tab.press(key) }
   expect tab.is_visible("Move 2 similar lines to level 2 too?")
 }
+
+type Key = left | right | escape | e | undo
+type Keys = List<Key> where it.size <= 6
+
+test "whatever came before, a fresh correction is offered to its peers" (keys: Keys) {
+  tab = open_listing(notes)
+  tab.click(css("#line-2"))
+  for key in ["left", "escape"] + keys.map(it => if it == :undo { "ctrl+z" } else { it.name }) {
+    if key != "ctrl+z" or tab.count(css(".pin")) > 0 { tab.press(key) }
+  }
+
+  for key in ["right", "right", "left"] { tab.press(key) }
+  expect drawn_levels(tab) == "1223123" and tab.count(css(".offer")) == 1
+}
