@@ -31,7 +31,8 @@ var history = undo.History<Outline>.new(max_steps: max_undo_steps)
 // This is a line's id, which stays the same when the line moves.
 pub var selected_id: Int? = none
 
-// This is the line and the depth of the last offer that the editor turned down.
+// This is the line and the depth of the last offer that the editor turned down, until her
+// next correction.
 var declined: (Int?, Depth)? = none
 
 pub live selected: Size? = if @selected_id is some(id) { @current.position_of(id) } else { none }
@@ -96,6 +97,7 @@ pub fn decline_offer() { @declined = (@selected_id, @offer?.depth else return) }
 // Runs a command on a line, and selects that line.
 pub fn run(command: Command, id: Int) {
   at = @current.position_of(id) else return
+  if command is :outdent | :indent and command.is_possible(@current, at) { @declined = none }
   change(it => command.apply(edit it, at))
   go_to(id)
 }
