@@ -46,7 +46,7 @@ fn row_id(line_id: Int?) -> HtmlName? { "line-{try line_id}" }
 fn press(key: KeyEvent) {
   // A button in the outline keeps the keys that press it.
   if not key.target_is_self and key.key is "Enter" | " " { return }
-  keys = shortcuts.keys_of(key) else return
+  keys = keys_of(key) else return
   if Command.all.first_where(it => it.keys == keys) is some(command) {
     desk.run(command, desk.selected_id else return)
   } else if keys == "enter" {
@@ -59,6 +59,8 @@ fn press(key: KeyEvent) {
 
   key.prevent_default()
 }
+
+fn keys_of(key: KeyEvent) -> shortcuts.Keys? { shortcuts.keys_of(key) }
 
 fn step(move: list_keys.Move) {
   count = desk.current.lines.size
