@@ -60,7 +60,12 @@ fn press(key: KeyEvent) {
   key.prevent_default()
 }
 
-fn keys_of(key: KeyEvent) -> shortcuts.Keys? { shortcuts.keys_of(key) }
+// A keyboard that's set to Korean sends "ㄷ" for E, so such a letter goes by its key's place.
+fn keys_of(key: KeyEvent) -> shortcuts.Keys? {
+  is_korean = key.key.char_list().any(letter => letter is 'ㄱ'..='ㅣ')
+  latin = key.code.strip_prefix("Key") else return shortcuts.keys_of(key)
+  shortcuts.keys_of(if is_korean { KeyEvent { ..key, key: latin.lower_ascii() } } else { key })
+}
 
 fn step(move: list_keys.Move) {
   count = desk.current.lines.size
