@@ -90,3 +90,12 @@ test "whatever came before, a fresh correction is offered to its peers" (keys: K
   for key in ["right", "right", "left"] { tab.press(key) }
   expect drawn_levels(tab) == "1223123" and tab.count(css(".offer")) == 1
 }
+
+test "why a figure was kept can be found out without a mouse" {
+  tab = open_listing("1. a|1.5kg")
+  tab.press_in("Outline", "end")
+  expect tab.has_text(
+    css(".reason"),
+    "This is a figure and not numbering, so it stays in the text.",
+  )
+}
