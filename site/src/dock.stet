@@ -13,6 +13,7 @@ pub view Dock() {
         line = desk.current.lines[at]
         <b>"Level {line.depth + 1}. "</b>
         {wording.reason(desk.current, line)}
+        if desk.current.entry(line).has_kept_figure() { " {wording.kept_figure}" }
       } else {
         "Choose a line to see why it's there. The arrow keys move and correct it."
       }

@@ -1,6 +1,7 @@
 // Draws a line as the seller wrote it, with the marker picked out in its level's color.
 import ./lines { Line }
 import ./outline { Outline }
+import ./wording
 
 // The guides are the rules down the left that show a line's depth.
 pub view Guides(depth: Int) {
@@ -17,7 +18,7 @@ pub view LineText(of: Outline, line: Line) {
     {of.words(line)}
   </span>
   if entry.has_kept_figure() {
-    <span class="kept" data-tip="This is a figure and not numbering, so it stays in the text.">
+    <span class="kept" data-tip={wording.kept_figure}>
       "figure kept"
     </span>
   }

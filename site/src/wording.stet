@@ -6,6 +6,8 @@ import ./outline { Outline }
 
 const max_quote_width = 40
 
+pub const kept_figure = "This is a figure and not numbering, so it stays in the text."
+
 // The editor knows a line by its number in the text that she pasted.
 pub fn line_name(current: Outline, id: Size) -> Text {
   "line {current.reading.entries[id].line_number}"
