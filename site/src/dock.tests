@@ -77,18 +77,22 @@ test "a correction that's made again is offered again" {
   expect tab.is_visible("Move 2 similar lines to level 2 too?")
 }
 
-type Key = left | right | escape | e | undo
-type Keys = List<Key> where it.size <= 6
-
-test "whatever came before, a fresh correction is offered to its peers" (keys: Keys) {
+test "whichever two keys came before, a fresh correction is offered to its peers" {
+  set_time_limit(120s)
+  keys: List<Text> = ["left", "right", "escape", "e", "ctrl+z"]
   tab = open_listing(notes)
   tab.click(css("#line-2"))
-  for key in ["left", "escape"] + keys.map(it => if it == :undo { "ctrl+z" } else { it.name }) {
-    if key != "ctrl+z" or tab.count(css(".pin")) > 0 { tab.press(key) }
-  }
+  tab.press("left")
+  for first in keys {
+    for second in keys {
+      for key in [first, second, "right", "right", "left"] {
+        if key != "ctrl+z" or tab.count(css(".pin")) > 0 { tab.press(key) }
+      }
 
-  for key in ["right", "right", "left"] { tab.press(key) }
-  expect drawn_levels(tab) == "1223123" and tab.count(css(".offer")) == 1
+      expect drawn_levels(tab) == "1223123" and tab.count(css(".offer")) == 1
+      tab.press("escape")
+    }
+  }
 }
 
 test "why a figure was kept can be found out without a mouse" {

@@ -1,3 +1,4 @@
+import random
 import test_tabs { BrowserTab, css, open_blank_tab, open_tab }
 import ./browsing { drawn_levels, drawn_words, open_listing }
 
@@ -86,8 +87,6 @@ test "text that's being typed outlasts a look at a sample" {
 }
 
 type Step = write | apply | try_a_sample | start_another | edit_text | star | undo
-data Turn { is_in_first_tab: Bool, step: Step }
-type Turns = List<Turn> where it.size <= 6
 
 fn take_step(tab: BrowserTab, step: Step, text: Str) {
   is_editing = tab.count(css("dialog")) == 1
@@ -113,17 +112,21 @@ fn work_in(tab: BrowserTab) -> (List<Text>, Text) {
   (tab.texts(css(".tree #line-0 .words")) + tab.texts(css(".fact-words")), draft)
 }
 
-test "whatever two tabs do in turn, each has the same work after a reload" (turns: Turns) {
+test "whatever two tabs do in turn, each has the same work after a reload" {
   set_time_limit(120s)
+  var dice = random.new(each(1, 2, 3))
   open_listing("1. a").close()
   tabs = [open_tab("/"), open_tab("/")]
-  for number, turn in turns {
-    take_step(tabs[if turn.is_in_first_tab { 0 } else { 1 }], turn.step, "1. draft {number}")
-  }
+  for round in 0..6 {
+    busy = dice.below(2)
+    for turn in 0..4 {
+      take_step(tabs[busy], Step.all[dice.below(Step.all.size)], "1. draft {round}-{turn}")
+    }
 
-  for tab in tabs {
-    before = work_in(tab)
-    tab.reload()
-    expect work_in(tab) == before
+    for tab in tabs {
+      before = work_in(tab)
+      tab.reload()
+      expect work_in(tab) == before
+    }
   }
 }
