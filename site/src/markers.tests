@@ -245,3 +245,7 @@ test "a marker never ends in the middle of what's seen as one character" {
     expect (text, unicode.grapheme_start(text, end)) == (text, end)
   }
 }
+
+test "a range of temperatures keeps its minus" {
+  expect marker_of(each("- 20 ~ +60℃", "- 18±2℃", "- 20∼60℃", "- 20 to 60°C", "- １８℃")) == ""
+}
