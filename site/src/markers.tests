@@ -249,3 +249,11 @@ test "a marker never ends in the middle of what's seen as one character" {
 test "a range of temperatures keeps its minus" {
   expect marker_of(each("- 20 ~ +60℃", "- 18±2℃", "- 20∼60℃", "- 20 to 60°C", "- １８℃")) == ""
 }
+
+test "a temperature keeps its minus, however its range is written" (low: u8, high: u8) {
+  joiner = each("~", "∼", "～", "〜", "-", "–", "±", "/", "+/-", "to", ",", "→")
+  (space, sign) = each(("", ""), (" ", ""), (" ", "+"), ("", "-"), ("\u{A0}", "−"))
+  degrees = each("℃", "도에서", " °C")
+  first = write_digits(low, Int(high) % 2)
+  expect marker_of("- {first}{space}{joiner}{space}{sign}{high}{degrees}") == ""
+}
