@@ -1,4 +1,5 @@
 // Recognizes the numbers that are facts about a product, so that none is taken for numbering.
+import unicode
 import ./phrases { starts_with_word }
 import ./spacing
 
@@ -70,8 +71,23 @@ fn starts_with_temperature(text: Str) -> Bool {
     if is_temperature_up_to(text, end) { result }
   }
 
-  rest = text.trim_start_chars(ascii_set("0123456789.,~- "))
-  starts_with_digit(text) and starts_with_degrees(spacing.trim_start(rest))
+  if not (starts_with_digit(text) or text.first_chars(1).char_list().any(unicode.is_digit)) {
+    return false
+  }
+
+  unit = text.trim_start_chars(ascii_set("0123456789"))
+  starts_with_degrees(unit) or leads_to_degrees(unit)
+}
+
+// In a range, anything but a word may come before the degrees, as in "20 ~ +60℃".
+fn leads_to_degrees(text: Str) -> Bool {
+  var rest = text
+  while not starts_with_degrees(rest) {
+    rest = rest.trim_prefix("to")
+    if unicode.is_letter(rest.next_char() else return false) { return false }
+  }
+
+  true
 }
 
 // "도어" is a door. Any other word that starts with "도" is given the benefit of the doubt.
