@@ -116,3 +116,18 @@ test "only spacing is trimmed, whatever stands at a line's ends" {
 fn seen_in(text: Str) -> List<Char> {
   text.char_list().filter(it => not it.is_space() and it != '\u{200B}' and it != '\u{FEFF}')
 }
+
+test "a quantity, a copyright or an option's letter isn't a list of one" {
+  text = each(
+    "(1)년 보증",
+    "[2]세트",
+    "(2)GB",
+    "(2) 리터",
+    "3️⃣일 배송",
+    "ⓒ 2027 바다마을",
+    "(ㄷ)자 주방",
+  )
+  expect words_of("1. 안내\n{text}") == ["안내", text]
+  expect words_of("(A)타입 충전\n(B)타입 충전") == ["(A)타입 충전", "(B)타입 충전"]
+  expect words_of("(가) a\n(나) b\n(다) c\n(사)한국식품협회")[3] == "(사)한국식품협회"
+}
