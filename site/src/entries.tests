@@ -131,3 +131,23 @@ test "a quantity, a copyright or an option's letter isn't a list of one" {
   expect words_of("(A)타입 충전\n(B)타입 충전") == ["(A)타입 충전", "(B)타입 충전"]
   expect words_of("(가) a\n(나) b\n(다) c\n(사)한국식품협회")[3] == "(사)한국식품협회"
 }
+
+type Syllable = Char where '가' <= it <= '힣'
+type Unit = List<Syllable> where 1 <= it.size <= 3
+
+test "a framed number that touches any word stays, unless a list is counting through it" (
+  value: Whole,
+  unit: Unit,
+) {
+  (opening, closing) =
+    each(("(", ")"), ("（", "）"), ("[", "]"), ("<", ">"), ("", "\u{FE0F}\u{20E3}"))
+  text = "{opening}{value}{closing}{unit.map(it => "{it}").join("")}"
+  expect words_of("1. 안내\n{text}\n2. 배송") == ["안내", text, "배송"]
+  expect words_of("{opening}1{closing}소재\n{opening}2{closing}세탁") == ["소재", "세탁"]
+}
+
+test "a letter in a circle stays, unless a list is counting through it" {
+  letter = Char.of(Int('ⓐ') + each(0..26)) else panic("there's no such letter")
+  expect words_of("1. 안내\n{letter} 바다마을") == ["안내", "{letter} 바다마을"]
+  expect words_of("ⓐ 소재\nⓑ 세탁\nⓒ 보관") == ["소재", "세탁", "보관"]
+}
