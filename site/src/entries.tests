@@ -151,3 +151,8 @@ test "a letter in a circle stays, unless a list is counting through it" {
   expect words_of("1. 안내\n{letter} 바다마을") == ["안내", "{letter} 바다마을"]
   expect words_of("ⓐ 소재\nⓑ 세탁\nⓒ 보관") == ["소재", "세탁", "보관"]
 }
+
+test "a list that's written without spaces can still skip a number, or open with a shape" {
+  expect words_of("(1)소재\n(2)세탁\n(4)보관\n(1)평 크기") == ["소재", "세탁", "보관", "(1)평 크기"]
+  expect words_of(each("가.형태\n나.표시 사항", "①형태\n②표시 사항")) == ["형태", "표시 사항"]
+}

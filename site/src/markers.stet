@@ -153,9 +153,12 @@ fn belongs_to_the_text(marker: Marker, rest: Str) -> Bool {
         or (is_touching and phrases.starts_with_word(words, "표시"))
     }
     :number(number) => {
+      is_a_letter =
+        number.numerals.is_latin() or (number.numerals == :jamo and number.frame != :dot)
       is_dotted_digit = number.numerals == :digits and number.frame == :dot
       (number.numerals is :digits | :keycaps and measurements.starts_with_unit(rest))
         or (is_dotted_digit and measurements.starts_with_day(words))
+        or (is_a_letter and is_touching and phrases.starts_with_shape(words))
         or (number.frame != :dot and phrases.is_a_mention(rest))
         or (number.numerals.is_latin() and number.frame == :dot and is_touching)
     }

@@ -15,7 +15,7 @@ const unit_symbols: List<Text> = [
 // These are ordinary words too, so they count as units only when they touch the number.
 const unit_words: List<Text> = [
   "L", "W", "V", "개", "개입", "개월", "매", "장", "팩", "봉", "병", "캔", "호", "인분", "인용",
-  "인치", "리터", "센티", "그램", "도", "원",
+  "인치", "리터", "센티", "그램", "도", "원", "년", "일", "시간", "회", "세트", "박스", "GB", "TB",
 ]
 
 // Says whether a line opens with a figure that nothing closes, as in "1.5 kg", "-18℃" or "2-3개".

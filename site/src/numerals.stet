@@ -52,5 +52,5 @@ pub fn read_numeral(symbol: Str) -> (Numerals, Int)? {
 }
 
 pub fn Numerals.is_latin(self) -> Bool {
-  self is :typed_roman | :small_roman | :capitals | :letters
+  self is :typed_roman | :small_roman | :capitals | :letters | :circled_letters
 }

@@ -114,12 +114,16 @@ type Count {
   highest: Map<Style, Int> = Map(),
   latest: Map<Style, Int> = Map(),
   paths: Set<List<Int>> = Set(),
+  unspaced: Set<Style> = Set(),
 }
 
 fn Count.admit(edit self, number: Number, next: Int?, above: Str, text: Str) -> Bool {
   if not @expects(number, next) { return false }
   if could_end_a_word(number, above) and not @is_counting_to(number, next) { return false }
-  if could_be_a_decimal(number, text) and not @has_neighbor(number, next) { return false }
+  may_be_a_word = could_open_a_word(number, text)
+  is_doubtful = could_be_a_decimal(number, text) or (may_be_a_word and not @is_a_habit(number))
+  if is_doubtful and not @has_neighbor(number, next) { return false }
+  if may_be_a_word { @unspaced.add(style_of(number)) }
   @latest[style_of(number)] = number.value
   edit highest = @highest.get_or_insert(style_of(number), 0)
   highest = max(highest, number.value)
@@ -144,12 +148,25 @@ fn could_be_a_decimal(number: Number, text: Str) -> Bool {
   style_of(number) == :counted(:digits, :dot, 1) and measurements.starts_with_digit(words)
 }
 
+// "(1)년" is either the first item, or one year. "(2) 리터" is likewise.
+fn could_open_a_word(number: Number, text: Str) -> Bool {
+  rest = text.trim_prefix(number.text())
+  words = spacing.trim_start(rest)
+  is_framed = not number.frame.opening.is_empty() or number.numerals == :keycaps
+  is_framed and (words.size == rest.size or measurements.starts_with_unit(words))
+}
+
+// A list that has already run its numbers into its words may skip one and go on doing so.
+fn Count.is_a_habit(self, number: Number) -> Bool {
+  @unspaced.has(style_of(number)) and @latest[style_of(number)] < number.value
+}
+
 fn Count.has_neighbor(self, number: Number, next: Int?) -> Bool {
   @latest.get(style_of(number)) == some(number.value - 1) or next == some(number.value + 1)
 }
 
 fn Count.expects(self, number: Number, next: Int?) -> Bool {
-  if number.numerals.is_enclosed { return true }
+  if number.numerals.is_enclosed and not number.numerals.is_latin() { return true }
   highest = @highest.get(style_of(number)) else 0
   is_in_reach = number.value <= highest + max_skipped + 1
   is_continued = next == some(number.value + 1)
@@ -160,7 +177,7 @@ fn Count.expects(self, number: Number, next: Int?) -> Bool {
     return is_in_reach and (@paths.has(number.parents) or is_in_a_run)
   }
 
-  // A Latin letter is often an initial or a size, so it needs a neighbor in its sequence.
+  // A Latin letter is often an initial, a size or a ⓒ, so it needs a neighbor in its sequence.
   if number.numerals.is_latin() {
     return if number.value == 1 { next is some(2..=3) } else { highest > 0 and is_in_reach }
   }
