@@ -257,3 +257,8 @@ test "a temperature keeps its minus, however its range is written" (low: u8, hig
   first = write_digits(low, Int(high) % 2)
   expect marker_of("- {first}{space}{joiner}{space}{sign}{high}{degrees}") == ""
 }
+
+test "a tick box, or a symbol that's being explained, isn't a bullet" {
+  expect marker_of(each("■ 얇음 □ 보통 □ 두꺼움", "□ 있음 ■ 없음", "☑ 봄 ☐ 여름", "★는 인기 상품"))
+    == ""
+}
