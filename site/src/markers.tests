@@ -262,3 +262,23 @@ test "a tick box, or a symbol that's being explained, isn't a bullet" {
   expect marker_of(each("■ 얇음 □ 보통 □ 두꺼움", "□ 있음 ■ 없음", "☑ 봄 ☐ 여름", "★는 인기 상품"))
     == ""
 }
+
+type Ticks = List<Bool> where 2 <= it.size <= 5
+
+test "a row of choices keeps every box, whichever are ticked" (ticks: Ticks) {
+  (full, empty) = each(("■", "□"), ("●", "○"), ("◆", "◇"), ("☑", "☐"), ("✔", "□"), ("✅", "⬜"))
+  space = each("", " ")
+  row = ticks.map(is_ticked => "{if is_ticked { full } else { empty }}{space}보통").join(" ")
+  expect marker_of(row) == ""
+}
+
+test "any bullet stays when a particle makes it the subject" {
+  symbol = each(bullets.char_list())
+  expect marker_of("{symbol}{each("은", "는", "을", "를", "의")} 필수") == ""
+}
+
+test "a bullet is still one if a word, a rating or a picture of another kind follows" {
+  (marker, words) =
+    each(("*", "이 상품은"), ("★", " 맛 ★★★★☆"), ("■", " 색상 ● 검정"), ("-", " □ 안에"))
+  expect marker_of(marker + words) == marker
+}
