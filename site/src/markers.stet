@@ -72,6 +72,7 @@ pub fn read(text: Str) -> Marker? {
 
   if measurements.starts_with_measurement(text) { return none }
   if measurements.starts_below_zero(text) or phrases.starts_with_rating(text) { return none }
+  if phrases.starts_with_choices(text) { return none }
   marker = try propose(text)
   rest = try text.strip_prefix(marker.text())
   end = text.size - rest.size
@@ -150,7 +151,7 @@ fn belongs_to_the_text(marker: Marker, rest: Str) -> Bool {
       is_ornament
         or (is_touching and is_letter(symbol))
         or (pictures.contains("{symbol}") and phrases.starts_with_shape(words))
-        or (is_touching and phrases.starts_with_word(words, "표시"))
+        or (is_touching and phrases.is_explained(words))
     }
     :number(number) => {
       is_a_letter =

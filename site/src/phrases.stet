@@ -44,7 +44,7 @@ fn scale_of(symbol: Char) -> Scale? {
   match symbol {
     '★' | '☆' | '⭐' | '✦' | '✧' | '✩' | '✮' => :stars
     '●' | '○' | '◐' | '◑' | '◎' | '◉' => :circles
-    '■' | '□' | '▣' | '▪' | '▫' => :squares
+    '■' | '□' | '▣' | '▪' | '▫' | '☐' | '☑' | '☒' | '⬜' | '✅' | '✓' | '✔' => :squares
     '◆' | '◇' | '◈' => :diamonds
     '♥' | '♡' | '❤' | '🤍' | '🖤' => :hearts
     '▶' | '▷' => :triangles
@@ -63,6 +63,14 @@ pub fn starts_with_rating(text: Str) -> Bool {
   var next = rest.next_char()
   while next is some(character) and spacing.is_spacing(character) { next = rest.next_char() }
   next is some(symbol) and scale_of(symbol) == some(scale)
+}
+
+// Says whether a line is a row of boxes to tick, as in "■ 얇음 □ 보통".
+pub fn starts_with_choices(text: Str) -> Bool {
+  var rest = text
+  scale = scale_of(rest.next_char() else return false) else return false
+  scale is :circles | :squares | :diamonds
+    and rest.char_list().any(symbol => scale_of(symbol) == some(scale))
 }
 
 // This is what the claims mean by a rating: at least two stars, each of them full or empty.
@@ -84,6 +92,12 @@ fn starts_with_score(after_star: Str) -> Bool {
 pub fn starts_with_shape(words: Str) -> Bool {
   shape_words.any(it => starts_with_word(words, it))
     or shape_openings.any(it => words.starts_with(it))
+}
+
+// Says whether the symbol that touches these words is being explained, as in "*표시" or "★는".
+pub fn is_explained(words: Str) -> Bool {
+  starts_with_word(words, "표시")
+    or ["은", "는", "을", "를", "의"].any(it => words.strip_prefix(it) is some(rest) and is_a_break(rest))
 }
 
 // Says whether what follows a number shows that it's being talked about, as in "①번을" or "①~③".
