@@ -156,3 +156,7 @@ test "a list that's written without spaces can still skip a number, or open with
   expect words_of("(1)소재\n(2)세탁\n(4)보관\n(1)평 크기") == ["소재", "세탁", "보관", "(1)평 크기"]
   expect words_of(each("가.형태\n나.표시 사항", "①형태\n②표시 사항")) == ["형태", "표시 사항"]
 }
+
+test "a date isn't numbering just because its month was once an item" {
+  expect words_of("1. a\n2. b\n3. c\n4. 배송\n3.1. 이후 순차 출고")[4] == "3.1. 이후 순차 출고"
+}
