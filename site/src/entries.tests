@@ -160,3 +160,20 @@ test "a list that's written without spaces can still skip a number, or open with
 test "a date isn't numbering just because its month was once an item" {
   expect words_of("1. a\n2. b\n3. c\n4. 배송\n3.1. 이후 순차 출고")[4] == "3.1. 이후 순차 출고"
 }
+
+type Month = Int where 1 <= it <= 12
+
+test "a date stays under every item but the one with its month's number" (
+  items: Month,
+  month: Month,
+  day: Whole,
+) {
+  if month == items { return }
+  above = List.filled_by(items, at => "{at + 1}. 안내\n").join("") + each("", "({month}) 택배\n")
+  expect words_of("{above}{month}.{day}. 출고").last() == some("{month}.{day}. 출고")
+}
+
+test "a number in two parts goes on after a list inside it" {
+  expect words_of("3. a\n3.1. b\n1. c\n2. d\n3.2. e\n3.2.1. f\n3.4. g")
+    == ["a", "b", "c", "d", "e", "f", "g"]
+}
