@@ -174,6 +174,6 @@ test "a date stays under every item but the one with its month's number" (
 }
 
 test "a number in two parts goes on after a list inside it" {
-  expect words_of("3. a\n3.1. b\n1. c\n2. d\n3.2. e\n3.2.1. f\n3.4. g")
-    == ["a", "b", "c", "d", "e", "f", "g"]
+  expect words_of("3. a\n3.1. b\n1. c\n2. d\n3.2. e\n3.2.1. f\n3.4. h")
+    == ["a", "b", "c", "d", "e", "f", "h"]
 }

@@ -109,11 +109,13 @@ fn next_values(candidates: [Marker?]) -> List<Int?> {
 fn style_of(number: Number) -> Style { Marker.number(number).style() }
 
 // This is how far the text has counted. `paths` has the digits of each number, as [2, 1] for
-// "2-1.".
+// "2-1.", and `open_paths` has the latest of each length, leaving out a "2)". `unspaced` has the styles whose
+// numbers have touched their words.
 type Count {
   highest: Map<Style, Int> = Map(),
   latest: Map<Style, Int> = Map(),
   paths: Set<List<Int>> = Set(),
+  open_paths: Map<Size, List<Int>> = Map(),
   unspaced: Set<Style> = Set(),
 }
 
@@ -127,7 +129,14 @@ fn Count.admit(edit self, number: Number, next: Int?, above: Str, text: Str) -> 
   @latest[style_of(number)] = number.value
   edit highest = @highest.get_or_insert(style_of(number), 0)
   highest = max(highest, number.value)
-  if number.numerals == :digits { @paths.add(number.parents + [number.value]) }
+  if number.numerals == :digits {
+    path = number.parents + [number.value]
+    @paths.add(path)
+    if number.frame == :dot or path.size > 1 {
+      for length in 1..=path.size { @open_paths[length] = path[..length] }
+    }
+  }
+
   true
 }
 
@@ -165,17 +174,25 @@ fn Count.has_neighbor(self, number: Number, next: Int?) -> Bool {
   @latest.get(style_of(number)) == some(number.value - 1) or next == some(number.value + 1)
 }
 
+// "3.2." is the second of March, unless the text is in item 3 or has got as far as "3.1.".
+fn Count.is_inside_its_parent(self, number: Number) -> Bool {
+  tiers = number.parents.size
+  (number.frame != :dot and @paths.has(number.parents))
+    or @open_paths.get(tiers) == some(number.parents)
+    or @open_paths.get(tiers + 1) == some(number.parents + [number.value - 1])
+}
+
 fn Count.expects(self, number: Number, next: Int?) -> Bool {
   if number.numerals.is_enclosed and not number.numerals.is_latin() { return true }
   highest = @highest.get(style_of(number)) else 0
   is_in_reach = number.value <= highest + max_skipped + 1
   is_continued = next == some(number.value + 1)
 
-  // "3.1." is the first of March, unless there has been an item 3.
-  if not number.parents.is_empty() {
-    is_in_a_run = number.is_hyphenated and (is_continued or highest > 0)
-    return is_in_reach and (@paths.has(number.parents) or is_in_a_run)
+  if number.is_hyphenated {
+    return is_in_reach and (@paths.has(number.parents) or is_continued or highest > 0)
   }
+
+  if not number.parents.is_empty() { return is_in_reach and @is_inside_its_parent(number) }
 
   // A Latin letter is often an initial, a size or a ⓒ, so it needs a neighbor in its sequence.
   if number.numerals.is_latin() {
