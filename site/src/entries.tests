@@ -177,3 +177,14 @@ test "a number in two parts goes on after a list inside it" {
   expect words_of("3. a\n3.1. b\n1. c\n2. d\n3.2. e\n3.2.1. f\n3.4. h")
     == ["a", "b", "c", "d", "e", "f", "h"]
 }
+
+test "a lettered list goes on through I, and a roman list can follow H" {
+  lettered = "A B C D E F G H".words().list().map(letter => "{letter}. 안내\n").join("")
+  expect read("{lettered}I. 안내\nJ. 안내").map(entry => entry.value())[7..] == [some(8), 9, 10]
+  expect read("{lettered}I. 안내\nII. 안내").map(entry => entry.value())[7..] == [some(8), 1, 2]
+}
+
+test "a word processor's circled numbers and bracketed letters are markers" {
+  expect words_of("➀ 소재\n➁ 세탁\n➊ 면\n㈎ 손세탁\n㈀ 찬물")
+    == ["소재", "세탁", "면", "손세탁", "찬물"]
+}
