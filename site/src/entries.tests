@@ -188,3 +188,27 @@ test "a word processor's circled numbers and bracketed letters are markers" {
   expect words_of("➀ 소재\n➁ 세탁\n➊ 면\n㈎ 손세탁\n㈀ 찬물")
     == ["소재", "세탁", "면", "손세탁", "찬물"]
 }
+
+// Each alphabet is written out from its place in Unicode, and not from the page's own table.
+test "a list in any alphabet is counted from its start to its end" {
+  (first, length, closing) = each(
+    ('A', 26, "."),
+    ('a', 26, ")"),
+    ('Ⅰ', 12, "."),
+    ('ⅰ', 12, "."),
+    ('①', 20, ""),
+    ('➀', 10, ""),
+    ('❶', 10, ""),
+    ('➊', 10, ""),
+    ('⑴', 20, ""),
+    ('㉮', 14, ""),
+    ('㈎', 14, ""),
+    ('㉠', 14, ""),
+    ('㈀', 14, ""),
+    ('ⓐ', 26, ""),
+  )
+  symbols = List.filled_by(length, at => Char.of(Int(first) + at) else panic("it isn't a letter"))
+  entries = read(symbols.map(symbol => "{symbol}{closing} 안내\n").join(""))
+  expect entries.map(entry => entry.value() else 0) == List.filled_by(length, at => Int(at + 1))
+  expect entries.all(entry => entry.marker?.style() == entries[0].marker?.style())
+}
