@@ -46,9 +46,9 @@ pub fn read(source: Str) -> List<Entry> {
   }
 
   var entries = read_unmarked(source)
-  verdicts = sequences.believe(entries.map(entry => entry.text))
+  believed = sequences.believe(entries.map(entry => entry.text))
   for at in 0..entries.size {
-    if verdicts[at] { entries[at] = entries[at].with_marker() }
+    if believed[at] is some(marker) { entries[at] = entries[at].with_marker(marker) }
   }
 
   entries
@@ -97,11 +97,10 @@ fn indent_of(line: Str) -> Int {
   unicode.display_width(margin.replace("\t", "    "))
 }
 
-fn Entry.with_marker(self) -> Entry {
+fn Entry.with_marker(self, marker: Marker) -> Entry {
   claim result.text == @text
-  claim result == self or result.marker == markers.read(@text)
+  claim result == self or result.marker == some(marker)
 
-  marker = markers.read(@text) else return self
   rest = @text.strip_prefix(marker.text()) else return self
   gap = Spacing.of(rest.first_bytes(rest.size - trim_start(rest).size)) else return self
   words = rest.strip_prefix(gap) else return self

@@ -8,12 +8,15 @@ import ./spacing
 // A list may miss this many numbers in a row and still be the same list.
 const max_skipped = 3
 
-// Says for each line whether it begins with a marker.
-pub fn believe(texts: [Text]) -> List<Bool> {
+// Returns the marker that each line begins with, if it has one.
+pub fn believe(texts: [Text]) -> List<Marker?> {
   claim result.size == texts.size
+  claim every at, text in texts {
+    if markers.read(text) is none { result[at] is none }
+  }
 
   claim every at in 1..texts.size {
-    if phrases.is_cut_sentence(texts[at - 1], texts[at]) { not result[at] }
+    if phrases.is_cut_sentence(texts[at - 1], texts[at]) { result[at] is none }
   }
 
   var candidates = List.filled_by(texts.size, at => {
@@ -24,9 +27,14 @@ pub fn believe(texts: [Text]) -> List<Bool> {
     }
   })
 
+  mend_letters(edit candidates)
   for at in find_stray_decimals(candidates, texts) { candidates[at] = none }
   prove every at in 1..texts.size {
     if phrases.is_cut_sentence(texts[at - 1], texts[at]) { candidates[at] is none }
+  }
+
+  prove every at, text in texts {
+    if markers.read(text) is none { candidates[at] is none }
   }
 
   successors = next_values(candidates)
@@ -35,7 +43,6 @@ pub fn believe(texts: [Text]) -> List<Bool> {
   var verdicts = List<Bool>()
   for at, candidate in candidates {
     invariant verdicts.size == at
-    invariant every done in 0..at { candidates[done] is not none or not verdicts[done] }
 
     verdicts.push(match candidate {
       some(:number(number)) => count.admit(number, successors[at], text_above(texts, at), texts[at])
@@ -44,7 +51,28 @@ pub fn believe(texts: [Text]) -> List<Bool> {
     })
   }
 
-  verdicts
+  List.filled_by(texts.size, at => if verdicts[at] { candidates[at] } else { none })
+}
+
+// "I." after "H." is the ninth letter, unless a "II." comes next.
+fn mend_letters(edit candidates: List<Marker?>) {
+  claim candidates.size == old candidates.size
+  claim every at, candidate in old candidates { (candidate is none) == (candidates[at] is none) }
+
+  successors = next_values(candidates)
+  var latest = Map<Style, Int>()
+  for at, edit candidate in candidates {
+    some(:number(found)) = copy candidate else continue
+    var number = found
+    if found.numerals.as_letter(found.value) is some((numerals, value)) {
+      letter = Number { ..found, numerals, value }
+      is_next = latest.get(style_of(letter)) == some(value - 1)
+      if is_next and successors[at] != some(found.value + 1) { number = letter }
+    }
+
+    latest[style_of(number)] = number.value
+    candidate = :number(number)
+  }
 }
 
 fn text_above(texts: [Text], at: Size) -> Str {
