@@ -47,3 +47,7 @@ test "a number that's kept as text is no longer counted" {
   shape.set_keeps_marker(1, true)
   expect problems(shape) == []
 }
+
+test "a buried number is found after a measurement that starts the same way" {
+  expect problems(outline_of("1. 물 2.5L 2. 컵|3. c")) == [(1, :skipped("2.", :inside(0, "2. 컵")))]
+}
