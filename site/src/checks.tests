@@ -51,3 +51,11 @@ test "a number that's kept as text is no longer counted" {
 test "a buried number is found after a measurement that starts the same way" {
   expect problems(outline_of("1. 물 2.5L 2. 컵|3. c")) == [(1, :skipped("2.", :inside(0, "2. 컵")))]
 }
+
+type Figures = List<u8> where it.size <= 3
+
+test "a buried number is found among any measurements" (before: Figures, after: Figures) {
+  (head, tail) = (before.map(it => " 2.{it}L").join(""), after.map(it => " 2.{it}L").join(""))
+  expect problems(outline_of("1. 물{head} 2. 컵{tail}|3. c"))
+    == [(1, :skipped("2.", :inside(0, "2. 컵{tail}")))]
+}
