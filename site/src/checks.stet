@@ -87,7 +87,12 @@ fn is_marked(current: Outline, id: Size) -> Bool {
 
 // Pasting often joins two items into one line. The "3." of "3.5kg" isn't the second of them.
 fn tail_from(words: Str, marker: Str) -> Text? {
-  (_, some(rest)) = words.cut_text(" {marker}") else return none
-  tail = "{marker}{rest}"
-  if markers.read(tail) is none { none } else { tail }
+  var rest = words
+  while rest.cut_text(" {marker}") is (_, some(after)) {
+    tail = "{marker}{after}"
+    if markers.read(tail) is not none { return tail }
+    rest = after
+  }
+
+  none
 }
