@@ -99,11 +99,12 @@ fn indent_of(line: Str) -> Int {
 
 fn Entry.with_marker(self, marker: Marker) -> Entry {
   claim result.text == @text
-  claim result == self or result.marker == some(marker)
+  claim result.marker == some(marker)
 
-  rest = @text.strip_prefix(marker.text()) else return self
-  gap = Spacing.of(rest.first_bytes(rest.size - trim_start(rest).size)) else return self
-  words = rest.strip_prefix(gap) else return self
+  rest = @text.strip_prefix(marker.text()) else panic("a marker is read from its own line")
+  gap = Spacing.of(rest.first_bytes(rest.size - trim_start(rest).size))
+    else panic("only spacing is trimmed")
+  words = rest.strip_prefix(gap) else panic("the gap is the start of the rest")
   Entry { ..self, marker, gap, words }
 }
 
