@@ -58,6 +58,10 @@ pub fn Command.apply(self, edit current: Outline, at: Size) {
     }
   }
 
+  claim if self == :essential {
+    current.lines[at].is_essential != old current.lines[at].is_essential
+  }
+
   // A depth that's corrected is fixed from then on.
   claim if self is :outdent | :indent and @is_possible(old current, at) {
     step = if self == :indent { 1 } else { -1 }

@@ -34,14 +34,14 @@ pub fn starts_with_measurement(text: Str) -> Bool {
 fn is_in_figure(byte: u8) -> Bool { byte is '0'..='9' | '.' | ',' | '-' | '+' | '*' }
 
 // This is what the claims mean by a measurement. The first `end` bytes are digits, signs and
-// separators that finish on a digit. A space, a unit in any script or the line's end follows.
+// separators that finish on a digit. Anything may follow but a closing bracket or a keycap.
 pub spec fn is_measurement_up_to(text: [u8], end: Int) -> Bool {
   if not (0 < end <= text.size) { return false }
-  is_figure = every at in 0..end { text[at] is '0'..='9' | '.' | ',' | '-' | '+' }
-  is_followed_by_unit = end == text.size
-    or text[end] is ' ' | 'a'..='z' | 'A'..='Z' | '%' | '"' | '~' | '/'
-    or (text[end] >= 0x80 and not text[end..].starts_with("\u{FE0F}\u{20E3}"))
-  is_figure and text[end - 1] is '0'..='9' and is_followed_by_unit
+  is_figure = every at in 0..end { text[at] is '0'..='9' | '.' | ',' | '-' | '+' | '*' }
+  is_left_open = end == text.size
+    or (text[end] is not '0'..='9' | '.' | ',' | '-' | '+' | '*' | ')'
+      and not text[end..].starts_with("\u{FE0F}\u{20E3}"))
+  is_figure and text[end - 1] is '0'..='9' and is_left_open
 }
 
 // Says whether what follows a number shows it to be a quantity, as in "(2) kg" or "(3)개".

@@ -80,3 +80,31 @@ test "after any edits, working the depths out again changes none of them" (edits
     }
   }
 }
+
+// Gives the id of each line's heading, in the order of the lines' own ids.
+fn heading_ids(shape: Outline) -> List<Size?> {
+  var found: List<Size?> = List.filled(shape.lines.size, none)
+  for at, line in shape.lines {
+    found[line.id] = lines.parent(shape.lines, at).map(above => shape.lines[above].id)
+  }
+
+  found
+}
+
+test "no move takes a line from its heading, and a reload changes nothing" (edits: List<Edit>) {
+  var shape = outline_of("1. a|가. b|① c|② d|나. e|- f|2. j|가. h|text")
+  for change in edits {
+    before = heading_ids(shape)
+    match change {
+      :indent(at) => if shape.can_indent(at) { shape.set_depth(at, shape.lines[at].depth + 1) }
+      :outdent(at) => shape.set_depth(at, max(shape.lines[at].depth - 1, 0))
+      :unpin(at) => shape.unpin(at)
+      :move(from, to) => {
+        shape.move_section(from, to)
+        expect heading_ids(shape) == before
+      }
+    }
+  }
+
+  expect restore(shape.reading.source, shape.lines) == shape
+}
