@@ -11,6 +11,23 @@ It's written in Stet, whose pages are experimental. It has been tried only in Ch
     stet prove
     stet release        # writes the site to site/dist
 
+## Questions for the owner
+
+1. **Should a line that can be read both ways lose its marker?** `2. 5L` under item 1 may be 2.5 L,
+   `- 30cm` or `- 2.00 디옵터` may be negative, `3.1. 출고` under item 3 may be a date, `▶ 버튼` may name
+   a button, and a `다.` that a list expects may end a wrapped sentence. Each is taken as an item, with
+   no warning, and "Keep marker" undoes that. So "a measurement is never removed" doesn't hold for
+   these. Keeping them would leave many real lists with their old markers. A third way is to list
+   each one under "To check".
+2. **Should more than one description be kept?** An open tab keeps its own, but once it's closed, only
+   the one that was changed last is left. "New description" counts as a change, and Undo doesn't
+   outlast a reload. The alternative is a list of recent descriptions.
+3. **Does a peer that accepted an offer count as set by hand?** It does now, so a second correction of
+   the same line isn't offered to it. The alternative is to let it follow.
+4. **Should "To check" list the numbers that stay in the text?** A `7.` straight after `2.`, the `②` of
+   a list's last line `① 흰색 ② 검정`, and `1.1 개요` all keep their old numbers, while the page says
+   that none is skipped. Listing them would also list sizes such as `(95)`.
+
 ## Using it
 
 1. **Correct.** Choose a line to see why it's at its depth, and press ← or → to change that. The page
@@ -21,6 +38,7 @@ It's written in Stet, whose pages are experimental. It has been tried only in Ch
 3. **Copy.** Choose one of three numbering schemes, and copy plain text, or HTML that keeps the folds.
 
 Ctrl+Z undoes any change to the description. "Edit text" changes the seller's text and keeps your work.
+In its field, Tab indents, and Escape and then Tab goes on to the buttons.
 
 ## The rules that it keeps
 
@@ -36,18 +54,18 @@ keys and the drawn page go by those functions is only tested.
   order, with nothing added but its new marker, spacing and tags. In the HTML the words are escaped.
 - Proved: A line loses nothing if it opens with two stars, full or empty, as in `★☆☆☆☆`. Nor does one
   that opens with `다` after a line that ends in `습니`, `합니`, `됩니`, `입니` or `립니`.
-- Only tested: Everything else about what counts as a marker, such as `ㄴ 자형`, `★ 4.5점` and `①번을`,
-  and that real markers do come off. Also the words in the phone's rows, and splitting a line.
+- Only tested: Everything else about what counts as a marker, such as `ㄴ 자형`, `★ 4.5점`, `①번을`,
+  `ⓒ 2027` and `■ 얇음 □ 보통`, and that real markers do come off. Also the words in the phone's rows,
+  and splitting a line.
 
 **A measurement at the start of a line is never removed.**
 
-- Proved: A line loses nothing if it opens with digits, signs and separators that end on a digit,
-  followed by a space, a letter, `%`, `"`, `~`, `/` or nothing. That covers `1.5kg`, `1.5 리터`, `-18℃`
-  and `2-3인용`.
+- Proved: A line loses nothing if it opens with a run of plain digits, signs and separators whose last
+  is a digit, unless `)` or a keycap comes next. That covers `1.5kg`, `1.5 리터`, `-18℃` and `2-3인용`.
 - Proved: Nor does one that opens with `-`, a space, a whole number and `℃`, `℉`, `°` or `도`, as in
   `- 18도에서`. The exception is `도어`, a door.
-- Only tested: Other forms that look like markers, such as `(500) ml`, `- 18~20℃`, `1. 5L`, a size such
-  as `(95)`, and dates.
+- Only tested: Other forms that look like markers, such as `(500) ml`, `(1)년`, `1️⃣0️⃣0️⃣%`,
+  `- 18±2℃`, `1. 5L`, a size such as `(95)`, and dates. Question 1 has the forms that aren't kept.
 
 **Depths set by hand stay fixed.**
 
@@ -56,8 +74,11 @@ keys and the drawn page go by those functions is only tested.
   peers.
 - Proved: An outline that's opened from its own text and lines has the same order, fixed depths, stars,
   folds and kept markers. After Edit text, each line has those marks from the line that it was matched
-  with, and a line with no match has none.
-- Only tested: Which lines are matched, and where they go. Also the browser's storage, and Undo.
+  with, and a line with no match has none. There are two exceptions. A line gains the star of one
+  that was found to be joined onto it. A later piece of a cut line has no kept marker, and may have no
+  fixed depth.
+- Only tested: Which lines are matched or joined, and where they go. Also the warning about lost
+  marks, the browser's storage, and Undo.
 
 **An essential section is never hidden inside a folded parent.**
 
@@ -65,9 +86,10 @@ keys and the drawn page go by those functions is only tested.
   A fold hides everything else under it, and nothing else is hidden.
 - Proved: The HTML tucks exactly the hidden lines into its folds, so never an essential one. Each
   essential line, and each heading above it, has a row on the phone.
-- Proved: No command takes a star off but Essential on that very line.
-- Only tested: That the outline goes by the shown lines, and that the phone leaves the hidden ones out.
-  The HTML is read back with a tokenizer, and hasn't been tried in a mall's own pages.
+- Proved: Essential puts a line's star on or takes it off, and no other command takes one off.
+- Only tested: That a move takes all of a section along, that the outline goes by the shown lines, and
+  that the phone leaves the hidden ones out. The HTML is read back with a tokenizer, and hasn't been
+  tried in a mall's own pages.
 
 **The new numbers are consistent.**
 
@@ -79,7 +101,7 @@ keys and the drawn page go by those functions is only tested.
 The inferred depths, the peers, the skipped numbers and the counts of screens are only tested.
 
 Two things are checked as the page runs: that saved or carried lines have each of the seller's lines
-exactly once, and that what's taken off after a marker is spacing.
+exactly once, and that what's taken off a line is its marker and then spacing.
 
 `slow/plant_mistakes.py` puts each mistake of slow/mistakes.txt into a copy of the project, and expects
 a test or a proof to fail. It takes a few minutes, so run it after changing the tests.
@@ -87,17 +109,26 @@ a test or a proof to fail. It takes a few minutes, so run it after changing the 
 ## What it decides
 
 - When in doubt, a possible marker stays in the text. So `1.1 개요` keeps its `1.1`, which could be a
-  measurement, though `1.1. 개요` under an item 1 is numbering. For a marker that was taken off by
+  measurement, though `1.1. 개요` inside item 1 is numbering. For a marker that was taken off by
   mistake, there's "Keep marker".
+- A marker that touches a sign stays, as in `①-1` or `1️⃣+1️⃣`. So does a box or a circle that has
+  another in its line. A number in brackets that touches its words, as in `(1)소재`, is a marker only
+  if a list is counting through it.
 - `ㄴ` and `ㅇ` are bullets only if they open more than one line. After a line that ends on a Korean
   letter, `나.` or `다.` is a marker only if a list is counting to it.
-- Some lines can be read both ways, and are taken as items. `2. 5L` is an item if a list counts to or
-  from 2, unless the list has another 2 beside it or goes on without it. `- 30cm` is an item too, and
-  not a negative length. So is a wrapped `다.` that a list expects, unless the line above ends in a
-  verb stem that the page knows.
+- `2. 5L` is an item if a list counts to or from 2, unless the list has another 2 beside it or goes on
+  without it. A dash and a space before a figure are a bullet, unless the figure is a temperature. A
+  wrapped `다.` that a list expects is an item, unless the line above ends in a verb stem that the page
+  knows.
 - After Edit text, a repeated line is known by its heading, and then by its neighbors. Lines that
-  nothing tells apart are matched in order. A line that's deleted, or joined onto another, loses its
-  marks. Lines that are moved in the text take the text's order, and the rest keep yours.
+  nothing tells apart are matched in order. The text says which heading a line is under, unless you
+  had put it under another. A line that's new or moved follows its sibling in the text, and the rest
+  keep your order.
+- A starred line that's joined onto another, with its words unchanged, passes its star on. If a star
+  or a fixed depth goes with a line that's deleted or can't be recognized, a warning says so. The
+  pieces of a cut line all have its star if their words are unchanged, and those in its own style have
+  its fixed depth.
+- Text that's being typed outlasts a reload. Escape closes Edit text only if nothing has been changed.
 - A fold is allowed over an essential section, which shows through it. An essential section can't
   itself be folded.
 - A section moves only among its siblings, so no move changes a depth. If a fixed line's parent is
@@ -114,7 +145,7 @@ Everything is in site/src. The rules have no vars or views:
 
 - **Reading:** spacing, numerals, phrases, measurements and markers, then sequences and entries, then
   clues and nesting.
-- **Changing:** outline and lines, with commands, peers, folding, matching and revising.
+- **Changing:** outline and lines, with commands, peers, folding, matching, placing and revising.
 - **Reporting:** checks, topics, sections, wrapping, phone, numbering, export and wording.
 
 The state is in desk, settings and saving. The other files are views, each with its own style sheet.
