@@ -30,20 +30,40 @@ numbering.stet -> numbering.tests
 + :official => write(official_levels[depth], min(own, 12))
 
 revising.stet -> revising.stet
-- Line { ..former, id, base:
-+ Line { ..former, is_pinned: false, id, base:
+- is_pinned: former.is_pinned and (is_first or is_alike),
++ is_pinned: former.is_pinned and is_alike,
 
 revising.stet -> revising.tests
-- if keeps_base { former.base } else { base }
-+ if keeps_base { base } else { base }
+- { former.base } else { base }
++ { base } else { base }
 
 revising.stet -> revising.tests
-- if keeps_base { former.base } else { base }
-+ if keeps_base { former.base } else { former.base }
+- { former.base } else { base }
++ { former.base } else { former.base }
 
 revising.stet -> revising.tests
-- if id > 0 and origins[id] == origins[id - 1] { none }
+- if is_later_piece(origins, id) { none }
 + if id + 1 < origins.size and origins[id] == origins[id + 1] { none }
+
+placing.stet -> revising.tests
+- if not is_unmoved { continue }
++ if not is_unmoved and false { continue }
+
+placing.stet -> revising.tests
+- or are_the_same(inferred.0[former.id], inferred.1[id], successors)
++ or are_the_same(inferred.0[former.id], inferred.1[id], successors) and false
+
+placing.stet -> revising.tests
+- if found.size == heirs.size { found }
++ if found.size <= heirs.size { found }
+
+placing.stet -> revising.tests
+- former.heading == home.heading)
++ former.heading == home.heading or true)
+
+matching.stet -> revising.tests
+- after.entries[id].text.count(words) > had
++ after.entries[id].text.count(words) >= had
 
 matching.stet -> matching.tests
 -   matcher.pair_retitled()

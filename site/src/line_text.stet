@@ -18,8 +18,6 @@ pub view LineText(of: Outline, line: Line) {
     {of.words(line)}
   </span>
   if entry.has_kept_figure() {
-    <span class="kept" data-tip={wording.kept_figure}>
-      "figure kept"
-    </span>
+    <span class="kept" data-tip={wording.kept_figure}>"figure kept"</span>
   }
 }

@@ -12,7 +12,8 @@ const unit_symbols: List<Text> = [
   "℃", "℉", "°", "㎜", "㎝", "㎏", "㎎", "㎖", "ℓ", "㎡",
 ]
 
-// These are ordinary words too, so they count as units only when they touch the number.
+// These are ordinary words too, so they count as units only when they touch the number, or when no
+// list is counting through it.
 const unit_words: List<Text> = [
   "L", "W", "V", "개", "개입", "개월", "매", "장", "팩", "봉", "병", "캔", "호", "인분", "인용",
   "인치", "리터", "센티", "그램", "도", "원", "년", "일", "시간", "회", "세트", "박스", "GB", "TB",

@@ -97,7 +97,9 @@ pub fn starts_with_shape(words: Str) -> Bool {
 // Says whether the symbol that touches these words is being explained, as in "*표시" or "★는".
 pub fn is_explained(words: Str) -> Bool {
   starts_with_word(words, "표시")
-    or ["은", "는", "을", "를", "의"].any(it => words.strip_prefix(it) is some(rest) and is_a_break(rest))
+    or ["은", "는", "을", "를", "의"].any(
+      it => words.strip_prefix(it) is some(rest) and is_a_break(rest)
+    )
 }
 
 // Says whether what follows a number shows that it's being talked about, as in "①번을" or "①~③".

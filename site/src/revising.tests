@@ -386,3 +386,12 @@ test "an item that's split out of its own sibling shares that one's fixed depth"
   shape.set_depth(1, 0)
   expect depths(split(shape, 1, "② c")) == "0001"
 }
+
+test "a correction can still be let go after a line is indented in the text" {
+  var shape = outline_of("1. a|① b|- c|- d")
+  shape.set_depth(1, 0)
+  var after = revised(shape, "1. a|① b|- c|  - d")
+  expect depths(after) == "0012"
+  after.unpin(1)
+  expect depths(after) == "0123"
+}

@@ -137,8 +137,8 @@ fn next_values(candidates: [Marker?]) -> List<Int?> {
 fn style_of(number: Number) -> Style { Marker.number(number).style() }
 
 // This is how far the text has counted. `paths` has the digits of each number, as [2, 1] for
-// "2-1.", and `open_paths` has the latest of each length, leaving out a "2)". `unspaced` has the styles whose
-// numbers have touched their words.
+// "2-1.". `open_paths` has those that the text is now inside, by their length. `unspaced` has the
+// styles whose numbers have touched their words.
 type Count {
   highest: Map<Style, Int> = Map(),
   latest: Map<Style, Int> = Map(),
