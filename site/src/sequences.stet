@@ -42,8 +42,6 @@ pub fn believe(texts: [Text]) -> List<Marker?> {
   var count = Count {}
   var verdicts = List<Bool>()
   for at, candidate in candidates {
-    invariant verdicts.size == at
-
     verdicts.push(match candidate {
       some(:number(number)) => count.admit(number, successors[at], text_above(texts, at), texts[at])
       some(:bullet(symbol, _)) => not lone_letters.has(symbol)
