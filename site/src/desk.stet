@@ -138,7 +138,7 @@ pub fn revise(edited: Str) {
   change(it => it = revising.revise(it, edited))
   forget_selection()
   if wording.loss(before, revising.find_dropped(before, @current.reading)) is some(warning) {
-    toasts.show(warning, kind: :warning)
+    toasts.show(warning, kind: :warning, duration: 0s)
   }
 }
 

@@ -1,4 +1,4 @@
-import test_tabs { css }
+import test_tabs { css, wait }
 import ./browsing { drawn_levels, drawn_words, open_listing }
 
 with test_tabs
@@ -61,6 +61,7 @@ test "an edit that drops a star or a fixed depth says so" {
   tab.click("Edit text")
   tab.type("Text", "1. a\n- 새우\n- 밀\n2. bb")
   tab.click("Apply")
+  wait(10s)
   expect tab.is_visible("A star or a fixed depth was lost with “shrimp”. Undo brings it back.")
 }
 
