@@ -11,22 +11,13 @@ It's written in Stet, whose pages are experimental. It has been tried only in Ch
     stet prove
     stet release        # writes the site to site/dist
 
-## Questions for the owner
+## What the owner has decided
 
-1. **Should a line that can be read both ways lose its marker?** `2. 5L` under item 1 may be 2.5 L,
-   `- 30cm` or `- 2.00 디옵터` may be negative, `3.1. 출고` under item 3 may be a date, `▶ 버튼` may name
-   a button, and a `다.` that a list expects may end a wrapped sentence. Each is taken as an item, with
-   no warning, and "Keep marker" undoes that. So "a measurement is never removed" doesn't hold for
-   these. Keeping them would leave many real lists with their old markers. A third way is to list
-   each one under "To check".
-2. **Should more than one description be kept?** An open tab keeps its own, but once it's closed, only
-   the one that was changed last is left. "New description" counts as a change, and Undo doesn't
-   outlast a reload. The alternative is a list of recent descriptions.
-3. **Does a peer that accepted an offer count as set by hand?** It does now, so a second correction of
-   the same line isn't offered to it. The alternative is to let it follow.
-4. **Should "To check" list the numbers that stay in the text?** A `7.` straight after `2.`, the `②` of
-   a list's last line `① 흰색 ② 검정`, and `1.1 개요` all keep their old numbers, while the page says
-   that none is skipped. Listing them would also list sizes such as `(95)`.
+- Only one description is kept, and there's no recent list. An open tab keeps its own, but once it's
+  closed, only the one that was changed last is left. "New description" counts as a change, and Undo
+  doesn't outlast a reload.
+- A peer that accepted an offer counts as set by hand, so a second correction isn't offered to it.
+- Mentions such as "see ②" aren't rewritten, and the page's labels stay in English.
 
 ## Using it
 
@@ -65,7 +56,9 @@ keys and the drawn page go by those functions is only tested.
 - Proved: Nor does one that opens with `-`, a space, a whole number and `℃`, `℉`, `°` or `도`, as in
   `- 18도에서`. The exception is `도어`, a door.
 - Only tested: Other forms that look like markers, such as `(500) ml`, `(1)년`, `1️⃣0️⃣0️⃣%`,
-  `- 18±2℃`, `1. 5L`, a size such as `(95)`, and dates. Question 1 has the forms that aren't kept.
+  `- 18±2℃`, `1. 5L`, a size such as `(95)`, and dates.
+- A line that reads both ways, such as `- 2.00 디옵터`, `2. 5L` under item 1 or `3.1. 출고` under item 3,
+  is taken as an item. "Keep marker" undoes that.
 
 **Depths set by hand stay fixed.**
 
@@ -137,7 +130,6 @@ a test or a proof to fail. It takes a few minutes, so run it after changing the 
 - Screens are an estimate for 16-pixel text with no pictures, from a table of letter widths. The
   preview draws the very rows that are counted. "Was" is the same text before any correction, move or
   fold.
-- Words are never rewritten, so a mention such as "see ②" isn't renumbered with the list.
 
 ## The code
 
