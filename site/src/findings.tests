@@ -1,5 +1,5 @@
-import test_tabs { css }
-import ./browsing { open_listing }
+import test_tabs { BrowserTab, css }
+import ./browsing { drawn_words, open_listing }
 
 with test_tabs
 
@@ -21,4 +21,39 @@ test "a correction exposes a skipped number, and moving its peers closes the gap
   expect not tab.is_visible("No numbers are skipped.")
   tab.click("Move all 2")
   expect tab.is_visible("No numbers are skipped.")
+}
+
+fn listed(tab: BrowserTab) -> List<Text> { tab.texts(css(".finding small")) }
+
+test "a dash that may be a minus is listed and counted, until its marker is kept" {
+  tab = open_listing("1. 도수|- 2.00 디옵터|- 3.50 디옵터")
+  expect tab.texts(css(".finding b"))
+    == ["“- 2.00 디옵터” may be a figure", "“- 3.50 디옵터” may be a figure"]
+  tab.click("Copy")
+  expect tab.is_visible("The new numbers hide 2 things still to check.")
+  expect tab.value("Numbered text") == "1. 도수\n  (1) 2.00 디옵터\n  (2) 3.50 디옵터\n"
+
+  tab.click(css(".finding", showing: "line 2"))
+  tab.click("Keep marker")
+  expect listed(tab) == ["line 3"]
+  tab.click("Copy")
+  expect tab.value("Numbered text") == "1. 도수\n  - 2.00 디옵터\n  (1) 3.50 디옵터\n"
+  tab.click("Undo")
+  expect listed(tab) == ["line 2", "line 3"]
+}
+
+test "a possible figure is listed after a skipped number, though its line comes first" {
+  tab = open_listing("1. 용량|2. 5L 생수|① 220V|- 면 100%|4. 배송")
+  expect tab.texts(css(".finding b")) == ["Skips 3.", "“2. 5L 생수” may be a figure"]
+  expect listed(tab) == ["line 5", "line 2"]
+}
+
+test "a two-part number may be a figure, if it's the only item of its list" {
+  tab = open_listing("1. 소재|2. 크기|3. 출고|3.1. 출고 예정")
+  expect tab.texts(css(".finding b")) == ["“3.1. 출고 예정” may be a figure"]
+  expect listed(tab) == ["line 4"]
+  tab.click("Edit text")
+  tab.type("Text", "1. 소재\n2. 크기\n3. 출고\n3.1. 출고 예정\n3.2. 반품")
+  tab.click("Apply")
+  expect drawn_words(tab) == "소재 크기 출고 출고 예정 반품" and listed(tab) == []
 }
