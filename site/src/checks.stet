@@ -1,5 +1,5 @@
 // Finds what an editor should look at before renumbering hides it, such as a skipped number.
-import ./lines
+import ./lines { Line }
 import ./markers { Number, Style }
 import ./outline { Outline }
 
@@ -18,6 +18,13 @@ data Counted { id: Size, parent: Size?, number: Number }
 
 // The findings are in the order of the outline.
 pub fn find(current: Outline) -> List<Finding> {
+  // If a dash, or digits and a dot, came off before a digit, that line is listed.
+  claim every line in current.lines {
+    if may_have_lost_its_front(current, line) {
+      any found in result { found.id == line.id }
+    }
+  }
+
   breaks = find_breaks(current)
   stranded = lines.find_stranded(current.lines)
   var findings = List<Finding>()
@@ -27,6 +34,19 @@ pub fn find(current: Outline) -> List<Finding> {
   }
 
   findings
+}
+
+// This goes by the text that's taken off, whichever kind of marker it was read as.
+spec fn may_have_lost_its_front(current: Outline, line: Line) -> Bool {
+  entry = current.reading.entries.get(line.id) else return false
+  marker = entry.marker else return false
+  front = marker.text()
+  is_digits_and_a_dot = front.size > 1
+    and front.ends_with(".")
+    and (every at in 0..front.size - 1 { front[at] is '0'..='9' })
+  not line.keeps_marker
+    and (front is "-" | "–" or is_digits_and_a_dot)
+    and entry.words.get(0) is some('0'..='9')
 }
 
 // Counts are followed in the seller's order, so that moving a section doesn't look like a skip.

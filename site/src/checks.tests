@@ -1,3 +1,4 @@
+import ./commands { Command }
 import ./helpers { outline_of }
 
 fn problems(current: Outline) -> List<(Int, Problem)> {
@@ -58,4 +59,74 @@ test "a buried number is found among any measurements" (before: Figures, after: 
   (head, tail) = (before.map(it => " 2.{it}L").join(""), after.map(it => " 2.{it}L").join(""))
   expect problems(outline_of("1. 물{head} 2. 컵{tail}|3. c"))
     == [(1, :skipped("2.", :inside(0, "2. 컵{tail}")))]
+}
+
+fn listed(current: Outline) -> List<Int> { find(current).map(finding => Int(finding.id)) }
+
+type Steps = List<(Command, u8)> where it.size <= 10
+
+fn worked_on(lines: Str, steps: Steps) -> Outline {
+  var shape = outline_of(lines)
+  for (command, at) in steps { command.apply(edit shape, at % shape.lines.size) }
+  shape
+}
+
+// `#` stands for the item's count.
+table Front | text: Str | reads_both_ways: Bool {
+  hyphen    | "-"       | true
+  dash      | "–"       | true
+  dotted    | "#."      | true
+  padded    | "0#."     | true
+  two_part  | "1.#."    | true
+  range     | "1-#."    | true
+  bracket   | "#)"      | false
+  framed    | "(#)"     | false
+  bullet    | "•"       | false
+}
+
+table Words | text: Str     | has_a_figure: Bool {
+  lens      | "2.00 디옵터" | true
+  volume    | "5L"          | true
+  wide      | "３０cm"      | true
+  cotton    | "면 100%"     | false
+}
+
+type Items = List<Words> where 2 <= it.size <= 5
+
+test "whatever is done, a line that may have lost a figure's front is listed" (
+  front: Front,
+  items: Items,
+  steps: Steps,
+) {
+  gap = each(" ", "\u{A0}", "\t ")
+  var lines = "1. 안내"
+  for at, item in items {
+    lines.add("|{front.text.replace("#", "{at + 1}")}{gap}{item.text}")
+  }
+
+  shape = worked_on(lines, steps)
+  for line in shape.lines {
+    if line.id == 0 { continue }
+    has_lost_it = shape.words(line) != shape.entry(line).text
+    if has_lost_it and front.reads_both_ways and items[line.id - 1].has_a_figure {
+      expect listed(shape).has(line.id)
+    }
+  }
+}
+
+type ItemCount = Int where 0 <= it <= 3
+type Sections = List<ItemCount> where 1 <= it.size <= 4
+
+test "of the two-part numbers under any headings, just the lone ones are listed" (
+  sections: Sections,
+) {
+  joiner = each(".", "-")
+  var texts = List<Text>(), lone = List<Int>()
+  for at, count in sections {
+    texts.push("{at + 1}. 안내")
+    if count == 1 { lone.push(texts.size) }
+    for item in 1..=count { texts.push("{at + 1}{joiner}{item}. 출고") }
+  }
+
+  expect listed(outline_of(texts.join("|"))) == lone
 }
