@@ -57,8 +57,18 @@ keys and the drawn page go by those functions is only tested.
   `- 18도에서`. The exception is `도어`, a door.
 - Only tested: Other forms that look like markers, such as `(500) ml`, `(1)년`, `1️⃣0️⃣0️⃣%`,
   `- 18±2℃`, `1. 5L`, a size such as `(95)`, and dates.
-- A line that reads both ways, such as `- 2.00 디옵터`, `2. 5L` under item 1 or `3.1. 출고` under item 3,
-  is taken as an item. "Keep marker" undoes that.
+
+A line that reads both ways, such as `- 2.00 디옵터` or `2. 5L` under item 1, is taken as an item, so
+the editor is told instead.
+
+- Proved: If a dash (`-` or `–`), or digits and a dot, came off before a digit from 0 to 9, "To check"
+  lists that line as a possible figure.
+- Only tested: That the same goes for `1-1. 5kg` and for wide digits, and that a two-part number such
+  as `3.1.` is listed if it's the only item of its list. Also that no other line is listed so, that
+  these entries come last, that "Keep marker" removes one, and that the Copy step counts them.
+
+**Listing a line changes none of its words, its depth or its marks.** The checks are given the outline
+only to read, which the compiler enforces. That going to an entry changes nothing is only tested.
 
 **Depths set by hand stay fixed.**
 
@@ -110,9 +120,9 @@ a test or a proof to fail. It takes a few minutes, so run it after changing the 
 - `ㄴ` and `ㅇ` are bullets only if they open more than one line. After a line that ends on a Korean
   letter, `나.` or `다.` is a marker only if a list is counting to it.
 - `2. 5L` is an item if a list counts to or from 2, unless the list has another 2 beside it or goes on
-  without it. A dash and a space before a figure are a bullet, unless the figure is a temperature. A
-  wrapped `다.` that a list expects is an item, unless the line above ends in a verb stem that the page
-  knows.
+  without it. A dash and a space before a figure are a bullet, unless the figure is a temperature.
+- Whether `3.1.` or `3-1.` is alone in its list goes by the seller's text, so correcting a depth neither
+  adds nor removes its entry. A line whose marker is kept is no longer an item of any list.
 - After Edit text, a repeated line is known by its heading, and then by its neighbors. Lines that
   nothing tells apart are matched in order. The text says which heading a line is under, unless you
   had put it under another. A line that's new or moved follows its sibling in the text, and the rest
@@ -131,6 +141,14 @@ a test or a proof to fail. It takes a few minutes, so run it after changing the 
   preview draws the very rows that are counted. "Was" is the same text before any correction, move or
   fold.
 
+## Limits
+
+These can be read both ways too, and lose their marker with no entry under "To check":
+
+- A wrapped `다.` that a list expects, unless the line above ends in a verb stem that the page knows.
+- A bullet that's being talked about, as `▶ 버튼` may name a button.
+- Dates that make a list, as `3.1.` and `3.2.` do under item 3, and a lone number in three parts.
+
 ## The code
 
 Everything is in site/src. The rules have no vars or views:
@@ -138,7 +156,7 @@ Everything is in site/src. The rules have no vars or views:
 - **Reading:** spacing, numerals, phrases, measurements and markers, then sequences and entries, then
   clues and nesting.
 - **Changing:** outline and lines, with commands, peers, folding, matching, placing and revising.
-- **Reporting:** checks, topics, sections, wrapping, phone, numbering, export and wording.
+- **Reporting:** checks, doubts, topics, sections, wrapping, phone, numbering, export and wording.
 
 The state is in desk, settings and saving. The other files are views, each with its own style sheet.
 

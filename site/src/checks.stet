@@ -1,4 +1,5 @@
 // Finds what an editor should look at before renumbering hides it, such as a skipped number.
+import ./doubts
 import ./lines { Line }
 import ./markers { Number, Style }
 import ./outline { Outline }
@@ -11,17 +12,19 @@ pub type Problem =
   | repeated(number: Text)
   | goes_back(from: Text, to: Text)
   | stranded
+  | possible_figure(written: Text)
 
 pub data Finding { id: Size, problem: Problem }
 
 data Counted { id: Size, parent: Size?, number: Number }
 
-// The findings are in the order of the outline.
+// The findings are in the order of the outline, except that the possible figures come last. There
+// may be many of those, and they mustn't bury a skipped number.
 pub fn find(current: Outline) -> List<Finding> {
-  // If a dash, or digits and a dot, came off before a digit, that line is listed.
+  // If a dash, or digits and a dot, came off before a digit, that line is listed as a figure.
   claim every line in current.lines {
     if may_have_lost_its_front(current, line) {
-      any found in result { found.id == line.id }
+      any found in result { found.id == line.id and found.problem is :possible_figure(_) }
     }
   }
 
@@ -33,7 +36,9 @@ pub fn find(current: Outline) -> List<Finding> {
     if stranded[at] { findings.push(Finding { id: line.id, problem: :stranded }) }
   }
 
-  findings
+  findings + doubts.find_possible_figures(current).map(line => {
+    Finding { id: line.id, problem: :possible_figure(current.entry(line).text) }
+  })
 }
 
 // This goes by the text that's taken off, whichever kind of marker it was read as.

@@ -93,7 +93,7 @@ table Words | text: Str     | has_a_figure: Bool {
 
 type Items = List<Words> where 2 <= it.size <= 5
 
-test "whatever is done, a line that may have lost a figure's front is listed" (
+test "whatever is done, just the lines that may have lost a figure's front are listed so" (
   front: Front,
   items: Items,
   steps: Steps,
@@ -105,13 +105,15 @@ test "whatever is done, a line that may have lost a figure's front is listed" (
   }
 
   shape = worked_on(lines, steps)
-  for line in shape.lines {
-    if line.id == 0 { continue }
-    has_lost_it = shape.words(line) != shape.entry(line).text
-    if has_lost_it and front.reads_both_ways and items[line.id - 1].has_a_figure {
-      expect listed(shape).has(line.id)
-    }
-  }
+  losers = shape.lines.filter(line => line.id > 0 and shape.words(line) != shape.entry(line).text)
+  is_lone = losers.size == 1 and front is :two_part | :range
+  doubtful =
+    losers.filter(line => is_lone or (front.reads_both_ways and items[line.id - 1].has_a_figure))
+
+  // They come after whatever else the steps have given her to check.
+  others = problems(shape).filter(it => it.1 is not :possible_figure(_))
+  expect problems(shape)[others.size..]
+    == doubtful.map(line => (Int(line.id), Problem.possible_figure(shape.entry(line).text)))
 }
 
 type ItemCount = Int where 0 <= it <= 3
@@ -129,4 +131,10 @@ test "of the two-part numbers under any headings, just the lone ones are listed"
   }
 
   expect listed(outline_of(texts.join("|"))) == lone
+}
+
+test "correcting a depth neither raises nor settles a doubt about a date" {
+  var shape = outline_of("1. a|1.1. b|2. c|2.1. d|3. e|3.1. f|3.2. h")
+  for (at, depth) in [(1, 0), (3, 0), (6, 2)] { shape.set_depth(at, depth) }
+  expect problems(shape).filter(it => it.1 is :possible_figure(_)).map(it => it.0) == [1, 3]
 }

@@ -2,7 +2,7 @@
 // functions.
 import extra/undo
 import widgets/toasts
-import ./checks
+import ./checks { Problem }
 import ./commands { Command }
 import ./folding
 import ./nesting { Depth }
@@ -52,6 +52,10 @@ pub live can_redo = @history.can_redo()
 fn find_offer() -> peers.Offer? {
   found = try peers.offer_for(@current, try @selected)
   if @declined == some((@selected_id, found.depth)) { none } else { found }
+}
+
+pub fn problems_of(id: Int) -> List<Problem> {
+  @findings.filter(finding => finding.id == id).map(finding => finding.problem)
 }
 
 // Makes one step that Undo can take back.

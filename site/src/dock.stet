@@ -14,6 +14,9 @@ pub view Dock() {
         <b>"Level {line.depth + 1}. "</b>
         {wording.reason(desk.current, line)}
         if desk.current.entry(line).has_kept_figure() { " {wording.kept_figure}" }
+        if desk.problems_of(line.id).first_where(it => it is :possible_figure(_)) is some(doubt) {
+          " {wording.problem_detail(desk.current, doubt)}"
+        }
       } else {
         "Choose a line to see why it's there. The arrow keys move and correct it."
       }

@@ -1,5 +1,5 @@
 import test_tabs { BrowserTab, css }
-import ./browsing { drawn_words, open_listing }
+import ./browsing { drawn_levels, drawn_words, open_listing }
 
 with test_tabs
 
@@ -56,4 +56,17 @@ test "a two-part number may be a figure, if it's the only item of its list" {
   tab.type("Text", "1. 소재\n2. 크기\n3. 출고\n3.1. 출고 예정\n3.2. 반품")
   tab.click("Apply")
   expect drawn_words(tab) == "소재 크기 출고 출고 예정 반품" and listed(tab) == []
+}
+
+test "going to a possible figure says what to do, and changes nothing" {
+  tab = open_listing("1. 도수|- 2.00 디옵터|- 면")
+  tab.click(css(".finding"))
+  expect tab.has_text(
+    css(".reason"),
+    "If its marker is the front of a figure, choose “Keep marker”.",
+  )
+  expect drawn_words(tab) == "도수 2.00 디옵터 면" and drawn_levels(tab) == "122"
+  expect tab.count(css(".gap, .pin, .tree .essential")) == 0
+  tab.press("down")
+  expect not tab.has_text(css(".reason"), "figure")
 }

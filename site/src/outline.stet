@@ -50,6 +50,13 @@ pub proof fn is_restored(current: Outline) {
   }
 }
 
+// Returns the id of each line's heading, as it's inferred before any correction.
+pub fn Reading.find_headings(self) -> List<Size?> {
+  lines.find_parents(List.filled_by(@guesses.size, id => {
+    Line { id, depth: @guesses[id].depth, base: 0 }
+  }))
+}
+
 pub fn Outline.entry(self, line: Line) -> read Entry { @reading.entries[line.id] }
 
 pub fn Outline.guess(self, line: Line) -> read Guess { @reading.guesses[line.id] }

@@ -42,17 +42,11 @@ fn as_corrected(reading: Reading, marked: [Line]) -> Headings {
   lines.find_parents(written)
 }
 
-fn as_inferred(reading: Reading) -> Headings {
-  lines.find_parents(List.filled_by(reading.guesses.size, id => {
-    Line { id, depth: reading.guesses[id].depth, base: 0 }
-  }))
-}
-
 // A move and then a correction can put a line under a heading that the text doesn't give it. It
 // stays there, unless the edit has moved it too.
 fn with_regrouping(before: Outline, after: Reading, heirs: [Line], formers: [Former?]) -> Headings {
   corrected = (as_corrected(before.reading, before.lines), as_corrected(after, heirs))
-  inferred = (as_inferred(before.reading), as_inferred(after))
+  inferred = (before.reading.find_headings(), after.find_headings())
   var successors = Map<Size, Size>()
   for id, former in formers {
     if former is some(it) { successors[it.id] = id }

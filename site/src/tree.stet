@@ -32,8 +32,9 @@ pub view Tree() {
           Window.focus("tree")
         }
       >
-        for index, finding in desk.findings.filter(it => it.id == line.id) key index {
-          <GapRow problem={finding.problem} depth={line.depth}/>
+        // A size chart may have a possible figure on every line, so those are left to the dock.
+        for index, problem in desk.problems_of(line.id) key index {
+          if problem is not :possible_figure(_) { <GapRow problem={problem} depth={line.depth}/> }
         }
         <TreeRow at={at} line={line}/>
       </div>

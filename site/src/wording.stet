@@ -13,6 +13,8 @@ pub fn line_name(current: Outline, id: Size) -> Text {
   "line {current.reading.entries[id].line_number}"
 }
 
+fn quote(text: Str) -> Text { "“{unicode.truncate(text, max_quote_width)}”" }
+
 // Says why a line is at its depth.
 pub fn reason(current: Outline, line: Line) -> Text {
   guess = current.guess(line)
@@ -35,6 +37,7 @@ pub fn problem_title(problem: Problem) -> Text {
     :repeated(number) => "Repeats {number}"
     :goes_back(from, to) => "Goes back from {from} to {to}"
     :stranded => "Has no parent"
+    :possible_figure(written) => "{quote(written)} may be a figure"
   }
 }
 
@@ -45,16 +48,17 @@ pub fn problem_detail(current: Outline, problem: Problem) -> Text {
     :skipped(_, :inside(id, _)) => "It's in the middle of {line_name(current, id)}."
     :repeated(_) | :goes_back(_, _) => "This may be the start of another list."
     :stranded => "Its depth is fixed, but the level above has moved."
+    :possible_figure(_) => "If its marker is the front of a figure, choose “Keep marker”."
   }
 }
 
 // Says which lines of the outline before an edit took their marks with them.
 pub fn loss(before: Outline, dropped: [Line]) -> Text? {
-  first = unicode.truncate(before.words(try dropped.first()), max_quote_width)
+  first = quote(before.words(try dropped.first()))
   others = (dropped.size - 1).with_noun("other line", "other lines")
   if dropped.size == 1 {
-    "A star or a fixed depth was lost with “{first}”. Undo brings it back."
+    "A star or a fixed depth was lost with {first}. Undo brings it back."
   } else {
-    "Stars or fixed depths were lost with “{first}” and {others}. Undo brings them back."
+    "Stars or fixed depths were lost with {first} and {others}. Undo brings them back."
   }
 }
