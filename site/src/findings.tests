@@ -70,3 +70,29 @@ test "going to a possible figure says what to do, and changes nothing" {
   tab.press("down")
   expect not tab.has_text(css(".reason"), "figure")
 }
+
+test "a number that stays in the text is listed and counted, and still copied" {
+  tab = open_listing("1. 소재|2. 크기|7. 배송")
+  expect tab.texts(css(".finding b")) == ["Keeps its 7."] and listed(tab) == ["line 3"]
+  expect not tab.is_visible("No numbers are skipped.")
+  tab.click("Copy")
+  expect tab.is_visible("The new numbers hide 1 thing still to check.")
+  expect tab.value("Numbered text") == "1. 소재\n\n2. 크기\n  7. 배송\n"
+}
+
+test "sizes and figures that lose nothing aren't listed" {
+  tab = open_listing("1. 사이즈|(95) 가슴 100|(100) 가슴 105|1.5kg 이하|- 18도 이하|12. 25. 출고")
+  expect listed(tab) == [] and tab.is_visible("No numbers are skipped.")
+}
+
+test "a number that's buried in a list's last item is listed and counted, until it's split out" {
+  tab = open_listing("1. 색상|① 흰색 ② 검정|2. 크기")
+  expect tab.texts(css(".finding b")) == ["Has ② in its middle"] and listed(tab) == ["line 2"]
+  tab.click("Copy")
+  expect tab.is_visible("The new numbers hide 1 thing still to check.")
+  tab.click(css(".finding"))
+  tab.click("Split it out")
+  expect listed(tab) == []
+  tab.click("Copy")
+  expect tab.value("Numbered text") == "1. 색상\n  (1) 흰색\n  (2) 검정\n\n2. 크기\n"
+}
