@@ -1,5 +1,7 @@
 import ./commands { Command }
 import ./helpers { outline_of }
+import ./markers { Frame }
+import ./numerals { Numerals }
 
 fn problems(current: Outline) -> List<(Int, Problem)> {
   find(current).map(finding => (Int(finding.id), finding.problem))
@@ -137,4 +139,56 @@ test "correcting a depth neither raises nor settles a doubt about a date" {
   var shape = outline_of("1. a|1.1. b|2. c|2.1. d|3. e|3.1. f|3.2. h")
   for (at, depth) in [(1, 0), (3, 0), (6, 2)] { shape.set_depth(at, depth) }
   expect problems(shape).filter(it => it.1 is :possible_figure(_)).map(it => it.0) == [1, 3]
+}
+
+table Numbering   | numerals: Numerals | frame: Frame {
+  dotted          | :digits            | :dot
+  bracket         | :digits            | :bracket
+  framed          | :digits            | :parentheses
+  square          | :digits            | :square
+  hangul          | :hangul            | :dot
+  jamo            | :jamo              | :bracket
+  roman           | :typed_roman       | :dot
+  capitals        | :capitals          | :dot
+  circled         | :circled           | :bare
+  circled_letters | :circled_letters   | :bare
+}
+
+fn Numbering.write(self, value: Int) -> Text {
+  Number { numerals: @numerals, frame: @frame, value }.text()
+}
+
+type Value = Int where 1 <= it <= 12
+type Values = List<Value> where it.size <= 5
+
+test "however a list goes on, each of its numbers either comes off or is listed" (
+  numbering: Numbering,
+  values: Values,
+) {
+  counts: List<Int> = [1, 2] + values.map(value => Int(value))
+  shape = outline_of(counts.map(count => "{numbering.write(count)} 안내").join("|"))
+  for line in shape.lines {
+    expect shape.words(line) == "안내" or listed(shape).has(line.id)
+  }
+}
+
+type Joins = List<Bool> where it.size <= 6
+
+test "however a list's items are run together, the editor is told while any is buried" (
+  numbering: Numbering,
+  joins: Joins,
+) {
+  space = each(" ", "\u{3000}")
+  var lines = "★ 색상|{numbering.write(1)} 안내|{numbering.write(2)} 안내"
+  for at, is_joined in joins {
+    lines.add((if is_joined { space } else { "|" }) + "{numbering.write(at + 3)} 안내")
+  }
+
+  shape = outline_of(lines + each("", "|★ 크기|{numbering.write(1)} 안내"))
+  for line in shape.lines {
+    if not shape.words(line).contains(space) { continue }
+    expect listed(shape).has(line.id) or listed(shape).has(line.id + 1)
+  }
+
+  expect listed(shape).is_empty() == not joins.has(true)
 }
