@@ -101,6 +101,10 @@ only to read, which the compiler enforces. That going to an entry changes nothin
   0, and no two lines have the same one.
 - Only tested: Which lines get a number, and how the other two schemes write a count.
 
+**An old number that stays in the text is listed.** This is only tested. "To check" has a line that
+still opens with a number and then a word, as `7. 배송` does after item 2, if some list is numbered in
+that style and "Keep marker" wasn't chosen. The Copy step counts it.
+
 The inferred depths, the peers, the skipped numbers and the counts of screens are only tested.
 
 Two things are checked as the page runs: that saved or carried lines have each of the seller's lines
@@ -123,6 +127,7 @@ a test or a proof to fail. It takes a few minutes, so run it after changing the 
   without it. A dash and a space before a figure are a bullet, unless the figure is a temperature.
 - Whether `3.1.` or `3-1.` is alone in its list goes by the seller's text, so correcting a depth neither
   adds nor removes its entry. A line whose marker is kept is no longer an item of any list.
+- "Keep marker" also works on a line that's listed for keeping its number, and says that it's meant to.
 - After Edit text, a repeated line is known by its heading, and then by its neighbors. Lines that
   nothing tells apart are matched in order. The text says which heading a line is under, unless you
   had put it under another. A line that's new or moved follows its sibling in the text, and the rest
@@ -148,6 +153,13 @@ These can be read both ways too, and lose their marker with no entry under "To c
 - A wrapped `다.` that a list expects, unless the line above ends in a verb stem that the page knows.
 - A bullet that's being talked about, as `▶ 버튼` may name a button.
 - Dates that make a list, as `3.1.` and `3.2.` do under item 3, and a lone number in three parts.
+
+These keep their old number, with no entry:
+
+- A number that may be a figure, as in `1.5kg`, `1.1 개요` and `7. 3일 배송`, or that touches a sign, as in
+  `7.#태그`.
+- A number in a style that no list has, such as `(95)` where there's no `(1)`.
+- A `다.` after a verb stem that the page knows, which is taken for the end of that sentence.
 
 ## The code
 

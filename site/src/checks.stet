@@ -12,6 +12,7 @@ pub type Problem =
   | repeated(number: Text)
   | goes_back(from: Text, to: Text)
   | stranded
+  | old_number(number: Text)
   | possible_figure(written: Text)
 
 pub data Finding { id: Size, problem: Problem }
@@ -30,10 +31,14 @@ pub fn find(current: Outline) -> List<Finding> {
 
   breaks = find_breaks(current)
   stranded = lines.find_stranded(current.lines)
+  styles = doubts.find_styles(current)
   var findings = List<Finding>()
   for at, line in current.lines {
     if breaks.get(line.id) is some(problem) { findings.push(Finding { id: line.id, problem }) }
     if stranded[at] { findings.push(Finding { id: line.id, problem: :stranded }) }
+    if doubts.find_old_number(current, line, styles) is some(number) {
+      findings.push(Finding { id: line.id, problem: :old_number(number) })
+    }
   }
 
   findings + doubts.find_possible_figures(current).map(line => {

@@ -192,3 +192,29 @@ test "however a list's items are run together, the editor is told while any is b
 
   expect listed(shape).is_empty() == not joins.has(true)
 }
+
+test "a number that stays is listed as the seller wrote it" {
+  (above, number, rest) = each(
+    ("1. a|2. b", "10.", "배송"),
+    ("1. a|2. b", "0.", " 들어가며"),
+    ("(1) a|(2) b", "(95)", " 가슴 100"),
+    ("A. a|B. b", "X.", " [특가]"),
+    ("1. a|① b", "②", " 검정"),
+  )
+  bullet = if number == "②" { "• " } else { "" }
+  expect problems(outline_of("{above}|{bullet}{number}{rest}")) == [(2, :old_number(number))]
+}
+
+test "a figure, a mention or the end of a sentence isn't an old number" {
+  text = each("1.5kg", "1.1 개요", "7. 5L", "0.5 리터", "10. kg", "①번을 보세요", "7) 배송")
+  expect problems(outline_of("1. a|① b|{text}")) == []
+  expect problems(outline_of("가. 안내|나. 부과됩니|다. 양해 바랍니다.")) == []
+}
+
+test "a number isn't listed if it was kept by hand, or if all that are like it were" {
+  var shape = outline_of("1. a|2. b|9. c")
+  shape.set_keeps_marker(1, true)
+  expect problems(shape) == [(2, :old_number("9."))]
+  shape.set_keeps_marker(0, true)
+  expect problems(shape) == []
+}

@@ -1,4 +1,5 @@
 // What can be done to the selected line. The buttons and the keys both go by this table.
+import ./doubts
 import ./folding
 import ./lines
 import ./outline { Outline }
@@ -22,7 +23,12 @@ pub fn Command.is_possible(self, current: Outline, at: Size) -> Bool {
     :move_down => lines.next_sibling(current.lines, at) is not none
     :fold => folding.find_foldable(current.lines)[at]
     :essential | :pin => true
-    :keep_marker => current.entry(current.lines[at]).marker is not none
+    :keep_marker => {
+      line = current.lines[at]
+      current.entry(line).marker is not none
+        or line.keeps_marker
+        or doubts.find_old_number(current, line, doubts.find_styles(current)) is not none
+    }
   }
 }
 

@@ -2,9 +2,11 @@
 // left to the editor.
 import unicode
 import ./lines { Line }
-import ./markers { Style }
+import ./markers { Marker, Number, Style }
 import ./measurements
 import ./outline { Outline }
+import ./phrases
+import ./spacing
 
 // Returns the lines whose marker may be the front of a figure.
 pub fn find_possible_figures(current: Outline) -> List<Line> {
@@ -35,4 +37,33 @@ fn find_lone_two_parters(current: Outline) -> Set<Size> {
   }
 
   Set.of(lists.values().filter(ids => ids.size == 1).map(ids => ids[0]))
+}
+
+pub fn find_styles(current: Outline) -> Set<Style> {
+  Set.of(current.lines.map(line => current.style(line)))
+}
+
+// Returns the number that a line's words still open with, if a word comes next and some list is
+// numbered that way. "(95)" is a size, where nothing is numbered "(1)".
+pub fn find_old_number(current: Outline, line: Line, styles: Set<Style>) -> Text? {
+  if line.keeps_marker { return none }
+  words = current.words(line)
+
+  // No marker counts from 0, but a seller may.
+  some(:number(number)) = markers.read(words.replace("0", "1")) else return none
+  written = words.first_bytes(number.text().size)
+  if starts_with_figure(spacing.trim_start(words.trim_prefix(written))) { return none }
+  if line.id > 0 and phrases.finishes_a_verb(current.reading.entries[line.id - 1].text, words) {
+    return none
+  }
+
+  if is_in_a_style_of(number, styles) { written } else { none }
+}
+
+// "I." may be a letter as well as a roman numeral.
+fn is_in_a_style_of(number: Number, styles: Set<Style>) -> Bool {
+  as_letter = number.numerals.as_letter(number.value).map(it => it.0) else number.numerals
+  [number.numerals, as_letter].any(numerals => {
+    styles.has(Marker.number(Number { ..number, numerals }).style())
+  })
 }

@@ -96,3 +96,14 @@ test "a number that's buried in a list's last item is listed and counted, until 
   tab.click("Copy")
   expect tab.value("Numbered text") == "1. 색상\n  (1) 흰색\n  (2) 검정\n\n2. 크기\n"
 }
+
+test "a number that's meant to stay is settled by Keep marker, which can be taken back" {
+  tab = open_listing("(1) 사이즈|(95) 가슴 100|면")
+  tab.click(css(".finding"))
+  tab.click("Keep marker")
+  expect listed(tab) == [] and drawn_words(tab) == "사이즈 (95) 가슴 100 면"
+  tab.click("Keep marker")
+  expect listed(tab) == ["line 2"]
+  tab.press("down")
+  expect tab.is_disabled("Keep marker")
+}
