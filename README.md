@@ -24,6 +24,7 @@ It's written in Stet, whose pages are experimental. It has been tried only in Ch
 1. **Correct.** Choose a line to see why it's at its depth, and press ← or → to change that. The page
    offers the same correction for the line's peers, and Enter accepts. Skipped numbers are drawn
    where they'd have been, and one that's buried in the middle of another line can be split out.
+   "To check" lists those, then any marker that may be the front of a figure, and leads to each line.
 2. **Arrange.** Star what a shopper mustn't miss (E), fold the rest (Space), and move sections by
    dragging their cards or with Alt and an arrow. Each starred fact says how many screens precede it.
 3. **Copy.** Choose one of three numbering schemes, and copy plain text, or HTML that keeps the folds.
@@ -103,7 +104,8 @@ only to read, which the compiler enforces. That going to an entry changes nothin
 
 **An old number that stays in the text is listed.** This is only tested. "To check" has a line that
 still opens with a number and then a word, as `7. 배송` does after item 2, if some list is numbered in
-that style and "Keep marker" wasn't chosen. The Copy step counts it.
+that style and "Keep marker" wasn't chosen. It also has a list's last item with the next number in its
+middle after a space, as in `① 흰색 ② 검정`, and offers to split that out. The Copy step counts both.
 
 The inferred depths, the peers, the skipped numbers and the counts of screens are only tested.
 
@@ -159,6 +161,7 @@ These keep their old number, with no entry:
 - A number that may be a figure, as in `1.5kg`, `1.1 개요` and `7. 3일 배송`, or that touches a sign, as in
   `7.#태그`.
 - A number in a style that no list has, such as `(95)` where there's no `(1)`.
+- A number in the middle of a line with no space before it, or one that its list isn't waiting for.
 - A `다.` after a verb stem that the page knows, which is taken for the end of that sentence.
 
 ## The code

@@ -3,6 +3,7 @@ import ./doubts
 import ./lines { Line }
 import ./markers { Number, Style }
 import ./outline { Outline }
+import ./spacing
 
 // Where a skipped number may have got to. `tail` is the end of a line, from that number on.
 pub type Whereabouts = unknown | at_another_depth(id: Size) | inside(id: Size, tail: Text)
@@ -11,6 +12,7 @@ pub type Problem =
   | skipped(numbers: Text, Whereabouts)
   | repeated(number: Text)
   | goes_back(from: Text, to: Text)
+  | buried(number: Text, id: Size, tail: Text)
   | stranded
   | old_number(number: Text)
   | possible_figure(written: Text)
@@ -34,7 +36,7 @@ pub fn find(current: Outline) -> List<Finding> {
   styles = doubts.find_styles(current)
   var findings = List<Finding>()
   for at, line in current.lines {
-    if breaks.get(line.id) is some(problem) { findings.push(Finding { id: line.id, problem }) }
+    for problem in breaks.get(line.id) else [] { findings.push(Finding { id: line.id, problem }) }
     if stranded[at] { findings.push(Finding { id: line.id, problem: :stranded }) }
     if doubts.find_old_number(current, line, styles) is some(number) {
       findings.push(Finding { id: line.id, problem: :old_number(number) })
@@ -59,21 +61,48 @@ spec fn may_have_lost_its_front(current: Outline, line: Line) -> Bool {
     and entry.words.get(0) is some('0'..='9')
 }
 
-// Counts are followed in the seller's order, so that moving a section doesn't look like a skip.
-fn find_breaks(current: Outline) -> Map<Size, Problem> {
+// Returns the numbered lines of each depth and style. They're in the seller's order, so that moving
+// a section doesn't look like a skip.
+fn find_counts(current: Outline) -> List<List<Counted>> {
   parents = lines.find_parents(current.lines)
-  var latest = Map<(Int, Style), Counted>(), breaks = Map<Size, Problem>()
+  var counts = Map<(Int, Style), List<Counted>>()
   for at in List.filled_by(current.lines.size, at => at).sorted_by(at => current.lines[at].id) {
     line = current.lines[at]
     some(:number(number)) = current.entry(line).marker else continue
     if line.keeps_marker { continue }
-    counted = Counted { id: line.id, parent: parents[at], number }
     kind = (Int(line.depth), current.style(line))
-    if compare(current, latest.get(kind), counted) is some(problem) { breaks[line.id] = problem }
-    latest[kind] = counted
+    counts.get_or_insert(kind, []).push(Counted { id: line.id, parent: parents[at], number })
+  }
+
+  counts.values()
+}
+
+// Returns what's wrong with the counts, by each line's id.
+fn find_breaks(current: Outline) -> Map<Size, List<Problem>> {
+  var breaks = Map<Size, List<Problem>>()
+  for count in find_counts(current) {
+    for index, item in count {
+      before_it = compare(current, count.get(index - 1), item)
+      inside_it = find_buried(current, item, count.get(index + 1))
+      breaks[item.id] = [before_it, inside_it].filter_map(it => it)
+    }
   }
 
   breaks
+}
+
+fn are_in_one_list(one: Counted, other: Counted) -> Bool {
+  one.parent == other.parent and one.number.parents == other.number.parents
+}
+
+// A number that's buried in a list's last item leaves no gap to show that it's missing.
+fn find_buried(current: Outline, item: Counted, next: read Counted?) -> Problem? {
+  if next is some(it) and are_in_one_list(item, it) and it.number.value > item.number.value {
+    return none
+  }
+
+  number = Number { ..item.number, value: item.number.value + 1 }.text()
+  :buried(number, item.id, try tail_from(current.reading.entries[item.id].words, number))
 }
 
 // Under a new parent, a count may either start over or carry on.
@@ -82,8 +111,7 @@ fn compare(current: Outline, previous: read Counted?, next: Counted) -> Problem?
   before = previous else return skip(current, 0, 1, next)
   last = before.number.value
   if value == last + 1 { return none }
-  is_same_list = before.parent == next.parent and before.number.parents == next.number.parents
-  if not is_same_list { return skip(current, before.id, 1, next) }
+  if not are_in_one_list(before, next) { return skip(current, before.id, 1, next) }
   if value == last { return :repeated(next.number.text()) }
   if value < last { return :goes_back(before.number.text(), next.number.text()) }
   skip(current, before.id, last + 1, next)
@@ -115,13 +143,12 @@ fn is_marked(current: Outline, id: Size) -> Bool {
   current.lines.any(line => line.id == id and not line.keeps_marker)
 }
 
-// Pasting often joins two items into one line. The "3." of "3.5kg" isn't the second of them.
+// Pasting often joins two items into one line. The "3." of "3.5kg" or "3.1." isn't the second one.
 fn tail_from(words: Str, marker: Str) -> Text? {
   var rest = words
-  while rest.cut_text(" {marker}") is (_, some(after)) {
-    tail = "{marker}{after}"
-    if markers.read(tail) is not none { return tail }
-    rest = after
+  while rest.next_char() is some(character) {
+    if not spacing.is_spacing(character) or not rest.starts_with(marker) { continue }
+    if markers.read(rest).map(it => it.text()) == some(marker) { return rest }
   }
 
   none

@@ -184,7 +184,8 @@ test "however a list's items are run together, the editor is told while any is b
     lines.add((if is_joined { space } else { "|" }) + "{numbering.write(at + 3)} 안내")
   }
 
-  shape = outline_of(lines + each("", "|★ 크기|{numbering.write(1)} 안내"))
+  shape =
+    outline_of(lines + each("", "|★ 크기|{numbering.write(1)} 안내|{numbering.write(2)} 안내"))
   for line in shape.lines {
     if not shape.words(line).contains(space) { continue }
     expect listed(shape).has(line.id) or listed(shape).has(line.id + 1)
@@ -217,4 +218,25 @@ test "a number isn't listed if it was kept by hand, or if all that are like it w
   expect problems(shape) == [(2, :old_number("9."))]
   shape.set_keeps_marker(0, true)
   expect problems(shape) == []
+}
+
+test "a list's last item is the seller's last, even if it's moved or another list comes next" {
+  var shape = outline_of("1. a|① b|② c ③ d|2. e")
+  shape.move_section(2, 1)
+  expect problems(shape) == [(2, :buried("③", 2, "③ d"))]
+  expect problems(outline_of("① a ② b|① c")) == [(0, :buried("②", 0, "② b")), (1, :repeated("①"))]
+  expect problems(outline_of("1-1. a|1-2. b 1-3. c|2-1. d")) == [(1, :buried("1-3.", 1, "1-3. c"))]
+}
+
+test "only the list's very next number is buried, and only in its last item" {
+  text = each(
+    "1. 물 2.5L",
+    "1. 출고 2.1. 예정",
+    "1. 개요 2.1 범위",
+    "① 위 ②번 참고",
+    "① 흰색② 검정",
+    "① 흰색 ③ 회색",
+    "① see ② below|② b",
+  )
+  expect problems(outline_of(text)) == []
 }

@@ -80,7 +80,7 @@ view GapRow(problem: Problem, depth: Int) {
     <Guides depth={depth}/>
     <p>
       <b>{wording.problem_title(problem)}</b>" · {wording.problem_detail(desk.current, problem)}"
-      if problem is :skipped(_, :inside(id, tail)) {
+      if problem is :skipped(_, :inside(id, tail)) | :buried(_, id, tail) {
         <button
           class="link"
           on.click={

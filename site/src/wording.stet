@@ -36,6 +36,7 @@ pub fn problem_title(problem: Problem) -> Text {
     :skipped(numbers, _) => "Skips {numbers}"
     :repeated(number) => "Repeats {number}"
     :goes_back(from, to) => "Goes back from {from} to {to}"
+    :buried(number, _, _) => "Has {number} in its middle"
     :stranded => "Has no parent"
     :old_number(number) => "Keeps its {number}"
     :possible_figure(written) => "{quote(written)} may be a figure"
@@ -48,6 +49,7 @@ pub fn problem_detail(current: Outline, problem: Problem) -> Text {
     :skipped(_, :at_another_depth(id)) => "See {line_name(current, id)}, in another list."
     :skipped(_, :inside(id, _)) => "It's in the middle of {line_name(current, id)}."
     :repeated(_) | :goes_back(_, _) => "This may be the start of another list."
+    :buried(_, _, _) => "That may be the list's next item."
     :stranded => "Its depth is fixed, but the level above has moved."
     :old_number(_) => "It's copied out as it is. Mend it in Edit text, or choose “Keep marker”."
     :possible_figure(_) => "If its marker is the front of a figure, choose “Keep marker”."
