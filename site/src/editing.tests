@@ -1,4 +1,4 @@
-import test_tabs { css, wait }
+import test_tabs { BrowserTab, becomes_true, css, wait }
 import ./browsing { drawn_levels, drawn_words, open_listing }
 
 with test_tabs
@@ -76,4 +76,32 @@ test "an edit can be applied by the keys alone" {
   for _ in 0..each(1, 3) { tab.press("escape") }
   for key in ["tab", "tab", "enter"] { tab.press(key) }
   expect drawn_words(tab) == "b"
+}
+
+const warnings = "1. Warnings|- Contains peanuts and is not safe for children|- Keep cold"
+
+fn edit_warnings(lines: Str) -> BrowserTab {
+  tab = open_listing(warnings)
+  tab.click("Mark line 2 essential")
+  tab.click("Fold line 1")
+  tab.click("Edit text")
+  tab.type("Text", lines.replace("|", "\n"))
+  tab.click("Apply")
+  tab
+}
+
+test "a line that's added beside a reworded starred one is quoted, until that's dismissed" {
+  tab = edit_warnings("1. Warnings|- Contains peanuts|- Never give it to children|- Keep cold")
+  expect tab.texts(css(".fact-words")) == ["Contains peanuts"]
+  wait(10s)
+  warning = "A starred line was changed, and the new line beside it has no star: "
+    + "“Never give it to children”. Star it too if it's essential."
+  expect tab.is_visible(warning)
+  tab.click("Dismiss")
+  expect becomes_true(2s, () => not tab.is_visible(warning))
+}
+
+test "a line that's added beside an unchanged starred one gives no warning" {
+  tab = edit_warnings(warnings.replace("|- Keep", "|- Never give it to children|- Keep"))
+  expect tab.count(css("[data-kind=warning]")) == 0
 }
