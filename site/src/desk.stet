@@ -141,7 +141,7 @@ pub fn revise(edited: Str) {
   before = copy @current
   change(it => it = revising.revise(it, edited))
   forget_selection()
-  if wording.loss(before, revising.find_dropped(before, @current.reading)) is some(warning) {
+  for warning in wording.edit_warnings(before, @current) {
     toasts.show(warning, kind: :warning, duration: 0s)
   }
 }

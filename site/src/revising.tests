@@ -4,6 +4,7 @@ import ./commands
 import ./folding
 import ./helpers { depths, outline_of, words }
 import ./nesting
+import ./wording
 
 fn revised(before: Outline, lines: Str) -> Outline { revise(before, lines.replace("|", "\n")) }
 
@@ -394,4 +395,36 @@ test "a correction can still be let go after a line is indented in the text" {
   expect depths(after) == "0012"
   after.unpin(1)
   expect depths(after) == "0123"
+}
+
+table Half   | first: Str                 | second: Str {
+  as_it_was  | "Contains peanuts"         | "not safe for children"
+  longer     | "Contains peanuts and soy" | "It is not safe for children"
+  reworded   | "Contains nuts"            | "Never give it to children"
+  translated | "땅콩 함유"                | "어린이 금지"
+}
+
+test "however a starred line is cut in two and reworded, no half is folded away silently" (
+  first: Half,
+  second: Half,
+  is_swapped: Bool,
+  is_moved: Bool,
+) {
+  (above, below) = (each("", "|- Keep cold"), each("", "|- Eat soon", "|2. Delivery"))
+  var shape = outline_of("1. Warnings{above}|- Contains peanuts, not safe for children{below}")
+  starred = if above.is_empty() { 1 } else { 2 }
+  shape.set_essential(starred, true)
+  if is_moved { shape.move_section(starred, 1) }
+  shape.fold_at(0)
+
+  var halves = [first.first, second.second]
+  if is_swapped { halves.reverse() }
+  after = revised(shape, "1. Warnings{above}|- {halves[0]}|- {halves[1]}{below}")
+  warnings = wording.edit_warnings(shape, after).join(" ")
+  shown = folding.find_shown(after.lines)
+  for at, line in after.lines {
+    if shown[at] or not halves.has(after.words(line)) { continue }
+    expect warnings.contains("“{after.words(line)}”")
+      or warnings.contains("was lost with “Contains")
+  }
 }

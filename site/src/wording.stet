@@ -3,6 +3,7 @@ import unicode
 import ./checks { Problem }
 import ./lines { Line }
 import ./outline { Outline }
+import ./revising
 
 const max_quote_width = 40
 
@@ -56,8 +57,13 @@ pub fn problem_detail(current: Outline, problem: Problem) -> Text {
   }
 }
 
+// Says what an edit of the text may have cost the editor.
+pub fn edit_warnings(before: Outline, after: Outline) -> List<Text> {
+  [loss(before, revising.find_dropped(before, after.reading))].filter_map(it => it)
+}
+
 // Says which lines of the outline before an edit took their marks with them.
-pub fn loss(before: Outline, dropped: [Line]) -> Text? {
+fn loss(before: Outline, dropped: [Line]) -> Text? {
   first = quote(before.words(try dropped.first()))
   others = (dropped.size - 1).with_noun("other line", "other lines")
   if dropped.size == 1 {
