@@ -92,8 +92,9 @@ only to read, which the compiler enforces. That going to an entry changes nothin
   essential line, and each heading above it, has a row on the phone.
 - Proved: Essential puts a line's star on or takes it off, and no other command takes one off.
 - Only tested: That a move takes all of a section along, that the outline goes by the shown lines, and
-  that the phone leaves the hidden ones out. The HTML is read back with a tokenizer, and hasn't been
-  tried in a mall's own pages.
+  that the phone leaves the hidden ones out. Also the warning about a new line beside a starred one
+  that was reworded. The HTML is read back with a tokenizer, and hasn't been tried in a mall's own
+  pages.
 
 **The new numbers are consistent.**
 
@@ -138,6 +139,9 @@ a test or a proof to fail. It takes a few minutes, so run it after changing the 
   or a fixed depth goes with a line that's deleted or can't be recognized, a warning says so. The
   pieces of a cut line all have its star if their words are unchanged, and those in its own style have
   its fixed depth.
+- No star is guessed at. If an edit changes a starred line's words, and adds an unstarred line directly
+  above or below it in the text, a warning quotes the new line. A new marker alone isn't a change, and
+  a line that replaces one quite unlike it counts as added. Both warnings stay until they're dismissed.
 - Text that's being typed outlasts a reload. Escape closes Edit text only if nothing has been changed.
 - A fold is allowed over an essential section, which shows through it. An essential section can't
   itself be folded.

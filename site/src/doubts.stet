@@ -33,7 +33,9 @@ fn find_lone_two_parters(current: Outline) -> Set<Size> {
   var lists = Map<(Size?, Style), List<Size>>()
   for line in current.lines {
     style = current.style(line)
-    if style is :counted(_, _, 2) { lists.get_or_insert((headings[line.id], style), []).push(line.id) }
+    if style is :counted(_, _, 2) {
+      lists.get_or_insert((headings[line.id], style), []).push(line.id)
+    }
   }
 
   Set.of(lists.values().filter(ids => ids.size == 1).map(ids => ids[0]))

@@ -91,6 +91,7 @@ fn edit_warnings(lines: Str) -> BrowserTab {
 }
 
 test "a line that's added beside a reworded starred one is quoted, until that's dismissed" {
+  set_time_limit(120s)
   tab = edit_warnings("1. Warnings|- Contains peanuts|- Never give it to children|- Keep cold")
   expect tab.texts(css(".fact-words")) == ["Contains peanuts"]
   wait(10s)

@@ -248,9 +248,7 @@ fn Matcher.pair_alike(edit self, gone: [Size], come: [Size], is_enclosed: Bool) 
     )
     best = open.min_by(other => -likeness(@before[id].words, @after[other].words)) else continue
     is_only_one = gone.size == 1 and open.size == 1
-    if is_only_one or likeness(@before[id].words, @after[best].words) >= min_likeness {
-      @pair(id, best)
-    }
+    if is_only_one or are_alike(@before[id].words, @after[best].words) { @pair(id, best) }
   }
 }
 
@@ -262,6 +260,8 @@ fn Matcher.are_placed_alike(self, old_id: Size, new_id: Size) -> Bool {
 
   has_same_parent and @before[old_id].is_heading == @after[new_id].is_heading
 }
+
+pub fn are_alike(one: Str, other: Str) -> Bool { likeness(one, other) >= min_likeness }
 
 fn likeness(one: Str, other: Str) -> Int {
   shared = one.common_prefix(other).size + one.common_suffix(other).size

@@ -35,6 +35,30 @@ pub fn find_dropped(before: Outline, after: Reading) -> List<Line> {
   })
 }
 
+// Returns the unstarred lines that an edit has added directly above or below a starred one whose
+// words it changed. Each may be the other half of what was starred, which only the editor can say.
+pub fn find_unstarred(before: Outline, after: Outline) -> List<Line> {
+  if not after.lines.any(line => line.is_essential) { return [] }
+  origins = matching.find_origins(before.reading, after.reading)
+  old_lines = Map.of(before.lines, line => (line.id, line))
+  var reworded = Set<Int>(), added = List<Line>()
+  for line in after.lines {
+    former = origins[line.id].map(id => old_lines[id])
+    if line.is_essential {
+      is_unchanged = former is some(it)
+        and (before.words(it) == after.words(line)
+          or before.entry(it).text == after.entry(line).text)
+      if not is_unchanged { reworded.add(line.id) }
+    } else {
+      // A line that merely stands where another was deleted is new all the same.
+      is_known = former is some(it) and matching.are_alike(before.words(it), after.words(line))
+      if not is_known or is_later_piece(origins, line.id) { added.push(line) }
+    }
+  }
+
+  added.filter(line => reworded.has(line.id - 1) or reworded.has(line.id + 1))
+}
+
 // A line has the marks of the one that it comes from, and a new line has none. Either kind also has
 // the star of a line that was joined onto it. If a line was cut, its later pieces don't have its
 // kept marker, and needn't have its fixed depth.

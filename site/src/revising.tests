@@ -409,6 +409,7 @@ test "however a starred line is cut in two and reworded, no half is folded away 
   second: Half,
   is_swapped: Bool,
   is_moved: Bool,
+  keeps_neighbors: (Bool, Bool),
 ) {
   (above, below) = (each("", "|- Keep cold"), each("", "|- Eat soon", "|2. Delivery"))
   var shape = outline_of("1. Warnings{above}|- Contains peanuts, not safe for children{below}")
@@ -419,7 +420,9 @@ test "however a starred line is cut in two and reworded, no half is folded away 
 
   var halves = [first.first, second.second]
   if is_swapped { halves.reverse() }
-  after = revised(shape, "1. Warnings{above}|- {halves[0]}|- {halves[1]}{below}")
+  head = if keeps_neighbors.0 { above } else { "" }
+  tail = if keeps_neighbors.1 { below } else { "" }
+  after = revised(shape, "1. Warnings{head}|- {halves[0]}|- {halves[1]}{tail}")
   warnings = wording.edit_warnings(shape, after).join(" ")
   shown = folding.find_shown(after.lines)
   for at, line in after.lines {
@@ -427,4 +430,49 @@ test "however a starred line is cut in two and reworded, no half is folded away 
     expect warnings.contains("“{after.words(line)}”")
       or warnings.contains("was lost with “Contains")
   }
+}
+
+// The line in the middle has the star.
+fn unstarred_after(edited: Str) -> List<Text> {
+  var shape = outline_of("1. 안내|① 냉동 보관|② 새우 함유, 어린이 주의|③ 국내산")
+  shape.set_essential(2, true)
+  after = revised(shape, "1. 안내|{edited}")
+  find_unstarred(shape, after).map(line => Text(after.words(line)))
+}
+
+test "just the new lines that touch a reworded starred one are reported" {
+  expect unstarred_after("① 냉동 보관|② 밀|③ 새우 함유|④ 아이 금지|⑤ 국내산") == ["밀", "아이 금지"]
+  expect unstarred_after("① 냉동 보관|② 새우 함유||③ 아이 금지|④ 밀|⑤ 국내산") == ["아이 금지"]
+  expect unstarred_after("① 냉동 보관|② 새우 함유|③ 어린이 주의|④ 밀|⑤ 국내산") == ["밀"]
+  expect unstarred_after("① 냉동|② 보관|③ 새우 함유|④ 국내산") == ["보관"]
+  expect unstarred_after("① 냉동 보관: 새우 함유, 어린이 주의|② 밀|③ 대두|④ 국내산") == ["밀"]
+  expect unstarred_after("① 냉동 보관|② 새우 함유|③ 아이 금지") == ["아이 금지"]
+}
+
+test "nothing is reported unless the starred words changed and a line was added beside them" {
+  edited = each(
+    "① 냉동 보관|② 밀|③ 새우 함유, 어린이 주의|④ 대두|⑤ 국내산",
+    "① 냉동 보관|② 새우 함유|③ 국내산",
+    "① 냉동 보관|② 새우 함유|③ 국내산 재료",
+    "① 냉동 보관|② 새우 함유|③ 어린이 주의|④ 국내산",
+    "① 밀|② 냉동 보관|③ 새우 함유|④ 국내산|⑤ 대두",
+  )
+  expect unstarred_after(edited) == []
+}
+
+test "a starred line isn't changed just because a new line makes its number count" {
+  var shape = outline_of("1. 안내|6. 새우 함유")
+  shape.set_essential(1, true)
+  after = revised(shape, "1. 안내|5. 밀|6. 새우 함유")
+  expect essentials(after) == ["새우 함유"] and find_unstarred(shape, after) == []
+}
+
+test "one edit can both lose a star and leave several lines without one" {
+  var shape = outline_of("1. a|- shrimp and crab|2. b|- wheat")
+  for at in [1, 3] { shape.set_essential(at, true) }
+  expect wording.edit_warnings(shape, revised(shape, "1. a|- soy|- shrimp|- lobster|2. b")) == [
+    "A star or a fixed depth was lost with “wheat”. Undo brings it back.",
+    "These new lines have no star, and are beside a starred line that was changed: “soy”, "
+      + "“lobster”. Star any that are essential.",
+  ]
 }

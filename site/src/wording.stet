@@ -59,7 +59,10 @@ pub fn problem_detail(current: Outline, problem: Problem) -> Text {
 
 // Says what an edit of the text may have cost the editor.
 pub fn edit_warnings(before: Outline, after: Outline) -> List<Text> {
-  [loss(before, revising.find_dropped(before, after.reading))].filter_map(it => it)
+  [
+    loss(before, revising.find_dropped(before, after.reading)),
+    missing_stars(after, revising.find_unstarred(before, after)),
+  ].filter_map(it => it)
 }
 
 // Says which lines of the outline before an edit took their marks with them.
@@ -70,5 +73,17 @@ fn loss(before: Outline, dropped: [Line]) -> Text? {
     "A star or a fixed depth was lost with {first}. Undo brings it back."
   } else {
     "Stars or fixed depths were lost with {first} and {others}. Undo brings them back."
+  }
+}
+
+fn missing_stars(after: Outline, unstarred: [Line]) -> Text? {
+  if unstarred.is_empty() { return none }
+  quotes = unstarred.map(line => quote(after.words(line))).join(", ")
+  if unstarred.size == 1 {
+    "A starred line was changed, and the new line beside it has no star: {quotes}. "
+      + "Star it too if it's essential."
+  } else {
+    "These new lines have no star, and are beside a starred line that was changed: {quotes}. "
+      + "Star any that are essential."
   }
 }
