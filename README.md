@@ -79,8 +79,8 @@ only to read, which the compiler enforces. That going to an entry changes nothin
 - Proved: An outline that's opened from its own text and lines has the same order, fixed depths, stars,
   folds and kept markers. After Edit text, each line has those marks from the line that it was matched
   with, and a line with no match has none. There are two exceptions. A line gains the star of one
-  that was found to be joined onto it. A later piece of a cut line has no kept marker, and may have no
-  fixed depth.
+  that was found to be joined onto it. A later piece of a cut line has no kept marker, and has the
+  fixed depth just if it's in that line's own style.
 - Only tested: Which lines are matched or joined, and where they go. Also the warning about lost
   marks, the browser's storage, and Undo.
 

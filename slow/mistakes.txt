@@ -33,6 +33,14 @@ revising.stet -> revising.stet
 - is_pinned: former.is_pinned and (is_first or is_alike),
 + is_pinned: former.is_pinned and is_alike,
 
+revising.stet -> revising.stet
+- (is_first or is_alike),
++ (is_first or (is_alike and lineage.origins.get(id - 2) != lineage.origins.get(id))),
+
+revising.stet -> revising.tests
+- (is_first or is_alike),
++ (is_first or (is_alike and lineage.origins.get(id - 2) != lineage.origins.get(id))),
+
 revising.stet -> revising.tests
 - { former.base } else { base }
 + { base } else { base }

@@ -7,7 +7,9 @@ import ./spacing
 
 pub fn revise(before: Outline, source: Str) -> Outline {
   claim result.reading.source == source
-  claim every line in result.lines { inherits(line, before, trace_back(before, result.reading)) }
+  claim every line in result.lines {
+    inherits(line, before, result.reading, trace_back(before, result.reading))
+  }
 
   after = outline.read(source)
   carry_over(before, after, trace_back(before, after.reading))
@@ -61,15 +63,16 @@ pub fn find_unstarred(before: Outline, after: Outline) -> List<Line> {
 
 // A line has the marks of the one that it comes from, and a new line has none. Either kind also has
 // the star of a line that was joined onto it. If a line was cut, its later pieces don't have its
-// kept marker, and needn't have its fixed depth.
-spec fn inherits(line: Line, before: Outline, lineage: Lineage) -> Bool {
+// kept marker, and only those in its own style have its fixed depth.
+spec fn inherits(line: Line, before: Outline, after: Reading, lineage: Lineage) -> Bool {
   is_host = lineage.hosts.has(line.id)
   is_first = lineage.origins.get(line.id - 1) != lineage.origins.get(line.id)
   match lineage.origins.get(line.id) {
     some(some(id)) => any former in before.lines {
+      is_in_its_style = after.guesses.get(line.id)?.style == before.reading.guesses.get(id)?.style
       former.id == id and has_same_marks(line, Line {
         ..former,
-        is_pinned: former.is_pinned and (is_first or line.is_pinned),
+        is_pinned: former.is_pinned and (is_first or is_in_its_style),
         is_essential: former.is_essential or is_host,
         keeps_marker: former.keeps_marker and is_first,
       })
@@ -81,7 +84,7 @@ spec fn inherits(line: Line, before: Outline, lineage: Lineage) -> Bool {
 
 fn carry_over(before: Outline, take after: Outline, lineage: Lineage) -> Outline {
   claim result.reading == old after.reading
-  claim every line in result.lines { inherits(line, before, lineage) }
+  claim every line in result.lines { inherits(line, before, result.reading, lineage) }
 
   heirs = find_heirs(before, after, lineage)
   places = placing.find_places(before, after.reading, heirs, first_pieces(lineage.origins))
@@ -97,7 +100,7 @@ fn carry_over(before: Outline, take after: Outline, lineage: Lineage) -> Outline
 
 // Returns the new lines in the order of the text.
 fn find_heirs(before: Outline, after: Outline, lineage: Lineage) -> List<Line> {
-  claim every line in result { inherits(line, before, lineage) }
+  claim every line in result { inherits(line, before, after.reading, lineage) }
 
   old_lines = Map.of(before.lines, line => (line.id, line))
   List.filled_by(lineage.origins.size, id => {

@@ -476,3 +476,11 @@ test "one edit can both lose a star and leave several lines without one" {
       + "“lobster”. Star any that are essential.",
   ]
 }
+
+test "every piece of a cut line that's in its own style keeps its fixed depth" {
+  var shape = outline_of("1. 색상|① 흰색 ② 검정 ③ 회색")
+  shape.set_depth(1, 0)
+  after = revised(shape, "1. 색상|① 흰색|② 검정|③ 회색")
+  expect depths(after) == "0000"
+  expect after.lines.map(line => line.is_pinned) == [false, true, true, true]
+}
