@@ -64,8 +64,7 @@ pub fn find_old_number(current: Outline, line: Line, styles: Set<Style>) -> Text
 
 // "I." may be a letter as well as a roman numeral.
 fn is_in_a_style_of(number: Number, styles: Set<Style>) -> Bool {
-  as_letter = number.numerals.as_letter(number.value).map(it => it.0) else number.numerals
-  [number.numerals, as_letter].any(numerals => {
-    styles.has(Marker.number(Number { ..number, numerals }).style())
-  })
+  if styles.has(Marker.number(number).style()) { return true }
+  (numerals, value) = number.numerals.as_letter(number.value) else return false
+  styles.has(Marker.number(Number { ..number, numerals, value }).style())
 }
