@@ -41,7 +41,8 @@ keys and the drawn page go by those functions is only tested.
 
 - Proved: Every character that can be seen is read, in order. Trimming takes off only Unicode's white
   space, zero-width spaces and byte order marks. A line then loses only a leading marker and the
-  spacing after it, and is in the outline exactly once, whatever is done to it.
+  spacing after it, and is in the outline exactly once, whatever is done to it. That marker is the very
+  text of the one that `markers.read` finds in the line alone: the lines around it can only leave it in.
 - Proved: The copied text and the copied HTML have each line's remaining words once, in the outline's
   order, with nothing added but its new marker, spacing and tags. In the HTML the words are escaped.
 - Proved: A line loses nothing if it opens with two stars, full or empty, as in `★☆☆☆☆`. Nor does one

@@ -113,6 +113,10 @@ markers.stet -> markers.tests
 - (is_touching and is_letter(symbol))
 + (is_touching and symbol == 'ㅇ')
 
+sequences.stet -> sequences.stet
+- Number { ..found, numerals, value }
++ Number { ..found, numerals, value, frame: :bare }
+
 sequences.stet -> entries.tests
 - not lone_letters.has(symbol)
 + not lone_letters.has(symbol) or symbol == 'ㅇ'

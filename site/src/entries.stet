@@ -31,6 +31,9 @@ pub fn read(source: Str) -> List<Entry> {
   // Nothing that can be seen is trimmed off, or left out with a line that was taken to be blank.
   claim result.flat_map(entry => visible(entry.text)) == visible(source)
 
+  // What's taken off a line is the very text of the marker that's read from it.
+  claim every entry in result { sequences.is_as_read(entry.marker, entry.text) }
+
   // A line that starts with a measurement loses nothing.
   claim every entry in result { keeps_measurement(entry) }
 

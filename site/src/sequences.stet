@@ -11,9 +11,7 @@ const max_skipped = 3
 // Returns the marker that each line begins with, if it has one.
 pub fn believe(texts: [Text]) -> List<Marker?> {
   claim result.size == texts.size
-  claim every at, text in texts {
-    if markers.read(text) is none { result[at] is none }
-  }
+  claim every at, text in texts { is_as_read(result[at], text) }
 
   claim every at in 1..texts.size {
     if phrases.is_cut_sentence(texts[at - 1], texts[at]) { result[at] is none }
@@ -33,9 +31,7 @@ pub fn believe(texts: [Text]) -> List<Marker?> {
     if phrases.is_cut_sentence(texts[at - 1], texts[at]) { candidates[at] is none }
   }
 
-  prove every at, text in texts {
-    if markers.read(text) is none { candidates[at] is none }
-  }
+  prove every at, text in texts { is_as_read(candidates[at], text) }
 
   successors = next_values(candidates)
   lone_letters = find_lone_letters(candidates)
@@ -52,10 +48,18 @@ pub fn believe(texts: [Text]) -> List<Marker?> {
   List.filled_by(texts.size, at => if verdicts[at] { candidates[at] } else { none })
 }
 
+// If a marker is taken off a line, it's the very text of the one that `markers.read` gives.
+pub spec fn is_as_read(taken: Marker?, text: Str) -> Bool {
+  marker = taken else return true
+  markers.read(text) is some(given) and marker.text() == given.text()
+}
+
 // "I." after "H." is the ninth letter, unless a "II." comes next.
 fn mend_letters(edit candidates: List<Marker?>) {
   claim candidates.size == old candidates.size
-  claim every at, candidate in old candidates { (candidate is none) == (candidates[at] is none) }
+  claim every at, candidate in old candidates {
+    candidates[at].map(marker => marker.text()) == candidate.map(marker => marker.text())
+  }
 
   successors = next_values(candidates)
   var latest = Map<Style, Int>()
