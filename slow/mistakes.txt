@@ -133,6 +133,42 @@ checks.stet -> checks.tests
 - if line.keeps_marker { continue }
 + if false { continue }
 
+checks.stet -> checks.tests
+- it.number.value > item.number.value
++ it.number.value >= item.number.value
+
+checks.stet -> checks.tests
+- if next is some(it) and are_in_one_list(item, it) and
++ if next is some(it) and
+
+checks.stet -> checks.tests
+- if markers.read(rest).map(it => it.text()) == some(marker)
++ if markers.read(rest) is not none
+
+doubts.stet -> checks.stet
+- (front is "-" | "–" or is_dotted)
++ (front is "-" or is_dotted)
+
+doubts.stet -> checks.tests
+- starts_with_digit(front) and front.ends_with(".")
++ starts_with_digit(front)
+
+doubts.stet -> checks.tests
+- (headings[line.id], style)
++ (headings[0], style)
+
+doubts.stet -> checks.tests
+- if line.keeps_marker { return none }
++ if false { return none }
+
+revising.stet -> revising.tests
+- reworded.has(line.id - 1) or reworded.has(line.id + 1)
++ reworded.has(line.id - 1)
+
+revising.stet -> revising.tests
+- if not is_known or is_later_piece(origins, line.id)
++ if former is none or is_later_piece(origins, line.id) or (is_known and false)
+
 peers.stet -> peers.tests
 - before.lines[position].depth == former_depth and
 + before.lines[position].depth >= former_depth and

@@ -225,6 +225,7 @@ test "a list's last item is the seller's last, even if it's moved or another lis
   shape.move_section(2, 1)
   expect problems(shape) == [(2, :buried("③", 2, "③ d"))]
   expect problems(outline_of("① a ② b|① c")) == [(0, :buried("②", 0, "② b")), (1, :repeated("①"))]
+  expect problems(outline_of("1. a|① b ② c|2. d|② e")) == [(1, :buried("②", 1, "② c"))]
   expect problems(outline_of("1-1. a|1-2. b 1-3. c|2-1. d")) == [(1, :buried("1-3.", 1, "1-3. c"))]
 }
 
