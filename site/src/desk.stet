@@ -5,6 +5,7 @@ import widgets/toasts
 import ./checks { Problem }
 import ./commands { Command }
 import ./folding
+import ./lines { Line }
 import ./nesting { Depth }
 import ./outline { Outline }
 import ./peers
@@ -56,6 +57,11 @@ fn find_offer() -> peers.Offer? {
 
 pub fn problems_of(id: Int) -> List<Problem> {
   @findings.filter(finding => finding.id == id).map(finding => finding.problem)
+}
+
+// A number that's listed as an old one mustn't also be vouched for as a figure.
+pub fn keeps_a_figure(line: Line) -> Bool {
+  @current.entry(line).has_kept_figure() and not problems_of(line.id).any(it => it is :old_number(_))
 }
 
 // Makes one step that Undo can take back.

@@ -13,7 +13,7 @@ pub view Dock() {
         line = desk.current.lines[at]
         <b>"Level {line.depth + 1}. "</b>
         {wording.reason(desk.current, line)}
-        if desk.current.entry(line).has_kept_figure() { " {wording.kept_figure}" }
+        if desk.keeps_a_figure(line) { " {wording.kept_figure}" }
         if desk.problems_of(line.id).first_where(it => it is :possible_figure(_)) is some(doubt) {
           " {wording.problem_detail(desk.current, doubt)}"
         }

@@ -107,3 +107,10 @@ test "a number that's meant to stay is settled by Keep marker, which can be take
   tab.press("down")
   expect tab.is_disabled("Keep marker")
 }
+
+test "a line that's listed for its old number isn't also called a figure" {
+  tab = open_listing("1. 소재|1.5kg|7. 배송")
+  tab.click(css(".finding"))
+  expect tab.count(css("#line-1 .kept")) == 1 and tab.count(css("#line-2 .kept")) == 0
+  expect not tab.has_text(css(".reason"), "figure")
+}

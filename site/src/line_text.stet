@@ -8,16 +8,14 @@ pub view Guides(depth: Int) {
   for level in 0..depth { <span class="guide" data-level={level}></span> }
 }
 
-pub view LineText(of: Outline, line: Line) {
-  entry = of.entry(line)
-
-  if entry.marker is some(marker) and not line.keeps_marker {
+pub view LineText(of: Outline, line: Line, keeps_a_figure: Bool) {
+  if of.entry(line).marker is some(marker) and not line.keeps_marker {
     <span class="marker" data-level={line.depth}>{marker.text()}</span>
   }
   <span class="words" class.top={line.depth == 0 and of.style(line) != :plain}>
     {of.words(line)}
   </span>
-  if entry.has_kept_figure() {
+  if keeps_a_figure {
     <span class="kept" data-tip={wording.kept_figure}>"figure kept"</span>
   }
 }

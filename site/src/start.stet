@@ -63,7 +63,10 @@ view Glimpse(title: Str, of: outline.Outline) {
     <h2>{title}</h2>
     <div class="sheet">
       for line in of.lines[..min(of.lines.size, previewed_lines)] {
-        <div class="line"><Guides depth={line.depth}/><LineText of={of} line={line}/></div>
+        <div class="line">
+          <Guides depth={line.depth}/>
+          <LineText of={of} line={line} keeps_a_figure={of.entry(line).has_kept_figure()}/>
+        </div>
       }
     </div>
   </section>

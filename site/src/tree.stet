@@ -114,7 +114,7 @@ view TreeRow(at: Size, line: Line) {
     <span class="line-number">"{desk.current.entry(line).line_number}"</span>
     <FoldToggle line={line} is_foldable={@is_open is not none} tabindex="-1"/>
     <Guides depth={line.depth}/>
-    <LineText of={desk.current} line={line}/>
+    <LineText of={desk.current} line={line} keeps_a_figure={desk.keeps_a_figure(line)}/>
     if @tucked > 0 { <span class="tucked">"+{@tucked}"</span> }
     if not @is_shown { <span class="tucked">"folded away"</span> }
     <span class="marks">
