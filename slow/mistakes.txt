@@ -146,8 +146,8 @@ checks.stet -> checks.tests
 + if markers.read(rest) is not none
 
 doubts.stet -> checks.stet
-- (front is "-" | "–" or is_dotted)
-+ (front is "-" or is_dotted)
+- front.starts_with("-") or front.starts_with("–")
++ front.starts_with("-")
 
 doubts.stet -> checks.tests
 - starts_with_digit(front) and front.ends_with(".")

@@ -57,7 +57,7 @@ spec fn may_have_lost_its_front(current: Outline, line: Line) -> Bool {
     and front.ends_with(".")
     and (every at in 0..front.size - 1 { front[at] is '0'..='9' })
   not line.keeps_marker
-    and (front is "-" | "–" or is_digits_and_a_dot)
+    and (front.starts_with("-") or front.starts_with("–") or is_digits_and_a_dot)
     and entry.words.get(0) is some('0'..='9')
 }
 

@@ -74,16 +74,17 @@ fn worked_on(lines: Str, steps: Steps) -> Outline {
 }
 
 // `#` stands for the item's count.
-table Front | text: Str | reads_both_ways: Bool {
-  hyphen    | "-"       | true
-  dash      | "–"       | true
-  dotted    | "#."      | true
-  padded    | "0#."     | true
-  two_part  | "1.#."    | true
-  range     | "1-#."    | true
-  bracket   | "#)"      | false
-  framed    | "(#)"     | false
-  bullet    | "•"       | false
+table Front | text: Str   | reads_both_ways: Bool {
+  hyphen    | "-"         | true
+  dash      | "–"         | true
+  varied    | "-\u{FE0F}" | true
+  dotted    | "#."        | true
+  padded    | "0#."       | true
+  two_part  | "1.#."      | true
+  range     | "1-#."      | true
+  bracket   | "#)"        | false
+  framed    | "(#)"       | false
+  bullet    | "•"         | false
 }
 
 table Words | text: Str     | has_a_figure: Bool {

@@ -18,8 +18,9 @@ pub fn find_possible_figures(current: Outline) -> List<Line> {
 fn may_cut_a_figure(current: Outline, line: Line) -> Bool {
   entry = current.entry(line)
   front = (entry.marker else return false).text()
+  is_a_dash = front.starts_with("-") or front.starts_with("–")
   is_dotted = measurements.starts_with_digit(front) and front.ends_with(".")
-  not line.keeps_marker and (front is "-" | "–" or is_dotted) and starts_with_figure(entry.words)
+  not line.keeps_marker and (is_a_dash or is_dotted) and starts_with_figure(entry.words)
 }
 
 fn starts_with_figure(words: Str) -> Bool {
@@ -55,6 +56,8 @@ pub fn find_old_number(current: Outline, line: Line, styles: Set<Style>) -> Text
   some(:number(number)) = markers.read(words.replace("0", "1")) else return none
   written = words.first_bytes(number.text().size)
   if starts_with_figure(spacing.trim_start(words.trim_prefix(written))) { return none }
+
+  // A wrapped sentence's last "다." isn't a number at all.
   if line.id > 0 and phrases.finishes_a_verb(current.reading.entries[line.id - 1].text, words) {
     return none
   }
