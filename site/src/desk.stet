@@ -61,7 +61,8 @@ pub fn problems_of(id: Int) -> List<Problem> {
 
 // A number that's listed as an old one mustn't also be vouched for as a figure.
 pub fn keeps_a_figure(line: Line) -> Bool {
-  @current.entry(line).has_kept_figure() and not problems_of(line.id).any(it => it is :old_number(_))
+  @current.entry(line).has_kept_figure()
+    and not problems_of(line.id).any(it => it is :old_number(_))
 }
 
 // Makes one step that Undo can take back.
