@@ -25,12 +25,44 @@ It's written in Stet, whose pages are experimental. It has been tried only in Ch
    offers the same correction for the line's peers, and Enter accepts. Skipped numbers are drawn
    where they'd have been, and one that's buried in the middle of another line can be split out.
    "To check" lists those, then any marker that may be the front of a figure, and leads to each line.
+   If a line's marker was left in, as in `-500ml` or `1-1 소재`, "Make item" (M) takes it off.
 2. **Arrange.** Star what a shopper mustn't miss (E), fold the rest (Space), and move sections by
    dragging their cards or with Alt and an arrow. Each starred fact says how many screens precede it.
 3. **Copy.** Choose one of three numbering schemes, and copy plain text, or HTML that keeps the folds.
 
 Ctrl+Z undoes any change to the description. "Edit text" changes the seller's text and keeps your work.
 In its field, Tab indents, and Escape and then Tab goes on to the buttons.
+
+### Labels
+
+A label is POINT, STEP, TIP, Q or 포인트, in any case, and then a count, as in `POINT 1.`, `Step 02`,
+`TIP3:` or `Q4)`. It may be alone on its line. A figure, as in `포인트 1.5배` or `TIP 2 cm`, makes no label.
+
+- Labels are markers only where two or more with the same word count up from 1.
+- A label keeps its word and its form, and is its line's number in every scheme. Only its count is
+  rewritten, from 1 among the siblings with that word.
+- Other siblings count without it. In the decimal scheme, though, it takes a number for its children.
+
+### Make item
+
+"Make item" says that a line's opening is a marker, and the dock says beforehand what would come off.
+It's possible on just these, and never where it would take digits from a figure with a unit:
+
+- A bullet that was left in before a figure, or for being alone: `-500ml`, `- 30도`, `ㄴ 본체`.
+- A number that was left in and has a space after it: `7. 배송`, `１. 안내`, `1-1 소재`.
+- A label that wasn't read as one.
+- A line that's listed as a possible figure. Nothing more comes off that.
+
+The outline is then worked out as if the page had read that marker itself, and the line isn't listed as
+a possible figure or an old number. Choosing the command again takes it back. "Make item" and "Keep
+marker" each cancel the other.
+
+The page then offers the same for the other lines with that bullet, or with a number or label written
+the same way. You can leave any of them out. It never offers a dash before a temperature, or a line on
+which you chose "Keep marker".
+
+Your choices outlast a reload. Edit text keeps one while the line's marker and the word or figure after
+it are unchanged, and otherwise drops it.
 
 ## The rules that it keeps
 
