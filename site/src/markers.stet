@@ -1,24 +1,31 @@
 // Reads the bullet or number at the start of a line. A Marker can hold only a known bullet or a
-// count, so there's no room in one for a word.
+// count, so there's no room in one for a word, apart from a label's.
 import unicode
+import ./labeling { Label }
 import ./measurements
 import ./numerals { Numerals, read_numeral }
 import ./phrases
 import ./spacing
+import ./units
 
 const bullets = "-–*•·ㆍ∙◦‣▪▫■□▣●○◎◉◆◇◈★☆✦✧✱※▶▷►▸☞→⇒➡➤✓✔✅☑♥♡♣♠❤⭐📌👉🔹🔸└ㄴㅇ"
 
 // Sellers also use these to show a shape.
 const pictures = "ㄴㅇ★☆⭐♥♡❤♣♠"
 
-pub table Frame | opening: Str | closing: Str {
-  parentheses   | "("          | ")"
-  wide          | "（"         | "）"
-  square        | "["          | "]"
-  angle         | "<"          | ">"
-  bracket       | ""           | ")"
-  dot           | ""           | "."
-  bare          | ""           | ""
+// A frame that isn't enough by itself needs an enclosed numeral, a label or the editor's word.
+pub table Frame | opening: Str | closing: Str | is_enough: Bool {
+  parentheses   | "("          | ")"          | true
+  wide          | "（"         | "）"         | true
+  square        | "["          | "]"          | true
+  angle         | "<"          | ">"          | true
+  bracket       | ""           | ")"          | true
+  dot           | ""           | "."          | true
+  colon         | ""           | ":"          | false
+  wide_bracket  | ""           | "）"         | false
+  wide_dot      | ""           | "．"         | false
+  wide_colon    | ""           | "："         | false
+  bare          | ""           | ""           | false
 }
 
 pub type Bullet = Char where bullets.char_list().has(it)
@@ -31,6 +38,7 @@ pub data Number {
   width: Int = 1,
   parents: List<Int> = [],
   is_hyphenated: Bool = false,
+  label: Label? = none,
 }
 
 // This asks for the plain or the emoji form of the character before it, or gives it a skin tone.
@@ -45,7 +53,8 @@ pub fn Number.text(self) -> Text {
   joiner = if @is_hyphenated { "-" } else { "." }
   parents = @parents.map(parent => "{parent}{joiner}").join("")
   symbol = @numerals.symbol(@value) else "{@value}"
-  "{@frame.opening}{parents}{symbol.pad_start(@width, fill: '0')}{@frame.closing}"
+  front = @label?.text() else ""
+  "{front}{@frame.opening}{parents}{symbol.pad_start(@width, fill: '0')}{@frame.closing}"
 }
 
 pub fn Marker.text(self) -> Text {
@@ -77,16 +86,25 @@ pub fn read(text: Str) -> Marker? {
   rest = try text.strip_prefix(marker.text())
   end = text.size - rest.size
   if unicode.grapheme_start(text, end) != end { return none }
-  if spacing.trim(rest).is_empty() or belongs_to_the_text(marker, rest) { return none }
+  if belongs_to_the_text(marker, rest) { return none }
   marker
 }
 
 fn propose(text: Str) -> Marker? {
+  if propose_labeled(text) is some(number) { return :number(number) }
   if propose_enclosed(text) is some(number) { return :number(number) }
   if propose_framed(text) is some(number) { return :number(number) }
   var rest = text
   symbol = try Bullet.of(try rest.next_char())
   :bullet(symbol, if rest.next_char() is some(next) { Variation.of(next) } else { none })
+}
+
+fn propose_labeled(text: Str) -> Number? {
+  label = try labeling.read(text)
+  (symbol, rest) = unicode.split_prefix_where(text.trim_prefix(label.text()), unicode.is_digit)
+  (_, value) = try read_numeral(symbol)
+  frame = try Frame.all.first_where(it => it.opening.is_empty() and rest.starts_with(it.closing))
+  Number { numerals: :digits, frame, value, width: width_of(symbol), label }
 }
 
 fn propose_enclosed(text: Str) -> Number? {
@@ -101,25 +119,25 @@ fn propose_enclosed(text: Str) -> Number? {
 
 fn propose_framed(text: Str) -> Number? {
   for frame in Frame.all {
-    if frame == :bare { continue }
+    if not frame.is_enough { continue }
     inside = text.first_chars(12).strip_prefix(frame.opening) else continue
-    label = label_before(inside, frame) else continue
-    if read_label(label, frame) is some(number) { return number }
+    count = count_before(inside, frame) else continue
+    if read_count(count, frame) is some(number) { return number }
   }
 
   none
 }
 
-// A label such as the "2.1" of "2.1." has dots of its own.
-fn label_before(text: Str, frame: Frame) -> Str? {
+// A count such as the "2.1" of "2.1." has dots of its own.
+fn count_before(text: Str, frame: Frame) -> Str? {
   figure = text[..text.size - text.trim_start_chars(ascii_set("0123456789.-")).size]
   if frame == :dot and figure.ends_with(".") { return figure.trim_suffix(".") }
-  (label, some(_)) = text.cut_text(frame.closing) else return none
-  label
+  (count, some(_)) = text.cut_text(frame.closing) else return none
+  count
 }
 
-fn read_label(label: Str, frame: Frame) -> Number? {
-  var parts = label.split_in(ascii_set(".-"))
+fn read_count(count: Str, frame: Frame) -> Number? {
+  var parts = count.split_in(ascii_set(".-"))
   symbol = try parts.pop()
   (numerals, value) = try read_numeral(symbol)
   if numerals.is_enclosed { return none }
@@ -135,14 +153,22 @@ fn read_label(label: Str, frame: Frame) -> Number? {
     return none
   }
 
-  width = if symbol.starts_with("0") { symbol.size } else { 1 }
-  Number { numerals, frame, value, width, parents, is_hyphenated: label.has('-') }
+  Number { numerals, frame, value, width: width_of(symbol), parents, is_hyphenated: count.has('-') }
+}
+
+fn width_of(symbol: Str) -> Int {
+  if symbol.starts_with("0") { symbol.size } else { 1 }
 }
 
 // When in doubt this says yes, since a marker that's left in does far less harm than a lost word.
 fn belongs_to_the_text(marker: Marker, rest: Str) -> Bool {
   words = spacing.trim(rest)
   is_touching = rest.starts_with(words)
+  if marker is :number(number) and number.label is not none {
+    return not words.is_empty() and runs_on_from_a_label(number.frame, words, is_touching)
+  }
+
+  if words.is_empty() { return true }
   if phrases.starts_with_joiner(words) or (is_touching and runs_into(marker, words)) { return true }
   match marker {
     :bullet(symbol, _) => {
@@ -166,6 +192,13 @@ fn belongs_to_the_text(marker: Marker, rest: Str) -> Bool {
   }
 }
 
+// "포인트 2배" and "TIP 2 cm" are figures, and so are "포인트 1.5" and "Q1:1".
+fn runs_on_from_a_label(frame: Frame, words: Str, is_touching: Bool) -> Bool {
+  if frame == :bare { return is_touching or units.continues_a_figure(words) }
+  if not is_touching or phrases.can_open_an_item(words) { return false }
+  frame is not :bracket | :wide_bracket or not measurements.starts_with_digit(words)
+}
+
 // Only a word or a figure may touch a marker, and a figure can't touch what could be its own start.
 fn runs_into(marker: Marker, words: Str) -> Bool {
   if not measurements.starts_with_digit(words) { return not phrases.can_open_an_item(words) }
@@ -181,10 +214,12 @@ pub type Style =
   | heading(opening: Text)
   | bullet(Char)
   | counted(Numerals, Frame, tiers: Int)
+  | labeled(name: Text)
 
 pub fn Marker.style(self) -> Style {
   match self {
     :bullet(symbol, _) => :bullet(symbol)
+    :number(number) if number.label is some(label) => :labeled(label.name())
     :number(number) => :counted(number.numerals, number.frame, number.parents.size + 1)
   }
 }

@@ -282,3 +282,54 @@ test "a bullet is still one if a word, a rating or a picture of another kind fol
     each(("*", "이 상품은"), ("★", " 맛 ★★★★☆"), ("■", " 색상 ● 검정"), ("-", " □ 안에"))
   expect marker_of(marker + words) == marker
 }
+
+test "a label is read in any case and form, with words after it or alone" {
+  word = each("POINT", "Point", "step", "TIP", "Q", "q", "포인트")
+  label = word + each(" 1.", " 02", "3:", "4)", "\u{A0}12", "1．")
+  expect marker_of(label + each("", " 가볍습니다", " 5분 끓입니다")) == label
+}
+
+test "a label's words may touch its closing, or open with what only looks like a unit" {
+  (label, words) = each(
+    ("Q1.", "세척은요?"),
+    ("Q1)", "3일 걸리나요?"),
+    ("STEP 1", " : 준비"),
+    ("STEP 1", " - 준비"),
+    ("STEP 2", " 병을 흔듭니다"),
+    ("STEP 2", " In a pan"),
+    ("POINT 3", " V넥"),
+    ("POINT 3", " 배송"),
+    ("TIP 1", " 주의 사항"),
+    ("POINT 3.", " 시간 절약"),
+  )
+  expect marker_of(label + words) == label
+}
+
+test "a figure, or another word, makes no label" {
+  text = each(
+    "포인트 1.5배",
+    "포인트 1% 적립",
+    "포인트 2배 적립",
+    "포인트 2 배 적립",
+    "포인트 1,000원",
+    "포인트 1 원부터",
+    "포인트 1 + 1",
+    "포인트 1000 적립",
+    "TIP 2 cm",
+    "TIP 2 CM",
+    "TIP 2 리터들이",
+    "TIP 2 L",
+    "TIP 2 ㎞",
+    "TIP 2 x 3",
+    "TIP 1:1",
+    "STEP 1~2",
+    "STEP 1-1",
+    "STEP 1/3",
+    "Q1은 제외",
+    "STEPS 1",
+    "POINT",
+    "POINT A.",
+    "PART 1.",
+  )
+  expect marker_of(text) == ""
+}

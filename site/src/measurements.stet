@@ -47,12 +47,16 @@ pub spec fn is_measurement_up_to(text: [u8], end: Int) -> Bool {
 
 // Says whether what follows a number shows it to be a quantity, as in "(2) kg" or "(3)개".
 pub fn starts_with_unit(rest: Str) -> Bool {
-  unit_symbols.any(unit => starts_with_symbol(spacing.trim_start(rest), unit))
+  starts_with_unit_symbol(spacing.trim_start(rest))
     or unit_words.any(unit => starts_with_word(rest, unit))
 }
 
+pub fn starts_with_unit_symbol(words: Str) -> Bool {
+  unit_symbols.any(unit => starts_with_symbol(words, unit))
+}
+
 // A Korean particle may follow a symbol directly, as in "cm로".
-fn starts_with_symbol(text: Str, symbol: Str) -> Bool {
+pub fn starts_with_symbol(text: Str, symbol: Str) -> Bool {
   rest = text.strip_prefix(symbol) else return false
   symbol == "°" or rest.get(0) is not some('a'..='z' | 'A'..='Z')
 }

@@ -39,6 +39,7 @@ pub fn believe(texts: [Text]) -> List<Marker?> {
   var verdicts = List<Bool>()
   for at, candidate in candidates {
     verdicts.push(match candidate {
+      some(:number(number)) if number.label is not none => false
       some(:number(number)) => count.admit(number, successors[at], text_above(texts, at), texts[at])
       some(:bullet(symbol, _)) => not lone_letters.has(symbol)
       none => false

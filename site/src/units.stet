@@ -1,0 +1,82 @@
+// Says whether the words after a bare number and a space make a figure of it, as in "1.5 리터". No
+// dot or bracket speaks for such a number, so this knows more units than measurements.stet needs.
+import unicode
+import ./measurements
+import ./phrases { starts_with_word }
+import ./spacing
+
+// These are units whatever follows them, as in "리터들이".
+const measures: List<Text> = [
+  "리터", "밀리", "센티", "센치", "킬로", "키로", "그램", "그람", "미터", "인치", "온스", "와트",
+  "퍼센트", "칼로리", "디옵터",
+]
+
+const latin_measures: List<Text> = """
+  mm cm km ft yd inch inches meter meters mg mcg kg oz lb lbs gram grams ml cc liter liters litre
+  litres cal kcal mah ma kw wh kwh hz khz mhz ghz kb mb gb tb db rpm ppm iu ea pcs percent degrees
+  sec seconds min minutes hour hours day days week weeks month months year years
+  """.words().list().map(unit => Text(unit))
+
+// These are units only as words of their own, since "V넥" is a neckline and "배송" is delivery.
+const letters: List<Text> = ["g", "l", "m", "v", "w"]
+
+const counters: List<Text> = """
+  개 개입 개월 개월간 매 호 인분 인용 도 원 천 천원 만 만원 년 년간 월 주 주간 주일 일 일간 박 시 시간 분 분간 초 초간
+  회 배 점 명 인 세 평 톤 근 단 가지 종 프로
+  """.words().list().map(unit => Text(unit))
+
+// These count things, but open a sentence as readily, as in "STEP 2 병을 흔듭니다".
+const things: List<Text> = """
+  장 팩 봉 봉지 병 캔 컵 잔 통 포 정 알 캡슐 스푼 큰술 작은술 세트 박스 마리 켤레 볼트 파운드
+  a t in cup cups pack packs set sets
+  """.words().list().map(unit => Text(unit))
+
+// These only look like a unit and a particle, or a unit and a break.
+const look_alikes: List<Text> = ["주의", "a/s"]
+
+// A measure is a unit that comes in fractions.
+pub fn starts_with_measure(words: Str) -> Bool {
+  lowered = words.lower_ascii()
+  measurements.starts_with_unit_symbol(words)
+    or words.first_chars(1).char_list().any(symbol => symbol is '㍱'..='㏟' | 'º' | '˚')
+    or measures.any(unit => words.starts_with(unit))
+    or latin_measures.any(unit => measurements.starts_with_symbol(lowered, unit))
+    or letters.any(unit => starts_with_word(lowered, unit))
+}
+
+// Says whether the words are a unit, or tie the number to another as in "3 x 4 cm".
+pub fn continues_a_figure(words: Str) -> Bool {
+  unit = words.trim_prefix("(")
+  starts_with_measure(unit) or starts_with_one_of(counters, unit) or starts_with_link(words)
+}
+
+// This also takes in the units that could as well be the first word of an item.
+pub fn may_continue_a_figure(words: Str) -> Bool {
+  continues_a_figure(words)
+    or starts_with_one_of(things, words)
+    or letters.any(unit => measurements.starts_with_symbol(words.lower_ascii(), unit))
+}
+
+fn starts_with_one_of(units: [Text], words: Str) -> Bool {
+  lowered = words.lower_ascii()
+  units.any(unit => starts_with_word(lowered, unit))
+    and not look_alikes.any(word => lowered.starts_with(word))
+}
+
+const links: List<Text> = ["~", "∼", "～", "-", "–", "+", "±", "×", "x", "X", "*", "/", "to"]
+
+pub fn starts_with_link(words: Str) -> Bool {
+  links.any(link => {
+    words.strip_prefix(link) is some(rest)
+      and starts_with_figure(spacing.trim_start(rest).trim_start_chars(ascii_set("(+-")))
+  })
+}
+
+// A figure may open with a currency or a point, as "₩3,000" and ".5mm" do.
+pub fn starts_with_figure(words: Str) -> Bool {
+  (_, digits) = unicode.split_prefix_where(words, sign => {
+    sign is '.' | '\\' or unicode.category(sign) == :currency_symbol
+  })
+
+  digits.first_chars(1).char_list().any(it => unicode.is_digit(it) or it is '¼'..='¾' | '⅐'..='⅞')
+}
