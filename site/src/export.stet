@@ -14,7 +14,8 @@ pub fn rows(current: Outline, scheme: Scheme) -> List<Row> {
 
   // Nothing comes before the words but spacing and the line's own new marker.
   claim every at, line in current.lines {
-    lead = "  ".repeat(line.depth).bytes + marker_bytes(numbering.labels(current, scheme)[at])
+    marker = marker_bytes(numbering.labels(current, scheme)[at], current.words(line))
+    lead = "  ".repeat(line.depth).bytes + marker
     result[at].lead.bytes == lead or result[at].lead.bytes == "\n".bytes + lead
   }
 
@@ -23,14 +24,14 @@ pub fn rows(current: Outline, scheme: Scheme) -> List<Row> {
     line = current.lines[at]
     blank = if at > 0 and line.depth == 0 and not labels[at].is_empty() { "\n" } else { "" }
     Row {
-      lead: blank + "  ".repeat(line.depth) + with_space(labels[at]),
+      lead: blank + "  ".repeat(line.depth) + with_space(labels[at], current.words(line)),
       words: current.words(line),
     }
   })
 }
 
-fn with_space(label: Str) -> Text {
-  if label.is_empty() { "" } else { "{label} " }
+fn with_space(label: Str, words: Str) -> Text {
+  if label.is_empty() or words.is_empty() { label } else { "{label} " }
 }
 
 // Plain text can't fold, so it has every line.
@@ -88,7 +89,7 @@ fn content(current: Outline, labels: [Text], at: Size) -> Html {
   claim result.text().bytes == content_markup(current, labels, at)
 
   line = current.lines[at]
-  words = "{with_space(labels[at])}{current.words(line)}"
+  words = "{with_space(labels[at], current.words(line))}{current.words(line)}"
   if line.depth == 0 and not labels[at].is_empty() { "<b>{words}</b>" } else { "{words}" }
 }
 
@@ -112,10 +113,10 @@ spec fn line_markup(tag: Str, current: Outline, labels: [Text], at: Size) -> [u8
 // A line has its new marker and all of its words, escaped so that none can be read as a tag.
 spec fn content_markup(current: Outline, labels: [Text], at: Size) -> [u8] {
   (some(line), some(label)) = (current.lines.get(at), labels.get(at)) else return []
-  words = (marker_bytes(label) + current.words(line).bytes).html_escaped()
+  words = (marker_bytes(label, current.words(line)) + current.words(line).bytes).html_escaped()
   if line.depth == 0 and not label.is_empty() { "<b>".bytes + words + "</b>".bytes } else { words }
 }
 
-spec fn marker_bytes(label: [u8]) -> [u8] {
-  if label.is_empty() { [] } else { label + " ".bytes }
+spec fn marker_bytes(label: [u8], words: [u8]) -> [u8] {
+  if label.is_empty() or words.is_empty() { label } else { label + " ".bytes }
 }

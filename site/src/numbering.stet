@@ -1,6 +1,6 @@
 // Gives an outline fresh numbers, in one scheme from top to bottom.
 import json { Json }
-import ./lines
+import ./lines { Line }
 import ./markers { Frame, Number }
 import ./nesting { Depth }
 import ./numerals { Numerals }
@@ -32,9 +32,48 @@ type Place = List<Int>
 // Returns each line's new marker, which is empty for plain text that has nothing under it.
 pub fn labels(current: Outline, scheme: Scheme) -> List<Text> {
   claim result.size == current.lines.size
-  claim every at, place in find_places(current, scheme) { result[at] == label(scheme, place) }
+  claim every at, place in find_places(current, scheme) {
+    result[at] == match current.label(current.lines[at]) {
+      some(own) => Number { ..own, value: count_labels(current)[at] }.text()
+      none => label(scheme, place)
+    }
+  }
 
-  find_places(current, scheme).map(place => label(scheme, place))
+  places = find_places(current, scheme)
+  counts = count_labels(current)
+  List.filled_by(places.size, at => match current.label(current.lines[at]) {
+    some(own) => Number { ..own, value: counts[at] }.text()
+    none => label(scheme, places[at])
+  })
+}
+
+// Returns each label's count among its siblings with the same word, and 0 for the other lines.
+fn count_labels(current: Outline) -> List<Int> {
+  claim result.size == current.lines.size
+
+  names = current.lines.map(line => current.label(line)?.label?.name())
+  var counts = List<Int>()
+  for at, name in names {
+    counts.push(if name is none { 0 } else { count_before(current.lines, names, counts, at) + 1 })
+  }
+
+  counts
+}
+
+fn count_before(all: [Line], names: [Text?], counts: [Int], at: Size) -> Int {
+  for earlier in reverse 0..at {
+    if all[earlier].depth < all[at].depth { return 0 }
+    if all[earlier].depth == all[at].depth and names[earlier] == names[at] {
+      return counts[earlier]
+    }
+  }
+
+  0
+}
+
+// A label's siblings count without it, except that a decimal number has to name its parent.
+fn step_at(current: Outline, at: Size, scheme: Scheme) -> Int {
+  if scheme != :decimal and current.label(current.lines[at]) is not none { 0 } else { 1 }
 }
 
 fn is_numbered(current: Outline, at: Size) -> Bool {
@@ -53,7 +92,9 @@ fn find_places(current: Outline, scheme: Scheme) -> List<Place> {
 
   // The numbers start at 1, and none is skipped or repeated.
   claim every at, place in result {
-    if not place.is_empty() { comes_next(last_place(result[..at]), place, scheme) }
+    if not place.is_empty() {
+      comes_next(last_place(result[..at]), place, scheme, step_at(current, at, scheme))
+    }
   }
 
   // No decimal number has a 0 in it, and no two lines have the same one.
@@ -71,17 +112,24 @@ fn find_places(current: Outline, scheme: Scheme) -> List<Place> {
 
   var places = List<Place>(), latest: Place = []
   for at, line in current.lines {
-    // The numbers only ever go up, as a dictionary's words do.
-    invariant every earlier in places { earlier == latest or comes_before(earlier, latest) }
-    invariant every done, place in places {
-      every earlier in places[..done] { place.is_empty() or earlier != place }
+    // Decimal numbers only ever go up, as a dictionary's words do.
+    invariant if scheme == :decimal {
+      every earlier in places { earlier == latest or comes_before(earlier, latest) }
+    }
+
+    invariant if scheme == :decimal {
+      every done, place in places {
+        every earlier in places[..done] { place.is_empty() or earlier != place }
+      }
     }
 
     if is_numbered(current, at) {
-      next = next_place(latest, line.depth, scheme)
-      prove every earlier in places { comes_before(earlier, next) and earlier != next } by {
-        goes_up(latest, next, scheme)
-        stays_before(earlier, latest, next)
+      next = next_place(latest, line.depth, scheme, step_at(current, at, scheme))
+      if scheme == :decimal {
+        prove every earlier in places { comes_before(earlier, next) and earlier != next } by {
+          goes_up(latest, next, scheme)
+          stays_before(earlier, latest, next)
+        }
       }
 
       latest = next
@@ -94,21 +142,25 @@ fn find_places(current: Outline, scheme: Scheme) -> List<Place> {
   places
 }
 
-fn next_place(previous: [Int], depth: Depth, scheme: Scheme) -> Place {
-  claim result.size == depth + 1 and comes_next(previous, result, scheme)
+fn next_place(previous: [Int], depth: Depth, scheme: Scheme, step: Int) -> Place {
+  claim result.size == depth + 1 and comes_next(previous, result, scheme, step)
 
   missing = if scheme == :decimal { 1 } else { 0 }
   List.filled_by(depth + 1, level => {
-    if level == depth { (previous.get(level) else 0) + 1 } else { previous.get(level) else missing }
+    if level == depth {
+      (previous.get(level) else 0) + step
+    } else {
+      previous.get(level) else missing
+    }
   })
 }
 
-// This is what the claims mean by the next number. It's one more than the last at its own level, or
-// 1 if that didn't go so deep, and the levels above are as they were.
-spec fn comes_next(previous: [Int], place: [Int], scheme: Scheme) -> Bool {
+// This is what the claims mean by the next number. It's `step` more than the last at its own level,
+// or than 0 if that didn't go so deep, and the levels above are as they were.
+spec fn comes_next(previous: [Int], place: [Int], scheme: Scheme, step: Int) -> Bool {
   own = place.size - 1
   own >= 0
-    and place[own] == (if own < previous.size { previous[own] + 1 } else { 1 })
+    and place[own] == (if own < previous.size { previous[own] + step } else { step })
     and (every level in 0..min(own, previous.size) { place[level] == previous[level] })
     and (every level in previous.size..own {
       place[level] == if scheme == :decimal { 1 } else { 0 }
@@ -128,7 +180,7 @@ spec fn comes_before(one: [Int], other: [Int]) -> Bool {
 }
 
 proof fn goes_up(previous: [Int], place: [Int], scheme: Scheme) {
-  require comes_next(previous, place, scheme)
+  require comes_next(previous, place, scheme, 1)
   claim comes_before(previous, place)
 
   if previous.size > 0 and place.size > 1 { goes_up(previous[1..], place[1..], scheme) }

@@ -2,7 +2,7 @@
 import ./entries { Entry }
 import ./folding
 import ./lines { Line, has_same_stars }
-import ./markers { Style }
+import ./markers { Number, Style }
 import ./nesting { Depth, Guess, max_depth }
 
 // What was read from the seller's text. No correction changes it, so Undo's copies share one.
@@ -72,6 +72,12 @@ pub fn Outline.words(self, line: Line) -> Str {
 
 pub fn Outline.style(self, line: Line) -> Style {
   if line.keeps_marker { :plain } else { @guess(line).style }
+}
+
+// Returns the label, such as "POINT 1.", that's the line's number in every scheme.
+pub fn Outline.label(self, line: Line) -> Number? {
+  some(:number(number)) = @entry(line).marker else return none
+  if number.label is none or line.keeps_marker { none } else { number }
 }
 
 // A line can go no deeper than just under the line above it.

@@ -35,11 +35,12 @@ pub fn believe(texts: [Text]) -> List<Marker?> {
 
   successors = next_values(candidates)
   lone_letters = find_lone_letters(candidates)
+  counting_labels = find_counting_labels(candidates, successors)
   var count = Count {}
   var verdicts = List<Bool>()
   for at, candidate in candidates {
     verdicts.push(match candidate {
-      some(:number(number)) if number.label is not none => false
+      some(:number(number)) if number.label is not none => counting_labels.has(at)
       some(:number(number)) => count.admit(number, successors[at], text_above(texts, at), texts[at])
       some(:bullet(symbol, _)) => not lone_letters.has(symbol)
       none => false
@@ -123,6 +124,34 @@ fn find_lone_letters(candidates: [Marker?]) -> List<Char> {
 
   uses.keys().filter(letter => uses[letter] == 1)
 }
+
+// Labels are markers only where two or more count up from 1, so a 1 waits for a later one.
+fn find_counting_labels(candidates: [Marker?], successors: [Int?]) -> Set<Size> {
+  var found = Set<Size>(), counts = Map<Style, LabelCount>()
+  for at, candidate in candidates {
+    some(:number(number)) = candidate else continue
+    if number.label is none { continue }
+    if number.value == 1 {
+      edit started = counts.get_or_insert(style_of(number), LabelCount {})
+      started.waiting.push(at)
+      started.latest = 1
+    } else if edit counts.get(style_of(number)) is some(count) {
+      is_in_reach = number.value <= count.highest + max_skipped + 1
+      if not is_in_reach and successors[at] != some(number.value + 1) { continue }
+
+      // A count that doesn't go up may be picking up an outer list.
+      is_second = count.latest == 1 or number.value <= count.latest
+      if is_second and count.waiting.pop() is some(first) { found.add(first) }
+      found.add(at)
+      (count.latest, count.highest) = (number.value, max(count.highest, number.value))
+    }
+  }
+
+  found
+}
+
+// `waiting` has the lines that are labeled 1, and that nothing has yet counted up from.
+data LabelCount { waiting: List<Size> = [], latest: Int = 1, highest: Int = 1 }
 
 // For each number, this finds the value of the next one that's written in the same style.
 fn next_values(candidates: [Marker?]) -> List<Int?> {
