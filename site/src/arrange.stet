@@ -24,7 +24,7 @@ pub view Arrange() {
     if @opened is some(at) {
       <p class="crumb">
         <button class="small" on.click={go_up()}><Icon name={icons.arrow_left}/>"Back"</button>
-        <b>{desk.current.words(desk.current.lines[at])}</b>
+        <b>{desk.current.title(desk.current.lines[at])}</b>
       </p>
     } else {
       <p class="crumb">"Drag what shoppers need to the top, and fold what can wait."</p>
@@ -32,7 +32,7 @@ pub view Arrange() {
     <Sortable
       items={@listed}
       id={section => section.id}
-      name={section => section.title}
+      name={section => section.name()}
       label="Sections"
       on.move={desk.move_section(value.id, @listed[value.to.index].id)}
     >
@@ -60,7 +60,7 @@ view Card(section: Section, longest: Int, on.open) {
       </span>
     </div>
     if section.line_count > 1 {
-      <button class="ghost small" aria-label="Parts of {section.title}" on.click={on.open()}>
+      <button class="ghost small" aria-label="Parts of {section.name()}" on.click={on.open()}>
         "Parts" <Icon name={icons.chevron_right}/>
       </button>
     }

@@ -46,3 +46,13 @@ test "a card says how much room its section takes, with its folds as they are" {
   tab.click("Fold line 1")
   expect tab.texts(css(".size"))[0] == "13 lines · 1 essential"
 }
+
+test "a label that's alone names its card and its fact" {
+  tab = open_listing("Step 01|열기|Step 02|붓기")
+  tab.click("Mark line 3 essential")
+  expect tab.texts(css(".fact-words")) == ["Step 02"]
+  tab.click("Arrange")
+  expect tab.texts(css(".section-card .title")) == ["Step 01", "Step 02"]
+  tab.click("Parts of Step 02")
+  expect tab.texts(css(".crumb b")) == ["Step 02"]
+}

@@ -81,7 +81,7 @@ view Fact(line: Line) {
       class.is-first={row < device.rows}
       on.click={desk.point_out(line.id)}
     >
-      <span class="fact-words"><Icon name={icons.star}/>{desk.current.words(line)}</span>
+      <span class="fact-words"><Icon name={icons.star}/>{desk.current.title(line)}</span>
       <span class="track"><span style.width="{row * 100 / longest}%"></span></span>
       <span class="distance">
         <b>"{before} screens before it"</b>

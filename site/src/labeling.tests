@@ -120,3 +120,11 @@ test "at any depths, a line's count is its place among the siblings of its own k
     }
   }
 }
+
+test "a padded list's tenth label is padded too when it moves up" {
+  width = each(1, 2)
+  var shape = outline_of(List.filled_by(10, at => "Step {(at + 1).zero_pad(width)} a").join("|"))
+  shape.move_section(9, 0)
+  expect numbering.labels(shape, :simple)
+    == List.filled_by(10, at => "Step {(at + 1).zero_pad(width)}")
+}

@@ -1,6 +1,7 @@
 // Works out which line of an edited text is which line of the text before it. The same words may
 // be under several headings, so a line is known by its surroundings too.
 import diff
+import ./entries { Entry }
 import ./outline { Reading }
 
 // An edited line is still the same line if this percentage of it is left at its two ends.
@@ -70,6 +71,7 @@ pub fn find_origins(before: Reading, after: Reading) -> List<Size?> {
 // Returns the new lines that have gained an old line's words, if it no longer has them itself.
 pub fn find_hosts(before: Reading, after: Reading, origins: [Size?], old_id: Size) -> List<Size> {
   words = before.entries[old_id].words
+  if words.is_empty() { return find_label_hosts(before, after, origins, old_id) }
   holders = List
     .filled_by(origins.size, id => Size(id))
     .filter(id => after.entries[id].text.contains(words))
@@ -80,34 +82,51 @@ pub fn find_hosts(before: Reading, after: Reading, origins: [Size?], old_id: Siz
   })
 }
 
+// A label that's alone may be joined onto the line below. Any other line that now has its count was
+// only renumbered.
+fn find_label_hosts(before: Reading, after: Reading, origins: [Size?], old_id: Size) -> List<Size> {
+  below = origins.find(old_id + 1) else return []
+  is_joined = not origins.has(old_id)
+    and before.guesses[old_id + 1].style != before.guesses[old_id].style
+    and after.entries[below].text.starts_with(before.entries[old_id].text)
+  if is_joined { [below] } else { [] }
+}
+
 fn describe(reading: Reading) -> List<Traits> {
   var uses = Map<Text, Int>()
-  for entry in reading.entries { uses.get_or_insert(entry.words, 0) += 1 }
+  for entry in reading.entries { uses.get_or_insert(words_of(entry), 0) += 1 }
 
   var found = List<Traits>(), open = List<Size>(), landmark = ""
   for id, entry in reading.entries {
+    words = words_of(entry)
     open.retain(above => reading.guesses[above].depth < reading.guesses[id].depth)
     for above in open {
-      found[above].contents.add("\n{entry.words}")
+      found[above].contents.add("\n{words}")
       found[above].is_heading = true
     }
 
-    is_repeated = uses[entry.words] > 1
+    is_repeated = uses[words] > 1
     found.push(Traits {
       text: entry.text,
-      words: entry.words,
-      contents: entry.words,
+      words,
+      contents: words,
       landmark,
       parent: open.last().map(above => above),
       is_heading: false,
       is_repeated,
     })
 
-    if not is_repeated { landmark = entry.words }
+    if not is_repeated { landmark = words }
     open.push(id)
   }
 
   found
+}
+
+// A label that's alone is known by its word and its section, since an edit may renumber it.
+fn words_of(entry: Entry) -> Str {
+  some(:number(number)) = entry.marker else return entry.words
+  if entry.words.is_empty() and number.label is some(label) { label.word } else { entry.words }
 }
 
 fn Matcher.pair(edit self, old_id: Size, new_id: Size) {

@@ -70,6 +70,11 @@ pub fn Outline.words(self, line: Line) -> Str {
   if line.keeps_marker { @entry(line).text } else { @entry(line).words }
 }
 
+// Returns what to call a line. A label that's alone on its line has no words to go by.
+pub fn Outline.title(self, line: Line) -> Str {
+  if @words(line).is_empty() { @entry(line).text } else { @words(line) }
+}
+
 pub fn Outline.style(self, line: Line) -> Style {
   if line.keeps_marker { :plain } else { @guess(line).style }
 }

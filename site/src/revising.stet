@@ -53,7 +53,7 @@ pub fn find_unstarred(before: Outline, after: Outline) -> List<Line> {
       if not is_unchanged { reworded.add(line.id) }
     } else {
       // A line that merely stands where another was deleted is new all the same.
-      is_known = former is some(it) and matching.are_alike(before.words(it), after.words(line))
+      is_known = former is some(it) and matching.are_alike(before.title(it), after.title(line))
       if not is_known or is_later_piece(origins, line.id) { added.push(line) }
     }
   }

@@ -484,3 +484,36 @@ test "every piece of a cut line that's in its own style keeps its fixed depth" {
   expect depths(after) == "0000"
   expect after.lines.map(line => line.is_pinned) == [false, true, true, true]
 }
+
+fn starred_ids(shape: Outline) -> List<Size> {
+  shape.lines.filter(line => line.is_essential).map(line => line.id)
+}
+
+test "a label that's alone keeps its star through an edit, even one that renumbers it" {
+  var shape = outline_of("Step 01|열기|Step 02|붓기")
+  shape.set_essential(2, true)
+  (edited, id) = each(
+    ("Step 01|열기|Step 02|붓기|끝", 2),
+    ("Step 01|씻기|Step 02|열기|Step 03|붓기", 4),
+    ("Step 01|붓기|Step 02|열기", 0),
+    ("Step 01|열기|Step 02 붓기", 2),
+    ("Step 01|열기|Step 02 물|붓기", 2),
+  )
+  after = revised(shape, edited)
+  expect starred_ids(after) == [id] and wording.edit_warnings(shape, after) == []
+}
+
+test "a starred label that's deleted is named in the warning, and no other line gets its star" {
+  var shape = outline_of("Step 01|열기|Step 02|붓기|Step 03|닫기")
+  shape.set_essential(2, true)
+  after = revised(shape, "Step 01|열기|Step 02|닫기")
+  expect starred_ids(after) == []
+  expect wording.edit_warnings(shape, after)
+    == ["A star or a fixed depth was lost with “Step 02”. Undo brings it back."]
+}
+
+test "a label that's alone isn't taken for a new line beside a reworded starred one" {
+  var shape = outline_of("Step 01|뚜껑 열기|Step 02|붓기")
+  shape.set_essential(1, true)
+  expect find_unstarred(shape, revised(shape, "Step 01|뚜껑 살짝 열기|Step 02|붓기")) == []
+}

@@ -17,6 +17,10 @@ pub data Section {
   rows: Size,
 }
 
+pub fn Section.name(self) -> Str {
+  if @title.is_empty() { @label } else { @title }
+}
+
 // Lists the sections one level under the line at `parent`, or those at the top if that's none.
 pub fn under(current: Outline, parent: Size?, scheme: Scheme, layout: Layout) -> List<Section> {
   (start, end, depth) = match parent {

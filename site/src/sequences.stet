@@ -26,6 +26,7 @@ pub fn believe(texts: [Text]) -> List<Marker?> {
   })
 
   mend_letters(edit candidates)
+  mend_widths(edit candidates)
   for at in find_stray_decimals(candidates, texts) { candidates[at] = none }
   prove every at in 1..texts.size {
     if phrases.is_cut_sentence(texts[at - 1], texts[at]) { candidates[at] is none }
@@ -75,6 +76,24 @@ fn mend_letters(edit candidates: List<Marker?>) {
     }
 
     latest[style_of(number)] = number.value
+    candidate = :number(number)
+  }
+}
+
+// "STEP 10" after "STEP 09" has two digits whatever its count becomes.
+fn mend_widths(edit candidates: List<Marker?>) {
+  claim candidates.size == old candidates.size
+  claim every at, candidate in old candidates {
+    candidates[at].map(marker => marker.text()) == candidate.map(marker => marker.text())
+  }
+
+  var widths = Map<Style, Int>()
+  for edit candidate in candidates {
+    some(:number(found)) = copy candidate else continue
+    if found.label is none { continue }
+    padded = Number { ..found, width: max(found.width, widths.get(style_of(found)) else 1) }
+    number = if padded.text() == found.text() { padded } else { found }
+    widths[style_of(number)] = number.width
     candidate = :number(number)
   }
 }

@@ -67,7 +67,7 @@ pub fn edit_warnings(before: Outline, after: Outline) -> List<Text> {
 
 // Says which lines of the outline before an edit took their marks with them.
 fn loss(before: Outline, dropped: [Line]) -> Text? {
-  first = quote(before.words(try dropped.first()))
+  first = quote(before.title(try dropped.first()))
   others = (dropped.size - 1).with_noun("other line", "other lines")
   if dropped.size == 1 {
     "A star or a fixed depth was lost with {first}. Undo brings it back."
@@ -78,7 +78,7 @@ fn loss(before: Outline, dropped: [Line]) -> Text? {
 
 fn missing_stars(after: Outline, unstarred: [Line]) -> Text? {
   if unstarred.is_empty() { return none }
-  quotes = unstarred.map(line => quote(after.words(line))).join(", ")
+  quotes = unstarred.map(line => quote(after.title(line))).join(", ")
   if unstarred.size == 1 {
     "A starred line was changed, and the new line beside it has no star: {quotes}. "
       + "Star it too if it's essential."
