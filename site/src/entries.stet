@@ -111,6 +111,12 @@ fn Entry.with_marker(self, marker: Marker) -> Entry {
   Entry { ..self, marker, gap, words }
 }
 
+// Returns the line as it was read before the page knew labels.
+pub fn Entry.without_label(self) -> Entry {
+  if @marker?.style() is not some(:labeled(_)) { return self }
+  Entry { ..self, marker: none, gap: "", words: @text }
+}
+
 // Returns the count of a numbered line.
 pub fn Entry.value(self) -> Int? {
   if @marker is some(:number(number)) { number.value } else { none }

@@ -1,7 +1,7 @@
 // An outline's shape is a flat list of lines, each with a depth. A line's section is the line and
 // the deeper ones that come straight after it.
 import json { Json }
-import ./nesting { Depth, max_depth }
+import ./nesting { Depth, Guess, max_depth }
 
 // A line has no words of its own, so no change to one can alter the description. `id` is the
 // position of its entry. `base` is the depth that it has if nothing above it has been corrected.
@@ -121,6 +121,23 @@ pub fn hold_depths(edit lines: List<Line>) {
   for edit line in lines { line.base = line.depth }
 }
 
+// Nests the lines afresh when the same text is read another way. None of them changes its place.
+pub fn renest(edit lines: List<Line>, before: [Guess], after: [Guess]) {
+  claim has_same_work(lines, old lines)
+  claim lines.map(line => line.id) == (old lines).map(line => line.id)
+
+  // A base may have been held after a move, so a new one goes by the line that gave the evidence.
+  var bases = lines.sorted_by(line => line.id).map(line => line.base)
+  for id, guess in after {
+    if guess.depth == before[id].depth { continue }
+    shift = if guess.reason.evidence() is some(at) { bases[at] - after[at].depth } else { 0 }
+    bases[id] = (guess.depth + shift).clamp(0, max_depth)
+  }
+
+  for edit line in lines { line.base = bases[line.id] }
+  settle(edit lines)
+}
+
 pub spec fn without_base(line: Line) -> Line { Line { ..line, base: 0 } }
 
 // Says whether two lines have the same star, fold and kept marker, and the same fixed depth or
@@ -128,6 +145,12 @@ pub spec fn without_base(line: Line) -> Line { Line { ..line, base: 0 } }
 pub spec fn has_same_marks(one: Line, other: Line) -> Bool {
   one == Line { ..other, id: one.id, base: one.base, depth: one.depth }
     and (not one.is_pinned or one.depth == other.depth)
+}
+
+// Says whether the lines are in the same order, with the same marks.
+pub spec fn has_same_work(one: [Line], other: [Line]) -> Bool {
+  one.size == other.size
+    and (every at, line in one { line.id == other[at].id and has_same_marks(line, other[at]) })
 }
 
 pub spec fn has_same_stars(one: [Line], other: [Line]) -> Bool {

@@ -22,6 +22,14 @@ pub type Reason =
   | stands_beside(Size)
   | text_under(Size)
 
+pub fn Reason.evidence(self) -> Size? {
+  match self {
+    :top => none
+    :follows(at) | :matches(at) | :restarts(at) | :stands_beside(at) => at
+    :opens_under(at) | :text_under(at) => at
+  }
+}
+
 // `list` is the position of the first line in the same list.
 pub data Guess { style: Style, depth: Depth, list: Size, reason: Reason }
 

@@ -40,6 +40,15 @@ pub fn restore(source: Str, saved: [Line]) -> Outline {
   restored
 }
 
+// Opens work that was saved before the page read labels, when they were nested as plain text.
+pub fn restore_unlabeled(source: Str, saved: [Line]) -> Outline {
+  var restored = read(source)
+  if not restored.adopt(saved) { return restored }
+  former = nesting.infer(restored.reading.entries.map(entry => entry.without_label()))
+  lines.renest(edit restored.lines, former, restored.reading.guesses)
+  restored
+}
+
 // Any outline comes back from its text and its lines with its order, fixed depths and marks.
 pub proof fn is_restored(current: Outline) {
   claim if restore(current.reading.source, current.lines) returns restored {

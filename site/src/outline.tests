@@ -108,3 +108,17 @@ test "no move takes a line from its heading, and a reload changes nothing" (edit
 
   expect restore(shape.reading.source, shape.lines) == shape
 }
+
+test "saved work that has no labels opens just as it was" (edits: List<Edit>) {
+  var shape = outline_of("1. a|가. b|① c|② d|나. e|- f|2. j|Q10 h|text")
+  for change in edits {
+    match change {
+      :indent(at) => if shape.can_indent(at) { shape.set_depth(at, shape.lines[at].depth + 1) }
+      :outdent(at) => shape.set_depth(at, max(shape.lines[at].depth - 1, 0))
+      :unpin(at) => shape.unpin(at)
+      :move(from, to) => shape.move_section(from, to)
+    }
+  }
+
+  expect restore_unlabeled(shape.reading.source, shape.lines) == shape
+}

@@ -130,3 +130,31 @@ test "whatever two tabs do in turn, each has the same work after a reload" {
     }
   }
 }
+
+test "work that was saved before labels were read keeps its order and marks, and gains its lists" {
+  tab = open_blank_tab()
+  source = `1. a\nPOINT 1. b\n- c\nPOINT 2. d\n- e\n2. f\n- g`
+  saved = [
+    `{"id":5,"depth":0,"base":0,"is_folded":true}`,
+    `{"id":6,"depth":1,"base":1}`,
+    `{"id":0,"depth":0,"base":0}`,
+    `{"id":1,"depth":1,"base":1}`,
+    `{"id":2,"depth":1,"base":1}`,
+    `{"id":3,"depth":2,"base":2,"is_essential":true}`,
+    `{"id":4,"depth":1,"base":1,"is_pinned":true}`,
+  ]
+  tab.store(
+    :local,
+    "latest-listing",
+    `{"source":"` + source + `","lines":[` + saved.join(",") + "]}",
+  )
+  tab.visit("/")
+  for _ in 0..2 {
+    expect drawn_words(tab) == "f a b c d e" and drawn_levels(tab) == "123221"
+    expect tab.texts(css(".fact-words")) == ["d"] and tab.count(css("#line-4 .pin")) == 1
+
+    // This saves it afresh, after which it mustn't be nested a second time.
+    for _ in 0..2 { tab.click("Mark line 1 essential") }
+    tab.reload()
+  }
+}
