@@ -57,6 +57,8 @@ test "labels are markers only where two or more with the same word count up from
     ("TIP 2|TIP 1", "00"),
     ("TIP 1|TIP 1", "00"),
     ("TIP 1|TIP 5", "11"),
+    ("TIP 0|TIP 1|TIP 0", "000"),
+    ("TIP １|TIP ２", "11"),
     ("TIP 1|TIP 6", "00"),
     ("TIP 1|TIP 2 cm", "00"),
     ("TIP 1|TIP 7|TIP 8", "111"),

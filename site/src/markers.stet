@@ -37,7 +37,9 @@ pub data Number {
   value: Int,
   width: Int = 1,
   parents: List<Int> = [],
+  parent_width: Int = 1,
   is_hyphenated: Bool = false,
+  is_wide: Bool = false,
   label: Label? = none,
 }
 
@@ -51,10 +53,20 @@ pub fn is_letter(symbol: Char) -> Bool { symbol is 'ㄴ' | 'ㅇ' }
 
 pub fn Number.text(self) -> Text {
   joiner = if @is_hyphenated { "-" } else { "." }
-  parents = @parents.map(parent => "{parent}{joiner}").join("")
+  parents = @parents.map(parent => "{parent.zero_pad(@parent_width)}{joiner}").join("")
   symbol = @numerals.symbol(@value) else "{@value}"
+  count = parents + symbol.pad_start(@width, fill: '0')
   front = @label?.text() else ""
-  "{front}{@frame.opening}{parents}{symbol.pad_start(@width, fill: '0')}{@frame.closing}"
+  "{front}{@frame.opening}{if @is_wide { widen(count) } else { count }}{@frame.closing}"
+}
+
+fn widen(count: Str) -> Text {
+  var wide = Text(count)
+  for digit, symbol in "０１２３４５６７８９".char_list() {
+    wide = wide.replace("{digit}", "{symbol}")
+  }
+
+  wide
 }
 
 pub fn Marker.text(self) -> Text {
@@ -90,7 +102,7 @@ pub fn read(text: Str) -> Marker? {
   marker
 }
 
-fn propose(text: Str) -> Marker? {
+pub fn propose(text: Str) -> Marker? {
   if propose_labeled(text) is some(number) { return :number(number) }
   if propose_enclosed(text) is some(number) { return :number(number) }
   if propose_framed(text) is some(number) { return :number(number) }
@@ -101,10 +113,31 @@ fn propose(text: Str) -> Marker? {
 
 fn propose_labeled(text: Str) -> Number? {
   label = try labeling.read(text)
-  (symbol, rest) = unicode.split_prefix_where(text.trim_prefix(label.text()), unicode.is_digit)
-  (_, value) = try read_numeral(symbol)
+  (count, rest) = unicode.split_prefix_where(text.trim_prefix(label.text()), unicode.is_digit)
   frame = try Frame.all.first_where(it => it.opening.is_empty() and rest.starts_with(it.closing))
-  Number { numerals: :digits, frame, value, width: width_of(symbol), label }
+  Number { ..(try read_digits(count, frame)), label }
+}
+
+// Reads a count that something else vouches for, so it may be wide, padded or 0, as in "０１-0".
+pub fn read_digits(count: Str, frame: Frame) -> Number? {
+  narrow = unicode.nfkc(count)
+  parts = narrow.split_in(ascii_set(".-"))
+  var values = List<Int>()
+  for part in parts {
+    if part.size > 3 { return none }
+    values.push(Int(try part.parse_digits(10)))
+  }
+
+  Number {
+    numerals: :digits,
+    frame,
+    value: try values.pop(),
+    width: width_of(try parts.last()),
+    parents: values,
+    parent_width: if parts.size > 1 { width_of(parts[0]) } else { 1 },
+    is_hyphenated: narrow.has('-'),
+    is_wide: narrow != count,
+  }
 }
 
 fn propose_enclosed(text: Str) -> Number? {
@@ -220,6 +253,15 @@ pub fn Marker.style(self) -> Style {
   match self {
     :bullet(symbol, _) => :bullet(symbol)
     :number(number) if number.label is some(label) => :labeled(label.name())
-    :number(number) => :counted(number.numerals, number.frame, number.parents.size + 1)
+    :number(number) => {
+      // A seller who numbers "1.1." often leaves the last dot off.
+      frame: Frame = if number.frame == :bare and number.parents != [] {
+        :dot
+      } else {
+        number.frame
+      }
+
+      :counted(number.numerals, frame, number.parents.size + 1)
+    }
   }
 }

@@ -149,7 +149,7 @@ fn find_counting_labels(candidates: [Marker?], successors: [Int?]) -> Set<Size> 
   var found = Set<Size>(), counts = Map<Style, LabelCount>()
   for at, candidate in candidates {
     some(:number(number)) = candidate else continue
-    if number.label is none { continue }
+    if number.label is none or number.value == 0 { continue }
     if number.value == 1 {
       edit started = counts.get_or_insert(style_of(number), LabelCount {})
       started.waiting.push(at)

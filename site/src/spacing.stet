@@ -1,4 +1,5 @@
 // What counts as spacing, which is all that a line may lose besides its marker.
+import unicode
 
 pub type Spacing = Text where it.char_list().all(is_spacing)
 
@@ -52,4 +53,10 @@ pub fn trim(text: Str) -> Str {
   claim text.contains(result) and visible(result) == visible(text)
 
   trim_end(trim_start(text))
+}
+
+// Returns the text up to its first spacing, and what comes after that spacing.
+pub fn cut(text: Str) -> (Str, Str) {
+  (word, rest) = unicode.split_prefix_where(text, character => not is_spacing(character))
+  (word, trim_start(rest))
 }
