@@ -24,7 +24,8 @@ data Counted { id: Size, parent: Size?, number: Number }
 // The findings are in the order of the outline, except that the possible figures come last. There
 // may be many of those, and they mustn't bury a skipped number.
 pub fn find(current: Outline) -> List<Finding> {
-  // If a dash, or digits and a dot, came off before a digit, that line is listed as a figure.
+  // If a dash, or digits and a dot, came off before a digit, that line is listed as a figure,
+  // unless the editor has made it an item.
   claim every line in current.lines {
     if may_have_lost_its_front(current, line) {
       any found in result { found.id == line.id and found.problem is :possible_figure(_) }
@@ -57,6 +58,7 @@ spec fn may_have_lost_its_front(current: Outline, line: Line) -> Bool {
     and front.ends_with(".")
     and (every at in 0..front.size - 1 { front[at] is '0'..='9' })
   not line.keeps_marker
+    and not current.reading.items.has(line.id)
     and (front.starts_with("-") or front.starts_with("–") or is_digits_and_a_dot)
     and entry.words.get(0) is some('0'..='9')
 }
@@ -119,7 +121,7 @@ fn compare(current: Outline, previous: read Counted?, next: Counted) -> Problem?
 
 // Describes the numbers from `expected` up to `next`, which should have come after `since`.
 fn skip(current: Outline, since: Size, expected: Int, next: Counted) -> Problem? {
-  if next.number.value == expected { return none }
+  if next.number.value <= expected { return none }
   first = Number { ..next.number, value: expected }.text()
   last = Number { ..next.number, value: next.number.value - 1 }.text()
   numbers = if first == last { first } else { "{first} to {last}" }

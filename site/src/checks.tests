@@ -110,8 +110,10 @@ test "whatever is done, just the lines that may have lost a figure's front are l
   shape = worked_on(lines, steps)
   losers = shape.lines.filter(line => line.id > 0 and shape.words(line) != shape.entry(line).text)
   is_lone = losers.size == 1 and front is :two_part | :range
-  doubtful =
-    losers.filter(line => is_lone or (front.reads_both_ways and items[line.id - 1].has_a_figure))
+  doubtful = losers.filter(line => {
+    not shape.is_item(line)
+      and (is_lone or (front.reads_both_ways and items[line.id - 1].has_a_figure))
+  })
 
   // They come after whatever else the steps have given her to check.
   others = problems(shape).filter(it => it.1 is not :possible_figure(_))

@@ -1,6 +1,7 @@
 // What can be done to the selected line. The buttons and the keys both go by this table.
 import ./doubts
 import ./folding
+import ./items
 import ./lines
 import ./outline { Outline }
 
@@ -13,6 +14,7 @@ pub table Command | label: Str    | keys: Str  | keys_shown: Str | tip: Str {
   essential       | "Essential"   | "e"        | "E"             | "Never hide this section"
   pin             | "Fix depth"   | "p"        | "P"             | "Hold this depth, or let it go"
   keep_marker     | "Keep marker" | "k"        | "K"             | "This marker is part of the text"
+  make_item | "Make item" | "m" | "M" | "This line opens with a marker"
 }
 
 pub fn Command.is_possible(self, current: Outline, at: Size) -> Bool {
@@ -29,6 +31,7 @@ pub fn Command.is_possible(self, current: Outline, at: Size) -> Bool {
         or line.keeps_marker
         or doubts.find_old_number(current, line, doubts.find_styles(current)) is not none
     }
+    :make_item => items.is_possible(current, current.lines[at])
   }
 }
 
@@ -39,6 +42,7 @@ pub fn Command.is_on(self, current: Outline, at: Size) -> Bool? {
     :essential => current.lines[at].is_essential
     :pin => current.lines[at].is_pinned
     :keep_marker => current.lines[at].keeps_marker
+    :make_item => current.is_item(current.lines[at])
     else => none
   }
 }
@@ -46,7 +50,31 @@ pub fn Command.is_on(self, current: Outline, at: Size) -> Bool? {
 pub fn Command.apply(self, edit current: Outline, at: Size) {
   require at < current.lines.size
 
-  claim current.reading == old current.reading
+  spec chosen = old current.lines[at]
+  claim current.reading.source == old current.reading.source
+  claim if self is not :make_item | :keep_marker { current.reading == old current.reading }
+
+  // A line becomes an item only by Make item on that very line, and Keep marker cancels that.
+  claim every id: Size {
+    if id != chosen.id { current.reading.items.has(id) == (old current).reading.items.has(id) }
+  }
+
+  claim if self == :make_item {
+    current.is_item(chosen) == (not (old current).is_item(chosen) and @is_possible(old current, at))
+  }
+
+  claim if self == :keep_marker and current.is_item(chosen) { current == old current }
+  claim if self == :make_item and current.is_item(chosen) { not current.lines[at].keeps_marker }
+
+  // Making an item, or taking that back, keeps the order and every other mark.
+  claim if self is :make_item | :keep_marker {
+    current.lines.size == (old current).lines.size
+      and (every other, line in old current.lines {
+        now = current.lines[other]
+        keeps_marker = if other == at { now.keeps_marker } else { line.keeps_marker }
+        now.id == line.id and lines.has_same_marks(now, lines.Line { ..line, keeps_marker })
+      })
+  }
 
   // A depth that was set by hand changes only by Indent, Outdent or Fix depth on that very line.
   claim every other, line in old current.lines {
@@ -84,6 +112,13 @@ pub fn Command.apply(self, edit current: Outline, at: Size) {
     :fold => current.set_folded(at, not line.is_folded)
     :essential => current.set_essential(at, not line.is_essential)
     :pin => if line.is_pinned { current.unpin(at) } else { current.set_depth(at, line.depth) }
-    :keep_marker => current.set_keeps_marker(at, not line.keeps_marker)
+    :keep_marker => {
+      if current.is_item(line) { current.set_item(line.id, false) }
+      current.set_keeps_marker(at, not line.keeps_marker)
+    }
+    :make_item => {
+      current.set_keeps_marker(at, false)
+      current.set_item(line.id, not current.is_item(line))
+    }
   }
 }

@@ -54,6 +54,7 @@ view Tool(command: Command) {
       :essential => <Icon name={icons.star}/>
       :pin => <Icon name={icons.pin}/>
       :keep_marker => <Icon name={icons.whole_word}/>
+      :make_item => <Icon name={icons.list_plus}/>
     }
     {command.label}
   </button>

@@ -2,6 +2,7 @@
 import unicode
 import ./markers { Marker }
 import ./measurements
+import ./openings
 import ./phrases
 import ./sequences
 import ./spacing { Spacing, trim, trim_start, visible }
@@ -109,6 +110,16 @@ fn Entry.with_marker(self, marker: Marker) -> Entry {
     else panic("only spacing is trimmed")
   words = rest.strip_prefix(gap) else panic("the gap is the start of the rest")
   Entry { ..self, marker, gap, words }
+}
+
+// Returns the line as it's read once the editor has made it an item. An edit may leave in a marker
+// that had come off when she did, such as that of "2. 5L".
+pub fn Entry.as_item(self) -> Entry {
+  claim result.text == @text
+  claim if @marker is not none { result == self }
+
+  if @marker is not none { return self }
+  @with_marker(openings.read(@text) else markers.read(@text) else return self)
 }
 
 // Returns the line as it was read before the page knew labels.

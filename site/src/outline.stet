@@ -5,23 +5,33 @@ import ./lines { Line, has_same_stars }
 import ./markers { Number, Style }
 import ./nesting { Depth, Guess, max_depth }
 
-// What was read from the seller's text. No correction changes it, so Undo's copies share one.
+// What was read from the seller's text. `items` has the ids of the lines that the editor has made
+// items. No other correction changes it, so Undo's copies share one.
 pub type Reading {
   pub readonly source: Text,
+  pub readonly items: Set<Size>,
   pub readonly entries: List<Entry>,
   pub readonly guesses: List<Guess>,
 }
-  claim @entries == entries.read(@source)
+  // Every line is just as the page reads it by itself, unless she has made it an item.
+  claim @entries.size == entries.read(@source).size
+  claim every id, own in entries.read(@source) {
+    @entries[id] == if @items.has(id) { own.as_item() } else { own }
+  }
   claim @guesses.size == @entries.size
 
 pub type Outline { pub readonly reading: Frozen<Reading>, pub readonly lines: List<Line> }
   // Each of the seller's lines is there exactly once, whatever has been done to the outline.
   claim is_permutation(@lines.map(line => line.id), range_list(0, @reading.entries.size))
 
-pub fn read(source: Str) -> Outline {
-  claim result.reading.source == source
+pub fn read(source: Str, items: Set<Size> = Set()) -> Outline {
+  claim result.reading.source == source and identical(result.reading.items, items)
 
-  found = entries.read(source)
+  var found = entries.read(source)
+  for id, edit entry in found {
+    if items.has(id) { entry = entry.as_item() }
+  }
+
   guesses = nesting.infer(found)
   Outline {
     lines: List.filled_by(found.size, id => Line {
@@ -29,15 +39,14 @@ pub fn read(source: Str) -> Outline {
       depth: guesses[id].depth,
       base: guesses[id].depth,
     }),
-    reading: Frozen.of(Reading { source, entries: found, guesses }),
+    reading: Frozen.of(Reading { source, items, entries: found, guesses }),
   }
 }
 
 // Opens a description that was saved. If the lines don't fit the text, the text alone is opened.
-pub fn restore(source: Str, saved: [Line]) -> Outline {
-  var restored = read(source)
-  _ = restored.adopt(saved)
-  restored
+pub fn restore(source: Str, saved: [Line], items: Set<Size> = Set()) -> Outline {
+  var restored = read(source, items)
+  if restored.adopt(saved) { restored } else { read(source) }
 }
 
 // Opens work that was saved before the page read labels, when they were nested as plain text.
@@ -49,10 +58,11 @@ pub fn restore_unlabeled(source: Str, saved: [Line]) -> Outline {
   restored
 }
 
-// Any outline comes back from its text and its lines with its order, fixed depths and marks.
+// Any outline comes back from what's saved with its order, fixed depths, marks and items.
 pub proof fn is_restored(current: Outline) {
-  claim if restore(current.reading.source, current.lines) returns restored {
+  claim if restore(current.reading.source, current.lines, current.reading.items) returns restored {
     restored.reading.entries == current.reading.entries
+      and restored.reading.items == current.reading.items
       and (every at, line in current.lines {
         restored.lines[at].id == line.id and lines.has_same_marks(restored.lines[at], line)
       })
@@ -69,6 +79,8 @@ pub fn Reading.find_headings(self) -> List<Size?> {
 pub fn Outline.entry(self, line: Line) -> read Entry { @reading.entries[line.id] }
 
 pub fn Outline.guess(self, line: Line) -> read Guess { @reading.guesses[line.id] }
+
+pub fn Outline.is_item(self, line: Line) -> Bool { @reading.items.has(line.id) }
 
 pub fn Outline.position_of(self, id: Int) -> Size? { @lines.find_where(line => line.id == id) }
 
@@ -153,6 +165,23 @@ pub fn Outline.set_keeps_marker(edit self, at: Size, keeps_marker: Bool) {
   claim @lines == (old @lines).with_item_at(at, Line { ..old @lines[at], keeps_marker })
 
   @lines[at].keeps_marker = keeps_marker
+}
+
+// Reads the text again, with just these lines made items.
+pub fn Outline.set_items(edit self, items: Set<Size>) {
+  claim @reading.source == old @reading.source and identical(@reading.items, items)
+  claim lines.has_same_work(@lines, old @lines)
+
+  fresh = read(@reading.source, items)
+  var nested = copy @lines
+  lines.renest(edit nested, @reading.guesses, fresh.reading.guesses)
+  self = Outline { reading: fresh.reading, lines: nested }
+}
+
+pub fn Outline.set_item(edit self, id: Size, is_item: Bool) {
+  var items = copy @reading.items
+  if is_item { items.add(id) } else { items.swap_remove(id) }
+  @set_items(items)
 }
 
 pub fn Outline.set_folded(edit self, at: Size, is_folded: Bool) {

@@ -5,7 +5,7 @@ import storage
 import ./lines { Line }
 import ./outline { Outline }
 
-data Saved { source: Text = "", lines: List<Line> = [], knows_labels: Bool = false }
+data Saved { source: Text = "", lines: List<Line> = [], items: Set<Size> = Set(), knows_labels: Bool = false }
 Saved is Json
 
 live in_this_tab = storage.slot("listing", Saved {}, area: :session)
@@ -32,11 +32,11 @@ task take_own_copy {
 pub fn load() -> Outline {
   saved = @in_this_tab.found else @latest.value
   if not saved.knows_labels { return outline.restore_unlabeled(saved.source, saved.lines) }
-  outline.restore(saved.source, saved.lines)
+  outline.restore(saved.source, saved.lines, saved.items)
 }
 
 pub fn save(current: Outline) {
-  saved = Saved { source: current.reading.source, lines: current.lines, knows_labels: true }
+  saved = Saved { source: current.reading.source, lines: current.lines, items: current.reading.items, knows_labels: true }
   @in_this_tab.set(saved)
   @latest.set(saved)
 }

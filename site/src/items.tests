@@ -1,0 +1,142 @@
+import ./checks
+import ./commands { Command }
+import ./helpers { copied, depths, outline_of, words }
+import ./lines
+
+fn made(texts: Str, ids: [Size]) -> Outline {
+  var shape = outline_of(texts)
+  for id in ids { Command.make_item.apply(edit shape, id) }
+  shape
+}
+
+fn problems(shape: Outline) -> List<(Int, checks.Problem)> {
+  checks.find(shape).map(finding => (Int(finding.id), finding.problem))
+}
+
+// Returns a digit for each line, which is 1 if the command is possible on it.
+fn possible(shape: Outline) -> Text {
+  shape.lines.map(line => if is_possible(shape, line) { "1" } else { "0" }).join("")
+}
+
+const tiers =
+  "1. 제품|1-1 소재|- 원목|1-2 크기|- 넓음|2-3일 배송|2. 설치|2.1 준비물|2.2 순서|2.5 kg 이하"
+
+test "it's possible on a marker that was left in or is in doubt, and nowhere else" {
+  expect possible(outline_of(tiers)) == "0101000110"
+  expect possible(outline_of("1. a|2. 5L|ㄴ 본체|- 2.00|• 2.00|7. b|TIP 1|Q1. c|Q2. d"))
+    == "011101100"
+  expect possible(outline_of("1. a|1.1. b|2. c|2.1. d|2.2. e")) == "01000"
+  expect made(tiers, [0, 2, 5, 9]) == outline_of(tiers)
+}
+
+test "the lines after an item nest under it, and figures stay whole" {
+  shape = made(tiers, [1, 3, 7, 8])
+  expect depths(shape) == "0121230112" and problems(shape) == []
+  expect copied(shape)
+    == "1. 제품|(1) 소재|① 원목|(2) 크기|① 넓음|2-3일 배송|2. 설치|(1) 준비물|(2) 순서|2.5 kg 이하"
+}
+
+test "an item joins the list that it's missing from" {
+  (texts, expected) = each(
+    ("1. a|- b|２. c|- d|3. e", "01010"),
+    ("1. a|1.1. b|1.2 c|- d|1.3. e", "01121"),
+    ("1. a|- b|-500ml|text|- e", "01121"),
+  )
+  shape = made(texts, [2])
+  expect depths(shape) == expected and problems(shape) == []
+}
+
+test "an item lists the numbers that it skips, and takes no other line's marker off" {
+  shape = made("1. 소재|2. 크기|7. 배송|9. 반품", [2])
+  expect words(shape) == "소재 크기 배송 9. 반품"
+  expect problems(shape) == [(2, :skipped("3. to 6.", :unknown)), (3, :old_number("9."))]
+  expect words(made("ㄴ 본체|ㄴ500ml", [1])) == "ㄴ 본체 500ml"
+}
+
+test "a list may be made to start from 0" {
+  shape = made("0. 들어가며|1. 소재|2. 크기", [0])
+  expect copied(shape) == "1. 들어가며|2. 소재|3. 크기" and problems(shape) == []
+}
+
+test "an item isn't listed as a figure or an old number, and a figure loses nothing more" {
+  shape = made("1. a|- 2.00|2. 5L|2.1. 출고|ㄴ 7. b", [1, 2, 3, 4])
+  expect words(shape) == "a 2.00 5L 출고 7. b" and problems(shape) == []
+}
+
+test "a label that's made an item keeps its word" {
+  expect copied(made("1. a|TIP 3: 흔들기|- b", [1])) == "1. a|TIP 1: 흔들기|① b"
+}
+
+test "Make item and Keep marker cancel each other" {
+  text = each("- 2.00", "1.1. 출고", "7. 배송")
+  (item, kept) = (made("1. a|{text}", [1]), outline_of("1. a|{text}"))
+  var shape = copy item, expected = copy kept
+  Command.keep_marker.apply(edit shape, 1)
+  Command.keep_marker.apply(edit expected, 1)
+  expect shape == expected and words(shape) == "a {text}"
+  Command.make_item.apply(edit shape, 1)
+  expect shape == item
+}
+
+test "an item joins its list where that was corrected and moved" {
+  var shape = outline_of("1. a|가. b|① c|- d|-500ml|② e")
+  shape.set_depth(2, 0)
+  shape.move_section(2, 0)
+  expect depths(shape) == "012101"
+  Command.make_item.apply(edit shape, 2)
+  expect depths(shape) == "011101"
+}
+
+// Each line is as it's left in, and then as the page would read it.
+table Written | left_in: Str | readable: Str {
+  heading     | "★ a"        | "★ a"
+  dash        | "- b"        | "- b"
+  text        | "c"          | "c"
+  volume      | "-500ml"     | "- 500ml"
+  first       | "１. d"      | "1. d"
+  second      | "２. e"      | "2. e"
+  circled     | "① f"        | "① f"
+}
+
+type Choices = List<(Written, Bool)> where it.size <= 10
+
+test "whichever lines are made items, it's as if the page had read their markers" (
+  choices: Choices,
+) {
+  ids = List.filled_by(choices.size, id => Size(id)).filter(id => choices[id].1)
+  shape = made(choices.map(it => Text(it.0.left_in)).join("|"), ids.reversed())
+  expected =
+    outline_of(choices.map(it => Text(if it.1 { it.0.readable } else { it.0.left_in })).join("|"))
+  expect depths(shape) == depths(expected) and copied(shape) == copied(expected)
+}
+
+type Steps = List<(Command, u8)> where it.size <= 20
+
+test "whatever was done, making an item or taking it back keeps the order and the marks" (
+  steps: Steps,
+  chosen: u8,
+) {
+  var shape = outline_of("１. a|1-1 b|- c|-500ml|text|1-2 d|- 5개|２. e|TIP 1|ㄴ f")
+  for (command, at) in steps { command.apply(edit shape, at % shape.lines.size) }
+  before = copy shape
+  Command.make_item.apply(edit shape, chosen % shape.lines.size)
+  for at, line in before.lines {
+    now = shape.lines[at]
+    expect (now.id, now.is_pinned, now.is_essential, now.is_folded)
+      == (line.id, line.is_pinned, line.is_essential, line.is_folded)
+    expect not line.is_pinned or now.depth == line.depth
+    expect now.is_pinned or not lines.find_stranded(shape.lines)[at]
+    expect not (now.keeps_marker and shape.is_item(now))
+  }
+
+  expect outline.restore(shape.reading.source, shape.lines, shape.reading.items) == shape
+}
+
+test "choosing the command again leaves no trace" {
+  var shape = outline_of(tiers)
+  shape.move_section(6, 0)
+  before = copy shape
+  at = each(0..10)
+  for _ in 0..2 { Command.make_item.apply(edit shape, at) }
+  expect shape == before
+}
