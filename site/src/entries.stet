@@ -6,6 +6,7 @@ import ./openings
 import ./phrases
 import ./sequences
 import ./spacing { Spacing, trim, trim_start, visible }
+import ./units
 
 // A line of the description that isn't blank. `text` has no spacing at either end.
 pub type Entry {
@@ -120,6 +121,13 @@ pub fn Entry.as_item(self) -> Entry {
 
   if @marker is not none { return self }
   @with_marker(openings.read(@text) else markers.read(@text) else return self)
+}
+
+// Returns the marker that the line has as an item, and the word or figure after it. This is what the
+// editor goes by when she makes it one.
+pub fn Entry.opening(self) -> (Text, Text)? {
+  item = @as_item()
+  ((try item.marker).text(), units.first_word_or_figure(item.words))
 }
 
 // Returns the line as it was read before the page knew labels.

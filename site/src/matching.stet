@@ -2,18 +2,21 @@
 // be under several headings, so a line is known by its surroundings too.
 import diff
 import ./entries { Entry }
+import ./markers { Style }
 import ./outline { Reading }
 
 // An edited line is still the same line if this percentage of it is left at its two ends.
 const min_likeness = 50
 
 // `contents` has the words of the line's whole section. `landmark` has those of the nearest line
-// above that isn't repeated, which stands in for a heading in a text that has no markers.
+// above that isn't repeated, which stands in for a heading in a text that has no markers. Only a
+// line in the style of one that was made an item has an `opening`.
 data Traits {
   text: Text,
   words: Text,
   contents: Text,
   landmark: Text,
+  opening: (Text, Text)?,
   parent: Size?,
   is_heading: Bool,
   is_repeated: Bool,
@@ -52,9 +55,10 @@ type Matcher {
 // Returns the old id of each line of the edited text, or none for a line that's new. If a line was
 // cut into pieces, each of them has its id.
 pub fn find_origins(before: Reading, after: Reading) -> List<Size?> {
+  styles = Set.of(before.items.map(id => before.guesses.get(id)?.style).filter_map(it => it))
   var matcher = Matcher {
-    before: describe(before),
-    after: describe(after),
+    before: describe_with_items(before, styles),
+    after: describe_with_items(after, styles),
     successors: List.filled(before.entries.size, none),
     origins: List.filled(after.entries.size, none),
   }
@@ -85,11 +89,23 @@ pub fn find_hosts(before: Reading, after: Reading, origins: [Size?], old_id: Siz
 // A label that's alone may be joined onto the line below. Any other line that now has its count was
 // only renumbered.
 fn find_label_hosts(before: Reading, after: Reading, origins: [Size?], old_id: Size) -> List<Size> {
-  below = origins.find(old_id + 1) else return []
+  below = origins.find(Size(old_id + 1)) else return []
   is_joined = not origins.has(old_id)
     and before.guesses[old_id + 1].style != before.guesses[old_id].style
     and after.entries[below].text.starts_with(before.entries[old_id].text)
   if is_joined { [below] } else { [] }
+}
+
+// Which new lines are items isn't known yet. So that the two texts can be compared, both are read
+// as if every line in the style of one of the editor's items were an item too.
+fn describe_with_items(reading: Reading, styles: Set<Style>) -> List<Traits> {
+  if styles.is_empty() { return describe(reading) }
+  var items = Set<Size>()
+  for id, entry in reading.entries {
+    if entry.as_item().marker is some(marker) and styles.has(marker.style()) { items.add(id) }
+  }
+
+  describe(outline.read(reading.source, items).reading)
 }
 
 fn describe(reading: Reading) -> List<Traits> {
@@ -111,6 +127,7 @@ fn describe(reading: Reading) -> List<Traits> {
       words,
       contents: words,
       landmark,
+      opening: if reading.items.has(id) { entry.opening() } else { none },
       parent: open.last().map(above => above),
       is_heading: false,
       is_repeated,
@@ -265,9 +282,9 @@ fn Matcher.pair_alike(edit self, gone: [Size], come: [Size], is_enclosed: Bool) 
     open = come.filter(
       other => @origins[other] is none and (is_enclosed or @are_placed_alike(id, other))
     )
-    best = open.min_by(other => -likeness(@before[id].words, @after[other].words)) else continue
+    best = open.min_by(other => -resemblance(@before[id], @after[other])) else continue
     is_only_one = gone.size == 1 and open.size == 1
-    if is_only_one or are_alike(@before[id].words, @after[best].words) { @pair(id, best) }
+    if is_only_one or resemblance(@before[id], @after[best]) >= min_likeness { @pair(id, best) }
   }
 }
 
@@ -278,6 +295,12 @@ fn Matcher.are_placed_alike(self, old_id: Size, new_id: Size) -> Bool {
   }
 
   has_same_parent and @before[old_id].is_heading == @after[new_id].is_heading
+}
+
+// An item is the same one while it opens the same way, however the rest of it is rewritten.
+fn resemblance(one: Traits, other: Traits) -> Int {
+  opens_alike = one.opening is not none and one.opening == other.opening
+  likeness(one.words, other.words) + if opens_alike { 100 } else { 0 }
 }
 
 pub fn are_alike(one: Str, other: Str) -> Bool { likeness(one, other) >= min_likeness }

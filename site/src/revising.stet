@@ -1,4 +1,4 @@
-// Carries the editor's work over to an edited text: her order, depths, folds and stars.
+// Carries the editor's work over to an edited text: her order, depths, folds, stars and items.
 import ./lines { Line, has_same_marks }
 import ./matching
 import ./outline { Outline, Reading }
@@ -6,13 +6,45 @@ import ./placing
 import ./spacing
 
 pub fn revise(before: Outline, source: Str) -> Outline {
+  spec lineage = trace_back(before, outline.read(source).reading)
   claim result.reading.source == source
-  claim every line in result.lines {
-    inherits(line, before, result.reading, trace_back(before, result.reading))
+  claim every line in result.lines { inherits(line, before, result.reading, lineage) }
+  claim every id in 0..lineage.origins.size {
+    result.reading.items.has(id)
+      == stays_an_item(id, before.reading, outline.read(source).reading, lineage.origins)
   }
 
   after = outline.read(source)
-  carry_over(before, after, trace_back(before, after.reading))
+  traced = trace_back(before, after.reading)
+  carry_over(before, with_items(before.reading, after, traced.origins), traced)
+}
+
+// A line stays an item if the one that it comes from was, and had the same marker and the same word
+// or figure after it. A later piece of a cut line doesn't.
+spec fn stays_an_item(id: Int, before: Reading, after: Reading, origins: [Size?]) -> Bool {
+  some(some(origin)) = origins.get(id) else return false
+  (some(former), some(entry)) =
+    (before.entries.get(origin), after.entries.get(id)) else return false
+  before.items.has(origin)
+    and origins.get(id - 1) != origins.get(id)
+    and entry.opening() == former.opening()
+}
+
+fn with_items(before: Reading, take after: Outline, origins: [Size?]) -> Outline {
+  require after.reading.items.is_empty()
+  claim result.reading.source == old after.reading.source
+  claim every id in 0..origins.size {
+    result.reading.items.has(id) == stays_an_item(id, before, old after.reading, origins)
+  }
+
+  var items = Set<Size>()
+  for id, origin in origins {
+    former = origin else continue
+    if not before.items.has(former) or is_later_piece(origins, id) { continue }
+    if after.reading.entries[id].opening() == before.entries[former].opening() { items.add(id) }
+  }
+
+  if items.is_empty() { after } else { outline.read(after.reading.source, items) }
 }
 
 // `origins` has the old id of each new line, if it has one. `hosts` has the new ids of the lines
@@ -138,5 +170,5 @@ pub fn split(before: Outline, id: Size, tail: Str) -> Outline {
   text = "{indent}{head.trim_end()}\n{indent}{tail}"
   after = outline.read(texts.join("\n"))
   origins: List<Size?> = List.filled_by(after.lines.size, it => if it > id { it - 1 } else { it })
-  carry_over(before, after, Lineage { origins })
+  carry_over(before, with_items(before.reading, after, origins), Lineage { origins })
 }

@@ -517,3 +517,79 @@ test "a label that's alone isn't taken for a new line beside a reworded starred 
   shape.set_essential(1, true)
   expect find_unstarred(shape, revised(shape, "Step 01|뚜껑 살짝 열기|Step 02|붓기")) == []
 }
+
+fn with_made(lines: Str, ids: [Size]) -> Outline {
+  var shape = outline_of(lines)
+  shape.set_items(Set.of(ids))
+  shape
+}
+
+test "an item lasts while its marker and the word or figure after it are unchanged" {
+  (text, edited, is_kept) = each(
+    ("-500ml 물통", "-500ml 물병", true),
+    ("-500ml 물통", "- 500ml, 아주 튼튼한 병", true),
+    ("-500ml 물통", "-5℃ 보냉 물병", false),
+    ("-500ml 물통", "-500 물통", false),
+    ("-500ml 물통", "–500ml 물통", false),
+    ("-500 물통", "-500 물병", true),
+    ("-5 kg 물통", "-5 kg 물병", true),
+    ("-5 kg 물통", "-5 ℃ 물통", false),
+    ("-5 ~ 10 cm", "-5 ~ 10 ℃", false),
+    ("1-1 소재", "1-1 소재: 원목", true),
+    ("1-1 소재", "1-2 소재", false),
+    ("1-1 소재", "1-1 리터", false),
+    ("TIP 1", "TIP 1", true),
+    ("2. 5L 생수", "2. 5L 물", true),
+  )
+  after = revised(with_made("1. 구성|-본체|{text}", [2]), "1. 구성|-새 줄|-본체|{edited}")
+  expect after.reading.items.size == Int(is_kept) and after.reading.items.has(3) == is_kept
+  expect after.lines == outline.read(after.reading.source, after.reading.items).lines
+}
+
+test "an item outlasts an edit that changes whether the page would read it" {
+  shape = revised(with_made("1. 용량|2. 5L 생수", [1]), "용량|2. 5L 생수")
+  expect words(shape) == "용량 5L 생수"
+  longer = revised(with_made("ㄴ 본체", [0]), "ㄴ 본체|ㄴ 뚜껑")
+  expect words(revised(longer, "ㄴ 본체")) == "본체"
+}
+
+test "items that are rewritten side by side are known by how they open" {
+  shape = with_made("1. 구성|-500ml 물통|-2m 전원선|-3개 여분", [1, 2])
+  after = revised(shape, "1. 구성|-500ml 스테인리스 보온병|-2m 긴 케이블 포함|-3개 덤")
+  expect after.reading.items == Set.of([1, 2])
+}
+
+test "a copy of an item, or a piece of one, isn't an item" {
+  shape = with_made("1. a|-5kg 쌀 -5kg 감량|2. b", [1])
+  expect revised(shape, "1. a|-5kg 쌀 -5kg 감량|2. b|-5kg 쌀 -5kg 감량").reading.items
+    == Set.of([1])
+  expect revised(shape, "1. a|-5kg 쌀|-5kg 감량|2. b").reading.items == Set.of([1])
+  expect split(shape, 1, "-5kg 감량").reading.items == Set.of([1])
+  expect split(with_made("① a ② b|-5kg", [1]), 0, "② b").reading.items == Set.of([2])
+}
+
+test "a made item's star goes with its words when its list is renumbered" {
+  var shape = with_made("1. a|1-1 소재|- 원목|1-2 크기|- 넓음", [1, 3])
+  shape.set_essential(1, true)
+  after = revised(shape, "1. a|1-1 크기|- 넓음|1-2 소재|- 원목")
+  expect essentials(after) == ["1-2 소재"] and wording.edit_warnings(shape, after) == []
+}
+
+test "whatever was made an item, mending the end of a line changes nothing else" (
+  steps: Steps,
+  made: List<Place>,
+  mended: Place,
+) {
+  var texts: List<Text> = [
+    "１. a x", "1-1 b x", "- c", "-500ml x", "d", "1-2 e x", "Q1.", "２. f x", "Q2. g",
+  ]
+  var shape = outline.read(texts.join("\n"))
+  for index, (command, at) in steps {
+    command.apply(edit shape, at)
+    if made.get(index) is some(other) { commands.Command.make_item.apply(edit shape, other) }
+  }
+
+  if mended != 6 { texts[mended].add("z") }
+  after = revise(shape, texts.join("\n"))
+  expect after.lines == shape.lines and after.reading.items == shape.reading.items
+}

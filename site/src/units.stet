@@ -72,6 +72,20 @@ pub fn starts_with_link(words: Str) -> Bool {
   })
 }
 
+// Returns the first word, or all of a figure that has spaces in it, such as "5 ~ 10 cm".
+pub fn first_word_or_figure(words: Str) -> Text {
+  var taken = List<Text>(), rest = words
+  loop {
+    is_a_link = starts_with_link(rest)
+    (word, after) = spacing.cut(rest)
+    taken.push(word.trim_end_chars(ascii_set(",.:;!?")))
+    ends_on_a_digit = word.char_list().last() is some(last) and unicode.is_digit(last)
+    goes_on = if ends_on_a_digit { may_continue_a_figure(after) } else { is_a_link }
+    if not goes_on { return taken.join(" ") }
+    rest = after
+  }
+}
+
 // A figure may open with a currency or a point, as "₩3,000" and ".5mm" do.
 pub fn starts_with_figure(words: Str) -> Bool {
   (_, digits) = unicode.split_prefix_where(words, sign => {
