@@ -1,6 +1,9 @@
-// Says on which lines the editor can choose "Make item".
+// Says on which lines the editor can choose "Make item", and offers it for the like ones.
 import ./doubts
+import ./entries { Entry }
 import ./lines { Line }
+import ./markers { Marker, Number }
+import ./measurements
 import ./openings
 import ./outline { Outline }
 
@@ -10,4 +13,68 @@ pub fn is_possible(current: Outline, line: Line) -> Bool {
   if current.is_item(line) { return true }
   if entry.marker is none { return openings.read(entry.text) is not none }
   doubts.reads_both_ways(current, line)
+}
+
+// Returns the other lines that could be made items as this one was, in the order of the outline.
+pub fn offer_for(current: Outline, made: Line) -> List<Line> {
+  // It never has a marker that she has kept, or a dash before a temperature.
+  claim every line in result { current.lines.has(line) and not line.keeps_marker }
+  claim every line in result {
+    spec item = current.entry(line).as_item()
+    every end in 1..=item.words.size {
+      not (has_a_dash(item) and measurements.is_temperature_up_to(item.words, end))
+    }
+  }
+
+  if not current.is_item(made) { return [] }
+  model = current.entry(made).marker else return []
+  figures = Set.of(doubts.find_possible_figures(current).map(line => line.id))
+  current.lines.filter(line => {
+    if line.keeps_marker or current.is_item(line) { return false }
+    entry = current.entry(line)
+    if not figures.has(line.id) and (entry.marker is not none or not is_possible(current, line)) {
+      return false
+    }
+
+    item = entry.as_item()
+    item.marker is some(marker) and are_written_alike(model, marker) and not is_below_zero(item)
+  })
+}
+
+// Makes items of the lines in the offer, apart from those that the editor has left out.
+pub fn accept(edit current: Outline, made: Line, left_out: Set<Size>) {
+  claim every id: Size {
+    current.reading.items.has(id)
+      == ((old current).reading.items.has(id)
+        or (not left_out.has(id) and (any line in offer_for(old current, made) { line.id == id })))
+  }
+
+  claim current.reading.source == old current.reading.source
+  claim lines.has_same_work(current.lines, old current.lines)
+
+  var chosen = copy current.reading.items
+  for line in offer_for(current, made) {
+    if not left_out.has(line.id) { chosen.add(line.id) }
+  }
+
+  current.set_items(chosen)
+}
+
+fn has_a_dash(item: Entry) -> Bool { item.marker is some(:bullet('-' | '–', _)) }
+
+fn is_below_zero(item: Entry) -> Bool {
+  has_a_dash(item)
+    and (measurements.starts_with_temperature(item.words)
+      or measurements.starts_with_temperature(item.words.trim_prefix(".")))
+}
+
+// "09" is written as "10" is, though "10" doesn't show it.
+fn are_written_alike(one: Marker, other: Marker) -> Bool {
+  if one.style() != other.style() { return false }
+  (:number(first), :number(second)) = (one, other) else return true
+  would_be_written_as(first, second) or would_be_written_as(second, first)
+}
+
+fn would_be_written_as(one: Number, other: Number) -> Bool {
+  Number { ..one, parents: other.parents, value: other.value }.text() == other.text()
 }

@@ -140,3 +140,51 @@ test "choosing the command again leaves no trace" {
   for _ in 0..2 { Command.make_item.apply(edit shape, at) }
   expect shape == before
 }
+
+fn offered(shape: Outline, at: Size) -> List<Size> {
+  offer_for(shape, shape.lines[at]).map(line => line.id)
+}
+
+test "the offer has the lines with the same bullet, on which the command is possible" {
+  texts = "-500ml|-본체|-2m|- 120g|–3m|*7일|-18℃|- 5도 이하|-.5℃|-\u{FE0F} 4℃|- 3도어"
+  expect offered(outline_of(texts), 0) == []
+  expect offered(made(texts, [0]), 0) == [2, 3, 10]
+  expect offered(made(texts, [0, 2]), 0) == [3, 10]
+  expect offered(made(texts, [6]), 6) == [0, 2, 3, 10]
+}
+
+test "the offer has the numbers and labels that are written the same way" {
+  expect offered(made(tiers, [1]), 1) == [3] and offered(made(tiers, [7]), 7) == [8]
+  (texts, expected) = each(
+    ("１. a|7. b|５. c|１） d", 2),
+    ("7. a|9) b|가. c|나. d|20. e|30.f", 4),
+    ("09 소재|3 b|10 c|1-1 d", 2),
+    ("1-1 소재|1-1-1 b|9-9. c|2-1 d", 3),
+    ("TIP 3: a|TIP 5. b|STEP 5: c|TIP 7: d|TIP 9 cm", 3),
+  )
+  expect offered(made(texts, [0]), 0) == [expected]
+}
+
+test "a kept marker isn't offered, and a line that's left out stays as it is" {
+  var shape = outline_of("1. 도수|- 2.00 디옵터|2. 크기|- 90 / 95|- 120g|- 5℃ 이하 보관|- 2개 묶음")
+  expect problems(shape).map(it => it.0) == [1, 3, 4, 6]
+  Command.keep_marker.apply(edit shape, 1)
+  Command.make_item.apply(edit shape, 3)
+  expect offered(shape, 3) == [4, 6]
+  accept(edit shape, copy shape.lines[3], Set.of([6]))
+  expect problems(shape).map(it => it.0) == [6]
+  expect copied(shape)
+    == "1. 도수|- 2.00 디옵터|2. 크기|(1) 90 / 95|(2) 120g|- 5℃ 이하 보관|(3) 2개 묶음"
+}
+
+test "accepting keeps a fixed depth and a star, and lists the numbers that are skipped" {
+  var shape = outline_of("１. 안내|① 국내산|２. 배송|① 당일 출고|５. 반품")
+  shape.set_depth(1, 0)
+  shape.set_essential(3, true)
+  Command.make_item.apply(edit shape, 0)
+  expect offered(shape, 0) == [2, 4]
+  accept(edit shape, copy shape.lines[0], Set())
+  expect depths(shape) == "00010" and shape.lines[1].is_pinned and shape.lines[3].is_essential
+  expect problems(shape) == [(4, :skipped("３. to ４.", :unknown))]
+  expect copied(shape) == "1. 안내|2. 국내산|3. 배송|(1) 당일 출고|4. 반품"
+}

@@ -71,7 +71,7 @@ pub fn starts_below_zero(text: Str) -> Bool {
   starts_with_temperature(spacing.trim_start(signed))
 }
 
-fn starts_with_temperature(text: Str) -> Bool {
+pub fn starts_with_temperature(text: Str) -> Bool {
   claim every end in 1..=text.size {
     if is_temperature_up_to(text, end) { result }
   }
@@ -108,7 +108,7 @@ pub spec fn is_below_zero_up_to(text: [u8], end: Int) -> Bool {
   text.starts_with("- ") and is_temperature_up_to(text[2..], end - 2)
 }
 
-spec fn is_temperature_up_to(text: [u8], end: Int) -> Bool {
+pub spec fn is_temperature_up_to(text: [u8], end: Int) -> Bool {
   0 < end <= text.size
     and (every at in 0..end { text[at] is '0'..='9' })
     and ["℃", "℉", "°", "도"].any(degrees => text[end..].starts_with(degrees))
