@@ -11,6 +11,14 @@ pub fn open_listing(lines: Str) -> BrowserTab {
 
 pub fn drawn_words(tab: BrowserTab) -> Text { tab.texts(css(".tree .words")).join(" ") }
 
+// Returns the copied lines without their indents, and with a bar between them.
+pub fn copied_lines(tab: BrowserTab) -> Text {
+  tab.click("Copy")
+  written = tab.value("Numbered text")
+  tab.click("Correct")
+  written.lines().filter(line => line != "").map(line => line.trim_start()).join("|")
+}
+
 // Returns a digit for each drawn line's level, in the order of their ids.
 pub fn drawn_levels(tab: BrowserTab) -> Text {
   var levels = ""

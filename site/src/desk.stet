@@ -5,6 +5,7 @@ import widgets/toasts
 import ./checks { Problem }
 import ./commands { Command }
 import ./folding
+import ./items
 import ./lines { Line }
 import ./nesting { Depth }
 import ./outline { Outline }
@@ -36,10 +37,17 @@ pub var selected_id: Int? = none
 // next correction.
 var declined: (Int?, Depth)? = none
 
+// This is the line that the editor has just made an item, until she answers its offer. `left_out`
+// has the ids that she has unticked there.
+var offering_id: Int? = none
+pub var left_out = Set<Size>()
+
 pub live selected: Size? = if @selected_id is some(id) { @current.position_of(id) } else { none }
 pub live shown = folding.find_shown(@current.lines)
 pub live foldable = folding.find_foldable(@current.lines)
 pub live findings = checks.find(@current)
+pub live item_offer: List<Line> = find_item_offer()
+pub live ticked: Set<Size> = Set.of(@item_offer.map(line => line.id)).difference(@left_out)
 pub live offer: peers.Offer? = find_offer()
 pub live layout = phone.lay_out(@current, settings.scheme, settings.device)
 
@@ -50,7 +58,14 @@ pub live pasted_layout = phone.lay_out(outline.read(@source), settings.scheme, s
 pub live can_undo = @history.can_undo()
 pub live can_redo = @history.can_redo()
 
+fn find_item_offer() -> List<Line> {
+  if @offering_id != @selected_id { return [] }
+  items.offer_for(@current, @current.lines[@selected else return []])
+}
+
+// There's one offer at a time, so that Enter accepts only what's in view.
 fn find_offer() -> peers.Offer? {
+  if not @item_offer.is_empty() { return none }
   found = try peers.offer_for(@current, try @selected)
   if @declined == some((@selected_id, found.depth)) { none } else { found }
 }
@@ -89,7 +104,7 @@ fn travel(is_back: Bool) {
 }
 
 // An id means nothing once the text is another one.
-fn forget_selection() { (@selected_id, @declined) = (none, none) }
+fn forget_selection() { (@selected_id, @declined, @offering_id) = (none, none, none) }
 
 // Selects a line that may be out of sight.
 pub fn go_to(id: Int) {
@@ -105,10 +120,27 @@ pub fn accept_offer(is_everywhere: Bool) {
 
 pub fn decline_offer() { @declined = (@selected_id, @offer?.depth else return) }
 
+pub fn tick(id: Size, is_ticked: Bool) {
+  if is_ticked { @left_out.swap_remove(id) } else { @left_out.add(id) }
+}
+
+pub fn accept_item_offer() {
+  if @ticked.is_empty() { return }
+  (made, unticked) = (copy @current.lines[@selected else return], copy @left_out)
+  change(it => items.accept(edit it, made, unticked))
+  close_item_offer()
+}
+
+pub fn close_item_offer() { @offering_id = none }
+
 // Runs a command on a line, and selects that line.
 pub fn run(command: Command, id: Int) {
   at = @current.position_of(id) else return
-  if command is :outdent | :indent and command.is_possible(@current, at) { @declined = none }
+  if command.is_possible(@current, at) {
+    if command is :outdent | :indent { (@declined, @offering_id) = (none, none) }
+    if command == :make_item { (@offering_id, @left_out) = (id, Set()) }
+  }
+
   change(it => command.apply(edit it, at))
   go_to(id)
 }

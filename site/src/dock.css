@@ -20,6 +20,12 @@
 
 .offer p { margin: 0 auto 0 0; font-weight: 600 }
 
+.offered { width: 100%; max-height: min(170px, 22dvh); margin: 0; padding: 0; overflow: auto; list-style: none }
+.offered li { margin: 0 }
+.offered label { display: flex; align-items: center; gap: 8px; min-height: 26px; padding-inline: 3px; font-weight: 400 }
+.offered small { flex: none }
+.written { flex: 1; min-width: 0; overflow: hidden; text-overflow: ellipsis; white-space: nowrap }
+
 @media (max-width: 700px) {
   .tools { grid-template-columns: repeat(5, 1fr) }
   .offer p { width: 100% }

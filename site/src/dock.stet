@@ -2,11 +2,13 @@
 import icons { Icon }
 import ./commands { Command }
 import ./desk
+import ./lines { Line }
 import ./peers { Offer }
 import ./wording
 
 pub view Dock() {
   if desk.offer is some(offer) { <OfferBar offer={offer}/> }
+  if not desk.item_offer.is_empty() { <ItemOffer/> }
   <footer class="dock">
     <p class="reason" role="status">
       if desk.selected is some(at) {
@@ -17,6 +19,7 @@ pub view Dock() {
         if desk.problems_of(line.id).first_where(it => it is :possible_figure(_)) is some(doubt) {
           " {wording.problem_detail(desk.current, doubt)}"
         }
+        if wording.make_item(desk.current, line) is some(effect) { " {effect}" }
       } else {
         "Choose a line to see why it's there. The arrow keys move and correct it."
       }
@@ -94,4 +97,49 @@ view OfferBar(offer: Offer) {
       "No thanks"
     </button>
   </div>
+}
+
+view ItemOffer() {
+  live count = desk.ticked.size
+
+  fn answer(is_accepted: Bool) {
+    if is_accepted { desk.accept_item_offer() } else { desk.close_item_offer() }
+    Window.focus("tree")
+  }
+
+  <div class="offer" role="group" aria-label="Same marker" on.keydown.escape={answer(false)}>
+    <p role="status">
+      "Make {desk.item_offer.size.with_noun("similar line an item", "similar lines items")} too?"
+    </p>
+    <button
+      class="primary small"
+      disabled={@count == 0}
+      data-tip="Make the ticked lines items"
+      data-tip-keys="Enter"
+      on.click={answer(true)}
+    >
+      "Make {@count.with_noun("item", "items")}"
+    </button>
+    <button class="ghost small" on.click={answer(false)}>"No thanks"</button>
+    <ul class="offered" on.keydown.enter={answer(true)}>
+      for line in desk.item_offer row_height 26 { <OfferedLine line={line}/> }
+    </ul>
+  </div>
+}
+
+view OfferedLine(line: Line) {
+  live name = wording.line_name(desk.current, line.id)
+
+  <li>
+    <label>
+      <input
+        type="checkbox"
+        checked={not desk.left_out.has(line.id)}
+        on.change={desk.tick(line.id, checked)}
+      />
+      <small>{@name}</small>
+      <span class="written">{desk.current.entry(line).text}</span>
+      <small class="effect">{wording.item_effect(desk.current, line)}</small>
+    </label>
+  </li>
 }

@@ -1,5 +1,5 @@
 import test_tabs { css }
-import ./browsing { drawn_levels, drawn_words, open_listing }
+import ./browsing { copied_lines, drawn_levels, drawn_words, open_listing }
 
 with test_tabs
 
@@ -102,4 +102,73 @@ test "why a figure was kept can be found out without a mouse" {
     css(".reason"),
     "This is a figure and not numbering, so it stays in the text.",
   )
+}
+
+const box = "1. 구성|-본체|-500ml 물통|-2m 전원선|-18℃ 보냉 가방|-설명서"
+
+test "Make item says what would come off, offers the like lines, and is undone a step at a time" {
+  tab = open_listing(box)
+  tab.click(css("#line-1"))
+  expect tab.is_disabled("Make item") and not tab.has_text(css(".reason"), "Make item")
+  tab.press("down")
+  expect tab.has_text(css(".reason"), "“Make item” takes off “-”.")
+  if each(true, false) { tab.click("Make item") } else { tab.press("m") }
+  expect tab.attribute("Make item", "aria-pressed") == "true"
+  expect tab.texts(css(".offered small")) == ["line 4", "takes off “-”"]
+  expect tab.texts(css(".written")) == ["-2m 전원선"]
+    and tab.texts(css(".peer .words")) == ["-2m 전원선"]
+  tab.press("enter")
+  expect drawn_levels(tab) == "122232" and tab.count(css(".finding, .offer")) == 0
+  expect tab.count(css("#line-2 .made, #line-3 .made")) == 2 and tab.count(css(".made")) == 2
+  expect copied_lines(tab)
+    == "1. 구성|(1) 본체|(2) 500ml 물통|(3) 2m 전원선|-18℃ 보냉 가방|(4) 설명서"
+  tab.click("Undo")
+  expect drawn_words(tab) == "구성 본체 500ml 물통 -2m 전원선 -18℃ 보냉 가방 설명서"
+  tab.click("Make item")
+  expect tab.count(css(".made")) == 0 and drawn_levels(tab) == "123332"
+}
+
+test "a line that's unticked is left out, and isn't offered again by itself" {
+  tab = open_listing("1. 도수|- 2.00 디옵터|2. 크기|- 90 / 95|- 120g|- 5℃ 이하 보관|- 2개 묶음")
+  tab.click(css("#line-1"))
+  tab.click("Keep marker")
+  tab.click(css("#line-3"))
+  expect tab.has_text(css(".reason"), "“Make item” takes off “-”, as now, and nothing more.")
+  tab.click("Make item")
+  expect tab.texts(css(".written")) == ["- 120g", "- 2개 묶음"]
+  for text in ["- 120g", "- 2개 묶음"] { tab.click(css(".written", text: text)) }
+  expect tab.is_disabled("Make 0 items")
+  tab.click(css(".written", text: "- 120g"))
+  expect tab.texts(css(".peer .words")) == ["120g"]
+  tab.click("Make 1 item")
+  tab.press("enter")
+  expect tab.texts(css(".finding small")) == ["line 7"] and tab.count(css(".offer")) == 0
+
+  for _ in 0..2 { tab.press("m") }
+  expect tab.is_visible("Make 1 similar line an item too?") and tab.is_visible("Make 1 item")
+}
+
+test "an offer of items that isn't in view can't be accepted" {
+  tab = open_listing(box)
+  tab.click(css("#line-2"))
+  tab.press("m")
+  tab.press(each("escape", "down", "m", "k", "ctrl+z", "right"))
+  expect tab.count(css(".offered")) == 0
+  tab.press("enter")
+  expect tab.texts(css("#line-3 .words")) == ["-2m 전원선"]
+}
+
+test "an offer of items comes before one of depths, and Enter accepts just the one" {
+  tab = open_listing("1. a|- 5kg|- 6kg")
+  tab.click(css("#line-1"))
+  for key in ["left", "m"] { tab.press(key) }
+  expect tab.count(css(".offer")) == 1
+  tab.press("enter")
+  expect tab.count(css(".made")) == 2 and drawn_levels(tab) == "112"
+}
+
+test "a label that could be made an item says that it would keep its word" {
+  tab = open_listing("1. a|TIP 3 흔들기")
+  tab.click(css("#line-1"))
+  expect tab.has_text(css(".reason"), "“Make item” renumbers “TIP 3”, and keeps its word.")
 }

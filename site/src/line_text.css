@@ -21,7 +21,7 @@
 .words { min-width: 0; padding-block: 5px; white-space: pre-wrap }
 .top { font-weight: 700 }
 
-.kept {
+.kept, .made {
   flex: none;
   margin: 7px 0 0 2px;
   padding: 0 7px;
@@ -31,6 +31,8 @@
   font-size: 11px;
   line-height: 16px;
 }
+
+.made { border-color: var(--primary); color: var(--primary-text) }
 
 @media (max-width: 700px) {
   .guide { width: 2px; margin-left: 6px }

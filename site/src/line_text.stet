@@ -15,6 +15,7 @@ pub view LineText(of: Outline, line: Line, keeps_a_figure: Bool) {
   <span class="words" class.top={line.depth == 0 and of.style(line) != :plain}>
     {of.words(line)}
   </span>
+  if of.is_item(line) { <span class="made">"made an item"</span> }
   if keeps_a_figure {
     <span class="kept" data-tip={wording.kept_figure}>"figure kept"</span>
   }

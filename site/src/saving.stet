@@ -5,7 +5,13 @@ import storage
 import ./lines { Line }
 import ./outline { Outline }
 
-data Saved { source: Text = "", lines: List<Line> = [], items: Set<Size> = Set(), knows_labels: Bool = false }
+data Saved {
+  source: Text = "",
+  lines: List<Line> = [],
+  items: Set<Size> = Set(),
+  knows_labels: Bool = false,
+}
+
 Saved is Json
 
 live in_this_tab = storage.slot("listing", Saved {}, area: :session)
@@ -36,7 +42,13 @@ pub fn load() -> Outline {
 }
 
 pub fn save(current: Outline) {
-  saved = Saved { source: current.reading.source, lines: current.lines, items: current.reading.items, knows_labels: true }
+  saved = Saved {
+    source: current.reading.source,
+    lines: current.lines,
+    items: current.reading.items,
+    knows_labels: true,
+  }
+
   @in_this_tab.set(saved)
   @latest.set(saved)
 }

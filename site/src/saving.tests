@@ -1,6 +1,6 @@
 import random
 import test_tabs { BrowserTab, css, open_blank_tab, open_tab }
-import ./browsing { drawn_levels, drawn_words, open_listing }
+import ./browsing { copied_lines, drawn_levels, drawn_words, open_listing }
 
 with test_tabs
 
@@ -157,4 +157,31 @@ test "work that was saved before labels were read keeps its order and marks, and
     for _ in 0..2 { tab.click("Mark line 1 essential") }
     tab.reload()
   }
+}
+
+test "an item outlasts a reload, and an edit that leaves its opening as it was" {
+  tab = open_listing("1. 구성|-본체|-500ml 물통")
+  tab.click(css("#line-2"))
+  tab.click("Make item")
+  tab.reload()
+  expect copied_lines(tab) == "1. 구성|(1) 본체|(2) 500ml 물통"
+  for (edited, expected) in [
+    ("-500ml 물병", "(2) 500ml 물병"), ("-5℃ 보냉 물병", "-5℃ 보냉 물병"),
+  ] {
+    tab.click("Edit text")
+    tab.type("Text", "1. 구성\n-본체\n{edited}")
+    tab.click("Apply")
+    expect copied_lines(tab) == "1. 구성|(1) 본체|{expected}"
+  }
+
+  expect tab.count(css(".made")) == 0
+}
+
+test "labels that were corrected and moved are as they were after a reload" {
+  tab = open_listing("1. a|- b|① c|TIP 1 d|• e|TIP 2 f")
+  tab.click(css("#line-2"))
+  for key in ["left", "left", "alt+up"] { tab.press(key) }
+  expect drawn_levels(tab) == "121232"
+  tab.reload()
+  expect drawn_levels(tab) == "121232"
 }

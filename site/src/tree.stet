@@ -51,9 +51,9 @@ fn press(key: KeyEvent) {
   if Command.all.first_where(it => it.keys == keys) is some(command) {
     desk.run(command, desk.selected_id else return)
   } else if keys == "enter" {
-    desk.accept_offer(true)
+    if desk.item_offer.is_empty() { desk.accept_offer(true) } else { desk.accept_item_offer() }
   } else if keys == "escape" {
-    desk.decline_offer()
+    if desk.item_offer.is_empty() { desk.decline_offer() } else { desk.close_item_offer() }
   } else {
     step(list_keys.move_for(key.key, :column) else return)
   }
@@ -104,7 +104,7 @@ view TreeRow(at: Size, line: Line) {
   <div
     id={row_id(line.id)}
     class="line"
-    class.peer={desk.offer is some(offer) and offer.everywhere.has(line.id)}
+    class.peer={desk.ticked.has(line.id) or (desk.offer is some(offer) and offer.everywhere.has(line.id))}
     class.essential={line.is_essential}
     role="treeitem"
     aria-level={line.depth + 1}

@@ -1,6 +1,7 @@
 // The sentences in which the page explains itself.
 import unicode
 import ./checks { Problem }
+import ./items
 import ./lines { Line }
 import ./outline { Outline }
 import ./revising
@@ -30,6 +31,21 @@ pub fn reason(current: Outline, line: Line) -> Text {
     :stands_beside(id) => "It ends the list on {line_name(current, id)}, and starts its own."
     :text_under(id) => "It has no marker, so it belongs to {line_name(current, id)}."
   }
+}
+
+// Says what "Make item" has done to a line, or would do. It's none where that isn't possible.
+pub fn make_item(current: Outline, line: Line) -> Text? {
+  if current.is_item(line) { return "You made this an item. “Make item” again takes that back." }
+  if not items.is_possible(current, line) { return none }
+  "“Make item” {item_effect(current, line)}."
+}
+
+pub fn item_effect(current: Outline, line: Line) -> Text {
+  item = current.entry(line).as_item()
+  marker = quote(item.marker?.text() else panic("an item has a marker"))
+  if item.marker?.style() is some(:labeled(_)) { return "renumbers {marker}, and keeps its word" }
+  if item.words == current.words(line) { return "takes off {marker}, as now, and nothing more" }
+  "takes off {marker}"
 }
 
 pub fn problem_title(problem: Problem) -> Text {
