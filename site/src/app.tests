@@ -49,3 +49,12 @@ test "going to a finding scrolls its line into view, with the line before it" {
   line = tab.bounding_box(css(".tree [aria-selected=true]"))
   expect line.y + line.height <= tree.y + tree.height
 }
+
+test "on a phone, an offer has room for each line's text" {
+  tab = open_listing("1. a|-500ml|- 120g")
+  tab.resize(360, 740)
+  tab.click(css("#line-1"))
+  tab.click("Make item")
+  expect tab.bounding_box(css(".written")).width > 100.0
+  expect not tab.overflows_horizontally(css(".dock"))
+}

@@ -22,11 +22,16 @@
 
 .offered { width: 100%; max-height: min(170px, 22dvh); margin: 0; padding: 0; overflow: auto; list-style: none }
 .offered li { margin: 0 }
-.offered label { display: flex; align-items: center; gap: 8px; min-height: 26px; padding-inline: 3px; font-weight: 400 }
+.offered label { display: flex; flex-wrap: wrap; align-items: center; gap: 0 8px; min-height: 26px; padding-inline: 3px; font-weight: 400 }
 .offered small { flex: none }
-.written { flex: 1; min-width: 0; overflow: hidden; text-overflow: ellipsis; white-space: nowrap }
+.effect { margin-left: auto }
+.written { flex: 1; min-width: 9em; overflow: hidden; text-overflow: ellipsis; white-space: nowrap }
+
+/* The outline's column is at its narrowest on a phone, and just before the columns stack. */
+@media (max-width: 700px), (1120px < width < 1240px) {
+  .tools { grid-template-columns: repeat(5, auto) }
+}
 
 @media (max-width: 700px) {
-  .tools { grid-template-columns: repeat(5, 1fr) }
   .offer p { width: 100% }
 }
