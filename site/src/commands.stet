@@ -14,7 +14,7 @@ pub table Command | label: Str    | keys: Str  | keys_shown: Str | tip: Str {
   essential       | "Essential"   | "e"        | "E"             | "Never hide this section"
   pin             | "Fix depth"   | "p"        | "P"             | "Hold this depth, or let it go"
   keep_marker     | "Keep marker" | "k"        | "K"             | "This marker is part of the text"
-  make_item | "Make item" | "m" | "M" | "This line opens with a marker"
+  make_item       | "Make item"   | "m"        | "M"             | "This line opens with a marker"
 }
 
 pub fn Command.is_possible(self, current: Outline, at: Size) -> Bool {
@@ -56,7 +56,9 @@ pub fn Command.apply(self, edit current: Outline, at: Size) {
 
   // A line becomes an item only by Make item on that very line, and Keep marker cancels that.
   claim every id: Size {
-    if id != chosen.id { current.reading.items.has(id) == (old current).reading.items.has(id) }
+    if id != chosen.id {
+      current.reading.items.has(id) == (old current).reading.items.has(id)
+    }
   }
 
   claim if self == :make_item {

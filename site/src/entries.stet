@@ -113,18 +113,34 @@ fn Entry.with_marker(self, marker: Marker) -> Entry {
   Entry { ..self, marker, gap, words }
 }
 
+pub fn with_items(take entries: List<Entry>, items: Set<Size>) -> List<Entry> {
+  claim result.size == (old entries).size
+  claim every id, own in old entries {
+    result[id] == if items.has(id) { own.as_item() } else { own }
+  }
+
+  for id, edit entry in entries {
+    if items.has(id) { entry = entry.as_item() }
+  }
+
+  entries
+}
+
 // Returns the line as it's read once the editor has made it an item. An edit may leave in a marker
 // that had come off when she did, such as that of "2. 5L".
 pub fn Entry.as_item(self) -> Entry {
   claim result.text == @text
   claim if @marker is not none { result == self }
+  claim result == self
+    or result.marker == openings.read(@text)
+    or result.marker == markers.read(@text)
 
   if @marker is not none { return self }
   @with_marker(openings.read(@text) else markers.read(@text) else return self)
 }
 
-// Returns the marker that the line has as an item, and the word or figure after it. This is what the
-// editor goes by when she makes it one.
+// Returns the marker that the line has as an item, and the word or figure after it. This is what
+// the editor goes by when she makes it one.
 pub fn Entry.opening(self) -> (Text, Text)? {
   item = @as_item()
   ((try item.marker).text(), units.first_word_or_figure(item.words))

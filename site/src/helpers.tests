@@ -12,5 +12,9 @@ pub fn words(shape: Outline) -> Text { shape.lines.map(line => Text(shape.words(
 
 // Returns the copied lines without their indents, and with a bar between them.
 pub fn copied(shape: Outline, scheme: Scheme = :simple) -> Text {
-  export.text(shape, scheme).lines().filter(line => line != "").map(line => line.trim_start()).join("|")
+  export.text(shape, scheme)
+    .lines()
+    .filter(line => line != "")
+    .map(line => line.trim_start())
+    .join("|")
 }

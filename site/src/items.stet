@@ -19,12 +19,7 @@ pub fn is_possible(current: Outline, line: Line) -> Bool {
 pub fn offer_for(current: Outline, made: Line) -> List<Line> {
   // It never has a marker that she has kept, or a dash before a temperature.
   claim every line in result { current.lines.has(line) and not line.keeps_marker }
-  claim every line in result {
-    spec item = current.entry(line).as_item()
-    every end in 1..=item.words.size {
-      not (has_a_dash(item) and measurements.is_temperature_up_to(item.words, end))
-    }
-  }
+  claim every line in result { not is_below_zero(current.entry(line).as_item()) }
 
   if not current.is_item(made) { return [] }
   model = current.entry(made).marker else return []
@@ -60,10 +55,15 @@ pub fn accept(edit current: Outline, made: Line, left_out: Set<Size>) {
   current.set_items(chosen)
 }
 
-fn has_a_dash(item: Entry) -> Bool { item.marker is some(:bullet('-' | '–', _)) }
-
 fn is_below_zero(item: Entry) -> Bool {
-  has_a_dash(item)
+  claim every end in 1..=item.words.size {
+    if item.marker is some(:bullet('-' | '–', _))
+        and measurements.is_temperature_up_to(item.words, end) {
+      result
+    }
+  }
+
+  item.marker is some(:bullet('-' | '–', _))
     and (measurements.starts_with_temperature(item.words)
       or measurements.starts_with_temperature(item.words.trim_prefix(".")))
 }

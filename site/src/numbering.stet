@@ -39,6 +39,11 @@ pub fn labels(current: Outline, scheme: Scheme) -> List<Text> {
     }
   }
 
+  // A label never loses its word.
+  claim every at, line in current.lines {
+    if current.label(line)?.label is some(own) { result[at].starts_with(own.word) }
+  }
+
   places = find_places(current, scheme)
   counts = count_labels(current)
   List.filled_by(places.size, at => match current.label(current.lines[at]) {
@@ -47,28 +52,55 @@ pub fn labels(current: Outline, scheme: Scheme) -> List<Text> {
   })
 }
 
-// Returns each label's count among its siblings with the same word, and 0 for the other lines.
+// Returns each label's count among its siblings with the same word. Other lines have no use for
+// theirs.
 fn count_labels(current: Outline) -> List<Int> {
   claim result.size == current.lines.size
 
-  names = current.lines.map(line => current.label(line)?.label?.name())
+  count_namesakes(current.lines, current.lines.map(line => current.label(line)?.label?.name()))
+}
+
+fn count_namesakes(all: [Line], names: [Text?]) -> List<Int> {
+  require names.size == all.size
+  claim result.size == all.size
+
+  // The first of the siblings with a name is 1, and each of the others is one more than the last.
+  claim every at, name in names {
+    if name is not none {
+      result[at]
+        == if previous_namesake(all, names, at) is some(last) { result[last] + 1 } else { 1 }
+    }
+  }
+
   var counts = List<Int>()
   for at, name in names {
-    counts.push(if name is none { 0 } else { count_before(current.lines, names, counts, at) + 1 })
+    last = if name is none { none } else { previous_namesake(all, names, at) }
+    counts.push(if last is some(earlier) { counts[earlier] + 1 } else { 1 })
   }
 
   counts
 }
 
-fn count_before(all: [Line], names: [Text?], counts: [Int], at: Size) -> Int {
-  for earlier in reverse 0..at {
-    if all[earlier].depth < all[at].depth { return 0 }
-    if all[earlier].depth == all[at].depth and names[earlier] == names[at] {
-      return counts[earlier]
-    }
+fn previous_namesake(all: [Line], names: [Text?], at: Size) -> Size? {
+  require at < all.size and names.size == all.size
+  claim if result is some(last) { last < at and are_namesakes(all, names, last, at) }
+  claim every earlier in 0..at {
+    if are_namesakes(all, names, earlier, at) { result is some(last) and earlier <= last }
   }
 
-  0
+  for earlier in reverse 0..at {
+    if all[earlier].depth < all[at].depth { return none }
+    if all[earlier].depth == all[at].depth and names[earlier] == names[at] { return earlier }
+  }
+
+  none
+}
+
+spec fn are_namesakes(all: [Line], names: [Text?], earlier: Int, at: Int) -> Bool {
+  0 <= earlier < at < all.size
+    and names.get(earlier) == names.get(at)
+    and all[earlier].depth == all[at].depth
+    and (every between in earlier..at { all[between].depth >= all[at].depth })
 }
 
 // A label's siblings count without it, except that a decimal number has to name its parent.
@@ -112,6 +144,13 @@ fn find_places(current: Outline, scheme: Scheme) -> List<Place> {
 
   var places = List<Place>(), latest: Place = []
   for at, line in current.lines {
+    invariant places.size == at and latest == last_place(places)
+    invariant every done, place in places {
+      if not place.is_empty() {
+        comes_next(last_place(places[..done]), place, scheme, step_at(current, done, scheme))
+      }
+    }
+
     // Decimal numbers only ever go up, as a dictionary's words do.
     invariant if scheme == :decimal {
       every earlier in places { earlier == latest or comes_before(earlier, latest) }

@@ -11,6 +11,18 @@ import ./units
 pub fn read(text: Str) -> Marker? {
   claim if result is some(marker) { text.starts_with(marker.text()) }
 
+  // A number never comes off a unit that touches it, as in "2-3일". A bare one doesn't even if
+  // there's a space between, as in "1.5 리터".
+  claim if result is some(:number(number)) and number.label is none {
+    not spacing.starts_visibly(text.bytes[number.text().size..])
+  }
+
+  claim if result is some(:number(number))
+      and number.numerals == :digits
+      and number.frame == :bare {
+    not units.is_common_unit(spacing.trim_start(text.trim_prefix(number.text())))
+  }
+
   marker = try propose(text)
   rest = try text.strip_prefix(marker.text())
   words = spacing.trim_start(rest)

@@ -14,11 +14,8 @@ pub type Reading {
   pub readonly guesses: List<Guess>,
 }
   // Every line is just as the page reads it by itself, unless she has made it an item.
-  claim @entries.size == entries.read(@source).size
-  claim every id, own in entries.read(@source) {
-    @entries[id] == if @items.has(id) { own.as_item() } else { own }
-  }
-  claim @guesses.size == @entries.size
+  claim @entries == entries.with_items(entries.read(@source), @items)
+  claim @guesses.size == @entries.size == entries.read(@source).size
 
 pub type Outline { pub readonly reading: Frozen<Reading>, pub readonly lines: List<Line> }
   // Each of the seller's lines is there exactly once, whatever has been done to the outline.
@@ -27,11 +24,7 @@ pub type Outline { pub readonly reading: Frozen<Reading>, pub readonly lines: Li
 pub fn read(source: Str, items: Set<Size> = Set()) -> Outline {
   claim result.reading.source == source and identical(result.reading.items, items)
 
-  var found = entries.read(source)
-  for id, edit entry in found {
-    if items.has(id) { entry = entry.as_item() }
-  }
-
+  found = entries.with_items(entries.read(source), items)
   guesses = nesting.infer(found)
   Outline {
     lines: List.filled_by(found.size, id => Line {

@@ -9,7 +9,7 @@ pub fn revise(before: Outline, source: Str) -> Outline {
   spec lineage = trace_back(before, outline.read(source).reading)
   claim result.reading.source == source
   claim every line in result.lines { inherits(line, before, result.reading, lineage) }
-  claim every id in 0..lineage.origins.size {
+  claim every id: Size {
     result.reading.items.has(id)
       == stays_an_item(id, before.reading, outline.read(source).reading, lineage.origins)
   }
@@ -33,12 +33,16 @@ spec fn stays_an_item(id: Int, before: Reading, after: Reading, origins: [Size?]
 fn with_items(before: Reading, take after: Outline, origins: [Size?]) -> Outline {
   require after.reading.items.is_empty()
   claim result.reading.source == old after.reading.source
-  claim every id in 0..origins.size {
+  claim every id: Size {
     result.reading.items.has(id) == stays_an_item(id, before, old after.reading, origins)
   }
 
   var items = Set<Size>()
   for id, origin in origins {
+    invariant every done: Size {
+      items.has(done) == (done < id and stays_an_item(done, before, after.reading, origins))
+    }
+
     former = origin else continue
     if not before.items.has(former) or is_later_piece(origins, id) { continue }
     if after.reading.entries[id].opening() == before.entries[former].opening() { items.add(id) }

@@ -12,7 +12,7 @@ pub spec fn is_visible(code: Int) -> Bool {
 
 pub spec fn visible(text: [u8]) -> List<Int> { utf8_chars(text).filter(is_visible) }
 
-spec fn starts_visibly(text: [u8]) -> Bool {
+pub spec fn starts_visibly(text: [u8]) -> Bool {
   text.size > 0 and utf8_whole(text, 0) and is_visible(utf8_point(text, 0))
 }
 

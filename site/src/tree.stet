@@ -104,7 +104,9 @@ view TreeRow(at: Size, line: Line) {
   <div
     id={row_id(line.id)}
     class="line"
-    class.peer={desk.ticked.has(line.id) or (desk.offer is some(offer) and offer.everywhere.has(line.id))}
+    class.peer={
+      desk.ticked.has(line.id) or (desk.offer is some(offer) and offer.everywhere.has(line.id))
+    }
     class.essential={line.is_essential}
     role="treeitem"
     aria-level={line.depth + 1}

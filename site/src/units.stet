@@ -15,7 +15,9 @@ const latin_measures: List<Text> = """
   mm cm km ft yd inch inches meter meters mg mcg kg oz lb lbs gram grams ml cc liter liters litre
   litres cal kcal mah ma kw wh kwh hz khz mhz ghz kb mb gb tb db rpm ppm iu ea pcs percent degrees
   sec seconds min minutes hour hours day days week weeks month months year years
-  """.words().list().map(unit => Text(unit))
+  """.words()
+  .list()
+  .map(unit => Text(unit))
 
 // These are units only as words of their own, since "V넥" is a neckline and "배송" is delivery.
 const letters: List<Text> = ["g", "l", "m", "v", "w"]
@@ -23,13 +25,17 @@ const letters: List<Text> = ["g", "l", "m", "v", "w"]
 const counters: List<Text> = """
   개 개입 개월 개월간 매 호 인분 인용 도 원 천 천원 만 만원 년 년간 월 주 주간 주일 일 일간 박 시 시간 분 분간 초 초간
   회 배 점 명 인 세 평 톤 근 단 가지 종 프로
-  """.words().list().map(unit => Text(unit))
+  """.words()
+  .list()
+  .map(unit => Text(unit))
 
 // These count things, but open a sentence as readily, as in "STEP 2 병을 흔듭니다".
 const things: List<Text> = """
   장 팩 봉 봉지 병 캔 컵 잔 통 포 정 알 캡슐 스푼 큰술 작은술 세트 박스 마리 켤레 볼트 파운드
   a t in cup cups pack packs set sets
-  """.words().list().map(unit => Text(unit))
+  """.words()
+  .list()
+  .map(unit => Text(unit))
 
 // These only look like a unit and a particle, or a unit and a break.
 const look_alikes: List<Text> = ["주의", "a/s"]
@@ -52,9 +58,18 @@ pub fn continues_a_figure(words: Str) -> Bool {
 
 // This also takes in the units that could as well be the first word of an item.
 pub fn may_continue_a_figure(words: Str) -> Bool {
+  claim if is_common_unit(words) { result }
+
   continues_a_figure(words)
     or starts_with_one_of(things, words)
     or letters.any(unit => measurements.starts_with_symbol(words.lower_ascii(), unit))
+}
+
+// This is what the claims mean by a unit. It's at the end of the line, or has a space after it.
+pub spec fn is_common_unit(words: [u8]) -> Bool {
+  ["mm", "cm", "m", "g", "kg", "ml", "%", "℃", "리터", "그램", "미터"].any(unit => {
+    words == unit.bytes or words.starts_with(unit.bytes + " ".bytes)
+  })
 }
 
 fn starts_with_one_of(units: [Text], words: Str) -> Bool {

@@ -35,7 +35,10 @@ pub fn reason(current: Outline, line: Line) -> Text {
 
 // Says what "Make item" has done to a line, or would do. It's none where that isn't possible.
 pub fn make_item(current: Outline, line: Line) -> Text? {
-  if current.is_item(line) { return "You made this an item. “Make item” again takes that back." }
+  if current.is_item(line) {
+    return "You made this an item. “Make item” again takes that back."
+  }
+
   if not items.is_possible(current, line) { return none }
   "“Make item” {item_effect(current, line)}."
 }
