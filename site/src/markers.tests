@@ -297,6 +297,8 @@ test "a label's words may touch its closing, or open with what only looks like a
     ("STEP 1", " - 준비"),
     ("STEP 2", " 병을 흔듭니다"),
     ("STEP 2", " In a pan"),
+    ("STEP 2", " 천으로 닦습니다"),
+    ("POINT 3", " 세 가지 색상"),
     ("POINT 3", " V넥"),
     ("POINT 3", " 배송"),
     ("TIP 1", " 주의 사항"),

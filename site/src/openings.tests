@@ -37,8 +37,9 @@ test "a number can come off if it has a space after it" {
     "다.",
     "ⓒ",
   )
-  expect opening_of(number + each(" ", "\u{3000}") + each("배송", "주의 사항", "A/S 안내"))
-    == number
+  expect opening_of(
+    number + each(" ", "\u{3000}") + each("배송", "주의 사항", "세로 길이", "평가", "A/S 안내")
+  ) == number
   expect opening_of(number + "배송") == ""
 }
 
@@ -118,3 +119,11 @@ test "however a bare figure is written, it's whole if it has a unit" (first: u8,
 }
 
 test "any text can be read" (text: Text) { expect text.starts_with(opening_of(text)) }
+
+test "every unit that the page's own reading knows keeps a bare figure whole" {
+  units = """
+    mm cm m km inch mg g kg oz lb ml mL cc kcal mAh % ℃ ℉ ° ㎜ ㎝ ㎏ ㎎ ㎖ ℓ ㎡ L W V 개 개입 개월 매 장
+    팩 봉 병 캔 호 인분 인용 인치 리터 센티 그램 도 원 년 일 시간 회 세트 박스 GB TB
+    """
+  expect opening_of("1.5 {each(units.words().list())} 이하") == ""
+}

@@ -11,34 +11,30 @@ const measures: List<Text> = [
   "퍼센트", "칼로리", "디옵터",
 ]
 
-const latin_measures: List<Text> = """
+const latin_measures: List<Text> = list_words("""
   mm cm km ft yd inch inches meter meters mg mcg kg oz lb lbs gram grams ml cc liter liters litre
   litres cal kcal mah ma kw wh kwh hz khz mhz ghz kb mb gb tb db rpm ppm iu ea pcs percent degrees
   sec seconds min minutes hour hours day days week weeks month months year years
-  """.words()
-  .list()
-  .map(unit => Text(unit))
+  """)
 
 // These are units only as words of their own, since "V넥" is a neckline and "배송" is delivery.
 const letters: List<Text> = ["g", "l", "m", "v", "w"]
 
-const counters: List<Text> = """
-  개 개입 개월 개월간 매 호 인분 인용 도 원 천 천원 만 만원 년 년간 월 주 주간 주일 일 일간 박 시 시간 분 분간 초 초간
-  회 배 점 명 인 세 평 톤 근 단 가지 종 프로
-  """.words()
-  .list()
-  .map(unit => Text(unit))
+const counters: List<Text> = list_words("""
+  개 개입 개월 개월간 매 호 인분 인용 도 원 천원 만원 년 년간 월 주 주간 주일 일 일간 시간 분 분간
+  초 초간 회 배 점 명 평
+  """)
 
 // These count things, but open a sentence as readily, as in "STEP 2 병을 흔듭니다".
-const things: List<Text> = """
+const things: List<Text> = list_words("""
   장 팩 봉 봉지 병 캔 컵 잔 통 포 정 알 캡슐 스푼 큰술 작은술 세트 박스 마리 켤레 볼트 파운드
-  a t in cup cups pack packs set sets
-  """.words()
-  .list()
-  .map(unit => Text(unit))
+  천 만 박 시 인 세 톤 근 단 가지 종 프로 a t in cup cups pack packs set sets
+  """)
 
 // These only look like a unit and a particle, or a unit and a break.
-const look_alikes: List<Text> = ["주의", "a/s"]
+const look_alikes: List<Text> = list_words("주의 정의 평가 원가 세로 인도 명도 점도 포도 통과 a/s")
+
+fn list_words(text: Str) -> List<Text> { text.words().list().map(word => Text(word)) }
 
 // A measure is a unit that comes in fractions.
 pub fn starts_with_measure(words: Str) -> Bool {
