@@ -111,10 +111,10 @@ test "Make item says what would come off, offers the like lines, and is undone a
   tab.click(css("#line-1"))
   expect tab.is_disabled("Make item") and not tab.has_text(css(".reason"), "Make item")
   tab.press("down")
-  expect tab.has_text(css(".reason"), "“Make item” takes off “-”.")
+  expect tab.has_text(css(".reason"), "“Make item” would take off “-”.")
   if each(true, false) { tab.click("Make item") } else { tab.press("m") }
   expect tab.attribute("Make item", "aria-pressed") == "true"
-  expect tab.texts(css(".offered small")) == ["line 4", "takes off “-”"]
+  expect tab.texts(css(".offered small")) == ["line 4", "would take off “-”"]
   expect tab.texts(css(".written")) == ["-2m 전원선"]
     and tab.texts(css(".peer .words")) == ["-2m 전원선"]
   tab.press("enter")
@@ -133,7 +133,7 @@ test "a line that's unticked is left out, and isn't offered again by itself" {
   tab.click(css("#line-1"))
   tab.click("Keep marker")
   tab.click(css("#line-3"))
-  expect tab.has_text(css(".reason"), "“Make item” takes off “-”, as now, and nothing more.")
+  expect tab.has_text(css(".reason"), "“Make item” would take off “-”, as now, and nothing more.")
   tab.click("Make item")
   expect tab.texts(css(".written")) == ["- 120g", "- 2개 묶음"]
   for text in ["- 120g", "- 2개 묶음"] { tab.click(css(".written", text: text)) }
@@ -170,5 +170,5 @@ test "an offer of items comes before one of depths, and Enter accepts just the o
 test "a label that could be made an item says that it would keep its word" {
   tab = open_listing("1. a|TIP 3 흔들기")
   tab.click(css("#line-1"))
-  expect tab.has_text(css(".reason"), "“Make item” renumbers “TIP 3”, and keeps its word.")
+  expect tab.has_text(css(".reason"), "“Make item” would renumber “TIP 3”, and keep its word.")
 }
