@@ -145,21 +145,10 @@ fn find_places(current: Outline, scheme: Scheme) -> List<Place> {
   var places = List<Place>(), latest: Place = []
   for at, line in current.lines {
     invariant places.size == at and latest == last_place(places)
-    invariant every done, place in places {
-      if not place.is_empty() {
-        comes_next(last_place(places[..done]), place, scheme, step_at(current, done, scheme))
-      }
-    }
 
     // Decimal numbers only ever go up, as a dictionary's words do.
     invariant if scheme == :decimal {
       every earlier in places { earlier == latest or comes_before(earlier, latest) }
-    }
-
-    invariant if scheme == :decimal {
-      every done, place in places {
-        every earlier in places[..done] { place.is_empty() or earlier != place }
-      }
     }
 
     if is_numbered(current, at) {

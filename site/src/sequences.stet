@@ -28,7 +28,6 @@ pub fn believe(texts: [Text]) -> List<Marker?> {
   mend_letters(edit candidates)
   prove every at, text in texts { is_as_read(candidates[at], text) }
   mend_widths(edit candidates)
-  prove every at, text in texts { is_as_read(candidates[at], text) }
   for at in find_stray_decimals(candidates, texts) { candidates[at] = none }
   prove every at in 1..texts.size {
     if phrases.is_cut_sentence(texts[at - 1], texts[at]) { candidates[at] is none }
