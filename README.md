@@ -69,37 +69,62 @@ it are unchanged, and otherwise drops it.
 The proofs are about the functions that read, change and write a description. That the buttons, the
 keys and the drawn page go by those functions is only tested.
 
+**A marker that the page would leave in comes off only where you say so.**
+
+- Proved: Every line is read just as the page reads it by itself, unless it's been made an item. So
+  making one item never takes another line's marker off.
+- Proved: A command makes an item only if it's "Make item" on that very line, and "Keep marker" cancels
+  that. Accepting makes items of just the offered lines that weren't left out. The offer has no line
+  whose marker is kept, and no dash before a whole number and `℃`, `℉`, `°` or `도`, except `도어`.
+- Proved: Making an item, taking that back or accepting the offer keeps the order, fixed depths, stars
+  and folds.
+- Proved: An outline that's opened from what's saved has the same items. After Edit text, a line is an
+  item just if it's the first to be matched with one, and has the same marker and opening word.
+- Only tested: Where the command is possible, which other lines are offered, that the page shows them,
+  and how the lines then nest. Also how far an opening word or figure goes, and which lines are matched.
+
 **Every word apart from list markers survives unchanged.**
 
 - Proved: Every character that can be seen is read, in order. Trimming takes off only Unicode's white
   space, zero-width spaces and byte order marks. A line then loses only a leading marker and the
   spacing after it, and is in the outline exactly once, whatever is done to it. That marker is the very
   text of the one that `markers.read` finds in the line alone: the lines around it can only leave it in.
+  On a line that you've made an item, it may instead be the one that `openings.read` finds.
 - Proved: The copied text and the copied HTML have each line's remaining words once, in the outline's
   order, with nothing added but its new marker, spacing and tags. In the HTML the words are escaped.
-- Proved: A line loses nothing if it opens with two stars, full or empty, as in `★☆☆☆☆`. Nor does one
-  that opens with `다` after a line that ends in `습니`, `합니`, `됩니`, `입니` or `립니`.
+- Proved: A label's new number opens with its own word, as the seller spelled it.
+- Proved: The page by itself takes nothing off a line that opens with two stars, full or empty, as in
+  `★☆☆☆☆`. Nor off one that opens with `다` after a line that ends in `습니`, `합니`, `됩니`, `입니` or `립니`.
 - Only tested: Everything else about what counts as a marker, such as `ㄴ 자형`, `★ 4.5점`, `①번을`,
-  `ⓒ 2027` and `■ 얇음 □ 보통`, and that real markers do come off. Also the words in the phone's rows,
+  `ⓒ 2027`, `■ 얇음 □ 보통` and labels, and that real markers do come off. Also the words in the phone's rows,
   and splitting a line.
 
 **A measurement at the start of a line is never removed.**
 
-- Proved: A line loses nothing if it opens with a run of plain digits, signs and separators whose last
-  is a digit, unless `)` or a keycap comes next. That covers `1.5kg`, `1.5 리터`, `-18℃` and `2-3인용`.
-- Proved: Nor does one that opens with `-`, a space, a whole number and `℃`, `℉`, `°` or `도`, as in
+- Proved: The page by itself takes nothing off a line that opens with a run of plain digits, signs and
+  separators whose last is a digit, unless `)` or a keycap comes next. That covers `1.5kg`, `1.5 리터`,
+  `-18℃` and `2-3인용`.
+- Proved: Nor off one that opens with `-`, a space, a whole number and `℃`, `℉`, `°` or `도`, as in
   `- 18도에서`. The exception is `도어`, a door.
 - Only tested: Other forms that look like markers, such as `(500) ml`, `(1)년`, `1️⃣0️⃣0️⃣%`,
   `- 18±2℃`, `1. 5L`, a size such as `(95)`, and dates.
+
+Your choices narrow that rule. A line that you make an item can lose the dash of `-500ml` or `-18℃`,
+or a number with no unit, such as the `2.1` of `2.1 준비물`. It never loses a digit of a figure with a unit.
+
+- Proved: What `openings.read` gives "Make item" to take off is never a number that touches what comes
+  next, as in `2-3일`, unless it's a label. Nor is it bare digits before a space and one of the words
+  mm, cm, m, g, kg, ml, %, ℃, 리터, 그램 and 미터.
+- Only tested: The other units in units.stet, ranges such as `1.5 ~ 2 kg`, and `(500) ml` and `1. 5L`.
 
 A line that reads both ways, such as `- 2.00 디옵터` or `2. 5L` under item 1, is taken as an item, so
 the editor is told instead.
 
 - Proved: If a dash (`-` or `–`), or digits and a dot, came off before a digit from 0 to 9, "To check"
-  lists that line as a possible figure.
+  lists that line as a possible figure, until you settle it by "Make item" or "Keep marker".
 - Only tested: That the same goes for `1-1. 5kg` and for wide digits, and that a two-part number such
   as `3.1.` is listed if it's the only item of its list. Also that no other line is listed so, that
-  these entries come last, that "Keep marker" removes one, and that the Copy step counts them.
+  these entries come last, that either command removes one, and that the Copy step counts them.
 
 **Listing a line changes none of its words, its depth or its marks.** The checks are given the outline
 only to read, which the compiler enforces. That going to an entry changes nothing is only tested.
@@ -132,13 +157,16 @@ only to read, which the compiler enforces. That going to an entry changes nothin
 **The new numbers are consistent.**
 
 - Proved: Each list counts from 1, and no count is skipped or repeated, except that in the decimal
-  scheme a missing parent takes a number. A decimal number has a part for each level, none of which is
-  0, and no two lines have the same one.
-- Only tested: Which lines get a number, and how the other two schemes write a count.
+  scheme a missing parent or a label takes a number. In the other schemes a label takes none. A decimal
+  number has a part for each level, none of which is 0, and no two lines have the same one.
+- Proved: Given each label's word, the first of the siblings with that word is 1, and each of the others
+  is one more than the last.
+- Only tested: Which lines get a number, which labels have the same word, and how a label and the other
+  two schemes write a count.
 
 **An old number that stays in the text is listed.** This is only tested. "To check" has a line that
 still opens with a number and then a word, as `7. 배송` does after item 2, if some list is numbered in
-that style and "Keep marker" wasn't chosen. It also has a list's last item with the next number in its
+that style and you haven't settled it. It also has a list's last item with the next number in its
 middle after a space, as in `① 흰색 ② 검정`, and offers to split that out. The Copy step counts both.
 
 The inferred depths, the peers, the skipped numbers and the counts of screens are only tested.
@@ -157,6 +185,18 @@ a test or a proof to fail. It takes a few minutes, so run it after changing the 
 - A marker that touches a sign stays, as in `①-1` or `1️⃣+1️⃣`. So does a box or a circle that has
   another in its line. A number in brackets that touches its words, as in `(1)소재`, is a marker only
   if a list is counting through it.
+- Labels may skip three counts in a row, as any list may, so `Q10 함유` isn't counted after `Q2.`. A 1
+  that nothing counts up from stays in the text, even if its word has a list elsewhere. Such labels are
+  listed as old numbers. A count that touches a word, as in `포인트 2배`, makes no label.
+- "Make item" also works on a bare number such as `01 소재`, and on `7. 3일 배송`. It doesn't on `1. 5L`,
+  where one or two digits and a measure may be the rest of a decimal, nor on `1-2 세트 구성`, where the
+  word may be a unit.
+- "Written the same way" goes by the numerals, their width, the padding and the punctuation, and by a
+  label's exact spelling. For nesting, though, `２.` joins a list of `1.`, and `1.2` one of `1.1.`.
+- The offer of items stays with the line that it came from, until it's answered or that line's depth is
+  corrected. While it shows, no offer of depths does.
+- Making an item moves no line. So a line that you had moved stays there, under whatever is now above it.
+  The same goes for the labels in work that was saved before they were read.
 - `ㄴ` and `ㅇ` are bullets only if they open more than one line. After a line that ends on a Korean
   letter, `나.` or `다.` is a marker only if a list is counting to it.
 - `2. 5L` is an item if a list counts to or from 2, unless the list has another 2 beside it or goes on
@@ -200,14 +240,19 @@ These keep their old number, with no entry:
 - A number in a style that no list has, such as `(95)` where there's no `(1)`.
 - A number in the middle of a line with no space before it, or one that its list isn't waiting for.
 - A `다.` after a verb stem that the page knows, which is taken for the end of that sentence.
+- A number in the middle of a line, if only "Make item" reads its style.
+
+Units are known from the lists in units.stet. Before any other unit and a space, as in `2.5 돈`, "Make
+item" is possible and the number is offered, so read the offer. A made item that's both moved and
+reworded in one edit isn't recognized, and its marker stays in again.
 
 ## The code
 
 Everything is in site/src. The rules have no vars or views:
 
-- **Reading:** spacing, numerals, phrases, measurements and markers, then sequences and entries, then
-  clues and nesting.
-- **Changing:** outline and lines, with commands, peers, folding, matching, placing and revising.
+- **Reading:** spacing, numerals, phrases, measurements, units, labeling and markers, then sequences,
+  openings and entries, then clues and nesting.
+- **Changing:** outline and lines, with commands, items, peers, folding, matching, placing and revising.
 - **Reporting:** checks, doubts, topics, sections, wrapping, phone, numbering, export and wording.
 
 The state is in desk, settings and saving. The other files are views, each with its own style sheet.
@@ -216,3 +261,5 @@ It uses Stet's look, sortable, undo, code field, tabs, dialog, toasts, tooltips,
 It leaves extra/tree_view, whose closed branch hides all of its children, where an essential one has
 to show through. That tree also can't draw a line that's two levels below its parent. It leaves
 extra/panes, since the phone's width is fixed and the columns have to stack on a narrow window.
+The offer of items is a list of checkboxes. It leaves MultiSelect, which hides its options until it's
+opened, and extra/data_table, since the offer has no columns to sort or filter.

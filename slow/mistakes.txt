@@ -126,8 +126,8 @@ sequences.stet -> entries.tests
 + numbers[last].value + 2 == number.value
 
 sequences.stet -> entries.tests
-- highest + max_skipped + 1
-+ highest + max_skipped + 2
+- <= highest + max_skipped + 1
++ <= highest + max_skipped + 2
 
 checks.stet -> checks.tests
 - if line.keeps_marker { continue }
@@ -158,7 +158,7 @@ doubts.stet -> checks.tests
 + (headings[0], style)
 
 doubts.stet -> checks.tests
-- if line.keeps_marker { return none }
+- if is_settled(current, line) { return none }
 + if false { return none }
 
 revising.stet -> revising.tests
@@ -202,12 +202,12 @@ desk.stet -> dock.tests
 + if is_everywhere or true { accepted.everywhere }
 
 saving.stet -> saving.tests
-- lines: current.lines }
-+ lines: current.lines.map(line => Line { ..line, is_essential: false }) }
+- lines: current.lines,
++ lines: current.lines.map(line => Line { ..line, is_essential: false }),
 
 saving.stet -> saving.tests
-- lines: current.lines }
-+ lines: current.lines.map(line => Line { ..line, keeps_marker: false }) }
+- lines: current.lines,
++ lines: current.lines.map(line => Line { ..line, keeps_marker: false }),
 
 copying.stet -> copying.tests
 - export.html(desk.current, settings.scheme)
@@ -256,3 +256,75 @@ line_text.stet -> dock.tests
 marks.stet -> marks.tests
 - aria-pressed={line.is_essential}
 + aria-pressed={line.is_folded}
+
+sequences.stet -> labeling.tests
+- is_second = count.latest == 1 or number.value <= count.latest
++ is_second = true
+
+sequences.stet -> labeling.tests
+- count.highest + max_skipped + 1
++ count.highest + max_skipped + 9
+
+numbering.stet -> labeling.tests
+- if scheme != :decimal and current.label(
++ if current.label(
+
+numbering.stet -> labeling.tests
+- ?.label?.name()
++ ?.label?.text()
+
+numbering.stet -> numbering.stet
+- if all[earlier].depth < all[at].depth { return none }
++ if all[earlier].depth + 1 < all[at].depth { return none }
+
+openings.stet -> openings.stet
+- 0 < words.size < rest.size
++ 0 < words.size <= rest.size
+
+openings.stet -> openings.stet
+- return units.may_continue_a_figure(words) or could_be
++ return could_be
+
+openings.stet -> openings.tests
+- 1 <= fraction.char_count() <= 2
++ 1 <= fraction.char_count() <= 3
+
+items.stet -> items.stet
+- and not is_below_zero(item)
++ and (true or not is_below_zero(item))
+
+items.stet -> items.stet
+- if not left_out.has(line.id) { chosen
++ if true { chosen
+
+items.stet -> items.tests
+- would_be_written_as(first, second) or would_be_written_as(second, first)
++ would_be_written_as(first, second)
+
+doubts.stet -> items.tests
+- and even_if_kept != some(line.id) { continue }
++ and (even_if_kept != some(line.id) or true) { continue }
+
+commands.stet -> commands.stet
+- current.set_keeps_marker(at, false)
++ current.set_keeps_marker(at, line.keeps_marker)
+
+lines.stet -> items.tests
+- (guess.depth + shift).clamp
++ (guess.depth + shift * 0).clamp
+
+revising.stet -> revising.tests
+- or is_later_piece(origins, id) { continue }
++ { continue }
+
+matching.stet -> revising.tests
+- if opens_alike { 100 }
++ if opens_alike { 0 }
+
+saving.stet -> saving.tests
+- knows_labels: true
++ knows_labels: false
+
+desk.stet -> dock.tests
+- (@offering_id, @left_out) = (id, Set())
++ @offering_id = id
