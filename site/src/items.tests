@@ -159,6 +159,7 @@ test "the offer has the numbers and labels that are written the same way" {
     ("１. a|7. b|５. c|１） d", 2),
     ("7. a|9) b|가. c|나. d|20. e|30.f", 4),
     ("09 소재|3 b|10 c|1-1 d", 2),
+    ("10 소재|1-1 b|09 c", 2),
     ("1-1 소재|1-1-1 b|9-9. c|2-1 d", 3),
     ("TIP 3: a|TIP 5. b|STEP 5: c|TIP 7: d|TIP 9 cm", 3),
   )

@@ -554,8 +554,8 @@ test "an item outlasts an edit that changes whether the page would read it" {
 }
 
 test "items that are rewritten side by side are known by how they open" {
-  shape = with_made("1. 구성|-500ml 물통|-2m 전원선|-3개 여분", [1, 2])
-  after = revised(shape, "1. 구성|-500ml 스테인리스 보온병|-2m 긴 케이블 포함|-3개 덤")
+  shape = with_made("1. 구성|-500ml 투명한 물통|-2m 전원선|-3개 여분의 빨대", [1, 2])
+  after = revised(shape, "1. 구성|-500ml 스테인리스 보온병|-2m 긴 케이블 포함|-3개 덤으로 드려요")
   expect after.reading.items == Set.of([1, 2])
 }
 
