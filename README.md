@@ -232,6 +232,7 @@ These can be read both ways too, and lose their marker with no entry under "To c
 - A wrapped `다.` that a list expects, unless the line above ends in a verb stem that the page knows.
 - A bullet that's being talked about, as `▶ 버튼` may name a button.
 - Dates that make a list, as `3.1.` and `3.2.` do under item 3, and a lone number in three parts.
+- A label before a figure, as in `포인트 1. 5배`, if a list counts through it. Its count may be rewritten.
 
 These keep their old number, with no entry:
 

@@ -105,7 +105,11 @@ spec fn are_namesakes(all: [Line], names: [Text?], earlier: Int, at: Int) -> Boo
 
 // A label's siblings count without it, except that a decimal number has to name its parent.
 fn step_at(current: Outline, at: Size, scheme: Scheme) -> Int {
-  claim if scheme == :decimal or current.label(current.lines[at]) is none { result == 1 } else { result == 0 }
+  claim if scheme == :decimal or current.label(current.lines[at]) is none {
+    result == 1
+  } else {
+    result == 0
+  }
 
   if scheme != :decimal and current.label(current.lines[at]) is not none { 0 } else { 1 }
 }

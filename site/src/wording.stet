@@ -46,8 +46,14 @@ pub fn make_item(current: Outline, line: Line) -> Text? {
 pub fn item_effect(current: Outline, line: Line) -> Text {
   item = current.entry(line).as_item()
   marker = quote(item.marker?.text() else panic("an item has a marker"))
-  if item.marker?.style() is some(:labeled(_)) { return "would renumber {marker}, and keep its word" }
-  if item.words == current.words(line) { return "would take off {marker}, as now, and nothing more" }
+  if item.marker?.style() is some(:labeled(_)) {
+    return "would renumber {marker}, and keep its word"
+  }
+
+  if item.words == current.words(line) {
+    return "would take off {marker}, as now, and nothing more"
+  }
+
   "would take off {marker}"
 }
 
