@@ -28,6 +28,7 @@ It's written in Stet, whose pages are experimental. It has been tried only in Ch
    If a line's marker was left in, as in `-500ml` or `1-1 소재`, "Make item" (M) takes it off.
 2. **Arrange.** Star what a shopper mustn't miss (E), fold the rest (Space), and move sections by
    dragging their cards or with Alt and an arrow. Each starred fact says how many screens precede it.
+   If the headings alone are too long, "More from here" (R) puts the rest behind 더보기.
 3. **Copy.** Choose one of three numbering schemes, and copy plain text, or HTML that keeps the folds.
 
 Ctrl+Z undoes any change to the description. "Edit text" changes the seller's text and keeps your work.
@@ -63,6 +64,25 @@ which you chose "Keep marker".
 
 Your choices outlast a reload. Edit text keeps one while the line's marker and the word or figure after
 it are unchanged, and otherwise drops it.
+
+### More from here
+
+"More from here" puts a cut just above a line at level 1, other than the first, and folds the rest of
+the description away. There's one cut at most. Choosing the command on another line moves it, and on its
+own line removes it. Each is one step of Undo.
+
+- On the phone, a row says `더보기` and how many lines are behind it, and clicking that removes the cut.
+  The count of screens goes by what's shown, and "was" has no cut.
+- In the copied HTML, those lines are in a closed fold headed `더보기`, as they'd be with no cut, their own
+  folds included. The copied text doesn't change.
+- Correct and Arrange show where the cut is, and still list what comes after it.
+- The cut belongs to its line. It moves with it, and outlasts a reload and Edit text as a fold does. It
+  has no effect while that line is first or deeper than level 1, but can still be removed there.
+- "Fold all", "Fold level 2" and "Open all" leave it alone.
+
+**An essential section shows through the cut,** with the headings above it, as it does through any fold.
+No line moves for that, so the lines before it and those after it each get a `더보기` of their own. To have
+just one, move the starred section above the cut.
 
 ## The rules that it keeps
 
@@ -137,7 +157,7 @@ only to read, which the compiler enforces. That going to an entry changes nothin
 - Proved: An outline that's opened from its own text and lines has the same order, fixed depths, stars,
   folds and kept markers. After Edit text, each line has those marks from the line that it was matched
   with, and a line with no match has none. There are two exceptions. A line gains the star of one
-  that was found to be joined onto it. A later piece of a cut line has no kept marker, and has the
+  that was found to be joined onto it. A later piece of a split line has no kept marker, and has the
   fixed depth just if it's in that line's own style.
 - Only tested: Which lines are matched or joined, and where they go. Also the warning about lost
   marks, the browser's storage, and Undo.
@@ -210,7 +230,7 @@ a test or a proof to fail. It takes a few minutes, so run it after changing the 
   keep your order.
 - A starred line that's joined onto another, with its words unchanged, passes its star on. If a star
   or a fixed depth goes with a line that's deleted or can't be recognized, a warning says so. The
-  pieces of a cut line all have its star if their words are unchanged, and those in its own style have
+  pieces of a split line all have its star if their words are unchanged, and those in its own style have
   its fixed depth.
 - No star is guessed at. If an edit changes a starred line's words, and adds an unstarred line directly
   above or below it in the text, a warning quotes the new line. A new marker alone isn't a change, and
