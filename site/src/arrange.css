@@ -2,7 +2,8 @@
 .crumb { display: flex; align-items: center; gap: 10px; min-height: 28px; margin: 0 0 10px; color: var(--muted-foreground) }
 .crumb b { color: var(--foreground) }
 
-.section-card { display: flex; flex: 1; align-items: center; gap: 6px; min-width: 0 }
+.section-card { display: flex; flex: 1; flex-wrap: wrap; align-items: center; gap: 0 6px; min-width: 0 }
+.section-card :global(.cut) { width: 100% }
 .summary { display: grid; flex: 1; grid-template-columns: minmax(0, 1fr); gap: 2px }
 .title { overflow: hidden; font-weight: 600; text-overflow: ellipsis; white-space: nowrap }
 .title b { color: var(--primary-text) }

@@ -3,7 +3,7 @@ import icons { Icon }
 import extra/sortable { Sortable }
 import ./desk
 import ./lines
-import ./marks { FoldToggle, StarToggle }
+import ./marks { CutRule, FoldToggle, StarToggle }
 import ./sections { Section }
 import ./settings
 
@@ -51,6 +51,7 @@ fn find_opened(id: Size?) -> Size? {
 
 view Card(section: Section, longest: Int, on.open) {
   <div class="section-card" class.essential={section.line.is_essential}>
+    <CutRule line={section.line}/>
     <FoldToggle line={section.line} is_foldable={section.is_foldable}/>
     <div class="summary">
       <span class="title"><b>{section.label}</b>" {section.title}"</span>

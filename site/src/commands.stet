@@ -5,16 +5,17 @@ import ./items
 import ./lines
 import ./outline { Outline }
 
-pub table Command | label: Str    | keys: Str  | keys_shown: Str | tip: Str {
-  outdent         | "Outdent"     | "left"     | "←"             | "One level out"
-  indent          | "Indent"      | "right"    | "→"             | "One level in"
-  move_up         | "Move up"     | "alt+up"   | "Alt ↑"         | "Move this section up"
-  move_down       | "Move down"   | "alt+down" | "Alt ↓"         | "Move this section down"
-  fold            | "Fold"        | "space"    | "Space"         | "Tuck away what's under this line"
-  essential       | "Essential"   | "e"        | "E"             | "Never hide this section"
-  pin             | "Fix depth"   | "p"        | "P"             | "Hold this depth, or let it go"
-  keep_marker     | "Keep marker" | "k"        | "K"             | "This marker is part of the text"
-  make_item       | "Make item"   | "m"        | "M"             | "This line opens with a marker"
+pub table Command | label: Str       | keys: Str  | keys_shown: Str | tip: Str {
+  outdent         | "Outdent"        | "left"     | "←"             | "One level out"
+  indent          | "Indent"         | "right"    | "→"             | "One level in"
+  move_up         | "Move up"        | "alt+up"   | "Alt ↑"         | "Move this section up"
+  move_down       | "Move down"      | "alt+down" | "Alt ↓"         | "Move this section down"
+  fold            | "Fold"           | "space"    | "Space"         | "Tuck away what's under this line"
+  cut             | "More from here" | "r"        | "R"             | "Put the rest behind 더보기"
+  essential       | "Essential"      | "e"        | "E"             | "Never hide this section"
+  pin             | "Fix depth"      | "p"        | "P"             | "Hold this depth, or let it go"
+  keep_marker     | "Keep marker"    | "k"        | "K"             | "This marker is part of the text"
+  make_item       | "Make item"      | "m"        | "M"             | "This line opens with a marker"
 }
 
 pub fn Command.is_possible(self, current: Outline, at: Size) -> Bool {
@@ -24,6 +25,7 @@ pub fn Command.is_possible(self, current: Outline, at: Size) -> Bool {
     :move_up => lines.previous_sibling(current.lines, at) is not none
     :move_down => lines.next_sibling(current.lines, at) is not none
     :fold => folding.find_foldable(current.lines)[at]
+    :cut => current.can_cut(at) or current.has_cut(current.lines[at])
     :essential | :pin => true
     :keep_marker => {
       line = current.lines[at]
@@ -39,6 +41,7 @@ pub fn Command.is_possible(self, current: Outline, at: Size) -> Bool {
 pub fn Command.is_on(self, current: Outline, at: Size) -> Bool? {
   match self {
     :fold => current.lines[at].is_folded and @is_possible(current, at)
+    :cut => current.has_cut(current.lines[at])
     :essential => current.lines[at].is_essential
     :pin => current.lines[at].is_pinned
     :keep_marker => current.lines[at].keeps_marker
@@ -112,6 +115,7 @@ pub fn Command.apply(self, edit current: Outline, at: Size) {
     :move_up => current.move_section(at, lines.previous_sibling(current.lines, at) else return)
     :move_down => current.move_section(at, lines.next_sibling(current.lines, at) else return)
     :fold => current.set_folded(at, not line.is_folded)
+    :cut => current.set_cut(if current.has_cut(line) { none } else { line.id })
     :essential => current.set_essential(at, not line.is_essential)
     :pin => if line.is_pinned { current.unpin(at) } else { current.set_depth(at, line.depth) }
     :keep_marker => {

@@ -3,7 +3,7 @@
 .reason { margin: 0 4px 6px; color: var(--muted-foreground); font-size: 13px }
 .reason b { color: var(--foreground) }
 
-.tools { display: grid; grid-template-columns: repeat(9, auto); gap: 2px }
+.tools { display: grid; grid-template-columns: repeat(10, auto); gap: 2px }
 .tools button { flex-direction: column; gap: 3px; height: auto; padding: 7px 0; font-size: 11.5px }
 .tools button[aria-pressed="true"] { background: var(--chosen-wash); color: var(--primary-text) }
 

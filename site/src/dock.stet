@@ -54,6 +54,7 @@ view Tool(command: Command) {
       :move_up => <Icon name={icons.arrow_up}/>
       :move_down => <Icon name={icons.arrow_down}/>
       :fold => <Icon name={icons.fold_vertical}/>
+      :cut => <Icon name={icons.scissors_line_dashed}/>
       :essential => <Icon name={icons.star}/>
       :pin => <Icon name={icons.pin}/>
       :keep_marker => <Icon name={icons.whole_word}/>

@@ -1,4 +1,4 @@
-// The buttons that fold sections and mark them as essential.
+// The buttons that fold sections and mark them as essential, and the rule that shows the cut.
 import icons { Icon }
 import ./desk
 import ./lines { Line }
@@ -30,6 +30,15 @@ pub view StarToggle(line: Line, ...button) {
   >
     <Icon name={icons.star}/>
   </button>
+}
+
+// This goes just above a line, and draws nothing unless that has the cut.
+pub view CutRule(line: Line) {
+  if not desk.current.has_cut(line) { return }
+  <p class="cut" class.idle={desk.current.find_cut() is none}>
+    <Icon name={icons.scissors}/>
+    <span><b>"Cut"</b>" · {wording.cut_effect(desk.current)}"</span>
+  </p>
 }
 
 pub view FoldButtons() {

@@ -17,7 +17,12 @@ pub type Reading {
   claim @entries == entries.with_items(entries.read(@source), @items)
   claim @guesses.size == @entries.size == entries.read(@source).size
 
-pub type Outline { pub readonly reading: Frozen<Reading>, pub readonly lines: List<Line> }
+// `cut_id` is the id of the line that has the cut just above it. The rest goes behind 더보기.
+pub type Outline {
+  pub readonly reading: Frozen<Reading>,
+  pub readonly lines: List<Line>,
+  pub readonly cut_id: Size?,
+}
   // Each of the seller's lines is there exactly once, whatever has been done to the outline.
   claim is_permutation(@lines.map(line => line.id), range_list(0, @reading.entries.size))
 
@@ -33,12 +38,19 @@ pub fn read(source: Str, items: Set<Size> = Set()) -> Outline {
       base: guesses[id].depth,
     }),
     reading: Frozen.of(Reading { source, items, entries: found, guesses }),
+    cut_id: none,
   }
 }
 
 // Opens a description that was saved. If the lines don't fit the text, the text alone is opened.
-pub fn restore(source: Str, saved: [Line], items: Set<Size> = Set()) -> Outline {
+pub fn restore(
+  source: Str,
+  saved: [Line],
+  items: Set<Size> = Set(),
+  cut_id: Size? = none,
+) -> Outline {
   var restored = read(source, items)
+  restored.set_cut(cut_id)
   if restored.adopt(saved) { restored } else { read(source) }
 }
 
@@ -51,11 +63,14 @@ pub fn restore_unlabeled(source: Str, saved: [Line]) -> Outline {
   restored
 }
 
-// Any outline comes back from what's saved with its order, fixed depths, marks and items.
+// Any outline comes back from what's saved with its order, fixed depths, marks, items and cut.
 pub proof fn is_restored(current: Outline) {
-  claim if restore(current.reading.source, current.lines, current.reading.items) returns restored {
+  claim if restore(
+    current.reading.source, current.lines, current.reading.items, current.cut_id,
+  ) returns restored {
     restored.reading.entries == current.reading.entries
       and restored.reading.items == current.reading.items
+      and restored.cut_id == current.cut_id
       and (every at, line in current.lines {
         restored.lines[at].id == line.id and lines.has_same_marks(restored.lines[at], line)
       })
@@ -74,6 +89,8 @@ pub fn Outline.entry(self, line: Line) -> read Entry { @reading.entries[line.id]
 pub fn Outline.guess(self, line: Line) -> read Guess { @reading.guesses[line.id] }
 
 pub fn Outline.is_item(self, line: Line) -> Bool { @reading.items.has(line.id) }
+
+pub fn Outline.has_cut(self, line: Line) -> Bool { @cut_id == some(line.id) }
 
 pub fn Outline.position_of(self, id: Int) -> Size? { @lines.find_where(line => line.id == id) }
 
@@ -102,6 +119,14 @@ pub fn Outline.label(self, line: Line) -> Number? {
 // A line can go no deeper than just under the line above it.
 pub fn Outline.can_indent(self, at: Size) -> Bool {
   at > 0 and @lines[at].depth <= @lines[at - 1].depth and @lines[at].depth < max_depth
+}
+
+pub fn Outline.can_cut(self, at: Size) -> Bool { at > 0 and @lines[at].depth == 0 }
+
+// Returns the position of the cut's line, or none if there's no cut or it has no effect there.
+pub fn Outline.find_cut(self) -> Size? {
+  at = try @position_of(try @cut_id)
+  if @can_cut(at) { at } else { none }
 }
 
 // Sets one line's depth by hand. The unpinned lines under it come along.
@@ -168,7 +193,7 @@ pub fn Outline.set_items(edit self, items: Set<Size>) {
   fresh = read(@reading.source, items)
   var nested = copy @lines
   lines.renest(edit nested, @reading.guesses, fresh.reading.guesses)
-  self = Outline { reading: fresh.reading, lines: nested }
+  self = Outline { reading: fresh.reading, lines: nested, cut_id: @cut_id }
 }
 
 pub fn Outline.set_item(edit self, id: Size, is_item: Bool) {
@@ -188,6 +213,8 @@ pub fn Outline.set_essential(edit self, at: Size, is_essential: Bool) {
 
   @lines[at].is_essential = is_essential
 }
+
+pub fn Outline.set_cut(edit self, id: Size?) { @cut_id = id }
 
 // Folds every section at one depth and opens the others. With none, it opens them all.
 pub fn Outline.fold_at(edit self, depth: Depth?) {

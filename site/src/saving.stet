@@ -10,6 +10,7 @@ data Saved {
   lines: List<Line> = [],
   items: Set<Size> = Set(),
   knows_labels: Bool = false,
+  cut_id: Size? = none,
 }
 
 Saved is Json
@@ -38,7 +39,7 @@ task take_own_copy {
 pub fn load() -> Outline {
   saved = @in_this_tab.found else @latest.value
   if not saved.knows_labels { return outline.restore_unlabeled(saved.source, saved.lines) }
-  outline.restore(saved.source, saved.lines, saved.items)
+  outline.restore(saved.source, saved.lines, saved.items, saved.cut_id)
 }
 
 pub fn save(current: Outline) {
@@ -47,6 +48,7 @@ pub fn save(current: Outline) {
     lines: current.lines,
     items: current.reading.items,
     knows_labels: true,
+    cut_id: current.cut_id,
   }
 
   @in_this_tab.set(saved)

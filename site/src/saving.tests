@@ -185,3 +185,26 @@ test "labels that were corrected and moved are as they were after a reload" {
   tab.reload()
   expect drawn_levels(tab) == "121232"
 }
+
+test "the cut outlasts a reload on its own line, even while it has no effect" {
+  tab = open_listing("1. a|- b|2. c|3. d")
+  tab.click(css("#line-3"))
+  for key in ["r", "alt+up", "alt+up"] {
+    tab.press_in("Outline", key)
+    tab.reload()
+    expect tab.texts(css(".cut + .line .words")) == ["d"]
+    tab.click(css("#line-3"))
+  }
+
+  expect drawn_words(tab) == "d a b c"
+}
+
+test "work that was saved before there were cuts opens with its marks, and with no cut" {
+  tab = open_blank_tab()
+  saved = `[{"id":2,"depth":0,"base":0},{"id":0,"depth":0,"base":0,"is_folded":true},`
+    + `{"id":1,"depth":1,"base":1}]`
+  rest = `,"items":[],"knows_labels":true}`
+  tab.store(:local, "latest-listing", `{"source":"1. a\n- b\n2. c","lines":` + saved + rest)
+  tab.visit("/")
+  expect drawn_words(tab) == "c a" and tab.count(css(".cut")) == 0
+}

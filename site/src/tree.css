@@ -17,6 +17,8 @@
 /* A column of empty stars would be noise, so each waits for its row to be pointed at. */
 .line:not(:hover, .essential, [aria-selected="true"]) :global(.star) { opacity: 0 }
 
+.tree :global(.cut) { padding-inline: 20px 12px }
+
 .gap { padding-left: 70px }
 .gap p { margin: 3px 0; padding: 2px 10px; border: 1px dashed var(--problem); border-radius: 8px; background: var(--problem-wash); font-size: 13px }
 .gap b { color: var(--problem) }

@@ -8,7 +8,7 @@ import ./desk
 import ./folding
 import ./line_text { Guides, LineText }
 import ./lines { Line }
-import ./marks { FoldToggle, StarToggle }
+import ./marks { CutRule, FoldToggle, StarToggle }
 import ./wording
 
 pub view Tree() {
@@ -36,6 +36,7 @@ pub view Tree() {
         for index, problem in desk.problems_of(line.id) key index {
           if problem is not :possible_figure(_) { <GapRow problem={problem} depth={line.depth}/> }
         }
+        <CutRule line={line}/>
         <TreeRow at={at} line={line}/>
       </div>
     }

@@ -1,5 +1,6 @@
 test "the letter keys work while the keyboard is set to Korean" {
-  (letter, code, keys) = each(("ㄷ", "KeyE", "e"), ("ㅔ", "KeyP", "p"), ("ㅏ", "KeyK", "k"))
+  (letter, code, keys) =
+    each(("ㄷ", "KeyE", "e"), ("ㅔ", "KeyP", "p"), ("ㅏ", "KeyK", "k"), ("ㄱ", "KeyR", "r"))
   expect keys_of(KeyEvent { key: letter, code }) == some(keys)
 }
 

@@ -57,6 +57,23 @@ pub fn item_effect(current: Outline, line: Line) -> Text {
   "would take off {marker}"
 }
 
+// Says what the cut does, where it now is.
+pub fn cut_effect(current: Outline) -> Str {
+  at = current.find_cut() else {
+    return if current.has_cut(current.lines[0]) {
+      "It has no effect while this line is first."
+    } else {
+      "It has no effect while this line is deeper than level 1."
+    }
+  }
+
+  if current.lines[at..].any(line => line.is_essential) {
+    "The rest is behind 더보기, apart from what's essential."
+  } else {
+    "The rest is behind 더보기."
+  }
+}
+
 pub fn problem_title(problem: Problem) -> Text {
   match problem {
     :skipped(numbers, _) => "Skips {numbers}"

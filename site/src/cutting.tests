@@ -1,0 +1,79 @@
+// These follow the cut through the page, from the command to the phone and the copies.
+import test_tabs { BrowserTab, css }
+import ./browsing { drawn_words, open_listing }
+
+with test_tabs
+
+const listing = "1. 소개|- 가볍다|2. 소재|- 면|- 마|3. 세탁|- 손세탁"
+
+fn select(tab: BrowserTab, line_number: Int) { tab.click(css("#line-{line_number - 1}")) }
+
+fn cut_at(tab: BrowserTab, line_number: Int) {
+  select(tab, line_number)
+  tab.click("More from here")
+}
+
+// Returns the words of each line that Correct draws a cut above.
+fn below_cut(tab: BrowserTab) -> List<Text> { tab.texts(css(".cut + .line .words")) }
+
+test "the command is possible at level 1, but not on the first line" {
+  tab = open_listing(listing)
+  for line_number in 1..=7 {
+    select(tab, line_number)
+    expect tab.is_disabled("More from here") == (line_number is not 3 | 6)
+  }
+
+  for line_number in [1, 4] {
+    select(tab, line_number)
+    tab.press("r")
+    expect below_cut(tab) == []
+  }
+}
+
+test "setting, moving and removing the cut are each one step of Undo" {
+  tab = open_listing(listing)
+  cut_at(tab, 3)
+  expect below_cut(tab) == ["소재"] and tab.attribute("More from here", "aria-pressed") == "true"
+  select(tab, 6)
+  expect tab.attribute("More from here", "aria-pressed") == "false"
+  tab.press("r")
+  expect below_cut(tab) == ["세탁"]
+  tab.press("r")
+  expect below_cut(tab) == []
+  for expected in ["세탁", "소재", ""] {
+    tab.click("Undo")
+    expect below_cut(tab).join("") == expected
+  }
+}
+
+test "Correct and Arrange show the cut, and still list what comes after it" {
+  tab = open_listing(listing)
+  cut_at(tab, 3)
+  expect tab.texts(css(".cut")) == ["Cut · The rest is behind 더보기."]
+  expect drawn_words(tab) == "소개 가볍다 소재 면 마 세탁 손세탁"
+  tab.click("Arrange")
+  expect tab.texts(css(".title")) == ["1. 소개", "2. 소재", "3. 세탁"]
+  expect tab.texts(css(".section-card:has(.cut) .title")) == ["2. 소재"]
+  tab.drag(css(".title", text: "2. 소재"), css(".title", text: "3. 세탁"))
+  expect tab.texts(css(".section-card:has(.cut) .title")) == ["3. 소재"]
+}
+
+test "a cut that has no effect says why, and can still be removed" {
+  (key, why) = each(("alt+up", "first"), ("right", "deeper than level 1"))
+  tab = open_listing(listing)
+  cut_at(tab, 3)
+  tab.press(key)
+  expect tab.texts(css(".cut.idle")) == ["Cut · It has no effect while this line is {why}."]
+  tab.click("More from here")
+  expect below_cut(tab) == [] and tab.is_disabled("More from here")
+}
+
+test "the folding buttons and Make item leave the cut alone" {
+  tab = open_listing(listing + "|-30도 물")
+  cut_at(tab, 3)
+  select(tab, 8)
+  for button in ["Make item", "Fold all", "Fold level 2", "Open all"] {
+    tab.click(button)
+    expect below_cut(tab) == ["소재"]
+  }
+}
