@@ -1,6 +1,6 @@
 // These follow the cut through the page, from the command to the phone and the copies.
 import test_tabs { BrowserTab, css }
-import ./browsing { drawn_words, open_listing }
+import ./browsing { copied_lines, drawn_words, open_listing }
 
 with test_tabs
 
@@ -76,4 +76,20 @@ test "the folding buttons and Make item leave the cut alone" {
     tab.click(button)
     expect below_cut(tab) == ["소재"]
   }
+}
+
+fn copied_html(tab: BrowserTab) -> Text {
+  tab.click("Copy")
+  tab.click("Copy HTML")
+  tab.click("Correct")
+  tab.copied() else panic("nothing was copied")
+}
+
+test "the copied HTML has the cut, and the copied text has every line and no 더보기" {
+  tab = open_listing(listing)
+  uncut = copied_html(tab).lines().map(line => "{line}\n")
+  cut_at(tab, 3)
+  (above, below) = (uncut[..2].join(""), uncut[2..].join(""))
+  expect copied_html(tab) == "{above}<details><summary>더보기</summary>\n{below}</details>\n"
+  expect copied_lines(tab) == "1. 소개|(1) 가볍다|2. 소재|(1) 면|(2) 마|3. 세탁|(1) 손세탁"
 }

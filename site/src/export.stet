@@ -1,6 +1,6 @@
 // Writes the finished description, as plain text or as HTML that folds.
 import markup
-import ./folding { Block }
+import ./folding { Block, Part }
 import ./numbering { Scheme }
 import ./outline { Outline }
 
@@ -44,21 +44,34 @@ pub fn text(current: Outline, scheme: Scheme) -> Text {
   written
 }
 
-// Each run of hidden lines is tucked into a <details> under the shown line before it.
+// Each run of hidden lines is tucked into a <details> under the shown line before it. What's behind
+// the cut is written just the same, inside another <details>.
 pub fn html(current: Outline, scheme: Scheme) -> Text {
-  // The blocks have every line once and in order, and tuck away nothing that's essential. This
+  // The parts have every line once and in order, and tuck away nothing that's essential. This
   // writes them out, and nothing else.
-  claim result.bytes == folding.find_blocks(current.lines).flat_map(block => {
-    block_markup(current, numbering.labels(current, scheme), block) + "\n".bytes
+  claim result.bytes == folding.find_parts(current.lines, current.find_cut()).flat_map(part => {
+    part_markup(current, numbering.labels(current, scheme), part)
   })
 
   labels = numbering.labels(current, scheme)
   var written = ""
-  for block in folding.find_blocks(current.lines) {
-    written.add(write_block(current, labels, block).text() + "\n")
+  for part in folding.find_parts(current.lines, current.find_cut()) {
+    written.add(write_part(current, labels, part))
   }
 
   written
+}
+
+fn write_part(current: Outline, labels: [Text], part: Part) -> Text {
+  claim result.bytes == part_markup(current, labels, part)
+
+  var written = ""
+  for block in part.blocks {
+    written.add(write_block(current, labels, block).text() + "\n")
+  }
+
+  if not part.is_behind_cut { return written }
+  "<details><summary>{folding.more_word}</summary>\n{written}</details>\n"
 }
 
 fn write_block(current: Outline, labels: [Text], block: Block) -> Html {
@@ -93,8 +106,14 @@ fn content(current: Outline, labels: [Text], at: Size) -> Html {
   if line.depth == 0 and not labels[at].is_empty() { "<b>{words}</b>" } else { "{words}" }
 }
 
-// This is what the claims mean by a block's HTML. A browser hides only what comes between
+// This is what the claims mean by a part's HTML. A browser hides only what comes between
 // </summary> and </details>.
+spec fn part_markup(current: Outline, labels: [Text], part: Part) -> [u8] {
+  inside = part.blocks.flat_map(block => block_markup(current, labels, block) + "\n".bytes)
+  if not part.is_behind_cut { return inside }
+  "<details><summary>더보기</summary>\n".bytes + inside + "</details>\n".bytes
+}
+
 spec fn block_markup(current: Outline, labels: [Text], block: Block) -> [u8] {
   if block.tucked.is_empty() { return line_markup("div", current, labels, block.head) }
   "<details>".bytes

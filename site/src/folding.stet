@@ -1,6 +1,8 @@
-// Decides what a fold hides. An essential section shows through every fold above it, along with the
+// Decides what a fold or the cut hides. An essential section shows through them all, along with the
 // headings that lead to it. That's worked out afresh from the lines, so no edit can get round it.
 import ./lines { Line, section_end }
+
+pub const more_word = "더보기"
 
 // Says whether `at` is `head`, or one of the lines under it.
 pub spec fn is_in_section(lines: [Line], head: Int, at: Int) -> Bool {
@@ -133,4 +135,22 @@ pub fn find_blocks(lines: [Line]) -> List<Block> {
   }
 
   blocks
+}
+
+// This is a run of blocks that are all behind one 더보기, or all outside it.
+pub data Part { is_behind_cut: Bool, blocks: List<Block> }
+
+// `cut` is the position of the first line after the cut. No line moves for an essential section
+// that comes after it, so what's on each side of that has a 더보기 of its own.
+pub fn find_parts(lines: [Line], cut: Size?) -> List<Part> {
+  blocks = find_blocks(lines)
+  start = cut else return [Part { is_behind_cut: false, blocks }]
+  is_under_essential = find_under(lines, line => line.is_essential)
+  is_behind = List.filled_by(lines.size, at => {
+    at >= start and not is_under_essential[at] and not holds_essential(lines, at)
+  })
+
+  blocks
+    .chunks_by(block => is_behind[block.head])
+    .map(run => Part { is_behind_cut: is_behind[run[0].head], blocks: run })
 }
