@@ -93,3 +93,79 @@ test "the copied HTML has the cut, and the copied text has every line and no 더
   expect copied_html(tab) == "{above}<details><summary>더보기</summary>\n{below}</details>\n"
   expect copied_lines(tab) == "1. 소개|(1) 가볍다|2. 소재|(1) 면|(2) 마|3. 세탁|(1) 손세탁"
 }
+
+// Returns the phone's rows, apart from the blank ones, with a bar between them.
+fn phone_rows(tab: BrowserTab) -> Text {
+  pieces = tab.texts(css(".phone-row .label, .phone-row .text, .phone-row.rest"))
+  pieces
+    .filter(piece => piece != "")
+    .map(piece => if piece.ends_with(".") or piece.ends_with(")") {
+      "{piece} "
+    } else {
+      "{piece}|"
+    })
+    .join("")
+    .trim_suffix("|")
+}
+
+test "the phone has the lines above the cut, and a row for the rest" {
+  tab = open_listing(listing)
+  cut_at(tab, 3)
+  expect phone_rows(tab) == "1. 소개|(1) 가볍다|더보기 5 lines"
+  expect tab.count(css(".thumbnail rect")) == 3
+}
+
+test "the row follows the cut when that's moved, and removing it leaves no trace" {
+  tab = open_listing(listing)
+  uncut = copied_html(tab)
+  cut_at(tab, 3)
+  cut_at(tab, 6)
+  expect tab.texts(css(".rest")) == ["더보기 2 lines"]
+  tab.click("Undo")
+  expect tab.texts(css(".rest")) == ["더보기 5 lines"]
+  cut_at(tab, 3)
+  expect tab.count(css(".rest")) == 0 and copied_html(tab) == uncut
+}
+
+test "the row counts the folded lines too, and is the same after Open all" {
+  tab = open_listing(listing)
+  tab.click("Fold line 3")
+  tab.click("More from here")
+  expect tab.texts(css(".rest")) == ["더보기 5 lines"] and tab.texts(css(".tucked")) == ["+2"]
+  tab.click("Open all")
+  expect tab.texts(css(".rest")) == ["더보기 5 lines"]
+}
+
+test "the cut moves with its section, and has no effect while that's first" {
+  tab = open_listing(listing)
+  cut_at(tab, 6)
+  tab.click("Move up")
+  expect phone_rows(tab) == "1. 소개|(1) 가볍다|더보기 5 lines"
+  tab.click("Move up")
+  expect phone_rows(tab) == "1. 세탁|(1) 손세탁|2. 소개|(1) 가볍다|3. 소재|(1) 면|(2) 마"
+  expect not copied_html(tab).contains("더보기")
+  tab.click("Move down")
+  expect phone_rows(tab) == "1. 소개|(1) 가볍다|더보기 5 lines"
+}
+
+test "the screens go by what's shown, and clicking the row removes the cut" {
+  tab = open_listing(List.filled_by(30, at => "{at + 1}. 항목|- 내용").join("|"))
+  expect tab.texts(css(".length")) == ["4 phone screens"]
+  cut_at(tab, 11)
+  expect tab.texts(css(".length")) == ["1 phone screen was 4"]
+  tab.click("더보기 50 lines")
+  expect tab.texts(css(".length")) == ["4 phone screens"] and below_cut(tab) == []
+  tab.press("ctrl+z")
+  expect tab.texts(css(".rest")) == ["더보기 50 lines"]
+}
+
+test "a line that's starred behind the cut comes into view, and its distance is counted" {
+  tab = open_listing(listing)
+  cut_at(tab, 3)
+  tab.click("Mark line 5 essential")
+  expect phone_rows(tab) == "1. 소개|(1) 가볍다|2. 소재|더보기 1 line|(2) 마|더보기 2 lines"
+  expect tab.texts(css(".distance")) == ["0.1 screens before it"]
+  expect tab.texts(css(".cut")) == ["Cut · The rest is behind 더보기, apart from what's essential."]
+  tab.click("더보기 2 lines")
+  expect tab.count(css(".rest")) == 0 and tab.texts(css(".fact-words")) == ["마"]
+}

@@ -163,6 +163,8 @@ pub fn open_tucked(id: Int) {
   if at + 1 < @current.lines.size { change(it => it.unfold_above(at + 1)) }
 }
 
+pub fn remove_cut() { change(it => it.set_cut(none)) }
+
 // Puts one section in the place of its sibling.
 pub fn move_section(id: Int, sibling_id: Int) {
   from = @current.position_of(id) else return

@@ -37,7 +37,7 @@ view Thumbnail(of: Layout, index: Int) {
     on.click={preview.show_screen(index)}
   >
     <svg viewBox="0 0 {of.phone.text_width()} {of.phone.rows * row_height}" aria-hidden="true">
-      for number, row in of.screen(index) if row.id is not none key number {
+      for number, row in of.screen(index) if row.id is not none or row.behind > 0 key number {
         <rect
           class.heading={row.is_heading}
           class.essential={row.is_essential}

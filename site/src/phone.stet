@@ -27,7 +27,8 @@ pub table Phone | title: Str | pixels: Int | rows: Int {
 pub Phone is Json
 
 // Only a line's first row has its label, and says how many lines are tucked under it. `start` is
-// where the label begins, and `indent` is where the words do. A blank row has no `id`.
+// where the label begins, and `indent` is where the words do. A blank row has no `id`. Nor
+// has a 더보기 row, which says how many lines are `behind` it.
 pub data Row {
   id: Size? = none,
   label: Text = "",
@@ -37,6 +38,7 @@ pub data Row {
   is_heading: Bool = false,
   is_essential: Bool = false,
   tucked: Size = 0,
+  behind: Size = 0,
 }
 
 // `first_rows` has the index of each shown line's first row, by the line's id.
@@ -49,22 +51,28 @@ pub fn lay_out(current: Outline, scheme: Scheme, phone: Phone) -> Layout {
   }
 
   labels = numbering.labels(current, scheme)
-  shown = folding.find_shown(current.lines)
   is_under_essential = folding.find_under(current.lines, line => line.is_essential)
   var layout = Layout { phone, rows: [], first_rows: Map() }
-  for at, line in current.lines {
-    if not shown[at] { continue }
-    start = line.depth * indent_per_level
-    layout.add(current.words(line), Row {
-      id: line.id,
-      label: labels[at],
-      start,
-      indent: start
-        + if labels[at].is_empty() { 0 } else { wrapping.width(labels[at]) + gap_after_label },
-      is_heading: line.depth == 0 and not labels[at].is_empty(),
-      is_essential: line.is_essential or is_under_essential[at],
-      tucked: folding.count_tucked(shown, at),
-    })
+  for part in folding.find_parts(current.lines, current.find_cut()) {
+    if part.is_behind_cut {
+      behind = part.blocks.sum(block => 1 + block.tucked.size)
+      layout.rows.push(Row { words: folding.more_word, behind })
+      continue
+    }
+
+    for block in part.blocks {
+      (line, label) = (current.lines[block.head], labels[block.head])
+      start = line.depth * indent_per_level
+      layout.add(current.words(line), Row {
+        id: line.id,
+        label,
+        start,
+        indent: start + if label.is_empty() { 0 } else { wrapping.width(label) + gap_after_label },
+        is_heading: line.depth == 0 and not label.is_empty(),
+        is_essential: line.is_essential or is_under_essential[block.head],
+        tucked: block.tucked.size,
+      })
+    }
   }
 
   layout

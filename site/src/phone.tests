@@ -71,3 +71,49 @@ test "the rows have every word of each shown line, in order, and no others" (dra
   drawn_rows = layout.rows.filter(row => row.id is not none)
   expect drawn_rows.map(row => row.words).join(" ") == expected.join(" ")
 }
+
+test "the cut's row takes the place of the lines behind it, and counts the folded ones too" {
+  var shape = outline_of("1. a|- b|2. c|- d|- e|3. f|- g")
+  shape.set_folded(2, true)
+  shape.set_cut(2)
+  layout = lay_out(shape, :simple, :standard)
+  expect layout.rows.map(row => "{row.words} {row.behind}") == ["a 0", "b 0", "더보기 5"]
+  expect layout.first_rows.keys() == [0, 1]
+}
+
+type Level = Int where 0 <= it <= 2
+type Sketch = List<(Level, Bool, u8)> where 1 <= it.size <= 12
+
+test "wherever the cut is, each line has a row or is counted once, and a starred one has a row" (
+  sketch: Sketch,
+  chosen: u8,
+) {
+  var shape = outline_of(List.filled_by(sketch.size, at => "• 줄{at}").join("|"))
+  for at, (depth, is_folded, chance) in sketch {
+    shape.set_depth(at, depth)
+    shape.set_folded(at, is_folded)
+    shape.set_essential(at, chance % 5 == 1)
+  }
+
+  uncut = lay_out(shape, :simple, :standard)
+  cut = chosen % sketch.size
+  shape.set_cut(cut)
+  layout = lay_out(shape, :simple, :standard)
+  if cut == 0 or shape.lines[cut].depth > 0 { expect layout == uncut }
+  var next = 0
+  for row in layout.rows {
+    id = row.id else {
+      next += row.behind
+      continue
+    }
+
+    expect id == next and uncut.rows.has(row)
+    next += 1 + row.tucked
+  }
+
+  expect next == sketch.size
+  for line in shape.lines {
+    if line.is_essential { expect layout.row_of(line.id) is not none }
+    if line.id < cut { expect layout.row_of(line.id) == uncut.row_of(line.id) }
+  }
+}

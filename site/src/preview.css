@@ -44,4 +44,5 @@
 .essential, .selected { background: var(--wash); box-shadow: 1em 0 var(--wash), -1em 0 var(--wash) }
 
 .more { flex: none; align-self: center; width: auto; min-height: 0; margin-left: auto; padding: 0 0.6em; border-radius: 1em; background: var(--muted); color: var(--muted-foreground); font-size: 0.8em; font-weight: 600; line-height: 1.55 }
-.more:hover { background: var(--primary); color: var(--primary-foreground) }
+.rest { align-items: center; justify-content: center; gap: 0; width: 100%; min-height: 0; padding: 0; border-radius: 0.5em; background: var(--muted); font-size: inherit }
+.more:hover, .rest:hover { background: var(--primary); color: var(--primary-foreground) }

@@ -51,7 +51,9 @@ pub fn show_screen(index: Int) { Window.scroll_to_row("glass", "{index}", 0.0) }
 
 view Screen(index: Int) {
   <div class="screen" data-number={index + 1}>
-    for number, row in desk.layout.screen(index) key number { <PhoneRow row={row}/> }
+    for number, row in desk.layout.screen(index) key number {
+      if row.behind > 0 { <MoreRow row={row}/> } else { <PhoneRow row={row}/> }
+    }
   </div>
 }
 
@@ -75,6 +77,12 @@ view PhoneRow(row: Row) {
       </button>
     }
   </div>
+}
+
+view MoreRow(row: Row) {
+  <button class="plain phone-row rest" data-tip="Remove the cut" on.click={desk.remove_cut()}>
+    <b>{row.words}</b>" {row.behind.with_noun("line", "lines")}"
+  </button>
 }
 
 fn ems(width: Int) -> F64 { F64(width) / F64(wrapping.em) }

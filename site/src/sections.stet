@@ -5,7 +5,7 @@ import ./numbering { Scheme }
 import ./outline { Outline }
 import ./phone { Layout }
 
-// `rows` is the room that it takes on the phone, with its folds as they are.
+// `rows` is the room that it takes on the phone, with its folds and the cut as they are.
 pub data Section {
   key id: Size,
   line: Line,
