@@ -169,3 +169,20 @@ test "a line that's starred behind the cut comes into view, and its distance is 
   tab.click("더보기 2 lines")
   expect tab.count(css(".rest")) == 0 and tab.texts(css(".fact-words")) == ["마"]
 }
+
+fn edit_text(tab: BrowserTab, lines: Str) {
+  tab.click("Edit text")
+  tab.type("Text", lines.replace("|", "\n"))
+  tab.click("Apply")
+}
+
+test "the cut outlasts a reload and Edit text, until its line is deleted" {
+  tab = open_listing(listing)
+  cut_at(tab, 3)
+  tab.reload()
+  expect tab.texts(css(".rest")) == ["더보기 5 lines"]
+  edit_text(tab, listing.replace("- 마", "- 마|- 울"))
+  expect tab.texts(css(".rest")) == ["더보기 6 lines"]
+  edit_text(tab, "1. 소개|- 가볍다|3. 세탁|- 손세탁")
+  expect phone_rows(tab) == "1. 소개|(1) 가볍다|2. 세탁|(1) 손세탁" and below_cut(tab) == []
+}

@@ -33,7 +33,7 @@ pub view EditDialog(on.close) {
     on.close={if not @has_changes { close() }}
   >
     <h2 id="editing-title">"The seller's text"</h2>
-    <p>"Add a missing item or mend a slip. Your order, depths, folds and stars carry over."</p>
+    <p>"Add a missing item or mend a slip. Your order, depths, folds, stars and cut carry over."</p>
     <code_view.CodeField aria-label="Text" autofocus value={edit @draft}/>
     <footer class="row">
       <small>"Escape and then Tab leaves the text."</small>

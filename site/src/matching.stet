@@ -53,7 +53,7 @@ type Matcher {
 }
 
 // Returns the old id of each line of the edited text, or none for a line that's new. If a line was
-// cut into pieces, each of them has its id.
+// split into pieces, each of them has its id.
 pub fn find_origins(before: Reading, after: Reading) -> List<Size?> {
   styles = Set.of(before.items.map(id => before.guesses.get(id)?.style).filter_map(it => it))
   var matcher = Matcher {

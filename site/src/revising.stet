@@ -1,4 +1,4 @@
-// Carries the editor's work over to an edited text: her order, depths, folds, stars and items.
+// Carries the editor's work over to an edited text: her order, depths, folds, stars, items and cut.
 import ./lines { Line, has_same_marks }
 import ./matching
 import ./outline { Outline, Reading }
@@ -20,7 +20,7 @@ pub fn revise(before: Outline, source: Str) -> Outline {
 }
 
 // A line stays an item if the one that it comes from was, and had the same marker and the same word
-// or figure after it. A later piece of a cut line doesn't.
+// or figure after it. A later piece of a split line doesn't.
 spec fn stays_an_item(id: Int, before: Reading, after: Reading, origins: [Size?]) -> Bool {
   some(some(origin)) = origins.get(id) else return false
   (some(former), some(entry)) =
@@ -98,7 +98,7 @@ pub fn find_unstarred(before: Outline, after: Outline) -> List<Line> {
 }
 
 // A line has the marks of the one that it comes from, and a new line has none. Either kind also has
-// the star of a line that was joined onto it. If a line was cut, its later pieces don't have its
+// the star of a line that was joined onto it. If a line was split, its later pieces don't have its
 // kept marker, and only those in its own style have its fixed depth.
 spec fn inherits(line: Line, before: Outline, after: Reading, lineage: Lineage) -> Bool {
   is_host = lineage.hosts.has(line.id)
@@ -131,6 +131,7 @@ fn carry_over(before: Outline, take after: Outline, lineage: Lineage) -> Outline
 
   lines.hold_depths(edit carried)
   if not after.adopt(carried) { panic("a line was lost in the revision") }
+  after.set_cut(if before.cut_id is none { none } else { lineage.origins.find(before.cut_id) })
   after
 }
 

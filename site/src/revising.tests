@@ -289,7 +289,8 @@ test "whatever was done to the outline, mending a slip in the text changes nothi
   var shape = outline.read(texts.join("\n"))
   for (command, at) in steps { command.apply(edit shape, at) }
   texts[mended].add("z")
-  expect revise(shape, texts.join("\n")).lines == shape.lines
+  after = revise(shape, texts.join("\n"))
+  expect after.lines == shape.lines and after.cut_id == shape.cut_id
 }
 
 test "a heading that's rewritten beside a new line keeps its place and its star" {
@@ -592,4 +593,37 @@ test "whatever was made an item, mending the end of a line changes nothing else"
   if mended != 6 { texts[mended].add("z") }
   after = revise(shape, texts.join("\n"))
   expect after.lines == shape.lines and after.reading.items == shape.reading.items
+}
+
+fn cut_words(shape: Outline) -> List<Text> {
+  shape.lines.filter(line => shape.has_cut(line)).map(line => Text(shape.words(line)))
+}
+
+test "the cut goes wherever its line's fold does" {
+  (edited, expected) = each(
+    ("이름|1. 소개|- 가볍다|2. 소재|- 면|3. 세탁|- 손세탁", "소재"),
+    ("1. 소개|- 가볍다|2. 소재 안내|- 면|3. 세탁|- 손세탁", "소재 안내"),
+    ("1. 소재|- 면|2. 소개|- 가볍다|3. 세탁|- 손세탁", "소재"),
+    ("1. 소개|- 가볍다|① 소재|- 면|2. 세탁|- 손세탁", "소재"),
+    ("1. 소개|- 가볍다|3. 세탁|- 손세탁", ""),
+    ("1. 소개|- 가볍다|2. 세탁|- 손세탁", ""),
+  )
+  var shape = outline_of("1. 소개|- 가볍다|2. 소재|- 면|3. 세탁|- 손세탁")
+  shape.set_cut(2)
+  shape.set_folded(2, true)
+  after = revised(shape, edited)
+  expect cut_words(after).join("|") == expected
+  expect after.lines.all(line => line.is_folded == after.has_cut(line))
+}
+
+test "a new line doesn't get a cut when there was none" {
+  expect revised(outline_of("1. a|2. b"), "1. a|2. b|3. c").cut_id is none
+}
+
+test "the cut stays above the first piece of a split line, and with a line below one" {
+  var shape = outline_of("1. 소개|2. 소재 3. 세탁|4. 배송")
+  (id, expected) = each((1, "소재"), (2, "배송"))
+  shape.set_cut(Size(id))
+  expect cut_words(split(shape, 1, "3. 세탁")) == [expected]
+  expect cut_words(revised(shape, "1. 소개|2. 소재|3. 세탁|4. 배송")) == [expected]
 }
