@@ -58,3 +58,12 @@ test "on a phone, an offer has room for each line's text" {
   expect tab.bounding_box(css(".written")).width > 100.0
   expect not tab.overflows_horizontally(css(".dock"))
 }
+
+test "all ten tools fit in the dock, however narrow its column is" {
+  tab = open_listing("1. a")
+  tab.click("Large")
+  for width in [320, 360, 701, 1121, 1241, 1360] {
+    tab.resize(width, 1000)
+    expect not tab.overflows_horizontally(css(".tools"))
+  }
+}

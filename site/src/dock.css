@@ -1,10 +1,10 @@
-.dock { flex: none; padding: 10px 12px 8px; border-top: 1px solid var(--border) }
+.dock { container-type: inline-size; flex: none; padding: 10px 12px 8px; border-top: 1px solid var(--border) }
 
 .reason { margin: 0 4px 6px; color: var(--muted-foreground); font-size: 13px }
 .reason b { color: var(--foreground) }
 
 .tools { display: grid; grid-template-columns: repeat(10, auto); gap: 2px }
-.tools button { flex-direction: column; gap: 3px; height: auto; padding: 7px 0; font-size: 11.5px }
+.tools button { flex-direction: column; justify-content: flex-start; gap: 3px; height: auto; padding: 7px 0; font-size: 11.5px; white-space: normal; overflow-wrap: normal }
 .tools button[aria-pressed="true"] { background: var(--chosen-wash); color: var(--primary-text) }
 
 .offer {
@@ -28,7 +28,7 @@
 .written { flex: 1; min-width: 9em; overflow: hidden; text-overflow: ellipsis; white-space: nowrap }
 
 /* The outline's column is at its narrowest on a phone, and just before the columns stack. */
-@media (max-width: 700px), (1120px < width < 1240px) {
+@container (width < 580px) {
   .tools { grid-template-columns: repeat(5, auto) }
 }
 
