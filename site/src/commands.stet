@@ -107,6 +107,17 @@ pub fn Command.apply(self, edit current: Outline, at: Size) {
     current.lines[at].is_pinned and current.lines[at].depth == old current.lines[at].depth + step
   }
 
+  // More from here puts the cut on a line at level 1 that isn't first, or takes it off its own
+  // line. It changes no line, and no other command changes the cut.
+  claim if self == :cut { current.lines == old current.lines }
+  claim if self == :cut and old current.cut_id == some(chosen.id) {
+    current.cut_id is none
+  } else if self == :cut and at > 0 and chosen.depth == 0 {
+    current.cut_id == some(chosen.id)
+  } else {
+    current.cut_id == old current.cut_id
+  }
+
   if not @is_possible(current, at) { return }
   line = copy current.lines[at]
   match self {

@@ -53,6 +53,13 @@ pub fn html(current: Outline, scheme: Scheme) -> Text {
     part_markup(current, numbering.labels(current, scheme), part)
   })
 
+  // With no cut, there's nothing but the blocks.
+  claim if current.find_cut() is none {
+    result.bytes == folding.find_blocks(current.lines).flat_map(block => {
+      block_markup(current, numbering.labels(current, scheme), block) + "\n".bytes
+    })
+  }
+
   labels = numbering.labels(current, scheme)
   var written = ""
   for part in folding.find_parts(current.lines, current.find_cut()) {

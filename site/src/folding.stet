@@ -121,12 +121,29 @@ pub fn find_blocks(lines: [Line]) -> List<Block> {
     find_shown(lines)[block.head] and (every at in block.tucked { not find_shown(lines)[at] })
   }
 
+  // Each line that's shown heads a block, and comes before the lines that are tucked under it.
+  claim every at in 0..lines.size {
+    if find_shown(lines)[at] {
+      any block in result { block.head == at }
+    }
+  }
+
+  claim every block in result {
+    block.head < lines.size and (every at in block.tucked { block.head < at })
+  }
+
   shown = find_shown(lines)
   var blocks = List<Block>(), head: Size = 0
   while head < lines.size {
     invariant head == lines.size or shown[head]
     invariant every block in blocks {
       shown[block.head] and (every at in block.tucked { not shown[at] })
+    }
+
+    invariant every at in 0..head {
+      if shown[at] {
+        any block in blocks { block.head == at }
+      }
     }
 
     tucked = List.filled_by(count_tucked(shown, head), offset => Size(head + 1 + offset))
@@ -143,14 +160,64 @@ pub data Part { is_behind_cut: Bool, blocks: List<Block> }
 // `cut` is the position of the first line after the cut. No line moves for an essential section
 // that comes after it, so what's on each side of that has a 더보기 of its own.
 pub fn find_parts(lines: [Line], cut: Size?) -> List<Part> {
-  blocks = find_blocks(lines)
-  start = cut else return [Part { is_behind_cut: false, blocks }]
-  is_under_essential = find_under(lines, line => line.is_essential)
-  is_behind = List.filled_by(lines.size, at => {
-    at >= start and not is_under_essential[at] and not holds_essential(lines, at)
-  })
+  // Opening every part gives just the blocks that there would be with no cut.
+  claim result.flat_map(part => part.blocks) == find_blocks(lines)
+  claim if cut is none { result.size <= 1 }
 
-  blocks
-    .chunks_by(block => is_behind[block.head])
-    .map(run => Part { is_behind_cut: is_behind[run[0].head], blocks: run })
+  // Nothing that's essential is behind the cut, and nor is anything above the cut.
+  claim every part in result {
+    every block in part.blocks {
+      every at in [block.head] + block.tucked {
+        if part.is_behind_cut {
+          not must_show(lines, at) and cut is some(start) and start <= at
+        }
+      }
+    }
+  }
+
+  // Every other block after the cut is.
+  claim every part in result {
+    every block in part.blocks {
+      if cut is some(start) and start <= block.head and not must_show(lines, block.head) {
+        part.is_behind_cut
+      }
+    }
+  }
+
+  // So each line that must be shown heads a block that's outside.
+  claim every at in 0..lines.size {
+    if must_show(lines, at) {
+      any part in result {
+        not part.is_behind_cut and (any block in part.blocks { block.head == at })
+      }
+    }
+  }
+
+  // No 더보기 is empty, or comes straight after another.
+  claim every index, part in result {
+    if part.is_behind_cut {
+      not part.blocks.is_empty() and (index == 0 or not result[index - 1].is_behind_cut)
+    }
+  }
+
+  is_under_essential = find_under(lines, line => line.is_essential)
+  var parts = List<Part>()
+  blocks = find_blocks(lines)
+  for index, block in blocks {
+    invariant parts.flat_map(part => part.blocks) == blocks[..index]
+
+    is_behind_cut = cut is some(start)
+      and start <= block.head
+      and not is_under_essential[block.head]
+      and not holds_essential(lines, block.head)
+    if parts.last()?.is_behind_cut == some(is_behind_cut) {
+      var last = parts.remove(parts.size - 1)
+      last.blocks.push(block)
+      parts.push(last)
+    } else {
+      parts.push(Part { is_behind_cut, blocks: [block] })
+    }
+  }
+
+  parts
 }

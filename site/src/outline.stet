@@ -125,6 +125,14 @@ pub fn Outline.can_cut(self, at: Size) -> Bool { at > 0 and @lines[at].depth == 
 
 // Returns the position of the cut's line, or none if there's no cut or it has no effect there.
 pub fn Outline.find_cut(self) -> Size? {
+  claim if result is some(at) {
+    0 < at < @lines.size and @lines[at].depth == 0 and @cut_id == some(@lines[at].id)
+  }
+
+  claim every at, line in @lines {
+    if at > 0 and line.depth == 0 and @cut_id == some(line.id) { result == some(at) }
+  }
+
   at = try @position_of(try @cut_id)
   if @can_cut(at) { at } else { none }
 }
@@ -188,7 +196,7 @@ pub fn Outline.set_keeps_marker(edit self, at: Size, keeps_marker: Bool) {
 // Reads the text again, with just these lines made items.
 pub fn Outline.set_items(edit self, items: Set<Size>) {
   claim @reading.source == old @reading.source and identical(@reading.items, items)
-  claim lines.has_same_work(@lines, old @lines)
+  claim lines.has_same_work(@lines, old @lines) and @cut_id == old @cut_id
 
   fresh = read(@reading.source, items)
   var nested = copy @lines
@@ -214,10 +222,15 @@ pub fn Outline.set_essential(edit self, at: Size, is_essential: Bool) {
   @lines[at].is_essential = is_essential
 }
 
-pub fn Outline.set_cut(edit self, id: Size?) { @cut_id = id }
+pub fn Outline.set_cut(edit self, id: Size?) {
+  claim @cut_id == id and @lines == old @lines and @reading == old @reading
+
+  @cut_id = id
+}
 
 // Folds every section at one depth and opens the others. With none, it opens them all.
 pub fn Outline.fold_at(edit self, depth: Depth?) {
+  claim @cut_id == old @cut_id
   claim every at, line in old @lines {
     @lines[at] == Line { ..line, is_folded: @lines[at].is_folded }
   }
@@ -229,6 +242,7 @@ pub fn Outline.fold_at(edit self, depth: Depth?) {
 // Moves the section at `from` to the place of its sibling at `to`, with everything under it.
 pub fn Outline.move_section(edit self, from: Size, to: Size) {
   require from < @lines.size and to < @lines.size
+  claim @cut_id == old @cut_id
 
   // Every line keeps its depth, its pin and its marks.
   claim is_permutation(@lines.map(lines.without_base), (old @lines).map(lines.without_base))

@@ -53,14 +53,22 @@ pub fn lay_out(current: Outline, scheme: Scheme, phone: Phone) -> Layout {
   labels = numbering.labels(current, scheme)
   is_under_essential = folding.find_under(current.lines, line => line.is_essential)
   var layout = Layout { phone, rows: [], first_rows: Map() }
-  for part in folding.find_parts(current.lines, current.find_cut()) {
+  parts = folding.find_parts(current.lines, current.find_cut())
+  for index, part in parts {
+    invariant every done in 0..index { layout.has_rows_for(current, parts[done]) }
+
     if part.is_behind_cut {
       behind = part.blocks.sum(block => 1 + block.tucked.size)
       layout.rows.push(Row { words: folding.more_word, behind })
       continue
     }
 
-    for block in part.blocks {
+    for count, block in part.blocks {
+      invariant every done in 0..index { layout.has_rows_for(current, parts[done]) }
+      invariant every done in 0..count {
+        layout.has_row_for(current.lines[part.blocks[done].head].id)
+      }
+
       (line, label) = (current.lines[block.head], labels[block.head])
       start = line.depth * indent_per_level
       layout.add(current.words(line), Row {
@@ -80,6 +88,13 @@ pub fn lay_out(current: Outline, scheme: Scheme, phone: Phone) -> Layout {
 
 spec fn Layout.has_row_for(self, id: Size) -> Bool {
   @first_rows.get(id) is some(index) and index < @rows.size and @rows[index].id == some(id)
+}
+
+spec fn Layout.has_rows_for(self, current: Outline, part: folding.Part) -> Bool {
+  part.is_behind_cut
+    or (every block in part.blocks {
+      current.lines.get(block.head) is some(line) and @has_row_for(line.id)
+    })
 }
 
 fn Layout.add(edit self, words: Str, first: Row) {

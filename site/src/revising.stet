@@ -14,6 +14,8 @@ pub fn revise(before: Outline, source: Str) -> Outline {
       == stays_an_item(id, before.reading, outline.read(source).reading, lineage.origins)
   }
 
+  claim inherits_cut(result.cut_id, before.cut_id, lineage.origins)
+
   after = outline.read(source)
   traced = trace_back(before, after.reading)
   carry_over(before, with_items(before.reading, after, traced.origins), traced)
@@ -118,7 +120,14 @@ spec fn inherits(line: Line, before: Outline, after: Reading, lineage: Lineage) 
   }
 }
 
+// The cut is on the first line that comes from its own. If there's no such line, it's gone.
+spec fn inherits_cut(cut_id: Size?, former: Size?, origins: [Size?]) -> Bool {
+  id = cut_id else return former is none or not origins.has(former)
+  former is not none and origins.get(id) == some(former) and not origins[..id].has(former)
+}
+
 fn carry_over(before: Outline, take after: Outline, lineage: Lineage) -> Outline {
+  claim inherits_cut(result.cut_id, before.cut_id, lineage.origins)
   claim result.reading == old after.reading
   claim every line in result.lines { inherits(line, before, result.reading, lineage) }
 
