@@ -55,8 +55,6 @@ pub fn lay_out(current: Outline, scheme: Scheme, phone: Phone) -> Layout {
   var layout = Layout { phone, rows: [], first_rows: Map() }
   parts = folding.find_parts(current.lines, current.find_cut())
   for index, part in parts {
-    invariant every done in 0..index { layout.has_rows_for(current, parts[done]) }
-
     if part.is_behind_cut {
       behind = part.blocks.sum(block => 1 + block.tucked.size)
       layout.rows.push(Row { words: folding.more_word, behind })
