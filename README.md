@@ -111,7 +111,8 @@ keys and the drawn page go by those functions is only tested.
   text of the one that `markers.read` finds in the line alone: the lines around it can only leave it in.
   On a line that you've made an item, it may instead be the one that `openings.read` finds.
 - Proved: The copied text and the copied HTML have each line's remaining words once, in the outline's
-  order, with nothing added but its new marker, spacing and tags. In the HTML the words are escaped.
+  order, with nothing added but its new marker, spacing and tags. In the HTML the words are escaped, and
+  a cut adds `더보기`.
 - Proved: A label's new number opens with its own word, as the seller spelled it.
 - Proved: The page by itself takes nothing off a line that opens with two stars, full or empty, as in
   `★☆☆☆☆`. Nor off one that opens with `다` after a line that ends in `습니`, `합니`, `됩니`, `입니` or `립니`.
@@ -165,14 +166,28 @@ only to read, which the compiler enforces. That going to an entry changes nothin
 **An essential section is never hidden inside a folded parent.**
 
 - Proved: The lines that are shown include all of every essential section and each heading above it.
-  A fold hides everything else under it, and nothing else is hidden.
-- Proved: The HTML tucks exactly the hidden lines into its folds, so never an essential one. Each
-  essential line, and each heading above it, has a row on the phone.
+  A fold hides everything else under it, and nothing else is hidden, except by the cut.
+- Proved: The HTML tucks exactly the hidden lines into its folds, so never an essential one. Nor is an
+  essential line, or a heading above one, ever behind `더보기`. Each of them has a row on the phone.
 - Proved: Essential puts a line's star on or takes it off, and no other command takes one off.
 - Only tested: That a move takes all of a section along, that the outline goes by the shown lines, and
   that the phone leaves the hidden ones out. Also the warning about a new line beside a starred one
   that was reworded. The HTML is read back with a tokenizer, and hasn't been tried in a mall's own
   pages.
+
+**A cut only folds the rest away.**
+
+- Proved: The HTML has the same lines, order and folds as with no cut, and all that's added is a closed
+  `더보기` fold around each run of lines. No line above the cut is in one. Every line that would show after
+  the cut is, unless it's essential or a heading above one that is. No such fold is empty, or straight
+  after another. With no cut, or one whose line is first or deeper than level 1, nothing is added.
+- Proved: "More from here" puts the one cut on a line at level 1 that isn't first, or takes it off its own
+  line, and changes no line's words, order, depth or marks. No other command changes which line has it,
+  nor does dragging a section or a folding button.
+- Proved: An outline that's opened from what's saved has the same cut. After Edit text, the cut is on
+  the first line that's matched with its own, and is gone if there's none.
+- Only tested: That the numbers and the copied text are the same as with no cut. Also the phone's
+  `더보기` row and its count, that the phone leaves out what's behind it, and the mark in Correct and Arrange.
 
 **The new numbers are consistent.**
 
@@ -238,12 +253,14 @@ a test or a proof to fail. It takes a few minutes, so run it after changing the 
 - Text that's being typed outlasts a reload. Escape closes Edit text only if nothing has been changed.
 - A fold is allowed over an essential section, which shows through it. An essential section can't
   itself be folded.
+- In Arrange, a card behind the cut takes no room on the phone, so it gives no count of screens. A cut
+  whose line is deeper than level 1 is marked only where that line is listed.
 - A section moves only among its siblings, so no move changes a depth. If a fixed line's parent is
   outdented, the line stays where it is and is listed as having no parent. The decimal scheme numbers
   it as if the parent were there, so it's `3.1.1.` and the next item under `3.` is `3.2.`
 - Screens are an estimate for 16-pixel text with no pictures, from a table of letter widths. The
-  preview draws the very rows that are counted. "Was" is the same text before any correction, move or
-  fold.
+  preview draws the very rows that are counted. "Was" is the same text before any correction, move,
+  fold or cut.
 
 ## Limits
 

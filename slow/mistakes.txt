@@ -178,8 +178,8 @@ phone.stet -> phone.tests
 + if row.tucked > 1 { button_room }
 
 phone.stet -> phone.tests
-- line.is_essential or is_under_essential[at]
-+ line.is_essential and not is_under_essential[at]
+- line.is_essential or is_under_essential[block.head]
++ line.is_essential and not is_under_essential[block.head]
 
 phone.stet -> phone.tests
 - layout.add(current.words(line), Row {
@@ -328,3 +328,35 @@ saving.stet -> saving.tests
 desk.stet -> dock.tests
 - (@offering_id, @left_out) = (id, Set())
 + @offering_id = id
+
+folding.stet -> folding.stet
+- and not holds_essential(lines, block.head)
++ and not lines[block.head].is_essential
+
+folding.stet -> export.tests
+- and not is_under_essential[block.head]
++ and (true or not is_under_essential[block.head])
+
+export.stet -> export.stet
+- "<details><summary>{folding.more_word}
++ "<details open><summary>{folding.more_word}
+
+outline.stet -> outline.stet
+- { at > 0 and @lines[at].depth == 0 }
++ { @lines[at].depth == 0 }
+
+outline.stet -> cutting.tests
+- lines: nested, cut_id: @cut_id
++ lines: nested, cut_id: none
+
+phone.stet -> phone.tests
+- 1 + block.tucked.size
++ min(1, 1 + block.tucked.size)
+
+revising.stet -> revising.stet
+- { lineage.origins.find(before.cut_id) }
++ { before.cut_id }
+
+saving.stet -> saving.tests
+- cut_id: current.cut_id
++ cut_id: current.find_cut()

@@ -51,7 +51,7 @@ pub live ticked: Set<Size> = Set.of(@item_offer.map(line => line.id)).difference
 pub live offer: peers.Offer? = find_offer()
 pub live layout = phone.lay_out(@current, settings.scheme, settings.device)
 
-// This is the layout before any correction, move or fold, to compare with.
+// This is the layout before any correction, move, fold or cut, to compare with.
 live source = @current.reading.source
 pub live pasted_layout = phone.lay_out(outline.read(@source), settings.scheme, settings.device)
 
