@@ -86,63 +86,76 @@ just one, move the starred section above the cut.
 
 ## The rules that it keeps
 
-The proofs are about the functions that read, change and write a description. That the buttons, the
-keys and the drawn page go by those functions is only tested.
+The proofs are about the functions that read, change and write a description. Three things that many of
+the rules lean on are only tested. REVIEWS.md has cases in which the first two go wrong.
+
+- **What counts as a marker.** Apart from the forms that are proved below, a number or a symbol that means
+  something can be taken for one, as the area code of `(02) 123-4567` is.
+- **Which new line is which old one after Edit text.** The proofs say that your marks follow this
+  matching, and not that it's right. A wrong match moves a star, a fixed depth or the cut to another line
+  with no warning, so check them after you rename headings or change several figures.
+- **The page around those functions:** the buttons, the keys, what's drawn, Undo and the browser's storage.
 
 **A marker that the page would leave in comes off only where you say so.**
 
 - Proved: Every line is read just as the page reads it by itself, unless it's been made an item. So
   making one item never takes another line's marker off.
-- Proved: A command makes an item only if it's "Make item" on that very line, and "Keep marker" cancels
-  that. Accepting makes items of just the offered lines that weren't left out. The offer has no line
-  whose marker is kept, and no dash before a whole number and `℃`, `℉`, `°` or `도`, except `도어`.
+- Proved: The only command that makes a line an item is "Make item" on that very line.
+- Proved: Accepting its offer makes items of just the offered lines that you didn't leave out. The offer
+  has no line whose marker you kept, and no dash before a whole number and `℃`, `℉`, `°` or `도`, except
+  in `도어`.
 - Proved: Making an item, taking that back or accepting the offer keeps the order, fixed depths, stars
   and folds.
-- Proved: An outline that's opened from what's saved has the same items. After Edit text, a line is an
-  item just if it's the first to be matched with one, and has the same marker and opening word.
-- Only tested: Where the command is possible, which other lines are offered, that the page shows them,
-  and how the lines then nest. Also how far an opening word or figure goes, and which lines are matched.
+- Proved: Saved work opens with the same items. After Edit text, an item passes to the first line that's
+  matched with it, if that has the same marker and opening word. No other line becomes one.
+- Only tested: Where the command is possible, that "Keep marker" cancels it, which other lines are
+  offered, and how the lines then nest. Also where an opening word or figure ends.
 
 **Every word apart from list markers survives unchanged.**
 
-- Proved: Every character that can be seen is read, in order. Trimming takes off only Unicode's white
-  space, zero-width spaces and byte order marks. A line then loses only a leading marker and the
-  spacing after it, and is in the outline exactly once, whatever is done to it. That marker is the very
-  text of the one that `markers.read` finds in the line alone: the lines around it can only leave it in.
-  On a line that you've made an item, it may instead be the one that `openings.read` finds.
+- Proved: Every character that can be seen is read, in order. Only white space, zero-width spaces and
+  byte order marks are trimmed off.
+- Proved: A line then loses only what's taken for its leading marker, and the spacing after that. The
+  lines around it can make that marker stay in, but can't make more come off.
+- Proved: Each line is in the outline exactly once, whatever is done to it.
 - Proved: The copied text and the copied HTML have each line's remaining words once, in the outline's
   order, with nothing added but its new marker, spacing and tags. In the HTML the words are escaped, and
   a cut adds `더보기`.
-- Proved: A label's new number opens with its own word, as the seller spelled it.
+- Proved: A line that's known to have a label is renumbered with that label's word, as the seller spelled
+  it. That every label which came off is known as one is only tested.
 - Proved: The page by itself takes nothing off a line that opens with two stars, full or empty, as in
   `★☆☆☆☆`. Nor off one that opens with `다` after a line that ends in `습니`, `합니`, `됩니`, `입니` or `립니`.
-- Only tested: Everything else about what counts as a marker, such as `ㄴ 자형`, `★ 4.5점`, `①번을`,
-  `ⓒ 2027`, `■ 얇음 □ 보통` and labels, and that real markers do come off. Also the words in the phone's rows,
-  and splitting a line.
+- Only tested: That other look-alikes stay, such as `ㄴ 자형`, `★ 4.5점`, `①번을`, `ⓒ 2027` and
+  `■ 얇음 □ 보통` on one line, and that real markers do come off. Also the words in the phone's rows, and
+  splitting a line.
 
 **A measurement at the start of a line is never removed.**
 
-- Proved: The page by itself takes nothing off a line that opens with a run of plain digits, signs and
-  separators whose last is a digit, unless `)` or a keycap comes next. That covers `1.5kg`, `1.5 리터`,
-  `-18℃` and `2-3인용`.
+- Proved: The page by itself takes nothing off a line that opens with a figure, as in `1.5kg`, `1.5 리터`,
+  `-18℃` and `2-3인용`. A figure here is a run of the digits 0 to 9 and `. , - + *` that ends on a digit,
+  and isn't followed by `)` or drawn as a keycap such as `1️⃣`.
 - Proved: Nor off one that opens with `-`, a space, a whole number and `℃`, `℉`, `°` or `도`, as in
   `- 18도에서`. The exception is `도어`, a door.
 - Only tested: Other forms that look like markers, such as `(500) ml`, `(1)년`, `1️⃣0️⃣0️⃣%`,
-  `- 18±2℃`, `1. 5L`, a size such as `(95)`, and dates.
+  `- 18±2℃`, `1. 5L`, a size such as `(95)`, and dates. The rule isn't kept for figures in brackets that
+  count up: the sizes `(26)` and `(27)` come off, and so do the amounts in `(1) 리터` and `(2) 리터`.
 
 Your choices narrow that rule. A line that you make an item can lose the dash of `-500ml` or `-18℃`,
-or a number with no unit, such as the `2.1` of `2.1 준비물`. It never loses a digit of a figure with a unit.
+or a number with no unit, such as the `2.1` of `2.1 준비물`. It never loses a digit of a figure whose unit
+the page knows. Before a unit that it doesn't know, as in `2.5 돈`, the number does come off.
 
-- Proved: What `openings.read` gives "Make item" to take off is never a number that touches what comes
-  next, as in `2-3일`, unless it's a label. Nor is it bare digits before a space and one of the words
-  mm, cm, m, g, kg, ml, %, ℃, 리터, 그램 and 미터.
-- Only tested: The other units in units.stet, ranges such as `1.5 ~ 2 kg`, and `(500) ml` and `1. 5L`.
+- Proved: When "Make item" looks for a marker that was left in, it never picks a number that touches what
+  comes next, as in `2-3일`, unless that's a label. Nor does it pick bare digits before a space and mm, cm,
+  m, g, kg, ml, %, ℃, 리터, 그램 or 미터, where that unit has a space or the line's end after it.
+- Only tested: That the command is refused if it finds no marker. Also the other units in units.stet, a
+  unit that runs on as in `리터짜리`, ranges such as `1.5 ~ 2 kg`, and `(500) ml` and `1. 5L`.
 
 A line that reads both ways, such as `- 2.00 디옵터` or `2. 5L` under item 1, is taken as an item, so
 the editor is told instead.
 
 - Proved: If a dash (`-` or `–`), or digits and a dot, came off before a digit from 0 to 9, "To check"
-  lists that line as a possible figure, until you settle it by "Make item" or "Keep marker".
+  lists that line as a possible figure, until you settle it by "Make item" or "Keep marker". This leaves
+  out a figure that opens with a point or a currency: `- .75` and `- ₩3,000` lose the dash with no entry.
 - Only tested: That the same goes for `1-1. 5kg` and for wide digits, and that a two-part number such
   as `3.1.` is listed if it's the only item of its list. Also that no other line is listed so, that
   these entries come last, that either command removes one, and that the Copy step counts them.
@@ -155,13 +168,13 @@ only to read, which the compiler enforces. That going to an entry changes nothin
 - Proved: Indent and Outdent fix a line's depth. No command changes a fixed depth but Indent, Outdent
   or Fix depth on that very line. Nor does dragging a section, Fold all, or accepting an offer for
   peers.
-- Proved: An outline that's opened from its own text and lines has the same order, fixed depths, stars,
-  folds and kept markers. After Edit text, each line has those marks from the line that it was matched
-  with, and a line with no match has none. There are two exceptions. A line gains the star of one
-  that was found to be joined onto it. A later piece of a split line has no kept marker, and has the
-  fixed depth just if it's in that line's own style.
-- Only tested: Which lines are matched or joined, and where they go. Also the warning about lost
-  marks, the browser's storage, and Undo.
+- Proved: Saved work opens with the same order, fixed depths, stars, folds and kept markers.
+- Proved: After Edit text, each line has the fixed depth, star, fold and kept marker of the line that it's
+  matched with, and a line with no match has none. A line also gains the star of one that's found to be
+  joined onto it. If a line is split, its later pieces have no kept marker, and only those in its own
+  style have its fixed depth.
+- Only tested: The order of the lines after Edit text, finding the joined ones, and the warning about
+  lost marks.
 
 **An essential section is never hidden inside a folded parent.**
 
@@ -169,7 +182,8 @@ only to read, which the compiler enforces. That going to an entry changes nothin
   A fold hides everything else under it, and nothing else is hidden, except by the cut.
 - Proved: The HTML tucks exactly the hidden lines into its folds, so never an essential one. Nor is an
   essential line, or a heading above one, ever behind `더보기`. Each of them has a row on the phone.
-- Proved: Essential puts a line's star on or takes it off, and no other command takes one off.
+- Proved: Essential puts a line's star on or takes it off, and no other command in the dock takes one off.
+  Edit text can lose or move one.
 - Only tested: That a move takes all of a section along, that the outline goes by the shown lines, and
   that the phone leaves the hidden ones out. Also the warning about a new line beside a starred one
   that was reworded. The HTML is read back with a tokenizer, and hasn't been tried in a mall's own
@@ -177,15 +191,15 @@ only to read, which the compiler enforces. That going to an entry changes nothin
 
 **A cut only folds the rest away.**
 
-- Proved: The HTML has the same lines, order and folds as with no cut, and all that's added is a closed
-  `더보기` fold around each run of lines. No line above the cut is in one. Every line that would show after
-  the cut is, unless it's essential or a heading above one that is. No such fold is empty, or straight
-  after another. With no cut, or one whose line is first or deeper than level 1, nothing is added.
+- Proved: The HTML has the same lines, order and folds as with no cut, and gains only closed `더보기` folds.
+  With no cut, or one whose line is first or deeper than level 1, it gains nothing.
+- Proved: No line above the cut is behind `더보기`. Every line that would show after the cut is, apart from
+  essential lines and the headings above them. No `더보기` is empty, or straight after another.
 - Proved: "More from here" puts the one cut on a line at level 1 that isn't first, or takes it off its own
   line, and changes no line's words, order, depth or marks. No other command changes which line has it,
   nor does dragging a section or a folding button.
-- Proved: An outline that's opened from what's saved has the same cut. After Edit text, the cut is on
-  the first line that's matched with its own, and is gone if there's none.
+- Proved: Saved work opens with the same cut. After Edit text, the cut is on the first line that's
+  matched with its old one. If no line is, the cut is gone, and there's no warning.
 - Only tested: That the numbers and the copied text are the same as with no cut. Also the phone's
   `더보기` row and its count, that the phone leaves out what's behind it, and the mark in Correct and Arrange.
 
@@ -194,8 +208,7 @@ only to read, which the compiler enforces. That going to an entry changes nothin
 - Proved: Each list counts from 1, and no count is skipped or repeated, except that in the decimal
   scheme a missing parent or a label takes a number. In the other schemes a label takes none. A decimal
   number has a part for each level, none of which is 0, and no two lines have the same one.
-- Proved: Given each label's word, the first of the siblings with that word is 1, and each of the others
-  is one more than the last.
+- Proved: Sibling labels with the same word count 1, 2, 3 and so on.
 - Only tested: Which lines get a number, which labels have the same word, and how a label and the other
   two schemes write a count.
 
