@@ -88,3 +88,97 @@ one is named.
   this, and it keeps SPEC.md's rule on essential sections.
 - **The cut can't be set in the Arrange tab,** and E and R do nothing there, though README.md gives both
   under "Arrange". They work in Correct.
+
+## 2027-01-09, a second review, at 5c1c177
+
+The code is the same as above, so those five bugs are still open, and aren't repeated here. The examples
+are written the same way, and every bug was seen on the page in Chromium.
+
+**Tried:** about 70 more listings, with enclosed numerals, look-alikes beside real lists, and skips across
+sections; deleting sections in Edit text; commands that change nothing, in a second tab; Ctrl+Z in and
+around the dialog; folds inside folds; and the suggested facts. In thousands of random outlines with random
+commands, adding a section, adding a bullet or deleting a plain line left the other lines as they were. So
+did choosing "Fix depth" or "Make item" twice, except once, when the latter changed an unfixed depth after
+a move. Offers, skips, Edit text and Arrange each took under 4 seconds at about 3,000 lines. I found no
+panic, and no proved rule that fails.
+
+### Bugs, worst first
+
+**6. Deleting other sections in Edit text breaks up a starred one, and its lines then fold away.**
+
+- Input: Paste `1. 특징|POINT 1. 행사|- 사은품|POINT 2. 주의사항|- 질식 위험`, star line 4, and choose
+  "Fold all". In Edit text, delete lines 2 and 3, the promotion.
+- Right: The choking hazard, `질식 위험`, still shows, or a warning says that it's no longer essential. The
+  editor didn't touch that section, and SPEC.md says that an essential section is never hidden.
+- Seen: The star is still on its heading, but `질식 위험` is no longer under that, and is in a closed fold.
+  There's no warning, and "To check" is empty.
+- It's the same on deleting `A.` from `A.`, `B.` and `C.`, with `C.` starred. So it is on deleting sections
+  2 to 5 of six, with `6. 주의사항` starred, where the only entry is "Keeps its 6."
+
+**7. A click or a key that changes nothing in an old tab destroys the latest saved work.**
+
+- Input: In one tab, paste `1. 어제 상품`. In a second, choose "New description", paste
+  `1. 오늘 상품|- 질식 위험`, star line 2, and close that tab. In the first, which has no folds, choose
+  "Open all". Close it, and open the page again.
+- Right: `오늘 상품` opens with its star, as it does without that click. README.md says that the one that
+  was changed last is left, and the first wasn't changed.
+- Seen: `어제 상품` opens, and the later work can't be got back.
+- So it is with ← on a line at level 1. Ctrl+Z with nothing to undo, in a tab that's still on the empty
+  first screen and with the focus outside its field, leaves no description at all.
+
+**8. A circled figure comes off its unit.**
+
+- Input: `1. 보증|①년 무상 보증|2. 배송|- 택배`. Also `⑩kg 대용량`, `❸개월 무이자` or `⑲세 미만 구매 불가` as
+  the only line under a heading.
+- Right: They stay, as `(1)년` and `1️⃣년` do. SPEC.md says that a measurement at the start of a line is
+  never removed, and no list counts through any of these.
+- Seen: The copy has `(1) 년 무상 보증`, with no entry. Ten kilograms become `(1) kg 대용량`, three months
+  `(1) 개월 무이자`, and the age limit of 19 `(1) 세 미만 구매 불가`. Those have only an entry such as
+  "Skips ① to ⑱". The keycap of `5️⃣ 만원 이상 무료배송` comes off too.
+
+**9. Skipped numbers are missed if the section before happens to stop one short of them.**
+
+- Input: `1. 소재|1-1. 면|1-2. 마|2. 세탁|2-3. 건조|2-4. 다림질`.
+- Right: "Skips 2-1. to 2-2.", which the page does say once section 1 has a `1-3.` too. SPEC.md says that
+  skipped numbers are exposed, and README.md has no such limit.
+- Seen: "No numbers are skipped." The copy has `(1) 건조` and `(2) 다림질`, so the gap can't be seen any more.
+- Nor is there an entry for `1. 소재|① 면|2. 세탁 ① 손세탁|② 건조|3. 배송|① 택배`, which is copied with
+  `2. 세탁 ① 손세탁` over `(1) 건조`. Nor for the missing `2.` in `1. 소재|1-1. 면|1-2. 마|2-1. 손세탁|2-2. 건조`,
+  where the washing steps become materials `(3)` and `(4)`.
+
+**10. The signs ⓒ and ㈔ are taken for numbers.**
+
+- Input: `1. 옵션|ⓐ 블랙|ⓑ 화이트|2. 배송|ⓒ 2027 바다마을`, and `1. 인증|㈔한국아토피협회 추천`. ㈔ is part of
+  an association's name, as ㈜ is of a company's.
+- Right: Both stay. SPEC.md says that every word but a marker survives, and README.md names `ⓒ 2027` as a
+  look-alike that stays.
+- Seen: The copyright notice is copied as `(1) 2027 바다마을`, with no entry. The name loses its ㈔, with only
+  "Skips ㈎ to ㈓".
+
+**11. An old number stays in the copy, and "To check" doesn't list it.**
+
+- Input: `1. 안내|① 신분증 확인|②만 14세 이상 구매 가능`, and `1. 소재|①면 100%|②은 99.9%`.
+- Right: Line 3 is the second item, or has an entry. README.md says that a line is listed if it still opens
+  with a number and then a word, in a style that some list has, and its Limits don't have this one.
+- Seen: The copy has `(1) 신분증 확인` with `②만 14세 이상 구매 가능` under it, and "To check" is empty.
+
+### For the owner to decide
+
+These may be meant, but each can hurt an editor or a shopper. The page gives no warning.
+
+- **A model's name is renumbered after a list of questions.** In
+  `1. 문의|Q1. 배송은?|Q2. 설치는?|2. 호환 차종|Q3 전용 매트`, the mat for the Q3 is copied as `Q1 전용 매트`.
+- **Steps that count on across headings start over.** `1. 준비|STEP 1 …|STEP 2 …|2. 조립|STEP 3 …|STEP 4 …` is
+  copied with two of `STEP 1`, though nothing was moved.
+- **A suggested fact can star the wrong line.** In
+  `1. 알레르기 정보|- 새우, 땅콩 함유|- 알레르기 체질은 성분을 확인하세요`, "Allergens" stars line 3 and is no
+  longer suggested. "Fold all" then hides the shrimp and the peanuts.
+- **Accepting an offer can take a line out of a starred section.** In
+  `1. 소개|※ 색이 다를 수 있음|2. 소재|- 면|3. 주의사항|※ 질식 위험`, star line 5, cut at line 3, outdent line 2
+  and press Enter. The hazard is behind 더보기.
+- **The HTML drops a fold that's inside another.** In `1. 소개|가. 소재|① 면|나. 세탁|① 손세탁`, choose "Fold
+  level 2" and fold line 1. Opening that on the phone shows two closed folds, and in the HTML every line.
+- **Signs that carry meaning become numbers.** `○ 전자레인지|× 오븐` gives `(1) 전자레인지` with `× 오븐` under
+  it. The footnote in `- 무료배송*|- 사은품|* 제주 제외` loses its star, and reads as a limit on the gift.
+- **Ctrl+Z does nothing straight after "New description",** though README.md says that it undoes any change.
+  The Undo button works.
