@@ -15,7 +15,7 @@ It's written in Stet, whose pages are experimental. It has been tried only in Ch
 
 - Only one description is kept, and there's no recent list. An open tab keeps its own, but once it's
   closed, only the one that was changed last is left. "New description" counts as a change, and Undo
-  doesn't outlast a reload.
+  doesn't outlast a reload. A click or a key that leaves the description as it was doesn't count.
 - A peer that accepted an offer counts as set by hand, so a second correction isn't offered to it.
 - Mentions such as "see ②" aren't rewritten, and the page's labels stay in English.
 

@@ -190,8 +190,8 @@ phone.stet -> phone.tests
 + room
 
 desk.stet -> editing.tests
-- if @source != before { forget_selection() }
-+ if @source == before { forget_selection() }
+- if @source != before.reading.source {
++ if @source == before.reading.source {
 
 desk.stet -> editing.tests
 - it = revising.revise(it, edited)

@@ -82,8 +82,9 @@ pub fn keeps_a_figure(line: Line) -> Bool {
 
 // Makes one step that Undo can take back.
 fn change(make_change: pure fn(edit Outline)) {
+  before = copy @current
   @history.change(edit @current, make_change)
-  saving.save(@current)
+  saving.save(before, @current)
 }
 
 pub fn open(source: Str) {
@@ -97,10 +98,10 @@ pub fn undo() { travel(is_back: true) }
 pub fn redo() { travel(is_back: false) }
 
 fn travel(is_back: Bool) {
-  before = copy @source
+  before = copy @current
   if is_back { @history.undo(edit @current) } else { @history.redo(edit @current) }
-  saving.save(@current)
-  if @source != before { forget_selection() }
+  saving.save(before, @current)
+  if @source != before.reading.source { forget_selection() }
 }
 
 // An id means nothing once the text is another one.

@@ -116,6 +116,16 @@ pub fn Outline.label(self, line: Line) -> Number? {
   if number.label is none or line.keeps_marker { none } else { number }
 }
 
+// A line remembers its fold while it can't be folded, as when it's starred. That doesn't show.
+pub fn Outline.looks_like(self, other: Outline) -> Bool {
+  @reading == other.reading and @cut_id == other.cut_id and as_drawn(@lines) == as_drawn(other.lines)
+}
+
+fn as_drawn(all: [Line]) -> List<Line> {
+  foldable = folding.find_foldable(all)
+  List.filled_by(all.size, at => Line { ..all[at], is_folded: all[at].is_folded and foldable[at] })
+}
+
 // A line can go no deeper than just under the line above it.
 pub fn Outline.can_indent(self, at: Size) -> Bool {
   at > 0 and @lines[at].depth <= @lines[at - 1].depth and @lines[at].depth < max_depth

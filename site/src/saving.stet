@@ -42,7 +42,8 @@ pub fn load() -> Outline {
   outline.restore(saved.source, saved.lines, saved.items, saved.cut_id)
 }
 
-pub fn save(current: Outline) {
+// This tab's work becomes the latest only by a change that the editor can see.
+pub fn save(before: Outline, current: Outline) {
   saved = Saved {
     source: current.reading.source,
     lines: current.lines,
@@ -52,5 +53,5 @@ pub fn save(current: Outline) {
   }
 
   @in_this_tab.set(saved)
-  @latest.set(saved)
+  if not current.looks_like(before) { @latest.set(saved) }
 }
