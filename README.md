@@ -90,7 +90,7 @@ The proofs are about the functions that read, change and write a description. Th
 the rules lean on are only tested. REVIEWS.md has cases in which the first two go wrong.
 
 - **What counts as a marker.** Apart from the forms that are proved below, a number or a symbol that means
-  something can be taken for one, as the area code of `(02) 123-4567` is.
+  something can be taken for one, as the `⑩` of `⑩kg` is.
 - **Which new line is which old one after Edit text.** The proofs say that your marks follow this
   matching, and not that it's right. A wrong match moves a star, a fixed depth or the cut to another line
   with no warning, so check them after you rename headings or change several figures.
@@ -233,6 +233,8 @@ a test or a proof to fail. It takes a few minutes, so run it after changing the 
 - A marker that touches a sign stays, as in `①-1` or `1️⃣+1️⃣`. So does a box or a circle that has
   another in its line. A number in brackets that touches its words, as in `(1)소재`, is a marker only
   if a list is counting through it.
+- An area code written as `(02)` or `02)` stays, even after an item 1, if a local number follows it. That's
+  three or four digits, a dash, a dot or a space, and then four digits. So does one such as `(031)` or `010)`.
 - Labels may skip three counts in a row, as any list may, so `Q10 함유` isn't counted after `Q2.`. A 1
   that nothing counts up from stays in the text, even if its word has a list elsewhere. Such labels are
   listed as old numbers. A count that touches a word, as in `포인트 2배`, makes no label.

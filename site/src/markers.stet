@@ -60,6 +60,16 @@ pub fn Number.text(self) -> Text {
   "{front}{@frame.opening}{if @is_wide { widen(count) } else { count }}{@frame.closing}"
 }
 
+// Sellers write a size, an amount or an area code just as they do "(26)" or "26)".
+pub fn Number.has_round_brackets(self) -> Bool {
+  @numerals == :digits and @frame is :parentheses | :bracket and @parents == [] and @label is none
+}
+
+// Seoul's is 02, and the others have three digits, as 031 and 010 do.
+fn Number.could_be_an_area_code(self) -> Bool {
+  @has_round_brackets() and (@width, @value) is (2, 2) | (3, 10..)
+}
+
 fn widen(count: Str) -> Text {
   var wide = Text(count)
   for digit, symbol in "０１２３４５６７８９".char_list() {
@@ -218,6 +228,7 @@ fn belongs_to_the_text(marker: Marker, rest: Str) -> Bool {
       is_dotted_digit = number.numerals == :digits and number.frame == :dot
       (number.numerals is :digits | :keycaps and measurements.starts_with_unit(rest))
         or (is_dotted_digit and measurements.starts_with_day(words))
+        or (number.could_be_an_area_code() and measurements.starts_with_local_number(words))
         or (is_a_letter and is_touching and phrases.starts_with_shape(words))
         or (number.frame != :dot and phrases.is_a_mention(rest))
         or (number.numerals.is_latin() and number.frame == :dot and is_touching)

@@ -122,4 +122,15 @@ pub fn starts_with_day(text: Str) -> Bool {
   rest.size < text.size and not starts_with_digit(after_dot)
 }
 
+// After its area code, a telephone number looks like "123-4567".
+pub fn starts_with_local_number(text: Str) -> Bool {
+  (exchange, tail) = unicode.split_prefix_where(text, it => it.is_digit())
+  var rest = tail
+  separator = rest.next_char() else return false
+  (subscriber, _) = unicode.split_prefix_where(rest, it => it.is_digit())
+  exchange.size is 3 | 4
+    and (separator is '-' | '–' | '.' or spacing.is_spacing(separator))
+    and subscriber.size == 4
+}
+
 pub fn starts_with_digit(text: Str) -> Bool { text.get(0) is some('0'..='9') }
