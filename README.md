@@ -137,8 +137,8 @@ the rules lean on are only tested. REVIEWS.md has cases in which the first two g
 - Proved: Nor off one that opens with `-`, a space, a whole number and `℃`, `℉`, `°` or `도`, as in
   `- 18도에서`. The exception is `도어`, a door.
 - Only tested: Other forms that look like markers, such as `(500) ml`, `(1)년`, `1️⃣0️⃣0️⃣%`,
-  `- 18±2℃`, `1. 5L`, a size such as `(95)`, and dates. The rule isn't kept for figures in brackets that
-  count up: the sizes `(26)` and `(27)` come off, and so do the amounts in `(1) 리터` and `(2) 리터`.
+  `- 18±2℃`, `1. 5L`, a size such as `(95)`, and dates. Also the sizes and amounts in
+  brackets that count up, such as `(26)` and `(27)`, or `(1) 리터` and `(2) 리터`, and area codes.
 
 Your choices narrow that rule. A line that you make an item can lose the dash of `-500ml` or `-18℃`,
 or a number with no unit, such as the `2.1` of `2.1 준비물`. It never loses a digit of a figure whose unit
@@ -233,6 +233,10 @@ a test or a proof to fail. It takes a few minutes, so run it after changing the 
 - A marker that touches a sign stays, as in `①-1` or `1️⃣+1️⃣`. So does a box or a circle that has
   another in its line. A number in brackets that touches its words, as in `(1)소재`, is a marker only
   if a list is counting through it.
+- A run of numbers written as `(26)` or `26)` stays if reaching its first would skip more than three
+  counts, both from 1 and from the list before it. So does a run in which every number has the same known
+  unit after it, as a word of its own. "Make item" treats them as any number that was left in, so it
+  works on `(26) 허리` and is refused on `(1) 리터`.
 - An area code written as `(02)` or `02)` stays, even after an item 1, if a local number follows it. That's
   three or four digits, a dash, a dot or a space, and then four digits. So does one such as `(031)` or `010)`.
 - Labels may skip three counts in a row, as any list may, so `Q10 함유` isn't counted after `Q2.`. A 1
@@ -304,7 +308,7 @@ reworded in one edit isn't recognized, and its marker stays in again.
 Everything is in site/src. The rules have no vars or views:
 
 - **Reading:** spacing, numerals, phrases, measurements, units, labeling and markers, then sequences,
-  openings and entries, then clues and nesting.
+  openings and entries, then clues, nesting and runs.
 - **Changing:** outline and lines, with commands, items, peers, folding, matching, placing and revising.
 - **Reporting:** checks, doubts, topics, sections, wrapping, phone, numbering, export and wording.
 

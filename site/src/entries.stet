@@ -4,6 +4,7 @@ import ./markers { Marker }
 import ./measurements
 import ./openings
 import ./phrases
+import ./runs
 import ./sequences
 import ./spacing { Spacing, trim, trim_start, visible }
 import ./units
@@ -54,6 +55,11 @@ pub fn read(source: Str) -> List<Entry> {
   believed = sequences.believe(entries.map(entry => entry.text))
   for at in 0..entries.size {
     if believed[at] is some(marker) { entries[at] = entries[at].with_marker(marker) }
+  }
+
+  figures = runs.find_figures(entries)
+  for at, edit entry in entries {
+    if figures.has(at) { entry = entry.unmarked() }
   }
 
   entries
@@ -113,6 +119,16 @@ fn Entry.with_marker(self, marker: Marker) -> Entry {
   Entry { ..self, marker, gap, words }
 }
 
+// Returns the line with any marker that it could have taken off, whatever the lines around it say.
+pub fn Entry.marked(self) -> Entry {
+  claim result == self or (result.text == @text and result.marker == markers.read(@text))
+
+  if @marker is not none { return self }
+  @with_marker(markers.read(@text) else return self)
+}
+
+fn Entry.unmarked(self) -> Entry { Entry { ..self, marker: none, gap: "", words: @text } }
+
 pub fn with_items(take entries: List<Entry>, items: Set<Size>) -> List<Entry> {
   claim result.size == (old entries).size
   claim every id, own in old entries {
@@ -148,8 +164,7 @@ pub fn Entry.opening(self) -> (Text, Text)? {
 
 // Returns the line as it was read before the page knew labels.
 pub fn Entry.without_label(self) -> Entry {
-  if @marker?.style() is not some(:labeled(_)) { return self }
-  Entry { ..self, marker: none, gap: "", words: @text }
+  if @marker?.style() is some(:labeled(_)) { @unmarked() } else { self }
 }
 
 // Returns the count of a numbered line.

@@ -20,7 +20,10 @@ pub fn starts_with_word(text: Str, word: Str) -> Bool {
 
 fn is_a_break(text: Str) -> Bool {
   var rest = text
-  next = rest.next_char() else return true
+  ends_a_word(rest.next_char() else return true)
+}
+
+pub fn ends_a_word(next: Char) -> Bool {
   spacing.is_spacing(next) or next is ',' | '.' | '/' | '(' | ')' | '~'
 }
 

@@ -31,7 +31,7 @@ test "Make item takes such a number off and offers the others, unless a unit fol
   expect not Command.make_item.is_possible(outline_of(volumes), 1)
 }
 
-type Count = Int where 0 <= it <= 30
+type Length = Int where 0 <= it <= 30
 type Step = Int where 1 <= it <= 4
 type Steps = List<Step> where 1 <= it.size <= 4
 
@@ -43,7 +43,7 @@ fn count_from(first: Int, steps: [Step]) -> List<Int> {
 
 // Puts the run in a section of its own, between a list of `length` items and another. Returns a
 // letter for each number in the text: "k" if it's kept, and "m" if it's a marker.
-fn verdicts(length: Count, run: [(Int, Text)]) -> Text {
+fn verdicts(length: Length, run: [(Int, Text)]) -> Text {
   (opening, detail) = (each("(", ""), each("", "|- 재고 있음"))
   above = List.filled_by(length, at => "|{opening}{at + 1}) 부품").join("")
   own = run.map(((value, text)) => "|{opening}{value}) {text}{detail}").join("")
@@ -56,8 +56,8 @@ fn verdicts(length: Count, run: [(Int, Text)]) -> Text {
 }
 
 test "a run stays just if it's too far both from 1 and from the list before it" (
-  length: Count,
-  skipped: Count,
+  length: Length,
+  skipped: Length,
   steps: Steps,
 ) {
   run = count_from(skipped + 1, steps).map(value => (value, Text("허리")))
@@ -73,11 +73,13 @@ table Unit | word: Str {
   months   | "개월"
   watts    | "W"
   storage  | "GB"
+  distance | "㎞"
+  sets     | "SET"
   days     | "days"
 }
 
 test "a run with one unit stays, wherever it starts and whichever way it goes" (
-  length: Count,
+  length: Length,
   first: Step,
   steps: Steps,
   unit: Unit,
@@ -97,6 +99,8 @@ test "a run is a list unless all of it has one unit, as a word of its own" {
     "개봉 전|개봉 후|개봉 뒤",
     "병을 흔든다|병을 연다|병을 닫는다",
     "A/S 안내|A/S 접수|A/S 비용",
+    "A4 용지|A4 파일|A4 봉투",
+    "In a pan|In an oven|In a steamer",
     "색상 검정|색상 흰색|색상 회색",
   )
     .split('|')
@@ -109,8 +113,13 @@ test "a list goes on around a run, and may still repeat a number or carry on fro
     ("(1) a|(2) b|(26) c|(27) d|(3) e", "a b (26) c (27) d e"),
     ("(1) a|(1) 리터|(2) 리터|(5) 리터|(2) b", "a (1) 리터 (2) 리터 (5) 리터 b"),
     ("(1) a|(4) b|(7) c|(7) d|(6) e", "a b c d e"),
-    ("1. a|(4) b|(8) c|  (1) d|  (2) e|2. f|(9) g", "a b c d e f g"),
+    ("1. a|(4) b|(8) c|  (1) d|  (2) e|2. f|(9) h", "a b c d e f h"),
     ("26. a|27. b|[26] c|[27] d", "a b c d"),
   )
   expect words(outline_of(listing)) == expected
+}
+
+test "amounts may leap" {
+  listing = "1. 용량|2) 리터|10) 리터|20) 리터"
+  expect copied(outline_of(listing)) == listing
 }

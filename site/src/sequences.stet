@@ -6,7 +6,7 @@ import ./phrases
 import ./spacing
 
 // A list may miss this many numbers in a row and still be the same list.
-const max_skipped = 3
+pub const max_skipped = 3
 
 // Returns the marker that each line begins with, if it has one.
 pub fn believe(texts: [Text]) -> List<Marker?> {

@@ -61,6 +61,18 @@ pub fn may_continue_a_figure(words: Str) -> Bool {
     or letters.any(unit => measurements.starts_with_symbol(words.lower_ascii(), unit))
 }
 
+// Returns the unit that's all of the first word, in small letters. "In" and "Set" open sentences.
+pub fn leading_unit(words: Str) -> Text? {
+  if look_alikes.any(word => words.lower_ascii().starts_with(word)) { return none }
+  (first, _) = unicode.split_prefix_where(words, it => it != ':' and not phrases.ends_a_word(it))
+  unit = first.lower_ascii()
+  is_capitalized = first != unit and first.bytes[1..] == unit.bytes[1..]
+  is_known = unit.char_list() is ['㍱'..='㏟']
+    or [measures, latin_measures, letters, counters].any(known => known.has(unit))
+    or (things.has(unit) and not is_capitalized)
+  if is_known { unit } else { none }
+}
+
 // This is what the claims mean by a unit. It's at the end of the line, or has a space after it.
 pub spec fn is_common_unit(words: [u8]) -> Bool {
   ["mm", "cm", "m", "g", "kg", "ml", "%", "℃", "리터", "그램", "미터"].any(unit => {
