@@ -30,3 +30,18 @@ pub fn drawn_levels(tab: BrowserTab) -> Text {
 
   levels
 }
+
+pub fn edit_text(tab: BrowserTab, lines: Str) {
+  tab.click("Edit text")
+  tab.type("Text", lines.replace("|", "\n"))
+  tab.click("Apply")
+}
+
+pub fn shown_warnings(tab: BrowserTab) -> List<Text> { tab.texts(css("[data-kind=warning]")) }
+
+pub fn copied_html(tab: BrowserTab) -> Text {
+  tab.click("Copy")
+  tab.click("Copy HTML")
+  tab.click("Correct")
+  tab.copied() else panic("nothing was copied")
+}

@@ -1,6 +1,6 @@
 // These follow the cut through the page, from the command to the phone and the copies.
 import test_tabs { BrowserTab, css }
-import ./browsing { copied_lines, drawn_words, open_listing }
+import ./browsing { copied_html, copied_lines, drawn_words, open_listing }
 
 with test_tabs
 
@@ -76,13 +76,6 @@ test "the folding buttons and Make item leave the cut alone" {
     tab.click(button)
     expect below_cut(tab) == ["소재"]
   }
-}
-
-fn copied_html(tab: BrowserTab) -> Text {
-  tab.click("Copy")
-  tab.click("Copy HTML")
-  tab.click("Correct")
-  tab.copied() else panic("nothing was copied")
 }
 
 test "the copied HTML has the cut, and the copied text has every line and no 더보기" {
