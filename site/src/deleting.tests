@@ -2,8 +2,10 @@ import test_tabs { css }
 import ./browsing {
   copied_html, copied_lines, drawn_levels, edit_text, open_listing, shown_warnings,
 }
+import ./commands { Command }
 import ./folding
 import ./helpers { copied, outline_of }
+import ./lines
 import ./outline { Outline }
 import ./revising
 
@@ -46,4 +48,102 @@ test "a list that has lost its first items, or its middle, is renumbered" {
   var after = revised(shape, edited)
   after.fold_at(0)
   expect copied(after) == expected and folding.find_shown(after.lines).last() == some(true)
+}
+
+// Whether most of these have a marker, and how deep they are, depends on the lines around them.
+const passages: List<Text> = [
+  "1. a|- x|2. b|- x",
+  "4. c|7. d",
+  "POINT 1. e|- y|POINT 2. f",
+  "Step 01|g|Step 02|g",
+  "A. h|B. i|C. j",
+  "A. 네",
+  "(1) 개 사료|(2) k|(3) 개 간식",
+  "1) 리터|2) 리터",
+  "(4) n|(5) o",
+  "(26) p|(27) p",
+  "ㄴ q|ㄴ r",
+  "2. 5L|2. s",
+  "1-1. t|1-2. u",
+  "\n소재|- 면|\n세탁|- x",
+  "★ v|① w|★ v",
+  "가. 합니|- z|나. z|다. z",
+  "-500ml|- x",
+  "x",
+]
+
+type Passage = Int where 0 <= it < 18
+type Passages = List<Passage> where 1 <= it.size <= 4
+type Steps = List<(Command, u8)> where it.size <= 8
+type Deletions = List<u8> where 1 <= it.size <= 3
+
+// This is all that the editor sees of a line: its words, level, marks, item and cut.
+type Seen = (Text, lines.Line, Bool, Bool)
+
+fn seen(shape: Outline, line: lines.Line) -> Seen {
+  marks = lines.Line { ..line, id: 0, base: 0 }
+  (shape.words(line), marks, shape.is_item(line), shape.has_cut(line))
+}
+
+fn all_seen(shape: Outline) -> List<Seen> { shape.lines.map(line => seen(shape, line)) }
+
+fn reloaded(shape: Outline) -> Outline {
+  outline.restore(shape.reading.source, shape.lines, shape.reading.items, shape.cut_id)
+}
+
+// Returns the text without these sections, and what should be left of the outline.
+fn delete(shape: Outline, heads: [Size]) -> (Text, List<Seen>) {
+  gone = heads.flat_map(at => shape.lines[at..lines.section_end(shape.lines, at)].map(it => it.id))
+  numbers = gone.map(id => shape.reading.entries[id].line_number)
+  var left = List<Text>()
+  for at, text in shape.reading.source.lines() {
+    if not numbers.has(at + 1) { left.push(text) }
+  }
+
+  (left.join("\n"), shape.lines.filter(it => not gone.has(it.id)).map(it => seen(shape, it)))
+}
+
+test "whatever was done, deleting sections leaves every other line as it was, and it stays so" (
+  picks: Passages,
+  steps: Steps,
+  rounds: (Deletions, Deletions),
+) {
+  // A different ending on each repeated line leaves no doubt which were deleted.
+  var texts = List<Text>()
+  for text in picks.map(pick => passages[pick]).join("|").split('|') {
+    texts.push(if texts.has(text) { "{text} z{texts.size}" } else { text })
+  }
+
+  var shape = outline.read(texts.join("\n"))
+  for (command, at) in steps { command.apply(edit shape, at % shape.lines.size) }
+  for heads in [rounds.0, rounds.1] {
+    if shape.lines.is_empty() { return }
+    (text, expected) = delete(shape, heads.map(at => Size(at % shape.lines.size)))
+    shape =
+      revising.revise(shape, if each(false, true) { text.replace("\n\n", "\n") } else { text })
+    expect all_seen(shape) == expected and reloaded(shape) == shape
+    expect all_seen(revising.revise(shape, shape.reading.source + "\n")) == expected
+  }
+}
+
+type Repeated = Int where 0 <= it < 5
+type Repeats = List<Repeated> where 1 <= it.size <= 8
+
+test "among repeated lines, the outline is as some deletion that gives the same text leaves it" (
+  picks: Repeats,
+  marks: Steps,
+  heads: Deletions,
+) {
+  var shape = outline.read(picks.map(at => Text(["★ a", "★ b", "- x", "- y", "x"][at])).join("\n"))
+  for (command, at) in marks {
+    if command is not :move_up | :move_down { command.apply(edit shape, at % picks.size) }
+  }
+
+  (text, _) = delete(shape, heads.map(at => Size(at % picks.size)))
+  positions = List.filled_by(picks.size, at => Size(at))
+  possible = List.filled_by(1 << picks.size, bits => {
+    delete(shape, positions.filter(at => (bits >> at) & 1 == 1))
+  })
+
+  expect possible.has((text, all_seen(revising.revise(shape, text))))
 }
