@@ -84,6 +84,16 @@ own line removes it. Each is one step of Undo.
 No line moves for that, so the lines before it and those after it each get a `더보기` of their own. To have
 just one, move the starred section above the cut.
 
+### Deleting sections
+
+Deleting whole sections by Edit text leaves every other line at its level, under the same heading, with
+its words and marks, also after a reload. A section is a line and all that's under it in your outline.
+
+The page might read the shorter text another way, as it would a `POINT 2.` with no `POINT 1.`. Such a line
+is *held*: a marker that came off still comes off and is renumbered, and one that stayed in still stays.
+A held line isn't a made item, so it can still be listed as a possible figure. You can delete, renumber
+and reword in one edit. The deletions are made first.
+
 ## The rules that it keeps
 
 The proofs are about the functions that read, change and write a description. Three things that many of
@@ -309,7 +319,8 @@ Everything is in site/src. The rules have no vars or views:
 
 - **Reading:** spacing, numerals, phrases, measurements, units, labeling and markers, then sequences,
   openings and entries, then clues, nesting and runs.
-- **Changing:** outline and lines, with commands, items, peers, folding, matching, placing and revising.
+- **Changing:** outline and lines, with commands, items, peers, folding, matching, deleting, placing and
+  revising.
 - **Reporting:** checks, doubts, topics, sections, wrapping, phone, numbering, export and wording.
 
 The state is in desk, settings and saving. The other files are views, each with its own style sheet.

@@ -55,6 +55,7 @@ pub fn Command.apply(self, edit current: Outline, at: Size) {
 
   spec chosen = old current.lines[at]
   claim current.reading.source == old current.reading.source
+  claim identical(current.reading.holds, old current.reading.holds)
   claim if self is not :make_item | :keep_marker { current.reading == old current.reading }
 
   // A line becomes an item only by Make item on that very line, and Keep marker cancels that.

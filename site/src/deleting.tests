@@ -2,12 +2,14 @@ import test_tabs { css }
 import ./browsing {
   copied_html, copied_lines, drawn_levels, edit_text, open_listing, shown_warnings,
 }
+import ./checks
 import ./commands { Command }
 import ./folding
-import ./helpers { copied, outline_of }
+import ./helpers { copied, depths, outline_of, words }
 import ./lines
 import ./outline { Outline }
 import ./revising
+import ./wording
 
 test "a starred section stays whole when the one before it is deleted, also after a reload"
     with test_tabs {
@@ -50,6 +52,49 @@ test "a list that has lost its first items, or its middle, is renumbered" {
   expect copied(after) == expected and folding.find_shown(after.lines).last() == some(true)
 }
 
+test "the section may be renumbered or reworded too, in the same edit or the next" {
+  var shape = outline_of("1. 특징|POINT 1. 행사|- 사은품|POINT 2. 주의사항|- 질식 위험")
+  shape.set_essential(3, true)
+  if each(false, true) {
+    shape = revised(shape, "1. 특징|POINT 2. 주의사항|- 질식 위험")
+  }
+
+  (label, title) = each(("POINT 1.", "주의사항"), ("POINT 2.", "안전 경고"), ("POINT 1.", "경고"))
+  after = revised(shape, "1. 특징|{label} {title}|- 질식 위험|- 화기 엄금")
+  expect copied(after) == "1. 특징|POINT 1. {title}|① 질식 위험|② 화기 엄금"
+  expect after.lines[1].is_essential and wording.edit_warnings(shape, after) == []
+}
+
+test "a held line that's rewritten as a figure, or no longer as one, is read afresh" {
+  shape = revised(outline_of("(1) a|(2) b|(6) c"), "(6) c")
+  (edited, expected) = each(("(6) d", "d"), ("(6) 리터", "(6) 리터"), ("(26) c", "(26) c"))
+  expect words(revised(shape, edited)) == expected
+  amount = revised(outline_of("1) 리터|2) 리터"), "2) 리터")
+  expect words(revised(amount, "3) 리터 900원")) == "3) 리터 900원"
+  expect words(revised(amount, "2) 배송")) == "배송"
+}
+
+test "an edit that deletes no whole section holds nothing" {
+  shape = outline_of("POINT 1. a|- x|POINT 2. b")
+  expect words(revised(shape, each("a|- x|POINT 2. b", "- x|POINT 2. b"))).ends_with("POINT 2. b")
+}
+
+test "a held line isn't an item, so it's still listed as a figure and can keep its marker" {
+  var shape = revised(outline_of("1. 용량|2. 5L 생수"), "2. 5L 생수")
+  expect words(shape) == "5L 생수" and not shape.is_item(shape.lines[0])
+  expect checks.find(shape).any(it => it.problem is :possible_figure(_))
+  for _ in 0..2 { Command.make_item.apply(edit shape, 0) }
+  expect words(shape) == "5L 생수"
+  Command.keep_marker.apply(edit shape, 0)
+  expect words(shape) == "2. 5L 생수"
+}
+
+test "a level that outlasted a deletion isn't put down to a correction" {
+  shape = revised(outline_of("소재|- 면||세탁|- 손세탁"), "세탁|- 손세탁")
+  expect depths(shape) == "01"
+  expect wording.reason(shape, shape.lines[1]) == "It has kept the level that it had before."
+}
+
 // Whether most of these have a marker, and how deep they are, depends on the lines around them.
 const passages: List<Text> = [
   "1. a|- x|2. b|- x",
@@ -88,7 +133,9 @@ fn seen(shape: Outline, line: lines.Line) -> Seen {
 fn all_seen(shape: Outline) -> List<Seen> { shape.lines.map(line => seen(shape, line)) }
 
 fn reloaded(shape: Outline) -> Outline {
-  outline.restore(shape.reading.source, shape.lines, shape.reading.items, shape.cut_id)
+  outline.restore(
+    shape.reading.source, shape.lines, shape.reading.items, shape.cut_id, shape.reading.holds,
+  )
 }
 
 // Returns the text without these sections, and what should be left of the outline.

@@ -1,4 +1,5 @@
 // Splits a description into its lines, and each line into a marker and words.
+import json { Json }
 import unicode
 import ./markers { Marker }
 import ./measurements
@@ -128,6 +129,30 @@ pub fn Entry.marked(self) -> Entry {
 }
 
 fn Entry.unmarked(self) -> Entry { Entry { ..self, marker: none, gap: "", words: @text } }
+
+// A hold keeps a line's marker as it was before other sections were deleted. Holds go by id.
+pub type Hold = comes_off | stays_in
+pub type Holds = Map<Size, Hold>
+
+pub Hold is Json
+
+pub fn with_holds(take entries: List<Entry>, holds: Holds) -> List<Entry> {
+  claim result.size == (old entries).size
+  claim every id, own in old entries {
+    result[id] == match holds.get(id) {
+      some(:comes_off) => own.marked()
+      some(:stays_in) => own.unmarked()
+      none => own
+    }
+  }
+
+  for id, edit entry in entries {
+    hold = holds.get(id) else continue
+    entry = if hold == :comes_off { entry.marked() } else { entry.unmarked() }
+  }
+
+  entries
+}
 
 pub fn with_items(take entries: List<Entry>, items: Set<Size>) -> List<Entry> {
   claim result.size == (old entries).size

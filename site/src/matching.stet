@@ -1,9 +1,10 @@
 // Works out which line of an edited text is which line of the text before it. The same words may
 // be under several headings, so a line is known by its surroundings too.
 import diff
-import ./entries { Entry }
+import ./deleting
+import ./entries { Entry, Holds }
 import ./markers { Style }
-import ./outline { Reading }
+import ./outline { Outline, Reading }
 
 // An edited line is still the same line if this percentage of it is left at its two ends.
 const min_likeness = 50
@@ -54,12 +55,15 @@ type Matcher {
 
 // Returns the old id of each line of the edited text, or none for a line that's new. If a line was
 // split into pieces, each of them has its id.
-pub fn find_origins(before: Reading, after: Reading) -> List<Size?> {
-  styles = Set.of(before.items.map(id => before.guesses.get(id)?.style).filter_map(it => it))
+// `after` is that text as the page reads it by itself.
+pub fn find_origins(before: Outline, after: Reading) -> List<Size?> {
+  if deleting.trace(before, after) is some(kept) { return kept.map(id => some(id)) }
+  former = before.reading
+  styles = Set.of(former.items.map(id => former.guesses.get(id)?.style).filter_map(it => it))
   var matcher = Matcher {
-    before: describe_with_items(before, styles),
-    after: describe_with_items(after, styles),
-    successors: List.filled(before.entries.size, none),
+    before: describe_with(former, styles, former.holds),
+    after: describe_with(after, styles, presume_holds(former, after)),
+    successors: List.filled(former.entries.size, none),
     origins: List.filled(after.entries.size, none),
   }
 
@@ -98,14 +102,32 @@ fn find_label_hosts(before: Reading, after: Reading, origins: [Size?], old_id: S
 
 // Which new lines are items isn't known yet. So that the two texts can be compared, both are read
 // as if every line in the style of one of the editor's items were an item too.
-fn describe_with_items(reading: Reading, styles: Set<Style>) -> List<Traits> {
-  if styles.is_empty() { return describe(reading) }
+fn describe_with(reading: Reading, styles: Set<Style>, holds: Holds) -> List<Traits> {
+  if styles.is_empty() and holds == reading.holds { return describe(reading) }
   var items = Set<Size>()
   for id, entry in reading.entries {
     if entry.as_item().marker is some(marker) and styles.has(marker.style()) { items.add(id) }
   }
 
-  describe(outline.read(reading.source, items).reading)
+  describe(outline.read(reading.source, items, holds).reading)
+}
+
+// Nor is it known which are held. So a marker that always came off in the old text is taken to.
+fn presume_holds(before: Reading, after: Reading) -> Holds {
+  var always_came_off = Map<Text, Bool>(), holds: Holds = Map()
+  for entry in before.entries {
+    written = (entry.marked().marker else continue).text()
+    always_came_off[written] =
+      entry.marker is not none and always_came_off.get(written) != some(false)
+  }
+
+  for id, entry in after.entries {
+    if entry.marker is not none { continue }
+    written = (entry.marked().marker else continue).text()
+    if always_came_off.get(written) == some(true) { holds[id] = :comes_off }
+  }
+
+  holds
 }
 
 fn describe(reading: Reading) -> List<Traits> {

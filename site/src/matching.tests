@@ -2,7 +2,7 @@ import ./helpers { outline_of }
 
 // Returns a digit for each new line, which is the old line that it comes from, or a dot.
 fn origins(before: Str, after: Str) -> Text {
-  found = find_origins(outline_of(before).reading, outline_of(after).reading)
+  found = find_origins(outline_of(before), outline_of(after).reading)
   found.map(origin => if origin is some(id) { "{id}" } else { "." }).join("")
 }
 

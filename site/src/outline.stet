@@ -1,20 +1,22 @@
 // A description, and what the editor has decided about it. Every change goes through this file.
-import ./entries { Entry }
+import ./entries { Entry, Holds }
 import ./folding
 import ./lines { Line, has_same_stars }
 import ./markers { Number, Style }
 import ./nesting { Depth, Guess, max_depth }
 
 // What was read from the seller's text. `items` has the ids of the lines that the editor has made
-// items. No other correction changes it, so Undo's copies share one.
+// items, and `holds` is left by her deletions. No other correction changes it, so Undo's copies
+// share one.
 pub type Reading {
   pub readonly source: Text,
   pub readonly items: Set<Size>,
+  pub readonly holds: Holds,
   pub readonly entries: List<Entry>,
   pub readonly guesses: List<Guess>,
 }
-  // Every line is just as the page reads it by itself, unless she has made it an item.
-  claim @entries == entries.with_items(entries.read(@source), @items)
+  // Every line is just as the page reads it by itself, unless it's held or is her item.
+  claim @entries == entries.with_items(entries.with_holds(entries.read(@source), @holds), @items)
   claim @guesses.size == @entries.size == entries.read(@source).size
 
 // `cut_id` is the id of the line that has the cut just above it. The rest goes behind 더보기.
@@ -26,10 +28,11 @@ pub type Outline {
   // Each of the seller's lines is there exactly once, whatever has been done to the outline.
   claim is_permutation(@lines.map(line => line.id), range_list(0, @reading.entries.size))
 
-pub fn read(source: Str, items: Set<Size> = Set()) -> Outline {
+pub fn read(source: Str, items: Set<Size> = Set(), holds: Holds = Map()) -> Outline {
   claim result.reading.source == source and identical(result.reading.items, items)
+  claim identical(result.reading.holds, holds)
 
-  found = entries.with_items(entries.read(source), items)
+  found = entries.with_items(entries.with_holds(entries.read(source), holds), items)
   guesses = nesting.infer(found)
   Outline {
     lines: List.filled_by(found.size, id => Line {
@@ -37,7 +40,7 @@ pub fn read(source: Str, items: Set<Size> = Set()) -> Outline {
       depth: guesses[id].depth,
       base: guesses[id].depth,
     }),
-    reading: Frozen.of(Reading { source, items, entries: found, guesses }),
+    reading: Frozen.of(Reading { source, items, holds, entries: found, guesses }),
     cut_id: none,
   }
 }
@@ -48,8 +51,9 @@ pub fn restore(
   saved: [Line],
   items: Set<Size> = Set(),
   cut_id: Size? = none,
+  holds: Holds = Map(),
 ) -> Outline {
-  var restored = read(source, items)
+  var restored = read(source, items, holds)
   restored.set_cut(cut_id)
   if restored.adopt(saved) { restored } else { read(source) }
 }
@@ -67,9 +71,11 @@ pub fn restore_unlabeled(source: Str, saved: [Line]) -> Outline {
 pub proof fn is_restored(current: Outline) {
   claim if restore(
     current.reading.source, current.lines, current.reading.items, current.cut_id,
+    current.reading.holds,
   ) returns restored {
     restored.reading.entries == current.reading.entries
       and restored.reading.items == current.reading.items
+      and restored.reading.holds == current.reading.holds
       and restored.cut_id == current.cut_id
       and (every at, line in current.lines {
         restored.lines[at].id == line.id and lines.has_same_marks(restored.lines[at], line)
@@ -82,6 +88,16 @@ pub fn Reading.find_headings(self) -> List<Size?> {
   lines.find_parents(List.filled_by(@guesses.size, id => {
     Line { id, depth: @guesses[id].depth, base: 0 }
   }))
+}
+
+// Returns, for each id, that of the first line after it in the text that isn't in its section.
+pub fn Outline.find_section_ends(self) -> List<Size> {
+  positions = List.filled_by(@lines.size, at => Size(at)).sorted_by(at => @lines[at].id)
+  List.filled_by(positions.size, id => {
+    (start, later) = (positions[id], positions[id + 1..])
+    end = lines.section_end(@lines, start)
+    id + 1 + (later.find_where(at => not (start < at < end)) else later.size)
+  })
 }
 
 pub fn Outline.entry(self, line: Line) -> read Entry { @reading.entries[line.id] }
@@ -118,7 +134,9 @@ pub fn Outline.label(self, line: Line) -> Number? {
 
 // A line remembers its fold while it can't be folded, as when it's starred. That doesn't show.
 pub fn Outline.looks_like(self, other: Outline) -> Bool {
-  @reading == other.reading and @cut_id == other.cut_id and as_drawn(@lines) == as_drawn(other.lines)
+  @reading == other.reading
+    and @cut_id == other.cut_id
+    and as_drawn(@lines) == as_drawn(other.lines)
 }
 
 fn as_drawn(all: [Line]) -> List<Line> {
@@ -206,9 +224,10 @@ pub fn Outline.set_keeps_marker(edit self, at: Size, keeps_marker: Bool) {
 // Reads the text again, with just these lines made items.
 pub fn Outline.set_items(edit self, items: Set<Size>) {
   claim @reading.source == old @reading.source and identical(@reading.items, items)
+  claim identical(@reading.holds, old @reading.holds)
   claim lines.has_same_work(@lines, old @lines) and @cut_id == old @cut_id
 
-  fresh = read(@reading.source, items)
+  fresh = read(@reading.source, items, @reading.holds)
   var nested = copy @lines
   lines.renest(edit nested, @reading.guesses, fresh.reading.guesses)
   self = Outline { reading: fresh.reading, lines: nested, cut_id: @cut_id }

@@ -1,9 +1,13 @@
 // Carries the editor's work over to an edited text: her order, depths, folds, stars, items and cut.
+import ./deleting { Remainder }
+import ./entries { Entry, Hold, Holds }
 import ./lines { Line, has_same_marks }
 import ./matching
+import ./openings
 import ./outline { Outline, Reading }
 import ./placing
 import ./spacing
+import ./units
 
 pub fn revise(before: Outline, source: Str) -> Outline {
   spec lineage = trace_back(before, outline.read(source).reading)
@@ -18,7 +22,8 @@ pub fn revise(before: Outline, source: Str) -> Outline {
 
   after = outline.read(source)
   traced = trace_back(before, after.reading)
-  carry_over(before, with_items(before.reading, after, traced.origins), traced)
+  remainder = deleting.find_remainder(before, after.reading, traced.origins)
+  carry_over(before, reread(before.reading, after, traced.origins, remainder), traced, remainder)
 }
 
 // A line stays an item if the one that it comes from was, and had the same marker and the same word
@@ -32,7 +37,8 @@ spec fn stays_an_item(id: Int, before: Reading, after: Reading, origins: [Size?]
     and entry.opening() == former.opening()
 }
 
-fn with_items(before: Reading, take after: Outline, origins: [Size?]) -> Outline {
+// Reads the edited text again, with the items and holds that carry over.
+fn reread(before: Reading, take after: Outline, origins: [Size?], remainder: Remainder) -> Outline {
   require after.reading.items.is_empty()
   claim result.reading.source == old after.reading.source
   claim every id: Size {
@@ -50,7 +56,36 @@ fn with_items(before: Reading, take after: Outline, origins: [Size?]) -> Outline
     if after.reading.entries[id].opening() == before.entries[former].opening() { items.add(id) }
   }
 
-  if items.is_empty() { after } else { outline.read(after.reading.source, items) }
+  holds = carry_holds(remainder, after.reading)
+  if items.is_empty() and holds.is_empty() { return after }
+  outline.read(after.reading.source, items, holds)
+}
+
+// A hold is let go once the page agrees with it.
+fn carry_holds(remainder: Remainder, after: Reading) -> Holds {
+  var holds: Holds = Map()
+  for id, origin in remainder.origins {
+    former = origin else continue
+    hold = remainder.left.reading.holds.get(former) else continue
+    entry = after.entries[id]
+    is_needed = (hold == :comes_off) == (entry.marker is none)
+    if not is_needed or is_later_piece(remainder.origins, id) { continue }
+    if stays_held(hold, remainder.left.reading.entries[former].marked(), entry.marked()) {
+      holds[id] = hold
+    }
+  }
+
+  holds
+}
+
+// A held line may be renumbered or reworded, but mustn't come to lose a size or an amount.
+fn stays_held(hold: Hold, former: Entry, entry: Entry) -> Bool {
+  if former.text == entry.text { return true }
+  if former.marker?.style() != entry.marker?.style() { return false }
+  opens_alike = units.first_word_or_figure(former.words) == units.first_word_or_figure(entry.words)
+  if hold == :stays_in { return opens_alike }
+  counts_higher = (former.value(), entry.value()) is (some(was), some(now)) and now > was
+  not counts_higher and (opens_alike or openings.read(entry.text) is not none)
 }
 
 // `origins` has the old id of each new line, if it has one. `hosts` has the new ids of the lines
@@ -58,17 +93,15 @@ fn with_items(before: Reading, take after: Outline, origins: [Size?]) -> Outline
 data Lineage { origins: List<Size?>, hosts: Set<Size> = Set() }
 
 fn trace_back(before: Outline, after: Reading) -> Lineage {
-  origins = matching.find_origins(before.reading, after)
+  origins = matching.find_origins(before, after)
   starred = before.lines.filter(line => line.is_essential)
   hosts = starred.flat_map(line => matching.find_hosts(before.reading, after, origins, line.id))
   Lineage { origins, hosts: Set.of(hosts) }
 }
 
 // Returns the old lines whose star or fixed depth no line of the revision has taken on.
-pub fn find_dropped(before: Outline, after: Reading) -> List<Line> {
+pub fn find_dropped(before: Outline, after: Reading, origins: [Size?]) -> List<Line> {
   marked = before.lines.filter(line => line.is_essential or line.is_pinned)
-  if marked.is_empty() { return [] }
-  origins = matching.find_origins(before.reading, after)
   marked.filter(line => {
     not origins.has(line.id)
       and (line.is_pinned or matching.find_hosts(before.reading, after, origins, line.id) == [])
@@ -77,9 +110,7 @@ pub fn find_dropped(before: Outline, after: Reading) -> List<Line> {
 
 // Returns the unstarred lines that an edit has added directly above or below a starred one whose
 // words it changed. Each may be the other half of what was starred, which only the editor can say.
-pub fn find_unstarred(before: Outline, after: Outline) -> List<Line> {
-  if not after.lines.any(line => line.is_essential) { return [] }
-  origins = matching.find_origins(before.reading, after.reading)
+pub fn find_unstarred(before: Outline, after: Outline, origins: [Size?]) -> List<Line> {
   old_lines = Map.of(before.lines, line => (line.id, line))
   var reworded = Set<Int>(), added = List<Line>()
   for line in after.lines {
@@ -126,13 +157,19 @@ spec fn inherits_cut(cut_id: Size?, former: Size?, origins: [Size?]) -> Bool {
   former is not none and origins.get(id) == some(former) and not origins[..id].has(former)
 }
 
-fn carry_over(before: Outline, take after: Outline, lineage: Lineage) -> Outline {
+fn carry_over(
+  before: Outline,
+  take after: Outline,
+  lineage: Lineage,
+  remainder: Remainder,
+) -> Outline {
   claim inherits_cut(result.cut_id, before.cut_id, lineage.origins)
   claim result.reading == old after.reading
   claim every line in result.lines { inherits(line, before, result.reading, lineage) }
 
   heirs = find_heirs(before, after, lineage)
-  places = placing.find_places(before, after.reading, heirs, first_pieces(lineage.origins))
+  places =
+    placing.find_places(remainder.left, after.reading, heirs, first_pieces(remainder.origins))
   var carried = places.map(place => {
     heir = heirs[place.id]
     if heir.is_pinned { heir } else { Line { ..heir, depth: place.depth } }
@@ -184,5 +221,6 @@ pub fn split(before: Outline, id: Size, tail: Str) -> Outline {
   text = "{indent}{head.trim_end()}\n{indent}{tail}"
   after = outline.read(texts.join("\n"))
   origins: List<Size?> = List.filled_by(after.lines.size, it => if it > id { it - 1 } else { it })
-  carry_over(before, with_items(before.reading, after, origins), Lineage { origins })
+  whole = Remainder { left: copy before, origins }
+  carry_over(before, reread(before.reading, after, origins, whole), Lineage { origins }, whole)
 }

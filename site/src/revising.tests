@@ -8,6 +8,14 @@ import ./wording
 
 fn revised(before: Outline, lines: Str) -> Outline { revise(before, lines.replace("|", "\n")) }
 
+fn origins_of(before: Outline, after: Outline) -> List<Size?> {
+  matching.find_origins(before, outline.read(after.reading.source).reading)
+}
+
+fn unstarred(before: Outline, after: Outline) -> List<Line> {
+  find_unstarred(before, after, origins_of(before, after))
+}
+
 fn essentials(shape: Outline) -> List<Text> {
   shape.lines.filter(line => line.is_essential).map(line => Text(shape.words(line)))
 }
@@ -359,7 +367,8 @@ test "every star and fixed depth is either carried over or reported" (
   if each(true, false) { shape.set_essential(at, true) } else { shape.set_depth(at, 0) }
   after = revise(shape, text_of(second))
   is_carried = after.lines.any(line => line.is_essential or line.is_pinned)
-  expect find_dropped(shape, after.reading) == if is_carried { [] } else { [shape.lines[at]] }
+  expect find_dropped(shape, after.reading, origins_of(shape, after))
+    == if is_carried { [] } else { [shape.lines[at]] }
 }
 
 test "an item that's split out isn't held by the marks that were set for the line it was in" {
@@ -438,7 +447,7 @@ fn unstarred_after(edited: Str) -> List<Text> {
   var shape = outline_of("1. 안내|① 냉동 보관|② 새우 함유, 어린이 주의|③ 국내산")
   shape.set_essential(2, true)
   after = revised(shape, "1. 안내|{edited}")
-  find_unstarred(shape, after).map(line => Text(after.words(line)))
+  unstarred(shape, after).map(line => Text(after.words(line)))
 }
 
 test "just the new lines that touch a reworded starred one are reported" {
@@ -465,7 +474,7 @@ test "a starred line isn't changed just because a new line makes its number coun
   var shape = outline_of("1. 안내|6. 새우 함유")
   shape.set_essential(1, true)
   after = revised(shape, "1. 안내|5. 밀|6. 새우 함유")
-  expect essentials(after) == ["새우 함유"] and find_unstarred(shape, after) == []
+  expect essentials(after) == ["새우 함유"] and unstarred(shape, after) == []
 }
 
 test "one edit can both lose a star and leave several lines without one" {
@@ -516,7 +525,7 @@ test "a starred label that's deleted is named in the warning, and no other line 
 test "a label that's alone isn't taken for a new line beside a reworded starred one" {
   var shape = outline_of("Step 01|뚜껑 열기|Step 02|붓기")
   shape.set_essential(1, true)
-  expect find_unstarred(shape, revised(shape, "Step 01|뚜껑 살짝 열기|Step 02|붓기")) == []
+  expect unstarred(shape, revised(shape, "Step 01|뚜껑 살짝 열기|Step 02|붓기")) == []
 }
 
 fn with_made(lines: Str, ids: [Size]) -> Outline {

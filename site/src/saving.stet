@@ -2,6 +2,7 @@
 // worked on side by side, and a new tab starts from whichever was changed last.
 import json { Json }
 import storage
+import ./entries { Holds }
 import ./lines { Line }
 import ./outline { Outline }
 
@@ -11,6 +12,7 @@ data Saved {
   items: Set<Size> = Set(),
   knows_labels: Bool = false,
   cut_id: Size? = none,
+  holds: Holds = Map(),
 }
 
 Saved is Json
@@ -39,7 +41,7 @@ task take_own_copy {
 pub fn load() -> Outline {
   saved = @in_this_tab.found else @latest.value
   if not saved.knows_labels { return outline.restore_unlabeled(saved.source, saved.lines) }
-  outline.restore(saved.source, saved.lines, saved.items, saved.cut_id)
+  outline.restore(saved.source, saved.lines, saved.items, saved.cut_id, saved.holds)
 }
 
 // This tab's work becomes the latest only by a change that the editor can see.
@@ -50,6 +52,7 @@ pub fn save(before: Outline, current: Outline) {
     items: current.reading.items,
     knows_labels: true,
     cut_id: current.cut_id,
+    holds: current.reading.holds,
   }
 
   @in_this_tab.set(saved)

@@ -3,6 +3,7 @@ import unicode
 import ./checks { Problem }
 import ./items
 import ./lines { Line }
+import ./matching
 import ./outline { Outline }
 import ./revising
 
@@ -21,7 +22,15 @@ fn quote(text: Str) -> Text { "“{unicode.truncate(text, max_quote_width)}”" 
 pub fn reason(current: Outline, line: Line) -> Text {
   guess = current.guess(line)
   if line.is_pinned { return "You set this depth, so it stays fixed." }
-  if line.depth != guess.depth { return "It moved along with a line that you corrected." }
+  if line.depth != guess.depth {
+    follows_a_correction = current.lines.any(other => other.is_pinned and other.id < line.id)
+    if line.depth == line.base and not follows_a_correction {
+      return "It has kept the level that it had before."
+    }
+
+    return "It moved along with a line that you corrected."
+  }
+
   match guess.reason {
     :top => "Nothing above it has opened a list."
     :follows(id) => "It continues the count from {line_name(current, id)}."
@@ -101,9 +110,12 @@ pub fn problem_detail(current: Outline, problem: Problem) -> Text {
 
 // Says what an edit of the text may have cost the editor.
 pub fn edit_warnings(before: Outline, after: Outline) -> List<Text> {
+  if not before.lines.any(line => line.is_essential or line.is_pinned) { return [] }
+  edited = outline.read(after.reading.source).reading
+  origins = matching.find_origins(before, edited)
   [
-    loss(before, revising.find_dropped(before, after.reading)),
-    missing_stars(after, revising.find_unstarred(before, after)),
+    loss(before, revising.find_dropped(before, edited, origins)),
+    missing_stars(after, revising.find_unstarred(before, after, origins)),
   ].filter_map(it => it)
 }
 
