@@ -40,7 +40,7 @@ pub fn read(source: Str, items: Set<Size> = Set(), holds: Holds = Map()) -> Outl
       depth: guesses[id].depth,
       base: guesses[id].depth,
     }),
-    reading: Frozen.of(Reading { source, items, holds, entries: found, guesses }),
+    reading: Frozen.of(Reading { source, items, holds: copy holds, entries: found, guesses }),
     cut_id: none,
   }
 }
