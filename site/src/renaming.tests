@@ -1,6 +1,11 @@
 // These follow stars and the cut through edits that rename headings or move lines.
 import test_tabs { BrowserTab, becomes_true, css, wait }
 import ./browsing { drawn_words, edit_text, open_listing, shown_warnings }
+import ./helpers { outline_of }
+import ./lines
+import ./outline { Outline }
+import ./revising
+import ./wording
 
 fn starred(tab: BrowserTab) -> List<Text> { tab.texts(css(".tree .essential .words")) }
 
@@ -39,4 +44,136 @@ test "a moved section keeps its star, and a line that leaves it is quoted until 
   )
   tab.click("Dismiss")
   expect becomes_true(2s, () => shown_warnings(tab) == [])
+}
+
+fn revised(before: Outline, texts: Str) -> Outline {
+  revising.revise(before, texts.replace("|", "\n"))
+}
+
+fn starred_ids(shape: Outline) -> List<Size> {
+  shape.lines.filter(line => line.is_essential).map(line => line.id)
+}
+
+// The new titles include the old ones, and longer and shorter forms of them.
+const titles: List<Text> = [
+  "주의사항", "세탁", "소재", "배송 안내", "세탁 주의사항", "소재와 세탁", "배송", "안전 경고",
+  "주의",
+]
+
+type Title = Int where 0 <= it < 9
+type Titles = (Title, Title, Title, Title)
+type Place = Int where 0 <= it < 9
+
+fn sections(names: Titles, heading: Str, item: Str) -> List<Text> {
+  [
+    "{heading}{titles[names.0]}|{item}질식 위험|{item}화기 엄금",
+    "{heading}{titles[names.1]}|① {titles[names.2]}|{item}면",
+    "{heading}{titles[names.3]}|{item}택배",
+  ]
+}
+
+const first_names: Titles = (0, 1, 2, 3)
+
+test "whatever headings are renamed in their places, every mark stays, with no warning" (
+  names: Titles,
+  starred_at: Place,
+) {
+  (heading, item) = each(("★ ", "- "), ("", ""))
+  var shape = outline_of(sections(first_names, heading, item).join("|"))
+  if heading == "" {
+    for at, depth in [0, 1, 1, 0, 1, 2, 0, 1] { shape.set_depth(at, depth) }
+  }
+
+  shape.set_essential(starred_at % 8, true)
+  shape.set_folded(3, true)
+  shape.set_cut(3)
+  after = revised(shape, sections(names, heading, item).join("|"))
+  expect after.lines == shape.lines and after.cut_id == 3
+  expect wording.edit_warnings(shape, after) == []
+}
+
+test "so it does when a section is added or deleted at the same time" (names: Titles) {
+  var shape = outline_of("★ 행사|- 사은품|" + sections(first_names, "★ ", "- ").join("|"))
+  shape.set_essential(2, true)
+  (above, id) = each(("", 0), ("★ 이름|- 만두|★ 행사|- 사은품|", 4))
+  after = revised(shape, above + sections(names, "★ ", "- ").join("|"))
+  expect starred_ids(after) == [id] and wording.edit_warnings(shape, after) == []
+}
+
+type NewTitle = Int where 4 <= it < 9
+
+test "a section takes its star along, however it's moved and given new words" (
+  names: (NewTitle, NewTitle, NewTitle, NewTitle),
+  ranks: [Place; 3],
+) {
+  var shape = outline_of(sections(first_names, "★ ", "- ").join("|"))
+  shape.set_essential(0, true)
+  renamed = sections((names.0, names.1, names.2, names.3), "★ ", "- ")
+  after = revised(shape, [0, 1, 2].sorted_by(at => ranks[at]).map(at => renamed[at]).join("|"))
+  hazard = after.lines.find_where(line => after.words(line) == "질식 위험") else panic("it's gone")
+  expect starred_ids(after) == [hazard - 1] and wording.edit_warnings(shape, after) == []
+}
+
+// Returns the facts that are in an essential section, or else those that aren't.
+fn facts(shape: Outline, are_essential: Bool) -> List<Text> {
+  var found = List<Text>()
+  for at, line in shape.lines {
+    var inside: Size? = at
+    while inside is some(it) and not shape.lines[it].is_essential {
+      inside = lines.parent(shape.lines, it)
+    }
+
+    is_a_fact = shape.entry(line).text.starts_with("- ")
+    if is_a_fact and (inside is not none) == are_essential { found.push(shape.words(line)) }
+  }
+
+  found
+}
+
+type Rewrite = delete(Place) | add_heading(Place, Title) | rename(Place, Title) | move(Place, Place)
+type Rewrites = List<Rewrite> where it.size <= 4
+
+test "whatever the edit, the first fact to leave an essential section is quoted" (
+  rewrites: Rewrites,
+  stars: (Place, Place),
+) {
+  listing = sections(first_names, "★ ", "- ").join("|")
+  var shape = outline_of(listing), texts = listing.split('|').list().map(text => Text(text))
+  for at in [stars.0, stars.1] { shape.set_essential(at % 8, true) }
+  for rewrite in rewrites {
+    match rewrite {
+      :delete(at) => _ = texts.remove(at % texts.size)
+      :add_heading(at, title) => texts.insert(at % texts.size, "★ {titles[title]}")
+      :rename(at, title) => if texts[at % texts.size].starts_with("★") {
+        texts[at % texts.size] = "★ {titles[title]}"
+      }
+      :move(from, to) => {
+        text = texts.remove(from % texts.size)
+        texts.insert(to % (texts.size + 1), text)
+      }
+    }
+  }
+
+  after = revised(shape, texts.join("|"))
+  quoted = wording.edit_warnings(shape, after).first_where(it => it.contains("no longer"))
+  if facts(after, false).first_where(fact => facts(shape, true).has(fact)) is some(fact) {
+    // A heading may have left along with it, and comes first.
+    expect quoted is some(it) and (it.starts_with("“{fact}”") or it.contains("other line"))
+  }
+}
+
+type Fee = Int where 1 <= it <= 4
+
+test "however figures are changed, a star stays in its section or a warning is given" (
+  fees: [Fee; 3],
+  raised: [Fee; 3],
+  names: Titles,
+  starred_at: Place,
+) {
+  var shape = outline_of([0, 1, 2].map(at => "★ {titles[at]}|- 금액 {fees[at]}천원").join("|"))
+  shape.set_essential(starred_at % 6, true)
+  renamed = each([0, 1, 2], [Int(names.0) % 5 + 4, Int(names.1) % 5 + 4, Int(names.2) % 5 + 4])
+  after =
+    revised(shape, [0, 1, 2].map(at => "★ {titles[renamed[at]]}|- 금액 {raised[at]}천원").join("|"))
+  expect starred_ids(after) == starred_ids(shape) or wording.edit_warnings(shape, after) != []
 }
