@@ -94,6 +94,18 @@ is *held*: a marker that came off still comes off and is renumbered, and one tha
 A held line isn't a made item, so it can still be listed as a possible figure. You can delete, renumber
 and reword in one edit. The deletions are made first.
 
+### Renaming and moving
+
+A heading that's rewritten in its place, over the same lines, is the same section, whatever its new
+words. A section that's moved in the text takes its marks along, even if it's renamed too. Some edits
+can't be settled, so these warnings stay until they're dismissed:
+
+- If a line that was in an essential section is still there and no longer in one, a warning quotes the
+  first such line.
+- If a star may have changed sections, a warning quotes the line that now has it. That's so if it's under
+  another heading and other lines came or went there, as when two prices are raised. So it is if a
+  starred heading now has only another's lines, or if a renaming can be read as a move too.
+
 ## The rules that it keeps
 
 The proofs are about the functions that read, change and write a description. Three things that many of
@@ -319,9 +331,9 @@ Everything is in site/src. The rules have no vars or views:
 
 - **Reading:** spacing, numerals, phrases, measurements, units, labeling and markers, then sequences,
   openings and entries, then clues, nesting and runs.
-- **Changing:** outline and lines, with commands, items, peers, folding, matching, deleting, placing and
-  revising.
-- **Reporting:** checks, doubts, topics, sections, wrapping, phone, numbering, export and wording.
+- **Changing:** outline and lines, with commands, items, peers, folding, matching, renaming, deleting,
+  placing and revising.
+- **Reporting:** checks, doubts, losses, topics, sections, wrapping, phone, numbering, export and wording.
 
 The state is in desk, settings and saving. The other files are views, each with its own style sheet.
 

@@ -89,6 +89,12 @@ test "a held line isn't an item, so it's still listed as a figure and can keep i
   expect words(shape) == "2. 5L 생수"
 }
 
+test "an edit that could be a deletion of whole sections, or else a move, is the deletion" {
+  var shape = outline_of("1. 보관|- 냉장|- 냉동|2. 배송|- 냉장")
+  shape.set_depth(4, 0)
+  expect depths(revised(shape, "1. 보관|- 냉동|- 냉장")) == "010"
+}
+
 test "a level that outlasted a deletion isn't put down to a correction" {
   shape = revised(outline_of("소재|- 면||세탁|- 손세탁"), "세탁|- 손세탁")
   expect depths(shape) == "01"

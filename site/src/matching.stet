@@ -3,29 +3,37 @@
 import diff
 import ./deleting
 import ./entries { Entry, Holds }
+import ./lines
 import ./markers { Style }
 import ./outline { Outline, Reading }
+import ./renaming { Heading, Written }
 
 // An edited line is still the same line if this percentage of it is left at its two ends.
 const min_likeness = 50
 
 // `contents` has the words of the line's whole section. `landmark` has those of the nearest line
 // above that isn't repeated, which stands in for a heading in a text that has no markers. Only a
-// line in the style of one that was made an item has an `opening`.
+// line in the style of one that was made an item has an `opening`. `end` is the id of the
+// first line after its section.
 data Traits {
   text: Text,
   words: Text,
+  style: Style,
   contents: Text,
   landmark: Text,
   opening: (Text, Text)?,
   parent: Size?,
   is_heading: Bool,
   is_repeated: Bool,
+  end: Size,
+  heading: Heading? = none,
 }
 
 // The surest evidence comes first.
 table Evidence          | needs_same_parent: Bool {
+  place_and_leaves      | false
   only_words            | false
+  leaves_under_parent   | true
   landmark_and_contents | true
   contents_under_parent | true
   words_under_parent    | true
@@ -36,6 +44,10 @@ table Evidence          | needs_same_parent: Bool {
 
 fn Evidence.of(self, line: Traits) -> (Str, Str)? {
   match self {
+    :place_and_leaves => (try line.heading?.place, try line.heading?.leaves)
+    :leaves_under_parent => {
+      if line.heading is some(it) and it.has_own_words { ("", it.leaves) } else { none }
+    }
     :only_words => if line.is_repeated { none } else { ("", line.words) }
     :landmark_and_contents => (line.landmark, line.contents)
     :contents_under_parent => ("", line.contents)
@@ -67,7 +79,10 @@ pub fn find_origins(before: Outline, after: Reading) -> List<Size?> {
     origins: List.filled(after.entries.size, none),
   }
 
+  matcher.describe_headings(before)
+  _ = matcher.pair_by(:place_and_leaves)
   _ = matcher.pair_by(:only_words)
+  while matcher.pair_renamed() {}
   matcher.pair_retitled()
   while matcher.pair_by_surest() {}
   matcher.pair_in_order()
@@ -77,17 +92,35 @@ pub fn find_origins(before: Outline, after: Reading) -> List<Size?> {
 }
 
 // Returns the new lines that have gained an old line's words, if it no longer has them itself.
-pub fn find_hosts(before: Reading, after: Reading, origins: [Size?], old_id: Size) -> List<Size> {
-  words = before.entries[old_id].words
-  if words.is_empty() { return find_label_hosts(before, after, origins, old_id) }
+pub fn find_hosts(before: Outline, after: Reading, origins: [Size?], old_id: Size) -> List<Size> {
+  formers = before.reading.entries
+  at = before.position_of(old_id) else panic("every line is in the outline")
+  under = Set.of(before.lines[at + 1..lines.section_end(before.lines, at)].map(line => line.id))
+  words = formers[old_id].words
+  if words.is_empty() {
+    return find_label_hosts(before.reading, after, origins, old_id)
+  }
+
+  // A heading that's still over its lines was only renamed.
+  if origins.find(old_id) is some(id) and is_over(under, id, after, origins) { return [] }
   holders = List
     .filled_by(origins.size, id => Size(id))
     .filter(id => after.entries[id].text.contains(words))
   if holders.any(id => origins[id] == some(old_id)) { return [] }
   holders.filter(id => {
-    had = origins[id].map(origin => before.entries[origin].text.count(words)) else 0
-    after.entries[id].text.count(words) > had
+    had = origins[id].map(origin => formers[origin].text.count(words)) else 0
+    is_a_heading = after.guesses.get(id + 1) is some(next) and next.depth > after.guesses[id].depth
+    heads_others = is_a_heading and not under.is_empty() and not is_over(under, id, after, origins)
+    after.entries[id].text.count(words) > had and not heads_others
   })
+}
+
+// Says whether one of these old lines is now in a new line's section, or straight after it.
+fn is_over(old_ids: Set<Size>, head: Size, after: Reading, origins: [Size?]) -> Bool {
+  below = after.guesses[head + 1..]
+  size = below.find_where(guess => guess.depth <= after.guesses[head].depth) else below.size
+  inside = origins[head + 1..][..min(max(size, 1), below.size)]
+  inside.any(origin => origin is some(id) and old_ids.has(id))
 }
 
 // A label that's alone may be joined onto the line below. Any other line that now has its count was
@@ -141,18 +174,21 @@ fn describe(reading: Reading) -> List<Traits> {
     for above in open {
       found[above].contents.add("\n{words}")
       found[above].is_heading = true
+      found[above].end = id + 1
     }
 
     is_repeated = uses[words] > 1
     found.push(Traits {
       text: entry.text,
       words,
+      style: reading.guesses[id].style,
       contents: words,
       landmark,
       opening: if reading.items.has(id) { entry.opening() } else { none },
       parent: open.last().map(above => above),
       is_heading: false,
       is_repeated,
+      end: id + 1,
     })
 
     if not is_repeated { landmark = words }
@@ -166,6 +202,36 @@ fn describe(reading: Reading) -> List<Traits> {
 fn words_of(entry: Entry) -> Str {
   some(:number(number)) = entry.marker else return entry.words
   if entry.words.is_empty() and number.label is some(label) { label.word } else { entry.words }
+}
+
+// If the two texts nest alike, the editor's corrections hold for both.
+fn Matcher.describe_headings(edit self, corrected: Outline) {
+  (one, other) = (written(@before), written(@after))
+  for id, heading in renaming.describe(one, other) { @before[id].heading = heading }
+  for id, heading in renaming.describe(other, one) { @after[id].heading = heading }
+  (inferred, ends) = (one.map(line => line.end), corrected.find_section_ends())
+  if inferred == ends or inferred != other.map(line => line.end) { return }
+
+  for id, end in ends { (@before[id].end, @after[id].end) = (end, end) }
+  is_shuffled = one.map(line => line.words).sorted() == other.map(line => line.words).sorted()
+  correct(edit @before, renaming.describe(written(@before), written(@after)), is_shuffled)
+  correct(edit @after, renaming.describe(written(@after), written(@before)), is_shuffled)
+}
+
+// Like sections, or a list's items, may change places in the text whatever she has put under them.
+fn correct(edit all: [Traits], headings: [Heading?], is_shuffled: Bool) {
+  for id, edit line in all {
+    may_have_moved = match line.heading {
+      some(inferred) => inferred.place is none
+      none => is_shuffled and line.style != :plain
+    }
+
+    line.heading = headings[id].map(it => if may_have_moved { Heading { ..it, place: none } } else { it })
+  }
+}
+
+fn written(all: [Traits]) -> List<Written> {
+  all.map(line => Written { words: line.words, style: line.style, end: line.end })
 }
 
 fn Matcher.pair(edit self, old_id: Size, new_id: Size) {
@@ -219,16 +285,40 @@ fn Matcher.find_pairs(self, evidence: Evidence) -> List<(Size, Size)> {
   pairs
 }
 
+// A heading that's over the same lines is the same one, whatever its new words. Where several have
+// the same lines, they're paired in order, unless they show signs of having changed places.
+fn Matcher.pair_renamed(edit self) -> Bool {
+  proposed = @find_pairs(:leaves_under_parent)
+  pairs = proposed.filter(((old_id, new_id)) => {
+    has_a_stranger = @origins[new_id + 1] is some(id) and not (old_id < id < @before[old_id].end)
+    not has_a_stranger and not @are_crossed(old_id, new_id, proposed)
+  })
+
+  for (old_id, new_id) in pairs { @pair(old_id, new_id) }
+  not pairs.is_empty()
+}
+
+// Says whether both headings are less like each other than like others over the same lines.
+fn Matcher.are_crossed(self, old_id: Size, new_id: Size, proposed: [(Size, Size)]) -> Bool {
+  (former, line) = (@before[old_id], @after[new_id])
+  not is_retitled(former, line)
+    and proposed.any(((_, id)) => is_retitled(former, @after[id]) and are_twins(line, @after[id]))
+    and proposed.any(((id, _)) => is_retitled(@before[id], line) and are_twins(line, @before[id]))
+}
+
+fn are_twins(one: Traits, other: Traits) -> Bool { one.heading?.leaves == other.heading?.leaves }
+
+fn is_retitled(former: Traits, line: Traits) -> Bool {
+  line.words.contains(former.words) or former.words.contains(line.words)
+}
+
 // A heading that was only made longer or shorter is the same one, wherever it has gone.
 fn Matcher.pair_retitled(edit self) {
   come = headings_only_in(@after, @before)
   for id in headings_only_in(@before, @after) {
-    words = copy @before[id].words
-    found = come.first_where(other => {
-      @origins[other] is none
-        and (@after[other].words.contains(words) or words.contains(@after[other].words))
-    })
-
+    if @successors[id] is not none { continue }
+    found =
+      come.first_where(other => @origins[other] is none and is_retitled(@before[id], @after[other]))
     if found is some(other) { @pair(id, other) }
   }
 }

@@ -175,5 +175,75 @@ test "however figures are changed, a star stays in its section or a warning is g
   renamed = each([0, 1, 2], [Int(names.0) % 5 + 4, Int(names.1) % 5 + 4, Int(names.2) % 5 + 4])
   after =
     revised(shape, [0, 1, 2].map(at => "★ {titles[renamed[at]]}|- 금액 {raised[at]}천원").join("|"))
+
+  // New headings over figures that have only changed places are sections that were moved.
+  if renamed != [0, 1, 2] and fees != raised and fees.sorted() == raised.sorted() { return }
   expect starred_ids(after) == starred_ids(shape) or wording.edit_warnings(shape, after) != []
+}
+
+// Returns the starred words after an edit, and the warnings.
+fn outcome(listing: Str, starred_at: Size, edited: Str) -> (Text, Text) {
+  var shape = outline_of(listing)
+  shape.set_essential(starred_at, true)
+  after = revised(shape, edited)
+  (
+    starred_ids(after).map(id => after.reading.entries[id].words).join(", "),
+    wording.edit_warnings(shape, after).join(" "),
+  )
+}
+
+fn doubted(words: Str) -> (Text, Text) {
+  (words, "A star may have moved to another section. Check that it belongs on “{words}”.")
+}
+
+test "a star whose line can't be settled is reported" {
+  fees = "1. 배송비|- 3,000원|2. 반품비|- 5,000원"
+  expect outcome(fees, 3, "1. 배송비|- 5,000원|2. 반품비|- 7,000원") == doubted("5,000원")
+  expect outcome(fees, 3, "1. 배송비|- 5,000원") == doubted("5,000원")
+  expect outcome(fees, 3, "1. 배송비|- 3,000원 (5,000원)|2. 반품비") == doubted("3,000원 (5,000원)")
+  expect outcome(fees, 0, "1. 배송비|- 5,000원") == doubted("배송비")
+  twins = "1. 보관|- 냉장|2. 배송|- 냉장"
+  expect outcome(twins, 0, "1. 배송 안내|- 냉장|2. 보관 방법|- 냉장") == doubted("보관 방법")
+}
+
+test "a star that plainly stays or moves isn't" {
+  listing = "1. 주의사항|- 질식 위험|- 화기 엄금|2. 세탁|- 손세탁"
+  (at, edited, expected) = each(
+    (1, "1. 주의사항|- 화기 엄금|2. 세탁|- 손세탁|- 질식 위험", "질식 위험"),
+    (2, "1. 주의사항|- 질식 위험|2. 보관|- 화기 엄금|3. 세탁|- 손세탁", "화기 엄금"),
+    (0, "1. 주의사항|- 질식 위험|2. 보관|3. 세탁|- 손세탁", "주의사항"),
+    (0, "1. 세탁|- 질식 위험|- 화기 엄금|2. 주의사항|- 손세탁", "세탁"),
+    (3, "1. 주의사항 및 세탁|- 질식 위험|- 화기 엄금|- 손세탁", "주의사항 및 세탁"),
+  )
+  expect outcome(listing, at, edited) == (expected, "")
+}
+
+test "headings over the same lines as each other are renamed in their places too" {
+  twins = "1. 주의사항|- 상세 참조|2. 세탁|- 상세 참조"
+  edited = "1. 안전 경고|- 상세 참조|2. {each("세탁", "취급")} 주의사항|- 상세 참조"
+  expect outcome(twins, 0, edited) == ("안전 경고", "")
+}
+
+test "a deleted section's star doesn't go to a heading that's given its words" {
+  expect outcome("1. 주의사항|- 질식 위험|2. 세탁|- 손세탁", 0, "1. 세탁 주의사항|- 손세탁")
+    == ("", "A star or a fixed depth was lost with “주의사항”. Undo brings it back.")
+}
+
+test "lines are quoted however they leave an essential section" {
+  listing = "1. 주의사항|- 질식 위험|- 화기 엄금|2. 세탁|- 손세탁"
+  one = " is no longer in an essential section. Star it, or choose Undo."
+  expect outcome(listing, 0, "1. 주의사항|- 화기 엄금|2. 세탁|- 손세탁, 질식 위험").1
+    == "“손세탁, 질식 위험”{one}"
+  expect outcome(listing, 0, "1. 주의사항|2. 보관|- 질식 위험|- 화기 엄금|3. 세탁|- 손세탁") == (
+    "주의사항",
+    "“질식 위험” and 1 other line are no longer in an essential section. Star them, or choose Undo.",
+  )
+}
+
+test "items that change places in the text are moved, even if one was made a heading by hand" {
+  var shape = outline_of("1. 보관|2. 배송|3. 반품")
+  shape.set_essential(1, true)
+  shape.set_depth(2, 1)
+  after = revised(shape, "1. 배송|2. 보관|3. 반품")
+  expect starred_ids(after) == [0] and wording.edit_warnings(shape, after).size == 1
 }

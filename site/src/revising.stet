@@ -95,7 +95,7 @@ data Lineage { origins: List<Size?>, hosts: Set<Size> = Set() }
 fn trace_back(before: Outline, after: Reading) -> Lineage {
   origins = matching.find_origins(before, after)
   starred = before.lines.filter(line => line.is_essential)
-  hosts = starred.flat_map(line => matching.find_hosts(before.reading, after, origins, line.id))
+  hosts = starred.flat_map(line => matching.find_hosts(before, after, origins, line.id))
   Lineage { origins, hosts: Set.of(hosts) }
 }
 
@@ -104,7 +104,7 @@ pub fn find_dropped(before: Outline, after: Reading, origins: [Size?]) -> List<L
   marked = before.lines.filter(line => line.is_essential or line.is_pinned)
   marked.filter(line => {
     not origins.has(line.id)
-      and (line.is_pinned or matching.find_hosts(before.reading, after, origins, line.id) == [])
+      and (line.is_pinned or matching.find_hosts(before, after, origins, line.id) == [])
   })
 }
 
@@ -113,7 +113,7 @@ pub fn find_dropped(before: Outline, after: Reading, origins: [Size?]) -> List<L
 pub fn find_unstarred(before: Outline, after: Outline, origins: [Size?]) -> List<Line> {
   old_lines = Map.of(before.lines, line => (line.id, line))
   var reworded = Set<Int>(), added = List<Line>()
-  for line in after.lines {
+  for at, line in after.lines {
     former = origins[line.id].map(id => old_lines[id])
     if line.is_essential {
       is_unchanged = former is some(it)
@@ -121,8 +121,12 @@ pub fn find_unstarred(before: Outline, after: Outline, origins: [Size?]) -> List
           or before.entry(it).text == after.entry(line).text)
       if not is_unchanged { reworded.add(line.id) }
     } else {
-      // A line that merely stands where another was deleted is new all the same.
-      is_known = former is some(it) and matching.are_alike(before.title(it), after.title(line))
+      // A line that merely stands where another was deleted is new all the same, unless it's a
+      // heading that's over the same lines.
+      is_known = former is some(it)
+        and (matching.are_alike(before.title(it), after.title(line))
+          or (lines.has_children(after.lines, at)
+            and origins.get(line.id + 1) == some(some(it.id + 1))))
       if not is_known or is_later_piece(origins, line.id) { added.push(line) }
     }
   }

@@ -3,6 +3,7 @@ import unicode
 import ./checks { Problem }
 import ./items
 import ./lines { Line }
+import ./losses { Edit }
 import ./matching
 import ./outline { Outline }
 import ./revising
@@ -113,10 +114,33 @@ pub fn edit_warnings(before: Outline, after: Outline) -> List<Text> {
   if not before.lines.any(line => line.is_essential or line.is_pinned) { return [] }
   edited = outline.read(after.reading.source).reading
   origins = matching.find_origins(before, edited)
+  change = Edit { before, after, edited, origins }
   [
+    exposure(after, change.find_exposed()),
+    doubt(after, change.find_doubtful_stars()),
     loss(before, revising.find_dropped(before, edited, origins)),
     missing_stars(after, revising.find_unstarred(before, after, origins)),
   ].filter_map(it => it)
+}
+
+fn exposure(after: Outline, exposed: [Line]) -> Text? {
+  first = quote(after.title(try exposed.first()))
+  others = (exposed.size - 1).with_noun("other line", "other lines")
+  if exposed.size == 1 {
+    "{first} is no longer in an essential section. Star it, or choose Undo."
+  } else {
+    "{first} and {others} are no longer in an essential section. Star them, or choose Undo."
+  }
+}
+
+fn doubt(after: Outline, starred: [Line]) -> Text? {
+  first = quote(after.title(try starred.first()))
+  others = (starred.size - 1).with_noun("other line", "other lines")
+  if starred.size == 1 {
+    "A star may have moved to another section. Check that it belongs on {first}."
+  } else {
+    "Stars may have moved to other sections. Check that they belong on {first} and {others}."
+  }
 }
 
 // Says which lines of the outline before an edit took their marks with them.

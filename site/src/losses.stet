@@ -1,0 +1,149 @@
+// Finds where an edit of the text may have left a hazard to be folded away.
+import ./folding { is_in_section }
+import ./lines { Line }
+import ./matching
+import ./outline { Outline, Reading }
+
+// `edited` is the new text as the page reads it by itself, and `origins` has each line's old id.
+pub data Edit { before: read Outline, after: read Outline, edited: read Reading, origins: [Size?] }
+
+spec fn is_essential_at(all: [Line], at: Int) -> Bool {
+  any head in 0..all.size { all[head].is_essential and is_in_section(all, head, at) }
+}
+
+// Returns the ids of the lines that are in an essential section.
+fn find_essential(all: [Line]) -> Set<Size> {
+  claim every id: Size {
+    result.has(id) == (any at, line in all { line.id == id and is_essential_at(all, at) })
+  }
+
+  is_under = folding.find_under(all, line => line.is_essential)
+  var ids = Set<Size>()
+  for at, line in all {
+    if line.is_essential or is_under[at] { ids.add(line.id) }
+  }
+
+  ids
+}
+
+// Returns the lines that were in an essential section, and are still there but no longer in one.
+pub fn Edit.find_exposed(self) -> List<Line> {
+  (were_essential, are_essential) = (find_essential(@before.lines), find_essential(@after.lines))
+  old_lines = Map.of(@before.lines, line => (line.id, line))
+
+  // A line that merely stands where another was deleted isn't that line.
+  var heirs = Set<Size>()
+  for line in @after.lines {
+    origin = @origins[line.id] else continue
+    if not were_essential.has(origin) { continue }
+    (former, title) = (@before.title(old_lines[origin]), @after.title(line))
+    if former.contains(title) or matching.are_alike(former, title) { heirs.add(line.id) }
+  }
+
+  found = Set.of(heirs.map(id => @origins[id]))
+  for origin in were_essential {
+    if found.has(origin) { continue }
+    for id in matching.find_hosts(@before, @edited, @origins, origin) { heirs.add(id) }
+  }
+
+  @after.lines.filter(line => heirs.has(line.id) and not are_essential.has(line.id))
+}
+
+// Returns the starred lines that may not be the ones that the editor starred. A line that was
+// plainly moved isn't among them.
+pub fn Edit.find_doubtful_stars(self) -> List<Line> {
+  formers = find_places(@before.lines, id => id)
+  places = find_places(@after.lines, id => @origins[id])
+  (gained, lost) = compare(formers, places, @origins)
+  is_reworded = @could_be_only_reworded()
+  var doubtful = Set<Size>()
+  for line in @before.lines {
+    if not line.is_essential { continue }
+    former = formers[line.id]
+    for id in matching.find_hosts(@before, @edited, @origins, line.id) {
+      is_its_heading = @origins[id] is some(origin) and former.under == :line(origin)
+      is_near = places[id].under == former.under or is_its_heading
+      if is_reworded or not is_near { doubtful.add(id) }
+    }
+
+    // Its words may now be another line's, as when two prices are raised.
+    id = @origins.find(line.id) else continue
+    is_elsewhere = places[id].under != former.under and places[id].is_heading == former.is_heading
+    has_a_rival = is_elsewhere and (gained.has(former) or lost.has(places[id]))
+    is_renamed = is_reworded and id != line.id and @is_renamed(line.id, formers)
+    if has_a_rival or is_renamed or @heads_only_strangers(id, formers) { doubtful.add(id) }
+  }
+
+  @after.lines.filter(line => line.is_essential and doubtful.has(line.id))
+}
+
+// A line is under a line of the old text, under one that's new, or at the top.
+type Under = line(old_id: Size) | new_line | top
+
+data Place { under: Under, is_heading: Bool }
+
+// Returns each line's place, by its id.
+fn find_places(all: [Line], origin_of: pure fn(Size) -> Size?) -> Map<Size, Place> {
+  var places = Map<Size, Place>()
+  for at, parent in lines.find_parents(all) {
+    under: Under = match parent {
+      some(above) => if origin_of(all[above].id) is some(id) { :line(id) } else { :new_line }
+      none => :top
+    }
+
+    places[all[at].id] = Place { under, is_heading: lines.has_children(all, at) }
+  }
+
+  places
+}
+
+// Returns the places that have gained a line, and those that have lost one.
+fn compare(formers: Map<Size, Place>, places: Map<Size, Place>, origins: [Size?]) -> (Set<Place>, Set<Place>) {
+  var gained = Set<Place>(), unmoved = Set<Size>()
+  for id, place in places {
+    if origins[id] is some(origin) and formers[origin].under == place.under {
+      unmoved.add(origin)
+    } else {
+      gained.add(place)
+    }
+  }
+
+  (gained, Set.of(formers.keys().filter(id => not unmoved.has(id)).map(id => formers[id])))
+}
+
+// Says whether a heading has lost all of its lines, and has some of another's instead.
+fn Edit.heads_only_strangers(self, id: Size, formers: Map<Size, Place>) -> Bool {
+  at = @after.position_of(id) else panic("every line is in the outline")
+  origin = @origins[id] else return false
+  section = @after.lines[at + 1..lines.section_end(@after.lines, at)]
+  known = section.filter_map(line => @origins[line.id])
+  formers[origin].is_heading
+    and not known.is_empty()
+    and not known.any(other => other == origin or formers[other].under == :line(origin))
+}
+
+// The text has kept its shape, and the lines under its headings haven't just changed places.
+fn Edit.could_be_only_reworded(self) -> Bool {
+  (one, other) = (leaves(@before), leaves(@after))
+  @before.reading.guesses.map(it => it.depth) == @after.reading.guesses.map(it => it.depth)
+    and (one == other or one.sorted() != other.sorted())
+}
+
+// Returns the words of the lines that have nothing under them, in the order of the text.
+fn leaves(shape: Outline) -> List<Text> {
+  ends = shape.find_section_ends()
+  ids = List.filled_by(ends.size, id => Size(id)).filter(id => ends[id] == id + 1)
+  ids.map(id => shape.reading.entries[id].words)
+}
+
+// Says whether an old line, or a heading above it, now has other words.
+fn Edit.is_renamed(self, old_id: Size, formers: Map<Size, Place>) -> Bool {
+  var above: Under = :line(old_id)
+  while above is :line(former) {
+    id = @origins.find(former) else return true
+    if @after.reading.entries[id].words != @before.reading.entries[former].words { return true }
+    above = formers[former].under
+  }
+
+  false
+}
