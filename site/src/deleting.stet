@@ -1,6 +1,6 @@
 // Works out what's left of an outline when whole sections are deleted from its text. The page reads
 // a line by those around it, so it would otherwise read the rest another way.
-import ./entries { Entry, Holds }
+import ./entries { Entry, Hold, Holds }
 import ./lines { Line }
 import ./outline { Outline, Reading }
 
@@ -46,7 +46,22 @@ fn is_unchanged(former: Entry, entry: Entry) -> Bool {
 // `origins` has the id in it of each line of the edited text.
 pub data Remainder { left: Outline, origins: List<Size?> }
 
+pub spec fn Remainder.hold_of(self, id: Int) -> Hold? {
+  some(some(former)) = @origins.get(id) else return none
+  @left.reading.holds.get(former)
+}
+
+// Says whether the old line that a new one comes from had its marker off.
+pub spec fn came_off(id: Int, before: Reading, origins: [Size?]) -> Bool {
+  some(some(origin)) = origins.get(id) else return false
+  before.holds.get(origin) == some(:comes_off) or before.entries.get(origin)?.marker is not none
+}
+
 pub fn find_remainder(before: Outline, after: Reading, origins: [Size?]) -> Remainder {
+  claim every id: Size {
+    if result.hold_of(id) == some(:comes_off) { came_off(id, before.reading, origins) }
+  }
+
   kept = find_kept(before, origins)
   if kept.size == before.lines.size { return Remainder { left: copy before, origins } }
 
@@ -87,12 +102,20 @@ fn without_deleted(before: Reading, new_ids: Map<Size, Size>) -> Text {
 
 // Holds each line that the page would now read another way. "Make item" comes on top of that.
 fn find_holds(before: Reading, kept: [Size], source: Str) -> Holds {
+  claim every id, hold in result {
+    id < kept.size and (hold == :stays_in or before.entries.get(kept[id])?.marker is not none)
+  }
+
   formers = entries.with_holds(entries.read(before.source), before.holds)
   var holds: Holds = Map()
   for id, entry in entries.read(source) {
-    came_off = formers[kept[id]].marker is not none
-    if came_off != (entry.marker is not none) {
-      holds[id] = if came_off { :comes_off } else { :stays_in }
+    invariant every done, hold in holds {
+      done < kept.size and (hold == :stays_in or before.entries.get(kept[done])?.marker is not none)
+    }
+
+    had_marker = formers[kept[id]].marker is not none
+    if had_marker != (entry.marker is not none) {
+      holds[id] = if had_marker { :comes_off } else { :stays_in }
     }
   }
 

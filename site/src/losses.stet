@@ -11,42 +11,77 @@ spec fn is_essential_at(all: [Line], at: Int) -> Bool {
   any head in 0..all.size { all[head].is_essential and is_in_section(all, head, at) }
 }
 
-// Returns the ids of the lines that are in an essential section.
-fn find_essential(all: [Line]) -> Set<Size> {
-  claim every id: Size {
-    result.has(id) == (any at, line in all { line.id == id and is_essential_at(all, at) })
-  }
+// Says for each line whether it's in an essential section.
+fn find_essential(all: [Line]) -> List<Bool> {
+  claim result.size == all.size
+  claim every at in 0..all.size { result[at] == is_essential_at(all, at) }
 
   is_under = folding.find_under(all, line => line.is_essential)
-  var ids = Set<Size>()
-  for at, line in all {
-    if line.is_essential or is_under[at] { ids.add(line.id) }
-  }
-
-  ids
+  List.filled_by(all.size, at => all[at].is_essential or is_under[at])
 }
 
 // Returns the lines that were in an essential section, and are still there but no longer in one.
 pub fn Edit.find_exposed(self) -> List<Line> {
-  (were_essential, are_essential) = (find_essential(@before.lines), find_essential(@after.lines))
-  old_lines = Map.of(@before.lines, line => (line.id, line))
-
-  // A line that merely stands where another was deleted isn't that line.
-  var heirs = Set<Size>()
-  for line in @after.lines {
-    origin = @origins[line.id] else continue
-    if not were_essential.has(origin) { continue }
-    (former, title) = (@before.title(old_lines[origin]), @after.title(line))
-    if former.contains(title) or matching.are_alike(former, title) { heirs.add(line.id) }
+  // No line that's matched with an essential one, and has its words, is left out.
+  claim every at, line in @after.lines {
+    every was_at, former in @before.lines {
+      if @origins.get(line.id) == some(some(former.id))
+          and @after.title(line) == @before.title(former)
+          and is_essential_at(@before.lines, was_at)
+          and not is_essential_at(@after.lines, at) {
+        result.has(line)
+      }
+    }
   }
 
-  found = Set.of(heirs.map(id => @origins[id]))
-  for origin in were_essential {
-    if found.has(origin) { continue }
-    for id in matching.find_hosts(@before, @edited, @origins, origin) { heirs.add(id) }
+  claim every line in result {
+    any at, own in @after.lines { own == line and not is_essential_at(@after.lines, at) }
   }
 
-  @after.lines.filter(line => heirs.has(line.id) and not are_essential.has(line.id))
+  (was_essential, is_essential) = (find_essential(@before.lines), find_essential(@after.lines))
+  is_heir = @after.lines.map(line => @comes_from(was_essential, line))
+  hosts = @find_hosts(was_essential, is_heir)
+  var exposed = List<Line>()
+  for at, line in @after.lines {
+    invariant every done in 0..at {
+      if is_heir[done] and not is_essential[done] { exposed.has(@after.lines[done]) }
+    }
+
+    if not is_essential[at] and (is_heir[at] or hosts.has(line.id)) { exposed.push(line) }
+  }
+
+  exposed
+}
+
+// Says whether a line is one of the chosen old ones, and doesn't merely stand where that was
+// deleted.
+fn Edit.comes_from(self, is_chosen: [Bool], line: Line) -> Bool {
+  require is_chosen.size == @before.lines.size
+  claim every at, former in @before.lines {
+    if @origins.get(line.id) == some(some(former.id))
+        and @after.title(line) == @before.title(former) {
+      result == is_chosen[at]
+    }
+  }
+
+  at = @before.position_of(@origins[line.id] else return false) else return false
+  (former, title) = (@before.title(@before.lines[at]), @after.title(line))
+  is_chosen[at] and (former.contains(title) or matching.are_alike(former, title))
+}
+
+// Returns the new lines that have gained the words of an essential one which has no heir.
+fn Edit.find_hosts(self, was_essential: [Bool], is_heir: [Bool]) -> Set<Size> {
+  var found = Set<Size?>(), hosts = Set<Size>()
+  for at, line in @after.lines {
+    if is_heir[at] { found.add(@origins[line.id]) }
+  }
+
+  for at, line in @before.lines {
+    if not was_essential[at] or found.has(line.id) { continue }
+    for id in matching.find_hosts(@before, @edited, @origins, line.id) { hosts.add(id) }
+  }
+
+  hosts
 }
 
 // Returns the starred lines that may not be the ones that the editor starred. A line that was
@@ -98,7 +133,11 @@ fn find_places(all: [Line], origin_of: pure fn(Size) -> Size?) -> Map<Size, Plac
 }
 
 // Returns the places that have gained a line, and those that have lost one.
-fn compare(formers: Map<Size, Place>, places: Map<Size, Place>, origins: [Size?]) -> (Set<Place>, Set<Place>) {
+fn compare(
+  formers: Map<Size, Place>,
+  places: Map<Size, Place>,
+  origins: [Size?],
+) -> (Set<Place>, Set<Place>) {
   var gained = Set<Place>(), unmoved = Set<Size>()
   for id, place in places {
     if origins[id] is some(origin) and formers[origin].under == place.under {

@@ -226,7 +226,8 @@ fn correct(edit all: [Traits], headings: [Heading?], is_shuffled: Bool) {
       none => is_shuffled and line.style != :plain
     }
 
-    line.heading = headings[id].map(it => if may_have_moved { Heading { ..it, place: none } } else { it })
+    line.heading =
+      headings[id].map(it => if may_have_moved { Heading { ..it, place: none } } else { it })
   }
 }
 

@@ -252,7 +252,7 @@ pub fn Outline.set_essential(edit self, at: Size, is_essential: Bool) {
 }
 
 pub fn Outline.set_cut(edit self, id: Size?) {
-  claim @cut_id == id and @lines == old @lines and @reading == old @reading
+  claim @cut_id == id and @lines == old @lines and identical(@reading, old @reading)
 
   @cut_id = id
 }
@@ -311,7 +311,7 @@ pub fn Outline.unfold_above(edit self, at: Size) {
 // Takes on lines that were saved, or carried over from an earlier text. It refuses them, and
 // returns false, unless they have each of the seller's lines exactly once.
 pub fn Outline.adopt(edit self, take given: List<Line>) -> Bool {
-  claim @reading == old @reading
+  claim identical(@reading, old @reading)
   claim result
     == is_permutation((old given).map(line => line.id), range_list(0, @reading.entries.size))
   claim if result { @lines.size == (old given).size }

@@ -47,7 +47,10 @@ fn find_sections(all: [Written]) -> List<Section> {
   var sections = List<Section>(), open = List<Size>()
   for id, line in all {
     open.retain(above => all[above].end > id)
-    for above in open { sections[above].leaves.push(if line.end > id + 1 { "" } else { line.words }) }
+    for above in open {
+      sections[above].leaves.push(if line.end > id + 1 { "" } else { line.words })
+    }
+
     sections.push(Section { depth: open.size, leaves: [] })
     open.push(id)
   }

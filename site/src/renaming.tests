@@ -234,10 +234,11 @@ test "lines are quoted however they leave an essential section" {
   one = " is no longer in an essential section. Star it, or choose Undo."
   expect outcome(listing, 0, "1. 주의사항|- 화기 엄금|2. 세탁|- 손세탁, 질식 위험").1
     == "“손세탁, 질식 위험”{one}"
-  expect outcome(listing, 0, "1. 주의사항|2. 보관|- 질식 위험|- 화기 엄금|3. 세탁|- 손세탁") == (
-    "주의사항",
-    "“질식 위험” and 1 other line are no longer in an essential section. Star them, or choose Undo.",
-  )
+  expect outcome(listing, 0, "1. 주의사항|2. 보관|- 질식 위험|- 화기 엄금|3. 세탁|- 손세탁")
+    == (
+      "주의사항",
+      "“질식 위험” and 1 other line are no longer in an essential section. Star them, or choose Undo.",
+    )
 }
 
 test "items that change places in the text are moved, even if one was made a heading by hand" {

@@ -20,6 +20,13 @@ pub fn revise(before: Outline, source: Str) -> Outline {
 
   claim inherits_cut(result.cut_id, before.cut_id, lineage.origins)
 
+  // A marker that the page would leave in is held off only if it came off the old line.
+  claim every id: Size {
+    if result.reading.holds.get(id) == some(:comes_off) {
+      deleting.came_off(id, before.reading, lineage.origins)
+    }
+  }
+
   after = outline.read(source)
   traced = trace_back(before, after.reading)
   remainder = deleting.find_remainder(before, after.reading, traced.origins)
@@ -39,10 +46,14 @@ spec fn stays_an_item(id: Int, before: Reading, after: Reading, origins: [Size?]
 
 // Reads the edited text again, with the items and holds that carry over.
 fn reread(before: Reading, take after: Outline, origins: [Size?], remainder: Remainder) -> Outline {
-  require after.reading.items.is_empty()
+  require after.reading.items.is_empty() and after.reading.holds.is_empty()
   claim result.reading.source == old after.reading.source
   claim every id: Size {
     result.reading.items.has(id) == stays_an_item(id, before, old after.reading, origins)
+  }
+
+  claim every id: Size {
+    if result.reading.holds.get(id) is some(hold) { remainder.hold_of(id) == some(hold) }
   }
 
   var items = Set<Size>()
@@ -63,6 +74,8 @@ fn reread(before: Reading, take after: Outline, origins: [Size?], remainder: Rem
 
 // A hold is let go once the page agrees with it.
 fn carry_holds(remainder: Remainder, after: Reading) -> Holds {
+  claim every id, hold in result { remainder.hold_of(id) == some(hold) }
+
   var holds: Holds = Map()
   for id, origin in remainder.origins {
     former = origin else continue
@@ -168,7 +181,7 @@ fn carry_over(
   remainder: Remainder,
 ) -> Outline {
   claim inherits_cut(result.cut_id, before.cut_id, lineage.origins)
-  claim result.reading == old after.reading
+  claim identical(result.reading, old after.reading)
   claim every line in result.lines { inherits(line, before, result.reading, lineage) }
 
   heirs = find_heirs(before, after, lineage)
