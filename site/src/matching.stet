@@ -66,8 +66,7 @@ type Matcher {
 }
 
 // Returns the old id of each line of the edited text, or none for a line that's new. If a line was
-// split into pieces, each of them has its id.
-// `after` is that text as the page reads it by itself.
+// split into pieces, each of them has its id. `after` is that text as the page reads it by itself.
 pub fn find_origins(before: Outline, after: Reading) -> List<Size?> {
   if deleting.trace(before, after) is some(kept) { return kept.map(id => some(id)) }
   former = before.reading
@@ -82,7 +81,7 @@ pub fn find_origins(before: Outline, after: Reading) -> List<Size?> {
   matcher.describe_headings(before)
   _ = matcher.pair_by(:place_and_leaves)
   _ = matcher.pair_by(:only_words)
-  while matcher.pair_renamed() {}
+  while matcher.pair_by(:leaves_under_parent) {}
   matcher.pair_retitled()
   while matcher.pair_by_surest() {}
   matcher.pair_in_order()
@@ -253,7 +252,8 @@ fn Matcher.pair_by_surest(edit self) -> Bool {
 }
 
 fn Matcher.pair_by(edit self, evidence: Evidence) -> Bool {
-  pairs = @find_pairs(evidence)
+  found = @find_pairs(evidence)
+  pairs = if evidence == :leaves_under_parent { @without_moved(found) } else { found }
   for (old_id, new_id) in pairs { @pair(old_id, new_id) }
   not pairs.is_empty()
 }
@@ -288,15 +288,11 @@ fn Matcher.find_pairs(self, evidence: Evidence) -> List<(Size, Size)> {
 
 // A heading that's over the same lines is the same one, whatever its new words. Where several have
 // the same lines, they're paired in order, unless they show signs of having changed places.
-fn Matcher.pair_renamed(edit self) -> Bool {
-  proposed = @find_pairs(:leaves_under_parent)
-  pairs = proposed.filter(((old_id, new_id)) => {
+fn Matcher.without_moved(self, proposed: [(Size, Size)]) -> List<(Size, Size)> {
+  proposed.filter(((old_id, new_id)) => {
     has_a_stranger = @origins[new_id + 1] is some(id) and not (old_id < id < @before[old_id].end)
     not has_a_stranger and not @are_crossed(old_id, new_id, proposed)
   })
-
-  for (old_id, new_id) in pairs { @pair(old_id, new_id) }
-  not pairs.is_empty()
 }
 
 // Says whether both headings are less like each other than like others over the same lines.

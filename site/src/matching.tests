@@ -60,3 +60,7 @@ test "only the lines that come straight after a cut are its pieces" {
   expect origins("- 냉장 냉동|- b", "- 냉장|- b|- 냉동") == "01."
   expect origins("- 냉장 냉동|- b", "- 냉장 냉동|- 냉동|- b") == "0.1"
 }
+
+test "renamed sections with the same last lines are told apart by the headings inside them" {
+  expect origins("★ a|① p|- x|★ b|① q|- x", "★ c|① q|- x|★ d|① p|- x") == "345012"
+}
