@@ -218,6 +218,11 @@ test "a star that plainly stays or moves isn't" {
   expect outcome(listing, at, edited) == (expected, "")
 }
 
+test "nor is a starred heading that only goes deeper because the first was deleted" {
+  expect outcome("1. 소개|- 가볍다|2. 세탁|① 손세탁", 2, "- 가볍다|2. 세탁|① 손세탁")
+    == ("세탁", "")
+}
+
 test "headings over the same lines as each other are renamed in their places too" {
   twins = "1. 주의사항|- 상세 참조|2. 세탁|- 상세 참조"
   edited = "1. 안전 경고|- 상세 참조|2. {each("세탁", "취급")} 주의사항|- 상세 참조"
