@@ -44,9 +44,16 @@ pub fn find(current: Outline) -> List<Finding> {
     }
   }
 
-  findings + doubts.find_possible_figures(current).map(line => {
-    Finding { id: line.id, problem: :possible_figure(current.entry(line).text) }
-  })
+  figures = doubts.find_possible_figures(current)
+  for at, line in figures {
+    invariant every done in figures[..at] {
+      any found in findings { found.id == done.id and found.problem is :possible_figure(_) }
+    }
+
+    findings.push(Finding { id: line.id, problem: :possible_figure(current.entry(line).text) })
+  }
+
+  findings
 }
 
 // This goes by the text that's taken off, whichever kind of marker it was read as.
