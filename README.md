@@ -109,19 +109,22 @@ can't be settled, so these warnings stay until they're dismissed:
 ## The rules that it keeps
 
 The proofs are about the functions that read, change and write a description. Three things that many of
-the rules lean on are only tested. REVIEWS.md has cases in which the first two go wrong.
+the rules lean on are only tested. Limits, below, has cases in which the first two go wrong.
 
 - **What counts as a marker.** Apart from the forms that are proved below, a number or a symbol that means
   something can be taken for one, as the `⑩` of `⑩kg` is.
 - **Which new line is which old one after Edit text.** The proofs say that your marks follow this
-  matching, and not that it's right. A wrong match moves a star, a fixed depth or the cut to another line
-  with no warning, so check them after you rename headings or change several figures.
+  matching, and not that it's right. A wrong match can move a fixed depth or the cut to another line with
+  no warning, so check them after you change several figures. Stars have warnings.
 - **The page around those functions:** the buttons, the keys, what's drawn, Undo and the browser's storage.
 
-**A marker that the page would leave in comes off only where you say so.**
+**A marker that the page would leave in comes off only where you say so, or came off before a deletion.**
 
-- Proved: Every line is read just as the page reads it by itself, unless it's been made an item. So
-  making one item never takes another line's marker off.
+- Proved: Every line is read just as the page reads it by itself, unless it's been made an item or is
+  held. No command in the dock changes which are held. So making one item never takes another line's
+  marker off.
+- Proved: After Edit text, a line's marker is held off only if the line that it's matched with had its
+  marker off, or was held so. Saved work opens with the same holds.
 - Proved: The only command that makes a line an item is "Make item" on that very line.
 - Proved: Accepting its offer makes items of just the offered lines that you didn't leave out. The offer
   has no line whose marker you kept, and no dash before a whole number and `℃`, `℉`, `°` or `도`, except
@@ -131,7 +134,14 @@ the rules lean on are only tested. REVIEWS.md has cases in which the first two g
 - Proved: Saved work opens with the same items. After Edit text, an item passes to the first line that's
   matched with it, if that has the same marker and opening word. No other line becomes one.
 - Only tested: Where the command is possible, that "Keep marker" cancels it, which other lines are
-  offered, and how the lines then nest. Also where an opening word or figure ends.
+  offered, and how the lines then nest. Also where an opening word or figure ends, and that only a
+  deletion starts a hold.
+
+**Deleting whole sections changes no other line's words, level or marks.** This is only tested, on drawn
+outlines and corrections, through a second deletion and a reload.
+
+**A click or a key that changes nothing never changes which description a new tab opens.** This is only
+tested, with each command's key, the folding buttons, Undo and Redo.
 
 **Every word apart from list markers survives unchanged.**
 
@@ -206,6 +216,10 @@ only to read, which the compiler enforces. That going to an entry changes nothin
   essential line, or a heading above one, ever behind `더보기`. Each of them has a row on the phone.
 - Proved: Essential puts a line's star on or takes it off, and no other command in the dock takes one off.
   Edit text can lose or move one.
+- Proved: After Edit text, a line that's in no essential section is found for the warning, if it's matched
+  with one that was in one and has the same words. No line that's still in one is found.
+- Only tested: That the warning is then shown, and that it also finds a line that was reworded or joined
+  onto another. Also that a renamed heading keeps its marks, and the warning that a star may have moved.
 - Only tested: That a move takes all of a section along, that the outline goes by the shown lines, and
   that the phone leaves the hidden ones out. Also the warning about a new line beside a starred one
   that was reworded. The HTML is read back with a tokenizer, and hasn't been tried in a mall's own
@@ -284,13 +298,14 @@ a test or a proof to fail. It takes a few minutes, so run it after changing the 
   nothing tells apart are matched in order. The text says which heading a line is under, unless you
   had put it under another. A line that's new or moved follows its sibling in the text, and the rest
   keep your order.
-- A starred line that's joined onto another, with its words unchanged, passes its star on. If a star
+- A starred line that's joined onto another, with its words unchanged, passes its star on. A heading
+  isn't joined onto one that has none of its lines. If a star
   or a fixed depth goes with a line that's deleted or can't be recognized, a warning says so. The
   pieces of a split line all have its star if their words are unchanged, and those in its own style have
   its fixed depth.
 - No star is guessed at. If an edit changes a starred line's words, and adds an unstarred line directly
   above or below it in the text, a warning quotes the new line. A new marker alone isn't a change, and
-  a line that replaces one quite unlike it counts as added. Both warnings stay until they're dismissed.
+  a line that replaces one quite unlike it counts as added, unless it heads the same lines. Both warnings stay until they're dismissed.
 - Text that's being typed outlasts a reload. Escape closes Edit text only if nothing has been changed.
 - A fold is allowed over an essential section, which shows through it. An essential section can't
   itself be folded.
@@ -324,6 +339,58 @@ These keep their old number, with no entry:
 Units are known from the lists in units.stet. Before any other unit and a space, as in `2.5 돈`, "Make
 item" is possible and the number is offered, so read the offer. A made item that's both moved and
 reworded in one edit isn't recognized, and its marker stays in again.
+
+### The edges of the rules
+
+- **Runs.** Only `(26)` and `26)` are looked at, so sizes written `26.`, `[26]` or `（26）` still come off if
+  they count up. So do sizes within reach of 1 or of the list before them, as `(3)` and `(4)` are.
+- **Amounts.** It takes two different ones, so a lone `2) 리터` comes off. So does a run with mixed or
+  unknown units, with another item in it, or with a unit that runs on, as in `리터짜리`. `In`, `Set` and
+  `A` are taken for words. A real list such as `(1) 개 사료` and `(2) 개 간식` stays in, and "Make item" is
+  refused there as before any unit, so give it other markers in Edit text.
+- **Area codes.** One can be lost if it's written `02.`, `[02]`, `（02）` or `(2)`, or if the local number has
+  another form, as `1234567` does. The real second item of a padded list stays in if it opens with one.
+- **Deleting.** Deleting a heading and leaving its lines isn't deleting a whole section, so the text is
+  read afresh. Among lines that are just alike, the later ones are taken to be the ones deleted. A line
+  that's added beside a held one isn't held, so `POINT 3.` needs "Make item" after a held `POINT 2.`. A
+  hold ends if its line gets another style or a higher count, or is reworded to open with a unit. One that
+  keeps a number in ends if the word after that changes. The deleted numbers are listed as skipped.
+- **Renaming.** If the lines under a heading change too, it goes by its words first. So do sections with
+  the very same lines, and a numbered item that you made a heading by hand, if the edit only reorders
+  lines. Headings that trade words over different lines were renamed, so each star stays in its place.
+- **The warnings.** A line that's both moved and reworded counts as deleted, and isn't quoted. A line that
+  has an old one's very words counts as that line. There's no warning for the cut or "Keep marker", which
+  can vanish if their line isn't recognized, nor for a fixed depth that goes to the wrong line.
+- **Tabs.** Any real change in an old tab still replaces the latest work, even if it's then undone.
+
+### What the reviews found, and remains
+
+REVIEWS.md has the inputs. These change or lose something that the seller wrote:
+
+- A dash comes off a figure that opens with a point, as in `- .75 디옵터`, with no entry.
+- A circled or keycap figure comes off its unit, as in `①년`, `⑩kg`, `⑲세` and `5️⃣ 만원`.
+- `ⓒ 2027` loses its sign after a list of ⓐ and ⓑ, and a name loses its `㈔`.
+- Signs that carry meaning become numbers: `☑` and `□` on lines of their own, `○` beside `×`, and a
+  footnote's `*`. So do letters that are names, as vitamins `A.` and `B.` are.
+- A model's name such as `Q3` is renumbered after a list of questions. Steps that count on across headings
+  start over. Questions are renumbered when they're moved, and their answers `A1.` and `A2.` aren't.
+
+"To check" misses these:
+
+- Skipped numbers, if the section before stops one short of them, as `1-2.` does before `2-3.`. Also a
+  missing `2.` before `2-1.`, and a list's first item in the middle of its heading.
+- A number that stays in before what looks like a particle, as in `②만 14세`.
+
+These concern your marks and the keys:
+
+- Raising two prices so that one becomes the other moves a star or a fixed depth to the other line. Only
+  the star gets a warning.
+- A suggested fact can star the wrong line, such as a note about allergies and not the allergens.
+- Correcting a depth, or accepting an offer of depths, can take a line out of an essential section with no
+  warning.
+- The HTML drops a fold that's inside another. A star after the cut can give more than one 더보기.
+- The cut can't be set in Arrange, and E and R work only in Correct.
+- Ctrl+Z does nothing straight after "New description", though the Undo button works.
 
 ## The code
 

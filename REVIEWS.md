@@ -1,5 +1,8 @@
 # Reviews
 
+Bugs 1, 4, 5, 6 and 7 have since been fixed, and the star of bug 2 gets a warning. README.md lists the
+rest under Limits.
+
 ## 2027-01-09, at 723e6c6
 
 In the examples, `|` ends a line, and the scheme is Simple. Every bug was seen on the page in Chromium.

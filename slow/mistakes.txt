@@ -360,3 +360,43 @@ revising.stet -> revising.stet
 saving.stet -> saving.tests
 - cut_id: current.cut_id
 + cut_id: current.find_cut()
+
+outline.stet -> tabs.tests
+- is_folded: all[at].is_folded and foldable[at]
++ is_folded: all[at].is_folded and (foldable[at] or true)
+
+markers.stet -> telephones.tests
+- (2, 2) | (3, 10..)
++ (2, 2)
+
+runs.stet -> runs.tests
+- 0 <= to - from - 1 <= max_skipped
++ 0 <= to - from <= max_skipped
+
+runs.stet -> runs.tests
+- if run.unit != unit { run.unit = none }
++ if run.unit != unit { run.unit = unit }
+
+saving.stet -> deleting.tests
+- holds: current.reading.holds,
++ holds: Map(),
+
+revising.stet -> deleting.tests
+- not counts_higher and (opens_alike
++ (counts_higher or true) and (opens_alike
+
+deleting.stet -> deleting.tests
+- if is_all { after.source }
++ if is_all and false { after.source }
+
+renaming.stet -> renaming.tests
+- if is_vouched_for or uses[leaves] > 1
++ if (is_vouched_for and false) or uses[leaves] > 1
+
+losses.stet -> losses.stet
+- all[at].is_essential or is_under[at]
++ all[at].is_essential and is_under[at]
+
+losses.stet -> renaming.tests
+- gained.has(former) or lost.has(places[id])
++ gained.has(former) and lost.has(places[id])
