@@ -104,8 +104,10 @@ pub fn Edit.find_doubtful_stars(self) -> List<Line> {
     // Its words may now be another line's, as when two prices are raised.
     id = @origins.find(line.id) else continue
     is_elsewhere = places[id].under != former.under and places[id].is_heading == former.is_heading
-    is_only_renested = former.is_heading and id > 0 and line.id > 0 and @origins[id - 1] == some(line.id - 1)
-    has_a_rival = is_elsewhere and not is_only_renested and (gained.has(former) or lost.has(places[id]))
+    is_only_renested =
+      former.is_heading and id > 0 and line.id > 0 and @origins[id - 1] == some(line.id - 1)
+    has_a_rival =
+      is_elsewhere and not is_only_renested and (gained.has(former) or lost.has(places[id]))
     is_renamed = is_reworded and id != line.id and @is_renamed(line.id, formers)
     if has_a_rival or is_renamed or @heads_only_strangers(id, formers) { doubtful.add(id) }
   }
