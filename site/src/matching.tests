@@ -43,6 +43,8 @@ test "one of several like lines is known by its neighbors or its marker" {
   expect origins("- x|- a|- x|- a|- x|- a", "- x|- a|- a|- x|- a") == "01345"
   expect origins("- x|- a|- a|- x|- a", "- x|- a|- x|- a|- x|- a") == "01.234"
   expect origins("- a|- x|- x|- a|- a|- x", "- x|- x|- a|- a") == "1234"
+  expect origins("- a|- x|- x|- a|- a|- x", "- x|- x|- a|- a|- new") == "12345"
+  expect origins("- x|- a|- x|- a|- x|- a", "- new|- x|- a|- a|- x|- a") == ".01345"
   expect origins("① 없음|② 없음", "② 없음") == "1"
   expect origins("① 없음|② 없음", "① 있음|② 없음|③ 없음") == ".01"
 }

@@ -229,6 +229,10 @@ test "headings over the same lines as each other are renamed in their places too
   expect outcome(twins, 0, edited) == ("안전 경고", "")
 }
 
+test "a heading that still has its own lines isn't taken for the one whose place it now has" {
+  expect outcome("1. 보관|- 냉장|2. 배송|- 냉장|- 냉동", 0, "1. 배송|- 냉장").0 == ""
+}
+
 test "a deleted section's star doesn't go to a heading that's given its words" {
   expect outcome("1. 주의사항|- 질식 위험|2. 세탁|- 손세탁", 0, "1. 세탁 주의사항|- 손세탁")
     == ("", "A star or a fixed depth was lost with “주의사항”. Undo brings it back.")
