@@ -111,3 +111,173 @@ test "a heading that's rewritten, or trades words with another, keeps its star i
     "1. 세탁|- 질식 위험|2. 주의사항|- 손세탁",
   ) == ("세탁", [])
 }
+
+type Kind = section | item | bullet | inner_bullet | note | plain
+
+data Written { kind: Kind, count: Int = 0, words: Text }
+
+fn Written.text(self) -> Text {
+  match @kind {
+    :section => "{@count}. {@words}"
+    :item => "({@count}) {@words}"
+    :bullet => "- {@words}"
+    :inner_bullet => "  - {@words}"
+    :note => "※ {@words}"
+    :plain => @words
+  }
+}
+
+fn source_of(all: [Written]) -> Text { all.map(line => line.text()).join("\n") }
+
+fn renumbered(take all: List<Written>) -> List<Written> {
+  var sections = 0, items = 0
+  for edit line in all {
+    if line.kind == :section { (sections, items) = (sections + 1, 0) }
+    if line.kind == :item { items += 1 }
+    line.count = if line.kind == :section { sections } else { items }
+  }
+
+  all
+}
+
+type Place = Int where 0 <= it < 8
+type Corrections = List<(Correction, Place)> where it.size <= 4
+type Correction = Command where it is :indent | :outdent | :pin | :move_up
+
+// The line at `twin` has the same words as the last, if there's such a line.
+data Listing { kinds: [Kind; 8], size: Place, twin: Place, corrections: Corrections, cut: Place }
+
+fn Listing.written(self) -> List<Written> {
+  names = ["소재", "세탁", "보관", "배송", "반품", "중량", "색상", "포장"]
+  size = 3 + @size % 6
+  renumbered(List.filled_by(size, at => {
+    Written { kind: @kinds[at], words: names[if at == @twin { size - 1 } else { at }] }
+  }))
+}
+
+// No two lines have the same star, fold and kept marker, so any that are mixed up will show.
+fn Listing.marked(self) -> Outline {
+  var shape = outline.read(source_of(@written()))
+  for (command, at) in @corrections { command.apply(edit shape, at % shape.lines.size) }
+  for at in 0..shape.lines.size {
+    shape.set_essential(at, at & 1 != 0)
+    shape.set_folded(at, at & 2 != 0)
+    shape.set_keeps_marker(at, at & 4 != 0)
+  }
+
+  shape.set_cut(Size(@cut % shape.lines.size))
+  shape
+}
+
+// Returns the position in the outline of the only line that was written with these words.
+fn find_only(shape: Outline, all: [Written], words: Str) -> Size? {
+  if all.count(line => line.words == words) != 1 { return none }
+  shape.lines.find_where(line => all[line.id].words == words)
+}
+
+fn marks_at(shape: Outline, at: Size) -> (Line, Bool) {
+  line = shape.lines[at]
+  depth = if line.is_pinned { line.depth } else { 0 }
+  (Line { ..line, id: 0, base: 0, depth }, shape.has_cut(line))
+}
+
+fn moved(take all: List<Written>, from: Size, to: Size) -> List<Written> {
+  line = all.remove(from)
+  all.insert(to, line)
+  all
+}
+
+test "whichever line is moved, every mark stays with its words, if no other line has them" (
+  listing: Listing,
+  is_renumbered: Bool,
+) {
+  (written, before) = (listing.written(), listing.marked())
+  for from in 0..written.size {
+    for to in 0..written.size {
+      edited = if is_renumbered {
+        renumbered(moved(written, from, to))
+      } else {
+        moved(written, from, to)
+      }
+
+      after = revising.revise(before, source_of(edited))
+      for line in written {
+        was_at = find_only(before, written, line.words) else continue
+        at = find_only(after, edited, line.words) else panic("it's gone")
+        expect (source_of(edited), marks_at(after, at))
+          == (source_of(edited), marks_at(before, was_at))
+      }
+    }
+  }
+}
+
+type Rewrite = add(Place, Kind) | delete(Place) | reword(Place) | move(Place, Place)
+type Rewrites = List<Rewrite> where it.size <= 2
+
+fn rewritten(take all: List<Written>, rewrites: Rewrites) -> List<Written> {
+  for index, rewrite in rewrites {
+    words = ["새것", "다른 말"][index]
+    match rewrite {
+      :add(at, kind) => all.insert(at % (all.size + 1), Written { kind, words })
+      :delete(at) => _ = all.remove(at % all.size)
+      :reword(at) => all[at % all.size].words = words
+      :move(from, to) => all = moved(all, from % all.size, to % all.size)
+    }
+  }
+
+  renumbered(all)
+}
+
+test "whatever else is changed, a line with nothing under it before or after has just its own marks" (
+  listing: Listing,
+  rewrites: Rewrites,
+) {
+  (written, before) = (listing.written(), listing.marked())
+  for one in 0..written.size {
+    for other in 0..=one {
+      var traded = copy written
+      (traded[one].words, traded[other].words) = (written[other].words, written[one].words)
+      edited = rewritten(traded, rewrites)
+      after = revising.revise(before, source_of(edited))
+      for line in written {
+        was_at = find_only(before, written, line.words) else continue
+        at = find_only(after, edited, line.words) else continue
+        if lines.has_children(before.lines, was_at) and lines.has_children(after.lines, at) {
+          continue
+        }
+
+        expect (source_of(edited), marks_at(after, at))
+          == (source_of(edited), marks_at(before, was_at))
+      }
+    }
+  }
+}
+
+test "a heading that's given new words in its place still keeps its marks" (listing: Listing) {
+  (written, before) = (listing.written(), listing.marked())
+  for id, line in written {
+    at = find_only(before, written, line.words) else continue
+    if not lines.has_children(before.lines, at) { continue }
+    after = revising.revise(before, source_of(rewritten(written, [:reword(id)])))
+    expect marks_at(after, after.position_of(id) else panic("it's gone")) == marks_at(before, at)
+  }
+}
+
+type Fee = Int where 1 <= it <= 4
+
+fn fee_table(fees: [Fee; 2], has_note: [Bool; 2]) -> Text {
+  notes = [0, 1].map(at => Text(if has_note[at] { ["|※ 제주 추가", "|※ 왕복"][at] } else { "" }))
+  "1. 배송비|- {fees[0]},000원{notes[0]}|2. 반품비|- {fees[1]},000원{notes[1]}"
+}
+
+test "a star that follows a figure into another section is reported, whichever has a note" (
+  fees: [Fee; 2],
+  raised: [Fee; 2],
+  has_note: [Bool; 2],
+) {
+  at = each(1, if has_note[0] { 4 } else { 3 })
+  (before, after) =
+    edit_after(fee_table(fees, has_note), :essential, at, fee_table(raised, has_note))
+  has_moved = after.lines.any(line => line.is_essential and line.id != at)
+  expect wording.edit_warnings(before, after).any(it => it.contains("may have moved")) == has_moved
+}
