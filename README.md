@@ -96,12 +96,18 @@ and reword in one edit. The deletions are made first.
 
 ### Renaming and moving
 
-A heading that's rewritten in its place, over the same lines, is the same section, whatever its new
-words. A section that's moved in the text takes its marks along, even if it's renamed too. Some edits
-can't be settled, so these warnings stay until they're dismissed:
+Take a line whose words are unchanged, and are on no other line in either text. If it has nothing under
+it before the edit, or nothing after it, it's the same line wherever it has gone. It's never a renamed
+heading, and it keeps its own marks and gets no other line's. That holds whether or not you renumber it,
+and whatever else you change in the same edit. If the edit only moves one line, and perhaps renumbers,
+every line with words of its own keeps its marks, whatever is under it.
+
+Apart from that, a heading that's rewritten in its place, over the same lines, is the same section,
+whatever its new words. A section that's moved in the text takes its marks along, even if it's renamed
+too. Some edits can't be settled, so these warnings stay until they're dismissed:
 
 - If a line that was in an essential section is still there and no longer in one, a warning quotes the
-  first such line.
+  first such line. That includes a note that's left under another line when a starred one moves away.
 - If a star may have changed sections, a warning quotes the line that now has it. That's so if it's under
   another heading and other lines came or went there, as when two prices are raised. So it is if a
   starred heading now has only another's lines, or if a renaming can be read as a move too.
@@ -139,6 +145,10 @@ the rules lean on are only tested. Limits, below, has cases in which the first t
 
 **Deleting whole sections changes no other line's words, level or marks.** This is only tested, on drawn
 outlines and corrections, through a second deletion and a reload.
+
+**Moving one line leaves each star, fixed depth, kept marker and the cut with its own words,** where no
+other line has them. This is only tested, by moving each line of a drawn listing to each place. So is the
+rule for a line with nothing under it, on drawn corrections and edits.
 
 **A click or a key that changes nothing never changes which description a new tab opens.** This is only
 tested, with each command's key, the folding buttons, Undo and Redo.
@@ -355,9 +365,18 @@ reworded in one edit isn't recognized, and its marker stays in again.
   that's added beside a held one isn't held, so `POINT 3.` needs "Make item" after a held `POINT 2.`. A
   hold ends if its line gets another style or a higher count, or is reworded to open with a unit. One that
   keeps a number in ends if the word after that changes. The deleted numbers are listed as skipped.
+- **Moving.** "Under it" goes by your outline, with its fixed depths, and a note counts. So two lines that
+  each have a note, before and after, are headings that trade words, unless the edit only moves one line.
+  A moved line keeps its indent and its kind of marker, so `1. A|① B` made `1. B|① A` is such a trade.
+  Two that change places side by side in one list were moved, even if you had put one under the other.
+  A line that's repeated, or reworded at all, isn't covered, and may get the marks of the heading whose
+  place it takes. A label that's alone counts as repeated, and passes its star to a line that it's joined
+  onto. A marker that stayed in or was kept tells a line from others with its words, until it's changed.
+  A figure that's raised to another line's counts as that line.
 - **Renaming.** If the lines under a heading change too, it goes by its words first. So do sections with
   the very same lines, and a numbered item that you made a heading by hand, if the edit only reorders
-  lines. Headings that trade words over different lines were renamed, so each star stays in its place.
+  lines. Headings that trade words over different lines were renamed, so each star stays in its place. But
+  one that's given the words of a line with nothing under it is that line, unless the words are repeated.
 - **The warnings.** A line that's both moved and reworded counts as deleted, and isn't quoted. A line that
   has an old one's very words counts as that line. There's no warning for the cut or "Keep marker", which
   can vanish if their line isn't recognized, nor for a fixed depth that goes to the wrong line.
@@ -398,8 +417,8 @@ Everything is in site/src. The rules have no vars or views:
 
 - **Reading:** spacing, numerals, phrases, measurements, units, labeling and markers, then sequences,
   openings and entries, then clues, nesting and runs.
-- **Changing:** outline and lines, with commands, items, peers, folding, matching, renaming, deleting,
-  placing and revising.
+- **Changing:** outline and lines, with commands, items, peers, folding, matching, moving, renaming,
+  deleting, placing and revising.
 - **Reporting:** checks, doubts, losses, topics, sections, wrapping, phone, numbering, export and wording.
 
 The state is in desk, settings and saving. The other files are views, each with its own style sheet.

@@ -37,6 +37,16 @@ pub fn has_children(lines: [Line], at: Size) -> Bool {
   at + 1 < lines.size and lines[at + 1].depth > lines[at].depth
 }
 
+// Returns the ids of the lines that have nothing under them.
+pub fn find_leaves(lines: [Line]) -> Set<Size> {
+  var leaves = Set<Size>()
+  for at, line in lines {
+    if not has_children(lines, at) { leaves.add(line.id) }
+  }
+
+  leaves
+}
+
 // Finds each line that has nothing on the level just above it. That happens to a pinned line when
 // its parent moves out.
 pub fn find_stranded(lines: [Line]) -> List<Bool> {

@@ -90,7 +90,7 @@ pub fn Edit.find_doubtful_stars(self) -> List<Line> {
   formers = find_places(@before.lines, id => id)
   places = find_places(@after.lines, id => @origins[id])
   (gained, lost) = compare(formers, places, @origins)
-  is_reworded = @could_be_only_reworded()
+  is_reworded = @could_be_only_reworded(formers, places)
   var doubtful = Set<Size>()
   for line in @before.lines {
     if not line.is_essential { continue }
@@ -101,9 +101,11 @@ pub fn Edit.find_doubtful_stars(self) -> List<Line> {
       if is_reworded or not is_near { doubtful.add(id) }
     }
 
-    // Its words may now be another line's, as when two prices are raised.
+    // Its words may now be another line's, as when two prices are raised. One of them may be over a
+    // note and the other not.
     id = @origins.find(line.id) else continue
-    is_elsewhere = places[id].under != former.under and places[id].is_heading == former.is_heading
+    is_comparable = places[id].is_heading == former.is_heading or @is_level_with(id, line)
+    is_elsewhere = is_comparable and places[id].under != former.under
     is_only_renested =
       former.is_heading and id > 0 and line.id > 0 and @origins[id - 1] == some(line.id - 1)
     has_a_rival =
@@ -153,6 +155,12 @@ fn compare(
   (gained, Set.of(formers.keys().filter(id => not unmoved.has(id)).map(id => formers[id])))
 }
 
+// Says whether a new line has an old one's words, at the same depth of its text.
+fn Edit.is_level_with(self, id: Size, former: Line) -> Bool {
+  @after.reading.entries[id].words == @before.entry(former).words
+    and @after.reading.guesses[id].depth == @before.guess(former).depth
+}
+
 // Says whether a heading has lost all of its lines, and has some of another's instead.
 fn Edit.heads_only_strangers(self, id: Size, formers: Map<Size, Place>) -> Bool {
   at = @after.position_of(id) else panic("every line is in the outline")
@@ -165,16 +173,28 @@ fn Edit.heads_only_strangers(self, id: Size, formers: Map<Size, Place>) -> Bool 
 }
 
 // The text has kept its shape, and the lines under its headings haven't just changed places.
-fn Edit.could_be_only_reworded(self) -> Bool {
-  (one, other) = (leaves(@before), leaves(@after))
+fn Edit.could_be_only_reworded(self, formers: Map<Size, Place>, places: Map<Size, Place>) -> Bool {
+  // A line that comes to be over its own list's note, or leaves it, counts in both texts.
+  var at_a_note = Set<Text>()
+  for id, place in places {
+    former = formers[@origins[id] else continue]
+    if former.under == place.under and former.is_heading != place.is_heading {
+      at_a_note.add(@after.reading.entries[id].words)
+    }
+  }
+
+  (one, other) = (leaves(@before, at_a_note), leaves(@after, at_a_note))
   @before.reading.guesses.map(it => it.depth) == @after.reading.guesses.map(it => it.depth)
     and (one == other or one.sorted() != other.sorted())
 }
 
-// Returns the words of the lines that have nothing under them, in the order of the text.
-fn leaves(shape: Outline) -> List<Text> {
+// Returns the words of the lines that have nothing under them or are in `also`, in the text's
+// order.
+fn leaves(shape: Outline, also: Set<Text>) -> List<Text> {
   ends = shape.find_section_ends()
-  ids = List.filled_by(ends.size, id => Size(id)).filter(id => ends[id] == id + 1)
+  ids = List
+    .filled_by(ends.size, id => Size(id))
+    .filter(id => ends[id] == id + 1 or also.has(shape.reading.entries[id].words))
   ids.map(id => shape.reading.entries[id].words)
 }
 

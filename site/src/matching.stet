@@ -3,8 +3,9 @@
 import diff
 import ./deleting
 import ./entries { Entry, Holds }
-import ./lines
+import ./lines { Line }
 import ./markers { Style }
+import ./moving { Names }
 import ./outline { Outline, Reading }
 import ./renaming { Heading, Written }
 
@@ -14,10 +15,11 @@ const min_likeness = 50
 // `contents` has the words of the line's whole section. `landmark` has those of the nearest line
 // above that isn't repeated, which stands in for a heading in a text that has no markers. Only a
 // line in the style of one that was made an item has an `opening`. `end` is the id of the
-// first line after its section.
+// first line after its section. `bare_words` is without even a marker that was left in.
 data Traits {
   text: Text,
   words: Text,
+  bare_words: Text,
   style: Style,
   contents: Text,
   landmark: Text,
@@ -67,7 +69,12 @@ type Matcher {
 
 // Returns the old id of each line of the edited text, or none for a line that's new. If a line was
 // split into pieces, each of them has its id. `after` is that text as the page reads it by itself.
-pub fn find_origins(before: Outline, after: Reading) -> List<Size?> {
+// `lay_out` gives the outline that an answer would lead to.
+pub fn find_origins(
+  before: Outline,
+  after: Reading,
+  lay_out: pure fn([Size?]) -> List<Line>,
+) -> List<Size?> {
   if deleting.trace(before, after) is some(kept) { return kept.map(id => some(id)) }
   former = before.reading
   styles = Set.of(former.items.map(id => former.guesses.get(id)?.style).filter_map(it => it))
@@ -79,15 +86,43 @@ pub fn find_origins(before: Outline, after: Reading) -> List<Size?> {
   }
 
   matcher.describe_headings(before)
-  _ = matcher.pair_by(:place_and_leaves)
-  _ = matcher.pair_by(:only_words)
-  while matcher.pair_by(:leaves_under_parent) {}
-  matcher.pair_retitled()
-  while matcher.pair_by_surest() {}
-  matcher.pair_in_order()
-  matcher.pair_edited()
-  matcher.pair_by_children()
-  matcher.with_pieces()
+  unchanged = moving.find_unchanged(before, names(matcher.before), names(matcher.after))
+
+  // An unchanged line with nothing under it, before or after, is never a renamed heading. What's
+  // under it afterwards depends on where the fixed depths go, so that's seen by trying an answer.
+  (is_one_move, old_leaves) = (moving.is_one_move(former, after), lines.find_leaves(before.lines))
+  var settled = unchanged.filter(((old_id, _)) => is_one_move or old_leaves.has(old_id))
+  loop {
+    for (old_id, new_id) in settled { matcher.pair(old_id, new_id) }
+    var trial = copy matcher
+    trial.pair_the_rest()
+    origins = trial.with_pieces()
+    renamed = unchanged.filter(((old_id, new_id)) => trial.origins[new_id] != some(old_id))
+    if renamed.is_empty() { return origins }
+    leaves = lines.find_leaves(lay_out(origins))
+    settled =
+      renamed.filter(((old_id, new_id)) => leaves.has(new_id) or trial.is_swapped(old_id, new_id))
+    if settled.is_empty() { return origins }
+  }
+}
+
+fn Matcher.pair_the_rest(edit self) {
+  _ = @pair_by(:place_and_leaves)
+  _ = @pair_by(:only_words)
+  while @pair_by(:leaves_under_parent) {}
+  @pair_retitled()
+  while @pair_by_surest() {}
+  @pair_in_order()
+  @pair_edited()
+  @pair_by_children()
+}
+
+// Says whether a line's old self is taken to be the next of its own list. That one would be under
+// it only by having its fixed depth.
+fn Matcher.is_swapped(self, old_id: Size, new_id: Size) -> Bool {
+  @successors[old_id] == some(new_id + 1)
+    and @after[new_id].parent == @after[new_id + 1].parent
+    and @after[new_id].style == @after[new_id + 1].style
 }
 
 // Returns the new lines that have gained an old line's words, if it no longer has them itself.
@@ -110,7 +145,9 @@ pub fn find_hosts(before: Outline, after: Reading, origins: [Size?], old_id: Siz
     had = origins[id].map(origin => formers[origin].text.count(words)) else 0
     is_a_heading = after.guesses.get(id + 1) is some(next) and next.depth > after.guesses[id].depth
     heads_others = is_a_heading and not under.is_empty() and not is_over(under, id, after, origins)
-    after.entries[id].text.count(words) > had and not heads_others
+    is_only_renumbered = origins[id] is some(origin)
+      and formers[origin].marked().words == after.entries[id].marked().words
+    after.entries[id].text.count(words) > had and not heads_others and not is_only_renumbered
   })
 }
 
@@ -180,6 +217,7 @@ fn describe(reading: Reading) -> List<Traits> {
     found.push(Traits {
       text: entry.text,
       words,
+      bare_words: words_of(entry.marked()),
       style: reading.guesses[id].style,
       contents: words,
       landmark,
@@ -232,6 +270,10 @@ fn correct(edit all: [Traits], headings: [Heading?], is_shuffled: Bool) {
 
 fn written(all: [Traits]) -> List<Written> {
   all.map(line => Written { words: line.words, style: line.style, end: line.end })
+}
+
+fn names(all: [Traits]) -> List<Names> {
+  all.map(line => Names { words: line.words, bare_words: line.bare_words, text: line.text })
 }
 
 fn Matcher.pair(edit self, old_id: Size, new_id: Size) {

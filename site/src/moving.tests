@@ -60,6 +60,7 @@ fn follow_star(listing: Str, at: Size, edited: Str) -> (Text, List<Text>) {
 
 test "a line that comes to be over a note keeps its star, and shares it with no other" {
   expect follow_star(notice, 1, swapped) == ("국내산", [])
+  expect follow_star(notice, 1, swapped.replace("안내", "상품 정보")) == ("국내산", [])
 }
 
 test "a star goes with a line that's renumbered too" {
@@ -110,6 +111,45 @@ test "a heading that's rewritten, or trades words with another, keeps its star i
     0,
     "1. 세탁|- 질식 위험|2. 주의사항|- 손세탁",
   ) == ("세탁", [])
+  expect follow_star("1. 경고|① 주의|- 질식 위험", 0, "1. 주의|① 경고|- 질식 위험") == ("주의", [])
+}
+
+test "a line that's indented by hand isn't taken for the one that it changes places with" {
+  (_, after) = edit_after(notice, :indent, 2, each(swapped, "{swapped}|2. 배송"))
+  expect words_where(after, line => line.is_pinned) == ["새우 함유"]
+}
+
+test "a line that comes to be above an outdented note has nothing under it" {
+  var shape = outline_of("- 새우 함유|※ 냉동 보관|- 국내산|※ 제주 추가")
+  shape.set_essential(0, true)
+  shape.set_depth(3, 0)
+  after = revising.revise(shape, "- 이름\n- 밀 함유\n※ 냉동 보관\n- 새우 함유\n※ 제주 추가")
+  expect words_where(after, line => line.is_essential) == ["새우 함유"]
+}
+
+test "a line is known whether its marker comes off, stays in or was kept" {
+  expect follow_star("1. 국내산|※ 냉동 보관|7. 새우 함유", 2, "1. 새우 함유|※ 냉동 보관|2. 국내산")
+    == ("새우 함유", [])
+  (_, after) =
+    edit_after("1. 크기|① 허리|② 허리|※ 단면", :keep_marker, 2, "1. 크기|② 허리|① 허리|※ 단면")
+  expect words_where(after, line => line.keeps_marker) == ["② 허리"]
+}
+
+test "a line that only its number tells apart is moved too, though it's a heading before and after" {
+  var shape = outline_of("(26) 허리|(27) 허리|1. 소재|2. 세탁")
+  shape.set_essential(0, true)
+  for (command, at) in [(Command.make_item, 1), (:indent, 1), (:pin, 2)] {
+    command.apply(edit shape, at)
+  }
+
+  after = revising.revise(shape, "(27) 허리\n(26) 허리\n1. 소재\n2. 세탁")
+  expect words_where(after, line => line.is_essential) == ["(26) 허리"]
+}
+
+test "a line that's renumbered doesn't get the star of a deleted one that had that figure" {
+  (before, after) = edit_after("1. 수량|- 2|2. 소재|3. 세탁", :essential, 1, "1. 소재|2. 세탁")
+  expect words_where(after, line => line.is_essential) == []
+  expect wording.edit_warnings(before, after).any(it => it.contains("was lost with “2”"))
 }
 
 type Kind = section | item | bullet | inner_bullet | note | plain
@@ -142,7 +182,7 @@ fn renumbered(take all: List<Written>) -> List<Written> {
 
 type Place = Int where 0 <= it < 8
 type Corrections = List<(Correction, Place)> where it.size <= 4
-type Correction = Command where it is :indent | :outdent | :pin | :move_up
+type Correction = Command where it is :indent | :outdent | :pin | :move_up | :make_item
 
 // The line at `twin` has the same words as the last, if there's such a line.
 data Listing { kinds: [Kind; 8], size: Place, twin: Place, corrections: Corrections, cut: Place }
@@ -155,17 +195,20 @@ fn Listing.written(self) -> List<Written> {
   }))
 }
 
-// No two lines have the same star, fold and kept marker, so any that are mixed up will show.
-fn Listing.marked(self) -> Outline {
-  var shape = outline.read(source_of(@written()))
-  for (command, at) in @corrections { command.apply(edit shape, at % shape.lines.size) }
+fn Listing.marked(self) -> Outline { marked(source_of(@written()), @corrections, @cut) }
+
+// No two of eight lines have the same star, fold and kept marker, so any that are mixed up will
+// show.
+fn marked(source: Str, corrections: Corrections, cut: Place) -> Outline {
+  var shape = outline.read(source)
+  for (command, at) in corrections { command.apply(edit shape, at % shape.lines.size) }
   for at in 0..shape.lines.size {
     shape.set_essential(at, at & 1 != 0)
     shape.set_folded(at, at & 2 != 0)
     shape.set_keeps_marker(at, at & 4 != 0)
   }
 
-  shape.set_cut(Size(@cut % shape.lines.size))
+  shape.set_cut(Size(cut % shape.lines.size))
   shape
 }
 
@@ -181,7 +224,7 @@ fn marks_at(shape: Outline, at: Size) -> (Line, Bool) {
   (Line { ..line, id: 0, base: 0, depth }, shape.has_cut(line))
 }
 
-fn moved(take all: List<Written>, from: Size, to: Size) -> List<Written> {
+fn moved<T>(take all: List<T>, from: Size, to: Size) -> List<T> {
   line = all.remove(from)
   all.insert(to, line)
   all
@@ -206,6 +249,49 @@ test "whichever line is moved, every mark stays with its words, if no other line
         at = find_only(after, edited, line.words) else panic("it's gone")
         expect (source_of(edited), marks_at(after, at))
           == (source_of(edited), marks_at(before, was_at))
+      }
+    }
+  }
+}
+
+// Whether most of these have a marker depends on the lines around them.
+const passages: List<Text> = [
+  "1. 소재|2. 세탁",
+  "7. 보관",
+  "A. 배송|B. 반품",
+  "POINT 1. 중량|POINT 2. 색상",
+  "(26) 허리|(27) 허리",
+  "1) 리터|2) 리터",
+  "1-1 크기|1-2 두께",
+  "-500ml 물통",
+  "- 면",
+  "※ 주의",
+  "\n포장|① 상자",
+  "[안내]",
+]
+
+type Passage = Int where 0 <= it < 12
+
+test "every mark stays with its words when a move changes which markers come off" (
+  picks: [Passage; 4],
+  corrections: Corrections,
+  cut: Place,
+) {
+  var texts = List<Text>()
+  for pick in Set.of(picks) {
+    texts += passages[pick].split('|').list().map(text => Text(text))
+  }
+
+  before = marked(texts.join("\n"), corrections, cut)
+  ids = List.filled_by(texts.size, id => Size(id))
+  for from in 0..ids.size {
+    for to in 0..ids.size {
+      order = moved(ids, from, to)
+      after = revising.revise(before, order.map(id => texts[id]).join("\n"))
+      for was_at, line in before.lines {
+        if before.lines.count(other => before.words(other) == before.words(line)) > 1 { continue }
+        at = after.lines.find_where(it => order[it.id] == line.id) else panic("it's gone")
+        expect (order, marks_at(after, at)) == (order, marks_at(before, was_at))
       }
     }
   }

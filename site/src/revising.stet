@@ -10,7 +10,7 @@ import ./spacing
 import ./units
 
 pub fn revise(before: Outline, source: Str) -> Outline {
-  spec lineage = trace_back(before, outline.read(source).reading)
+  spec lineage = trace_back(before, outline.read(source))
   claim result.reading.source == source
   claim every line in result.lines { inherits(line, before, result.reading, lineage) }
   claim every id: Size {
@@ -28,9 +28,21 @@ pub fn revise(before: Outline, source: Str) -> Outline {
   }
 
   after = outline.read(source)
-  traced = trace_back(before, after.reading)
-  remainder = deleting.find_remainder(before, after.reading, traced.origins)
-  carry_over(before, reread(before.reading, after, traced.origins, remainder), traced, remainder)
+  follow(before, after, trace_back(before, after))
+}
+
+fn follow(before: Outline, after: Outline, lineage: Lineage) -> Outline {
+  remainder = deleting.find_remainder(before, after.reading, lineage.origins)
+  carry_over(before, reread(before.reading, after, lineage.origins, remainder), lineage, remainder)
+}
+
+// Returns the old id of each line of `after`, the edited text as the page reads it by itself.
+pub fn find_origins(before: Outline, after: Outline) -> List<Size?> {
+  matching.find_origins(
+    before,
+    after.reading,
+    origins => follow(before, after, Lineage { origins }).lines,
+  )
 }
 
 // A line stays an item if the one that it comes from was, and had the same marker and the same word
@@ -105,10 +117,10 @@ fn stays_held(hold: Hold, former: Entry, entry: Entry) -> Bool {
 // that a starred one was joined onto.
 data Lineage { origins: List<Size?>, hosts: Set<Size> = Set() }
 
-fn trace_back(before: Outline, after: Reading) -> Lineage {
-  origins = matching.find_origins(before, after)
+fn trace_back(before: Outline, after: Outline) -> Lineage {
+  origins = find_origins(before, after)
   starred = before.lines.filter(line => line.is_essential)
-  hosts = starred.flat_map(line => matching.find_hosts(before, after, origins, line.id))
+  hosts = starred.flat_map(line => matching.find_hosts(before, after.reading, origins, line.id))
   Lineage { origins, hosts: Set.of(hosts) }
 }
 

@@ -9,7 +9,7 @@ import ./wording
 fn revised(before: Outline, lines: Str) -> Outline { revise(before, lines.replace("|", "\n")) }
 
 fn origins_of(before: Outline, after: Outline) -> List<Size?> {
-  matching.find_origins(before, outline.read(after.reading.source).reading)
+  find_origins(before, outline.read(after.reading.source))
 }
 
 fn unstarred(before: Outline, after: Outline) -> List<Line> {
@@ -337,6 +337,12 @@ test "a starred line that's joined onto another is still essential" {
   var shape = outline_of("1. 안내|- 원재료|- 새우 함유|2. 끝")
   shape.set_essential(2, true)
   expect essentials(revised(shape, "1. 안내|- 원재료: 새우 함유|2. 끝")) == ["원재료: 새우 함유"]
+}
+
+test "a reworded line that already had a deleted one's words doesn't get its star" {
+  var shape = outline_of("1. 안내|- 새우|2. 성분|- 새우 함유")
+  shape.set_essential(1, true)
+  expect essentials(revised(shape, "1. 안내|2. 성분|- 새우 소량 함유")) == []
 }
 
 table Glue   | text: Str {

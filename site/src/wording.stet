@@ -4,7 +4,6 @@ import ./checks { Problem }
 import ./items
 import ./lines { Line }
 import ./losses { Edit }
-import ./matching
 import ./outline { Outline }
 import ./revising
 
@@ -112,8 +111,8 @@ pub fn problem_detail(current: Outline, problem: Problem) -> Text {
 // Says what an edit of the text may have cost the editor.
 pub fn edit_warnings(before: Outline, after: Outline) -> List<Text> {
   if not before.lines.any(line => line.is_essential or line.is_pinned) { return [] }
-  edited = outline.read(after.reading.source).reading
-  origins = matching.find_origins(before, edited)
+  unmarked = outline.read(after.reading.source)
+  (edited, origins) = (unmarked.reading, revising.find_origins(before, unmarked))
   change = Edit { before, after, edited, origins }
   [
     exposure(after, change.find_exposed()),
