@@ -74,12 +74,12 @@ matching.stet -> revising.tests
 + after.entries[id].text.count(words) >= had
 
 matching.stet -> matching.tests
--   matcher.pair_retitled()
-+   if false { matcher.pair_retitled() }
+-   @pair_retitled()
++   if false { @pair_retitled() }
 
 matching.stet -> matching.tests
--   matcher.pair_in_order()
-+   if false { matcher.pair_in_order() }
+-   @pair_in_order()
++   if false { @pair_in_order() }
 
 matching.stet -> matching.tests
 - if old_ids.size != new_ids.size { continue }
@@ -400,3 +400,47 @@ losses.stet -> losses.stet
 losses.stet -> renaming.tests
 - gained.has(former) or lost.has(places[id])
 + gained.has(former) and lost.has(places[id])
+
+matching.stet -> moving.tests
+- is_one_move or old_leaves.has(old_id)
++ is_one_move or (old_leaves.has(old_id) and false)
+
+matching.stet -> moving.tests
+- is_one_move or old_leaves.has(old_id)
++ (is_one_move and false) or old_leaves.has(old_id)
+
+matching.stet -> moving.tests
+- leaves.has(new_id) or trial
++ (leaves.has(new_id) and false) or trial
+
+matching.stet -> moving.tests
+- @successors[old_id] == some(new_id + 1)
++ false and @successors[old_id] == some(new_id + 1)
+
+matching.stet -> moving.tests
+- not heads_others and not is_only_renumbered
++ not heads_others and not (is_only_renumbered and false)
+
+moving.stet -> moving.tests
+- after.map(it => it.bare_words))
++ after.map(it => it.text))
+
+moving.stet -> moving.tests
+- it => kept.has(it.0)
++ it => kept.has(it.0) and false
+
+moving.stet -> matching.tests
+- not repeated.has(name)
++ not repeated.has(name) or true
+
+moving.stet -> moving.tests
+- or has_one_moved(before.entries.map(as_written)
++ or false and has_one_moved(before.entries.map(as_written)
+
+moving.stet -> moving.tests
+- (entry.indent, marked.marker?.style(), marked.words)
++ (0, none, marked.words)
+
+losses.stet -> moving.tests
+- or @is_level_with(id, line)
++ or (@is_level_with(id, line) and false)
