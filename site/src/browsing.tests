@@ -45,3 +45,19 @@ pub fn copied_html(tab: BrowserTab) -> Text {
   tab.click("Correct")
   tab.copied() else panic("nothing was copied")
 }
+
+// Returns the phone's rows, apart from the blank ones, with a bar between them.
+pub fn phone_rows(tab: BrowserTab) -> Text {
+  pieces = tab.texts(css(".phone-row .label, .phone-row .text, .phone-row.rest"))
+  pieces
+    .filter(piece => piece != "")
+    .map(piece => if piece.ends_with(".") or piece.ends_with(")") {
+      "{piece} "
+    } else {
+      "{piece}|"
+    })
+    .join("")
+    .trim_suffix("|")
+}
+
+pub fn drawn_stars(tab: BrowserTab) -> List<Text> { tab.texts(css(".tree .essential .words")) }

@@ -1,11 +1,7 @@
 import ./commands { Command }
-import ./helpers { outline_of }
+import ./helpers { outline_of, problems }
 import ./markers { Frame }
 import ./numerals { Numerals }
-
-fn problems(current: Outline) -> List<(Int, Problem)> {
-  find(current).map(finding => (Int(finding.id), finding.problem))
-}
 
 test "a tidy outline has nothing to check" {
   expect problems(outline_of("1. a|① b|② c|2. d|① e|- f")) == []

@@ -1,6 +1,6 @@
 // These follow the cut through the page, from the command to the phone and the copies.
 import test_tabs { BrowserTab, css }
-import ./browsing { copied_html, copied_lines, drawn_words, open_listing }
+import ./browsing { copied_html, copied_lines, drawn_words, edit_text, open_listing, phone_rows }
 
 with test_tabs
 
@@ -87,20 +87,6 @@ test "the copied HTML has the cut, and the copied text has every line and no 더
   expect copied_lines(tab) == "1. 소개|(1) 가볍다|2. 소재|(1) 면|(2) 마|3. 세탁|(1) 손세탁"
 }
 
-// Returns the phone's rows, apart from the blank ones, with a bar between them.
-fn phone_rows(tab: BrowserTab) -> Text {
-  pieces = tab.texts(css(".phone-row .label, .phone-row .text, .phone-row.rest"))
-  pieces
-    .filter(piece => piece != "")
-    .map(piece => if piece.ends_with(".") or piece.ends_with(")") {
-      "{piece} "
-    } else {
-      "{piece}|"
-    })
-    .join("")
-    .trim_suffix("|")
-}
-
 test "the phone has the lines above the cut, and a row for the rest" {
   tab = open_listing(listing)
   cut_at(tab, 3)
@@ -161,12 +147,6 @@ test "a line that's starred behind the cut comes into view, and its distance is 
   expect tab.texts(css(".cut")) == ["Cut · The rest is behind 더보기, apart from what's essential."]
   tab.click("더보기 2 lines")
   expect tab.count(css(".rest")) == 0 and tab.texts(css(".fact-words")) == ["마"]
-}
-
-fn edit_text(tab: BrowserTab, lines: Str) {
-  tab.click("Edit text")
-  tab.type("Text", lines.replace("|", "\n"))
-  tab.click("Apply")
 }
 
 test "the cut outlasts a reload and Edit text, until its line is deleted" {

@@ -5,7 +5,7 @@ import ./browsing {
 import ./checks
 import ./commands { Command }
 import ./folding
-import ./helpers { copied, depths, outline_of, words }
+import ./helpers { copied, depths, outline_of, revised, warnings, words }
 import ./lines
 import ./outline { Outline }
 import ./revising
@@ -26,10 +26,6 @@ test "a starred section stays whole when the one before it is deleted, also afte
     expect copied_lines(tab) == "1. 특징|POINT 1. 주의사항|① 질식 위험"
     tab.reload()
   }
-}
-
-fn revised(before: Outline, lines: Str) -> Outline {
-  revising.revise(before, lines.replace("|", "\n"))
 }
 
 test "a list that has lost its first items, or its middle, is renumbered" {
@@ -62,7 +58,7 @@ test "the section may be renumbered or reworded too, in the same edit or the nex
   (label, title) = each(("POINT 1.", "주의사항"), ("POINT 2.", "안전 경고"), ("POINT 1.", "경고"))
   after = revised(shape, "1. 특징|{label} {title}|- 질식 위험|- 화기 엄금")
   expect copied(after) == "1. 특징|POINT 1. {title}|① 질식 위험|② 화기 엄금"
-  expect after.lines[1].is_essential and wording.edit_warnings(shape, after) == []
+  expect after.lines[1].is_essential and warnings(shape, after) == []
 }
 
 test "a held line that's rewritten as a figure, or no longer as one, is read afresh" {

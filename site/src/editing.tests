@@ -1,5 +1,5 @@
 import test_tabs { BrowserTab, becomes_true, css, wait }
-import ./browsing { drawn_levels, drawn_words, open_listing }
+import ./browsing { drawn_levels, drawn_words, edit_text, open_listing }
 
 with test_tabs
 
@@ -84,9 +84,7 @@ fn edit_warnings(lines: Str) -> BrowserTab {
   tab = open_listing(warnings)
   tab.click("Mark line 2 essential")
   tab.click("Fold line 1")
-  tab.click("Edit text")
-  tab.type("Text", lines.replace("|", "\n"))
-  tab.click("Apply")
+  edit_text(tab, lines)
   tab
 }
 

@@ -1,17 +1,6 @@
-import ./checks
 import ./commands { Command }
-import ./helpers { copied, depths, outline_of, words }
+import ./helpers { copied, depths, made, outline_of, problems, words }
 import ./lines
-
-fn made(texts: Str, ids: [Size]) -> Outline {
-  var shape = outline_of(texts)
-  for id in ids { Command.make_item.apply(edit shape, id) }
-  shape
-}
-
-fn problems(shape: Outline) -> List<(Int, checks.Problem)> {
-  checks.find(shape).map(finding => (Int(finding.id), finding.problem))
-}
 
 // Returns a digit for each line, which is 1 if the command is possible on it.
 fn possible(shape: Outline) -> Text {

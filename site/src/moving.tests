@@ -1,13 +1,14 @@
 // These follow marks through edits that move a line and leave its words as they were.
 import test_tabs { css }
-import ./browsing { copied_lines, drawn_words, edit_text, open_listing, shown_warnings }
+import ./browsing {
+  copied_lines, drawn_stars, drawn_words, edit_text, open_listing, shown_warnings,
+}
 import ./commands { Command }
 import ./folding
-import ./helpers { outline_of }
+import ./helpers { outline_of, revised, starred_words, warnings, words_where }
 import ./lines { Line }
 import ./outline { Outline }
 import ./revising
-import ./wording
 
 const notice = "1. 안내|- 국내산|- 새우 함유|※ 냉동 보관"
 const swapped = "1. 안내|- 새우 함유|- 국내산|※ 냉동 보관"
@@ -23,7 +24,7 @@ test "a starred line that's swapped from over a note still shows, and the note i
   tab.click("Mark line 3 essential")
   tab.click("Fold all")
   edit_text(tab, swapped)
-  expect tab.texts(css(".tree .essential .words")) == ["새우 함유"]
+  expect drawn_stars(tab) == ["새우 함유"]
   expect drawn_words(tab) == "안내 새우 함유"
   expect shown_warnings(tab).size == 1 and tab.is_visible(exposed("냉동 보관"))
 }
@@ -42,11 +43,7 @@ fn edit_after(listing: Str, command: Command, at: Size, edited: Str) -> (Outline
   var shape = outline_of(listing)
   command.apply(edit shape, at)
   shape.fold_at(0)
-  (shape, revising.revise(shape, edited.replace("|", "\n")))
-}
-
-fn words_where(shape: Outline, is_chosen: pure fn(Line) -> Bool) -> List<Text> {
-  shape.lines.filter(line => is_chosen(line)).map(line => Text(shape.words(line)))
+  (shape, revised(shape, edited))
 }
 
 // Expects the only star to be on a line that shows, and returns its words and the warnings.
@@ -55,7 +52,7 @@ fn follow_star(listing: Str, at: Size, edited: Str) -> (Text, List<Text>) {
   starred = after.lines.find_where(line => line.is_essential) else panic("the star is gone")
   expect after.lines.count(line => line.is_essential) == 1
   expect folding.find_shown(after.lines)[starred]
-  (after.words(after.lines[starred]), wording.edit_warnings(before, after))
+  (after.words(after.lines[starred]), warnings(before, after))
 }
 
 test "a line that comes to be over a note keeps its star, and shares it with no other" {
@@ -124,7 +121,7 @@ test "a line that comes to be above an outdented note has nothing under it" {
   shape.set_essential(0, true)
   shape.set_depth(3, 0)
   after = revising.revise(shape, "- 이름\n- 밀 함유\n※ 냉동 보관\n- 새우 함유\n※ 제주 추가")
-  expect words_where(after, line => line.is_essential) == ["새우 함유"]
+  expect starred_words(after) == ["새우 함유"]
 }
 
 test "a line is known whether its marker comes off, stays in or was kept" {
@@ -143,13 +140,13 @@ test "a line that only its number tells apart is moved too, though it's a headin
   }
 
   after = revising.revise(shape, "(27) 허리\n(26) 허리\n1. 소재\n2. 세탁")
-  expect words_where(after, line => line.is_essential) == ["(26) 허리"]
+  expect starred_words(after) == ["(26) 허리"]
 }
 
 test "a line that's renumbered doesn't get the star of a deleted one that had that figure" {
   (before, after) = edit_after("1. 수량|- 2|2. 소재|3. 세탁", :essential, 1, "1. 소재|2. 세탁")
-  expect words_where(after, line => line.is_essential) == []
-  expect wording.edit_warnings(before, after).any(it => it.contains("was lost with “2”"))
+  expect starred_words(after) == []
+  expect warnings(before, after).any(it => it.contains("was lost with “2”"))
 }
 
 type Kind = section | item | bullet | inner_bullet | note | plain
@@ -365,5 +362,5 @@ test "a star that follows a figure into another section is reported, whichever h
   (before, after) =
     edit_after(fee_table(fees, has_note), :essential, at, fee_table(raised, has_note))
   has_moved = after.lines.any(line => line.is_essential and line.id != at)
-  expect wording.edit_warnings(before, after).any(it => it.contains("may have moved")) == has_moved
+  expect warnings(before, after).any(it => it.contains("may have moved")) == has_moved
 }

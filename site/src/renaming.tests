@@ -1,13 +1,9 @@
 // These follow stars and the cut through edits that rename headings or move lines.
-import test_tabs { BrowserTab, becomes_true, css, wait }
-import ./browsing { drawn_words, edit_text, open_listing, shown_warnings }
-import ./helpers { outline_of }
+import test_tabs { becomes_true, css, wait }
+import ./browsing { drawn_stars, drawn_words, edit_text, open_listing, shown_warnings }
+import ./helpers { outline_of, revised, starred_ids, warnings }
 import ./lines
 import ./outline { Outline }
-import ./revising
-import ./wording
-
-fn starred(tab: BrowserTab) -> List<Text> { tab.texts(css(".tree .essential .words")) }
 
 test "a star stays on its heading when another is given its words" with test_tabs {
   set_time_limit(120s)
@@ -15,17 +11,18 @@ test "a star stays on its heading when another is given its words" with test_tab
   tab.click("Mark line 1 essential")
   edit_text(tab, "1. 안전 경고|- 질식 위험|2. 세탁 주의사항|- 손세탁")
   tab.click("Fold all")
-  expect starred(tab) == ["안전 경고"] and shown_warnings(tab) == []
+  expect drawn_stars(tab) == ["안전 경고"] and shown_warnings(tab) == []
   expect drawn_words(tab) == "안전 경고 질식 위험 세탁 주의사항"
 }
 
-test "so does the cut" with test_tabs {
+test "the cut and a star stay on their heading when another is given its words" with test_tabs {
   set_time_limit(120s)
   tab = open_listing("1. 소재|- 면|2. 세탁|- 손세탁만|3. 배송|- 택배")
   tab.click(css("#line-2"))
   for key in ["e", "r"] { tab.press(key) }
   edit_text(tab, "1. 원단과 세탁 특성|- 면|2. 세탁 방법|- 손세탁만|3. 배송|- 택배")
-  expect starred(tab) == ["세탁 방법"] and tab.texts(css(".cut + .line .words")) == ["세탁 방법"]
+  expect drawn_stars(tab) == ["세탁 방법"]
+    and tab.texts(css(".cut + .line .words")) == ["세탁 방법"]
 }
 
 test "a moved section keeps its star, and a line that leaves it is quoted until that's dismissed"
@@ -34,24 +31,16 @@ test "a moved section keeps its star, and a line that leaves it is quoted until 
   tab = open_listing("1. 주의사항|- 질식 위험|- 화기 엄금|2. 세탁|- 손세탁")
   tab.click("Mark line 1 essential")
   edit_text(tab, "1. 세탁|- 손세탁|2. 주의사항|- 질식 위험|- 화기 엄금")
-  expect starred(tab) == ["주의사항"] and shown_warnings(tab) == []
+  expect drawn_stars(tab) == ["주의사항"] and shown_warnings(tab) == []
   tab.click("Undo")
   edit_text(tab, "1. 주의사항|- 화기 엄금|2. 세탁|- 손세탁|- 질식 위험")
   wait(10s)
-  expect starred(tab) == ["주의사항"]
+  expect drawn_stars(tab) == ["주의사항"]
   expect tab.is_visible(
     "“질식 위험” is no longer in an essential section. Star it, or choose Undo."
   )
   tab.click("Dismiss")
   expect becomes_true(2s, () => shown_warnings(tab) == [])
-}
-
-fn revised(before: Outline, texts: Str) -> Outline {
-  revising.revise(before, texts.replace("|", "\n"))
-}
-
-fn starred_ids(shape: Outline) -> List<Size> {
-  shape.lines.filter(line => line.is_essential).map(line => line.id)
 }
 
 // The new titles include the old ones, and longer and shorter forms of them.
@@ -89,15 +78,17 @@ test "whatever headings are renamed in their places, every mark stays, with no w
   shape.set_cut(3)
   after = revised(shape, sections(names, heading, item).join("|"))
   expect after.lines == shape.lines and after.cut_id == 3
-  expect wording.edit_warnings(shape, after) == []
+  expect warnings(shape, after) == []
 }
 
-test "so it does when a section is added or deleted at the same time" (names: Titles) {
+test "a renamed heading keeps its star when a section is added or deleted at the same time" (
+  names: Titles,
+) {
   var shape = outline_of("★ 행사|- 사은품|" + sections(first_names, "★ ", "- ").join("|"))
   shape.set_essential(2, true)
   (above, id) = each(("", 0), ("★ 이름|- 만두|★ 행사|- 사은품|", 4))
   after = revised(shape, above + sections(names, "★ ", "- ").join("|"))
-  expect starred_ids(after) == [id] and wording.edit_warnings(shape, after) == []
+  expect starred_ids(after) == [id] and warnings(shape, after) == []
 }
 
 type NewTitle = Int where 4 <= it < 9
@@ -111,7 +102,7 @@ test "a section takes its star along, however it's moved and given new words" (
   renamed = sections((names.0, names.1, names.2, names.3), "★ ", "- ")
   after = revised(shape, [0, 1, 2].sorted_by(at => ranks[at]).map(at => renamed[at]).join("|"))
   hazard = after.lines.find_where(line => after.words(line) == "질식 위험") else panic("it's gone")
-  expect starred_ids(after) == [hazard - 1] and wording.edit_warnings(shape, after) == []
+  expect starred_ids(after) == [hazard - 1] and warnings(shape, after) == []
 }
 
 // Returns the facts that are in an essential section, or else those that aren't.
@@ -155,7 +146,7 @@ test "whatever the edit, the first fact to leave an essential section is quoted"
   }
 
   after = revised(shape, texts.join("|"))
-  quoted = wording.edit_warnings(shape, after).first_where(it => it.contains("no longer"))
+  quoted = warnings(shape, after).first_where(it => it.contains("no longer"))
   if facts(after, false).first_where(fact => facts(shape, true).has(fact)) is some(fact) {
     // A heading may have left along with it, and comes first.
     expect quoted is some(it) and (it.starts_with("“{fact}”") or it.contains("other line"))
@@ -178,7 +169,7 @@ test "however figures are changed, a star stays in its section or a warning is g
 
   // New headings over figures that have only changed places are sections that were moved.
   if renamed != [0, 1, 2] and fees != raised and fees.sorted() == raised.sorted() { return }
-  expect starred_ids(after) == starred_ids(shape) or wording.edit_warnings(shape, after) != []
+  expect starred_ids(after) == starred_ids(shape) or warnings(shape, after) != []
 }
 
 // Returns the starred words after an edit, and the warnings.
@@ -188,7 +179,7 @@ fn outcome(listing: Str, starred_at: Size, edited: Str) -> (Text, Text) {
   after = revised(shape, edited)
   (
     starred_ids(after).map(id => after.reading.entries[id].words).join(", "),
-    wording.edit_warnings(shape, after).join(" "),
+    warnings(shape, after).join(" "),
   )
 }
 
@@ -206,7 +197,7 @@ test "a star whose line can't be settled is reported" {
   expect outcome(twins, 0, "1. 배송 안내|- 냉장|2. 보관 방법|- 냉장") == doubted("보관 방법")
 }
 
-test "a star that plainly stays or moves isn't" {
+test "a star that plainly stays or moves gets no warning" {
   listing = "1. 주의사항|- 질식 위험|- 화기 엄금|2. 세탁|- 손세탁"
   (at, edited, expected) = each(
     (1, "1. 주의사항|- 화기 엄금|2. 세탁|- 손세탁|- 질식 위험", "질식 위험"),
@@ -218,12 +209,12 @@ test "a star that plainly stays or moves isn't" {
   expect outcome(listing, at, edited) == (expected, "")
 }
 
-test "nor is a starred heading that only goes deeper because the first was deleted" {
+test "a starred heading that only goes deeper because the first was deleted gets no warning" {
   expect outcome("1. 소개|- 가볍다|2. 세탁|① 손세탁", 2, "- 가볍다|2. 세탁|① 손세탁")
     == ("세탁", "")
 }
 
-test "headings over the same lines as each other are renamed in their places too" {
+test "headings over the same lines as each other are renamed in their places" {
   twins = "1. 주의사항|- 상세 참조|2. 세탁|- 상세 참조"
   edited = "1. 안전 경고|- 상세 참조|2. {each("세탁", "취급")} 주의사항|- 상세 참조"
   expect outcome(twins, 0, edited) == ("안전 경고", "")
@@ -255,5 +246,5 @@ test "items that change places in the text are moved, even if one was made a hea
   shape.set_essential(1, true)
   shape.set_depth(2, 1)
   after = revised(shape, "1. 배송|2. 보관|3. 반품")
-  expect starred_ids(after) == [0] and wording.edit_warnings(shape, after).size == 1
+  expect starred_ids(after) == [0] and warnings(shape, after).size == 1
 }

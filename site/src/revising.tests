@@ -2,11 +2,10 @@ import unicode
 import ./checks
 import ./commands
 import ./folding
-import ./helpers { depths, outline_of, words }
+import ./helpers {
+  depths, made, outline_of, revised, starred_ids, starred_words, warnings, words, words_where,
+}
 import ./nesting
-import ./wording
-
-fn revised(before: Outline, lines: Str) -> Outline { revise(before, lines.replace("|", "\n")) }
 
 fn origins_of(before: Outline, after: Outline) -> List<Size?> {
   find_origins(before, outline.read(after.reading.source))
@@ -16,16 +15,12 @@ fn unstarred(before: Outline, after: Outline) -> List<Line> {
   find_unstarred(before, after, origins_of(before, after))
 }
 
-fn essentials(shape: Outline) -> List<Text> {
-  shape.lines.filter(line => line.is_essential).map(line => Text(shape.words(line)))
-}
-
 test "a depth set by hand and a star outlast a fixed typo and a new line above" {
   var shape = outline_of("1. box|① pork|※ sizes varry|2. end")
   shape.set_depth(2, 0)
   shape.set_essential(2, true)
   after = revised(shape, "name|1. box|① pork|② beef|※ sizes vary|2. end")
-  expect depths(after) == "001100" and essentials(after) == ["sizes vary"]
+  expect depths(after) == "001100" and starred_words(after) == ["sizes vary"]
 }
 
 test "the editor's order outlasts a revision, and new lines go beside their neighbors" {
@@ -40,23 +35,23 @@ test "a line that's moved in the text goes there, with its marks" {
   var shape = outline_of("- keep cold|- b|- c|- d")
   shape.set_essential(0, true)
   after = revised(shape, "- b|- c|- d|- keep cold")
-  expect words(after) == "b c d keep cold" and essentials(after) == ["keep cold"]
+  expect words(after) == "b c d keep cold" and starred_words(after) == ["keep cold"]
 }
 
 test "a line that's rewritten in its place keeps its star" {
   var shape = outline_of("1. a|no returns|2. b")
   shape.set_essential(1, true)
-  expect essentials(revised(shape, "1. a|반품 불가|2. b")) == ["반품 불가"]
+  expect starred_words(revised(shape, "1. a|반품 불가|2. b")) == ["반품 불가"]
 }
 
 test "a moved line isn't mistaken for an edit of the one whose place it takes" {
   var shape = outline_of("1. a|1. a|※ fixed")
   shape.set_essential(2, true)
-  expect essentials(revised(shape, "※ fixed|1. a|1. a|1. a")) == ["fixed"]
+  expect starred_words(revised(shape, "※ fixed|1. a|1. a|1. a")) == ["fixed"]
 
   shape = outline_of("1. a|2. b|1. a|※ fixed")
   shape.set_essential(3, true)
-  expect essentials(revised(shape, "※ fixed|2. b|1. a")) == ["fixed"]
+  expect starred_words(revised(shape, "※ fixed|2. b|1. a")) == ["fixed"]
 }
 
 test "a star and a fixed depth go with their own section when two like ones are swapped" {
@@ -66,7 +61,7 @@ test "a star and a fixed depth go with their own section when two like ones are 
   (first, second) = each(("2. 배송", "1. 보관"), ("1. 배송", "2. 보관"))
   after = revised(shape, "{first}|- 냉장|- 냉동|{second}|- 냉장|- 냉동")
   expect words(after) == "배송 냉장 냉동 보관 냉장 냉동" and depths(after) == "012011"
-  expect after.lines.filter(line => line.is_essential).map(line => line.id) == [1]
+  expect starred_ids(after) == [1]
   expect after.lines.filter(line => line.is_pinned).map(line => line.id) == [2]
 }
 
@@ -100,7 +95,7 @@ test "a line isn't split where that would leave nothing on one side" {
 test "another product's text gets none of the marks" {
   var shape = outline_of("1. frozen dumplings|2. returns")
   shape.set_essential(1, true)
-  expect essentials(revised(shape, "1. cotton shirt|2. washing")) == []
+  expect starred_words(revised(shape, "1. cotton shirt|2. washing")) == []
 }
 
 test "splitting a line closes its gap, and both halves stay essential" {
@@ -108,7 +103,7 @@ test "splitting a line closes its gap, and both halves stay essential" {
   shape.set_essential(1, true)
   after = split(shape, 1, "② steam for nine minutes")
   expect after.reading.source == "1. a\n\n  ① b\n  ② steam for nine minutes\n  ③ d"
-  expect checks.find(after) == [] and essentials(after) == ["b", "steam for nine minutes"]
+  expect checks.find(after) == [] and starred_words(after) == ["b", "steam for nine minutes"]
 }
 
 type Pick = Int where 0 <= it < 7
@@ -316,7 +311,7 @@ test "a heading that's rewritten beside a new line keeps its place and its star"
   shape.set_essential(1, true)
   shape.move_section(1, 0)
   after = revised(shape, "1. 소개|2. 성분 안내|- 대두|- 밀|- 새우")
-  expect words(after) == "성분 안내 대두 밀 새우 소개" and essentials(after) == ["성분 안내"]
+  expect words(after) == "성분 안내 대두 밀 새우 소개" and starred_words(after) == ["성분 안내"]
 }
 
 test "a line that the editor put under another heading stays there, until the text moves it" {
@@ -336,13 +331,13 @@ test "a line that the editor put under another heading stays there, until the te
 test "a starred line that's joined onto another is still essential" {
   var shape = outline_of("1. 안내|- 원재료|- 새우 함유|2. 끝")
   shape.set_essential(2, true)
-  expect essentials(revised(shape, "1. 안내|- 원재료: 새우 함유|2. 끝")) == ["원재료: 새우 함유"]
+  expect starred_words(revised(shape, "1. 안내|- 원재료: 새우 함유|2. 끝")) == ["원재료: 새우 함유"]
 }
 
 test "a reworded line that already had a deleted one's words doesn't get its star" {
   var shape = outline_of("1. 안내|- 새우|2. 성분|- 새우 함유")
   shape.set_essential(1, true)
-  expect essentials(revised(shape, "1. 안내|2. 성분|- 새우 소량 함유")) == []
+  expect starred_words(revised(shape, "1. 안내|2. 성분|- 새우 소량 함유")) == []
 }
 
 table Glue   | text: Str {
@@ -367,7 +362,7 @@ test "however lines are joined, starred words show through every fold" (gluing: 
   shape.fold_at(0)
   after = revised(shape, "{edited}|2. 끝")
   shown = folding.find_shown(after.lines)
-  for fact in essentials(shape) {
+  for fact in starred_words(shape) {
     at = after.lines.find_where(line => after.words(line).contains(fact)) else panic("it's gone")
     expect shown[at] and after.lines[at].is_essential
   }
@@ -449,12 +444,11 @@ test "however a starred line is cut in two and reworded, no half is folded away 
   head = if keeps_neighbors.0 { above } else { "" }
   tail = if keeps_neighbors.1 { below } else { "" }
   after = revised(shape, "1. Warnings{head}|- {halves[0]}|- {halves[1]}{tail}")
-  warnings = wording.edit_warnings(shape, after).join(" ")
+  said = warnings(shape, after).join(" ")
   shown = folding.find_shown(after.lines)
   for at, line in after.lines {
     if shown[at] or not halves.has(after.words(line)) { continue }
-    expect warnings.contains("“{after.words(line)}”")
-      or warnings.contains("was lost with “Contains")
+    expect said.contains("“{after.words(line)}”") or said.contains("was lost with “Contains")
   }
 }
 
@@ -490,13 +484,13 @@ test "a starred line isn't changed just because a new line makes its number coun
   var shape = outline_of("1. 안내|6. 새우 함유")
   shape.set_essential(1, true)
   after = revised(shape, "1. 안내|5. 밀|6. 새우 함유")
-  expect essentials(after) == ["새우 함유"] and unstarred(shape, after) == []
+  expect starred_words(after) == ["새우 함유"] and unstarred(shape, after) == []
 }
 
 test "one edit can both lose a star and leave several lines without one" {
   var shape = outline_of("1. a|- shrimp and crab|2. b|- wheat")
   for at in [1, 3] { shape.set_essential(at, true) }
-  expect wording.edit_warnings(shape, revised(shape, "1. a|- soy|- shrimp|- lobster|2. b")) == [
+  expect warnings(shape, revised(shape, "1. a|- soy|- shrimp|- lobster|2. b")) == [
     "A star or a fixed depth was lost with “wheat”. Undo brings it back.",
     "These new lines have no star, and are beside a starred line that was changed: “soy”, "
       + "“lobster”. Star any that are essential.",
@@ -511,10 +505,6 @@ test "every piece of a cut line that's in its own style keeps its fixed depth" {
   expect after.lines.map(line => line.is_pinned) == [false, true, true, true]
 }
 
-fn starred_ids(shape: Outline) -> List<Size> {
-  shape.lines.filter(line => line.is_essential).map(line => line.id)
-}
-
 test "a label that's alone keeps its star through an edit, even one that renumbers it" {
   var shape = outline_of("Step 01|열기|Step 02|붓기")
   shape.set_essential(2, true)
@@ -526,7 +516,7 @@ test "a label that's alone keeps its star through an edit, even one that renumbe
     ("Step 01|열기|Step 02 물|붓기", 2),
   )
   after = revised(shape, edited)
-  expect starred_ids(after) == [id] and wording.edit_warnings(shape, after) == []
+  expect starred_ids(after) == [id] and warnings(shape, after) == []
 }
 
 test "a starred label that's deleted is named in the warning, and no other line gets its star" {
@@ -534,7 +524,7 @@ test "a starred label that's deleted is named in the warning, and no other line 
   shape.set_essential(2, true)
   after = revised(shape, "Step 01|열기|Step 02|닫기")
   expect starred_ids(after) == []
-  expect wording.edit_warnings(shape, after)
+  expect warnings(shape, after)
     == ["A star or a fixed depth was lost with “Step 02”. Undo brings it back."]
 }
 
@@ -542,12 +532,6 @@ test "a label that's alone isn't taken for a new line beside a reworded starred 
   var shape = outline_of("Step 01|뚜껑 열기|Step 02|붓기")
   shape.set_essential(1, true)
   expect unstarred(shape, revised(shape, "Step 01|뚜껑 살짝 열기|Step 02|붓기")) == []
-}
-
-fn with_made(lines: Str, ids: [Size]) -> Outline {
-  var shape = outline_of(lines)
-  shape.set_items(Set.of(ids))
-  shape
 }
 
 test "an item lasts while its marker and the word or figure after it are unchanged" {
@@ -567,41 +551,41 @@ test "an item lasts while its marker and the word or figure after it are unchang
     ("TIP 1", "TIP 1", true),
     ("2. 5L 생수", "2. 5L 물", true),
   )
-  after = revised(with_made("1. 구성|-본체|{text}", [2]), "1. 구성|-새 줄|-본체|{edited}")
+  after = revised(made("1. 구성|-본체|{text}", [2]), "1. 구성|-새 줄|-본체|{edited}")
   expect after.reading.items.size == Int(is_kept) and after.reading.items.has(3) == is_kept
   expect after.lines == outline.read(after.reading.source, after.reading.items).lines
 }
 
 test "an item outlasts an edit that changes whether the page would read it" {
-  shape = revised(with_made("1. 용량|2. 5L 생수", [1]), "용량|2. 5L 생수")
+  shape = revised(made("1. 용량|2. 5L 생수", [1]), "용량|2. 5L 생수")
   expect words(shape) == "용량 5L 생수"
-  longer = revised(with_made("ㄴ 본체", [0]), "ㄴ 본체|ㄴ 뚜껑")
+  longer = revised(made("ㄴ 본체", [0]), "ㄴ 본체|ㄴ 뚜껑")
   expect words(revised(longer, "ㄴ 본체")) == "본체"
 }
 
 test "items that are rewritten side by side are known by how they open" {
-  shape = with_made("1. 구성|-500ml 투명한 물통|-2m 전원선|-3개 여분의 빨대", [1, 2])
+  shape = made("1. 구성|-500ml 투명한 물통|-2m 전원선|-3개 여분의 빨대", [1, 2])
   after = revised(shape, "1. 구성|-500ml 스테인리스 보온병|-2m 긴 케이블 포함|-3개 덤으로 드려요")
   expect after.reading.items == Set.of([1, 2])
 }
 
 test "a copy of an item, or a piece of one, isn't an item" {
-  shape = with_made("1. a|-5kg 쌀 -5kg 감량|2. b", [1])
+  shape = made("1. a|-5kg 쌀 -5kg 감량|2. b", [1])
   expect revised(shape, "1. a|-5kg 쌀 -5kg 감량|2. b|-5kg 쌀 -5kg 감량").reading.items
     == Set.of([1])
   expect revised(shape, "1. a|-5kg 쌀|-5kg 감량|2. b").reading.items == Set.of([1])
   expect split(shape, 1, "-5kg 감량").reading.items == Set.of([1])
-  expect split(with_made("① a ② b|-5kg", [1]), 0, "② b").reading.items == Set.of([2])
+  expect split(made("① a ② b|-5kg", [1]), 0, "② b").reading.items == Set.of([2])
 }
 
 test "a made item's star goes with its words when its list is renumbered" {
-  var shape = with_made("1. a|1-1 소재|- 원목|1-2 크기|- 넓음", [1, 3])
+  var shape = made("1. a|1-1 소재|- 원목|1-2 크기|- 넓음", [1, 3])
   shape.set_essential(1, true)
   after = revised(shape, "1. a|1-1 크기|- 넓음|1-2 소재|- 원목")
-  expect essentials(after) == ["1-2 소재"]
+  expect starred_words(after) == ["1-2 소재"]
 
   // With a new marker it's no longer an item, so nothing is under it.
-  expect wording.edit_warnings(shape, after)
+  expect warnings(shape, after)
     == ["“원목” is no longer in an essential section. Star it, or choose Undo."]
 }
 
@@ -624,9 +608,7 @@ test "whatever was made an item, mending the end of a line changes nothing else"
   expect after.lines == shape.lines and after.reading.items == shape.reading.items
 }
 
-fn cut_words(shape: Outline) -> List<Text> {
-  shape.lines.filter(line => shape.has_cut(line)).map(line => Text(shape.words(line)))
-}
+fn cut_words(shape: Outline) -> List<Text> { words_where(shape, line => shape.has_cut(line)) }
 
 test "the cut goes wherever its line's fold does" {
   (edited, expected) = each(
