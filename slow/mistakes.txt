@@ -37,7 +37,7 @@ revising.stet -> revising.stet
 - (is_first or is_alike),
 + (is_first or (is_alike and lineage.origins.get(id - 2) != lineage.origins.get(id))),
 
-revising.stet -> revising.tests
+revising.stet -> splitting.tests
 - (is_first or is_alike),
 + (is_first or (is_alike and lineage.origins.get(id - 2) != lineage.origins.get(id))),
 
@@ -49,27 +49,27 @@ revising.stet -> revising.tests
 - { former.base } else { base }
 + { former.base } else { former.base }
 
-revising.stet -> revising.tests
+revising.stet -> splitting.tests
 - if is_later_piece(origins, id) { none }
 + if id + 1 < origins.size and origins[id] == origins[id + 1] { none }
 
-placing.stet -> revising.tests
+placing.stet -> placing.tests
 - if not is_unmoved { continue }
 + if not is_unmoved and false { continue }
 
-placing.stet -> revising.tests
+placing.stet -> placing.tests
 - or are_the_same(inferred.0[former.id], inferred.1[id], successors)
 + or are_the_same(inferred.0[former.id], inferred.1[id], successors) and false
 
-placing.stet -> revising.tests
+placing.stet -> placing.tests
 - if found.size == heirs.size { found }
 + if found.size <= heirs.size { found }
 
-placing.stet -> revising.tests
+placing.stet -> placing.tests
 - former.heading == home.heading)
 + former.heading == home.heading or true)
 
-matching.stet -> revising.tests
+matching.stet -> joining.tests
 - after.entries[id].text.count(words) > had
 + after.entries[id].text.count(words) >= had
 
@@ -161,11 +161,11 @@ doubts.stet -> checks.tests
 - if is_settled(current, line) { return none }
 + if false { return none }
 
-revising.stet -> revising.tests
+revising.stet -> losses.tests
 - reworded.has(line.id - 1) or reworded.has(line.id + 1)
 + reworded.has(line.id - 1)
 
-revising.stet -> revising.tests
+revising.stet -> losses.tests
 - if not is_known or is_later_piece(origins, line.id)
 + if former is none or is_later_piece(origins, line.id) or (is_known and false)
 
@@ -313,11 +313,11 @@ lines.stet -> items.tests
 - (guess.depth + shift).clamp
 + (guess.depth + shift * 0).clamp
 
-revising.stet -> revising.tests
+revising.stet -> items.tests
 - or is_later_piece(origins, id) { continue }
 + { continue }
 
-matching.stet -> revising.tests
+matching.stet -> items.tests
 - if opens_alike { 100 }
 + if opens_alike { 0 }
 

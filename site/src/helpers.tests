@@ -56,3 +56,11 @@ pub fn copied(shape: Outline, scheme: Scheme = :simple) -> Text {
     .map(line => line.trim_start())
     .join("|")
 }
+
+pub type Pick = Int where 0 <= it < 7
+
+// Writes a drawn text, in which many lines are alike.
+pub fn text_of(picks: [Pick]) -> Text {
+  pool = ["1. a", "2. b", "① c", "② d", "- e", "text", ""]
+  picks[..min(picks.size, 30)].map(pick => Text(pool[pick])).join("\n")
+}

@@ -1,6 +1,9 @@
 import ./commands { Command }
-import ./helpers { copied, depths, made, outline_of, problems, words }
+import ./helpers {
+  copied, depths, made, outline_of, problems, revised, starred_words, warnings, words,
+}
 import ./lines
+import ./revising { split }
 
 // Returns a digit for each line, which is 1 if the command is possible on it.
 fn possible(shape: Outline) -> Text {
@@ -178,4 +181,59 @@ test "accepting keeps a fixed depth and a star, and lists the numbers that are s
   expect depths(shape) == "00010" and shape.lines[1].is_pinned and shape.lines[3].is_essential
   expect problems(shape) == [(4, :skipped("３. to ４.", :unknown))]
   expect copied(shape) == "1. 안내|2. 국내산|3. 배송|(1) 당일 출고|4. 반품"
+}
+
+test "an item lasts while its marker and the word or figure after it are unchanged" {
+  (text, edited, is_kept) = each(
+    ("-500ml 물통", "-500ml 물병", true),
+    ("-500ml 물통", "- 500ml, 아주 튼튼한 병", true),
+    ("-500ml 물통", "-5℃ 보냉 물병", false),
+    ("-500ml 물통", "-500 물통", false),
+    ("-500ml 물통", "–500ml 물통", false),
+    ("-500 물통", "-500 물병", true),
+    ("-5 kg 물통", "-5 kg 물병", true),
+    ("-5 kg 물통", "-5 ℃ 물통", false),
+    ("-5 ~ 10 cm", "-5 ~ 10 ℃", false),
+    ("1-1 소재", "1-1 소재: 원목", true),
+    ("1-1 소재", "1-2 소재", false),
+    ("1-1 소재", "1-1 리터", false),
+    ("TIP 1", "TIP 1", true),
+    ("2. 5L 생수", "2. 5L 물", true),
+  )
+  after = revised(made("1. 구성|-본체|{text}", [2]), "1. 구성|-새 줄|-본체|{edited}")
+  expect after.reading.items.size == Int(is_kept) and after.reading.items.has(3) == is_kept
+  expect after.lines == outline.read(after.reading.source, after.reading.items).lines
+}
+
+test "an item outlasts an edit that changes whether the page would read it" {
+  shape = revised(made("1. 용량|2. 5L 생수", [1]), "용량|2. 5L 생수")
+  expect words(shape) == "용량 5L 생수"
+  longer = revised(made("ㄴ 본체", [0]), "ㄴ 본체|ㄴ 뚜껑")
+  expect words(revised(longer, "ㄴ 본체")) == "본체"
+}
+
+test "items that are rewritten side by side are known by how they open" {
+  shape = made("1. 구성|-500ml 투명한 물통|-2m 전원선|-3개 여분의 빨대", [1, 2])
+  after = revised(shape, "1. 구성|-500ml 스테인리스 보온병|-2m 긴 케이블 포함|-3개 덤으로 드려요")
+  expect after.reading.items == Set.of([1, 2])
+}
+
+test "a copy of an item, or a piece of one, isn't an item" {
+  shape = made("1. a|-5kg 쌀 -5kg 감량|2. b", [1])
+  expect revised(shape, "1. a|-5kg 쌀 -5kg 감량|2. b|-5kg 쌀 -5kg 감량").reading.items
+    == Set.of([1])
+  expect revised(shape, "1. a|-5kg 쌀|-5kg 감량|2. b").reading.items == Set.of([1])
+  expect split(shape, 1, "-5kg 감량").reading.items == Set.of([1])
+  expect split(made("① a ② b|-5kg", [1]), 0, "② b").reading.items == Set.of([2])
+}
+
+test "a made item's star goes with its words when its list is renumbered" {
+  var shape = made("1. a|1-1 소재|- 원목|1-2 크기|- 넓음", [1, 3])
+  shape.set_essential(1, true)
+  after = revised(shape, "1. a|1-1 크기|- 넓음|1-2 소재|- 원목")
+  expect starred_words(after) == ["1-2 소재"]
+
+  // With a new marker it's no longer an item, so nothing is under it.
+  expect warnings(shape, after)
+    == ["“원목” is no longer in an essential section. Star it, or choose Undo."]
 }

@@ -1,6 +1,6 @@
 import ./checks
 import ./export
-import ./helpers { copied, depths, outline_of }
+import ./helpers { copied, depths, outline_of, revised, starred_ids, warnings }
 import ./lines
 import ./markers
 import ./nesting { Depth }
@@ -129,4 +129,27 @@ test "a padded list's tenth label is padded too when it moves up" {
   shape.move_section(9, 0)
   expect numbering.labels(shape, :simple)
     == List.filled_by(10, at => "Step {(at + 1).zero_pad(width)}")
+}
+
+test "a label that's alone keeps its star through an edit, even one that renumbers it" {
+  var shape = outline_of("Step 01|열기|Step 02|붓기")
+  shape.set_essential(2, true)
+  (edited, id) = each(
+    ("Step 01|열기|Step 02|붓기|끝", 2),
+    ("Step 01|씻기|Step 02|열기|Step 03|붓기", 4),
+    ("Step 01|붓기|Step 02|열기", 0),
+    ("Step 01|열기|Step 02 붓기", 2),
+    ("Step 01|열기|Step 02 물|붓기", 2),
+  )
+  after = revised(shape, edited)
+  expect starred_ids(after) == [id] and warnings(shape, after) == []
+}
+
+test "a starred label that's deleted is named in the warning, and no other line gets its star" {
+  var shape = outline_of("Step 01|열기|Step 02|붓기|Step 03|닫기")
+  shape.set_essential(2, true)
+  after = revised(shape, "Step 01|열기|Step 02|닫기")
+  expect starred_ids(after) == []
+  expect warnings(shape, after)
+    == ["A star or a fixed depth was lost with “Step 02”. Undo brings it back."]
 }
