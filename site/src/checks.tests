@@ -1,5 +1,5 @@
 import ./commands { Command }
-import ./helpers { outline_of, problems }
+import ./helpers { outline_of, problems, words }
 import ./markers { Frame }
 import ./numerals { Numerals }
 
@@ -239,4 +239,10 @@ test "only the list's very next number is buried, and only in its last item" {
     "① see ② below|② b",
   )
   expect problems(outline_of(text)) == []
+}
+
+test "a dash is listed before a digit, but not before a currency or a point" {
+  shape = outline_of("1. 가격|- ₩3,000|- 3,000원|- .75 디옵터")
+  expect words(shape) == "가격 ₩3,000 3,000원 .75 디옵터"
+  expect problems(shape) == [(2, :possible_figure("- 3,000원"))]
 }

@@ -1,6 +1,7 @@
 import test_tabs { css }
 import ./browsing {
-  copied_html, copied_lines, drawn_levels, edit_text, open_listing, shown_warnings,
+  copied_html, copied_lines, drawn_levels, drawn_stars, edit_text, open_listing, phone_rows,
+  shown_warnings,
 }
 import ./checks
 import ./commands { Command }
@@ -26,6 +27,21 @@ test "a starred section stays whole when the one before it is deleted, also afte
     expect copied_lines(tab) == "1. 특징|POINT 1. 주의사항|① 질식 위험"
     tab.reload()
   }
+}
+
+test "an item, its star and the cut outlast a deletion and then a reload" with test_tabs {
+  set_time_limit(120s)
+  tab = open_listing("POINT 1. 소재|- 면|POINT 2. 용량|-500ml|POINT 3. 세탁|- 손세탁")
+  tab.click(css("#line-3"))
+  for command in ["Make item", "Essential"] { tab.click(command) }
+  tab.click(css("#line-4"))
+  tab.click("More from here")
+  edit_text(tab, "POINT 2. 용량|-500ml|POINT 3. 세탁|- 손세탁")
+  expect shown_warnings(tab) == []
+  tab.reload()
+  expect drawn_stars(tab) == ["500ml"]
+  expect phone_rows(tab) == "POINT 1. 용량|(1) 500ml|더보기 2 lines"
+  expect copied_lines(tab) == "POINT 1. 용량|(1) 500ml|POINT 2. 세탁|(1) 손세탁"
 }
 
 test "a list that has lost its first items, or its middle, is renumbered" {

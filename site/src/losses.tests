@@ -1,7 +1,50 @@
 // These are about the warnings after Edit text. Those for a renamed heading or a moved line are in
 // renaming.tests and moving.tests.
-import ./helpers { Pick, outline_of, revised, starred_words, text_of, warnings }
+import test_tabs { css }
+import ./browsing { drawn_stars, edit_text, open_listing, shown_warnings }
+import ./commands { Command }
+import ./helpers { Pick, outline_of, revised, starred_ids, starred_words, text_of, warnings }
 import ./revising { find_dropped, find_origins, find_unstarred, revise }
+
+test "one edit can expose a line, lose a fixed depth and add a line beside a star" with test_tabs {
+  set_time_limit(120s)
+  tab = open_listing(
+    "1. 안내|- 국내산|- 새우 함유|※ 냉동 보관|2. 배송|- 택배|- 제주 추가|3. 주의|- 질식 위험"
+  )
+  for number in [3, 9] { tab.click("Mark line {number} essential") }
+  tab.click(css("#line-6"))
+  tab.click("Fix depth")
+  edit_text(
+    tab,
+    "1. 안내|- 새우 함유|- 국내산|※ 냉동 보관|2. 배송|- 택배|3. 주의|- 질식 위험 있음|- 화기 엄금",
+  )
+  expect drawn_stars(tab) == ["새우 함유", "질식 위험 있음"] and shown_warnings(tab).size == 3
+  for warning in [
+    "“냉동 보관” is no longer in an essential section. Star it, or choose Undo.",
+    "A star or a fixed depth was lost with “제주 추가”. Undo brings it back.",
+    "A starred line was changed, and the new line beside it has no star: “화기 엄금”. "
+      + "Star it too if it's essential.",
+  ] {
+    expect tab.is_visible(warning)
+  }
+}
+
+test "fixed depths that are lost are reported even if nothing is starred" {
+  var shape = outline_of("1. 소개|- 가볍다|- 얇다|2. 배송|- 택배")
+  Command.outdent.apply(edit shape, 2)
+  Command.pin.apply(edit shape, 4)
+  expect warnings(shape, revised(shape, "1. 소개|- 가볍다|2. 배송"))
+    == ["Stars or fixed depths were lost with “얇다” and 1 other line. Undo brings them back."]
+}
+
+test "a star that's joined onto a line of another section may have moved" {
+  var shape = outline_of("1. 주의|- 새우 함유|2. 세탁|- 손세탁|3. 배송|- 택배")
+  shape.set_essential(1, true)
+  after = revised(shape, "1. 주의|2. 세탁|- 손세탁|3. 배송|- 택배 새우 함유")
+  expect starred_ids(after) == [4]
+  expect warnings(shape, after)
+    == ["A star may have moved to another section. Check that it belongs on “택배 새우 함유”."]
+}
 
 fn origins_of(before: Outline, after: Outline) -> List<Size?> {
   find_origins(before, outline.read(after.reading.source))

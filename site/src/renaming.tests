@@ -1,7 +1,8 @@
 // These follow stars and the cut through edits that rename headings or move lines.
 import test_tabs { becomes_true, css, wait }
 import ./browsing { drawn_stars, drawn_words, edit_text, open_listing, shown_warnings }
-import ./helpers { outline_of, revised, starred_ids, warnings }
+import ./commands { Command }
+import ./helpers { outline_of, revised, starred_ids, starred_words, warnings, words_where }
 import ./lines
 import ./outline { Outline }
 
@@ -41,6 +42,19 @@ test "a moved section keeps its star, and a line that leaves it is quoted until 
   )
   tab.click("Dismiss")
   expect becomes_true(2s, () => shown_warnings(tab) == [])
+}
+
+test "one edit can delete a section, rename another and reorder its lines, and keep every mark" {
+  var shape =
+    outline_of("1. 소개|- 가볍다|2. 소재|- 면|3. 주의|- 질식 위험|- 화기 엄금|4. 배송|- 택배")
+  for (command, at) in [(Command.essential, 4), (:cut, 7), (:pin, 8)] {
+    command.apply(edit shape, at)
+  }
+
+  after = revised(shape, "1. 소개|- 가볍다|2. 안전 경고|- 화기 엄금|- 질식 위험|3. 배송|- 택배")
+  expect starred_words(after) == ["안전 경고"] and warnings(shape, after) == []
+  expect words_where(after, line => after.has_cut(line)) == ["배송"]
+  expect words_where(after, line => line.is_pinned) == ["택배"]
 }
 
 // The new titles include the old ones, and longer and shorter forms of them.
