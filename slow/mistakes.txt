@@ -49,7 +49,7 @@ revising.stet -> revising.tests
 - { former.base } else { base }
 + { former.base } else { former.base }
 
-revising.stet -> splitting.tests
+splitting.stet -> splitting.tests
 - if is_later_piece(origins, id) { none }
 + if id + 1 < origins.size and origins[id] == origins[id + 1] { none }
 
@@ -381,7 +381,7 @@ saving.stet -> deleting.tests
 - holds: current.reading.holds,
 + holds: Map(),
 
-revising.stet -> deleting.tests
+holding.stet -> deleting.tests
 - not counts_higher and (opens_alike
 + (counts_higher or true) and (opens_alike
 

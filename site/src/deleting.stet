@@ -1,6 +1,7 @@
 // Works out what's left of an outline when whole sections are deleted from its text. The page reads
 // a line by those around it, so it would otherwise read the rest another way.
-import ./entries { Entry, Hold, Holds }
+import ./entries { Entry, Hold }
+import ./holding
 import ./lines { Line }
 import ./outline { Outline, Reading }
 
@@ -43,40 +44,34 @@ fn is_unchanged(former: Entry, entry: Entry) -> Bool {
 }
 
 // This is the outline once an edit's deletions are made, and before the rest of that edit.
-// `origins` has the id in it of each line of the edited text.
-pub data Remainder { left: Outline, origins: List<Size?> }
+// Its lines are counted afresh, so `left_ids` has the id in `left` of each line of the edited text.
+pub data Remainder { left: Outline, left_ids: List<Size?> }
 
 pub spec fn Remainder.hold_of(self, id: Int) -> Hold? {
-  some(some(former)) = @origins.get(id) else return none
+  some(some(former)) = @left_ids.get(id) else return none
   @left.reading.holds.get(former)
-}
-
-// Says whether the old line that a new one comes from had its marker off.
-pub spec fn came_off(id: Int, before: Reading, origins: [Size?]) -> Bool {
-  some(some(origin)) = origins.get(id) else return false
-  before.holds.get(origin) == some(:comes_off) or before.entries.get(origin)?.marker is not none
 }
 
 pub fn find_remainder(before: Outline, after: Reading, origins: [Size?]) -> Remainder {
   claim every id: Size {
-    if result.hold_of(id) == some(:comes_off) { came_off(id, before.reading, origins) }
+    if result.hold_of(id) == some(:comes_off) { holding.came_off(id, before.reading, origins) }
   }
 
   kept = find_kept(before, origins)
-  if kept.size == before.lines.size { return Remainder { left: copy before, origins } }
+  if kept.size == before.lines.size { return Remainder { left: copy before, left_ids: origins } }
 
   // Blank lines go with a section or stay behind as the editor pleases, and mustn't move a line.
   ids = List.filled_by(kept.size, id => Size(id))
   is_all = origins == kept.map(id => some(id))
     and ids.all(id => is_unchanged(before.reading.entries[kept[id]], after.entries[id]))
-  new_ids = Map.of(ids, id => (kept[id], id))
-  source = if is_all { after.source } else { without_deleted(before.reading, new_ids) }
-  items = Set.of(kept.filter(id => before.reading.items.has(id)).map(id => new_ids[id]))
-  var left = outline.read(source, items, find_holds(before.reading, kept, source))
-  var remaining = before.lines.filter_map(line => Line { ..line, id: try new_ids.get(line.id) })
-  lines.hold_depths(edit remaining)
+  left_ids = Map.of(ids, id => (kept[id], id))
+  source = if is_all { after.source } else { without_deleted(before.reading, left_ids) }
+  items = Set.of(kept.filter(id => before.reading.items.has(id)).map(id => left_ids[id]))
+  var left = outline.read(source, items, holding.start(before.reading, kept, source))
+  var remaining = before.lines.filter_map(line => Line { ..line, id: try left_ids.get(line.id) })
+  lines.rebase(edit remaining)
   if not left.adopt(remaining) { panic("a line was lost in the deletion") }
-  Remainder { left, origins: origins.map(origin => origin.map(id => new_ids[id])) }
+  Remainder { left, left_ids: origins.map(origin => origin.map(id => left_ids[id])) }
 }
 
 // Returns, in the order of the text, the lines that have something left of their section.
@@ -91,33 +86,11 @@ fn find_kept(before: Outline, origins: [Size?]) -> List<Size> {
   kept.sorted()
 }
 
-fn without_deleted(before: Reading, new_ids: Map<Size, Size>) -> Text {
+fn without_deleted(before: Reading, left_ids: Map<Size, Size>) -> Text {
   var texts: List<Str?> = before.source.lines().map(text => some(text))
   for id, entry in before.entries {
-    if not new_ids.has(id) { texts[entry.line_number - 1] = none }
+    if not left_ids.has(id) { texts[entry.line_number - 1] = none }
   }
 
   texts.filter_map(it => it).join("\n")
-}
-
-// Holds each line that the page would now read another way. "Make item" comes on top of that.
-fn find_holds(before: Reading, kept: [Size], source: Str) -> Holds {
-  claim every id, hold in result {
-    id < kept.size and (hold == :stays_in or before.entries.get(kept[id])?.marker is not none)
-  }
-
-  formers = entries.with_holds(entries.read(before.source), before.holds)
-  var holds: Holds = Map()
-  for id, entry in entries.read(source) {
-    invariant every done, hold in holds {
-      done < kept.size and (hold == :stays_in or before.entries.get(kept[done])?.marker is not none)
-    }
-
-    had_marker = formers[kept[id]].marker is not none
-    if had_marker != (entry.marker is not none) {
-      holds[id] = if had_marker { :comes_off } else { :stays_in }
-    }
-  }
-
-  holds
 }

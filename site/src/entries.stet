@@ -130,7 +130,8 @@ pub fn Entry.marked(self) -> Entry {
 
 fn Entry.unmarked(self) -> Entry { Entry { ..self, marker: none, gap: "", words: @text } }
 
-// A hold keeps a line's marker as it was before other sections were deleted. Holds go by id.
+// A hold keeps a line's marker as it was before other sections were deleted. Holds go by id, and
+// holding.stet starts and ends them.
 pub type Hold = comes_off | stays_in
 pub type Holds = Map<Size, Hold>
 

@@ -121,7 +121,7 @@ pub fn swap_runs(lines: [Line], start: Size, middle: Size, end: Size) -> List<Li
 
 // After a move, a section may no longer be below the correction that gave it its depth. If so, the
 // present depths become the base, so that the next correction doesn't shift it.
-pub fn hold_depths(edit lines: List<Line>) {
+pub fn rebase(edit lines: List<Line>) {
   claim lines.map(without_base) == (old lines).map(without_base)
   claim lines.map(line => line.id) == (old lines).map(line => line.id)
 
@@ -136,7 +136,8 @@ pub fn renest(edit lines: List<Line>, before: [Guess], after: [Guess]) {
   claim has_same_work(lines, old lines)
   claim lines.map(line => line.id) == (old lines).map(line => line.id)
 
-  // A base may have been held after a move, so a new one goes by the line that gave the evidence.
+  // A line may have been rebased after a move, so a new base goes by the line that gave the
+  // evidence.
   var bases = lines.sorted_by(line => line.id).map(line => line.base)
   for id, guess in after {
     if guess.depth == before[id].depth { continue }

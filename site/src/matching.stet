@@ -3,6 +3,7 @@
 import diff
 import ./deleting
 import ./entries { Entry, Holds }
+import ./holding
 import ./lines { Line }
 import ./markers { Style }
 import ./moving { Names }
@@ -80,7 +81,7 @@ pub fn find_origins(
   styles = Set.of(former.items.map(id => former.guesses.get(id)?.style).filter_map(it => it))
   var matcher = Matcher {
     before: describe_with(former, styles, former.holds),
-    after: describe_with(after, styles, presume_holds(former, after)),
+    after: describe_with(after, styles, holding.presume(former, after)),
     successors: List.filled(former.entries.size, none),
     origins: List.filled(after.entries.size, none),
   }
@@ -179,24 +180,6 @@ fn describe_with(reading: Reading, styles: Set<Style>, holds: Holds) -> List<Tra
   }
 
   describe(outline.read(reading.source, items, holds).reading)
-}
-
-// Nor is it known which are held. So a marker that always came off in the old text is taken to.
-fn presume_holds(before: Reading, after: Reading) -> Holds {
-  var always_came_off = Map<Text, Bool>(), holds: Holds = Map()
-  for entry in before.entries {
-    written = (entry.marked().marker else continue).text()
-    always_came_off[written] =
-      entry.marker is not none and always_came_off.get(written) != some(false)
-  }
-
-  for id, entry in after.entries {
-    if entry.marker is not none { continue }
-    written = (entry.marked().marker else continue).text()
-    if always_came_off.get(written) == some(true) { holds[id] = :comes_off }
-  }
-
-  holds
 }
 
 fn describe(reading: Reading) -> List<Traits> {

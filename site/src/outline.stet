@@ -286,7 +286,7 @@ pub fn Outline.move_section(edit self, from: Size, to: Size) {
 
   proof permutation_map(moved, @lines, line => line.id)
   proof permutation_map(moved, @lines, lines.without_base)
-  lines.hold_depths(edit moved)
+  lines.rebase(edit moved)
   proof permutation_transitive(
     moved.map(line => line.id),
     @lines.map(line => line.id),

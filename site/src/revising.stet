@@ -1,13 +1,12 @@
 // Carries the editor's work over to an edited text: her order, depths, folds, stars, items and cut.
 import ./deleting { Remainder }
-import ./entries { Entry, Hold, Holds }
+import ./holding
 import ./lines { Line, has_same_marks }
 import ./matching
-import ./openings
 import ./outline { Outline, Reading }
 import ./placing
 import ./spacing
-import ./units
+import ./splitting { first_pieces, is_later_piece }
 
 pub fn revise(before: Outline, source: Str) -> Outline {
   spec lineage = trace_back(before, outline.read(source))
@@ -23,7 +22,7 @@ pub fn revise(before: Outline, source: Str) -> Outline {
   // A marker that the page would leave in is held off only if it came off the old line.
   claim every id: Size {
     if result.reading.holds.get(id) == some(:comes_off) {
-      deleting.came_off(id, before.reading, lineage.origins)
+      holding.came_off(id, before.reading, lineage.origins)
     }
   }
 
@@ -79,38 +78,9 @@ fn reread(before: Reading, take after: Outline, origins: [Size?], remainder: Rem
     if after.reading.entries[id].opening() == before.entries[former].opening() { items.add(id) }
   }
 
-  holds = carry_holds(remainder, after.reading)
+  holds = holding.carry(remainder, after.reading)
   if items.is_empty() and holds.is_empty() { return after }
   outline.read(after.reading.source, items, holds)
-}
-
-// A hold is let go once the page agrees with it.
-fn carry_holds(remainder: Remainder, after: Reading) -> Holds {
-  claim every id, hold in result { remainder.hold_of(id) == some(hold) }
-
-  var holds: Holds = Map()
-  for id, origin in remainder.origins {
-    former = origin else continue
-    hold = remainder.left.reading.holds.get(former) else continue
-    entry = after.entries[id]
-    is_needed = (hold == :comes_off) == (entry.marker is none)
-    if not is_needed or is_later_piece(remainder.origins, id) { continue }
-    if stays_held(hold, remainder.left.reading.entries[former].marked(), entry.marked()) {
-      holds[id] = hold
-    }
-  }
-
-  holds
-}
-
-// A held line may be renumbered or reworded, but mustn't come to lose a size or an amount.
-fn stays_held(hold: Hold, former: Entry, entry: Entry) -> Bool {
-  if former.text == entry.text { return true }
-  if former.marker?.style() != entry.marker?.style() { return false }
-  opens_alike = units.first_word_or_figure(former.words) == units.first_word_or_figure(entry.words)
-  if hold == :stays_in { return opens_alike }
-  counts_higher = (former.value(), entry.value()) is (some(was), some(now)) and now > was
-  not counts_higher and (opens_alike or openings.read(entry.text) is not none)
 }
 
 // `origins` has the old id of each new line, if it has one. `hosts` has the new ids of the lines
@@ -198,13 +168,13 @@ fn carry_over(
 
   heirs = find_heirs(before, after, lineage)
   places =
-    placing.find_places(remainder.left, after.reading, heirs, first_pieces(remainder.origins))
+    placing.find_places(remainder.left, after.reading, heirs, first_pieces(remainder.left_ids))
   var carried = places.map(place => {
     heir = heirs[place.id]
     if heir.is_pinned { heir } else { Line { ..heir, depth: place.depth } }
   })
 
-  lines.hold_depths(edit carried)
+  lines.rebase(edit carried)
   if not after.adopt(carried) { panic("a line was lost in the revision") }
   after.set_cut(if before.cut_id is none { none } else { lineage.origins.find(before.cut_id) })
   after
@@ -232,13 +202,6 @@ fn find_heirs(before: Outline, after: Outline, lineage: Lineage) -> List<Line> {
   })
 }
 
-fn is_later_piece(origins: [Size?], id: Size) -> Bool { id > 0 and origins[id] == origins[id - 1] }
-
-// Of a line's pieces, only the first takes its place.
-fn first_pieces(origins: [Size?]) -> List<Size?> {
-  List.filled_by(origins.size, id => if is_later_piece(origins, id) { none } else { origins[id] })
-}
-
 // Starts a new line at `tail`, which is the end of the line that has this id.
 pub fn split(before: Outline, id: Size, tail: Str) -> Outline {
   entry = before.reading.entries[id]
@@ -250,6 +213,6 @@ pub fn split(before: Outline, id: Size, tail: Str) -> Outline {
   text = "{indent}{head.trim_end()}\n{indent}{tail}"
   after = outline.read(texts.join("\n"))
   origins: List<Size?> = List.filled_by(after.lines.size, it => if it > id { it - 1 } else { it })
-  whole = Remainder { left: copy before, origins }
+  whole = Remainder { left: copy before, left_ids: origins }
   carry_over(before, reread(before.reading, after, origins, whole), Lineage { origins }, whole)
 }
