@@ -29,23 +29,23 @@ numbering.stet -> numbering.tests
 - :official => write(official_levels[depth], own)
 + :official => write(official_levels[depth], min(own, 12))
 
-revising.stet -> revising.stet
+carrying.stet -> carrying.stet
 - is_pinned: former.is_pinned and (is_first or is_alike),
 + is_pinned: former.is_pinned and is_alike,
 
-revising.stet -> revising.stet
+carrying.stet -> carrying.stet
 - (is_first or is_alike),
 + (is_first or (is_alike and lineage.origins.get(id - 2) != lineage.origins.get(id))),
 
-revising.stet -> splitting.tests
+carrying.stet -> splitting.tests
 - (is_first or is_alike),
 + (is_first or (is_alike and lineage.origins.get(id - 2) != lineage.origins.get(id))),
 
-revising.stet -> revising.tests
+carrying.stet -> revising.tests
 - { former.base } else { base }
 + { base } else { base }
 
-revising.stet -> revising.tests
+carrying.stet -> revising.tests
 - { former.base } else { base }
 + { former.base } else { former.base }
 
@@ -313,7 +313,7 @@ lines.stet -> items.tests
 - (guess.depth + shift).clamp
 + (guess.depth + shift * 0).clamp
 
-revising.stet -> items.tests
+carrying.stet -> items.tests
 - or is_later_piece(origins, id) { continue }
 + { continue }
 
@@ -353,7 +353,7 @@ phone.stet -> phone.tests
 - 1 + block.tucked.size
 + min(1, 1 + block.tucked.size)
 
-revising.stet -> revising.stet
+carrying.stet -> carrying.stet
 - { lineage.origins.find(before.cut_id) }
 + { before.cut_id }
 

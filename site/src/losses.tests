@@ -4,7 +4,7 @@ import test_tabs { css }
 import ./browsing { drawn_stars, edit_text, open_listing, shown_warnings }
 import ./commands { Command }
 import ./helpers { Pick, outline_of, revised, starred_ids, starred_words, text_of, warnings }
-import ./revising { find_dropped, find_origins, find_unstarred, revise }
+import ./revising { find_dropped, find_unstarred, revise }
 
 test "one edit can expose a line, lose a fixed depth and add a line beside a star" with test_tabs {
   set_time_limit(120s)
@@ -47,7 +47,7 @@ test "a star that's joined onto a line of another section may have moved" {
 }
 
 fn origins_of(before: Outline, after: Outline) -> List<Size?> {
-  find_origins(before, outline.read(after.reading.source))
+  matching.find_origins(before, outline.read(after.reading.source))
 }
 
 fn unstarred(before: Outline, after: Outline) -> List<Line> {

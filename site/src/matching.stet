@@ -1,10 +1,11 @@
 // Works out which line of an edited text is which line of the text before it. The same words may
 // be under several headings, so a line is known by its surroundings too.
 import diff
+import ./carrying { Lineage }
 import ./deleting
 import ./entries { Entry, Holds }
 import ./holding
-import ./lines { Line }
+import ./lines
 import ./markers { Style }
 import ./moving { Names }
 import ./outline { Outline, Reading }
@@ -69,13 +70,9 @@ type Matcher {
 }
 
 // Returns the old id of each line of the edited text, or none for a line that's new. If a line was
-// split into pieces, each of them has its id. `after` is that text as the page reads it by itself.
-// `lay_out` gives the outline that an answer would lead to.
-pub fn find_origins(
-  before: Outline,
-  after: Reading,
-  lay_out: pure fn([Size?]) -> List<Line>,
-) -> List<Size?> {
+// split into pieces, each of them has its id. `edited` is that text as the page reads it by itself.
+pub fn find_origins(before: Outline, edited: Outline) -> List<Size?> {
+  after = edited.reading
   if deleting.trace(before, after) is some(kept) { return kept.map(id => some(id)) }
   former = before.reading
   styles = Set.of(former.items.map(id => former.guesses.get(id)?.style).filter_map(it => it))
@@ -100,7 +97,7 @@ pub fn find_origins(
     origins = trial.with_pieces()
     renamed = unchanged.filter(((old_id, new_id)) => trial.origins[new_id] != some(old_id))
     if renamed.is_empty() { return origins }
-    leaves = lines.find_leaves(lay_out(origins))
+    leaves = lines.find_leaves(carrying.carry_over(before, edited, Lineage { origins }).lines)
     settled =
       renamed.filter(((old_id, new_id)) => leaves.has(new_id) or trial.is_swapped(old_id, new_id))
     if settled.is_empty() { return origins }

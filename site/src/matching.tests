@@ -1,9 +1,8 @@
 import ./helpers { outline_of }
-import ./revising
 
 // Returns a digit for each new line, which is the old line that it comes from, or a dot.
 fn origins(before: Str, after: Str) -> Text {
-  found = revising.find_origins(outline_of(before), outline_of(after))
+  found = find_origins(outline_of(before), outline_of(after))
   found.map(origin => if origin is some(id) { "{id}" } else { "." }).join("")
 }
 

@@ -1,9 +1,11 @@
 // Works out where each line goes after the text is edited. The text says which heading a line is
 // under, and the editor's order holds among the lines that she had together.
 import diff
+import ./deleting { Remainder }
 import ./lines { Line }
 import ./nesting { Depth, max_depth }
 import ./outline { Outline, Reading }
+import ./splitting
 
 pub data Place { id: Size, depth: Depth }
 
@@ -13,21 +15,18 @@ type Headings = List<Size?>
 // A line of the edited text was at `position` in the editor's outline, under `heading`.
 data Former { id: Size, position: Size, heading: Size? }
 
-// `heirs` has the new lines in the order of the text, and `origins` has their old ids, each at most
-// once.
-pub fn find_places(
-  before: Outline,
-  after: Reading,
-  heirs: [Line],
-  origins: [Size?],
-) -> List<Place> {
+// `heirs` has the new lines in the order of the text. They're placed by the outline that the edit's
+// deletions have left.
+pub fn find_places(remainder: Remainder, after: Reading, heirs: [Line]) -> List<Place> {
+  before = remainder.left
   var formers_by_id = Map<Size, Former>()
   for position, parent in lines.find_parents(before.lines) {
     id = before.lines[position].id
     formers_by_id[id] = Former { id, position, heading: parent.map(at => before.lines[at].id) }
   }
 
-  formers: List<Former?> = origins.map(origin => origin.map(id => formers_by_id[id]))
+  left_ids = splitting.first_pieces(remainder.left_ids)
+  formers: List<Former?> = left_ids.map(left_id => left_id.map(id => formers_by_id[id]))
   found = walk(with_regrouping(before, after, heirs, formers), heirs, formers)
 
   // The text may now have a section inside the very line that the editor had put under it.

@@ -4,6 +4,7 @@ import ./checks { Problem }
 import ./items
 import ./lines { Line }
 import ./losses { Edit }
+import ./matching
 import ./outline { Outline }
 import ./revising
 
@@ -112,7 +113,7 @@ pub fn problem_detail(current: Outline, problem: Problem) -> Text {
 pub fn edit_warnings(before: Outline, after: Outline) -> List<Text> {
   if not before.lines.any(line => line.is_essential or line.is_pinned) { return [] }
   unmarked = outline.read(after.reading.source)
-  (edited, origins) = (unmarked.reading, revising.find_origins(before, unmarked))
+  (edited, origins) = (unmarked.reading, matching.find_origins(before, unmarked))
   change = Edit { before, after, edited, origins }
   [
     exposure(after, change.find_exposed()),
