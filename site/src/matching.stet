@@ -3,35 +3,14 @@
 import diff
 import ./carrying { Lineage }
 import ./deleting
-import ./entries { Entry, Holds }
-import ./holding
 import ./lines
-import ./markers { Style }
-import ./moving { Names }
+import ./moving
 import ./outline { Outline, Reading }
-import ./renaming { Heading, Written }
+import ./renaming { Heading }
+import ./traits { Traits }
 
 // An edited line is still the same line if this percentage of it is left at its two ends.
 const min_likeness = 50
-
-// `contents` has the words of the line's whole section. `landmark` has those of the nearest line
-// above that isn't repeated, which stands in for a heading in a text that has no markers. Only a
-// line in the style of one that was made an item has an `opening`. `end` is the id of the
-// first line after its section. `bare_words` is without even a marker that was left in.
-data Traits {
-  text: Text,
-  words: Text,
-  bare_words: Text,
-  style: Style,
-  contents: Text,
-  landmark: Text,
-  opening: (Text, Text)?,
-  parent: Size?,
-  is_heading: Bool,
-  is_repeated: Bool,
-  end: Size,
-  heading: Heading? = none,
-}
 
 // The surest evidence comes first.
 table Evidence          | needs_same_parent: Bool {
@@ -75,16 +54,16 @@ pub fn find_origins(before: Outline, edited: Outline) -> List<Size?> {
   after = edited.reading
   if deleting.trace(before, after) is some(kept) { return kept.map(id => some(id)) }
   former = before.reading
-  styles = Set.of(former.items.map(id => former.guesses.get(id)?.style).filter_map(it => it))
+  (old_lines, new_lines) = traits.describe_both(former, after)
   var matcher = Matcher {
-    before: describe_with(former, styles, former.holds),
-    after: describe_with(after, styles, holding.presume(former, after)),
+    before: old_lines,
+    after: new_lines,
     successors: List.filled(former.entries.size, none),
     origins: List.filled(after.entries.size, none),
   }
 
   matcher.describe_headings(before)
-  unchanged = moving.find_unchanged(before, names(matcher.before), names(matcher.after))
+  unchanged = moving.find_unchanged(before, matcher.before, matcher.after)
 
   // An unchanged line with nothing under it, before or after, is never a renamed heading. What's
   // under it afterwards depends on where the fixed depths go, so that's seen by trying an answer.
@@ -167,72 +146,17 @@ fn find_label_hosts(before: Reading, after: Reading, origins: [Size?], old_id: S
   if is_joined { [below] } else { [] }
 }
 
-// Which new lines are items isn't known yet. So that the two texts can be compared, both are read
-// as if every line in the style of one of the editor's items were an item too.
-fn describe_with(reading: Reading, styles: Set<Style>, holds: Holds) -> List<Traits> {
-  if styles.is_empty() and holds == reading.holds { return describe(reading) }
-  var items = Set<Size>()
-  for id, entry in reading.entries {
-    if entry.as_item().marker is some(marker) and styles.has(marker.style()) { items.add(id) }
-  }
-
-  describe(outline.read(reading.source, items, holds).reading)
-}
-
-fn describe(reading: Reading) -> List<Traits> {
-  var uses = Map<Text, Int>()
-  for entry in reading.entries { uses.get_or_insert(words_of(entry), 0) += 1 }
-
-  var found = List<Traits>(), open = List<Size>(), landmark = ""
-  for id, entry in reading.entries {
-    words = words_of(entry)
-    open.retain(above => reading.guesses[above].depth < reading.guesses[id].depth)
-    for above in open {
-      found[above].contents.add("\n{words}")
-      found[above].is_heading = true
-      found[above].end = id + 1
-    }
-
-    is_repeated = uses[words] > 1
-    found.push(Traits {
-      text: entry.text,
-      words,
-      bare_words: words_of(entry.marked()),
-      style: reading.guesses[id].style,
-      contents: words,
-      landmark,
-      opening: if reading.items.has(id) { entry.opening() } else { none },
-      parent: open.last().map(above => above),
-      is_heading: false,
-      is_repeated,
-      end: id + 1,
-    })
-
-    if not is_repeated { landmark = words }
-    open.push(id)
-  }
-
-  found
-}
-
-// A label that's alone is known by its word and its section, since an edit may renumber it.
-fn words_of(entry: Entry) -> Str {
-  some(:number(number)) = entry.marker else return entry.words
-  if entry.words.is_empty() and number.label is some(label) { label.word } else { entry.words }
-}
-
 // If the two texts nest alike, the editor's corrections hold for both.
 fn Matcher.describe_headings(edit self, corrected: Outline) {
-  (one, other) = (written(@before), written(@after))
-  for id, heading in renaming.describe(one, other) { @before[id].heading = heading }
-  for id, heading in renaming.describe(other, one) { @after[id].heading = heading }
-  (inferred, ends) = (one.map(line => line.end), corrected.find_section_ends())
-  if inferred == ends or inferred != other.map(line => line.end) { return }
+  for id, heading in renaming.describe(@before, @after) { @before[id].heading = heading }
+  for id, heading in renaming.describe(@after, @before) { @after[id].heading = heading }
+  (inferred, ends) = (@before.map(line => line.end), corrected.find_section_ends())
+  if inferred == ends or inferred != @after.map(line => line.end) { return }
 
   for id, end in ends { (@before[id].end, @after[id].end) = (end, end) }
-  is_shuffled = one.map(line => line.words).sorted() == other.map(line => line.words).sorted()
-  correct(edit @before, renaming.describe(written(@before), written(@after)), is_shuffled)
-  correct(edit @after, renaming.describe(written(@after), written(@before)), is_shuffled)
+  is_shuffled = @before.map(line => line.words).sorted() == @after.map(line => line.words).sorted()
+  correct(edit @before, renaming.describe(@before, @after), is_shuffled)
+  correct(edit @after, renaming.describe(@after, @before), is_shuffled)
 }
 
 // Like sections, or a list's items, may change places in the text whatever she has put under them.
@@ -246,14 +170,6 @@ fn correct(edit all: [Traits], headings: [Heading?], is_shuffled: Bool) {
     line.heading =
       headings[id].map(it => if may_have_moved { Heading { ..it, place: none } } else { it })
   }
-}
-
-fn written(all: [Traits]) -> List<Written> {
-  all.map(line => Written { words: line.words, style: line.style, end: line.end })
-}
-
-fn names(all: [Traits]) -> List<Names> {
-  all.map(line => Names { words: line.words, bare_words: line.bare_words, text: line.text })
 }
 
 fn Matcher.pair(edit self, old_id: Size, new_id: Size) {

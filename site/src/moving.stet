@@ -2,14 +2,12 @@
 import ./entries { Entry }
 import ./markers { Style }
 import ./outline { Outline, Reading }
-
-// `bare_words` is without even a marker that was left in.
-pub data Names { words: Text, bare_words: Text, text: Text }
+import ./traits { Traits }
 
 // Returns the old and the new id of each line whose words are unchanged, and on no other line of
 // either text. A move can change whether a marker comes off, so the words may be read with or
 // without it. One that stayed in or was kept also tells its line from others with the same words.
-pub fn find_unchanged(corrected: Outline, before: [Names], after: [Names]) -> List<(Size, Size)> {
+pub fn find_unchanged(corrected: Outline, before: [Traits], after: [Traits]) -> List<(Size, Size)> {
   with_marker =
     corrected.lines.filter(it => corrected.words(it) != corrected.entry(it).marked().words)
   kept = Set.of(with_marker.map(line => line.id))

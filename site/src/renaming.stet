@@ -1,8 +1,5 @@
 // Describes each heading by its place and the lines under it, which outlast a change of its words.
-import ./markers { Style }
-
-// `end` is the id of the first line after its section.
-pub data Written { words: Text, style: Style, end: Size }
+import ./traits { Traits }
 
 // `leaves` has the words under a heading, with blanks for smaller headings, which may have been
 // renamed too. `place` has its style, its depth, and how many earlier lines at that depth are in
@@ -12,7 +9,7 @@ pub data Heading { leaves: Text, place: Text?, has_own_words: Bool }
 data Section { depth: Size, leaves: List<Text> }
 
 // Compares one text with the other, and gives none for a line that has nothing under it.
-pub fn describe(own: [Written], other: [Written]) -> List<Heading?> {
+pub fn describe(own: [Traits], other: [Traits]) -> List<Heading?> {
   var other_words = Set<Text>(), other_leaves = Set<List<Text>>()
   var other_pairs = Set<(Size, Text, Text)>()
   for id, section in find_sections(other) {
@@ -43,7 +40,7 @@ pub fn describe(own: [Written], other: [Written]) -> List<Heading?> {
   found
 }
 
-fn find_sections(all: [Written]) -> List<Section> {
+fn find_sections(all: [Traits]) -> List<Section> {
   var sections = List<Section>(), open = List<Size>()
   for id, line in all {
     open.retain(above => all[above].end > id)
