@@ -74,28 +74,28 @@ matching.stet -> joining.tests
 + after.entries[id].text.count(words) >= had
 
 matching.stet -> matching.tests
--   @pair_retitled()
-+   if false { @pair_retitled() }
+-   renaming.pair_retitled(edit pairing)
++   if false { renaming.pair_retitled(edit pairing) }
 
 matching.stet -> matching.tests
--   @pair_in_order()
-+   if false { @pair_in_order() }
+-   repeating.pair_in_order(edit pairing)
++   if false { repeating.pair_in_order(edit pairing) }
 
-matching.stet -> matching.tests
+pairing.stet -> matching.tests
 - if old_ids.size != new_ids.size { continue }
 + if old_ids.size > new_ids.size { continue }
 
-matching.stet -> matching.tests
+repeating.stet -> matching.tests
 - :contents_under_parent => ("", line.contents)
 + :contents_under_parent => ("", line.words)
 
-matching.stet -> matching.tests
+repeating.stet -> matching.tests
 - :landmark_and_words => (line.landmark, line.words)
 + :landmark_and_words => ("", line.words)
 
-matching.stet -> matching.tests
-- has_same_parent and @before[old_id].is_heading
-+ has_same_parent or @before[old_id].is_heading
+rewording.stet -> matching.tests
+- has_same_parent and pairing.before[old_id].is_heading
++ has_same_parent or pairing.before[old_id].is_heading
 
 phrases.stet -> markers.tests
 - is some(score) and score <= 5.0
@@ -317,7 +317,7 @@ carrying.stet -> items.tests
 - or is_later_piece(origins, id) { continue }
 + { continue }
 
-matching.stet -> items.tests
+rewording.stet -> items.tests
 - if opens_alike { 100 }
 + if opens_alike { 0 }
 
@@ -410,12 +410,12 @@ matching.stet -> moving.tests
 + (is_one_move and false) or old_leaves.has(old_id)
 
 matching.stet -> moving.tests
-- leaves.has(new_id) or trial
-+ (leaves.has(new_id) and false) or trial
+- leaves.has(new_id) or is_swapped
++ (leaves.has(new_id) and false) or is_swapped
 
 matching.stet -> moving.tests
-- @successors[old_id] == some(new_id + 1)
-+ false and @successors[old_id] == some(new_id + 1)
+- pairing.successors[old_id] == some(new_id + 1)
++ false and pairing.successors[old_id] == some(new_id + 1)
 
 matching.stet -> moving.tests
 - not heads_others and not is_only_renumbered

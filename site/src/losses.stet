@@ -3,6 +3,7 @@ import ./folding { is_in_section }
 import ./lines { Line }
 import ./matching
 import ./outline { Outline, Reading }
+import ./rewording
 
 // `edited` is the new text as the page reads it by itself, and `origins` has each line's old id.
 pub data Edit { before: read Outline, after: read Outline, edited: read Reading, origins: [Size?] }
@@ -66,7 +67,7 @@ fn Edit.comes_from(self, is_chosen: [Bool], line: Line) -> Bool {
 
   at = @before.position_of(@origins[line.id] else return false) else return false
   (former, title) = (@before.title(@before.lines[at]), @after.title(line))
-  is_chosen[at] and (former.contains(title) or matching.are_alike(former, title))
+  is_chosen[at] and (former.contains(title) or rewording.are_alike(former, title))
 }
 
 // Returns the new lines that have gained the words of an essential one which has no heir.

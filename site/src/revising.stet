@@ -5,6 +5,7 @@ import ./holding
 import ./lines { Line }
 import ./matching
 import ./outline { Outline, Reading }
+import ./rewording
 import ./spacing
 import ./splitting { is_later_piece }
 
@@ -62,7 +63,7 @@ pub fn find_unstarred(before: Outline, after: Outline, origins: [Size?]) -> List
       // A line that merely stands where another was deleted is new all the same, unless it's a
       // heading that's over the same lines.
       is_known = former is some(it)
-        and (matching.are_alike(before.title(it), after.title(line))
+        and (rewording.are_alike(before.title(it), after.title(line))
           or (lines.has_children(after.lines, at)
             and origins.get(line.id + 1) == some(some(it.id + 1))))
       if not is_known or is_later_piece(origins, line.id) { added.push(line) }
