@@ -401,19 +401,19 @@ losses.stet -> renaming.tests
 - gained.has(former) or lost.has(places[id])
 + gained.has(former) and lost.has(places[id])
 
-matching.stet -> moving.tests
-- is_one_move or old_leaves.has(old_id)
-+ is_one_move or (old_leaves.has(old_id) and false)
+moving.stet -> moving.tests
+- only_moves_one or old_leaves.has(old_id)
++ only_moves_one or (old_leaves.has(old_id) and false)
 
-matching.stet -> moving.tests
-- is_one_move or old_leaves.has(old_id)
-+ (is_one_move and false) or old_leaves.has(old_id)
+moving.stet -> moving.tests
+- only_moves_one or old_leaves.has(old_id)
++ (only_moves_one and false) or old_leaves.has(old_id)
 
-matching.stet -> moving.tests
+moving.stet -> moving.tests
 - leaves.has(new_id) or is_swapped
 + (leaves.has(new_id) and false) or is_swapped
 
-matching.stet -> moving.tests
+moving.stet -> moving.tests
 - pairing.successors[old_id] == some(new_id + 1)
 + false and pairing.successors[old_id] == some(new_id + 1)
 
@@ -422,8 +422,8 @@ matching.stet -> moving.tests
 + not heads_others and not (is_only_renumbered and false)
 
 moving.stet -> moving.tests
-- after.map(it => it.bare_words))
-+ after.map(it => it.text))
+- new_lines.map(it => it.bare_words))
++ new_lines.map(it => it.text))
 
 moving.stet -> moving.tests
 - it => kept.has(it.0)

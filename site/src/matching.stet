@@ -1,6 +1,5 @@
 // Works out which line of an edited text is which line of the text before it. The same words may
 // be under several headings, so a line is known by its surroundings too.
-import ./carrying { Lineage }
 import ./deleting
 import ./lines
 import ./moving
@@ -15,29 +14,23 @@ import ./traits
 // Returns the old id of each line of the edited text, or none for a line that's new. If a line was
 // split into pieces, each of them has its id. `edited` is that text as the page reads it by itself.
 pub fn find_origins(before: Outline, edited: Outline) -> List<Size?> {
-  after = edited.reading
-  if deleting.trace(before, after) is some(kept) { return kept.map(id => some(id)) }
-  former = before.reading
-  var (old_lines, new_lines) = traits.describe_both(former, after)
-  renaming.describe_headings(edit old_lines, edit new_lines, before)
-  var pairing = Pairing(old_lines, new_lines)
-  unchanged = moving.find_unchanged(before, old_lines, new_lines)
+  // An edit that only deletes whole sections leaves nothing to guess.
+  if deleting.trace(before, edited.reading) is some(kept) { return kept.map(id => some(id)) }
 
-  // An unchanged line with nothing under it, before or after, is never a renamed heading. What's
-  // under it afterwards depends on where the fixed depths go, so that's seen by trying an answer.
-  (is_one_move, old_leaves) = (moving.is_one_move(former, after), lines.find_leaves(before.lines))
-  var settled = unchanged.filter(((old_id, _)) => is_one_move or old_leaves.has(old_id))
+  var (old_lines, new_lines) = traits.describe_both(before.reading, edited.reading)
+  renaming.describe_headings(edit old_lines, edit new_lines, before)
+
+  // A line that was only moved outranks every other rule. Some are found only by trying an answer,
+  // and the rest is then paired afresh around them.
+  unchanged = moving.find_unchanged(before, edited, old_lines, new_lines)
+  var settled = Pairing(old_lines, new_lines)
+  settled.pair_all(unchanged.find_sure())
   loop {
-    pairing.pair_all(settled)
-    var trial = copy pairing
+    var trial = copy settled
     pair_the_rest(edit trial)
-    origins = splitting.with_pieces(trial)
-    renamed = unchanged.filter(((old_id, new_id)) => trial.origins[new_id] != some(old_id))
-    if renamed.is_empty() { return origins }
-    leaves = lines.find_leaves(carrying.carry_over(before, edited, Lineage { origins }).lines)
-    settled =
-      renamed.filter(((old_id, new_id)) => leaves.has(new_id) or is_swapped(trial, old_id, new_id))
-    if settled.is_empty() { return origins }
+    missed = unchanged.find_missed(trial)
+    if missed.is_empty() { return splitting.with_pieces(trial) }
+    settled.pair_all(missed)
   }
 }
 
@@ -72,14 +65,6 @@ fn pair_the_rest(edit pairing: Pairing) {
 fn pair_by_sole_words(edit pairing: Pairing) {
   pairs = pairing.find_pairs(line => if line.is_repeated { none } else { ("", line.words) })
   pairing.pair_all(pairs)
-}
-
-// Says whether a line's old self is taken to be the next of its own list. That one would be under
-// it only by having its fixed depth.
-fn is_swapped(pairing: Pairing, old_id: Size, new_id: Size) -> Bool {
-  pairing.successors[old_id] == some(new_id + 1)
-    and pairing.after[new_id].parent == pairing.after[new_id + 1].parent
-    and pairing.after[new_id].style == pairing.after[new_id + 1].style
 }
 
 // Returns the new lines that have gained an old line's words, if it no longer has them itself.
