@@ -69,7 +69,7 @@ placing.stet -> placing.tests
 - former.heading == home.heading)
 + former.heading == home.heading or true)
 
-matching.stet -> joining.tests
+joining.stet -> joining.tests
 - after.entries[id].text.count(words) > had
 + after.entries[id].text.count(words) >= had
 
@@ -161,13 +161,13 @@ doubts.stet -> checks.tests
 - if is_settled(current, line) { return none }
 + if false { return none }
 
-revising.stet -> losses.tests
+losses.stet -> losses.tests
 - reworded.has(line.id - 1) or reworded.has(line.id + 1)
 + reworded.has(line.id - 1)
 
-revising.stet -> losses.tests
-- if not is_known or is_later_piece(origins, line.id)
-+ if former is none or is_later_piece(origins, line.id) or (is_known and false)
+losses.stet -> losses.tests
+- if not is_known or is_later_piece(lineage.origins, line.id)
++ if former is none or is_later_piece(lineage.origins, line.id) or (is_known and false)
 
 peers.stet -> peers.tests
 - before.lines[position].depth == former_depth and
@@ -194,7 +194,7 @@ desk.stet -> editing.tests
 + if @source == before.reading.source {
 
 desk.stet -> editing.tests
-- it = revising.revise(it, edited)
+- it = revision.after
 + it = outline.read(edited)
 
 desk.stet -> dock.tests
@@ -417,7 +417,7 @@ moving.stet -> moving.tests
 - pairing.successors[old_id] == some(new_id + 1)
 + false and pairing.successors[old_id] == some(new_id + 1)
 
-matching.stet -> moving.tests
+joining.stet -> moving.tests
 - not heads_others and not is_only_renumbered
 + not heads_others and not (is_only_renumbered and false)
 
@@ -442,5 +442,5 @@ moving.stet -> moving.tests
 + (0, none, marked.words)
 
 losses.stet -> moving.tests
-- or @is_level_with(id, line)
-+ or (@is_level_with(id, line) and false)
+- or is_level_with(revision, id, line)
++ or (is_level_with(revision, id, line) and false)

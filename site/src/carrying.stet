@@ -1,16 +1,17 @@
-// Carries the editor's work over to an edited text, once it's known which new line is which old one:
-// her items, holds, marks, order, depths and cut.
+// Carries the editor's work over to an edited text, once it's known which new line is which old
+// one: her items, holds, marks, order, depths and cut.
 import ./deleting
 import ./entries { Holds }
 import ./holding
+import ./joining { Join }
 import ./lines { Line, has_same_marks }
 import ./outline { Outline, Reading }
 import ./placing
 import ./splitting { is_later_piece }
 
-// `origins` has the old id of each new line, if it has one. `hosts` has the new ids of the lines
-// that a starred one was joined onto.
-pub data Lineage { origins: List<Size?>, hosts: Set<Size> = Set() }
+// `origins` has the old id of each new line, if it has one. `joins` says which new lines the
+// starred ones were joined onto.
+pub data Lineage { origins: List<Size?>, joins: List<Join> = [] }
 
 // `edited` is the new text as the page reads it by itself.
 pub fn carry_over(before: Outline, edited: Outline, lineage: Lineage) -> Outline {
@@ -79,9 +80,10 @@ fn find_heirs(before: Outline, after: Outline, lineage: Lineage) -> List<Line> {
   claim every line in result { inherits(line, before, after.reading, lineage) }
 
   old_lines = Map.of(before.lines, line => (line.id, line))
+  hosts = Set.of(lineage.joins.map(join => join.host))
   List.filled_by(lineage.origins.size, id => {
     base = after.reading.guesses[id].depth
-    fresh = Line { id, depth: base, base, is_essential: lineage.hosts.has(id) }
+    fresh = Line { id, depth: base, base, is_essential: hosts.has(id) }
     former = old_lines[lineage.origins[id] else return fresh]
     is_first = not is_later_piece(lineage.origins, id)
     is_alike = before.guess(former).style == after.reading.guesses[id].style
@@ -111,7 +113,7 @@ pub spec fn stays_an_item(id: Int, before: Reading, after: Reading, origins: [Si
 // the star of a line that was joined onto it. If a line was split, its later pieces don't have its
 // kept marker, and only those in its own style have its fixed depth.
 pub spec fn inherits(line: Line, before: Outline, after: Reading, lineage: Lineage) -> Bool {
-  is_host = lineage.hosts.has(line.id)
+  is_host = any join in lineage.joins { join.host == line.id }
   is_first = lineage.origins.get(line.id - 1) != lineage.origins.get(line.id)
   match lineage.origins.get(line.id) {
     some(some(id)) => any former in before.lines {

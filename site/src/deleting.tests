@@ -9,7 +9,6 @@ import ./folding
 import ./helpers { copied, depths, outline_of, revised, warnings, words }
 import ./lines
 import ./outline { Outline }
-import ./revising
 import ./wording
 
 test "a starred section stays whole when the one before it is deleted, also after a reload"
@@ -184,10 +183,9 @@ test "whatever was done, deleting sections leaves every other line as it was, an
   for heads in [rounds.0, rounds.1] {
     if shape.lines.is_empty() { return }
     (text, expected) = delete(shape, heads.map(at => Size(at % shape.lines.size)))
-    shape =
-      revising.revise(shape, if each(false, true) { text.replace("\n\n", "\n") } else { text })
+    shape = revised(shape, if each(false, true) { text.replace("\n\n", "\n") } else { text })
     expect all_seen(shape) == expected and reloaded(shape) == shape
-    expect all_seen(revising.revise(shape, shape.reading.source + "\n")) == expected
+    expect all_seen(revised(shape, shape.reading.source + "\n")) == expected
   }
 }
 
@@ -210,5 +208,5 @@ test "among repeated lines, the outline is as some deletion that gives the same 
     delete(shape, positions.filter(at => (bits >> at) & 1 == 1))
   })
 
-  expect possible.has((text, all_seen(revising.revise(shape, text))))
+  expect possible.has((text, all_seen(revised(shape, text))))
 }

@@ -7,6 +7,7 @@ import ./commands { Command }
 import ./folding
 import ./items
 import ./lines { Line }
+import ./losses
 import ./nesting { Depth }
 import ./outline { Outline }
 import ./peers
@@ -180,10 +181,10 @@ pub fn show_stage(chosen: Stage) {
 
 pub fn revise(edited: Str) {
   if edited == @source { return }
-  before = copy @current
-  change(it => it = revising.revise(it, edited))
+  revision = revising.revise(@current, edited)
+  change(it => it = revision.after)
   forget_selection()
-  for warning in wording.edit_warnings(before, @current) {
+  for warning in wording.edit_warnings(losses.find(revision)) {
     toasts.show(warning, kind: :warning, duration: 0s)
   }
 }

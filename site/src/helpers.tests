@@ -3,6 +3,7 @@ import ./checks { Problem }
 import ./commands { Command }
 import ./export
 import ./lines { Line }
+import ./losses
 import ./numbering { Scheme }
 import ./outline { Outline }
 import ./revising
@@ -18,14 +19,14 @@ pub fn made(lines: Str, ids: [Size]) -> Outline {
   shape
 }
 
-// Makes the text these lines, as Edit text does.
+// Makes the text these lines, as Edit text does. Either a bar or a line break may end each.
 pub fn revised(before: Outline, lines: Str) -> Outline {
-  revising.revise(before, lines.replace("|", "\n"))
+  revising.revise(before, lines.replace("|", "\n")).after
 }
 
 // Returns the warnings for the edit that leads from one outline to the other.
 pub fn warnings(before: Outline, after: Outline) -> List<Text> {
-  wording.edit_warnings(before, after)
+  wording.edit_warnings(losses.find(revising.revise(before, after.reading.source)))
 }
 
 // Returns a digit for each line's depth.

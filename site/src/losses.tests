@@ -4,7 +4,7 @@ import test_tabs { css }
 import ./browsing { drawn_stars, edit_text, open_listing, shown_warnings }
 import ./commands { Command }
 import ./helpers { Pick, outline_of, revised, starred_ids, starred_words, text_of, warnings }
-import ./revising { find_dropped, find_unstarred, revise }
+import ./revising { revise }
 
 test "one edit can expose a line, lose a fixed depth and add a line beside a star" with test_tabs {
   set_time_limit(120s)
@@ -46,12 +46,8 @@ test "a star that's joined onto a line of another section may have moved" {
     == ["A star may have moved to another section. Check that it belongs on “택배 새우 함유”."]
 }
 
-fn origins_of(before: Outline, after: Outline) -> List<Size?> {
-  matching.find_origins(before, outline.read(after.reading.source))
-}
-
 fn unstarred(before: Outline, after: Outline) -> List<Line> {
-  find_unstarred(before, after, origins_of(before, after))
+  find_unstarred(revise(before, after.reading.source))
 }
 
 type Position = Int where 0 <= it < 9
@@ -64,10 +60,9 @@ test "every star and fixed depth is either carried over or reported" (
   var shape = outline.read("{text_of(first)}\n※ note")
   at = marked % shape.lines.size
   if each(true, false) { shape.set_essential(at, true) } else { shape.set_depth(at, 0) }
-  after = revise(shape, text_of(second))
-  is_carried = after.lines.any(line => line.is_essential or line.is_pinned)
-  expect find_dropped(shape, after.reading, origins_of(shape, after))
-    == if is_carried { [] } else { [shape.lines[at]] }
+  revision = revise(shape, text_of(second))
+  is_carried = revision.after.lines.any(line => line.is_essential or line.is_pinned)
+  expect find_dropped(revision) == if is_carried { [] } else { [shape.lines[at]] }
 }
 
 table Half   | first: Str                 | second: Str {

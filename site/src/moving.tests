@@ -8,7 +8,6 @@ import ./folding
 import ./helpers { outline_of, revised, starred_words, warnings, words_where }
 import ./lines { Line }
 import ./outline { Outline }
-import ./revising
 
 const notice = "1. 안내|- 국내산|- 새우 함유|※ 냉동 보관"
 const swapped = "1. 안내|- 새우 함유|- 국내산|※ 냉동 보관"
@@ -120,7 +119,7 @@ test "a line that comes to be above an outdented note has nothing under it" {
   var shape = outline_of("- 새우 함유|※ 냉동 보관|- 국내산|※ 제주 추가")
   shape.set_essential(0, true)
   shape.set_depth(3, 0)
-  after = revising.revise(shape, "- 이름\n- 밀 함유\n※ 냉동 보관\n- 새우 함유\n※ 제주 추가")
+  after = revised(shape, "- 이름\n- 밀 함유\n※ 냉동 보관\n- 새우 함유\n※ 제주 추가")
   expect starred_words(after) == ["새우 함유"]
 }
 
@@ -139,7 +138,7 @@ test "a line that only its number tells apart is moved too, though it's a headin
     command.apply(edit shape, at)
   }
 
-  after = revising.revise(shape, "(27) 허리\n(26) 허리\n1. 소재\n2. 세탁")
+  after = revised(shape, "(27) 허리\n(26) 허리\n1. 소재\n2. 세탁")
   expect starred_words(after) == ["(26) 허리"]
 }
 
@@ -240,7 +239,7 @@ test "whichever line is moved, every mark stays with its words, if no other line
         moved(written, from, to)
       }
 
-      after = revising.revise(before, source_of(edited))
+      after = revised(before, source_of(edited))
       for line in written {
         was_at = find_only(before, written, line.words) else continue
         at = find_only(after, edited, line.words) else panic("it's gone")
@@ -284,7 +283,7 @@ test "every mark stays with its words when a move changes which markers come off
   for from in 0..ids.size {
     for to in 0..ids.size {
       order = moved(ids, from, to)
-      after = revising.revise(before, order.map(id => texts[id]).join("\n"))
+      after = revised(before, order.map(id => texts[id]).join("\n"))
       for was_at, line in before.lines {
         if before.lines.count(other => before.words(other) == before.words(line)) > 1 { continue }
         at = after.lines.find_where(it => order[it.id] == line.id) else panic("it's gone")
@@ -321,7 +320,7 @@ test "whatever else is changed, a line with nothing under it before or after has
       var traded = copy written
       (traded[one].words, traded[other].words) = (written[other].words, written[one].words)
       edited = rewritten(traded, rewrites)
-      after = revising.revise(before, source_of(edited))
+      after = revised(before, source_of(edited))
       for line in written {
         was_at = find_only(before, written, line.words) else continue
         at = find_only(after, edited, line.words) else continue
@@ -341,7 +340,7 @@ test "a heading that's given new words in its place still keeps its marks" (list
   for id, line in written {
     at = find_only(before, written, line.words) else continue
     if not lines.has_children(before.lines, at) { continue }
-    after = revising.revise(before, source_of(rewritten(written, [:reword(id)])))
+    after = revised(before, source_of(rewritten(written, [:reword(id)])))
     expect marks_at(after, after.position_of(id) else panic("it's gone")) == marks_at(before, at)
   }
 }

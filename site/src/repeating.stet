@@ -45,7 +45,11 @@ pub fn pair_in_order(edit pairing: Pairing) {
   })
 
   new_tokens: List<Token> = List.filled_by(pairing.after.size, id => {
-    if pairing.origins[id] is some(old_id) { :paired(old_id) } else { :unpaired(pairing.after[id].words) }
+    if pairing.origins[id] is some(old_id) {
+      :paired(old_id)
+    } else {
+      :unpaired(pairing.after[id].words)
+    }
   })
 
   for change in diff.items(old_tokens, new_tokens) {

@@ -53,8 +53,8 @@ test "with no edit nothing changes, and with any edit the fixed line that's left
 ) {
   var shape = outline.read("{text_of(first)}\n※ fixed")
   shape.set_depth(shape.lines.size - 1, depth)
-  expect revise(shape, shape.reading.source) == shape
-  after = revise(shape, "※ fixed\n{text_of(second)}")
+  expect revised(shape, shape.reading.source) == shape
+  after = revised(shape, "※ fixed\n{text_of(second)}")
   expect after.lines.filter(line => line.is_pinned).map(line => (line.id, line.depth))
     == [(0, depth)]
 }
@@ -107,7 +107,7 @@ test "however like lines are shuffled and deleted in the text, each keeps its ow
   }
 
   expected = write_parts(parts, is_edited: true)
-  after = revise(shape, expected.map(line => line.text).join("\n"))
+  after = revised(shape, expected.map(line => line.text).join("\n"))
   expect after.lines.size == expected.size
 
   // With fixed depths, deleting other sections can give the very same text, and that comes first.
@@ -134,7 +134,7 @@ test "whatever was done to the outline, mending a slip in the text changes nothi
   var shape = outline.read(texts.join("\n"))
   for (command, at) in steps { command.apply(edit shape, at) }
   texts[mended].add("z")
-  after = revise(shape, texts.join("\n"))
+  after = revised(shape, texts.join("\n"))
   expect after.lines == shape.lines and after.cut_id == shape.cut_id
 }
 
@@ -162,6 +162,6 @@ test "whatever was made an item, mending the end of a line changes nothing else"
   }
 
   if mended != 6 { texts[mended].add("z") }
-  after = revise(shape, texts.join("\n"))
+  after = revised(shape, texts.join("\n"))
   expect after.lines == shape.lines and after.reading.items == shape.reading.items
 }

@@ -8,7 +8,10 @@ const min_likeness = 50
 // An edited line is looked for beside the lines that it used to be between.
 pub fn pair_by_neighbors(edit pairing: Pairing) {
   for id in 0..pairing.before.size {
-    if pairing.successors[id] is not none or (id > 0 and pairing.successors[id - 1] is none) { continue }
+    if pairing.successors[id] is not none or (id > 0 and pairing.successors[id - 1] is none) {
+      continue
+    }
+
     gone = run_from(pairing.successors, id, step: 1)
     start = if id == 0 { 0 } else { (pairing.successors[id - 1] else continue) + 1 }
     end = if id + gone.size == pairing.before.size {
@@ -19,7 +22,12 @@ pub fn pair_by_neighbors(edit pairing: Pairing) {
 
     under_previous = run_from(pairing.origins, start, step: 1)
     is_enclosed = start + under_previous.size == end
-    over_next: List<Size> = if is_enclosed { [] } else { run_from(pairing.origins, end - 1, step: -1) }
+    over_next: List<Size> = if is_enclosed {
+      []
+    } else {
+      run_from(pairing.origins, end - 1, step: -1)
+    }
+
     pair_alike(edit pairing, gone, under_previous + over_next, is_enclosed)
   }
 }
@@ -39,11 +47,15 @@ fn run_from(partners: [Size?], start: Int, step: Int) -> List<Size> {
 fn pair_alike(edit pairing: Pairing, gone: [Size], come: [Size], is_enclosed: Bool) {
   for id in gone {
     open = come.filter(
-      other => pairing.origins[other] is none and (is_enclosed or are_placed_alike(pairing, id, other))
+      other => pairing.origins[other] is none
+        and (is_enclosed or are_placed_alike(pairing, id, other))
     )
-    best = open.min_by(other => -resemblance(pairing.before[id], pairing.after[other])) else continue
+    best =
+      open.min_by(other => -resemblance(pairing.before[id], pairing.after[other])) else continue
     is_only_one = gone.size == 1 and open.size == 1
-    if is_only_one or resemblance(pairing.before[id], pairing.after[best]) >= min_likeness { pairing.pair(id, best) }
+    if is_only_one or resemblance(pairing.before[id], pairing.after[best]) >= min_likeness {
+      pairing.pair(id, best)
+    }
   }
 }
 

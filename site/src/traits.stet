@@ -1,4 +1,5 @@
-// Describes each line of the old and the edited text, in all the ways that the matching compares them.
+// Describes each line of the old and the edited text, in all the ways that the matching compares
+// them.
 import ./entries { Entry, Holds }
 import ./holding
 import ./markers { Style }
@@ -16,8 +17,8 @@ pub data Traits {
   // These are the words of the line's whole section.
   contents: Text,
 
-  // These are the words of the nearest line above that isn't repeated. It stands in for a heading in
-  // a text that has no markers.
+  // These are the words of the nearest line above that isn't repeated. It stands in for a heading
+  // in a text that has no markers.
   landmark: Text,
 
   // Only a line in the style of one that was made an item has this.

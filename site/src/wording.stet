@@ -3,10 +3,8 @@ import unicode
 import ./checks { Problem }
 import ./items
 import ./lines { Line }
-import ./losses { Edit }
-import ./matching
+import ./losses { Losses }
 import ./outline { Outline }
-import ./revising
 
 const max_quote_width = 40
 
@@ -110,21 +108,17 @@ pub fn problem_detail(current: Outline, problem: Problem) -> Text {
 }
 
 // Says what an edit of the text may have cost the editor.
-pub fn edit_warnings(before: Outline, after: Outline) -> List<Text> {
-  if not before.lines.any(line => line.is_essential or line.is_pinned) { return [] }
-  unmarked = outline.read(after.reading.source)
-  (edited, origins) = (unmarked.reading, matching.find_origins(before, unmarked))
-  change = Edit { before, after, edited, origins }
+pub fn edit_warnings(found: Losses) -> List<Text> {
   [
-    exposure(after, change.find_exposed()),
-    doubt(after, change.find_doubtful_stars()),
-    loss(before, revising.find_dropped(before, edited, origins)),
-    missing_stars(after, revising.find_unstarred(before, after, origins)),
+    exposure(found.exposed),
+    doubt(found.doubtful),
+    loss(found.dropped),
+    missing_stars(found.unstarred),
   ].filter_map(it => it)
 }
 
-fn exposure(after: Outline, exposed: [Line]) -> Text? {
-  first = quote(after.title(try exposed.first()))
+fn exposure(exposed: [Text]) -> Text? {
+  first = quote(try exposed.first())
   others = (exposed.size - 1).with_noun("other line", "other lines")
   if exposed.size == 1 {
     "{first} is no longer in an essential section. Star it, or choose Undo."
@@ -133,8 +127,8 @@ fn exposure(after: Outline, exposed: [Line]) -> Text? {
   }
 }
 
-fn doubt(after: Outline, starred: [Line]) -> Text? {
-  first = quote(after.title(try starred.first()))
+fn doubt(starred: [Text]) -> Text? {
+  first = quote(try starred.first())
   others = (starred.size - 1).with_noun("other line", "other lines")
   if starred.size == 1 {
     "A star may have moved to another section. Check that it belongs on {first}."
@@ -143,9 +137,8 @@ fn doubt(after: Outline, starred: [Line]) -> Text? {
   }
 }
 
-// Says which lines of the outline before an edit took their marks with them.
-fn loss(before: Outline, dropped: [Line]) -> Text? {
-  first = quote(before.title(try dropped.first()))
+fn loss(dropped: [Text]) -> Text? {
+  first = quote(try dropped.first())
   others = (dropped.size - 1).with_noun("other line", "other lines")
   if dropped.size == 1 {
     "A star or a fixed depth was lost with {first}. Undo brings it back."
@@ -154,9 +147,9 @@ fn loss(before: Outline, dropped: [Line]) -> Text? {
   }
 }
 
-fn missing_stars(after: Outline, unstarred: [Line]) -> Text? {
+fn missing_stars(unstarred: [Text]) -> Text? {
   if unstarred.is_empty() { return none }
-  quotes = unstarred.map(line => quote(after.title(line))).join(", ")
+  quotes = unstarred.map(title => quote(title)).join(", ")
   if unstarred.size == 1 {
     "A starred line was changed, and the new line beside it has no star: {quotes}. "
       + "Star it too if it's essential."
