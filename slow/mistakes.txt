@@ -398,8 +398,8 @@ losses.stet -> losses.stet
 + all[at].is_essential and is_under[at]
 
 losses.stet -> renaming.tests
-- gained.has(former) or lost.has(places[id])
-+ gained.has(former) and lost.has(places[id])
+- @gained.has(was) or @lost.has(now)
++ @gained.has(was) and @lost.has(now)
 
 moving.stet -> moving.tests
 - only_moves_one or old_leaves.has(old_id)
@@ -442,5 +442,5 @@ moving.stet -> moving.tests
 + (0, none, marked.words)
 
 losses.stet -> moving.tests
-- or is_level_with(revision, id, line)
-+ or (is_level_with(revision, id, line) and false)
+- or @is_level_with(former, id)
++ or (@is_level_with(former, id) and false)

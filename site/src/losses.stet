@@ -151,113 +151,150 @@ fn find_unstarred(revision: Revision) -> List<Line> {
 // Returns the starred lines that may not be the ones that the editor starred. A line that was
 // plainly moved isn't among them.
 fn find_doubtful_stars(revision: Revision) -> List<Line> {
-  formers = find_places(revision.before.lines, id => id)
-  places = find_places(revision.after.lines, id => revision.lineage.origins[id])
-  (gained, lost) = compare(formers, places, revision.lineage.origins)
-  is_reworded = could_be_only_reworded(revision, formers, places)
+  comparison = compare(revision)
   var doubtful = Set<Size>()
   for line in revision.before.lines {
     if not line.is_essential { continue }
-    former = formers[line.id]
-    for join in revision.lineage.joins.filter(it => it.old_id == line.id) {
-      id = join.host
-      is_its_heading =
-        revision.lineage.origins[id] is some(origin) and former.under == :line(origin)
-      is_near = places[id].under == former.under or is_its_heading
-      if is_reworded or not is_near { doubtful.add(id) }
-    }
-
-    // Its words may now be another line's, as when two prices are raised. One of them may be over a
-    // note and the other not.
     id = revision.lineage.origins.find(line.id) else continue
-    is_comparable = places[id].is_heading == former.is_heading or is_level_with(revision, id, line)
-    is_elsewhere = is_comparable and places[id].under != former.under
-    is_only_renested = former.is_heading
-      and id > 0
-      and line.id > 0
-      and revision.lineage.origins[id - 1] == some(line.id - 1)
-    has_a_rival =
-      is_elsewhere and not is_only_renested and (gained.has(former) or lost.has(places[id]))
-    is_renamed = is_reworded and id != line.id and is_renamed(revision, line.id, formers)
-    if has_a_rival or is_renamed or heads_only_strangers(revision, id, formers) { doubtful.add(id) }
+    is_doubtful = comparison.is_elsewhere_among_changes(line, id)
+      or comparison.heads_only_strangers(line, id)
+      or comparison.could_be_renamed_or_moved(line, id)
+    if is_doubtful { doubtful.add(id) }
+  }
+
+  for join in revision.lineage.joins {
+    if comparison.is_a_doubtful_join(join) { doubtful.add(join.host) }
   }
 
   revision.after.lines.filter(line => line.is_essential and doubtful.has(line.id))
 }
 
+// The line is under another heading, and other lines came or went there. Its words may then be
+// another line's, as when two prices are raised.
+fn Comparison.is_elsewhere_among_changes(self, former: Line, id: Size) -> Bool {
+  (was, now) = (@old_footings[former.id], @new_footings[id])
+  if now.under == was.under { return false }
+
+  // A heading that still follows the same line was only nested another way.
+  if was.is_heading and id > 0 and former.id > 0 and @origins[id - 1] == some(former.id - 1) {
+    return false
+  }
+
+  // One of two prices may be over a note and the other not.
+  is_comparable = now.is_heading == was.is_heading or @is_level_with(former, id)
+  is_comparable and (@gained.has(was) or @lost.has(now))
+}
+
+// The heading has lost all of its lines, and has some of another's instead.
+fn Comparison.heads_only_strangers(self, former: Line, id: Size) -> Bool {
+  at = @after.position_of(id) else panic("every line is in the outline")
+  section = @after.lines[at + 1..lines.section_end(@after.lines, at)]
+  known = section.filter_map(line => @origins[line.id])
+  @old_footings[former.id].is_heading
+    and not known.is_empty()
+    and not known.any(other => other == former.id or @old_footings[other].under == :line(former.id))
+}
+
+// The line was taken to be moved and renamed, but the edit may only have reworded lines in place.
+fn Comparison.could_be_renamed_or_moved(self, former: Line, id: Size) -> Bool {
+  id != former.id and @could_be_only_reworded and @is_renamed(former.id)
+}
+
+// The line was joined onto one that's neither its sibling nor its heading, or else the edit may
+// only have reworded lines in place.
+fn Comparison.is_a_doubtful_join(self, join: Join) -> Bool {
+  was_under = @old_footings[join.old_id].under
+  is_its_heading = @origins[join.host] is some(origin) and was_under == :line(origin)
+  is_its_sibling = @new_footings[join.host].under == was_under
+  @could_be_only_reworded or not (is_its_sibling or is_its_heading)
+}
+
+// Says whether a new line has an old one's words, at the same depth of its text.
+fn Comparison.is_level_with(self, former: Line, id: Size) -> Bool {
+  @after.reading.entries[id].words == @before.entry(former).words
+    and @after.reading.guesses[id].depth == @before.guess(former).depth
+}
+
+// Says whether an old line, or a heading above it, now has other words.
+fn Comparison.is_renamed(self, old_id: Size) -> Bool {
+  var above: Under = :line(old_id)
+  while above is :line(former) {
+    id = @origins.find(former) else return true
+    if @after.reading.entries[id].words != @before.reading.entries[former].words { return true }
+    above = @old_footings[former].under
+  }
+
+  false
+}
+
 // A line is under a line of the old text, under one that's new, or at the top.
 type Under = line(old_id: Size) | new_line | top
 
-data Place { under: Under, is_heading: Bool }
+data Footing { under: Under, is_heading: Bool }
 
-// Returns each line's place, by its id.
-fn find_places(all: [Line], origin_of: pure fn(Size) -> Size?) -> Map<Size, Place> {
-  var places = Map<Size, Place>()
+// This has each line's footing by its id, before and after an edit. `gained` has the footings that
+// a line has come to, and `lost` has those that one has left.
+data Comparison {
+  before: read Outline,
+  after: read Outline,
+  origins: [Size?],
+  old_footings: Map<Size, Footing>,
+  new_footings: Map<Size, Footing>,
+  gained: Set<Footing>,
+  lost: Set<Footing>,
+  could_be_only_reworded: Bool,
+}
+
+fn compare(revision: Revision) -> Comparison {
+  origins = revision.lineage.origins[..]
+  old_footings = find_footings(revision.before.lines, id => id)
+  new_footings = find_footings(revision.after.lines, id => origins[id])
+  var gained = Set<Footing>(), unmoved = Set<Size>(), at_a_note = Set<Text>()
+  for id, now in new_footings {
+    if origins[id] is some(origin) and old_footings[origin].under == now.under {
+      unmoved.add(origin)
+      if old_footings[origin].is_heading != now.is_heading {
+        at_a_note.add(revision.after.reading.entries[id].words)
+      }
+    } else {
+      gained.add(now)
+    }
+  }
+
+  lost = Set.of(old_footings.keys().filter(id => not unmoved.has(id)).map(id => old_footings[id]))
+  Comparison {
+    before: revision.before,
+    after: revision.after,
+    origins,
+    old_footings,
+    new_footings,
+    gained,
+    lost,
+    could_be_only_reworded: could_be_only_reworded(revision.before, revision.after, at_a_note),
+  }
+}
+
+// Returns each line's footing, by its id.
+fn find_footings(all: [Line], origin_of: pure fn(Size) -> Size?) -> Map<Size, Footing> {
+  var footings = Map<Size, Footing>()
   for at, parent in lines.find_parents(all) {
     under: Under = match parent {
       some(above) => if origin_of(all[above].id) is some(id) { :line(id) } else { :new_line }
       none => :top
     }
 
-    places[all[at].id] = Place { under, is_heading: lines.has_children(all, at) }
+    footings[all[at].id] = Footing { under, is_heading: lines.has_children(all, at) }
   }
 
-  places
-}
-
-// Returns the places that have gained a line, and those that have lost one.
-fn compare(
-  formers: Map<Size, Place>,
-  places: Map<Size, Place>,
-  origins: [Size?],
-) -> (Set<Place>, Set<Place>) {
-  var gained = Set<Place>(), unmoved = Set<Size>()
-  for id, place in places {
-    if origins[id] is some(origin) and formers[origin].under == place.under {
-      unmoved.add(origin)
-    } else {
-      gained.add(place)
-    }
-  }
-
-  (gained, Set.of(formers.keys().filter(id => not unmoved.has(id)).map(id => formers[id])))
-}
-
-// Says whether a new line has an old one's words, at the same depth of its text.
-fn is_level_with(revision: Revision, id: Size, former: Line) -> Bool {
-  revision.after.reading.entries[id].words == revision.before.entry(former).words
-    and revision.after.reading.guesses[id].depth == revision.before.guess(former).depth
-}
-
-// Says whether a heading has lost all of its lines, and has some of another's instead.
-fn heads_only_strangers(revision: Revision, id: Size, formers: Map<Size, Place>) -> Bool {
-  at = revision.after.position_of(id) else panic("every line is in the outline")
-  origin = revision.lineage.origins[id] else return false
-  section = revision.after.lines[at + 1..lines.section_end(revision.after.lines, at)]
-  known = section.filter_map(line => revision.lineage.origins[line.id])
-  formers[origin].is_heading
-    and not known.is_empty()
-    and not known.any(other => other == origin or formers[other].under == :line(origin))
+  footings
 }
 
 // The text has kept its shape, and the lines under its headings haven't just changed places.
-fn could_be_only_reworded(
-  revision: Revision,
-  formers: Map<Size, Place>,
-  places: Map<Size, Place>,
-) -> Bool {
-  // A line that comes to be over its own list's note, or leaves it, counts in both texts.
-  var at_a_note = Set<Text>()
-  for id, place in places {
-    former = formers[revision.lineage.origins[id] else continue]
-    if former.under == place.under and former.is_heading != place.is_heading {
-      at_a_note.add(revision.after.reading.entries[id].words)
-    }
-  }
-
-  (one, other) = (leaves(revision.before, at_a_note), leaves(revision.after, at_a_note))
-  revision.before.reading.guesses.map(it => it.depth)
-      == revision.after.reading.guesses.map(it => it.depth)
+// `at_a_note` has the words of each line that has come to be over its own list's note, or has left
+// it. Such a line counts in both texts.
+fn could_be_only_reworded(before: Outline, after: Outline, at_a_note: Set<Text>) -> Bool {
+  (one, other) = (leaves(before, at_a_note), leaves(after, at_a_note))
+  before.reading.guesses.map(it => it.depth) == after.reading.guesses.map(it => it.depth)
     and (one == other or one.sorted() != other.sorted())
 }
 
@@ -269,19 +306,4 @@ fn leaves(shape: Outline, also: Set<Text>) -> List<Text> {
     .filled_by(ends.size, id => Size(id))
     .filter(id => ends[id] == id + 1 or also.has(shape.reading.entries[id].words))
   ids.map(id => shape.reading.entries[id].words)
-}
-
-// Says whether an old line, or a heading above it, now has other words.
-fn is_renamed(revision: Revision, old_id: Size, formers: Map<Size, Place>) -> Bool {
-  var above: Under = :line(old_id)
-  while above is :line(former) {
-    id = revision.lineage.origins.find(former) else return true
-    if revision.after.reading.entries[id].words != revision.before.reading.entries[former].words {
-      return true
-    }
-
-    above = formers[former].under
-  }
-
-  false
 }
