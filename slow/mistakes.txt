@@ -201,13 +201,13 @@ desk.stet -> dock.tests
 - if is_everywhere { accepted.everywhere }
 + if is_everywhere or true { accepted.everywhere }
 
-saving.stet -> saving.tests
-- lines: current.lines,
-+ lines: current.lines.map(line => Line { ..line, is_essential: false }),
+outline.stet -> saving.tests
+-     lines: @lines,
++     lines: @lines.map(line => Line { ..line, is_essential: false }),
 
-saving.stet -> saving.tests
-- lines: current.lines,
-+ lines: current.lines.map(line => Line { ..line, keeps_marker: false }),
+outline.stet -> saving.tests
+-     lines: @lines,
++     lines: @lines.map(line => Line { ..line, keeps_marker: false }),
 
 copying.stet -> copying.tests
 - export.html(desk.current, settings.scheme)
@@ -321,7 +321,7 @@ rewording.stet -> items.tests
 - if opens_alike { 100 }
 + if opens_alike { 0 }
 
-saving.stet -> saving.tests
+outline.stet -> saving.tests
 - knows_labels: true
 + knows_labels: false
 
@@ -357,9 +357,9 @@ carrying.stet -> carrying.stet
 - { lineage.origins.find(before.cut_id) }
 + { before.cut_id }
 
-saving.stet -> saving.tests
-- cut_id: current.cut_id
-+ cut_id: current.find_cut()
+outline.stet -> saving.tests
+-     cut_id: @cut_id,
++     cut_id: @find_cut(),
 
 outline.stet -> tabs.tests
 - is_folded: all[at].is_folded and foldable[at]
@@ -377,8 +377,8 @@ runs.stet -> runs.tests
 - if run.unit != unit { run.unit = none }
 + if run.unit != unit { run.unit = unit }
 
-saving.stet -> deleting.tests
-- holds: current.reading.holds,
+outline.stet -> deleting.tests
+- holds: @reading.holds,
 + holds: Map(),
 
 holding.stet -> deleting.tests

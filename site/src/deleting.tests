@@ -149,12 +149,6 @@ fn seen(shape: Outline, line: lines.Line) -> Seen {
 
 fn all_seen(shape: Outline) -> List<Seen> { shape.lines.map(line => seen(shape, line)) }
 
-fn reloaded(shape: Outline) -> Outline {
-  outline.restore(
-    shape.reading.source, shape.lines, shape.reading.items, shape.cut_id, shape.reading.holds,
-  )
-}
-
 // Returns the text without these sections, and what should be left of the outline.
 fn delete(shape: Outline, heads: [Size]) -> (Text, List<Seen>) {
   gone = heads.flat_map(at => shape.lines[at..lines.section_end(shape.lines, at)].map(it => it.id))
@@ -184,7 +178,7 @@ test "whatever was done, deleting sections leaves every other line as it was, an
     if shape.lines.is_empty() { return }
     (text, expected) = delete(shape, heads.map(at => Size(at % shape.lines.size)))
     shape = revised(shape, if each(false, true) { text.replace("\n\n", "\n") } else { text })
-    expect all_seen(shape) == expected and reloaded(shape) == shape
+    expect all_seen(shape) == expected and outline.restore(shape.to_saved()) == shape
     expect all_seen(revised(shape, shape.reading.source + "\n")) == expected
   }
 }

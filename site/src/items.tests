@@ -121,8 +121,7 @@ test "whatever was done, making an item or taking it back keeps the order and th
     expect not (now.keeps_marker and shape.is_item(now))
   }
 
-  expect outline.restore(shape.reading.source, shape.lines, shape.reading.items, shape.cut_id)
-    == shape
+  expect outline.restore(shape.to_saved()) == shape
 }
 
 test "choosing the command again leaves no trace" {

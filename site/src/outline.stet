@@ -1,4 +1,5 @@
 // A description, and what the editor has decided about it. Every change goes through this file.
+import json { Json }
 import ./entries { Entry, Holds }
 import ./folding
 import ./lines { Line, has_same_stars }
@@ -45,21 +46,40 @@ pub fn read(source: Str, items: Set<Size> = Set(), holds: Holds = Map()) -> Outl
   }
 }
 
-// Opens a description that was saved. If the lines don't fit the text, the text alone is opened.
-pub fn restore(
-  source: Str,
-  saved: [Line],
+// This is all that outlasts a reload, as the browser stores it. Older work lacks the later fields,
+// so each needs a default.
+pub data Saved {
+  source: Text = "",
+  lines: List<Line> = [],
   items: Set<Size> = Set(),
+  knows_labels: Bool = false,
   cut_id: Size? = none,
   holds: Holds = Map(),
-) -> Outline {
-  var restored = read(source, items, holds)
-  restored.set_cut(cut_id)
-  if restored.adopt(saved) { restored } else { read(source) }
+}
+
+pub Saved is Json
+
+pub fn Outline.to_saved(self) -> Saved {
+  Saved {
+    source: @reading.source,
+    lines: @lines,
+    items: @reading.items,
+    knows_labels: true,
+    cut_id: @cut_id,
+    holds: @reading.holds,
+  }
+}
+
+// Opens a description that was saved. If the lines don't fit the text, the text alone is opened.
+pub fn restore(saved: Saved) -> Outline {
+  if not saved.knows_labels { return restore_unlabeled(saved.source, saved.lines) }
+  var restored = read(saved.source, saved.items, saved.holds)
+  restored.set_cut(saved.cut_id)
+  if restored.adopt(saved.lines) { restored } else { read(saved.source) }
 }
 
 // Opens work that was saved before the page read labels, when they were nested as plain text.
-pub fn restore_unlabeled(source: Str, saved: [Line]) -> Outline {
+fn restore_unlabeled(source: Str, saved: [Line]) -> Outline {
   var restored = read(source)
   if not restored.adopt(saved) { return restored }
   former = nesting.infer(restored.reading.entries.map(entry => entry.without_label()))
@@ -67,12 +87,10 @@ pub fn restore_unlabeled(source: Str, saved: [Line]) -> Outline {
   restored
 }
 
-// Any outline comes back from what's saved with its order, fixed depths, marks, items and cut.
+// Any outline comes back from what's saved with its order, fixed depths, marks, items, holds and
+// cut.
 pub proof fn is_restored(current: Outline) {
-  claim if restore(
-    current.reading.source, current.lines, current.reading.items, current.cut_id,
-    current.reading.holds,
-  ) returns restored {
+  claim if restore(current.to_saved()) returns restored {
     restored.reading.entries == current.reading.entries
       and restored.reading.items == current.reading.items
       and restored.reading.holds == current.reading.holds

@@ -106,7 +106,7 @@ test "no move takes a line from its heading, and a reload changes nothing" (edit
     }
   }
 
-  expect restore(shape.reading.source, shape.lines) == shape
+  expect restore(shape.to_saved()) == shape
 }
 
 test "saved work that has no labels opens just as it was" (edits: List<Edit>) {
@@ -120,5 +120,5 @@ test "saved work that has no labels opens just as it was" (edits: List<Edit>) {
     }
   }
 
-  expect restore_unlabeled(shape.reading.source, shape.lines) == shape
+  expect restore(Saved { source: shape.reading.source, lines: shape.lines }) == shape
 }

@@ -2,20 +2,7 @@
 // worked on side by side, and a new tab starts from whichever was changed last.
 import json { Json }
 import storage
-import ./entries { Holds }
-import ./lines { Line }
-import ./outline { Outline }
-
-data Saved {
-  source: Text = "",
-  lines: List<Line> = [],
-  items: Set<Size> = Set(),
-  knows_labels: Bool = false,
-  cut_id: Size? = none,
-  holds: Holds = Map(),
-}
-
-Saved is Json
+import ./outline { Outline, Saved }
 
 live in_this_tab = storage.slot("listing", Saved {}, area: :session)
 live latest = storage.slot("latest-listing", Saved {})
@@ -38,23 +25,11 @@ task take_own_copy {
   if @in_this_tab.found is none { @in_this_tab.set(@latest.value) }
 }
 
-pub fn load() -> Outline {
-  saved = @in_this_tab.found else @latest.value
-  if not saved.knows_labels { return outline.restore_unlabeled(saved.source, saved.lines) }
-  outline.restore(saved.source, saved.lines, saved.items, saved.cut_id, saved.holds)
-}
+pub fn load() -> Outline { outline.restore(@in_this_tab.found else @latest.value) }
 
 // This tab's work becomes the latest only by a change that the editor can see.
 pub fn save(before: Outline, current: Outline) {
-  saved = Saved {
-    source: current.reading.source,
-    lines: current.lines,
-    items: current.reading.items,
-    knows_labels: true,
-    cut_id: current.cut_id,
-    holds: current.reading.holds,
-  }
-
+  saved = current.to_saved()
   @in_this_tab.set(saved)
   if not current.looks_like(before) { @latest.set(saved) }
 }

@@ -208,3 +208,21 @@ test "work that was saved before there were cuts opens with its marks, and with 
   tab.visit("/")
   expect drawn_words(tab) == "c a" and tab.count(css(".cut")) == 0
 }
+
+test "work that was saved with an item, a cut and a hold opens with them all" {
+  tab = open_blank_tab()
+  saved = [
+    `{"id":0,"depth":0,"base":0}`,
+    `{"id":1,"depth":1,"base":1}`,
+    `{"id":2,"depth":2,"base":2,"is_essential":true}`,
+    `{"id":3,"depth":0,"base":0}`,
+    `{"id":4,"depth":1,"base":1}`,
+  ]
+  source = `{"source":"1. a\nPOINT 2. c\n-500ml\n2. d\n- e","lines":[`
+  rest = `],"items":[2],"knows_labels":true,"cut_id":3,"holds":[[1,"comes_off"]]}`
+  tab.store(:local, "latest-listing", source + saved.join(",") + rest)
+  tab.visit("/")
+  expect copied_lines(tab) == "1. a|POINT 1. c|① 500ml|2. d|(1) e" and drawn_levels(tab) == "12312"
+  expect tab.texts(css(".fact-words")) == ["500ml"]
+    and tab.texts(css(".cut + .line .words")) == ["d"]
+}
