@@ -178,8 +178,8 @@ phone.stet -> phone.tests
 + if row.tucked > 1 { button_room }
 
 phone.stet -> phone.tests
-- line.is_essential or is_under_essential[block.head]
-+ line.is_essential and not is_under_essential[block.head]
+- is_essential: is_essential[block.head],
++ is_essential: line.is_essential and is_essential[block.head],
 
 phone.stet -> phone.tests
 - layout.add(current.words(line), Row {
@@ -334,8 +334,8 @@ folding.stet -> folding.stet
 + and not lines[block.head].is_essential
 
 folding.stet -> export.tests
-- and not is_under_essential[block.head]
-+ and (true or not is_under_essential[block.head])
+- and not is_essential[block.head]
++ and (true or not is_essential[block.head])
 
 export.stet -> export.stet
 - "<details><summary>{folding.more_word}
@@ -393,9 +393,9 @@ renaming.stet -> renaming.tests
 - if is_vouched_for or uses[leaves] > 1
 + if (is_vouched_for and false) or uses[leaves] > 1
 
-losses.stet -> losses.stet
-- all[at].is_essential or is_under[at]
-+ all[at].is_essential and is_under[at]
+folding.stet -> folding.stet
+- lines[at].is_essential or is_under[at]
++ lines[at].is_essential and is_under[at]
 
 losses.stet -> renaming.tests
 - @gained.has(was) or @lost.has(now)

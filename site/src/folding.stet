@@ -10,12 +10,25 @@ pub spec fn is_in_section(lines: [Line], head: Int, at: Int) -> Bool {
     and (every between in head + 1..=at { lines[between].depth > lines[head].depth })
 }
 
+pub spec fn is_essential_at(lines: [Line], at: Int) -> Bool {
+  any head in 0..lines.size { lines[head].is_essential and is_in_section(lines, head, at) }
+}
+
 // Says whether a line is in an essential section, or is a heading above one.
 pub spec fn must_show(lines: [Line], at: Int) -> Bool {
   any starred in 0..lines.size {
     lines[starred].is_essential
       and (is_in_section(lines, starred, at) or is_in_section(lines, at, starred))
   }
+}
+
+// Says for each line whether it's in an essential section: it's starred, or under a line that is.
+pub fn find_essential(lines: [Line]) -> List<Bool> {
+  claim result.size == lines.size
+  claim every at in 0..lines.size { result[at] == is_essential_at(lines, at) }
+
+  is_under = find_under(lines, line => line.is_essential)
+  List.filled_by(lines.size, at => lines[at].is_essential or is_under[at])
 }
 
 // Says for each line whether a shopper sees it without opening anything.
@@ -50,9 +63,9 @@ pub fn find_shown(lines: [Line]) -> List<Bool> {
   }
 
   is_under_fold = find_under(lines, line => line.is_folded)
-  is_under_essential = find_under(lines, line => line.is_essential)
+  is_essential = find_essential(lines)
   List.filled_by(lines.size, at => {
-    not is_under_fold[at] or is_under_essential[at] or holds_essential(lines, at)
+    not is_under_fold[at] or is_essential[at] or holds_essential(lines, at)
   })
 }
 
@@ -66,7 +79,7 @@ pub fn holds_essential(lines: [Line], at: Size) -> Bool {
 }
 
 // Says for each line whether it's somewhere under one that passes the test.
-pub fn find_under(lines: [Line], is_head: pure fn(Line) -> Bool) -> List<Bool> {
+fn find_under(lines: [Line], is_head: pure fn(Line) -> Bool) -> List<Bool> {
   claim result.size == lines.size
   claim every at in 0..lines.size {
     result[at] == (any head in 0..at { is_head(lines[head]) and is_in_section(lines, head, at) })
@@ -93,10 +106,8 @@ pub fn find_under(lines: [Line], is_head: pure fn(Line) -> Bool) -> List<Bool> {
 pub fn find_foldable(lines: [Line]) -> List<Bool> {
   claim result.size == lines.size
 
-  is_under_essential = find_under(lines, line => line.is_essential)
-  List.filled_by(lines.size, at => {
-    section_end(lines, at) > at + 1 and not lines[at].is_essential and not is_under_essential[at]
-  })
+  is_essential = find_essential(lines)
+  List.filled_by(lines.size, at => { section_end(lines, at) > at + 1 and not is_essential[at] })
 }
 
 // Counts the hidden lines that come straight after `at`.
@@ -200,7 +211,7 @@ pub fn find_parts(lines: [Line], cut: Size?) -> List<Part> {
     }
   }
 
-  is_under_essential = find_under(lines, line => line.is_essential)
+  is_essential = find_essential(lines)
   var parts = List<Part>()
   blocks = find_blocks(lines)
   for index, block in blocks {
@@ -208,7 +219,7 @@ pub fn find_parts(lines: [Line], cut: Size?) -> List<Part> {
 
     is_behind_cut = cut is some(start)
       and start <= block.head
-      and not is_under_essential[block.head]
+      and not is_essential[block.head]
       and not holds_essential(lines, block.head)
     if parts.last()?.is_behind_cut == some(is_behind_cut) {
       var last = parts.remove(parts.size - 1)

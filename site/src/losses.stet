@@ -1,5 +1,5 @@
 // Finds what an edit of the text may have cost the editor, for the four warnings after Edit text.
-import ./folding { is_in_section }
+import ./folding { find_essential, is_essential_at }
 import ./joining { Join }
 import ./lines { Line }
 import ./outline { Outline }
@@ -27,19 +27,6 @@ pub fn find(revision: Revision) -> Losses {
 
 fn titles(shape: Outline, chosen: [Line]) -> List<Text> {
   chosen.map(line => Text(shape.title(line)))
-}
-
-spec fn is_essential_at(all: [Line], at: Int) -> Bool {
-  any head in 0..all.size { all[head].is_essential and is_in_section(all, head, at) }
-}
-
-// Says for each line whether it's in an essential section.
-fn find_essential(all: [Line]) -> List<Bool> {
-  claim result.size == all.size
-  claim every at in 0..all.size { result[at] == is_essential_at(all, at) }
-
-  is_under = folding.find_under(all, line => line.is_essential)
-  List.filled_by(all.size, at => all[at].is_essential or is_under[at])
 }
 
 // Returns the lines that were in an essential section, and are still there but no longer in one.

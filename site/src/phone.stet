@@ -51,7 +51,7 @@ pub fn lay_out(current: Outline, scheme: Scheme, phone: Phone) -> Layout {
   }
 
   labels = numbering.labels(current, scheme)
-  is_under_essential = folding.find_under(current.lines, line => line.is_essential)
+  is_essential = folding.find_essential(current.lines)
   var layout = Layout { phone, rows: [], first_rows: Map() }
   parts = folding.find_parts(current.lines, current.find_cut())
   for index, part in parts {
@@ -75,7 +75,7 @@ pub fn lay_out(current: Outline, scheme: Scheme, phone: Phone) -> Layout {
         start,
         indent: start + if label.is_empty() { 0 } else { wrapping.width(label) + gap_after_label },
         is_heading: line.depth == 0 and not label.is_empty(),
-        is_essential: line.is_essential or is_under_essential[block.head],
+        is_essential: is_essential[block.head],
         tucked: block.tucked.size,
       })
     }

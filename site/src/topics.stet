@@ -16,14 +16,14 @@ pub data Suggestion { key topic: Topic, id: Size }
 
 // Suggests one line for each topic that the description mentions and no essential section covers.
 pub fn suggest(current: Outline) -> List<Suggestion> {
-  is_under_essential = folding.find_under(current.lines, line => line.is_essential)
+  is_essential = folding.find_essential(current.lines)
   texts = current.lines.map(line => current.words(line).lower_ascii())
   var found = List<Suggestion>()
   for topic in Topic.all {
     clues = topic.clues.split(',').list()
     mentions =
       List.filled_by(texts.size, at => at).filter(at => clues.any(clue => texts[at].contains(clue)))
-    if mentions.any(at => current.lines[at].is_essential or is_under_essential[at]) { continue }
+    if mentions.any(at => is_essential[at]) { continue }
 
     // A whole top-level section is too much to keep open, if a smaller part of it will do.
     at = mentions.first_where(at => current.lines[at].depth > 0) else mentions.first() else continue
