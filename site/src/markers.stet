@@ -226,7 +226,7 @@ fn belongs_to_the_text(marker: Marker, rest: Str) -> Bool {
       is_a_letter =
         number.numerals.is_latin() or (number.numerals == :jamo and number.frame != :dot)
       is_dotted_digit = number.numerals == :digits and number.frame == :dot
-      (number.numerals is :digits | :keycaps and measurements.starts_with_unit(rest))
+      (number.numerals is :digits | :keycaps and units.starts_with_unit(rest))
         or (is_dotted_digit and measurements.starts_with_day(words))
         or (number.could_be_an_area_code() and measurements.starts_with_local_number(words))
         or (is_a_letter and is_touching and phrases.starts_with_shape(words))

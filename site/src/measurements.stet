@@ -1,23 +1,11 @@
-// Recognizes the numbers that are facts about a product, so that none is taken for numbering.
+// Recognizes the numbers that are facts about a product, so that none is taken for numbering. The
+// lists of units are in units.stet.
 import unicode
 import ./phrases { starts_with_word }
 import ./spacing
 
 // A keycap is an emoji such as 1️⃣, which is a digit followed by these two characters.
 const keycap = "\u{FE0F}\u{20E3}"
-
-// These can't begin an item's text, so they count as units even after a space.
-const unit_symbols: List<Text> = [
-  "mm", "cm", "m", "km", "inch", "mg", "g", "kg", "oz", "lb", "ml", "mL", "cc", "kcal", "mAh", "%",
-  "℃", "℉", "°", "㎜", "㎝", "㎏", "㎎", "㎖", "ℓ", "㎡",
-]
-
-// These are ordinary words too, so they count as units only when they touch the number, or when no
-// list is counting through it.
-const unit_words: List<Text> = [
-  "L", "W", "V", "개", "개입", "개월", "매", "장", "팩", "봉", "병", "캔", "호", "인분", "인용",
-  "인치", "리터", "센티", "그램", "도", "원", "년", "일", "시간", "회", "세트", "박스", "GB", "TB",
-]
 
 // Says whether a line opens with a figure that nothing closes, as in "1.5 kg", "-18℃" or "2-3개".
 // Numbering is different in that it ends with a dot, a bracket or a keycap.
@@ -43,22 +31,6 @@ pub spec fn is_measurement_up_to(text: [u8], end: Int) -> Bool {
     or (text[end] is not '0'..='9' | '.' | ',' | '-' | '+' | '*' | ')'
       and not text[end..].starts_with("\u{FE0F}\u{20E3}"))
   is_figure and text[end - 1] is '0'..='9' and is_left_open
-}
-
-// Says whether what follows a number shows it to be a quantity, as in "(2) kg" or "(3)개".
-pub fn starts_with_unit(rest: Str) -> Bool {
-  starts_with_unit_symbol(spacing.trim_start(rest))
-    or unit_words.any(unit => starts_with_word(rest, unit))
-}
-
-pub fn starts_with_unit_symbol(words: Str) -> Bool {
-  unit_symbols.any(unit => starts_with_symbol(words, unit))
-}
-
-// A Korean particle may follow a symbol directly, as in "cm로".
-pub fn starts_with_symbol(text: Str, symbol: Str) -> Bool {
-  rest = text.strip_prefix(symbol) else return false
-  symbol == "°" or rest.get(0) is not some('a'..='z' | 'A'..='Z')
 }
 
 // A dash before a temperature may be its minus sign, even with a space, as in "- 18~20도에서".

@@ -1,7 +1,6 @@
 // Reads the openings that only the editor can tell are markers, such as the dash of "-500ml".
 import unicode
 import ./markers { Frame, Marker, Number }
-import ./measurements
 import ./phrases
 import ./spacing
 import ./units
@@ -58,7 +57,7 @@ fn could_be_a_figure(number: Number, words: Str) -> Bool {
     return units.may_continue_a_figure(words) or could_be_a_whole_part(number, words)
   }
 
-  measurements.starts_with_unit_symbol(words) or could_be_a_decimal(number, words)
+  units.starts_with_unit_symbol(words) or could_be_a_decimal(number, words)
 }
 
 // "1 1/2컵" and "1 000원" are single figures.

@@ -4,6 +4,7 @@ import ./markers { Marker, Number, Style }
 import ./measurements
 import ./phrases
 import ./spacing
+import ./units
 
 // A list may miss this many numbers in a row and still be the same list.
 pub const max_skipped = 3
@@ -242,7 +243,7 @@ fn could_open_a_word(number: Number, text: Str) -> Bool {
   rest = text.trim_prefix(number.text())
   words = spacing.trim_start(rest)
   is_framed = not number.frame.opening.is_empty() or number.numerals == :keycaps
-  is_framed and (words.size == rest.size or measurements.starts_with_unit(words))
+  is_framed and (words.size == rest.size or units.starts_with_unit(words))
 }
 
 // A list that has already run its numbers into its words may skip one and go on doing so.

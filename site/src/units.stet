@@ -1,25 +1,30 @@
-// Says whether the words after a bare number and a space make a figure of it, as in "1.5 리터". No
-// dot or bracket speaks for such a number, so this knows more units than measurements.stet needs.
+// Lists the units, and says whether the words after a number make a figure of it.
+//
+// A new unit goes in one of the first five lists, whichever describes it. Those keep a bare number
+// whole, as in "1.5 리터", and a run of amounts, as in "(1) 리터" and "(2) 리터". Add it to one of
+// the two lists for closed numbers as well only if a single "(2)" or "2." should stay before it. A
+// dot or a bracket speaks for numbering, so those lists are shorter.
 import unicode
-import ./measurements
 import ./phrases { starts_with_word }
 import ./spacing
 
-// These are units whatever follows them, as in "리터들이".
+// These Korean measures are units whatever follows them, as in "리터들이".
 const measures: List<Text> = [
   "리터", "밀리", "센티", "센치", "킬로", "키로", "그램", "그람", "미터", "인치", "온스", "와트",
   "퍼센트", "칼로리", "디옵터",
 ]
 
+// These are units in any case, unless another Latin letter follows. Write them in small letters.
 const latin_measures: List<Text> = list_words("""
   mm cm km ft yd inch inches meter meters mg mcg kg oz lb lbs gram grams ml cc liter liters litre
   litres cal kcal mah ma kw wh kwh hz khz mhz ghz kb mb gb tb db rpm ppm iu ea pcs percent degrees
   sec seconds min minutes hour hours day days week weeks month months year years
   """)
 
-// These are units only as words of their own, since "V넥" is a neckline and "배송" is delivery.
+// These measures are units only as words of their own, since "V넥" is a neckline.
 const letters: List<Text> = ["g", "l", "m", "v", "w"]
 
+// These count, and are units only as words of their own, since "배송" is delivery.
 const counters: List<Text> = list_words("""
   개 개입 개월 개월간 매 호 인분 인용 도 원 천원 만원 년 년간 월 주 주간 주일 일 일간 시간 분 분간
   초 초간 회 배 점 명 평
@@ -31,18 +36,48 @@ const things: List<Text> = list_words("""
   천 만 박 시 인 세 톤 근 단 가지 종 프로 a t in cup cups pack packs set sets
   """)
 
+// These can't begin an item's text, so a closed number stays before one even after a space, as in
+// "(1) kg". Their case matters. They also count as measures after a bare number.
+const symbols_after_closed: List<Text> = [
+  "mm", "cm", "m", "km", "inch", "mg", "g", "kg", "oz", "lb", "ml", "mL", "cc", "kcal", "mAh", "%",
+  "℃", "℉", "°", "㎜", "㎝", "㎏", "㎎", "㎖", "ℓ", "㎡",
+]
+
+// These are ordinary words too, so a closed number stays only when one touches it, as in "(3)개",
+// or when no list is counting through it. Their case matters.
+const words_after_closed: List<Text> = [
+  "L", "W", "V", "개", "개입", "개월", "매", "장", "팩", "봉", "병", "캔", "호", "인분", "인용",
+  "인치", "리터", "센티", "그램", "도", "원", "년", "일", "시간", "회", "세트", "박스", "GB", "TB",
+]
+
 // These only look like a unit and a particle, or a unit and a break.
 const look_alikes: List<Text> = list_words("주의 정의 평가 원가 세로 인도 명도 점도 포도 통과 a/s")
 
 fn list_words(text: Str) -> List<Text> { text.words().list().map(word => Text(word)) }
 
+// Says whether what follows a closed number shows it to be a quantity, as in "(2) kg" or "(3)개".
+pub fn starts_with_unit(rest: Str) -> Bool {
+  starts_with_unit_symbol(spacing.trim_start(rest))
+    or words_after_closed.any(unit => starts_with_word(rest, unit))
+}
+
+pub fn starts_with_unit_symbol(words: Str) -> Bool {
+  symbols_after_closed.any(unit => starts_with_symbol(words, unit))
+}
+
+// A Korean particle may follow a symbol directly, as in "cm로".
+fn starts_with_symbol(text: Str, symbol: Str) -> Bool {
+  rest = text.strip_prefix(symbol) else return false
+  symbol == "°" or rest.get(0) is not some('a'..='z' | 'A'..='Z')
+}
+
 // A measure is a unit that comes in fractions.
 pub fn starts_with_measure(words: Str) -> Bool {
   lowered = words.lower_ascii()
-  measurements.starts_with_unit_symbol(words)
+  starts_with_unit_symbol(words)
     or words.first_chars(1).char_list().any(symbol => symbol is '㍱'..='㏟' | 'º' | '˚')
     or measures.any(unit => words.starts_with(unit))
-    or latin_measures.any(unit => measurements.starts_with_symbol(lowered, unit))
+    or latin_measures.any(unit => starts_with_symbol(lowered, unit))
     or letters.any(unit => starts_with_word(lowered, unit))
 }
 
@@ -58,7 +93,7 @@ pub fn may_continue_a_figure(words: Str) -> Bool {
 
   continues_a_figure(words)
     or starts_with_one_of(things, words)
-    or letters.any(unit => measurements.starts_with_symbol(words.lower_ascii(), unit))
+    or letters.any(unit => starts_with_symbol(words.lower_ascii(), unit))
 }
 
 // Returns the unit that's all of the first word, in small letters. "In" and "Set" open sentences.
