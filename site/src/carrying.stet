@@ -36,9 +36,9 @@ pub fn carry_over(before: Outline, edited: Outline, lineage: Lineage) -> Outline
   var after = reread(edited, items, holding.carry(remainder, edited.reading))
 
   heirs = find_heirs(before, after, lineage)
-  var carried = placing.find_places(remainder, after.reading, heirs).map(place => {
-    heir = heirs[place.id]
-    if heir.is_pinned { heir } else { Line { ..heir, depth: place.depth } }
+  var carried = placing.find_order(remainder, after.reading, heirs).map(placed => {
+    heir = heirs[placed.id]
+    if heir.is_pinned { heir } else { Line { ..heir, depth: placed.depth } }
   })
 
   lines.rebase(edit carried)

@@ -1,9 +1,8 @@
 // Finds the lines whose opening can be read both ways. The text can't settle those, so they're
 // left to the editor.
-import unicode
 import ./lines { Line }
 import ./markers { Marker, Number, Style }
-import ./measurements
+import ./measurements { starts_with_any_digit }
 import ./outline { Outline }
 import ./phrases
 import ./spacing
@@ -31,11 +30,7 @@ fn may_cut_a_figure(current: Outline, line: Line) -> Bool {
   front = (entry.marker else return false).text()
   is_a_dash = front.starts_with("-") or front.starts_with("–")
   is_dotted = measurements.starts_with_digit(front) and front.ends_with(".")
-  (is_a_dash or is_dotted) and starts_with_figure(entry.words)
-}
-
-fn starts_with_figure(words: Str) -> Bool {
-  measurements.starts_with_digit(words) or words.first_chars(1).char_list().any(unicode.is_digit)
+  (is_a_dash or is_dotted) and starts_with_any_digit(entry.words)
 }
 
 // With no "3.2." beside it, "3.1." may be a date. The lists are those of the seller's text, since
@@ -67,7 +62,7 @@ pub fn find_old_number(current: Outline, line: Line, styles: Set<Style>) -> Text
   // No marker counts from 0, but a seller may.
   some(:number(number)) = markers.read(words.replace("0", "1")) else return none
   written = words.first_bytes(number.text().size)
-  if starts_with_figure(spacing.trim_start(words.trim_prefix(written))) { return none }
+  if starts_with_any_digit(spacing.trim_start(words.trim_prefix(written))) { return none }
 
   // A wrapped sentence's last "다." isn't a number at all.
   if line.id > 0 and phrases.finishes_a_verb(current.reading.entries[line.id - 1].text, words) {

@@ -48,10 +48,7 @@ pub fn starts_with_temperature(text: Str) -> Bool {
     if is_temperature_up_to(text, end) { result }
   }
 
-  if not (starts_with_digit(text) or text.first_chars(1).char_list().any(unicode.is_digit)) {
-    return false
-  }
-
+  if not starts_with_any_digit(text) { return false }
   unit = text.trim_start_chars(ascii_set("0123456789"))
   starts_with_degrees(unit) or leads_to_degrees(unit)
 }
@@ -105,4 +102,21 @@ pub fn starts_with_local_number(text: Str) -> Bool {
     and subscriber.size == 4
 }
 
+// Each of the last three takes in more than the one before. This one takes only 0 to 9.
 pub fn starts_with_digit(text: Str) -> Bool { text.get(0) is some('0'..='9') }
+
+// This takes the digits of any script, such as "３". "To check" goes by it, so "- .75" and "-
+// ₩3,000" aren't listed as possible figures.
+pub fn starts_with_any_digit(text: Str) -> Bool {
+  starts_with_digit(text) or text.first_chars(1).char_list().any(unicode.is_digit)
+}
+
+// A figure may also open with a currency, a point or a fraction, as "₩3,000", ".5mm" and "½컵" do.
+// "Make item" goes by this, so it's possible on "-.75" and "-₩3,000".
+pub fn starts_with_figure(words: Str) -> Bool {
+  (_, digits) = unicode.split_prefix_where(words, sign => {
+    sign is '.' | '\\' or unicode.category(sign) == :currency_symbol
+  })
+
+  digits.first_chars(1).char_list().any(it => unicode.is_digit(it) or it is '¼'..='¾' | '⅐'..='⅞')
+}

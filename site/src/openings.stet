@@ -1,6 +1,7 @@
 // Reads the openings that only the editor can tell are markers, such as the dash of "-500ml".
 import unicode
 import ./markers { Frame, Marker, Number }
+import ./measurements
 import ./phrases
 import ./spacing
 import ./units
@@ -29,7 +30,7 @@ pub fn read(text: Str) -> Marker? {
     :bullet(symbol, _) if markers.is_letter(symbol) and markers.read(text) is not none => true
     :bullet(_, _) => {
       is_ornament = words.ends_with(marker.text()) or phrases.starts_with_choices(text)
-      units.starts_with_figure(words) and not is_ornament
+      measurements.starts_with_figure(words) and not is_ornament
     }
     :number(number) if could_be_a_figure(number, words) => false
     :number(number) if number.label is not none => markers.read(text) is not none
@@ -57,17 +58,17 @@ fn could_be_a_figure(number: Number, words: Str) -> Bool {
     return units.may_continue_a_figure(words) or could_be_a_whole_part(number, words)
   }
 
-  units.starts_with_unit_symbol(words) or could_be_a_decimal(number, words)
+  units.starts_with_unit_symbol(words) or could_be_a_split_measure(number, words)
 }
 
 // "1 1/2컵" and "1 000원" are single figures.
 fn could_be_a_whole_part(number: Number, words: Str) -> Bool {
-  number.text() == "{number.value}" and units.starts_with_figure(words)
+  number.text() == "{number.value}" and measurements.starts_with_figure(words)
 }
 
-// "1. 5L" may be 1.5 L with a stray space. Nobody means 7.3 days by "7. 3일", or 7.5 ml by "7.
-// 500ml".
-fn could_be_a_decimal(number: Number, words: Str) -> Bool {
+// "1. 5L" may be 1.5 L with a stray space. Nobody means 7.3 days by "7. 3일", or 7.5 ml by
+// "7. 500ml". This refuses the editor outright, so it's narrower than sequences.could_be_a_decimal.
+fn could_be_a_split_measure(number: Number, words: Str) -> Bool {
   (fraction, rest) = unicode.split_prefix_where(words, unicode.is_digit)
   number.label is none
     and number.frame is :dot | :wide_dot

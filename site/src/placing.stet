@@ -7,7 +7,8 @@ import ./nesting { Depth, max_depth }
 import ./outline { Outline, Reading }
 import ./splitting
 
-pub data Place { id: Size, depth: Depth }
+// This is one line of the new outline.
+pub data Placed { id: Size, depth: Depth }
 
 // Each line's heading, with both given by their ids.
 type Headings = List<Size?>
@@ -17,7 +18,7 @@ data Former { id: Size, position: Size, heading: Size? }
 
 // `heirs` has the new lines in the order of the text. They're placed by the outline that the edit's
 // deletions have left.
-pub fn find_places(remainder: Remainder, after: Reading, heirs: [Line]) -> List<Place> {
+pub fn find_order(remainder: Remainder, after: Reading, heirs: [Line]) -> List<Placed> {
   before = remainder.left
   var formers_by_id = Map<Size, Former>()
   for position, parent in lines.find_parents(before.lines) {
@@ -73,21 +74,24 @@ fn are_the_same(old_id: Size?, new_id: Size?, successors: Map<Size, Size>) -> Bo
 }
 
 // Lists each line before those that are under it. Lines whose headings form a loop are left out.
-fn walk(headings: Headings, heirs: [Line], formers: [Former?]) -> List<Place> {
+fn walk(headings: Headings, heirs: [Line], formers: [Former?]) -> List<Placed> {
   var children = Map<Size?, List<Size>>()
   for id, heading in headings { children.get_or_insert(heading, []).push(id) }
 
-  var places = List<Place>(), waiting = List<Place>(), heading: Place? = none
+  var order = List<Placed>(), waiting = List<Placed>(), heading: Placed? = none
   loop {
     if children.get(heading.map(it => it.id)) is some(siblings) {
       below: Depth = if heading is some(it) { min(it.depth + 1, max_depth) } else { 0 }
       for id in reverse in_order(siblings, formers) {
-        waiting.push(Place { id, depth: if heirs[id].is_pinned { heirs[id].depth } else { below } })
+        waiting.push(Placed {
+          id,
+          depth: if heirs[id].is_pinned { heirs[id].depth } else { below },
+        })
       }
     }
 
-    next = waiting.pop() else return places
-    places.push(next)
+    next = waiting.pop() else return order
+    order.push(next)
     heading = next
   }
 }

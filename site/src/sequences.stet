@@ -232,7 +232,8 @@ fn Count.is_counting_to(self, number: Number, next: Int?) -> Bool {
     or (@latest.get(style_of(number)) is some(last) and last <= number.value)
 }
 
-// "2. 5kg" is either the second item, or 2.5 kg with a stray space.
+// "2. 5kg" is either the second item, or 2.5 kg with a stray space. Any digit after the dot will
+// do, since the list can still vouch for it. "Make item" goes by openings.could_be_a_split_measure.
 fn could_be_a_decimal(number: Number, text: Str) -> Bool {
   words = spacing.trim_start(text.trim_prefix(number.text()))
   style_of(number) == :counted(:digits, :dot, 1) and measurements.starts_with_digit(words)

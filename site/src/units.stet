@@ -5,6 +5,7 @@
 // the two lists for closed numbers as well only if a single "(2)" or "2." should stay before it. A
 // dot or a bracket speaks for numbering, so those lists are shorter.
 import unicode
+import ./measurements { starts_with_figure }
 import ./phrases { starts_with_word }
 import ./spacing
 
@@ -142,13 +143,4 @@ pub fn first_word_or_figure(words: Str) -> Text {
     if not goes_on { return taken.join(" ") }
     rest = after
   }
-}
-
-// A figure may open with a currency or a point, as "₩3,000" and ".5mm" do.
-pub fn starts_with_figure(words: Str) -> Bool {
-  (_, digits) = unicode.split_prefix_where(words, sign => {
-    sign is '.' | '\\' or unicode.category(sign) == :currency_symbol
-  })
-
-  digits.first_chars(1).char_list().any(it => unicode.is_digit(it) or it is '¼'..='¾' | '⅐'..='⅞')
 }
