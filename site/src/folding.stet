@@ -214,9 +214,17 @@ pub fn find_parts(lines: [Line], cut: Size?) -> List<Part> {
   is_essential = find_essential(lines)
   var parts = List<Part>()
   blocks = find_blocks(lines)
+  prove every at in 0..lines.size {
+    if must_show(lines, at) {
+      any block in blocks { block.head == at }
+    }
+  }
+
   for index, block in blocks {
     invariant parts.flat_map(part => part.blocks) == blocks[..index]
 
+    prove must_show(lines, block.head)
+      == (is_essential[block.head] or holds_essential(lines, block.head))
     is_behind_cut = cut is some(start)
       and start <= block.head
       and not is_essential[block.head]

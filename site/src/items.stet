@@ -24,16 +24,23 @@ pub fn offer_for(current: Outline, made: Line) -> List<Line> {
   if not current.is_item(made) { return [] }
   model = current.entry(made).marker else return []
   figures = Set.of(doubts.find_possible_figures(current).map(line => line.id))
-  current.lines.filter(line => {
-    if line.keeps_marker or current.is_item(line) { return false }
-    entry = current.entry(line)
-    if not figures.has(line.id) and (entry.marker is not none or not is_possible(current, line)) {
-      return false
-    }
+  current.lines.filter(line => is_offered(current, line, model, figures))
+}
 
-    item = entry.as_item()
-    item.marker is some(marker) and are_written_alike(model, marker) and not is_below_zero(item)
-  })
+// `figures` has the ids of the lines that are listed as possible figures.
+fn is_offered(current: Outline, line: Line, model: Marker, figures: Set<Size>) -> Bool {
+  claim if result {
+    not line.keeps_marker and not is_below_zero(current.entry(line).as_item())
+  }
+
+  if line.keeps_marker or current.is_item(line) { return false }
+  entry = current.entry(line)
+  if not figures.has(line.id) and (entry.marker is not none or not is_possible(current, line)) {
+    return false
+  }
+
+  item = entry.as_item()
+  item.marker is some(marker) and are_written_alike(model, marker) and not is_below_zero(item)
 }
 
 // Makes items of the lines in the offer, apart from those that the editor has left out.
