@@ -452,8 +452,8 @@ about 20 seconds to open and star.
 
 `stet test` runs the tests, and needs Node 22.15 or later and Chromium. `stet prove` proves the claims, and
 `stet release` writes the site to site/dist. `slow/plant_mistakes.py` puts each mistake of slow/mistakes.txt
-into a copy of the project, and expects a test or a proof to fail. It takes a few minutes, so run it after
-changing the tests.
+into a copy of the project, and expects a test or a proof to fail. Run it after changing the tests, and
+allow half an hour.
 
 Everything is in site/src, and a rule's tests are in the .tests file of its name. They share helpers.tests
 and browsing.tests. The state is in desk, settings and saving, and each view has its own style sheet. The
